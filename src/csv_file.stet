@@ -1,0 +1,99 @@
+// Reads a saved table, and writes a version of it with some cells replaced.
+import csv
+import ./sheet { Place, Sheet }
+
+pub type Unreadable = empty | not_text | malformed(csv.ParseError)
+
+pub Unreadable is Shown {
+  fn text(self) -> Text {
+    match self {
+      :empty => "it's empty"
+      :not_text => "it isn't a CSV file in UTF-8 or Windows-1252"
+      :malformed(cause) => "it isn't well-formed CSV: {cause}"
+    }
+  }
+}
+
+type Encoding = utf8 | windows_1252
+
+pub type CsvFile {
+  pub readonly sheet: Sheet,
+  text: Text,
+  separator: csv.Separator,
+  encoding: Encoding,
+}
+
+pub fn parse(bytes: [u8]) -> CsvFile {
+  // Workbooks and UTF-16 both have zero bytes.
+  if bytes.find(0) is not none { fail Unreadable.not_text }
+  encoding: Encoding = if bytes.utf8() is none { :windows_1252 } else { :utf8 }
+  decoded = if bytes.utf8() is some(valid) { copy valid } else { from_windows_1252(bytes) }
+  separator = csv.guess_separator(decoded)
+
+  // A width such as 54" is often typed with no quotes around it.
+  text = csv.repair(decoded, separator, csv.Leniency { quotes: :allow_stray, allow_lone_cr: true })
+  rows = read_rows(text, separator) catch e { fail Unreadable.malformed(e) }
+  if rows.all(cells => cells.is_empty()) { fail Unreadable.empty }
+  CsvFile { sheet: Sheet { rows }, text, separator, encoding }
+}
+
+// Blank lines are kept, so that rows are numbered as in a spreadsheet. Blank cells at the end of a
+// row aren't, since only some programs write them.
+fn read_rows(text: Str, separator: csv.Separator) -> List<List<Text>> {
+  var reader = csv.reader_with_blank_lines(text.trim_prefix(byte_order_mark), separator)
+  var rows = List<List<Text>>()
+  while reader.next() {
+    last_filled = reader.row.find_last_where(cell => not cell.is_empty()) else -1
+    rows.push(copy reader.row[..last_filled + 1])
+  }
+
+  rows
+}
+
+// Returns the file with these cells replaced, and the rest as it was written. A row is left out if
+// that empties it, as it does the row that shifted cells have spilled into.
+pub fn CsvFile.with_cells(self, values: Map<Place, Text>) -> List<u8> {
+  var changes = List<csv.Change>()
+  for row, places in values.keys().group_by(place => place.row) {
+    replaced = places.count(place => not @sheet.cell(row, place.column).is_empty())
+    if replaced == @sheet.filled_cells(row) and places.all(place => values[place].is_empty()) {
+      changes.push(:remove(row + 1))
+    } else {
+      for place in places { changes.push(:set(row + 1, place.column, values[place])) }
+    }
+  }
+
+  writer = csv.Writer.for_programs(@separator)
+  text = csv.with_changes(@text, writer, changes) catch e { panic("can't replace cells: {e}") }
+  match @encoding {
+    :utf8 => text.into_bytes()
+    // A value from an earlier save may not fit. The mark tells a spreadsheet that this is UTF-8.
+    :windows_1252 => to_windows_1252(text) else concat([byte_order_mark, text])
+  }
+}
+
+const byte_order_mark = "\u{feff}"
+
+// What the bytes from 0x80 to 0x9f stand for. Every other byte is the character with its number.
+const windows_extras: List<Char> =
+  "€\u{81}‚ƒ„…†‡ˆ‰Š‹Œ\u{8d}Ž\u{8f}\u{90}‘’“”•–—˜™š›œ\u{9d}žŸ".char_list()
+
+fn from_windows_1252(bytes: [u8]) -> Text {
+  var text = ""
+  for byte in bytes {
+    text.push_char(windows_extras.get(Int(byte) - 0x80) else Char(byte))
+  }
+
+  text
+}
+
+fn to_windows_1252(text: Str) -> List<u8>? {
+  var bytes = List<u8>()
+  for char in text.chars {
+    code = Int(char)
+    is_own_byte = code < 0x80 or 0xa0 <= code <= 0xff
+    bytes.push(u8(if is_own_byte { code } else { 0x80 + (try windows_extras.find(char)) }))
+  }
+
+  bytes
+}

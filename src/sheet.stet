@@ -1,0 +1,21 @@
+// A table's cells, apart from how they're stored. Rows and columns count from 0. The headings are
+// an ordinary row, since a sort can move them like any other.
+
+pub data Place { row: Size, column: Size }
+
+// Rows may differ in length. A cell that a row leaves off is blank.
+pub data Sheet { rows: List<List<Text>> }
+
+pub fn Sheet.cell(self, row: Int, column: Int) -> Str {
+  cells = @rows.get(row) else return ""
+  text = cells.get(column) else return ""
+  text
+}
+
+pub fn Sheet.width(self) -> Size {
+  var widest: Size = 0
+  for cells in @rows { widest = max(widest, cells.size) }
+  widest
+}
+
+pub fn Sheet.filled_cells(self, row: Size) -> Int { @rows[row].count(text => not text.is_empty()) }
