@@ -19,3 +19,13 @@ pub fn Sheet.width(self) -> Size {
 }
 
 pub fn Sheet.filled_cells(self, row: Size) -> Int { @rows[row].count(text => not text.is_empty()) }
+
+// The first row that's more than half full, so that a title above the headings is passed over.
+pub fn Sheet.heading_row(self) -> Size {
+  width = @width()
+  for row in 0..@rows.size {
+    if 2 * @filled_cells(row) > width { return row }
+  }
+
+  0
+}

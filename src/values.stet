@@ -1,0 +1,38 @@
+// The ways that spreadsheets respell a cell when they open and save a file.
+
+fn is_digits(text: Str) -> Bool {
+  not text.is_empty() and text.bytes.all(byte => byte.is_digit())
+}
+
+// Turns 12.50 into 12.5, and 12,00 into 12. Three digits after the mark are left alone, since 1,500
+// may be fifteen hundred.
+pub fn without_padding(text: Str) -> Str {
+  if not text.ends_with("0") { return text }
+  mark: Ascii = if text.has('.') { '.' } else { ',' }
+  (whole, some(fraction)) = text.cut(mark) else return text
+  if not is_digits(whole.trim_prefix("-")) or not is_digits(fraction) or fraction.size == 3 {
+    return text
+  }
+
+  last_kept = fraction.bytes.find_last_where(digit => digit != '0') else return whole
+  text.first_bytes(whole.size + last_kept + 2)
+}
+
+// Whether a cell still says what it did. Showing a price with more or fewer places isn't an edit.
+pub fn is_same(a: Str, b: Str) -> Bool { a == b or without_padding(a) == without_padding(b) }
+
+// Turns 0042 into 42, as a spreadsheet does when it takes a code for a number.
+pub fn without_leading_zeros(text: Str) -> Str {
+  if not text.starts_with("0") or not is_digits(text) { return text }
+  first_kept = text.bytes.find_where(digit => digit != '0') else text.size - 1
+  text.last_bytes(text.size - first_kept)
+}
+
+// What a value is recognized by when it has moved, even if it was respelled in the same save.
+pub fn loose(text: Str) -> Str { without_leading_zeros(without_padding(text)) }
+
+expect is_same("12.50", "12.5") and is_same("-3,00", "-3") and is_same("100.0", "100")
+expect not is_same("1,500", "1,5") and not is_same("1.000", "1") and not is_same("10", "1")
+expect not is_same("007", "7") and not is_same("v1.10", "v1.1") and not is_same("1.2.30", "1.2.3")
+expect loose("0042") == "42" and loose("000") == "0" and loose("0.50") == "0.5"
+expect loose("007A") == "007A" and loose("") == ""
