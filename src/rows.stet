@@ -1,0 +1,248 @@
+// Works out which row of the last save each row of a new one is. No column can be trusted as a key,
+// since an accident can hit any of them, so this goes from the surest evidence to the weakest.
+import ./columns
+import ./sheet { Place, Sheet }
+import ./values
+
+// Where each row and each column of a new save was in the last one, or none if it's new.
+pub data Pairing { rows: List<Size?>, columns: List<Size?> }
+
+pub fn Pairing.origin(self, place: Place) -> Place? {
+  Place { row: try (try @rows.get(place.row)), column: try (try @columns.get(place.column)) }
+}
+
+pub fn pair(before: Sheet, after: Sheet) -> Pairing {
+  column_origins = columns.origins(before, after)
+  var matcher = Matcher.new(before, after, column_origins)
+  matcher.pair_rows_that_stayed()
+  matcher.pair_equal_rows(before.rows, after.rows)
+  matcher.pair_edited_rows()
+  matcher.pair_by_neighbors()
+  Pairing { rows: matcher.origins, columns: column_origins }
+}
+
+// A row's cells in the columns that both saves have. Values that are loosely equal have one number.
+type Codes = List<Int>
+
+const blank = 0
+
+data Pair { from: Size, to: Size }
+
+type Matcher {
+  before: List<Codes>,
+  after: List<Codes>,
+  width: Size,
+  origins: List<Size?>,
+  is_taken: List<Bool>,
+}
+
+fn Matcher.new(before: Sheet, after: Sheet, column_origins: [Size?]) -> Matcher {
+  old_columns = column_origins.filter_map(origin => origin)
+  var new_columns = List<Size>()
+  for column, origin in column_origins {
+    if origin is not none { new_columns.push(column) }
+  }
+
+  var numbers = Map.of_pairs([(Text(), blank)])
+  Matcher {
+    before: encode(before, old_columns, edit numbers),
+    after: encode(after, new_columns, edit numbers),
+    width: new_columns.size,
+    origins: List.filled(after.rows.size, none),
+    is_taken: List.filled(before.rows.size, false),
+  }
+}
+
+fn encode(sheet: Sheet, kept: [Size], edit numbers: Map<Text, Int>) -> List<Codes> {
+  List.filled_by(sheet.rows.size, row => kept.map(column => {
+    unused = numbers.size
+    numbers.get_or_insert(values.loose(sheet.cell(row, column)), unused)
+  }))
+}
+
+// Does nothing if either row is paired already.
+fn Matcher.join(edit self, pair: Pair) {
+  if @is_taken[pair.from] or @origins[pair.to] is not none { return }
+  @is_taken[pair.from] = true
+  @origins[pair.to] = pair.from
+}
+
+// When some columns move and others stand still, the rows are where the still ones say, even if
+// most of each row has gone elsewhere.
+fn Matcher.pair_rows_that_stayed(edit self) {
+  size = min(@before.size, @after.size)
+  differing = indexes(size).filter(row => @before[row] != @after[row])
+  still = indexes(@width).filter(column => {
+    4 * differing.count(row => @before[row][column] == @after[row][column]) >= 3 * differing.size
+  })
+
+  if differing.is_empty() or still.is_empty() { return }
+  old_keys = @before.map(codes => still.map(column => codes[column]))
+  new_keys = @after.map(codes => still.map(column => codes[column]))
+  (old_counts, new_counts) = (tally(old_keys), tally(new_keys))
+
+  // Rows that look the same in the still columns may have been sorted among themselves, unless just
+  // one column has changed, and few rows came through whole.
+  old_rows = Set.of(differing.map(row => @before[row]))
+  intact = differing.count(row => old_rows.has(@after[row]))
+  is_one_column = still.size == @width - 1 and 2 * intact < differing.size
+  for row in 0..size {
+    key = old_keys[row]
+    if key == new_keys[row] and (is_one_column or (old_counts[key] == 1 and new_counts[key] == 1)) {
+      @join(Pair { from: row, to: row })
+    }
+  }
+}
+
+// Rows that are spelled the same go first, so that a code 007 isn't taken for a code 7.
+fn Matcher.pair_equal_rows(edit self, old_rows: [List<Text>], new_rows: [List<Text>]) {
+  @pair_equal_keys(old_rows, new_rows)
+  @pair_equal_keys(@before, @after)
+}
+
+fn Matcher.pair_equal_keys<K: Key + Copy>(edit self, old_keys: [K], new_keys: [K]) {
+  // If copies of a row were added or deleted, the ones that haven't moved are the likeliest pairs.
+  (old_counts, new_counts) = (tally(old_keys), tally(new_keys))
+  for row in 0..min(old_keys.size, new_keys.size) {
+    key = old_keys[row]
+    if key == new_keys[row] and old_counts[key] != new_counts[key] {
+      @join(Pair { from: row, to: row })
+    }
+  }
+
+  for found in @free_pairs(old_keys, new_keys) { @join(found) }
+}
+
+// Lines up the unpaired rows that have the same key, first with first.
+fn Matcher.free_pairs<K: Key + Copy>(self, old_keys: [K], new_keys: [K]) -> List<Pair> {
+  var waiting = Map<K, List<Size>>()
+  for from, key in reverse old_keys {
+    if not @is_taken[from] { waiting.get_or_insert(key, []).push(from) }
+  }
+
+  var pairs = List<Pair>()
+  for to, key in new_keys {
+    if @origins[to] is not none { continue }
+    edit candidates = waiting.get(key) else continue
+    if candidates.pop() is some(from) { pairs.push(Pair { from, to }) }
+  }
+
+  pairs
+}
+
+// `steadiness` counts the pairs that came from the same evidence and are still next to each other.
+// It settles a tie in favor of the reading in which fewer rows have moved.
+data Candidate { pair: Pair, agreement: Int, steadiness: Int }
+
+// Pairs rows that differ in just one column, or share a value that no other row has.
+fn Matcher.pair_edited_rows(edit self) {
+  if not @is_taken.has(false) or not @origins.has(none) { return }
+  (old_hashes, new_hashes) = (@before.map(row_hash), @after.map(row_hash))
+  label = @label_column()
+  var candidates = Map<Pair, Candidate>()
+  for column in 0..@width {
+    (old_cells, new_cells) = (@before.map(row => row[column]), @after.map(row => row[column]))
+    old_rests = List.filled_by(old_cells.size, at => old_hashes[at] -% hash(column, old_cells[at]))
+    new_rests = List.filled_by(new_cells.size, at => new_hashes[at] -% hash(column, new_cells[at]))
+    @propose(edit candidates, @free_pairs(old_rests, new_rests), is_sure: false)
+
+    (old_counts, new_counts) = (tally(old_cells), tally(new_cells))
+    by_unique_value = @free_pairs(old_cells, new_cells).filter(pair => {
+      code = old_cells[pair.from]
+      code != blank and old_counts[code] == 1 and new_counts[code] == 1
+    })
+
+    @propose(edit candidates, by_unique_value, is_sure: label == column)
+  }
+
+  ranked = candidates.values().sorted_by(candidate => (-candidate.agreement, -candidate.steadiness))
+  for candidate in ranked { @join(candidate.pair) }
+}
+
+fn Matcher.propose(self, edit candidates: Map<Pair, Candidate>, pairs: [Pair], is_sure: Bool) {
+  var steadiness = 0
+  for at in 1..pairs.size {
+    if pairs[at].from == pairs[at - 1].from + 1 { steadiness += 1 }
+  }
+
+  for pair in pairs {
+    if edit candidates.get(pair) is some(known) {
+      known.steadiness = max(known.steadiness, steadiness)
+    } else if is_sure or @are_alike(pair) {
+      candidates[pair] = Candidate { pair, agreement: @agreement(pair), steadiness }
+    }
+  }
+}
+
+// The first column that tells nearly all rows apart, which is usually the product's code.
+fn Matcher.label_column(self) -> Size? {
+  filled = @before.count(codes => codes.any(code => code != blank))
+  indexes(@width).find_where(column => {
+    10 * Set.of(@before.map(codes => codes[column])).size >= 9 * filled
+  })
+}
+
+// Pairs a row with the one that stood beside its neighbor, if they're alike or if that neighbor was
+// dragged over it.
+fn Matcher.pair_by_neighbors(edit self) {
+  for to in 1..@after.size {
+    if @origins[to - 1] is some(above) and above + 1 < @before.size {
+      @join_beside(Pair { from: above + 1, to }, to - 1)
+    }
+  }
+
+  for to in reverse 1..@after.size {
+    if @origins[to] is some(below) and below > 0 {
+      @join_beside(Pair { from: below - 1, to: to - 1 }, to)
+    }
+  }
+}
+
+fn Matcher.join_beside(edit self, pair: Pair, neighbor: Size) {
+  is_dragged_over = indexes(@width).all(column => {
+    code = @after[pair.to][column]
+    code == @before[pair.from][column] or code == @after[neighbor][column]
+  })
+
+  if is_dragged_over or @are_alike(pair) { @join(pair) }
+}
+
+fn Matcher.agreement(self, pair: Pair) -> Int {
+  var count = 0
+  for column, code in @before[pair.from] {
+    if code != blank and code == @after[pair.to][column] { count += 1 }
+  }
+
+  count
+}
+
+// Whether two rows agree in at least half of the cells that either has filled in.
+fn Matcher.are_alike(self, pair: Pair) -> Bool {
+  var filled = 0
+  for column, code in @before[pair.from] {
+    if code != blank or @after[pair.to][column] != blank { filled += 1 }
+  }
+
+  2 * @agreement(pair) >= filled
+}
+
+// A row's hash is the sum of its cells', so that one cell can be left out by subtracting it. A
+// collision only proposes a pair, which then has to be alike.
+fn row_hash(codes: Codes) -> u64 {
+  var sum: u64 = 0
+  for column, code in codes { sum = sum +% hash(column, code) }
+  sum
+}
+
+fn hash(column: Size, code: Int) -> u64 {
+  mixed = (u64(code) +% (u64(column) <<% 32)) *% 0x9e37_79b9_7f4a_7c15
+  (mixed ^ (mixed >> 29)) *% 0xbf58_476d_1ce4_e5b9
+}
+
+fn indexes(size: Size) -> List<Size> { List.filled_by(size, at => at) }
+
+fn tally<K: Key + Copy>(keys: [K]) -> Map<K, Int> {
+  var counts = Map<K, Int>()
+  for key in keys { counts.increment(key) }
+  counts
+}

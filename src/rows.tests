@@ -1,0 +1,72 @@
+import ./samples { sheet_of }
+
+// Returns the row that each row of `after` came from, with a dash for a new one.
+fn origins_of(before: Str, after: Str) -> Text {
+  pair(sheet_of(before), sheet_of(after)).rows
+    .map(origin => if origin is some(row) { "{row}" } else { "-" })
+    .join(" ")
+}
+
+const stock = "code,name,price,left / 01,silk,9,40 / 02,wool,7,10 / 03,lace,8,25"
+
+test "rows are followed through a sort, edits, an insertion and a deletion" {
+  after = "code,name,price,left / 03,lace,8.5,20 / 09,felt,3,10 / 1,silk,9,40"
+  expect origins_of(stock, after) == "0 3 - 1"
+}
+
+test "a row is known by its code when all the rest is edited" {
+  after = "code,name,price,left / 02,tweed,17,11 / 03,lace,8,25 / 01,silk,9,40"
+  expect origins_of(stock, after) == "0 2 3 1"
+}
+
+test "rows stay with a column that stands still, however many others move" {
+  after = "code,name,price,left / 01,lace,8,25 / 02,silk,9,40 / 03,wool,7,10"
+  expect origins_of(stock, after) == "0 1 2 3"
+}
+
+test "rows don't follow a code that was sorted alone, even if the rest repeats" {
+  before = "code,left / d,1 / c,2 / b,1 / a,2"
+  expect origins_of(before, "code,left / a,1 / b,2 / c,1 / d,2") == "0 1 2 3 4"
+}
+
+test "rows that are sorted within their groups are followed" {
+  before = "kind,name / silk,b / silk,a / wool,d / wool,c"
+  expect origins_of(before, "kind,name / silk,a / silk,b / wool,c / wool,d") == "0 2 1 4 3"
+}
+
+test "of two columns that disagree, the one that keeps its order is believed" {
+  before = "price,code / 9,a / 7,b / 8,c / 6,d"
+  expect origins_of(before, "price,code / 1,z / 6,a / 7,b / 8,c / 9,d") == "0 - 1 2 3 4"
+}
+
+test "rows that a whole row was dragged over are the same rows" {
+  after = "code,name,price,left / 01,silk,9,40 / 01,silk,9,40 / 01,silk,9,40"
+  expect origins_of(stock, after) == "0 1 2 3"
+}
+
+test "codes that differ only in their zeros aren't mixed up" {
+  expect origins_of("code,name / 7,silk / 007,silk", "code,name / 007,silk / 7,silk") == "0 2 1"
+}
+
+table Word | text: Str {
+  blank    | ""
+  seven    | "7"
+  padded   | "007"
+  silk     | "silk"
+}
+
+test "sorted rows are each paired with their equal" (lines: List<(Word, Word, Word, u8)>) {
+  before = Sheet { rows: lines.map(((a, b, c, _)) => [copy a.text, copy b.text, copy c.text]) }
+  order = indexes(lines.size).sorted_by(row => lines[row].3)
+  after = Sheet { rows: order.map(row => before.rows[row]) }
+  for row, origin in pair(before, after).rows {
+    expect origin is some(from) and before.rows[from] == after.rows[row]
+  }
+}
+
+test "no row is taken for two" (old_rows: List<List<Word>>, new_rows: List<List<Word>>) {
+  before = Sheet { rows: old_rows.map(words => words.map(word => copy word.text)) }
+  after = Sheet { rows: new_rows.map(words => words.map(word => copy word.text)) }
+  taken = pair(before, after).rows.filter_map(origin => origin)
+  expect Set.of(taken).size == taken.size
+}
