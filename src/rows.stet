@@ -11,6 +11,24 @@ pub fn Pairing.origin(self, place: Place) -> Place? {
   Place { row: try (try @rows.get(place.row)), column: try (try @columns.get(place.column)) }
 }
 
+// Every place in the new save.
+pub fn Pairing.places(self) -> List<Place> {
+  var places = List<Place>()
+  for row in 0..@rows.size {
+    for column in 0..@columns.size { places.push(Place { row, column }) }
+  }
+
+  places
+}
+
+// How many filled cells hold what they did, if this pairing is right.
+pub fn Pairing.agreement(self, before: Sheet, after: Sheet) -> Int {
+  @places().count(place => {
+    origin = @origin(place) else return false
+    not after.at(place).is_empty() and before.at(origin) == after.at(place)
+  })
+}
+
 pub fn pair(before: Sheet, after: Sheet) -> Pairing {
   column_origins = columns.origins(before, after)
   var matcher = Matcher.new(before, after, column_origins)

@@ -1,7 +1,62 @@
 // Tables for the tests, and the things that assistants do to them.
-import ./sheet { Sheet }
+import ./sheet { Place, Sheet }
 
 // Reads a table that's written as "a,b / c,d".
 pub fn sheet_of(text: Str) -> Sheet {
   Sheet { rows: text.split('/').map(row => row.trim().split(',').map(cell => copy cell)) }
+}
+
+pub fn stock() -> Sheet {
+  sheet_of(
+    """
+      code,fabric,colour,price,metres
+      / 0412,Linen,white,12.50,40
+      / 0077,Silk,red,31,8
+      / 1250,Denim,blue,9.75,120
+      / 0003,Velvet,red,24,15
+      / 0980,Tweed,grey,18.20,33
+      / 2201,Muslin,white,4.10,200
+      / 0156,Chiffon,blue,14,8
+      / 0640,Corduroy,grey,11,57
+      """.replace("\n", " ")
+  )
+}
+
+pub const code = 0
+pub const fabric = 1
+pub const colour = 2
+pub const price = 3
+pub const metres = 4
+
+pub fn typed(sheet: Sheet, row: Size, column: Size, text: Str) -> Sheet {
+  sheet.with_cells(Map.of_pairs([(Place { row, column }, copy text)]))
+}
+
+// Numbers go by their size and blanks go last, as in a spreadsheet.
+fn sort_key(text: Str) -> (Bool, F64, Text) {
+  (text.is_empty(), text.to_float() else 1e18, text.lower_ascii())
+}
+
+pub fn rows_sorted(sheet: Sheet, column: Size) -> Sheet {
+  var rows = copy sheet.rows
+  rows[1..].sort_by(cells => sort_key(cells.get(column) else ""))
+  Sheet { rows }
+}
+
+pub fn row_inserted(take sheet: Sheet, row: Size, cells: Str) -> Sheet {
+  sheet.rows.insert(row, sheet_of(cells).rows[0])
+  sheet
+}
+
+pub fn row_deleted(take sheet: Sheet, row: Size) -> Sheet {
+  _ = sheet.rows.remove(row)
+  sheet
+}
+
+pub fn zeros_stripped(take sheet: Sheet) -> Sheet {
+  for edit cells in sheet.rows {
+    if cells[code].to_int() is some(number) { cells[code] = "{number}" }
+  }
+
+  sheet
 }

@@ -12,6 +12,8 @@ pub fn Sheet.cell(self, row: Int, column: Int) -> Str {
   text
 }
 
+pub fn Sheet.at(self, place: Place) -> Str { @cell(place.row, place.column) }
+
 pub fn Sheet.width(self) -> Size {
   var widest: Size = 0
   for cells in @rows { widest = max(widest, cells.size) }
@@ -28,4 +30,17 @@ pub fn Sheet.heading_row(self) -> Size {
   }
 
   0
+}
+
+// Whether two sheets have the same rows, in any order.
+pub fn Sheet.has_same_rows(self, other: Sheet) -> Bool { @rows.sorted() == other.rows.sorted() }
+
+pub fn Sheet.with_cells(self, values: Map<Place, Text>) -> Sheet {
+  var rows = copy @rows
+  for place, value in values {
+    rows[place.row].grow_to(place.column + 1, "")
+    rows[place.row][place.column] = value
+  }
+
+  Sheet { rows }
 }

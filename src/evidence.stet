@@ -1,0 +1,17 @@
+// What the detectors are shown, and what they report.
+import ./values
+
+// One cell in the last save and in the new one. `row` is where it is in the new one.
+pub data Cell { row: Size, was: Str, now: Str }
+
+// Respelling a value, as a spreadsheet does, doesn't count.
+pub fn Cell.is_changed(self) -> Bool { @was != @now and values.loose(@was) != values.loose(@now) }
+
+// What happened to a column between two saves. `cells` has the rows that are in both, in the order
+// that they had in the first, so that sorting whole rows makes no difference to it.
+pub data Column { index: Size, cells: List<Cell> }
+
+pub type Slip = zeros_lost
+
+// An accident in one column, and the cells that are blamed on it.
+pub data Finding { slip: Slip, column: Size, cells: List<Cell> }

@@ -1,0 +1,177 @@
+// Remembers what accidents have destroyed, and carries that from each save to the next.
+import ./detect
+import ./evidence { Finding, Slip }
+import ./rows { Pairing }
+import ./sheet { Place, Sheet }
+import ./values
+
+// The rows and the column are where it happened, in the save that showed it.
+pub data Accident {
+  number: Int,
+  seen: Moment,
+  slip: Slip,
+  column: Size,
+  heading: Text,
+  first_row: Size,
+  last_row: Size,
+}
+
+// What a cell held just before an accident.
+pub data Loss { accident: Int, value: Text }
+
+// A cell can be caught in one accident after another. Its losses are oldest first, so the first has
+// the value that belongs there, and the others let a later accident be undone by itself.
+pub type Losses = List<Loss> where it.size > 0
+
+// The places are those of the latest save. `alarms` counts every accident so far, so that a number
+// is never used twice.
+pub data Repair {
+  losses: Map<Place, Losses> = Map(),
+  accidents: List<Accident> = [],
+  alarms: Int = 0,
+}
+
+// The cells in which the repaired copy differs from the latest save, and what it has there.
+pub fn Repair.corrections(self, latest: Sheet) -> Map<Place, Text> {
+  var corrections = Map<Place, Text>()
+  for place, losses in @losses {
+    if not values.is_same(losses[0].value, latest.at(place)) {
+      corrections[place] = losses[0].value
+    }
+  }
+
+  corrections
+}
+
+// Takes in a new save. This repair is for `before`, and the result is for `after`.
+pub fn Repair.following(self, before: Sheet, after: Sheet, seen: Moment) -> Repair {
+  pairing = @pairing(before, after)
+  undone = @undone_cells(before, after, pairing)
+  var next = Repair { ..self, losses: @carried_losses(before, after, pairing, undone) }
+  if not before.has_same_rows(after) {
+    for finding in detect.accidents(before, after, pairing, undone) {
+      losses = @with_new_losses(finding, pairing, next.alarms + 1)
+
+      // Putting cells right by hand can look like an accident, but leaves nothing to repair.
+      if losses.all((place, list) => values.is_same(list[0].value, after.at(place))) { continue }
+      for place, list in losses { next.losses[place] = list }
+      next.alarms += 1
+      next.accidents.push(describe(finding, next.alarms, seen, before, pairing))
+    }
+  }
+
+  next.close_settled(after)
+  next
+}
+
+// The new save may descend from the repaired copy, and not from the last save.
+fn Repair.pairing(self, before: Sheet, after: Sheet) -> Pairing {
+  direct = rows.pair(before, after)
+  if @losses.is_empty() or before.has_same_rows(after) { return direct }
+  repaired = before.with_cells(@corrections(before))
+  by_copy = rows.pair(repaired, after)
+  if by_copy.agreement(repaired, after) > direct.agreement(before, after) {
+    by_copy
+  } else {
+    direct
+  }
+}
+
+// The cells that have gone back to what they held before an accident, along with most of that
+// accident's other cells. One cell that does so alone was typed in, which is an edit.
+fn Repair.undone_cells(self, before: Sheet, after: Sheet, pairing: Pairing) -> Set<Place> {
+  var sizes = Map<Int, Int>(), returned = Map<Int, List<Place>>()
+  for place in pairing.places() {
+    origin = pairing.origin(place) else continue
+    losses = @losses.get(origin) else continue
+    is_edited = not values.is_same(before.at(origin), after.at(place))
+    for loss in losses {
+      sizes.increment(loss.accident)
+      if is_edited and values.is_same(loss.value, after.at(place)) {
+        returned.get_or_insert(loss.accident, []).push(place)
+      }
+    }
+  }
+
+  var undone = Set<Place>()
+  for accident, places in returned {
+    if places.size >= 2 and 4 * places.size >= 3 * sizes[accident] { undone.extend(places) }
+  }
+
+  undone
+}
+
+fn Repair.carried_losses(
+  self,
+  before: Sheet,
+  after: Sheet,
+  pairing: Pairing,
+  undone: Set<Place>,
+) -> Map<Place, Losses> {
+  var carried = Map<Place, Losses>()
+  for place in pairing.places() {
+    origin = pairing.origin(place) else continue
+    losses = @losses.get(origin) else continue
+    if values.is_same(before.at(origin), after.at(place)) {
+      carried[place] = losses
+    } else if undone.has(place) {
+      back_to = losses.find_where(loss => values.is_same(loss.value, after.at(place)))
+      if back_to is some(count) and count > 0 { carried[place] = copy losses[..count] }
+    }
+  }
+
+  carried
+}
+
+// The losses of each cell that a finding blames, with this accident's added.
+fn Repair.with_new_losses(
+  self,
+  finding: Finding,
+  pairing: Pairing,
+  accident: Int,
+) -> Map<Place, Losses> {
+  var blamed = Map<Place, Losses>()
+  for cell in finding.cells {
+    place = Place { row: cell.row, column: finding.column }
+    var losses = List<Loss>()
+    if pairing.origin(place) is some(origin) and @losses.get(origin) is some(earlier) {
+      losses.extend(earlier)
+    }
+
+    losses.push(Loss { accident, value: cell.was })
+    blamed[place] = losses
+  }
+
+  blamed
+}
+
+fn describe(
+  finding: Finding,
+  number: Int,
+  seen: Moment,
+  before: Sheet,
+  pairing: Pairing,
+) -> Accident {
+  old_column = pairing.columns[finding.column] else panic("only an old column can be damaged")
+  blamed_rows = finding.cells.map(cell => cell.row).sorted()
+  Accident {
+    number,
+    seen,
+    slip: finding.slip,
+    column: finding.column,
+    heading: before.cell(before.heading_row(), old_column),
+    first_row: blamed_rows[0],
+    last_row: blamed_rows[blamed_rows.size - 1],
+  }
+}
+
+// Forgets the accidents that have no cells left.
+fn Repair.close_settled(edit self, latest: Sheet) {
+  if @corrections(latest).is_empty() { @losses.clear() }
+  var open = Set<Int>()
+  for _, losses in @losses {
+    for loss in losses { open.add(loss.accident) }
+  }
+
+  @accidents.retain(accident => open.has(accident.number))
+}
