@@ -1,5 +1,7 @@
 // Lays two saves side by side, a column at a time, and asks each detector about them.
+import ./drags
 import ./evidence { Cell, Column, Finding }
+import ./order
 import ./rows { Pairing }
 import ./sheet { Place, Sheet }
 import ./zeros
@@ -11,12 +13,50 @@ pub fn accidents(
   pairing: Pairing,
   undone: Set<Place>,
 ) -> List<Finding> {
+  columns = changed_columns(before, after, pairing, undone)
+  if columns.is_empty() { return [] }
+  is_sorted_first = were_rows_sorted_first(before, pairing)
   var findings = List<Finding>()
-  for column in changed_columns(before, after, pairing, undone) {
-    if zeros.find(column.index, column.cells) is some(finding) { findings.push(finding) }
+  for column in columns {
+    found = in_column(column, column.cells)
+    found_after_sort = if is_sorted_first { in_column(column, column.in_new_order()) } else { [] }
+    findings.extend(if blamed(found_after_sort) > blamed(found) { found_after_sort } else { found })
   }
 
   findings
+}
+
+fn blamed(findings: [Finding]) -> Int { findings.sum(finding => finding.rows.size) }
+
+// `cells` are the column's, in the order that they're supposed to have had at the accident.
+fn in_column(column: Column, cells: [Cell]) -> List<Finding> {
+  var findings = drags.find(column.index, cells)
+  stripped = zeros.find(column.index, excused(cells, findings))
+  if stripped is some(finding) { findings.push(finding) }
+  findings
+}
+
+// Makes the cells that are already blamed look unchanged.
+fn excused(cells: [Cell], findings: [Finding]) -> List<Cell> {
+  taken = Set.of(findings.flat_map(finding => finding.rows))
+  cells.map(cell => if taken.has(cell.row) { Cell { ..cell, was: cell.now } } else { cell })
+}
+
+// Whether the rows are now sorted by what some column used to hold. Only then can an accident have
+// come after the sort. A sort by new values brings equal ones together, which looks like a drag.
+fn were_rows_sorted_first(before: Sheet, pairing: Pairing) -> Bool {
+  headings = before.heading_row()
+  new_order = pairing.rows.filter_map(origin => origin).filter(row => row > headings)
+  if new_order.is_sorted() { return false }
+  old_order = new_order.sorted()
+  for column in 0..before.width() {
+    if order.is_sorted(new_order.map(row => before.cell(row, column)))
+        and not order.is_sorted(old_order.map(row => before.cell(row, column))) {
+      return true
+    }
+  }
+
+  false
 }
 
 fn changed_columns(

@@ -11,7 +11,11 @@ pub fn Cell.is_changed(self) -> Bool { @was != @now and values.loose(@was) != va
 // that they had in the first, so that sorting whole rows makes no difference to it.
 pub data Column { index: Size, cells: List<Cell> }
 
-pub type Slip = zeros_lost
+pub fn Column.in_new_order(self) -> List<Cell> { @cells.sorted_by(cell => cell.row) }
 
-// An accident in one column, and the cells that are blamed on it.
-pub data Finding { slip: Slip, column: Size, cells: List<Cell> }
+pub type Slip = zeros_lost | dragged(Text)
+
+// An accident in one column, and the rows of the new save whose cells are blamed on it.
+pub data Finding { slip: Slip, column: Size, rows: List<Size> }
+
+pub fn rows_of(cells: [Cell]) -> List<Size> { cells.map(cell => cell.row) }

@@ -50,7 +50,7 @@ pub fn Repair.following(self, before: Sheet, after: Sheet, seen: Moment) -> Repa
   var next = Repair { ..self, losses: @carried_losses(before, after, pairing, undone) }
   if not before.has_same_rows(after) {
     for finding in detect.accidents(before, after, pairing, undone) {
-      losses = @with_new_losses(finding, pairing, next.alarms + 1)
+      losses = @with_new_losses(finding, before, pairing, next.alarms + 1)
 
       // Putting cells right by hand can look like an accident, but leaves nothing to repair.
       if losses.all((place, list) => values.is_same(list[0].value, after.at(place))) { continue }
@@ -127,18 +127,20 @@ fn Repair.carried_losses(
 fn Repair.with_new_losses(
   self,
   finding: Finding,
+  before: Sheet,
   pairing: Pairing,
   accident: Int,
 ) -> Map<Place, Losses> {
   var blamed = Map<Place, Losses>()
-  for cell in finding.cells {
-    place = Place { row: cell.row, column: finding.column }
-    var losses = List<Loss>()
-    if pairing.origin(place) is some(origin) and @losses.get(origin) is some(earlier) {
-      losses.extend(earlier)
+  for row in finding.rows {
+    place = Place { row, column: finding.column }
+    var losses = List<Loss>(), value = ""
+    if pairing.origin(place) is some(origin) {
+      value = before.at(origin)
+      if @losses.get(origin) is some(earlier) { losses.extend(earlier) }
     }
 
-    losses.push(Loss { accident, value: cell.was })
+    losses.push(Loss { accident, value })
     blamed[place] = losses
   }
 
@@ -153,7 +155,7 @@ fn describe(
   pairing: Pairing,
 ) -> Accident {
   old_column = pairing.columns[finding.column] else panic("only an old column can be damaged")
-  blamed_rows = finding.cells.map(cell => cell.row).sorted()
+  blamed_rows = finding.rows.sorted()
   Accident {
     number,
     seen,

@@ -60,3 +60,12 @@ pub fn zeros_stripped(take sheet: Sheet) -> Sheet {
 
   sheet
 }
+
+pub fn filled(take sheet: Sheet, column: Size, first: Size, last: Size, text: Str) -> Sheet {
+  for row in first..=last { sheet = typed(sheet, row, column, text) }
+  sheet
+}
+
+pub fn dragged(sheet: Sheet, column: Size, from: Size, to: Size) -> Sheet {
+  filled(sheet, column, min(from, to), max(from, to), sheet.cell(from, column))
+}

@@ -1,5 +1,5 @@
 // Finds codes that were taken for numbers, and lost their leading zeros.
-import ./evidence { Cell, Finding }
+import ./evidence { Cell, Finding, rows_of }
 import ./values
 
 fn has_leading_zeros(text: Str) -> Bool { values.without_leading_zeros(text) != text }
@@ -12,5 +12,5 @@ pub fn find(column: Size, cells: [Cell]) -> Finding? {
   // A spreadsheet strips them all. One code that's changed while others keep theirs is an edit.
   is_edit = stripped.size == 1 and cells.any(cell => has_leading_zeros(cell.now))
   if stripped.is_empty() or is_edit { return none }
-  Finding { slip: :zeros_lost, column, cells: stripped }
+  Finding { slip: :zeros_lost, column, rows: rows_of(stripped) }
 }
