@@ -1,9 +1,11 @@
 // Lays two saves side by side, a column at a time, and asks each detector about them.
 import ./drags
-import ./evidence { Cell, Column, Finding }
+import ./evidence { Added, Cell, Column, Finding }
 import ./order
 import ./rows { Pairing }
 import ./sheet { Place, Sheet }
+import ./shifts
+import ./values
 import ./zeros
 
 // No cell is blamed twice. The cells in `undone` have been put back, and count as unchanged.
@@ -30,7 +32,9 @@ fn blamed(findings: [Finding]) -> Int { findings.sum(finding => finding.rows.siz
 
 // `cells` are the column's, in the order that they're supposed to have had at the accident.
 fn in_column(column: Column, cells: [Cell]) -> List<Finding> {
-  var findings = drags.find(column.index, cells)
+  var findings = shifts.find(column, cells)
+  dragged = drags.find(column.index, excused(cells, findings))
+  findings.append(dragged)
   stripped = zeros.find(column.index, excused(cells, findings))
   if stripped is some(finding) { findings.push(finding) }
   findings
@@ -71,6 +75,7 @@ fn changed_columns(
   }
 
   paired.sort()
+  kept_rows = Set.of(paired.map(((old_row, _)) => old_row))
   var changed = List<Column>()
   for index, origin in pairing.columns {
     old_column = origin else continue
@@ -86,8 +91,25 @@ fn changed_columns(
       cells.push(Cell { row, was, now })
     }
 
-    if cells.any(cell => cell.was != cell.now) { changed.push(Column { index, cells }) }
+    if cells.all(cell => cell.was == cell.now) { continue }
+    var deleted = Set<Text>()
+    for old_row in 0..before.rows.size {
+      if not kept_rows.has(old_row) { deleted.add(values.loose(before.cell(old_row, old_column))) }
+    }
+
+    changed.push(Column { index, cells, added: added_cells(after, pairing, index), deleted })
   }
 
   changed
+}
+
+fn added_cells(after: Sheet, pairing: Pairing, column: Size) -> List<Added> {
+  var added = List<Added>()
+  for row, origin in pairing.rows {
+    if origin is not none { continue }
+    cell = Cell { row, was: "", now: after.cell(row, column) }
+    added.push(Added { cell, is_sparse: 2 * after.filled_cells(row) <= pairing.columns.size })
+  }
+
+  added
 }

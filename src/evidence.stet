@@ -9,11 +9,19 @@ pub fn Cell.is_changed(self) -> Bool { @was != @now and values.loose(@was) != va
 
 // What happened to a column between two saves. `cells` has the rows that are in both, in the order
 // that they had in the first, so that sorting whole rows makes no difference to it.
-pub data Column { index: Size, cells: List<Cell> }
+pub data Column {
+  index: Size,
+  cells: List<Cell>,
+  added: List<Added>,
+  deleted: Set<Text>,  // The values that deleted rows had here, spelled loosely.
+}
+
+// A cell in a new row. A sparse row is at least half blank.
+pub data Added { cell: Cell, is_sparse: Bool }
 
 pub fn Column.in_new_order(self) -> List<Cell> { @cells.sorted_by(cell => cell.row) }
 
-pub type Slip = zeros_lost | dragged(Text)
+pub type Slip = zeros_lost | dragged(Text) | shifted(rows_down: Int)
 
 // An accident in one column, and the rows of the new save whose cells are blamed on it.
 pub data Finding { slip: Slip, column: Size, rows: List<Size> }

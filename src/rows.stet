@@ -200,8 +200,8 @@ fn Matcher.label_column(self) -> Size? {
   })
 }
 
-// Pairs a row with the one that stood beside its neighbor, if they're alike or if that neighbor was
-// dragged over it.
+// Pairs a row with the one that stood beside its neighbor, if they're alike, if that neighbor was
+// dragged over it, or if it was blank.
 fn Matcher.pair_by_neighbors(edit self) {
   for to in 1..@after.size {
     if @origins[to - 1] is some(above) and above + 1 < @before.size {
@@ -222,7 +222,8 @@ fn Matcher.join_beside(edit self, pair: Pair, neighbor: Size) {
     code == @before[pair.from][column] or code == @after[neighbor][column]
   })
 
-  if is_dragged_over or @are_alike(pair) { @join(pair) }
+  was_blank = @before[pair.from].all(code => code == blank)
+  if is_dragged_over or was_blank or @are_alike(pair) { @join(pair) }
 }
 
 fn Matcher.agreement(self, pair: Pair) -> Int {

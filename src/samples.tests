@@ -69,3 +69,16 @@ pub fn filled(take sheet: Sheet, column: Size, first: Size, last: Size, text: St
 pub fn dragged(sheet: Sheet, column: Size, from: Size, to: Size) -> Sheet {
   filled(sheet, column, min(from, to), max(from, to), sheet.cell(from, column))
 }
+
+// Inserts blank cells at `row` if `distance` is positive, and otherwise deletes cells there.
+pub fn shifted(sheet: Sheet, columns: [Size], row: Size, distance: Int) -> Sheet {
+  var rows = copy sheet.rows
+  rows.grow_by(max(distance, 0), List.filled(sheet.width(), ""))
+  for at in row..rows.size {
+    for column in columns {
+      rows[at][column] = if at - distance < row { "" } else { sheet.cell(at - distance, column) }
+    }
+  }
+
+  Sheet { rows }
+}

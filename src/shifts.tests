@@ -1,0 +1,66 @@
+import ./samples {
+  code, colour, fabric, metres, price, row_deleted, row_inserted, rows_sorted, sheet_of, shifted,
+  stock, typed,
+}
+import ./session { saves }
+import ./sheet { Sheet }
+
+test "cells shifted down from anywhere go back, and the rows they spilled into are left out" {
+  (column, row, distance) = (each(0..5), each(1..=8), each(1, 2, 3))
+  day = saves([stock(), shifted(stock(), [column], row, distance)])
+  expect day.slips() == [(:shifted(distance), column)] and day.repaired() == stock()
+}
+
+test "cells shifted up go back, and so does the one that was deleted" {
+  (column, distance) = (each(0..5), each(-1, -2))
+  day = saves([stock(), shifted(stock(), [column], 2, distance)])
+  expect day.slips() == [(:shifted(distance), column)] and day.repaired() == stock()
+}
+
+test "several columns shifted together go back, even if they're most of the table" {
+  day = saves([stock(), shifted(stock(), [fabric, colour, price, metres], 3, 1)])
+  expect day.slips().size == 4 and day.repaired() == stock()
+}
+
+test "a long shift is found" {
+  before = Sheet { rows: List.filled_by(60, row => ["item {row}", "{row * 7}"]) }
+  day = saves([before, shifted(before, [1], 5, 23)])
+  expect day.slips() == [(:shifted(23), 1)] and day.repaired() == before
+}
+
+test "two shifts in one column are both found" {
+  day = saves([stock(), shifted(shifted(stock(), [price], 6, 1), [price], 1, 1)])
+  expect day.repaired() == stock()
+}
+
+test "inserting or deleting a whole row isn't a shift" {
+  expect saves([stock(), row_inserted(stock(), 3, each(",,,,", "9,Felt,red,6,1"))]).repair.alarms
+    == 0
+  expect saves([stock(), row_deleted(stock(), each(0..=8))]).repair.alarms == 0
+}
+
+test "prices that each go up a step aren't a shift" {
+  before = sheet_of("a,10 / b,11 / c,12 / d,13 / e,14 / f,15")
+  after = sheet_of("a,11 / b,12 / c,13 / d,14 / e,15 / f,16")
+  expect saves([before, after]).repair.alarms == 0
+}
+
+test "a cell that's edited in the same save as a shift keeps its value" {
+  row = each(3..=8)
+  day = saves([stock(), typed(shifted(stock(), [price], 3, 1), row, price, "77")])
+  expect day.repaired() == typed(stock(), row, price, "77")
+}
+
+test "a shift is found after rows were sorted, added or deleted in the same save" {
+  sorted = rows_sorted(stock(), fabric)
+  expect saves([stock(), shifted(sorted, [price], 2, 1)]).repaired() == sorted
+  damaged = shifted(stock(), [code], 2, 1)
+  expect saves([stock(), row_deleted(damaged, 5)]).repaired() == row_deleted(stock(), 5)
+  day = saves([stock(), row_inserted(damaged, 5, "9,Felt,red,6,1")])
+  expect day.repaired() == row_inserted(stock(), 5, "9,Felt,red,6,1")
+}
+
+test "a shift that's undone is closed, and isn't taken for a shift the other way" {
+  day = saves([stock(), shifted(stock(), [each(0..5)], 2, each(1, -1)), stock()])
+  expect day.repair.alarms == 1 and day.slips().is_empty()
+}
