@@ -5,6 +5,7 @@ import ./order
 import ./rows { Pairing }
 import ./sheet { Place, Sheet }
 import ./shifts
+import ./sorts
 import ./values
 import ./zeros
 
@@ -18,21 +19,46 @@ pub fn accidents(
   columns = changed_columns(before, after, pairing, undone)
   if columns.is_empty() { return [] }
   is_sorted_first = were_rows_sorted_first(before, pairing)
+  sorted = columns.map(column => {
+    found = sorts.find_sorted(column, column.cells)
+    if found is none and is_sorted_first {
+      sorts.find_sorted(column, column.in_new_order())
+    } else {
+      found
+    }
+  })
+
+  leader = sorted.find_where(found => found is not none)
   var findings = List<Finding>()
-  for column in columns {
-    found = in_column(column, column.cells)
-    found_after_sort = if is_sorted_first { in_column(column, column.in_new_order()) } else { [] }
-    findings.extend(if blamed(found_after_sort) > blamed(found) { found_after_sort } else { found })
+  for at, column in columns {
+    carried = if leader is some(other) { sorts.find_carried(column, columns[other]) } else { none }
+    by_sort = sorted[at] else carried
+    found = in_column(column, column.cells, by_sort)
+    found_after_sort = if is_sorted_first {
+      in_column(column, column.in_new_order(), by_sort)
+    } else {
+      []
+    }
+
+    findings.extend(if weight(found_after_sort) > weight(found) { found_after_sort } else { found })
   }
 
   findings
 }
 
-fn blamed(findings: [Finding]) -> Int { findings.sum(finding => finding.rows.size) }
+// How much some findings explain. Calling a column scrambled is a last resort.
+fn weight(findings: [Finding]) -> Int {
+  findings.sum(finding => if finding.slip is :scrambled { 1 } else { finding.rows.size })
+}
 
 // `cells` are the column's, in the order that they're supposed to have had at the accident.
-fn in_column(column: Column, cells: [Cell]) -> List<Finding> {
+fn in_column(column: Column, cells: [Cell], by_sort: Finding?) -> List<Finding> {
   var findings = shifts.find(column, cells)
+  if by_sort is some(sort) and sort.rows.size >= weight(findings) { findings = [sort] }
+  if findings.is_empty() and sorts.find_scrambled(column, cells) is some(finding) {
+    findings.push(finding)
+  }
+
   dragged = drags.find(column.index, excused(cells, findings))
   findings.append(dragged)
   stripped = zeros.find(column.index, excused(cells, findings))

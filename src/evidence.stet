@@ -21,7 +21,13 @@ pub data Added { cell: Cell, is_sparse: Bool }
 
 pub fn Column.in_new_order(self) -> List<Cell> { @cells.sorted_by(cell => cell.row) }
 
-pub type Slip = zeros_lost | dragged(Text) | shifted(rows_down: Int)
+pub type Slip =
+  | sorted     // The column was sorted without its rows.
+  | carried    // It was moved by such a sort of another column.
+  | scrambled  // Its values have changed places, but aren't in an order that we know.
+  | shifted(rows_down: Int)
+  | dragged(Text)
+  | zeros_lost
 
 // An accident in one column, and the rows of the new save whose cells are blamed on it.
 pub data Finding { slip: Slip, column: Size, rows: List<Size> }

@@ -54,3 +54,17 @@ expect number_in("£1,200.50") == 1200.5 and number_in("1.200,5 €") == 1200.5
 expect number_in("1,200") == 1200.0 and number_in("A12") is none and number_in("") is none
 expect is_sorted(["9", "10", "apple", "Bean", ""]) and is_sorted(["b", "a", "10", "9", ""])
 expect is_sorted(["10", "9", "Bean", "apple"]) and not is_sorted(["b", "c", "a"])
+
+// The fewest items that have to be taken out to leave the rest in order.
+pub fn disorder(ranks: [Int]) -> Int {
+  // `ends[n]` is the lowest rank that can end n + 1 items that are in order.
+  var ends = List<Int>()
+  for rank in ranks {
+    at = ends.partition_point(end => end <= rank)
+    if at == ends.size { ends.push(rank) } else { ends[at] = rank }
+  }
+
+  ranks.size - ends.size
+}
+
+expect disorder([1, 1, 2]) == 0 and disorder([9, 1, 2, 0, 3]) == 2 and disorder([]) == 0

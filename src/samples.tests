@@ -82,3 +82,26 @@ pub fn shifted(sheet: Sheet, columns: [Size], row: Size, distance: Int) -> Sheet
 
   Sheet { rows }
 }
+
+// Sorts just these columns, by the first of them, from row `first` through row `last`.
+pub fn part_sorted(
+  sheet: Sheet,
+  columns: [Size],
+  first: Size,
+  last: Size,
+  is_falling: Bool = false,
+) -> Sheet {
+  var sources = List.filled_by(last + 1 - first, at => first + at)
+  sources.sort_by(row => sort_key(sheet.cell(row, columns[0])))
+  if is_falling { sources.reverse() }
+  var rows = copy sheet.rows
+  for at, source in sources {
+    for column in columns { rows[first + at][column] = sheet.cell(source, column) }
+  }
+
+  Sheet { rows }
+}
+
+pub fn column_sorted(sheet: Sheet, column: Size, is_falling: Bool = false) -> Sheet {
+  part_sorted(sheet, [column], 1, sheet.rows.size - 1, is_falling)
+}

@@ -1,0 +1,88 @@
+import ./samples {
+  code, colour, column_sorted, dragged, fabric, metres, part_sorted, price, row_deleted,
+  row_inserted, rows_sorted, sheet_of, stock, typed, zeros_stripped,
+}
+import ./session { saves }
+import ./sheet { Sheet }
+
+test "any column that's sorted alone goes back" {
+  column = each(0..5)
+  day = saves([stock(), column_sorted(stock(), column, each(false, true))])
+  expect day.slips() == [(:sorted, column)] and day.repaired() == stock()
+}
+
+test "a sort of part of a column, or one that took the heading along, goes back" {
+  (first, last) = each((0, 8), (2, 6))
+  day = saves([stock(), part_sorted(stock(), [price], first, last)])
+  expect day.slips() == [(:sorted, price)] and day.repaired() == stock()
+}
+
+test "columns that were sorted together without the rest go back" {
+  day = saves([stock(), part_sorted(stock(), [fabric, colour, price], 1, 8)])
+  expect day.slips() == [(:sorted, fabric), (:carried, colour), (:carried, price)]
+  expect day.repaired() == stock()
+}
+
+test "dates, whose order we don't know, go back too" {
+  before = sheet_of("a,1 May / b,9 Jan / c,3 Jul / d,2 Feb / e,7 Jun / f,5 Apr")
+  day = saves([before, sheet_of("a,9 Jan / b,2 Feb / c,5 Apr / d,1 May / e,7 Jun / f,3 Jul")])
+  expect day.slips() == [(:scrambled, 1)] and day.repaired() == before
+}
+
+test "sorting whole rows is no accident, even along with edits" {
+  edited = typed(typed(stock(), 2, price, "9.75"), 3, price, "31")
+  day = saves([stock(), rows_sorted(each(stock(), edited), each(0..5))])
+  expect day.repair.alarms == 0
+}
+
+test "numbers that all go up a step haven't been sorted or scrambled" {
+  step = each(1, 7)
+  before = Sheet { rows: List.filled_by(30, row => ["item {row}", "{row * step % 30}"]) }
+  after = Sheet { rows: List.filled_by(30, row => ["item {row}", "{row * step % 30 + 1}"]) }
+  expect saves([before, after]).repair.alarms == 0
+}
+
+test "a cell that's edited in the same save as a sort keeps its value" {
+  (row, value) = (each(1..=8), each("77", "31", "4.10"))
+  sorted = column_sorted(stock(), price)
+  if sorted.cell(row, price) == value { return }
+  day = saves([stock(), typed(sorted, row, price, value)])
+  expect day.repaired() == typed(stock(), row, price, value)
+}
+
+test "a sort is found along with a sort of the rows, before it or after it" {
+  column = each(code, colour, price)
+  sorted = rows_sorted(stock(), fabric)
+  expect saves([stock(), column_sorted(sorted, column)]).repaired() == sorted
+  expect saves([stock(), rows_sorted(column_sorted(stock(), column), fabric)]).repaired() == sorted
+}
+
+test "a sort is found along with a row that's added or deleted" {
+  damaged = column_sorted(stock(), each(code, price))
+  expect saves([stock(), row_deleted(damaged, 3)]).repaired() == row_deleted(stock(), 3)
+  day = saves([stock(), row_inserted(damaged, 3, "9,Felt,red,6,1")])
+  expect day.repaired() == row_inserted(stock(), 3, "9,Felt,red,6,1")
+}
+
+test "codes that are stripped and sorted in one save get back both their zeros and their rows" {
+  expect saves([stock(), column_sorted(zeros_stripped(stock()), code)]).repaired() == stock()
+}
+
+test "sorting the other way, to undo a sort, only makes another" {
+  column = each(0..5)
+  day = saves([stock(), column_sorted(stock(), column), column_sorted(stock(), column, true)])
+  expect day.repaired() == stock()
+}
+
+test "undoing a later accident leaves the sort to be repaired" {
+  sorted = column_sorted(stock(), price)
+  day = saves([stock(), sorted, dragged(sorted, price, 2, 7), sorted])
+  expect day.slips() == [(:sorted, price)] and day.repaired() == stock()
+}
+
+test "the repaired copy can be worked on and saved over the table" {
+  damaged = part_sorted(stock(), [fabric, colour, price], 1, 8)
+  adopted = rows_sorted(typed(stock(), 2, metres, "3"), each(0..5))
+  day = saves([stock(), damaged, adopted])
+  expect day.repair.alarms == 3 and day.slips().is_empty()
+}
