@@ -32,7 +32,7 @@ pub fn accidents(
   var findings = List<Finding>()
   for at, column in columns {
     carried = if leader is some(other) { sorts.find_carried(column, columns[other]) } else { none }
-    by_sort = sorted[at] else carried
+    by_sort = copy (sorted[at] else carried)
     found = in_column(column, column.cells, by_sort)
     found_after_sort = if is_sorted_first {
       in_column(column, column.in_new_order(), by_sort)

@@ -5,13 +5,16 @@ import ./values
 // Fewer cells than this are as likely to have been typed one by one.
 const min_overwritten = 3
 
-// A value that's typed and then filled down is usually meant, so it takes more to doubt it.
-const min_overwritten_by_new_value = 5
+// It takes more to doubt a value that was typed and then filled down, which is usually meant, or a
+// run in a column that's been retyped throughout, which may be chance.
+const min_overwritten_if_unsure = 5
 
 pub fn find(column: Size, cells: [Cell]) -> List<Finding> {
   var findings = List<Finding>()
+  changed = cells.count(cell => cell.is_changed())
   for run in cells.chunks_by(cell => cell.now) {
-    if dragged_over(run) is some(blamed) {
+    is_retyped = 2 * (changed - run.count(cell => cell.is_changed())) > cells.size - run.size
+    if dragged_over(run, is_retyped) is some(blamed) {
       findings.push(Finding { slip: :dragged(copy run[0].now), column, rows: blamed })
     }
   }
@@ -20,7 +23,7 @@ pub fn find(column: Size, cells: [Cell]) -> List<Finding> {
 }
 
 // Given neighboring cells that now hold one value, returns the rows that it was dragged over.
-fn dragged_over(run: [Cell]) -> List<Size>? {
+fn dragged_over(run: [Cell], is_retyped: Bool) -> List<Size>? {
   if run[0].now.is_empty() { return none }
   first = try run.find_where(cell => cell.is_changed())
   last = try run.find_last_where(cell => cell.is_changed())
@@ -35,11 +38,7 @@ fn dragged_over(run: [Cell]) -> List<Size>? {
 
   // Filling in blanks loses nothing, and nor does a new price for a group that shared the old one.
   lost = blamed.map(cell => values.loose(cell.was)).filter(text => not text.is_empty())
-  is_accident = if is_new_value {
-    lost.size >= min_overwritten_by_new_value and lost.any(text => text != lost[0])
-  } else {
-    lost.size >= min_overwritten
-  }
-
-  if is_accident { rows_of(blamed) } else { none }
+  if is_new_value and lost.all(text => text == lost[0]) { return none }
+  needed = if is_new_value or is_retyped { min_overwritten_if_unsure } else { min_overwritten }
+  if lost.size >= needed { rows_of(blamed) } else { none }
 }

@@ -34,6 +34,12 @@ test "scattered edits in a column that's mostly one value aren't a drag" {
   expect saves([before, filled(before, 1, 0, 6, "yes")]).repair.alarms == 0
 }
 
+test "a short run of one number in a stocktake is chance" {
+  before = sheet_of("a,17 / b,24 / c,33 / d,29 / e,7 / f,32 / g,36")
+  after = sheet_of("a,19 / b,38 / c,33 / d,33 / e,33 / f,33 / g,3")
+  expect saves([before, after]).repair.alarms == 0
+}
+
 test "a drag is found whether the rows were sorted before it or after it" {
   by = each(fabric, price)
   sorted = rows_sorted(stock(), by)

@@ -101,8 +101,12 @@ fn Matcher.pair_rows_that_stayed(edit self) {
 
   // Rows that look the same in the still columns may have been sorted among themselves, unless just
   // one column has changed, and few rows came through whole.
-  old_rows = Set.of(differing.map(row => @before[row]))
-  intact = differing.count(row => old_rows.has(@after[row]))
+  old_rows = Set.of(differing.map(row => @before[row]) + @before[size..])
+  new_rows = Set.of(differing.map(row => @after[row]) + @after[size..])
+  intact = max(
+    differing.count(row => old_rows.has(@after[row])),
+    differing.count(row => new_rows.has(@before[row])),
+  )
   is_one_column = still.size == @width - 1 and 2 * intact < differing.size
   for row in 0..size {
     key = old_keys[row]

@@ -48,6 +48,11 @@ test "codes that differ only in their zeros aren't mixed up" {
   expect origins_of("code,name / 7,silk / 007,silk", "code,name / 007,silk / 7,silk") == "0 2 1"
 }
 
+test "a row near the end isn't taken for an edit of the one that was added or deleted above it" {
+  expect origins_of("a,1 / b,1 / c,1", "a,1 / c,1") == "0 2"
+  expect origins_of("a,1 / c,1", "a,1 / b,1 / c,1") == "0 - 1"
+}
+
 table Word | text: Str {
   blank    | ""
   seven    | "7"

@@ -44,29 +44,32 @@ fn Exchange.has_surely_moved(self, cell: Cell) -> Bool {
   cell.is_changed() and @put_in[value] <= (@taken_out.get(value) else 0)
 }
 
+// Whether most of the changes only moved values around.
+fn Exchange.is_mostly_moves(self) -> Bool { @different_moved() >= 2 and 2 * @moved() > @changed() }
+
 pub fn find_sorted(column: Column, cells: [Cell]) -> Finding? {
   exchange = Exchange.new(cells, column.deleted)
-  moved = exchange.moved()
-  if exchange.different_moved() < 2 or 2 * moved <= exchange.changed() { return none }
+  if not exchange.is_mostly_moves() { return none }
 
   // The sort covered the whole column, but for a heading that's still there, or else just the part
   // where values have moved.
   var ranges: List<[Cell]> = [if cells[0].is_changed() { cells } else { cells[1..] }]
-  if moved >= min_moved_in_part {
-    first = try cells.find_where(cell => exchange.has_surely_moved(cell))
-    last = try cells.find_last_where(cell => exchange.has_surely_moved(cell))
-    ranges.push(cells[first..last + 1])
+  if cells.find_where(cell => exchange.has_surely_moved(cell)) is some(first)
+      and cells.find_last_where(cell => exchange.has_surely_moved(cell)) is some(last) {
+    part = cells[first..last + 1]
+    moved = Exchange.new(part, column.deleted).moved()
+    if moved >= min_moved_in_part and 2 * moved > exchange.changed() { ranges.push(part) }
   }
 
   readings = ranges.flat_map(range => {
-    Order.all.filter_map(by => rows_sorted_by(by, range, column.deleted, moved))
+    Order.all.filter_map(by => rows_sorted_by(by, range, column.deleted))
   })
 
   Finding { slip: :sorted, column: column.index, rows: try readings.max_by(rows => rows.size) }
 }
 
 // Returns the rows to blame, if these cells were sorted in this order.
-fn rows_sorted_by(by: Order, cells: [Cell], deleted: Set<Text>, moved: Int) -> List<Size>? {
+fn rows_sorted_by(by: Order, cells: [Cell], deleted: Set<Text>) -> List<Size>? {
   ranks = by.ranks(cells.map(cell => cell.was) + cells.map(cell => cell.now))
   (old_ranks, new_ranks) = (ranks[..cells.size], ranks[cells.size..])
 
@@ -79,10 +82,12 @@ fn rows_sorted_by(by: Order, cells: [Cell], deleted: Set<Text>, moved: Int) -> L
     if known.has(values.loose(cell.now)) { new_order.push(new_ranks[at]) }
   }
 
-  out_of_order = order.disorder(new_order)
-  if 4 * out_of_order > moved or order.disorder(old_order) <= out_of_order { return none }
-
   exchange = Exchange.new(cells, deleted)
+  out_of_order = order.disorder(new_order)
+  if 4 * out_of_order > exchange.moved() or order.disorder(old_order) <= out_of_order {
+    return none
+  }
+
   expected = old_ranks.sorted()
   var rows = List<Size>()
   for at, cell in cells {
@@ -137,7 +142,7 @@ pub fn find_carried(column: Column, leader: Column) -> Finding? {
     if cell.is_changed() and exchange.has_surely_moved(pairs[at]) { rows.push(cell.row) }
   }
 
-  if rows.size < 2 or 2 * exchange.moved() <= exchange.changed() { return none }
+  if rows.size < 2 or not exchange.is_mostly_moves() { return none }
   Finding { slip: :carried, column: column.index, rows }
 }
 

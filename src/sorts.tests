@@ -42,6 +42,17 @@ test "numbers that all go up a step haven't been sorted or scrambled" {
   expect saves([before, after]).repair.alarms == 0
 }
 
+fn counts(text: Str) -> Sheet {
+  numbers = text.words().list()
+  Sheet { rows: List.filled_by(numbers.size, row => ["item {row}", copy numbers[row]]) }
+}
+
+test "a stocktake in which a few new numbers happen to be in order isn't a sort" {
+  before = counts("metres 29 22 5 7 33 35 10 26 9 18 18 30 28 25 16")
+  after = counts("metres 30 18 22 30 1 26 23 15 7 10 0 39 33 27 9")
+  expect saves([before, after]).repair.alarms == 0
+}
+
 test "a cell that's edited in the same save as a sort keeps its value" {
   (row, value) = (each(1..=8), each("77", "31", "4.10"))
   sorted = column_sorted(stock(), price)
