@@ -1,6 +1,6 @@
 // Lays two saves side by side, a column at a time, and asks each detector about them.
 import ./drags
-import ./evidence { Added, Cell, Column, Finding }
+import ./evidence { Added, Cell, Column, Finding, rows_of }
 import ./order
 import ./rows { Pairing }
 import ./sheet { Place, Sheet }
@@ -63,6 +63,13 @@ fn in_column(column: Column, cells: [Cell], by_sort: Finding?) -> List<Finding> 
   findings.append(dragged)
   stripped = zeros.find(column.index, excused(cells, findings))
   if stripped is some(finding) { findings.push(finding) }
+
+  // A value that was typed just before its column moved has gone to the wrong row with the rest.
+  if findings.first()?.slip is some(:sorted | :carried | :scrambled | :shifted(_)) {
+    unexplained = rows_of(excused(cells, findings).filter(cell => cell.is_changed()))
+    findings[0].unexplained = unexplained.sorted()
+  }
+
   findings
 }
 

@@ -30,6 +30,7 @@ pub type Slip =
   | zeros_lost
 
 // An accident in one column, and the rows of the new save whose cells are blamed on it.
-pub data Finding { slip: Slip, column: Size, rows: List<Size> }
+// `unexplained` has the rows whose cells also changed, but don't fit it.
+pub data Finding { slip: Slip, column: Size, rows: List<Size>, unexplained: List<Size> = [] }
 
 pub fn rows_of(cells: [Cell]) -> List<Size> { cells.map(cell => cell.row) }

@@ -14,7 +14,16 @@ pub data Accident {
   heading: Text,
   first_row: Size,
   last_row: Size,
+  doubts: List<Doubt>,
 }
+
+// A save that couldn't be recorded is compared again, at a later time and perhaps with more in it.
+pub fn Accident.is_same(self, other: Accident) -> Bool {
+  @number == other.number and @slip == other.slip and @column == other.column
+}
+
+// A cell that changed along with an accident but isn't blamed on it, for a person to check.
+pub data Doubt { row: Size, was: Text, now: Text }
 
 // What a cell held just before an accident.
 pub data Loss { accident: Int, value: Text }
@@ -56,7 +65,7 @@ pub fn Repair.following(self, before: Sheet, after: Sheet, seen: Moment) -> Repa
       if losses.all((place, list) => values.is_same(list[0].value, after.at(place))) { continue }
       for place, list in losses { next.losses[place] = list }
       next.alarms += 1
-      next.accidents.push(describe(finding, next.alarms, seen, before, pairing))
+      next.accidents.push(describe(finding, next.alarms, seen, before, after, pairing))
     }
   }
 
@@ -152,6 +161,7 @@ fn describe(
   number: Int,
   seen: Moment,
   before: Sheet,
+  after: Sheet,
   pairing: Pairing,
 ) -> Accident {
   old_column = pairing.columns[finding.column] else panic("only an old column can be damaged")
@@ -164,6 +174,10 @@ fn describe(
     heading: before.cell(before.heading_row(), old_column),
     first_row: blamed_rows[0],
     last_row: blamed_rows[blamed_rows.size - 1],
+    doubts: finding.unexplained.map(row => {
+      old_row = pairing.rows[row] else panic("only an old row can have changed")
+      Doubt { row, was: before.cell(old_row, old_column), now: after.cell(row, finding.column) }
+    }),
   }
 }
 

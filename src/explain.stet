@@ -1,0 +1,106 @@
+// Puts accidents and their repair into plain words.
+import printf
+import zone { Zone }
+import ./repair { Accident, Doubt, Repair }
+import ./sheet { Place, Sheet }
+
+// Describes the open accidents that aren't among those `told`, with up to `max_cells` of the cells
+// of each.
+pub fn accidents(
+  repair: Repair,
+  latest: Sheet,
+  local: Zone,
+  told: [Accident],
+  max_cells: Size,
+) -> Text {
+  corrections = repair.corrections(latest)
+  repaired = latest.with_cells(corrections)
+  var text = ""
+  for accident in repair.accidents {
+    if told.any(other => other.is_same(accident)) { continue }
+    places = corrections.keys()
+      .filter(place => repair.losses[place].any(loss => loss.accident == accident.number))
+      .sorted_by(place => place.row)
+
+    text.add("Accident {accident.number}, seen {moment(accident.seen, local)}\n")
+    text.add("  {what_happened(accident)}\n")
+    text.add("  The repair changes {places.size.with_noun("cell", "cells")}:\n")
+    add_list(edit text, places, max_cells, place => correction(place, latest, repaired))
+    if not accident.doubts.is_empty() {
+      text.add("  These also changed in that save, and were left alone. Please check them:\n")
+      add_list(edit text, accident.doubts, max_cells, doubt => doubtful(doubt, accident.column))
+    }
+
+    text.add("\n")
+  }
+
+  text
+}
+
+fn add_list<T>(edit text: Text, items: [T], max_items: Size, line: fn(T) -> Text) {
+  for item in items.first_items(max_items) { text.add("    {line(item)}\n") }
+  if items.size > max_items {
+    text.add("    and {(items.size - max_items).with_commas()} more\n")
+  }
+}
+
+fn what_happened(accident: Accident) -> Text {
+  heading = if accident.heading.is_empty() { "" } else { " ({printable(accident.heading)})" }
+  column = "column {column_letters(accident.column)}{heading}"
+  rows = if accident.first_row == accident.last_row {
+    "row {accident.first_row + 1}"
+  } else {
+    "rows {accident.first_row + 1} to {accident.last_row + 1}"
+  }
+
+  misplaced = "which left values beside the wrong products in {rows}"
+  match accident.slip {
+    :sorted => "It looks as if {column} was sorted without the rest of its rows, {misplaced}."
+    :carried => "It looks as if {column} was caught up in a sort of only some columns, {misplaced}."
+    :scrambled => "It looks as if {column} was reordered without the rest of its rows, {misplaced}."
+    :shifted(distance) => {
+      (cause, way) = if distance > 0 { ("inserted", "down") } else { ("deleted", "up") }
+      "It looks as if cells were {cause} in {column} alone, so that those in {rows} slid {way} by "
+        + "{distance.abs().with_noun("row", "rows")}."
+    }
+    :dragged(value) => "It looks as if {shown(value)} was dragged over {rows} of {column}."
+    :zeros_lost =>
+      "It looks as if the codes in {column} were read as numbers, and lost their leading zeros."
+  }
+}
+
+// Names the row by the first of its other cells, since row numbers change with every sort.
+fn correction(place: Place, latest: Sheet, repaired: Sheet) -> Text {
+  var label = ""
+  for column, text in repaired.rows[place.row] {
+    if column != place.column and not text.is_empty() {
+      label = " ({printable(text)})"
+      break
+    }
+  }
+
+  "{address(place)}{label}: {shown(latest.at(place))} goes back to {shown(repaired.at(place))}"
+}
+
+fn doubtful(doubt: Doubt, column: Size) -> Text {
+  "{address(Place { row: doubt.row, column })} was {shown(doubt.was)}, and became {shown(doubt.now)}"
+}
+
+fn shown(value: Str) -> Text {
+  if value.is_empty() { "a blank" } else { "\"{printable(value)}\"" }
+}
+
+// A cell mustn't be able to break a line or send commands to a terminal.
+fn printable(text: Str) -> Text { printf.replace_control_chars(text) }
+
+fn address(place: Place) -> Text { "{column_letters(place.column)}{place.row + 1}" }
+
+fn column_letters(column: Int) -> Text {
+  letter = Char(u8(Int('A') + column % 26))
+  if column < 26 { "{letter}" } else { "{column_letters(column / 26 - 1)}{letter}" }
+}
+
+fn moment(at: Moment, local: Zone) -> Text {
+  wall = local.to_local(at)
+  "{wall.date} at {wall.time.hour.zero_pad(2)}:{wall.time.minute.zero_pad(2)}"
+}

@@ -1,0 +1,44 @@
+import ./samples {
+  colour, column_sorted, dragged, fabric, part_sorted, price, shifted, stock, typed, zeros_stripped,
+}
+import ./session { saves }
+
+fn explained(after: Sheet, max_cells: Size) -> Text {
+  accidents(saves([stock(), after]).repair, after, Zone.new_utc(), [], max_cells)
+}
+
+fn summary(after: Sheet) -> Text { copy explained(after, 0).lines()[1].trim() }
+
+test "a report has the accident, its cells and the edits that may be part of it" {
+  effect = "which left values beside the wrong products in rows 2 to 9"
+  expect explained(typed(column_sorted(stock(), price), 4, price, "13"), 2) == """
+    Accident 1, seen 1970-01-01 at 00:00
+      It looks as if column D (price) was sorted without the rest of its rows, {effect}.
+      The repair changes 7 cells:
+        D2 (0412): "4.10" goes back to "12.50"
+        D3 (0077): "9.75" goes back to "31"
+        and 5 more
+      These also changed in that save, and were left alone. Please check them:
+        D5 was "24", and became "13"
+
+
+    """
+}
+
+test "each kind of accident has its own words" {
+  expect summary(dragged(stock(), fabric, 2, 6))
+    == "It looks as if \"Silk\" was dragged over rows 4 to 7 of column B (fabric)."
+  expect summary(shifted(stock(), [price], 3, 1)).ends_with("in rows 4 to 10 slid down by 1 row.")
+  expect summary(shifted(stock(), [price], 3, -2)).contains("cells were deleted in column D")
+  expect summary(zeros_stripped(stock())).contains("column A (code) were read as numbers")
+  expect explained(part_sorted(stock(), [fabric, colour], 1, 8), 0)
+    .contains("C (colour) was caught")
+}
+
+test "a cell can't break a line or reach the terminal" {
+  expect not shown("a\u{1b}[2J\r\nb").chars.any(char => char.is_unsafe_to_print())
+}
+
+test "columns are lettered as in a spreadsheet" {
+  expect [0, 25, 26, 701, 702].map(column_letters) == ["A", "Z", "AA", "ZZ", "AAA"]
+}
