@@ -37,6 +37,10 @@ pub fn accidents(
   text
 }
 
+pub fn advice(table_name: Str, copy_name: Str) -> Text {
+  "{copy_name} is a repaired copy that has every later edit. If it's right, copy it over {table_name}.\n"
+}
+
 fn add_list<T>(edit text: Text, items: [T], max_items: Size, line: fn(T) -> Text) {
   for item in items.first_items(max_items) { text.add("    {line(item)}\n") }
   if items.size > max_items {

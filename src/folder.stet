@@ -1,0 +1,70 @@
+// The table's folder. This is the only module that changes files, and it has no way to name the
+// table when it does.
+import file_details
+import io
+import system
+
+pub type SideFile = repaired_copy | report | state | edited_copy(number: Int)
+
+pub type Folder { handle: io.Folder, pub readonly table_name: Text }
+
+pub fn open(path: Path, table_name: Str) -> Folder {
+  Folder { handle: io.Folder.open_to_edit(path), table_name: copy table_name }
+}
+
+pub fn Folder.name_of(self, file: SideFile) -> Text {
+  // The name is longer than the table's, so they're never the same.
+  claim result.size > @table_name.size
+
+  dot = @table_name.find_last('.') else @table_name.size
+  (stem, extension) = (@table_name[..dot], @table_name[dot..])
+  match file {
+    :repaired_copy => "{stem}.repaired{extension}"
+    :edited_copy(number) => "{stem}.repaired.edited-{number}{extension}"
+    :report => "{@table_name}.alarm.txt"
+    :state => ".{@table_name}.alarm-state"
+  }
+}
+
+pub fn Folder.table_stat(self) -> system.Stat? { @handle.stat(@table_name) }
+pub fn Folder.read_table(self) -> List<u8> { @handle.read(@table_name) }
+
+// Keeps other runs of this program out. It doesn't get in the way of anyone who saves the table.
+pub fn Folder.lock(self) -> io.Lock { @handle.lock(30s) }
+
+pub fn Folder.read(self, file: SideFile) -> List<u8>? {
+  @handle.read(@name_of(file)) catch io.Error { reason: :missing, .. } { none }
+}
+
+// Makes a file hold `contents`, or removes it if that's none. It's left alone if it's right
+// already.
+pub fn Folder.put(self, file: SideFile, contents: List<u8>?) {
+  if @read(file) == contents { return }
+  name = @name_of(file)
+  bytes = contents else return @handle.remove(name)
+  @handle.save(name, bytes, 0o600)
+  @share_like_table(name)
+}
+
+// These files have the table's prices in them, so they're open to the same people. They stay
+// private if that can't be arranged, or if they'd become read-only.
+fn Folder.share_like_table(self, name: Str) {
+  original = @handle.open(@table_name) catch io.Error { reason: :missing, .. } { return }
+  if (file_details.metadata_of(original).mode & 0o200) == 0 { return }
+  _ = file_details.copy_permissions(
+    original,
+    @handle.open(name),
+    0o666,
+  ) catch io.Error { reason: :denied, .. } {
+    return
+  }
+}
+
+// Gives the repaired copy a name that's free, and returns that name.
+pub fn Folder.set_copy_aside(self) -> Text {
+  var number = 1
+  while @handle.exists(@name_of(:edited_copy(number))) { number += 1 }
+  name = @name_of(:edited_copy(number))
+  @handle.rename_new(@name_of(:repaired_copy), name)
+  name
+}

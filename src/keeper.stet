@@ -1,0 +1,71 @@
+// Takes in a settled save, and brings the files beside the table up to date.
+import io
+import system
+import zone { Zone }
+import ./explain
+import ./folder { Folder }
+import ./memory { Digest, Memory }
+
+pub data DamagedState { name: Text }
+
+pub DamagedState is Shown {
+  fn text(self) -> Text {
+    "{@name} is damaged, or is from a later version. Remove it to start afresh"
+  }
+}
+
+// The table isn't as it was when it settled.
+pub data SavedAgain {}
+
+// An accident is worth telling even if the files couldn't be written, so that failure is in here.
+pub data Outcome { memory: Memory, set_aside: Text? = none, write_failure: io.Error? = none }
+
+// `settled` is how the table looked when it was found to have settled.
+pub fn take_in_save(folder: Folder, settled: system.Stat?, local: Zone) -> Outcome {
+  // The table is read under the lock, so that two runs can't take in its saves out of order.
+  _lock = folder.lock()
+  source = folder.read_table()
+  if folder.table_stat() != settled { fail SavedAgain {} }
+
+  (known, own_copies) = recall(folder)
+  record(folder, memory.take_in(known, source, Clock.now()), own_copies, local)
+}
+
+fn recall(folder: Folder) -> (Memory?, List<Digest>) {
+  encoded = folder.read(:state) else return (none, [])
+  (known, own_copies) = memory.decode(encoded)
+    else fail DamagedState { name: folder.name_of(:state) }
+  (known, own_copies)
+}
+
+fn record(folder: Folder, take known: Memory, own_copies: [Digest], local: Zone) -> Outcome {
+  set_aside = write_files(folder, known, own_copies, local) catch e {
+    return Outcome { memory: known, write_failure: e }
+  }
+
+  Outcome { memory: known, set_aside }
+}
+
+// Returns the new name of a repaired copy that someone had edited. The state goes first, since the
+// other files can be made again from it. It names both the copy that's there and the one to come,
+// so that either is recognized after a crash.
+fn write_files(folder: Folder, known: Memory, own_copies: [Digest], local: Zone) -> Text? {
+  wanted = known.repaired_copy()
+  present = folder.read(:repaired_copy).map(contents => memory.digest(contents))
+  var next_copies = own_copies.filter(digest => present == digest)
+  if wanted is some(contents) { next_copies.push_unique(memory.digest(contents)) }
+  folder.put(:state, known.encode(next_copies))
+
+  is_foreign = present is some(digest) and not next_copies.has(digest)
+  var set_aside: Text? = none
+  if is_foreign and wanted is not none { set_aside = folder.set_copy_aside() }
+  if not is_foreign or wanted is not none { folder.put(:repaired_copy, wanted) }
+  folder.put(:report, report(folder, known, local))
+  set_aside
+}
+
+fn report(folder: Folder, known: Memory, local: Zone) -> List<u8>? {
+  if known.repair.accidents.is_empty() { return none }
+  details = explain.accidents(known.repair, known.file.sheet, local, [], known.repair.losses.size)
+  concat([details, explain.advice(folder.table_name, folder.name_of(:repaired_copy))])
+}
