@@ -1,4 +1,5 @@
 // Tells the person at the terminal what has changed since they were last told.
+import io
 import zone { Zone }
 import ./explain
 import ./folder { Folder }
@@ -8,7 +9,12 @@ import ./repair { Accident }
 // The report beside the table lists them all.
 const max_cells_printed = 5
 
-pub type Announcer { local: Zone, told: List<Accident>? = none }
+pub type Announcer {
+  local: Zone,
+  told: List<Accident> = [],
+  status: Text = "",
+  complaint: Text = "",
+}
 
 pub fn Announcer.new(local: Zone) -> Announcer { Announcer { local } }
 
@@ -19,16 +25,26 @@ pub fn Announcer.announce(edit self, folder: Folder, outcome: Outcome) {
     Console.print("Someone had changed {copy_name}. Their version is now {kept}.")
   }
 
-  news = explain.accidents(repair, sheet, @local, @told else [], max_cells_printed)
-  if not news.is_empty() {
-    Console.print("ALARM in {name}\n\n{news.trim_end()}\n")
-    if outcome.write_failure is none {
-      Console.print(explain.advice(name, copy_name).trim_end())
-      Console.print("Every cell is listed in {folder.name_of(:report)}.")
-    }
-  } else if repair.accidents.is_empty() {
-    Console.print("{name}: nothing to repair.")
+  news = explain.accidents(repair, sheet, @local, @told, max_cells_printed)
+  @told = repair.accidents
+  if not news.is_empty() { Console.print("ALARM in {name}\n\n{news.trim_end()}\n") }
+  if outcome.write_failure is not none { return }
+
+  @complaint = ""
+  cells = repair.corrections(sheet).size.with_noun("cell", "cells")
+  status = if repair.accidents.is_empty() {
+    "{name}: nothing to repair."
+  } else {
+    "{name}: {cells} to repair, listed in {folder.name_of(:report)}."
   }
 
-  @told = repair.accidents
+  if status != @status or not news.is_empty() { Console.print(status) }
+  if not news.is_empty() { Console.print(explain.advice(name, copy_name).trim_end()) }
+  @status = status
+}
+
+// Trouble that lasts is reported once, and the status is given again when it's over.
+pub fn Announcer.complain(edit self, message: Str) {
+  if message != @complaint { io.print_error("sheet-alarm: {message}") }
+  (@complaint, @status) = (copy message, "")
 }

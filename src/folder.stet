@@ -29,6 +29,16 @@ pub fn Folder.name_of(self, file: SideFile) -> Text {
 pub fn Folder.table_stat(self) -> system.Stat? { @handle.stat(@table_name) }
 pub fn Folder.read_table(self) -> List<u8> { @handle.read(@table_name) }
 
+pub fn Folder.table_error(self, reason: system.FsError) -> io.Error {
+  @handle.error(@table_name, reason)
+}
+
+// Whether some program has the table open for writing. Linux only tells that to the file's owner.
+pub fn Folder.is_table_being_written(self) -> Bool? {
+  if @table_stat()?.kind != :file { return false }
+  @handle.is_open_for_writing(@table_name)
+}
+
 // Keeps other runs of this program out. It doesn't get in the way of anyone who saves the table.
 pub fn Folder.lock(self) -> io.Lock { @handle.lock(30s) }
 

@@ -1,45 +1,56 @@
+// sheet-alarm watch FILE
 // sheet-alarm check FILE
 //
-// Compares a saved table with the last one that it saw, explains any accident, and writes a
-// repaired copy beside the table.
+// Compares each settled save of a table with the last, explains any accident, and keeps a repaired
+// copy beside the table.
 import cli
 import io
 import system
-import zone
-import ./announcer { Announcer }
-import ./folder { Folder }
-import ./keeper
+import ./commands
+import ./folder
+import ./settling
 
 // Recognizes accidents in a saved stock table (CSV), and keeps a repaired copy beside it.
 data Options { command: Command }
 
 type Command =
-  | check(file: cli.File)  // look at the latest save once
+  | watch(file: cli.File, Timing)  // look at every save, until stopped
+  | check(file: cli.File, Timing)  // look at the latest save once
+
+data Timing {
+  settle: QuietTime = 2s,  // how long the file has to be left alone for a save to count
+}
+
+type QuietTime = Duration where it > 0s, "has to be more than 0s"
 
 Options is cli.Cli { command as "COMMAND" }
+Timing is cli.Cli { settle as "--settle DURATION" }
 
 const all_well: u8 = 0
 const needs_repair: u8 = 1
 const trouble: u8 = 2
 
-fn open_folder(file: cli.File) -> Folder {
+fn run(command: Command, file: cli.File) -> u8 {
   name = file.path().name() else fail io.error(file.path(), :is_folder)
-  folder.open("{file.setting().parent_folder()}", system.decode_file_name(name.bytes))
-}
+  path: Path = "{file.setting().parent_folder()}"
+  home = folder.open(path, system.decode_file_name(name.bytes))
+  match command {
+    :watch(_, timing) => commands.watch(home, settling.watch(path, home, timing.settle))
+    :check(_, timing) => if commands.check(home, settling.watch(path, home, timing.settle)) {
+      return needs_repair
+    }
+  }
 
-fn check_once(home: Folder) -> u8 {
-  local = zone.local(system.time_zone())
-  outcome = keeper.take_in_save(home, home.table_stat(), local)
-  var announcer = Announcer.new(local)
-  announcer.announce(home, outcome)
-  if outcome.write_failure is some(e) { fail e }
-  if outcome.memory.repair.accidents.is_empty() { all_well } else { needs_repair }
+  all_well
 }
 
 fn main() -> u8 {
-  options = cli.read<Options>("sheet-alarm") catch e { return cli.report(e) }
-  :check(file) = options.command
-  check_once(open_folder(file)) catch e {
+  Options { command } = cli.read<Options>("sheet-alarm") catch e { return cli.report(e) }
+  file = match command {
+    :watch(named, _) | :check(named, _) => named
+  }
+
+  run(command, file) catch e {
     io.report(trouble, "sheet-alarm: {file}: {system.unquoted_line("{e}")}")
   }
 }

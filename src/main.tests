@@ -1,5 +1,8 @@
 // These tests run the real main on a simulated machine.
-import server/scenarios { CommandResult, check_all_or_nothing, read_file, run_command, write_file }
+import server/scenarios {
+  CommandResult, HostProcess, check_all_or_nothing, check_concurrent, main_host, power_loss,
+  remove_file, set_disk_fault, start_command, wait, read_file, run_command, write_file,
+}
 
 const good = "code,fabric,price\n041,Linen,12\n007,Silk,31\n125,Denim,9\n003,Velvet,24\n"
 const sorted = "code,fabric,price\n041,Linen,9\n007,Silk,12\n125,Denim,24\n003,Velvet,31\n"
@@ -81,5 +84,116 @@ test "a table that isn't there is an error" with scenarios {
   with_stock(() => {
     refusal = run_command("check {each("shop/other.csv", "nowhere/stock.csv")}")
     expect refusal.exit_code == 2 and refusal.stderr.contains("no such file")
+  })
+}
+
+fn start_watching() -> HostProcess {
+  watcher = start_command("watch {stock}")
+  wait(5s)
+  watcher
+}
+
+fn save_and_wait(contents: Str) {
+  write_file(stock, contents)
+  wait(10s)
+  expect read_file(stock) == contents
+}
+
+test "the watcher raises each alarm once, and keeps the repair current" with scenarios {
+  with_stock(() => {
+    watcher = start_watching()
+    save_and_wait(sorted)
+    expect read_file(repaired) == good
+    save_and_wait(edited)
+    expect read_file(repaired) == edited_repair
+    save_and_wait(edited_repair)
+    expect read_file(repaired) is none and watcher.stderr() == ""
+    expect watcher.stdout()
+        .lines()
+        .filter(line => line.contains("stock.csv:") or line.contains("ALARM"))
+      == [
+        "stock.csv: nothing to repair.",
+        "ALARM in stock.csv",
+        "stock.csv: 4 cells to repair, listed in stock.csv.alarm.txt.",
+        "stock.csv: 3 cells to repair, listed in stock.csv.alarm.txt.",
+        "stock.csv: nothing to repair.",
+      ]
+    watcher.signal(:kill)
+  })
+}
+
+test "a save isn't judged until it has settled" with scenarios {
+  with_accident(() => {
+    watcher = start_watching()
+    remove_file(stock)
+    for size in 0..edited.size by 10 {
+      wait(1s)
+      write_file(stock, edited.first_bytes(size))
+    }
+
+    save_and_wait(edited)
+    expect read_file(repaired) == edited_repair and watcher.stderr() == ""
+    watcher.signal(:kill)
+  })
+}
+
+test "the watcher outlasts a table that's missing or unreadable, and says so once" with scenarios {
+  with_accident(() => {
+    watcher = start_watching()
+    remove_file(stock)
+    wait(30s)
+    save_and_wait("code,\"fab")
+    save_and_wait(edited)
+    expect read_file(repaired) == edited_repair and watcher.stderr().lines().size == 2
+    watcher.signal(:kill)
+  })
+}
+
+test "the alarm is raised on a full disk, and the repair is written when there's room"
+    with scenarios {
+  with_stock(() => {
+    watcher = start_watching()
+    write_file(stock, sorted)
+    set_disk_fault(:full)
+    wait(30s)
+    expect watcher.stdout().contains("ALARM") and watcher.stderr().lines().size == 1
+    set_disk_fault(:ok)
+    wait(10s)
+    expect read_file(repaired) == good and watcher.stdout().count("ALARM") == 1
+    watcher.signal(:kill)
+  })
+}
+
+test "an accident while the watcher was stopped is found, and an open one is told again"
+    with scenarios {
+  with_stock(() => {
+    start_watching().signal(:term)
+    for (contents, expected) in [(sorted, good), (edited, edited_repair)] {
+      save_and_wait(contents)
+      watcher = start_watching()
+      expect watcher.stdout().contains("Accident 1,") and read_file(repaired) == expected
+      watcher.signal(:kill)
+    }
+  })
+}
+
+test "two watchers and a check of one table find each accident once" with scenarios {
+  with_stock(() => {
+    watchers = [start_command("watch {stock}"), start_watching()]
+    expect save_and_check(sorted).exit_code == 1 and save_and_check(edited).exit_code == 1
+    wait(10s)
+    expect read_file(repaired) == edited_repair
+      and read_file("shop/stock.repaired.edited-1.csv") is none
+    for watcher in watchers {
+      expect watcher.stdout().count("Accident") == 1 and watcher.stderr() == ""
+      watcher.signal(:kill)
+    }
+  })
+}
+
+test "a kill, a power cut or a failing disk loses no repair" with scenarios {
+  with_accident(() => {
+    write_file(stock, each(edited, edited_repair))
+    check_all_or_nothing("check {stock}", reads: ["check {stock}"])
   })
 }

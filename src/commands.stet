@@ -1,0 +1,56 @@
+// What each command does, once its arguments have been read.
+import io
+import system
+import zone
+import ./announcer { Announcer }
+import ./csv_file
+import ./folder { Folder }
+import ./keeper
+import ./settling { Saves }
+
+// Returns whether an accident is open.
+pub fn check(folder: Folder, take saves: Saves) -> Bool {
+  local = zone.local(system.time_zone())
+  loop {
+    settled = saves.next(folder) else fail folder.table_error(:canceled)
+    outcome = keeper.take_in_save(folder, settled.stat, local) catch keeper.SavedAgain(_) {
+      saves.retry()
+      continue
+    }
+
+    var announcer = Announcer.new(local)
+    announcer.announce(folder, outcome)
+    if outcome.write_failure is some(e) { fail e }
+    return not outcome.memory.repair.accidents.is_empty()
+  }
+}
+
+// Runs until it's stopped, or the folder goes away. Other trouble may pass, so it's reported and
+// waited out.
+pub fn watch(folder: Folder, take saves: Saves) {
+  if folder.table_stat() is none { fail folder.table_error(:missing) }
+  local = zone.local(system.time_zone())
+  var announcer = Announcer.new(local)
+  Console.print("Watching {folder.table_name}.")
+  while saves.next(folder) is some(settled) {
+    outcome = keeper.take_in_save(folder, settled.stat, local) catch e {
+      match e {
+        keeper.SavedAgain(_) => saves.retry()
+        csv_file.Unreadable(why) =>
+          announcer.complain("waiting for another save of {folder.table_name}, since {why}")
+        io.Error(_) | keeper.DamagedState(_) => {
+          announcer.complain("{e} (still trying)")
+          saves.retry()
+        }
+      }
+
+      continue
+    }
+
+    announcer.announce(folder, outcome)
+    if outcome.write_failure is some(e) {
+      announcer.complain("the repair isn't up to date: {e} (still trying)")
+      saves.retry()
+    }
+  }
+}

@@ -1,0 +1,82 @@
+// Waits for the table to be saved and then left alone, so that half of a save is never judged.
+import file_watch { TreeWatch }
+import system
+import tasks
+import ./folder { Folder }
+
+// Some programs keep a file open for as long as it's on their screen. After this much quiet, what
+// they've written is taken to be whole.
+const patience_with_open_file = 1m
+
+pub data FolderGone {}
+
+pub FolderGone is Shown {
+  fn text(self) -> Text { "its folder was moved or removed" }
+}
+
+pub type Saves {
+  events: TreeWatch,
+  quiet_time: Duration,
+  // How the table last looked. This notices the saves that inotify doesn't, as on a network share.
+  seen: system.Stat?,
+  is_pending: Bool = true,
+  is_unclosed: Bool = false,  // inotify has reported a write, and no close since
+}
+
+// The table as it is now counts as the first save.
+pub fn watch(path: Path, folder: Folder, quiet_time: Duration) -> Saves {
+  events = file_watch.watch_tree_filtered(path, [], (name, _) => is_other(name, folder))
+  Saves { events, quiet_time, seen: folder.table_stat() }
+}
+
+fn is_other(name: [u8], folder: Folder) -> Bool {
+  system.decode_file_name(name) != folder.table_name
+}
+
+// How the table looked when it settled. It has no stat if it's gone.
+pub data Settled { stat: system.Stat? }
+
+// Returns none if the task is canceled.
+pub fn Saves.next(edit self, folder: Folder) -> Settled? {
+  var quiet = 0s
+  while not tasks.is_canceled() {
+    has_events = @wait_for_events(folder)
+    stat = folder.table_stat()
+    if has_events or stat != @seen {
+      (@seen, @is_pending, quiet) = (stat, true, 0s)
+      continue
+    }
+
+    quiet += @quiet_time
+    if not @is_pending or tasks.is_canceled() { continue }
+    is_open = folder.is_table_being_written() else @is_unclosed
+    if not is_open or quiet >= patience_with_open_file {
+      @is_pending = false
+      return Settled { stat }
+    }
+  }
+
+  none
+}
+
+// Has `next` return the same save again, after a pause.
+pub fn Saves.retry(edit self) { @is_pending = true }
+
+// Returns false if the quiet time passes with none.
+fn Saves.wait_for_events(edit self, folder: Folder) -> Bool {
+  changes = tasks.limit_waits(@quiet_time, () => {
+    @events.next_skipping((name, _) => is_other(name, folder))
+  }) else return false
+
+  for change in changes {
+    match change.kind {
+      :written => @is_unclosed = true
+      :closed_after_write | :moved_here | :moved_away | :removed | :events_lost =>
+        @is_unclosed = false
+      :watch_ended => fail FolderGone {}
+      :created | :metadata_changed | :unreadable => {}
+    }
+  }
+
+  true
+}

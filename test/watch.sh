@@ -1,0 +1,50 @@
+#!/bin/sh
+# Runs the built watcher, $PROGRAM, against the ways that real programs save a file.
+set -eu
+
+# wait_for TEST...: waits up to 20 seconds for the test to pass.
+wait_for() {
+  for _ in $(seq 200); do
+    if "$@" > /dev/null 2>&1; then return; fi
+    sleep 0.1
+  done
+  echo "still not true: $*"
+  cat out err
+  exit 1
+}
+
+mkdir shop
+printf 'code,fabric,price\n041,Linen,12\n007,Silk,31\n125,Denim,9\n003,Velvet,24\n' > good
+printf 'code,fabric,price\n41,Linen,12\n7,Silk,31\n125,Denim,9\n3,Velvet,24\n' > stripped
+cp good shop/stock.csv
+
+timeout 100 "$PROGRAM" watch shop/stock.csv --settle 200ms > out 2> err &
+watcher=$!
+trap 'kill $watcher 2> /dev/null || true' EXIT
+wait_for grep 'nothing to repair' out
+
+# A save by way of a temporary file.
+cp stripped shop/lu1.tmp
+mv shop/lu1.tmp shop/stock.csv
+wait_for cmp good shop/stock.repaired.csv
+wait_for grep 'lost their leading zeros' out
+
+# A save in place that stalls halfway. If it were judged then, the later rows would seem deleted.
+{ head -n 2 stripped; sleep 1.5; tail -n +3 stripped | sed s/Silk/Satin/; } > shop/stock.csv
+sed s/Silk/Satin/ good > expected
+wait_for cmp expected shop/stock.repaired.csv
+
+# Taking the repair ends the alarm.
+mv shop/stock.repaired.csv shop/stock.csv
+wait_for test ! -e shop/stock.csv.alarm.txt
+cmp expected shop/stock.csv
+test "$(grep -c ALARM out)" = 1
+test ! -s err
+
+# The watcher doesn't go on watching nothing.
+mv shop gone
+status=0
+wait $watcher || status=$?
+trap - EXIT
+test $status = 2
+grep -q 'folder was moved or removed' err
