@@ -9,14 +9,11 @@ import ./repair { Accident }
 // The report beside the table lists them all.
 const max_cells_printed = 5
 
-pub type Announcer {
-  local: Zone,
-  told: List<Accident> = [],
-  status: Text = "",
-  complaint: Text = "",
-}
+pub type Announcer { local: Zone, told: List<Accident>, status: Text = "", complaint: Text = "" }
 
-pub fn Announcer.new(local: Zone) -> Announcer { Announcer { local } }
+pub fn Announcer.new(local: Zone, told: [Accident] = []) -> Announcer {
+  Announcer { local, told: copy told }
+}
 
 pub fn Announcer.announce(edit self, folder: Folder, outcome: Outcome) {
   (name, copy_name) = (folder.table_name, folder.name_of(:repaired_copy))

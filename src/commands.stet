@@ -25,6 +25,14 @@ pub fn check(folder: Folder, take saves: Saves) -> Bool {
   }
 }
 
+pub fn dismiss(folder: Folder, numbers: [Int]) {
+  local = zone.local(system.time_zone())
+  outcome = keeper.dismiss(folder, numbers, local)
+  if outcome.write_failure is some(e) { fail e }
+  var announcer = Announcer.new(local, told: outcome.memory.repair.accidents)
+  announcer.announce(folder, outcome)
+}
+
 // Runs until it's stopped, or the folder goes away. Other trouble may pass, so it's reported and
 // waited out.
 pub fn watch(folder: Folder, take saves: Saves) {

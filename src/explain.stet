@@ -38,7 +38,12 @@ pub fn accidents(
 }
 
 pub fn advice(table_name: Str, copy_name: Str) -> Text {
-  "{copy_name} is a repaired copy that has every later edit. If it's right, copy it over {table_name}.\n"
+  """
+    {copy_name} is a repaired copy that has every later edit.
+    If it's right, copy it over {table_name}.
+    If a change was meant, run `sheet-alarm dismiss` with the table and the accident's number.
+
+    """
 }
 
 fn add_list<T>(edit text: Text, items: [T], max_items: Size, line: fn(T) -> Text) {

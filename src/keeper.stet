@@ -14,6 +14,12 @@ pub DamagedState is Shown {
   }
 }
 
+pub data NeverSeen {}
+
+pub NeverSeen is Shown {
+  fn text(self) -> Text { "it hasn't been watched or checked yet" }
+}
+
 // The table isn't as it was when it settled.
 pub data SavedAgain {}
 
@@ -29,6 +35,15 @@ pub fn take_in_save(folder: Folder, settled: system.Stat?, local: Zone) -> Outco
 
   (known, own_copies) = recall(folder)
   record(folder, memory.take_in(known, source, Clock.now()), own_copies, local)
+}
+
+// This goes by the last save that was taken in, and doesn't read the table.
+pub fn dismiss(folder: Folder, numbers: [Int], local: Zone) -> Outcome {
+  _lock = folder.lock()
+  (recalled, own_copies) = recall(folder)
+  var known = recalled else fail NeverSeen {}
+  known.repair.dismiss(numbers, known.file.sheet)
+  record(folder, known, own_copies, local)
 }
 
 fn recall(folder: Folder) -> (Memory?, List<Digest>) {

@@ -1,5 +1,6 @@
 // sheet-alarm watch FILE
 // sheet-alarm check FILE
+// sheet-alarm dismiss FILE NUMBER...
 //
 // Compares each settled save of a table with the last, explains any accident, and keeps a repaired
 // copy beside the table.
@@ -14,8 +15,11 @@ import ./settling
 data Options { command: Command }
 
 type Command =
-  | watch(file: cli.File, Timing)  // look at every save, until stopped
-  | check(file: cli.File, Timing)  // look at the latest save once
+  | watch(file: cli.File, Timing)              // look at every save, until stopped
+  | check(file: cli.File, Timing)              // look at the latest save once
+  | dismiss(file: cli.File, numbers: Numbers)  // accept these accidents as deliberate
+
+type Numbers = List<Int> where it.size > 0
 
 data Timing {
   settle: QuietTime = 2s,  // how long the file has to be left alone for a save to count
@@ -36,6 +40,7 @@ fn run(command: Command, file: cli.File) -> u8 {
   home = folder.open(path, system.decode_file_name(name.bytes))
   match command {
     :watch(_, timing) => commands.watch(home, settling.watch(path, home, timing.settle))
+    :dismiss(_, numbers) => commands.dismiss(home, numbers)
     :check(_, timing) => if commands.check(home, settling.watch(path, home, timing.settle)) {
       return needs_repair
     }
@@ -47,7 +52,7 @@ fn run(command: Command, file: cli.File) -> u8 {
 fn main() -> u8 {
   Options { command } = cli.read<Options>("sheet-alarm") catch e { return cli.report(e) }
   file = match command {
-    :watch(named, _) | :check(named, _) => named
+    :watch(named, _) | :check(named, _) | :dismiss(named, _) => named
   }
 
   run(command, file) catch e {

@@ -197,3 +197,28 @@ test "a kill, a power cut or a failing disk loses no repair" with scenarios {
     check_all_or_nothing("check {stock}", reads: ["check {stock}"])
   })
 }
+
+test "an accident that's dismissed stays dismissed, even for a watcher that's running"
+    with scenarios {
+  with_accident(() => {
+    watcher = start_watching()
+    refusal = run_command("dismiss {stock} 1 2")
+    expect refusal.exit_code == 2 and refusal.stderr.contains("accident 2 isn't open")
+    expect read_file(repaired) == good
+
+    expect run_command("dismiss {stock} 1")
+      == CommandResult { stdout: "stock.csv: nothing to repair.\n" }
+    save_and_wait(edited)
+    expect read_file(repaired) is none and read_file(report) is none
+    watcher.signal(:kill)
+  })
+}
+
+test "a check and a dismissal at once act as if one ran after the other" with scenarios {
+  with_accident(() => {
+    write_file(stock, edited)
+    (first, second) =
+      each(("check {stock}", "dismiss {stock} 1"), ("dismiss {stock} 1", "check {stock}"))
+    check_concurrent(first, second, reads: ["check {stock}"], busy: ["busy"])
+  })
+}

@@ -181,6 +181,33 @@ fn describe(
   }
 }
 
+pub data NoSuchAccident { number: Int }
+
+pub NoSuchAccident is Shown {
+  fn text(self) -> Text { "accident {@number} isn't open" }
+}
+
+// Treats these accidents as if they had been deliberate edits.
+pub fn Repair.dismiss(edit self, numbers: [Int], latest: Sheet) {
+  for number in numbers {
+    if not @accidents.any(accident => accident.number == number) { fail NoSuchAccident { number } }
+  }
+
+  // An edit replaces whatever earlier accidents left in the cell. Dropping zeros only respells it.
+  overwriting = @accidents
+    .filter(accident => numbers.has(accident.number) and accident.slip is not :zeros_lost)
+    .map(accident => accident.number)
+  var kept = Map<Place, Losses>()
+  for place, losses in @losses {
+    last_edit = losses.find_last_where(loss => overwriting.has(loss.accident)) else -1
+    later = losses[last_edit + 1..].filter(loss => not numbers.has(loss.accident))
+    if not later.is_empty() { kept[place] = later }
+  }
+
+  @losses = kept
+  @close_settled(latest)
+}
+
 // Forgets the accidents that have no cells left.
 fn Repair.close_settled(edit self, latest: Sheet) {
   if @corrections(latest).is_empty() { @losses.clear() }
