@@ -99,21 +99,49 @@ fn Matcher.pair_rows_that_stayed(edit self) {
   new_keys = @after.map(codes => still.map(column => codes[column]))
   (old_counts, new_counts) = (tally(old_keys), tally(new_keys))
 
-  // Rows that look the same in the still columns may have been sorted among themselves, unless just
-  // one column has changed, and few rows came through whole.
-  old_rows = Set.of(differing.map(row => @before[row]) + @before[size..])
-  new_rows = Set.of(differing.map(row => @after[row]) + @after[size..])
-  intact = max(
-    differing.count(row => old_rows.has(@after[row])),
-    differing.count(row => new_rows.has(@before[row])),
-  )
-  is_one_column = still.size == @width - 1 and 2 * intact < differing.size
+  // Rows that look the same in the still columns may have been sorted among themselves.
+  is_one_column = still.size == @width - 1 and @has_changed_alone(differing, still)
   for row in 0..size {
     key = old_keys[row]
     if key == new_keys[row] and (is_one_column or (old_counts[key] == 1 and new_counts[key] == 1)) {
       @join(Pair { from: row, to: row })
     }
   }
+}
+
+// Whether the one column that isn't `still` has changed by itself, and not by the moving of rows
+// that differ in nothing else.
+fn Matcher.has_changed_alone(self, differing: [Size], still: [Size]) -> Bool {
+  size = min(@before.size, @after.size)
+  old_rows = Set.of(differing.map(row => @before[row]) + @before[size..])
+  new_rows = Set.of(differing.map(row => @after[row]) + @after[size..])
+  intact = max(
+    differing.count(row => old_rows.has(@after[row])),
+    differing.count(row => new_rows.has(@before[row])),
+  )
+
+  if 2 * intact < differing.size { return true }
+
+  // Where the other columns say little, many rows look intact by chance. But moving rows would have
+  // left them all so, unless something new was typed.
+  is_perfectly_still = differing.all(row => {
+    still.all(column => @before[row][column] == @after[row][column])
+  })
+
+  if intact == differing.size or not is_perfectly_still { return false }
+  moving = indexes(@width).find_where(column => not still.has(column)) else panic("one isn't still")
+  old_values = @before.map(codes => codes[moving]).filter(code => code != blank)
+  new_values = @after.map(codes => codes[moving]).filter(code => code != blank)
+  old_values.sorted() == new_values.sorted() or is_subsequence(new_values, old_values)
+}
+
+fn is_subsequence(part: [Int], whole: [Int]) -> Bool {
+  var found = 0
+  for code in whole {
+    if part.get(found) == code { found += 1 }
+  }
+
+  found == part.size
 }
 
 // Rows that are spelled the same go first, so that a code 007 isn't taken for a code 7.

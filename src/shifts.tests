@@ -22,6 +22,12 @@ test "several columns shifted together go back, even if they're most of the tabl
   expect day.slips().size == 4 and day.repaired() == stock()
 }
 
+test "shifted codes go back even if the other columns hardly tell the rows apart" {
+  before = sheet_of("id,colour / 1,red / 2,blue / 3,blue / 4,blue / 5,blue / 6,blue / 7,green")
+  day = saves([before, shifted(before, [0], 2, each(1, -1))])
+  expect day.slips().size == 1 and day.repaired() == before
+}
+
 test "a long shift is found" {
   before = Sheet { rows: List.filled_by(60, row => ["item {row}", "{row * 7}"]) }
   day = saves([before, shifted(before, [1], 5, 23)])

@@ -44,8 +44,14 @@ fn Exchange.has_surely_moved(self, cell: Cell) -> Bool {
   cell.is_changed() and @put_in[value] <= (@taken_out.get(value) else 0)
 }
 
-// Whether most of the changes only moved values around.
-fn Exchange.is_mostly_moves(self) -> Bool { @different_moved() >= 2 and 2 * @moved() > @changed() }
+// Whether the changes mostly moved values around. It isn't enough that one value went to a blank
+// cell, or that two among other edits look swapped.
+fn Exchange.is_mostly_moves(self) -> Bool {
+  moved = @moved()
+  blanks = min(@put_in.get("") else 0, @taken_out.get("") else 0)
+  is_most = if moved == 2 { @changed() == 2 } else { 2 * moved > @changed() }
+  is_most and moved - blanks >= 2 and @different_moved() >= 2
+}
 
 pub fn find_sorted(column: Column, cells: [Cell]) -> Finding? {
   exchange = Exchange.new(cells, column.deleted)

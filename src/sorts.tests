@@ -42,6 +42,11 @@ test "numbers that all go up a step haven't been sorted or scrambled" {
   expect saves([before, after]).repair.alarms == 0
 }
 
+test "a note that's moved to another row isn't a sort" {
+  before = sheet_of("id,note / 1, / 2,damp / 3,")
+  expect saves([before, sheet_of("id,note / 1,damp / 2, / 3,")]).repair.alarms == 0
+}
+
 fn counts(text: Str) -> Sheet {
   numbers = text.words().list()
   Sheet { rows: List.filled_by(numbers.size, row => ["item {row}", copy numbers[row]]) }
