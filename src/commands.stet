@@ -36,7 +36,12 @@ pub fn dismiss(folder: Folder, numbers: [Int]) {
 // Runs until it's stopped, or the folder goes away. Other trouble may pass, so it's reported and
 // waited out.
 pub fn watch(folder: Folder, take saves: Saves) {
-  if folder.table_stat() is none { fail folder.table_error(:missing) }
+  // A name that's wrong from the start won't come right by waiting.
+  stat = folder.table_stat() else fail folder.table_error(:missing)
+  if stat.kind is not :file {
+    fail folder.table_error(if stat.kind is :link { :link } else { :not_file })
+  }
+
   local = zone.local(system.time_zone())
   var announcer = Announcer.new(local)
   Console.print("Watching {folder.table_name}.")

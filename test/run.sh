@@ -50,5 +50,10 @@ cmp good shop/stock.repaired.csv
 expect_exit 2 "$PROGRAM" check missing.csv
 expect_text err 'no such file or folder'
 
+ln -s shop/stock.csv link.csv
+for name in missing.csv link.csv shop; do
+  expect_exit 2 timeout 20 "$PROGRAM" watch $name
+done
+
 expect_exit 0 "$PROGRAM" --help
 expect_text out usage
