@@ -49,6 +49,17 @@ pub fn Folder.read(self, file: SideFile) -> List<u8>? {
 // Makes a file hold `contents`, or removes it if that's none. It's left alone if it's right
 // already.
 pub fn Folder.put(self, file: SideFile, contents: List<u8>?) {
+  claim before io.Folder.save(path: target) { target != @table_name }
+  claim before io.Folder.remove(path: target) { target != @table_name }
+  claim before Folder.share_like_table(name: target) { target != @table_name }
+  claim never uses files except [
+    files.read,
+    io.Folder.read,
+    io.Folder.save,
+    io.Folder.remove,
+    Folder.share_like_table,
+  ]
+
   if @read(file) == contents { return }
   name = @name_of(file)
   bytes = contents else return @handle.remove(name)
@@ -59,6 +70,8 @@ pub fn Folder.put(self, file: SideFile, contents: List<u8>?) {
 // These files have the table's prices in them, so they're open to the same people. They stay
 // private if that can't be arranged, or if they'd become read-only.
 fn Folder.share_like_table(self, name: Str) {
+  claim never uses files except [files.read, io.Folder.open, file_details.copy_permissions]
+
   original = @handle.open(@table_name) catch io.Error { reason: :missing, .. } { return }
   if (file_details.metadata_of(original).mode & 0o200) == 0 { return }
   _ = file_details.copy_permissions(
@@ -72,6 +85,12 @@ fn Folder.share_like_table(self, name: Str) {
 
 // Gives the repaired copy a name that's free, and returns that name.
 pub fn Folder.set_copy_aside(self) -> Text {
+  claim before io.Folder.rename_new(from: source, to: target) {
+    source != @table_name and target != @table_name
+  }
+
+  claim never uses files except [files.read, io.Folder.rename_new]
+
   var number = 1
   while @handle.exists(@name_of(:edited_copy(number))) { number += 1 }
   name = @name_of(:edited_copy(number))

@@ -11,6 +11,16 @@ import ./commands
 import ./folder
 import ./settling
 
+// The working file is never modified. These are the only ways to change a file, and the last two
+// each claim that they don't name the table.
+claim never uses files except [
+  files.read,
+  folder.open,
+  folder.Folder.lock,
+  folder.Folder.put,
+  folder.Folder.set_copy_aside,
+]
+
 // Recognizes accidents in a saved stock table (CSV), and keeps a repaired copy beside it.
 data Options { command: Command }
 

@@ -42,6 +42,16 @@ pub data Repair {
 
 // The cells in which the repaired copy differs from the latest save, and what it has there.
 pub fn Repair.corrections(self, latest: Sheet) -> Map<Place, Text> {
+  // A repair changes only cells that are blamed on an accident, each to what it held before that.
+  claim every place, value in result {
+    @losses.get(place) is some(losses) and value == losses[0].value
+  }
+
+  // And it changes every one of them that doesn't have that value.
+  claim every place, losses in @losses {
+    result.has(place) or values.is_same(losses[0].value, latest.at(place))
+  }
+
   var corrections = Map<Place, Text>()
   for place, losses in @losses {
     if not values.is_same(losses[0].value, latest.at(place)) {
@@ -54,6 +64,18 @@ pub fn Repair.corrections(self, latest: Sheet) -> Map<Place, Text> {
 
 // Takes in a new save. This repair is for `before`, and the result is for `after`.
 pub fn Repair.following(self, before: Sheet, after: Sheet, seen: Moment) -> Repair {
+  // Sorting whole rows never raises an alarm.
+  claim if is_permutation(before.rows, after.rows) {
+    result.alarms == @alarms and result.accidents.all(accident => @accidents.has(accident))
+  }
+
+  // A cell is only to be repaired if this save raised an alarm that blames it, or if it was blamed
+  // before and hasn't been edited since.
+  claim every place, losses in result.losses {
+    @alarms < losses[losses.size - 1].accident <= result.alarms
+      or @is_still_damaged(before, after, @pairing(before, after), place, losses[0].value)
+  }
+
   pairing = @pairing(before, after)
   undone = @undone_cells(before, after, pairing)
   var next = Repair { ..self, losses: @carried_losses(before, after, pairing, undone) }
@@ -71,6 +93,23 @@ pub fn Repair.following(self, before: Sheet, after: Sheet, seen: Moment) -> Repa
 
   next.close_settled(after)
   next
+}
+
+// Whether the cell at `place` was already waiting for `wanted`, and still holds something that an
+// accident put there: what it had in the last save, or what a later accident had overwritten.
+spec fn Repair.is_still_damaged(
+  self,
+  before: Sheet,
+  after: Sheet,
+  pairing: Pairing,
+  place: Place,
+  wanted: Str,
+) -> Bool {
+  origin = pairing.origin(place) else return false
+  losses = @losses.get(origin) else return false
+  is_unedited = values.is_same(before.at(origin), after.at(place))
+  is_undone = any at in 1..losses.size { values.is_same(losses[at].value, after.at(place)) }
+  wanted == losses[0].value and (is_unedited or is_undone)
 }
 
 // The new save may descend from the repaired copy, and not from the last save.
@@ -117,6 +156,10 @@ fn Repair.carried_losses(
   pairing: Pairing,
   undone: Set<Place>,
 ) -> Map<Place, Losses> {
+  claim every place, losses in result {
+    @is_still_damaged(before, after, pairing, place, losses[0].value)
+  }
+
   var carried = Map<Place, Losses>()
   for place in pairing.places() {
     origin = pairing.origin(place) else continue
@@ -140,6 +183,8 @@ fn Repair.with_new_losses(
   pairing: Pairing,
   accident: Int,
 ) -> Map<Place, Losses> {
+  claim every _, losses in result { losses[losses.size - 1].accident == accident }
+
   var blamed = Map<Place, Losses>()
   for row in finding.rows {
     place = Place { row, column: finding.column }
@@ -210,6 +255,9 @@ pub fn Repair.dismiss(edit self, numbers: [Int], latest: Sheet) {
 
 // Forgets the accidents that have no cells left.
 fn Repair.close_settled(edit self, latest: Sheet) {
+  claim @alarms == old @alarms and @accidents.all(accident => (old @accidents).has(accident))
+  claim @losses.is_empty() or identical(@losses, old @losses)
+
   if @corrections(latest).is_empty() { @losses.clear() }
   var open = Set<Int>()
   for _, losses in @losses {

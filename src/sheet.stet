@@ -33,7 +33,26 @@ pub fn Sheet.heading_row(self) -> Size {
 }
 
 // Whether two sheets have the same rows, in any order.
-pub fn Sheet.has_same_rows(self, other: Sheet) -> Bool { @rows.sorted() == other.rows.sorted() }
+pub fn Sheet.has_same_rows(self, other: Sheet) -> Bool {
+  claim if is_permutation(@rows, other.rows) { result }
+
+  (ours, theirs) = (row_counts(@rows), row_counts(other.rows))
+  @rows.size == other.rows.size
+    and @rows.all(cells => (ours.get(cells) else 0) == (theirs.get(cells) else 0))
+}
+
+fn row_counts(rows: [List<Text>]) -> Map<List<Text>, Int> {
+  claim every cells: List<Text> { (result.get(cells) else 0) == rows.count_of(cells) }
+
+  var counts = Map<List<Text>, Int>()
+  for at, row in rows {
+    invariant every cells: List<Text> { (counts.get(cells) else 0) == rows[..at].count_of(cells) }
+
+    counts.increment(row)
+  }
+
+  counts
+}
 
 pub fn Sheet.with_cells(self, values: Map<Place, Text>) -> Sheet {
   var rows = copy @rows
