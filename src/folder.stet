@@ -70,6 +70,10 @@ pub fn Folder.put(self, file: SideFile, contents: List<u8>?) {
 // These files have the table's prices in them, so they're open to the same people. They stay
 // private if that can't be arranged, or if they'd become read-only.
 fn Folder.share_like_table(self, name: Str) {
+  claim before file_details.copy_permissions<io.File, io.File>(to: target) {
+    any io.Folder.open(path: given) returned opened { given == name and identical(opened, target) }
+  }
+
   claim never uses files except [files.read, io.Folder.open, file_details.copy_permissions]
 
   original = @handle.open(@table_name) catch io.Error { reason: :missing, .. } { return }

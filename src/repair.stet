@@ -76,6 +76,11 @@ pub fn Repair.following(self, before: Sheet, after: Sheet, seen: Moment) -> Repa
       or @is_still_damaged(before, after, @pairing(before, after), place, losses[0].value)
   }
 
+  // No value is made up, or taken from another row.
+  claim every place, losses in result.losses {
+    losses[0].value == @rightful_value(before, @pairing(before, after), place)
+  }
+
   pairing = @pairing(before, after)
   undone = @undone_cells(before, after, pairing)
   var next = Repair { ..self, losses: @carried_losses(before, after, pairing, undone) }
@@ -110,6 +115,13 @@ spec fn Repair.is_still_damaged(
   is_unedited = values.is_same(before.at(origin), after.at(place))
   is_undone = any at in 1..losses.size { values.is_same(losses[at].value, after.at(place)) }
   wanted == losses[0].value and (is_unedited or is_undone)
+}
+
+// What the cell at `place` held in the last save, or before that if it was damaged then. A cell in
+// a new row held nothing.
+spec fn Repair.rightful_value(self, before: Sheet, pairing: Pairing, place: Place) -> Str {
+  origin = pairing.origin(place) else return ""
+  if @losses.get(origin) is some(losses) { losses[0].value } else { before.at(origin) }
 }
 
 // The new save may descend from the repaired copy, and not from the last save.
@@ -184,6 +196,7 @@ fn Repair.with_new_losses(
   accident: Int,
 ) -> Map<Place, Losses> {
   claim every _, losses in result { losses[losses.size - 1].accident == accident }
+  claim every place, losses in result { losses[0].value == @rightful_value(before, pairing, place) }
 
   var blamed = Map<Place, Losses>()
   for row in finding.rows {
