@@ -5,12 +5,39 @@
   semicolons, tabs or bars. Workbooks (.xlsx, .ods) are refused with a message.
 - **What if a deliberate change looks just like a slip,** as when one price is filled down on
   purpose? A saved file can't tell them apart. We raise the alarm, and a person can dismiss it.
+- **Is a column of line numbers part of its row?** CSV has no formulas, so we take it to be. Sorting
+  all the other columns without it raises an alarm, as it should for product numbers.
 
 ## Rules that must always hold
 1. Sorting whole rows never raises an alarm.
 2. The working file is never modified.
 3. A repair changes only the cells blamed on an accident.
 4. A cell that was deliberately edited since the accident keeps its newer value.
-5. A repair follows its row: later sorting, adding or deleting never puts an old value on another
-   product, and never makes the repair forget a cell that's still damaged.
+5. A repair follows its row: sorting, adding or deleting other rows never puts an old value on
+   another product.
 6. Stopping the watcher, or a power cut, doesn't lose the values that a repair needs.
+
+## Other rules
+- The first save that's seen is taken to be right. Saves that come while nothing is watching, or
+  too quickly to settle, are compared as one.
+- A whole column that comes into order by two values changing places is a sort. Part of a column
+  takes four moved values, and a reordering into no known order takes five different ones.
+- A shift takes three moved values and a gap or a spill into a new row, or one value with both.
+- A drag takes three overwritten values. It takes five if the value is new to those cells, or if
+  most of the column was retyped. Filling blanks, or giving a new value to cells that shared an old
+  one, is an edit.
+- One code that loses its zeros while others keep theirs is an edit.
+- Each damaged column is an accident of its own, with its own number. Numbers aren't used again.
+- A cell that changes along with a sort or a shift, but doesn't fit it, keeps its new value and is
+  listed for a person to check. It may have been typed just before, on another row.
+- A later accident counts as undone when three quarters of its cells go back in one save.
+- A damaged row or column that's deleted is forgotten, even if a later save brings it back.
+- A row that the repair empties, such as one that cells spilled into, is left out of the copy.
+- The copy keeps the table's separator, quoting, line endings and encoding (UTF-8, or else
+  Windows-1252). But a cell with a stray quote is quoted, and a value that Windows-1252 lacks makes
+  it UTF-8.
+- The files beside the table get its permissions, or stay private if they can't.
+- A save that's empty or malformed is reported and passed over. The watcher also waits out a missing
+  table or a full disk, but stops if the folder is moved or removed.
+- A file that's held open for writing counts as settled after a minute of quiet.
+- The table can't be a symbolic link. Name the file that it leads to.
