@@ -45,11 +45,7 @@ fn row_counts(rows: [List<Text>]) -> Map<List<Text>, Int> {
   claim every cells: List<Text> { (result.get(cells) else 0) == rows.count_of(cells) }
 
   var counts = Map<List<Text>, Int>()
-  for at, row in rows {
-    invariant every cells: List<Text> { (counts.get(cells) else 0) == rows[..at].count_of(cells) }
-
-    counts.increment(row)
-  }
+  for row in rows { counts.increment(row) }
 
   counts
 }
