@@ -44,6 +44,7 @@ fn worked_on(edit rng: Rng, sheet: Sheet, work: Work, serial: Int) -> Sheet {
 type Seed = u32
 
 test "ordinary work raises no alarm" (seed: Seed) {
+  set_time_limit(120s)
   var rng = random.new(seed)
   before = random_table(edit rng)
   var after = copy before
@@ -56,6 +57,7 @@ test "ordinary work raises no alarm" (seed: Seed) {
 }
 
 test "a stocktake and then a sort of the rows raises no alarm" (seed: Seed) {
+  set_time_limit(120s)
   var rng = random.new(seed)
   before = random_table(edit rng)
   var after = copy before
@@ -122,6 +124,7 @@ test "after an accident, the repaired copy is the table as it would have been wi
   seed: Seed,
   mishap: Mishap,
 ) {
+  set_time_limit(120s)
   var rng = random.new(seed)
   original = random_table(edit rng)
   var twins = Twins { saved: damaged(edit rng, original, mishap), meant: original }

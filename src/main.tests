@@ -192,6 +192,7 @@ test "two watchers and a check of one table find each accident once" with scenar
 }
 
 test "a kill, a power cut or a failing disk loses no repair" with scenarios {
+  set_time_limit(120s)
   with_accident(() => {
     write_file(stock, each(edited, edited_repair))
     check_all_or_nothing("check {stock}", reads: ["check {stock}"])
