@@ -87,6 +87,46 @@ test "a table that isn't there is an error" with scenarios {
   })
 }
 
+const ten_products = """
+  code,fabric,colour,metres,price
+  0110,Linen,navy,40,12.25
+  0230,Silk,ivory,15,31.75
+  0340,Denim,blue,90,9.45
+  0470,Velvet,plum,22,24.95
+  0520,Tweed,rust,35,18.75
+  0680,Poplin,white,60,6.25
+  0750,Satin,gold,18,14.45
+  0890,Canvas,sage,75,8.95
+  0910,Wool,grey,28,27.25
+  0960,Cord,black,44,10.75
+
+  """
+
+const all_clear = CommandResult { stdout: "stock.csv: nothing to repair.\n" }
+
+test "a row that's deleted along with a shift doesn't move the blame" with scenarios {
+  with_stock(() => {
+    expect save_and_check(ten_products) == all_clear
+    alarm = save_and_check("""
+      code,fabric,colour,metres,price
+      0110,Linen,navy,40,12.25
+      0340,Denim,blue,90,9.45
+      0470,Velvet,plum,22,
+      0520,Tweed,rust,35,24.95
+      0680,Poplin,white,60,18.75
+      0750,Satin,gold,18,6.25
+      0890,Canvas,sage,75,14.45
+      0910,Wool,grey,28,8.95
+      0960,Cord,black,44,27.25
+      ,,,,10.75
+
+      """)
+    expect alarm.exit_code == 1 and alarm.stdout.count("Accident") == 1
+    expect alarm.stdout.contains("(price) alone, so that those in rows 4 to 11 slid down by 1 row")
+    expect read_file(repaired) == ten_products.replace("0230,Silk,ivory,15,31.75\n", "")
+  })
+}
+
 fn start_watching() -> HostProcess {
   watcher = start_command("watch {stock}")
   wait(5s)

@@ -22,6 +22,25 @@ pub fn stock() -> Sheet {
   )
 }
 
+// A table that's kept in the order of its codes, in which no value repeats.
+pub fn catalog() -> Sheet {
+  sheet_of(
+    """
+      code,fabric,colour,price,metres
+      / 0110,Linen,navy,12.25,40
+      / 0230,Silk,ivory,31.75,15
+      / 0340,Denim,blue,9.45,90
+      / 0470,Velvet,plum,24.95,22
+      / 0520,Tweed,rust,18.75,35
+      / 0680,Poplin,white,6.25,60
+      / 0750,Satin,gold,14.45,18
+      / 0890,Canvas,sage,8.95,75
+      / 0910,Wool,grey,27.25,28
+      / 0960,Cord,black,10.75,44
+      """.replace("\n", " ")
+  )
+}
+
 pub const code = 0
 pub const fabric = 1
 pub const colour = 2

@@ -1,6 +1,6 @@
 import ./samples {
-  code, colour, fabric, metres, price, row_deleted, row_inserted, rows_sorted, sheet_of, shifted,
-  stock, typed,
+  catalog, code, colour, fabric, metres, price, row_deleted, row_inserted, rows_sorted, sheet_of,
+  shifted, stock, typed,
 }
 import ./session { saves }
 import ./sheet { Sheet }
@@ -69,4 +69,21 @@ test "a shift is found after rows were sorted, added or deleted in the same save
 test "a shift that's undone is closed, and isn't taken for a shift the other way" {
   day = saves([stock(), shifted(stock(), [each(0..5)], 2, each(1, -1)), stock()])
   expect day.repair.alarms == 1 and day.slips().is_empty()
+}
+
+test "a shift is one accident, whichever row was deleted before it or after it" {
+  (column, row, deleted) = (each(0..5), each(1..=8), each(1..=10))
+  meant = row_deleted(catalog(), deleted)
+  deleted_first = shifted(meant, [column], row, 1)
+  deleted_last = row_deleted(shifted(catalog(), [column], row, 1), deleted)
+  day = saves([catalog(), each(deleted_first, deleted_last)])
+  expect day.slips() == [(:shifted(1), column)] and day.repaired() == meant
+}
+
+test "a product that's typed in after a shift keeps a value that was also pushed off the end" {
+  jersey = "0300,Jersey,teal,10.75,50"
+  damaged = row_deleted(shifted(catalog(), [price], 4, 1), 11)
+  row = each(1..=11)
+  expect saves([catalog(), row_inserted(damaged, row, jersey)]).repaired()
+    == row_inserted(catalog(), row, jersey)
 }
