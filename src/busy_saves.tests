@@ -1,0 +1,128 @@
+// Draws saves in which products are added and deleted both before and after a slip. Each row
+// carries what the copy should show for it, so no test has to work out which row is which.
+import random { Rng }
+import ./samples { sheet_of, shifted }
+import ./session { Session, saves }
+import ./sheet { Sheet }
+
+type Seed = u32
+
+// An old product gets its own cells back, a new one stays as saved, and a spill is left out.
+type Kind = old_product(List<Text>) | new_product | spill
+
+data Row { cells: List<Text>, kind: Kind }
+
+// `serial` counts the products so far, so that each has a code and a name of its own.
+data Desk { rng: Rng, headings: List<Text>, rows: List<Row> = [], serial: Int = 0 }
+
+const colours = ["white", "red", "blue", "grey", "green"]
+
+// The table has three to five columns, and may be kept in the order of one of them.
+fn Desk.new(seed: Seed) -> Desk {
+  var rng = random.new(seed)
+  width = rng.between(3, 5)
+  headings = copy sheet_of("code,fabric,colour,price,metres").rows[0][..width]
+  var desk = Desk { rng, headings }
+  for _ in 0..desk.rng.between(30, 60) {
+    cells = desk.next_product()
+    desk.rows.push(Row { cells, kind: :old_product(cells) })
+  }
+
+  if desk.rng.chance(0.5) {
+    column = desk.any_column()
+    desk.rows.sort_by(row => row.cells[column])
+  }
+
+  desk
+}
+
+fn Desk.next_product(edit self) -> List<Text> {
+  @serial += 1
+  cells: List<Text> = [
+    (@serial * 379 % 1999).zero_pad(5),
+    "cloth {@serial * 53 % 997}",
+    copy colours[@rng.below(colours.size)],
+    "{@rng.between(10, 60)}.{@rng.between(1, 9)}5",
+    "{@rng.between(10, 40)}",
+  ]
+
+  copy cells[..@headings.size]
+}
+
+fn Desk.any_column(edit self) -> Size { @rng.below(@headings.size) }
+
+// Much of the work is done at the ends of the table and near `focus`, where it can meet the slip.
+fn Desk.any_position(edit self, focus: Int, end: Int) -> Size {
+  match @rng.below(5) {
+    0 => end - @rng.below(3)
+    1 => @rng.below(2)
+    2 => focus + @rng.below(3)
+    else => @rng.between(0, end)
+  }
+}
+
+fn Desk.add_and_delete(edit self, focus: Int) {
+  for _ in 0..@rng.below(4) {
+    if @rng.chance(0.5) {
+      row = Row { cells: @next_product(), kind: :new_product }
+      at = @any_position(focus, @rows.size)
+      @rows.insert(at, row)
+    } else {
+      at = @any_position(focus, @rows.size - 1)
+      if @rows[at].kind is :old_product(_) { _ = @rows.remove(at) }
+    }
+  }
+}
+
+fn Desk.sheet(self) -> Sheet { Sheet { rows: [@headings] + @rows.map(row => row.cells) } }
+
+// `damaged` is this table after a slip, which may have pushed cells into new rows.
+fn Desk.suffer(edit self, damaged: Sheet) {
+  @rows.grow_to(damaged.rows.size - 1, Row { cells: [], kind: :spill })
+  for at, cells in damaged.rows[1..] { @rows[at].cells = cells }
+}
+
+fn Desk.expect_repair(self, day: Session) {
+  var wanted: List<List<Text>> = [@headings]
+  for row in @rows {
+    match row.kind {
+      :old_product(cells) => wanted.push(cells)
+      :new_product => wanted.push(row.cells)
+      :spill => {}
+    }
+  }
+
+  expect day.repaired().rows == wanted
+}
+
+fn check_shift(seed: Seed) {
+  var desk = Desk.new(seed)
+  before = desk.sheet()
+  (column, start) = (desk.any_column(), desk.rng.below(5))
+  distance = [1, 1, 2, 3, -1, -2][desk.rng.below(6)]
+  desk.add_and_delete(start)
+  desk.suffer(shifted(desk.sheet(), [column], start + 1, distance))
+  desk.add_and_delete(start)
+
+  day = saves([before, desk.sheet()])
+  expect day.slips() is [(:shifted(_), blamed)] and blamed == column
+  desk.expect_repair(day)
+}
+
+test "a shift among added and deleted products gives each its own value back" (seed: Seed) {
+  set_time_limit(120s)
+  check_shift(seed)
+}
+
+test "adding, deleting and sorting whole rows raises no alarm" (seed: Seed) {
+  set_time_limit(120s)
+  var desk = Desk.new(seed)
+  before = desk.sheet()
+  for _ in 0..desk.rng.between(1, 3) {
+    desk.add_and_delete(0)
+    column = desk.any_column()
+    if desk.rng.chance(0.4) { desk.rows.sort_by(row => row.cells[column]) }
+  }
+
+  expect saves([before, desk.sheet()]).repair.alarms == 0
+}
