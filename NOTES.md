@@ -14,15 +14,20 @@
 3. A repair changes only the cells blamed on an accident.
 4. A cell that was deliberately edited since the accident keeps its newer value.
 5. A repair follows its row: sorting, adding or deleting other rows never puts an old value on
-   another product.
+   another product. That includes rows added or deleted in the same save as a sort or a shift.
 6. Stopping the watcher, or a power cut, doesn't lose the values that a repair needs.
+7. A product that was typed in after a slip keeps all its cells.
 
 ## Other rules
 - The first save that's seen is taken to be right. Saves that come while nothing is watching, or
   too quickly to settle, are compared as one.
 - A whole column that comes into order by two values changing places is a sort. Part of a column
   takes four moved values, and a reordering into no known order takes five different ones.
-- A shift takes three moved values and a gap or a spill into a new row, or one value with both.
+- A shift takes three moved values and a gap or a spill into a new row, or one value with both. A
+  deleted row may stand for the gap, if the shift runs to the bottom of the table.
+- If a save can be read in two ways, we take the one that needs fewer accidents, edits, additions and
+  deletions. So cells deleted from all columns but one are read as a deleted row and a shift of that
+  one, unless the table has only two columns.
 - A drag takes three overwritten values. It takes five if the value is new to those cells, or if
   most of the column was retyped. Filling blanks, or giving a new value to cells that shared an old
   one, is an edit.

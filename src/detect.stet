@@ -1,6 +1,6 @@
 // Lays two saves side by side, a column at a time, and asks each detector about them.
 import ./drags
-import ./evidence { Added, Cell, Column, Finding, rows_of }
+import ./evidence { Added, Cell, Column, Deleted, Finding, rows_of }
 import ./order
 import ./rows { Pairing }
 import ./sheet { Place, Sheet }
@@ -20,12 +20,8 @@ pub fn accidents(
   if columns.is_empty() { return [] }
   is_sorted_first = were_rows_sorted_first(before, pairing)
   sorted = columns.map(column => {
-    found = sorts.find_sorted(column, column.cells)
-    if found is none and is_sorted_first {
-      sorts.find_sorted(column, column.in_new_order())
-    } else {
-      found
-    }
+    found = sorts.find_sorted(column)
+    if found is none and is_sorted_first { sorts.find_sorted(column.in_new_order()) } else { found }
   })
 
   leader = sorted.find_where(found => found is not none)
@@ -33,13 +29,8 @@ pub fn accidents(
   for at, column in columns {
     carried = if leader is some(other) { sorts.find_carried(column, columns[other]) } else { none }
     by_sort = copy (sorted[at] else carried)
-    found = in_column(column, column.cells, by_sort)
-    found_after_sort = if is_sorted_first {
-      in_column(column, column.in_new_order(), by_sort)
-    } else {
-      []
-    }
-
+    found = in_column(column, by_sort)
+    found_after_sort = if is_sorted_first { in_column(column.in_new_order(), by_sort) } else { [] }
     findings.extend(if weight(found_after_sort) > weight(found) { found_after_sort } else { found })
   }
 
@@ -51,11 +42,12 @@ fn weight(findings: [Finding]) -> Int {
   findings.sum(finding => if finding.slip is :scrambled { 1 } else { finding.rows.size })
 }
 
-// `cells` are the column's, in the order that they're supposed to have had at the accident.
-fn in_column(column: Column, cells: [Cell], by_sort: Finding?) -> List<Finding> {
-  var findings = shifts.find(column, cells)
+// The column's cells are in the order that they're supposed to have had at the accident.
+fn in_column(column: Column, by_sort: Finding?) -> List<Finding> {
+  cells = column.cells
+  var findings = shifts.find(column)
   if by_sort is some(sort) and sort.rows.size >= weight(findings) { findings = [sort] }
-  if findings.is_empty() and sorts.find_scrambled(column, cells) is some(finding) {
+  if findings.is_empty() and sorts.find_scrambled(column) is some(finding) {
     findings.push(finding)
   }
 
@@ -83,7 +75,7 @@ fn excused(cells: [Cell], findings: [Finding]) -> List<Cell> {
 // come after the sort. A sort by new values brings equal ones together, which looks like a drag.
 fn were_rows_sorted_first(before: Sheet, pairing: Pairing) -> Bool {
   headings = before.heading_row()
-  new_order = pairing.rows.filter_map(origin => origin).filter(row => row > headings)
+  new_order = pairing.kept_rows().filter(row => row > headings)
   if new_order.is_sorted() { return false }
   old_order = new_order.sorted()
   for column in 0..before.width() {
@@ -102,46 +94,80 @@ fn changed_columns(
   pairing: Pairing,
   undone: Set<Place>,
 ) -> List<Column> {
-  var paired = List<(Size, Size)>()
+  // No slip has touched these columns, so a new row with something in them was typed.
+  untouched = untouched_columns(before, after, pairing)
+  var origins = copy pairing.rows
   for row, origin in pairing.rows {
-    if origin is some(old_row) { paired.push((old_row, row)) }
+    if origin is some(old_row)
+        and before.filled_cells(old_row) == 0
+        and after.has_any(row, untouched) {
+      origins[row] = none
+    }
   }
 
-  paired.sort()
-  kept_rows = Set.of(paired.map(((old_row, _)) => old_row))
+  var new_rows: List<Size?> = List.filled(before.rows.size, none)
+  for row, origin in origins {
+    if origin is some(old_row) { new_rows[old_row] = row }
+  }
+
   var changed = List<Column>()
   for index, origin in pairing.columns {
     old_column = origin else continue
-    var cells = List<Cell>()
-    for (old_row, row) in paired {
-      now = after.cell(row, index)
-      was = if undone.has(Place { row, column: index }) {
-        now
+    var cells = List<Cell>(), deleted = List<Deleted>()
+    for old_row, new_row in new_rows {
+      was = before.cell(old_row, old_column)
+      if new_row is some(row) {
+        now = after.cell(row, index)
+        is_undone = undone.has(Place { row, column: index })
+        cells.push(Cell { row, was: if is_undone { now } else { was }, now })
       } else {
-        before.cell(old_row, old_column)
+        deleted.push(Deleted { value: values.loose(was), above: cells.last()?.row })
       }
-
-      cells.push(Cell { row, was, now })
     }
 
     if cells.all(cell => cell.was == cell.now) { continue }
-    var deleted = Set<Text>()
-    for old_row in 0..before.rows.size {
-      if not kept_rows.has(old_row) { deleted.add(values.loose(before.cell(old_row, old_column))) }
-    }
-
-    changed.push(Column { index, cells, added: added_cells(after, pairing, index), deleted })
+    added = added_cells(after, origins, index, untouched, pairing.columns.size)
+    changed.push(Column { index, cells, added, deleted })
   }
 
   changed
 }
 
-fn added_cells(after: Sheet, pairing: Pairing, column: Size) -> List<Added> {
-  var added = List<Added>()
-  for row, origin in pairing.rows {
-    if origin is not none { continue }
-    cell = Cell { row, was: "", now: after.cell(row, column) }
-    added.push(Added { cell, is_sparse: 2 * after.filled_cells(row) <= pairing.columns.size })
+// The columns in which no product's cell has changed, and the new ones.
+fn untouched_columns(before: Sheet, after: Sheet, pairing: Pairing) -> List<Size> {
+  columns: List<Size> = List.filled_by(pairing.columns.size, column => column)
+  columns.filter(column => {
+    for row in 0..pairing.rows.size {
+      origin = pairing.origin(Place { row, column }) else continue
+      cell = Cell { row, was: before.at(origin), now: after.cell(row, column) }
+      if cell.is_changed() and before.filled_cells(origin.row) > 0 { return false }
+    }
+
+    true
+  })
+}
+
+fn added_cells(
+  after: Sheet,
+  origins: [Size?],
+  column: Size,
+  untouched: [Size],
+  width: Size,
+) -> List<Added> {
+  var added = List<Added>(), above: Size? = none
+  for row, origin in origins {
+    if origin is not none {
+      above = row
+      continue
+    }
+
+    filled = after.filled_cells(row)
+    added.push(Added {
+      cell: Cell { row, was: "", now: after.cell(row, column) },
+      above,
+      is_product: filled == width or after.has_any(row, untouched),
+      is_sparse: 2 * filled <= width,
+    })
   }
 
   added

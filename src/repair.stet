@@ -1,6 +1,7 @@
 // Remembers what accidents have destroyed, and carries that from each save to the next.
 import ./detect
 import ./evidence { Finding, Slip }
+import ./readings
 import ./rows { Pairing }
 import ./sheet { Place, Sheet }
 import ./values
@@ -126,10 +127,10 @@ spec fn Repair.rightful_value(self, before: Sheet, pairing: Pairing, place: Plac
 
 // The new save may descend from the repaired copy, and not from the last save.
 fn Repair.pairing(self, before: Sheet, after: Sheet) -> Pairing {
-  direct = rows.pair(before, after)
+  direct = readings.likeliest(before, after)
   if @losses.is_empty() or before.has_same_rows(after) { return direct }
   repaired = before.with_cells(@corrections(before))
-  by_copy = rows.pair(repaired, after)
+  by_copy = readings.likeliest(repaired, after)
   if by_copy.agreement(repaired, after) > direct.agreement(before, after) {
     by_copy
   } else {

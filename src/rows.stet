@@ -1,5 +1,6 @@
 // Works out which row of the last save each row of a new one is. No column can be trusted as a key,
 // since an accident can hit any of them, so this goes from the surest evidence to the weakest.
+import diff
 import ./columns
 import ./sheet { Place, Sheet }
 import ./values
@@ -10,6 +11,9 @@ pub data Pairing { rows: List<Size?>, columns: List<Size?> }
 pub fn Pairing.origin(self, place: Place) -> Place? {
   Place { row: try (try @rows.get(place.row)), column: try (try @columns.get(place.column)) }
 }
+
+// The rows of the last save that are still there, in their new order.
+pub fn Pairing.kept_rows(self) -> List<Size> { @rows.filter_map(origin => origin) }
 
 // Every place in the new save.
 pub fn Pairing.places(self) -> List<Place> {
@@ -29,14 +33,34 @@ pub fn Pairing.agreement(self, before: Sheet, after: Sheet) -> Int {
   })
 }
 
-pub fn pair(before: Sheet, after: Sheet) -> Pairing {
+// The likeliest pairing, going by how alike the rows are. Adding or deleting rows along with a slip
+// can mislead it, so each of its rivals supposes that one column has slipped, and goes by the rest.
+pub data Pairings { plain: Pairing, rivals: List<Pairing> }
+
+pub fn pair(before: Sheet, after: Sheet) -> Pairings {
   column_origins = columns.origins(before, after)
   var matcher = Matcher.new(before, after, column_origins)
   matcher.pair_rows_that_stayed()
   matcher.pair_equal_rows(before.rows, after.rows)
   matcher.pair_edited_rows()
   matcher.pair_by_neighbors()
-  Pairing { rows: matcher.origins, columns: column_origins }
+  plain = Pairing { rows: matcher.origins, columns: column_origins }
+
+  changed = matcher.changed_columns()
+  if changed == 0 { return Pairings { plain, rivals: [] } }
+
+  // A column that goes up a step also looks as if the others had shifted past it. So if the rows
+  // can be read with just one column changed, a rival mustn't need more of them added or deleted.
+  kept = plain.kept_rows()
+  min_kept = if changed == 1 and kept.is_sorted() { kept.size } else { 0 }
+  var rivals = List<Pairing>()
+  for column in matcher.suspect_columns() {
+    if not matcher.pair_afresh_without(column) { continue }
+    rival = Pairing { ..plain, rows: matcher.origins }
+    if rival != plain and rival.kept_rows().size >= min_kept { rivals.push(rival) }
+  }
+
+  Pairings { plain, rivals }
 }
 
 // A row's cells in the columns that both saves have. Values that are loosely equal have one number.
@@ -191,22 +215,22 @@ fn Matcher.pair_edited_rows(edit self) {
   label = @label_column()
   var candidates = Map<Pair, Candidate>()
   for column in 0..@width {
-    (old_cells, new_cells) = (@before.map(row => row[column]), @after.map(row => row[column]))
-    old_rests = List.filled_by(old_cells.size, at => old_hashes[at] -% hash(column, old_cells[at]))
-    new_rests = List.filled_by(new_cells.size, at => new_hashes[at] -% hash(column, new_cells[at]))
+    (old_rests, new_rests) = (rests(@before, old_hashes, column), rests(@after, new_hashes, column))
     @propose(edit candidates, @free_pairs(old_rests, new_rests), is_sure: false)
-
-    (old_counts, new_counts) = (tally(old_cells), tally(new_cells))
-    by_unique_value = @free_pairs(old_cells, new_cells).filter(pair => {
-      code = old_cells[pair.from]
-      code != blank and old_counts[code] == 1 and new_counts[code] == 1
-    })
-
-    @propose(edit candidates, by_unique_value, is_sure: label == column)
+    @propose(edit candidates, @pairs_by_unique_value(column), is_sure: label == column)
   }
 
   ranked = candidates.values().sorted_by(candidate => (-candidate.agreement, -candidate.steadiness))
   for candidate in ranked { @join(candidate.pair) }
+}
+
+fn Matcher.pairs_by_unique_value(self, column: Size) -> List<Pair> {
+  (old_cells, new_cells) = (@before.map(row => row[column]), @after.map(row => row[column]))
+  (old_counts, new_counts) = (tally(old_cells), tally(new_cells))
+  @free_pairs(old_cells, new_cells).filter(pair => {
+    code = old_cells[pair.from]
+    code != blank and old_counts[code] == 1 and new_counts[code] == 1
+  })
 }
 
 fn Matcher.propose(self, edit candidates: Map<Pair, Candidate>, pairs: [Pair], is_sure: Bool) {
@@ -258,6 +282,68 @@ fn Matcher.join_beside(edit self, pair: Pair, neighbor: Size) {
   if is_dragged_over or was_blank or @are_alike(pair) { @join(pair) }
 }
 
+// In how many columns the paired rows differ.
+fn Matcher.changed_columns(self) -> Int {
+  indexes(@width).count(column => {
+    for to, origin in @origins {
+      if origin is some(from) and @before[from][column] != @after[to][column] { return true }
+    }
+
+    false
+  })
+}
+
+// The columns that keep the most rows from matching.
+fn Matcher.suspect_columns(self) -> List<Size> {
+  (old_hashes, new_hashes) = (@before.map(row_hash), @after.map(row_hash))
+  intact = overlap(old_hashes, new_hashes)
+  gains = List.filled_by(@width, column => {
+    overlap(rests(@before, old_hashes, column), rests(@after, new_hashes, column)) - intact
+  })
+
+  indexes(@width)
+    .filter(column => gains[column] > 0 and gains.all(gain => gain <= 2 * gains[column]))
+}
+
+// Lines the rows up by all but one column. Returns whether they can be read so: in their old order,
+// with some added or deleted.
+fn Matcher.pair_afresh_without(edit self, column: Size) -> Bool {
+  old_rests = rests(@before, @before.map(row_hash), column)
+  new_rests = rests(@after, @after.map(row_hash), column)
+  var old_rows = List<Size>(), new_rows = List<Size>()
+  for change in diff.items(old_rests, new_rests) {
+    :same(from, to) = change else continue
+    old_rows.push(from)
+    new_rows.push(to)
+  }
+
+  if 4 * old_rows.size < 3 * overlap(old_rests, new_rests) { return false }
+  (old_cells, new_cells) = (@before.map(row => row[column]), @after.map(row => row[column]))
+  old_rows = among_twins(old_rows, old_rests, old_cells, Set.of(new_cells))
+  new_rows = among_twins(new_rows, new_rests, new_cells, Set.of(old_cells))
+
+  @origins.fill(none)
+  @is_taken.fill(false)
+  for at, from in old_rows { @join(Pair { from, to: new_rows[at] }) }
+  if @label_column() is some(label) and label != column {
+    for found in @pairs_by_unique_value(label) { @join(found) }
+  }
+
+  // In a table of two columns, rows would be alike by the suspect alone.
+  if @width > 2 { @pair_by_neighbors() }
+  @origins.has(none) or @is_taken.has(false)
+}
+
+// Of neighbors that are the same but for one cell, any could be the one that was added or deleted.
+// This keeps as many as `rows` does, and prefers those whose cell is `known` to the other save.
+fn among_twins(rows: [Size], keys: [u64], cells: [Int], known: Set<Int>) -> List<Size> {
+  chosen = Set.of(rows)
+  indexes(keys.size).chunks_by(row => keys[row]).flat_map(twins => {
+    likeliest = twins.sorted_by(row => (not known.has(cells[row]), not chosen.has(row)))
+    likeliest[..twins.count(row => chosen.has(row))].sorted()
+  })
+}
+
 fn Matcher.agreement(self, pair: Pair) -> Int {
   var count = 0
   for column, code in @before[pair.from] {
@@ -283,6 +369,16 @@ fn row_hash(codes: Codes) -> u64 {
   var sum: u64 = 0
   for column, code in codes { sum = sum +% hash(column, code) }
   sum
+}
+
+fn rests(rows: [Codes], hashes: [u64], column: Size) -> List<u64> {
+  List.filled_by(rows.size, at => hashes[at] -% hash(column, rows[at][column]))
+}
+
+// How many keys the two lists share.
+fn overlap(old_keys: [u64], new_keys: [u64]) -> Int {
+  old_counts = tally(old_keys)
+  tally(new_keys).map((key, count) => min(count, old_counts.get(key) else 0)).sum()
 }
 
 fn hash(column: Size, code: Int) -> u64 {

@@ -2,7 +2,7 @@ import ./samples { sheet_of }
 
 // Returns the row that each row of `after` came from, with a dash for a new one.
 fn origins_of(before: Str, after: Str) -> Text {
-  pair(sheet_of(before), sheet_of(after)).rows
+  pair(sheet_of(before), sheet_of(after)).plain.rows
     .map(origin => if origin is some(row) { "{row}" } else { "-" })
     .join(" ")
 }
@@ -64,7 +64,7 @@ test "sorted rows are each paired with their equal" (lines: List<(Word, Word, Wo
   before = Sheet { rows: lines.map(((a, b, c, _)) => [copy a.text, copy b.text, copy c.text]) }
   order = indexes(lines.size).sorted_by(row => lines[row].3)
   after = Sheet { rows: order.map(row => before.rows[row]) }
-  for row, origin in pair(before, after).rows {
+  for row, origin in pair(before, after).plain.rows {
     expect origin is some(from) and before.rows[from] == after.rows[row]
   }
 }
@@ -72,6 +72,9 @@ test "sorted rows are each paired with their equal" (lines: List<(Word, Word, Wo
 test "no row is taken for two" (old_rows: List<List<Word>>, new_rows: List<List<Word>>) {
   before = Sheet { rows: old_rows.map(words => words.map(word => copy word.text)) }
   after = Sheet { rows: new_rows.map(words => words.map(word => copy word.text)) }
-  taken = pair(before, after).rows.filter_map(origin => origin)
-  expect Set.of(taken).size == taken.size
+  Pairings { plain, rivals } = pair(before, after)
+  for pairing in [plain] + rivals {
+    taken = pairing.kept_rows()
+    expect Set.of(taken).size == taken.size
+  }
 }

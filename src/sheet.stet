@@ -22,6 +22,10 @@ pub fn Sheet.width(self) -> Size {
 
 pub fn Sheet.filled_cells(self, row: Size) -> Int { @rows[row].count(text => not text.is_empty()) }
 
+pub fn Sheet.has_any(self, row: Size, columns: [Size]) -> Bool {
+  columns.any(column => not @cell(row, column).is_empty())
+}
+
 // The first row that's more than half full, so that a title above the headings is passed over.
 pub fn Sheet.heading_row(self) -> Size {
   width = @width()

@@ -14,15 +14,43 @@ type Sign =
   | emptied      // It was emptied, and may be the gap that the shift left.
   | edited       // It has some other new value.
   | neutral      // It's unchanged, as it would be either way.
+  | unsure       // The same, if rows were added or deleted at just the right time.
   | against      // It's unchanged, but would have changed.
+  | hidden       // Its row was deleted or is new, and it may have been the gap.
 
-data Clue { cell: Cell, sign: Sign }
+// There's no cell if it mustn't be blamed.
+data Clue { cell: Cell?, sign: Sign }
 
-pub fn find(column: Column, cells: [Cell]) -> List<Finding> {
+// The rows that may have been in the table when it shifted. No save shows whether a product was
+// added or deleted before that or after it.
+type Kind = kept(Cell) | deleted | new_product | past_end(cell: Cell, is_sparse: Bool)
+
+// The values are spelled loosely. What was typed for a new product isn't known.
+data Line { kind: Kind, was: Str?, now: Str }
+
+// The lines in the direction of a shift, and the positions of those that had each value.
+data Track { lines: List<Line>, holders: Map<Str, List<Size>> }
+
+fn Track.new(take lines: List<Line>) -> Track {
+  var holders = Map<Str, List<Size>>()
+  for at, line in lines {
+    if line.was is some(value) { holders.get_or_insert(value, []).push(at) }
+  }
+
+  Track { lines, holders }
+}
+
+pub fn find(column: Column) -> List<Finding> {
+  lines = lines_of(column)
+  (down, up) = (Track.new(lines), Track.new(lines.reversed()))
   var candidates = List<Finding>()
-  for distance in likely_distances(cells) {
-    for stretch in clues(column, cells, distance).split_where(clue => clue.sign is :against) {
-      if shifted_rows(stretch, distance) is some(rows) {
+  for distance in likely_distances(column) {
+    var found = clues(if distance > 0 { down } else { up }, column, distance.abs())
+    if distance > 0 { found.append(scattered_spills(column, distance, found)) }
+    stretches = found.split_where(clue => clue.sign is :against)
+    bottom = if distance > 0 { stretches.size - 1 } else { 0 }
+    for at, stretch in stretches {
+      if shifted_rows(stretch, distance.abs(), is_at_bottom: at == bottom) is some(rows) {
         candidates.push(Finding { slip: :shifted(distance), column: column.index, rows })
       }
     }
@@ -40,8 +68,46 @@ pub fn find(column: Column, cells: [Cell]) -> List<Finding> {
   findings
 }
 
+fn lines_of(column: Column) -> List<Line> {
+  last_row = column.cells.map(cell => cell.row).max()
+  var added = Map<Size?, List<Line>>(), past_end = List<Line>()
+  for row in column.added {
+    now = values.loose(row.cell.now)
+    if row.is_product {
+      line = Line { kind: :new_product, was: none, now }
+      if past_end.is_empty() {
+        added.get_or_insert(row.above, []).push(line)
+      } else {
+        past_end.push(line)
+      }
+    } else if row.above == last_row {
+      past_end.push(Line { kind: :past_end(row.cell, row.is_sparse), was: "", now })
+    }
+  }
+
+  var below = Map<Size?, List<Line>>()
+  for row in column.deleted {
+    below.get_or_insert(row.above, []).push(Line { kind: :deleted, was: row.value, now: "" })
+  }
+
+  // Where rows were both deleted and added, either may have been above the other.
+  for above, products in added {
+    edit others = below.get_or_insert(above, [])
+    others.append(products + others)
+  }
+
+  var lines = below.swap_remove(none) else List<Line>()
+  for cell in column.cells {
+    lines.push(Line { kind: :kept(cell), was: values.loose(cell.was), now: values.loose(cell.now) })
+    if below.get(cell.row) is some(others) { lines.extend(others) }
+  }
+
+  lines + past_end
+}
+
 // A distance is positive for a shift down. The shortest come first.
-fn likely_distances(cells: [Cell]) -> List<Int> {
+fn likely_distances(column: Column) -> List<Int> {
+  cells = column.cells
   var distances = List<Int>(), old_positions = Map<Text, Int>(), votes = Map<Int, Int>()
   for distance in 1..=short_distance { distances.extend([distance, -distance]) }
   for at, cell in cells { old_positions[values.loose(cell.was)] = at }
@@ -51,66 +117,114 @@ fn likely_distances(cells: [Cell]) -> List<Int> {
   }
 
   if votes.entry_list().max_by(vote => vote.value) is some(best) { distances.push_unique(best.key) }
+
+  // Rows that were added or deleted can split the vote.
+  spills = column.added.count(row => not row.is_product)
+  if spills > 0 { distances.push_unique(spills) }
   distances
 }
 
-fn clues(column: Column, cells: [Cell], distance: Int) -> List<Clue> {
-  var found = List<Clue>()
-  for at, cell in cells {
-    now = values.loose(cell.now)
-    fits = now
-      == if cells.get(at - distance) is some(source) { values.loose(source.was) } else { "" }
-    found.push(Clue { cell, sign: sign_of(cell, fits, column.deleted.has(now)) })
-  }
+// Whether a line from `first` through `last` had this value.
+fn Track.had(self, value: Str, first: Int, last: Int) -> Bool {
+  if first > last { return false }
+  holders = @holders.get(value) else return false
+  holders.get(holders.partition_point(at => at < first)) is some(at) and at <= last
+}
 
-  // The last values were pushed off the end, into rows of their own.
-  var unused = column.added.sorted_by(added => not added.is_sparse)
-  for source in cells.last_items(max(distance, 0)) {
-    if source.was.is_empty() { continue }
-    at = unused.find_where(added => values.loose(added.cell.now) == values.loose(source.was))
-    added = unused.remove(at else continue)
-    is_spill = added.is_sparse and added.cell.row - source.row == distance
-    found.push(Clue { cell: added.cell, sign: if is_spill { :spilled } else { :moved } })
+fn clues(track: Track, column: Column, distance: Int) -> List<Clue> {
+  unplaced = Set.of(column.deleted.filter(row => row.above is none).map(row => row.value))
+
+  // The positions of the lines that were surely there, and of the new products whose own values
+  // have slid on and are still to be met.
+  var certain = List<Size>(), sliding = Deque<Size>()
+  var found = List<Clue>(), is_moving = false
+  for at, line in track.lines {
+    // A value came from `farthest` if none of the doubtful lines between was there, and from
+    // `nearest` if they all were. Beyond the first line, all is blank.
+    (farthest, nearest) = (certain.get(certain.size - distance) else -1, at - distance)
+    fits_surely = line.now == (track.lines.get(farthest)?.was else "")
+    var fits = fits_surely or track.had(line.now, farthest + 1, nearest)
+    while sliding.first() is some(source) and source < farthest { _ = sliding.pop_front() }
+    if not fits and (sliding.first() else at) <= nearest {
+      fits = true
+      if line.kind is not :new_product and not line.now.is_empty() { _ = sliding.pop_front() }
+    }
+
+    match line.kind {
+      :kept(cell) => {
+        certain.push(at)
+        is_from_anywhere = not line.now.is_empty() and unplaced.has(line.now)
+        sign = sign_of(line, fits or is_from_anywhere, fits_surely)
+        found.push(Clue { cell, sign })
+        is_moving = sign is :moved
+      }
+      :past_end(cell, is_sparse) => {
+        certain.push(at)
+        if fits and not line.now.is_empty() {
+          found.push(Clue { cell, sign: if is_sparse { :spilled } else { :moved } })
+        }
+      }
+      :deleted => found.push(Clue { cell: none, sign: :hidden })
+      :new_product => {
+        is_gap = line.now.is_empty() and not is_moving
+        if fits or is_gap { sliding.push_back(at) }
+        if is_gap { found.push(Clue { cell: none, sign: :hidden }) }
+      }
+    }
   }
 
   found
 }
 
-fn sign_of(cell: Cell, fits: Bool, is_from_deleted_row: Bool) -> Sign {
-  if not cell.is_changed() {
-    return if fits { :neutral } else { :against }
+fn sign_of(line: Line, fits: Bool, fits_surely: Bool) -> Sign {
+  if line.was == line.now {
+    return if fits_surely { :neutral } else if fits { :unsure } else { :against }
   }
 
-  if cell.now.is_empty() {
+  if line.now.is_empty() {
     return if fits { :moved_blank } else { :emptied }
   }
 
-  if fits or is_from_deleted_row { :moved } else { :edited }
+  if fits { :moved } else { :edited }
+}
+
+// The rows that the last values were pushed into may since have been sorted in among the others.
+fn scattered_spills(column: Column, distance: Int, found: [Clue]) -> List<Clue> {
+  in_place = Set.of(found.last_items(column.added.size).filter_map(clue => clue.cell?.row))
+  var unused = column.added
+    .filter(row => not row.is_product and not in_place.has(row.cell.row))
+    .sorted_by(row => not row.is_sparse)
+  var spills = List<Clue>()
+  for source in column.cells.last_items(distance) {
+    if source.was.is_empty() { continue }
+    at = unused.find_where(row => values.loose(row.cell.now) == values.loose(source.was))
+    spills.push(Clue { cell: unused.remove(at else continue).cell, sign: :moved })
+  }
+
+  spills
 }
 
 // Returns the rows to blame, if this stretch of the column has shifted. It takes a gap or a spill
 // as well as moved values, since prices that each go up a step also look like their neighbors.
-fn shifted_rows(stretch: [Clue], distance: Int) -> List<Size>? {
+fn shifted_rows(stretch: [Clue], distance: Int, is_at_bottom: Bool) -> List<Size>? {
   first = try stretch.find_where(clue => clue.sign is :moved | :spilled)
   last = try stretch.find_last_where(clue => clue.sign is :moved | :spilled)
-  blanks_behind = (if distance > 0 { stretch[..first] } else { stretch[last + 1..] }).filter(
-    clue => clue.sign is :emptied | :moved_blank
-  )
-  gap = if distance > 0 {
-    blanks_behind.last_items(distance)
-  } else {
-    blanks_behind.first_items(-distance)
-  }
-
-  span = stretch[first..last + 1]
+  (behind, span) = (stretch[..first], stretch[first..last + 1])
   moved = span.filter(clue => clue.sign is :moved | :spilled)
-  (has_gap, has_spill) = (not gap.is_empty(), span.any(clue => clue.sign is :spilled))
+  misfits = span.count(clue => clue.sign is :edited | :emptied)
+
+  // A gap that can't be seen only counts if nearly all else is as a shift would have left it.
+  is_plain = is_at_bottom and moved.size > max(distance, 5 * misfits)
+  has_gap = behind.any(clue => clue.sign is :emptied | :moved_blank)
+    or (is_plain and behind.any(clue => clue.sign is :hidden))
+  has_spill = span.any(clue => clue.sign is :spilled)
   is_long = moved.size >= 3
-    and moved.size > span.count(clue => clue.sign is :edited | :emptied)
-    and moved.any(clue => clue.cell.now != moved[0].cell.now)
+    and moved.size > misfits + span.count(clue => clue.sign is :unsure)
+    and moved.any(clue => clue.cell?.now != moved[0].cell?.now)
   if not ((has_gap and has_spill) or ((has_gap or has_spill) and is_long)) { return none }
 
+  emptied = behind.filter(clue => clue.sign is :emptied)
   blamed = stretch.filter(clue => clue.sign is :moved | :spilled | :moved_blank)
-    + gap.filter(clue => clue.sign is :emptied)
-  blamed.map(clue => clue.cell.row)
+    + emptied.last_items(distance)
+  blamed.filter_map(clue => clue.cell?.row)
 }

@@ -87,3 +87,24 @@ test "a product that's typed in after a shift keeps a value that was also pushed
   expect saves([catalog(), row_inserted(damaged, row, jersey)]).repaired()
     == row_inserted(catalog(), row, jersey)
 }
+
+test "a shift that comes with a deletion is found in a table of two columns" {
+  before = Sheet { rows: catalog().rows.map(cells => [cells[code], cells[price]]) }
+  (column, meant) = (each(0, 1), row_deleted(before, 2))
+  day = saves([before, shifted(meant, [column], 3, 1)])
+  expect day.slips() == [(:shifted(1), column)] and day.repaired() == meant
+}
+
+test "of two products that differ only in a shifted code, the right one is deleted" {
+  before = row_inserted(catalog(), 5, "0480,Velvet,plum,24.95,22")
+  meant = row_deleted(before, each(4, 5))
+  expect saves([before, shifted(meant, [code], 2, 1)]).repaired() == meant
+}
+
+test "a product that's typed into a blank row after a shift keeps its cells" {
+  before = row_inserted(catalog(), 11, ",,,,")
+  jersey = "0300,Jersey,teal,10.75,50"
+  damaged = Sheet { rows: copy shifted(before, [price], 4, 1).rows[..11] }
+  expect saves([before, row_inserted(damaged, 11, jersey)]).repaired()
+    == row_inserted(catalog(), 11, jersey)
+}

@@ -1,5 +1,5 @@
 // Finds a column whose values have changed places among rows that stayed where they were.
-import ./evidence { Cell, Column, Finding, rows_of }
+import ./evidence { Cell, Column, Deleted, Finding, rows_of }
 import ./order { Order }
 import ./values
 
@@ -16,7 +16,7 @@ type Tally = Map<Text, Int>
 // The values that were taken out of cells, and the ones that were put in.
 data Exchange { taken_out: Tally, put_in: Tally }
 
-fn Exchange.new(cells: [Cell], deleted: Set<Text>) -> Exchange {
+fn Exchange.new(cells: [Cell], deleted: [Deleted]) -> Exchange {
   var taken_out = Map<Text, Int>(), put_in = Map<Text, Int>()
   for cell in cells {
     if not cell.is_changed() { continue }
@@ -24,7 +24,7 @@ fn Exchange.new(cells: [Cell], deleted: Set<Text>) -> Exchange {
     put_in.increment(values.loose(cell.now))
   }
 
-  for value in deleted { taken_out.increment(value) }
+  for value in Set.of(deleted.map(row => copy row.value)) { taken_out.increment(value) }
   Exchange { taken_out, put_in }
 }
 
@@ -53,7 +53,8 @@ fn Exchange.is_mostly_moves(self) -> Bool {
   is_most and moved - blanks >= 2 and @different_moved() >= 2
 }
 
-pub fn find_sorted(column: Column, cells: [Cell]) -> Finding? {
+pub fn find_sorted(column: Column) -> Finding? {
+  cells = column.cells
   exchange = Exchange.new(cells, column.deleted)
   if not exchange.is_mostly_moves() { return none }
 
@@ -75,7 +76,7 @@ pub fn find_sorted(column: Column, cells: [Cell]) -> Finding? {
 }
 
 // Returns the rows to blame, if these cells were sorted in this order.
-fn rows_sorted_by(by: Order, cells: [Cell], deleted: Set<Text>) -> List<Size>? {
+fn rows_sorted_by(by: Order, cells: [Cell], deleted: [Deleted]) -> List<Size>? {
   ranks = by.ranks(cells.map(cell => cell.was) + cells.map(cell => cell.now))
   (old_ranks, new_ranks) = (ranks[..cells.size], ranks[cells.size..])
 
@@ -108,7 +109,8 @@ fn rows_sorted_by(by: Order, cells: [Cell], deleted: Set<Text>) -> List<Size>? {
 
 // Finds values that have changed places, but not into an order that we know. That's what's left by
 // a sort of dates, or by one that the rows' own sort has since hidden.
-pub fn find_scrambled(column: Column, cells: [Cell]) -> Finding? {
+pub fn find_scrambled(column: Column) -> Finding? {
+  cells = column.cells
   exchange = Exchange.new(cells, column.deleted)
   (moved, changed, different) = (exchange.moved(), exchange.changed(), exchange.different_moved())
 
@@ -142,7 +144,7 @@ pub fn find_carried(column: Column, leader: Column) -> Finding? {
     pairs.push(Cell { row: cell.row, was: old_pairs[at], now: new_pairs[at] })
   }
 
-  exchange = Exchange.new(pairs, Set())
+  exchange = Exchange.new(pairs, [])
   var rows = List<Size>()
   for at, cell in column.cells {
     if cell.is_changed() and exchange.has_surely_moved(pairs[at]) { rows.push(cell.row) }

@@ -1,0 +1,62 @@
+// Chooses among the ways to pair two saves' rows, by which tells the simplest story.
+import ./detect
+import ./evidence { Cell, Finding }
+import ./rows { Pairing }
+import ./sheet { Place, Sheet }
+
+pub fn likeliest(before: Sheet, after: Sheet) -> Pairing {
+  pairings = rows.pair(before, after)
+  if pairings.rivals.is_empty() { return pairings.plain }
+  var best = pairings.plain
+  plain_findings = detect.accidents(before, after, best, Set())
+  var least = effort(before, after, best, plain_findings)
+  for rival in pairings.rivals {
+    findings = detect.accidents(before, after, rival, Set())
+    if not findings.any(finding => finding.slip is :sorted | :scrambled | :shifted(_)) { continue }
+    needed = effort(before, after, rival, findings)
+
+    // If they agree on what slipped, the rival is better at telling look-alike rows apart.
+    agrees = findings.map(found => found.column) == plain_findings.map(found => found.column)
+    if needed < least or (needed == least and agrees) { (best, least) = (rival, needed) }
+  }
+
+  best
+}
+
+// How many things someone must have done, if this pairing is right. Then, to settle a tie, how many
+// of them were accidents, and how many were edits.
+fn effort(before: Sheet, after: Sheet, pairing: Pairing, findings: [Finding]) -> (Int, Int, Int) {
+  blamed = Set.of(findings.flat_map(finding => {
+    finding.rows.map(row => Place { row, column: finding.column })
+  }))
+
+  var edits = 0, additions = 0
+  for row, origin in pairing.rows {
+    var typed = 0
+    for column in 0..pairing.columns.size {
+      place = Place { row, column }
+      was = if pairing.origin(place) is some(old_place) { before.at(old_place) } else { "" }
+      if Cell { row, was, now: after.at(place) }.is_changed() and not blamed.has(place) {
+        typed += 1
+      }
+    }
+
+    if origin is not none {
+      edits += typed
+    } else if typed > 0 {
+      // A lone cell is seldom a new product. It's what a shift of all the other columns leaves.
+      additions += if after.filled_cells(row) == 1 { pairing.columns.size } else { 1 }
+    }
+  }
+
+  // Rows that were next to each other can be deleted at a stroke.
+  kept = Set.of(pairing.kept_rows())
+  var deletions = 0
+  for row in 0..before.rows.size {
+    if not kept.has(row) and (row == 0 or kept.has(row - 1)) { deletions += 1 }
+  }
+
+  // Calling a column scrambled is a last resort.
+  accidents = findings.sum(finding => if finding.slip is :scrambled { 2 } else { 1 })
+  (accidents + edits + additions + deletions, accidents, edits)
+}
