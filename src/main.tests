@@ -104,6 +104,31 @@ const ten_products = """
 
 const all_clear = CommandResult { stdout: "stock.csv: nothing to repair.\n" }
 
+test "codes that are sorted alone to put a new one in its place raise an alarm" with scenarios {
+  with_stock(() => {
+    expect save_and_check(ten_products) == all_clear
+    alarm = save_and_check("""
+      code,fabric,colour,metres,price
+      0110,Linen,navy,40,12.25
+      0230,Silk,ivory,15,31.75
+      0300,Denim,blue,90,9.45
+      0340,Velvet,plum,22,24.95
+      0470,Tweed,rust,35,18.75
+      0520,Poplin,white,60,6.25
+      0680,Satin,gold,18,14.45
+      0750,Canvas,sage,75,8.95
+      0890,Wool,grey,28,27.25
+      0910,Cord,black,44,10.75
+      0960,Jersey,teal,50,11.25
+
+      """)
+    expect alarm.exit_code == 1 and alarm.stdout.count("Accident") == 1
+    expect alarm.stdout.contains("column A (code) was sorted")
+    expect read_file(repaired) == ten_products + "0960,Jersey,teal,50,11.25\n"
+    expect save_and_check(read_file(repaired) else "") == all_clear
+  })
+}
+
 test "a row that's deleted along with a shift doesn't move the blame" with scenarios {
   with_stock(() => {
     expect save_and_check(ten_products) == all_clear

@@ -1,5 +1,5 @@
 import ./samples {
-  code, colour, column_sorted, dragged, fabric, metres, part_sorted, price, row_deleted,
+  catalog, code, colour, column_sorted, dragged, fabric, metres, part_sorted, price, row_deleted,
   row_inserted, rows_sorted, sheet_of, stock, typed, zeros_stripped,
 }
 import ./session { saves }
@@ -101,4 +101,18 @@ test "the repaired copy can be worked on and saved over the table" {
   adopted = rows_sorted(typed(stock(), 2, metres, "3"), each(0..5))
   day = saves([stock(), damaged, adopted])
   expect day.repair.alarms == 3 and day.slips().is_empty()
+}
+
+test "a column that's sorted alone with a new product in it goes back, but for that product" {
+  (column, row) = (each(0..5), each(1, 5, 11))
+  meant = row_inserted(catalog(), row, "0300,Jersey,teal,11.25,50")
+  damaged = column_sorted(meant, column, each(false, true))
+  day = saves([catalog(), damaged])
+  expect day.slips() == [(:sorted, column)]
+  expect day.repaired() == typed(meant, row, column, damaged.cell(row, column))
+}
+
+test "a sort that changes only one old product's value is an edit" {
+  damaged = column_sorted(row_inserted(catalog(), 11, "0950,Jersey,teal,11.25,50"), code)
+  expect saves([catalog(), damaged]).repair.alarms == 0
 }
