@@ -1,7 +1,7 @@
 // Draws saves in which products are added and deleted both before and after a slip. Each row
 // carries what the copy should show for it, so no test has to work out which row is which.
 import random { Rng }
-import ./samples { sheet_of, shifted }
+import ./samples { column_sorted, sheet_of, shifted }
 import ./session { Session, saves }
 import ./sheet { Sheet }
 
@@ -112,6 +112,28 @@ fn check_shift(seed: Seed) {
 test "a shift among added and deleted products gives each its own value back" (seed: Seed) {
   set_time_limit(120s)
   check_shift(seed)
+}
+
+fn check_sort(seed: Seed) {
+  var desk = Desk.new(seed)
+  before = desk.sheet()
+  column = desk.any_column()
+  desk.add_and_delete(0)
+  desk.suffer(column_sorted(desk.sheet(), column, desk.rng.chance(0.5)))
+  desk.add_and_delete(0)
+
+  day = saves([before, desk.sheet()])
+  if desk.rows.count(row => row.kind is :old_product(own) and own != row.cells) < 2 {
+    expect day.repair.alarms == 0
+  } else {
+    expect day.slips() == [(:sorted, column)]
+    desk.expect_repair(day)
+  }
+}
+
+test "a sort among added and deleted products gives each its own value back" (seed: Seed) {
+  set_time_limit(120s)
+  check_sort(seed)
 }
 
 test "adding, deleting and sorting whole rows raises no alarm" (seed: Seed) {
