@@ -23,6 +23,8 @@
   too quickly to settle, are compared as one.
 - A whole column that comes into order by two values changing places is a sort. Part of a column
   takes four moved values, and a reordering into no known order takes five different ones.
+- A column that's in order, and holds all its old values and one more for each new row, was sorted,
+  if at least two old products' values changed. Each old product gets its own value back.
 - A shift takes three moved values and a gap or a spill into a new row, or one value with both. A
   deleted row may stand for the gap, if the shift runs to the bottom of the table.
 - If a save can be read in two ways, we take the one that needs fewer accidents, edits, additions and

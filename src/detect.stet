@@ -6,7 +6,6 @@ import ./rows { Pairing }
 import ./sheet { Place, Sheet }
 import ./shifts
 import ./sorts
-import ./values
 import ./zeros
 
 // No cell is blamed twice. The cells in `undone` have been put back, and count as unchanged.
@@ -110,6 +109,7 @@ fn changed_columns(
     if origin is some(old_row) { new_rows[old_row] = row }
   }
 
+  heading_row = after.heading_row()
   var changed = List<Column>()
   for index, origin in pairing.columns {
     old_column = origin else continue
@@ -121,13 +121,13 @@ fn changed_columns(
         is_undone = undone.has(Place { row, column: index })
         cells.push(Cell { row, was: if is_undone { now } else { was }, now })
       } else {
-        deleted.push(Deleted { value: values.loose(was), above: cells.last()?.row })
+        deleted.push(Deleted { was, above: cells.last()?.row })
       }
     }
 
     if cells.all(cell => cell.was == cell.now) { continue }
     added = added_cells(after, origins, index, untouched, pairing.columns.size)
-    changed.push(Column { index, cells, added, deleted })
+    changed.push(Column { index, heading_row, cells, added, deleted })
   }
 
   changed

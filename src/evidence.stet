@@ -9,15 +9,21 @@ pub fn Cell.is_changed(self) -> Bool { @was != @now and values.loose(@was) != va
 
 // What happened to a column between two saves. `cells` has the rows that are in both, in the order
 // that they had in the first, so that sorting whole rows makes no difference to it.
-pub data Column { index: Size, cells: List<Cell>, added: List<Added>, deleted: List<Deleted> }
+pub data Column {
+  index: Size,
+  heading_row: Size,
+  cells: List<Cell>,
+  added: List<Added>,
+  deleted: List<Deleted>,
+}
 
 // A cell in a new row. `above` is the nearest row above it that's in both saves. A row that isn't a
 // product may hold nothing but cells that were pushed into it. A sparse row is at least half blank.
 pub data Added { cell: Cell, above: Size?, is_product: Bool, is_sparse: Bool }
 
-// What a deleted row held, spelled loosely. `above` is the nearest row that was above it and is in
-// both saves. If there's none, it may have been anywhere.
-pub data Deleted { value: Str, above: Size? }
+// What a deleted row held. `above` is the nearest row that was above it and is in both saves. If
+// there's none, it may have been anywhere.
+pub data Deleted { was: Str, above: Size? }
 
 // The column as an accident would have met it, if the rows were sorted first.
 pub fn Column.in_new_order(self) -> Column {

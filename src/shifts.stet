@@ -87,7 +87,8 @@ fn lines_of(column: Column) -> List<Line> {
 
   var below = Map<Size?, List<Line>>()
   for row in column.deleted {
-    below.get_or_insert(row.above, []).push(Line { kind: :deleted, was: row.value, now: "" })
+    line = Line { kind: :deleted, was: values.loose(row.was), now: "" }
+    below.get_or_insert(row.above, []).push(line)
   }
 
   // Where rows were both deleted and added, either may have been above the other.
@@ -132,7 +133,8 @@ fn Track.had(self, value: Str, first: Int, last: Int) -> Bool {
 }
 
 fn clues(track: Track, column: Column, distance: Int) -> List<Clue> {
-  unplaced = Set.of(column.deleted.filter(row => row.above is none).map(row => row.value))
+  unplaced =
+    Set.of(column.deleted.filter(row => row.above is none).map(row => values.loose(row.was)))
 
   // The positions of the lines that were surely there, and of the new products whose own values
   // have slid on and are still to be met.

@@ -1,5 +1,5 @@
 // Finds a column whose values have changed places among rows that stayed where they were.
-import ./evidence { Cell, Column, Deleted, Finding, rows_of }
+import ./evidence { Added, Cell, Column, Finding, rows_of }
 import ./order { Order }
 import ./values
 
@@ -16,7 +16,7 @@ type Tally = Map<Text, Int>
 // The values that were taken out of cells, and the ones that were put in.
 data Exchange { taken_out: Tally, put_in: Tally }
 
-fn Exchange.new(cells: [Cell], deleted: [Deleted]) -> Exchange {
+fn Exchange.new(cells: [Cell], deleted: [Str]) -> Exchange {
   var taken_out = Map<Text, Int>(), put_in = Map<Text, Int>()
   for cell in cells {
     if not cell.is_changed() { continue }
@@ -24,7 +24,7 @@ fn Exchange.new(cells: [Cell], deleted: [Deleted]) -> Exchange {
     put_in.increment(values.loose(cell.now))
   }
 
-  for value in Set.of(deleted.map(row => copy row.value)) { taken_out.increment(value) }
+  for value in deleted { taken_out.increment(value) }
   Exchange { taken_out, put_in }
 }
 
@@ -33,6 +33,29 @@ fn Exchange.changed(self) -> Int { @put_in.values().sum() }
 // How many of the changed cells can have got their value from another.
 fn Exchange.moved(self) -> Int {
   @put_in.map((value, count) => min(count, @taken_out.get(value) else 0)).sum()
+}
+
+// How many can't, and so hold something that was typed.
+fn Exchange.surplus(self) -> Int { @changed() - @moved() }
+
+// The cells of new rows that hold values which the old rows have lost.
+fn Exchange.takers(self, added: [Cell]) -> List<Cell> {
+  var lost = copy @taken_out
+  for value, count in @put_in { lost.get_or_insert(value, 0) -= count }
+  added.filter(cell => {
+    edit left = lost.get(values.loose(cell.now)) else return false
+    left -= 1
+    left >= 0
+  })
+}
+
+// Each new row that took an old value gave up one that was typed for it. If those are enough to
+// account for the surplus, every changed cell has got its value from another.
+fn Exchange.with_new_rows(self, added: [Cell]) -> Exchange {
+  if @surplus() > @takers(added).size { return self }
+  var taken_out = copy @taken_out
+  for value, count in @put_in { taken_out[value] = max(count, taken_out.get(value) else 0) }
+  Exchange { ..self, taken_out }
 }
 
 fn Exchange.different_moved(self) -> Int { @put_in.count((value, _) => @taken_out.has(value)) }
@@ -53,9 +76,103 @@ fn Exchange.is_mostly_moves(self) -> Bool {
   is_most and moved - blanks >= 2 and @different_moved() >= 2
 }
 
+fn deleted_values(column: Column) -> List<Str> { column.deleted.map(row => values.loose(row.was)) }
+
+fn cells_of(added: [Added]) -> List<Cell> { added.map(row => row.cell) }
+
 pub fn find_sorted(column: Column) -> Finding? {
+  find_among_other_rows(column) else find_among_kept_rows(column)
+}
+
+// Rows that were added or deleted may have been in the sort. Then the rows that are in both saves
+// needn't have kept their values among them, and may have been in order before it too.
+fn find_among_other_rows(column: Column) -> Finding? {
+  if column.added.is_empty() and column.deleted.is_empty() { return none }
   cells = column.cells
-  exchange = Exchange.new(cells, column.deleted)
+  exchange = Exchange.new(cells, deleted_values(column))
+  unaccounted = exchange.surplus() - exchange.takers(cells_of(column.added)).size
+  if exchange.changed() < 2 or 4 * unaccounted > exchange.changed() { return none }
+
+  whole = cells.filter(cell => cell.row > column.heading_row or cell.is_changed())
+  first = try cells.find_where(cell => cell.is_changed())
+  last = try cells.find_last_where(cell => cell.is_changed())
+  readings = Order.all.filter_map(by => sorted_with_others(by, whole, column))
+    + Order.all
+      .filter_map(by => sorted_with_others(by, cells[first..last + 1], column))
+      .filter(finding => finding.rows.size >= min_moved_in_part)
+  copy readings.max_by(finding => finding.rows.size)
+}
+
+fn sorted_with_others(by: Order, range: [Cell], column: Column) -> Finding? {
+  (added, deleted) = (column.added, column.deleted)
+  ranks = by.ranks(range.map(cell => cell.now) + added.map(row => row.cell.now))
+  (new_ranks, added_ranks) = (ranks[..range.size], ranks[range.size..])
+
+  // A cell that breaks the order by itself was typed in afterwards, and so was such a new row.
+  var cells = List<Cell>(), cell_ranks = List<Int>(), gone = deleted_values(column)
+  for at, cell in range {
+    if cell.is_changed() and is_stray(new_ranks, at) {
+      gone.push(values.loose(cell.was))
+    } else {
+      cells.push(cell)
+      cell_ranks.push(new_ranks[at])
+    }
+  }
+
+  in_order = those_in_order(cells, cell_ranks, added.map(row => row.above), added_ranks)
+  sorted_in = in_order.map(at => added[at].cell)
+  among_old_rows = Exchange.new(cells, gone)
+  exchange = among_old_rows.with_new_rows(sorted_in)
+  blamed = cells.filter(cell => exchange.has_surely_moved(cell))
+  out_of_order = order.disorder(new_ranks)
+  misfits = max(out_of_order, range.count(cell => cell.is_changed()) - blamed.size)
+  if blamed.size < 2 or 4 * misfits > blamed.size { return none }
+
+  // Some value has to be seen to have gone from one row to another.
+  arrived = Set.of((blamed + sorted_in).map(cell => values.loose(cell.now)))
+  if blamed.all(cell => cell.was.is_empty() or not arrived.has(values.loose(cell.was))) {
+    return none
+  }
+
+  // And something has to have been out of place, or there was nothing to sort.
+  if among_old_rows.takers(sorted_in).is_empty() {
+    earlier = by.ranks(range.map(cell => cell.was) + deleted.map(row => row.was))
+    (old_ranks, deleted_ranks) = (earlier[..range.size], earlier[range.size..])
+    in_place = those_in_order(range, old_ranks, deleted.map(row => row.above), deleted_ranks)
+    if order.disorder(old_ranks) <= out_of_order and in_place.size == deleted.size { return none }
+  }
+
+  Finding { slip: :sorted, column: column.index, rows: rows_of(blamed) }
+}
+
+// Whether this rank is out of order with its neighbors, which are in order without it.
+fn is_stray(ranks: [Int], at: Int) -> Bool {
+  (low, high) = neighbors(ranks, at - 1, at + 1)
+  low <= high and not low <= ranks[at] <= high
+}
+
+fn neighbors(ranks: [Int], before: Int, after: Int) -> (Int, Int) {
+  (ranks.get(before) else Int.min_value(), ranks.get(after) else Int.max_value())
+}
+
+// Which of some other rows are in order among these cells, given the row above each and its rank.
+// If whole rows were sorted since, there's no telling where they were, so they all may have been.
+fn those_in_order(cells: [Cell], ranks: [Int], above: [Size?], other_ranks: [Int]) -> List<Size> {
+  rows = rows_of(cells)
+  is_known = rows.is_sorted()
+  var found = List<Size>()
+  for at, rank in other_ranks {
+    next = rows.partition_point(row => row <= (above[at] else -1))
+    (low, high) = neighbors(ranks, next - 1, next)
+    if not is_known or low <= rank <= high { found.push(at) }
+  }
+
+  found
+}
+
+fn find_among_kept_rows(column: Column) -> Finding? {
+  (cells, deleted) = (column.cells, Set.of(deleted_values(column)).keys())
+  exchange = Exchange.new(cells, deleted)
   if not exchange.is_mostly_moves() { return none }
 
   // The sort covered the whole column, but for a heading that's still there, or else just the part
@@ -64,19 +181,19 @@ pub fn find_sorted(column: Column) -> Finding? {
   if cells.find_where(cell => exchange.has_surely_moved(cell)) is some(first)
       and cells.find_last_where(cell => exchange.has_surely_moved(cell)) is some(last) {
     part = cells[first..last + 1]
-    moved = Exchange.new(part, column.deleted).moved()
+    moved = Exchange.new(part, deleted).moved()
     if moved >= min_moved_in_part and 2 * moved > exchange.changed() { ranges.push(part) }
   }
 
   readings = ranges.flat_map(range => {
-    Order.all.filter_map(by => rows_sorted_by(by, range, column.deleted))
+    Order.all.filter_map(by => rows_sorted_by(by, range, deleted))
   })
 
   Finding { slip: :sorted, column: column.index, rows: try readings.max_by(rows => rows.size) }
 }
 
 // Returns the rows to blame, if these cells were sorted in this order.
-fn rows_sorted_by(by: Order, cells: [Cell], deleted: [Deleted]) -> List<Size>? {
+fn rows_sorted_by(by: Order, cells: [Cell], deleted: [Str]) -> List<Size>? {
   ranks = by.ranks(cells.map(cell => cell.was) + cells.map(cell => cell.now))
   (old_ranks, new_ranks) = (ranks[..cells.size], ranks[cells.size..])
 
@@ -111,8 +228,14 @@ fn rows_sorted_by(by: Order, cells: [Cell], deleted: [Deleted]) -> List<Size>? {
 // a sort of dates, or by one that the rows' own sort has since hidden.
 pub fn find_scrambled(column: Column) -> Finding? {
   cells = column.cells
-  exchange = Exchange.new(cells, column.deleted)
-  (moved, changed, different) = (exchange.moved(), exchange.changed(), exchange.different_moved())
+  among_old_rows = Exchange.new(cells, Set.of(deleted_values(column)).keys())
+
+  // If there are many new rows, some will have the lost values by chance.
+  takers = among_old_rows.takers(cells_of(column.added))
+  exchange =
+    among_old_rows.with_new_rows(if 2 * takers.size >= column.added.size { takers } else { [] })
+  (moved, changed) = (exchange.moved(), exchange.changed())
+  different = among_old_rows.different_moved()
 
   // A stocktake also puts in much the same small numbers as it takes out. So where values repeat,
   // they have to match exactly.
@@ -135,16 +258,16 @@ fn keeps_ranking(cells: [Cell]) -> Bool {
 // Finds a column that was selected along with `leader` when that was sorted. Its values are in no
 // order, but each is still beside the same one of the leader's.
 pub fn find_carried(column: Column, leader: Column) -> Finding? {
-  old_pairs =
-    List.filled_by(column.cells.size, at => joined(leader.cells[at].was, column.cells[at].was))
-  new_pairs =
-    List.filled_by(column.cells.size, at => joined(leader.cells[at].now, column.cells[at].now))
+  (cells, leading) = (column.cells + cells_of(column.added), leader.cells + cells_of(leader.added))
+  old_pairs = List.filled_by(cells.size, at => joined(leading[at].was, cells[at].was))
+  new_pairs = List.filled_by(cells.size, at => joined(leading[at].now, cells[at].now))
   var pairs = List<Cell>()
-  for at, cell in column.cells {
+  for at, cell in cells {
     pairs.push(Cell { row: cell.row, was: old_pairs[at], now: new_pairs[at] })
   }
 
-  exchange = Exchange.new(pairs, [])
+  kept = column.cells.size
+  exchange = Exchange.new(pairs[..kept], []).with_new_rows(pairs[kept..])
   var rows = List<Size>()
   for at, cell in column.cells {
     if cell.is_changed() and exchange.has_surely_moved(pairs[at]) { rows.push(cell.row) }

@@ -116,3 +116,44 @@ test "a sort that changes only one old product's value is an edit" {
   damaged = column_sorted(row_inserted(catalog(), 11, "0950,Jersey,teal,11.25,50"), code)
   expect saves([catalog(), damaged]).repair.alarms == 0
 }
+
+fn with_jersey() -> Sheet { row_inserted(catalog(), 11, "0300,Jersey,teal,11.25,50") }
+
+test "new codes that are sorted to the top are a sort, though no old row has an old code" {
+  before = sheet_of("Stock / code,fabric,colour / 50,Linen,navy / 60,Silk,ivory")
+  added = "/ 50,Jersey,teal / 60,Felt,red"
+  after = sheet_of("Stock / code,fabric,colour / 10,Linen,navy / 20,Silk,ivory {added}")
+  day = saves([before, after])
+  expect day.slips() == [(:sorted, code)] and day.repaired().rows == before.rows + after.rows[4..]
+}
+
+test "a cell that's edited after a new product was sorted in keeps its value" {
+  damaged = column_sorted(with_jersey(), code)
+  (row, value) = (each(5..=8), each("0001", "0999"))
+  expect saves([catalog(), typed(damaged, row, code, value)]).repaired()
+    == typed(typed(with_jersey(), 11, code, "0960"), row, code, value)
+}
+
+test "a sort is found if the only row that was out of place is deleted after it" {
+  damaged = row_deleted(column_sorted(with_jersey(), code), 11)
+  day = saves([with_jersey(), damaged])
+  expect day.slips() == [(:sorted, code)] and day.repaired() == catalog()
+}
+
+test "columns that were sorted together with a new product in them go back" {
+  day = saves([catalog(), part_sorted(with_jersey(), [code, fabric], 1, 11)])
+  expect day.slips() == [(:sorted, code), (:carried, fabric)]
+  expect day.repaired() == row_inserted(catalog(), 11, "0960,Cord,teal,11.25,50")
+}
+
+test "dates that were sorted with a new one among them go back" {
+  before = sheet_of("a,1 May / b,9 Jan / c,3 Jul / d,2 Feb / e,7 Jun / f,5 Apr")
+  after = sheet_of("a,9 Jan / b,2 Feb / c,4 Mar / d,5 Apr / e,1 May / f,7 Jun / g,3 Jul")
+  expect saves([before, after]).repaired() == row_inserted(before, 6, "g,3 Jul")
+}
+
+test "notes on the top rows aren't a sort, though new products have none" {
+  before = sheet_of("id,name,note / a,Linen, / b,Silk, / c,Denim,")
+  after = sheet_of("id,name,note / a,Linen,damp / b,Silk,torn / c,Denim, / d,Felt, / e,Cord,")
+  expect saves([before, after]).repair.alarms == 0
+}
