@@ -45,7 +45,7 @@ fn weight(findings: [Finding]) -> Int {
 fn in_column(column: Column, by_sort: Finding?) -> List<Finding> {
   cells = column.cells
   var findings = shifts.find(column)
-  if by_sort is some(sort) and sort.rows.size >= weight(findings) { findings = [sort] }
+  if by_sort is some(sort) and outweighs(sort, findings, column) { findings = [sort] }
   if findings.is_empty() and sorts.find_scrambled(column) is some(finding) {
     findings.push(finding)
   }
@@ -62,6 +62,12 @@ fn in_column(column: Column, by_sort: Finding?) -> List<Finding> {
   }
 
   findings
+}
+
+// A gap also looks like the blank of a new product that was sorted in, but is likelier a shift's.
+fn outweighs(sort: Finding, shifts_found: [Finding], column: Column) -> Bool {
+  if sort.rows.size != weight(shifts_found) { return sort.rows.size > weight(shifts_found) }
+  column.added.is_empty() or not column.cells.any(cell => cell.now.is_empty() and cell.is_changed())
 }
 
 // Makes the cells that are already blamed look unchanged.

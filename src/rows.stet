@@ -76,6 +76,7 @@ type Matcher {
   width: Size,
   origins: List<Size?>,
   is_taken: List<Bool>,
+  suspect: Size? = none,  // A column whose cells say nothing of their rows.
 }
 
 fn Matcher.new(before: Sheet, after: Sheet, column_origins: [Size?]) -> Matcher {
@@ -322,6 +323,7 @@ fn Matcher.pair_afresh_without(edit self, column: Size) -> Bool {
   old_rows = among_twins(old_rows, old_rests, old_cells, Set.of(new_cells))
   new_rows = among_twins(new_rows, new_rests, new_cells, Set.of(old_cells))
 
+  @suspect = column
   @origins.fill(none)
   @is_taken.fill(false)
   for at, from in old_rows { @join(Pair { from, to: new_rows[at] }) }
@@ -329,8 +331,7 @@ fn Matcher.pair_afresh_without(edit self, column: Size) -> Bool {
     for found in @pairs_by_unique_value(label) { @join(found) }
   }
 
-  // In a table of two columns, rows would be alike by the suspect alone.
-  if @width > 2 { @pair_by_neighbors() }
+  @pair_by_neighbors()
   @origins.has(none) or @is_taken.has(false)
 }
 
@@ -347,7 +348,7 @@ fn among_twins(rows: [Size], keys: [u64], cells: [Int], known: Set<Int>) -> List
 fn Matcher.agreement(self, pair: Pair) -> Int {
   var count = 0
   for column, code in @before[pair.from] {
-    if code != blank and code == @after[pair.to][column] { count += 1 }
+    if code != blank and code == @after[pair.to][column] and @suspect != column { count += 1 }
   }
 
   count

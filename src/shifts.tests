@@ -108,3 +108,16 @@ test "a product that's typed into a blank row after a shift keeps its cells" {
   expect saves([before, row_inserted(damaged, 11, jersey)]).repaired()
     == row_inserted(catalog(), 11, jersey)
 }
+
+test "a new product that a deleted one's value slid onto isn't taken for that one" {
+  before = Sheet { rows: catalog().rows.map(cells => copy cells[..4]) }
+  added = row_inserted(before, 5, "0300,Jersey,plum,11.25")
+  after = row_deleted(shifted(added, [fabric], 2, 1), 4)
+  expect saves([before, after]).repaired()
+    == row_inserted(row_deleted(before, 4), 4, "0300,Velvet,plum,11.25")
+}
+
+test "cells shifted up in a sorted column aren't a sort, though a new product has the lost value" {
+  after = row_inserted(shifted(catalog(), [code], 2, -1), 2, "0230,Jersey,teal,11.25,50")
+  expect saves([catalog(), after]).slips() == [(:shifted(-1), code)]
+}
