@@ -37,6 +37,8 @@
 - Each damaged column is an accident of its own, with its own number. Numbers aren't used again.
 - A cell that changes along with a sort or a shift, but doesn't fit it, keeps its new value and is
   listed for a person to check. It may have been typed just before, on another row.
+- A new product's cell stays as saved. If a sort or a shift may have caught it, it's listed for a
+  person to check, along with the values that the repair takes out of the column.
 - A later accident counts as undone when three quarters of its cells go back in one save.
 - A damaged row or column that's deleted is forgotten, even if a later save brings it back.
 - A row that the repair empties, such as one that cells spilled into, is left out of the copy.

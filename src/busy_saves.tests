@@ -1,6 +1,7 @@
 // Draws saves in which products are added and deleted both before and after a slip. Each row
 // carries what the copy should show for it, so no test has to work out which row is which.
 import random { Rng }
+import ./order
 import ./samples { column_sorted, sheet_of, shifted }
 import ./session { Session, saves }
 import ./sheet { Sheet }
@@ -8,11 +9,13 @@ import ./sheet { Sheet }
 type Seed = u32
 
 // An old product gets its own cells back, a new one stays as saved, and a spill is left out.
-type Kind = old_product(List<Text>) | new_product | spill
+// A product holds what was typed for it.
+type Kind = old_product(List<Text>) | new_product(List<Text>) | spill
 
 data Row { cells: List<Text>, kind: Kind }
 
-// `serial` counts the products so far, so that each has a code and a name of its own.
+// `serial` counts the products so far, so that each has a code, a name and a price of its own. A
+// new product that shared most cells with a deleted one couldn't be told from an edit of it.
 data Desk { rng: Rng, headings: List<Text>, rows: List<Row> = [], serial: Int = 0 }
 
 const colours = ["white", "red", "blue", "grey", "green"]
@@ -42,7 +45,7 @@ fn Desk.next_product(edit self) -> List<Text> {
     (@serial * 379 % 1999).zero_pad(5),
     "cloth {@serial * 53 % 997}",
     copy colours[@rng.below(colours.size)],
-    "{@rng.between(10, 60)}.{@rng.between(1, 9)}5",
+    "{10 + @serial * 37 % 89}.{@rng.between(1, 9)}5",
     "{@rng.between(10, 40)}",
   ]
 
@@ -64,9 +67,9 @@ fn Desk.any_position(edit self, focus: Int, end: Int) -> Size {
 fn Desk.add_and_delete(edit self, focus: Int) {
   for _ in 0..@rng.below(4) {
     if @rng.chance(0.5) {
-      row = Row { cells: @next_product(), kind: :new_product }
+      cells = @next_product()
       at = @any_position(focus, @rows.size)
-      @rows.insert(at, row)
+      @rows.insert(at, Row { cells, kind: :new_product(cells) })
     } else {
       at = @any_position(focus, @rows.size - 1)
       if @rows[at].kind is :old_product(_) { _ = @rows.remove(at) }
@@ -87,12 +90,28 @@ fn Desk.expect_repair(self, day: Session) {
   for row in @rows {
     match row.kind {
       :old_product(cells) => wanted.push(cells)
-      :new_product => wanted.push(row.cells)
+      :new_product(_) => wanted.push(row.cells)
       :spill => {}
     }
   }
 
   expect day.repaired().rows == wanted
+
+  // What was typed for a new product is still in its cell, or else a person is told of both.
+  [accident] = day.repair.accidents else panic("there should be one accident")
+  listed = accident.new_cells.map(cell => cell.row)
+  for at, row in @rows {
+    :new_product(typed) = row.kind else continue
+    expect typed == row.cells or listed.has(at + 1)
+  }
+
+  saved_values = @rows.map(row => row.cells[accident.column])
+  kept_values = wanted.map(cells => cells[accident.column]) + accident.taken_out
+  for row in @rows {
+    :new_product(typed) = row.kind else continue
+    value = typed[accident.column]
+    expect kept_values.has(value) or not saved_values.has(value)
+  }
 }
 
 fn check_shift(seed: Seed) {
@@ -105,7 +124,21 @@ fn check_shift(seed: Seed) {
   desk.add_and_delete(start)
 
   day = saves([before, desk.sheet()])
-  expect day.slips() is [(:shifted(_), blamed)] and blamed == column
+
+  // A column that's kept in order may have too few values to show a shift.
+  moved = desk.rows.count(row => {
+    row.kind is :old_product(own) and own != row.cells and not row.cells[column].is_empty()
+  })
+
+  if moved < 3 and day.repair.alarms == 0 { return }
+
+  // If a shift up leaves the column in order, with little sign of a gap, a sort could have made the
+  // same save.
+  values = desk.rows.filter(row => row.kind is :old_product(_)).map(row => row.cells[column][..])
+  could_be_sort = distance < 0 and order.is_sorted(values) and (moved < 3 or not values.has(""))
+  expect day.slips() is [(slip, blamed)]
+    and blamed == column
+    and (slip is :shifted(_) or (could_be_sort and slip is :sorted))
   desk.expect_repair(day)
 }
 

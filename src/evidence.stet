@@ -43,7 +43,14 @@ pub type Slip =
   | zeros_lost
 
 // An accident in one column, and the rows of the new save whose cells are blamed on it.
-// `unexplained` has the rows whose cells also changed, but don't fit it.
-pub data Finding { slip: Slip, column: Size, rows: List<Size>, unexplained: List<Size> = [] }
+// `unexplained` has the rows whose cells also changed, but don't fit it. `new_rows` are products
+// that were added in the same save, and may have been caught in it. They're never blamed.
+pub data Finding {
+  slip: Slip,
+  column: Size,
+  rows: List<Size>,
+  unexplained: List<Size> = [],
+  new_rows: List<Size> = [],
+}
 
 pub fn rows_of(cells: [Cell]) -> List<Size> { cells.map(cell => cell.row) }

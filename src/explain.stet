@@ -1,17 +1,17 @@
 // Puts accidents and their repair into plain words.
 import printf
 import zone { Zone }
-import ./repair { Accident, Doubt, Repair }
+import ./repair { Accident, Doubt, NewCell, Repair }
 import ./sheet { Place, Sheet }
 
 // Describes the open accidents that aren't among those `told`, with up to `max_cells` of the cells
-// of each.
+// of each, or else all.
 pub fn accidents(
   repair: Repair,
   latest: Sheet,
   local: Zone,
   told: [Accident],
-  max_cells: Size,
+  max_cells: Size?,
 ) -> Text {
   corrections = repair.corrections(latest)
   repaired = latest.with_cells(corrections)
@@ -31,6 +31,18 @@ pub fn accidents(
       add_list(edit text, accident.doubts, max_cells, doubt => doubtful(doubt, accident.column))
     }
 
+    if not accident.new_cells.is_empty() {
+      text.add("  These products were new in that save, and were left alone. Please check them:\n")
+      add_list(edit text, accident.new_cells, max_cells, cell => new_cell(cell, accident.column))
+    }
+
+    if not accident.taken_out.is_empty() {
+      text.add(
+        "  The repair takes these values out of the column. They may be the new products':\n"
+      )
+      add_list(edit text, accident.taken_out, max_cells, value => shown(value))
+    }
+
     text.add("\n")
   }
 
@@ -46,7 +58,8 @@ pub fn advice(table_name: Str, copy_name: Str) -> Text {
     """
 }
 
-fn add_list<T>(edit text: Text, items: [T], max_items: Size, line: fn(T) -> Text) {
+fn add_list<T>(edit text: Text, items: [T], limit: Size?, line: fn(T) -> Text) {
+  max_items = limit else items.size
   for item in items.first_items(max_items) { text.add("    {line(item)}\n") }
   if items.size > max_items {
     text.add("    and {(items.size - max_items).with_commas()} more\n")
@@ -78,17 +91,17 @@ fn what_happened(accident: Accident) -> Text {
   }
 }
 
-// Names the row by the first of its other cells, since row numbers change with every sort.
 fn correction(place: Place, latest: Sheet, repaired: Sheet) -> Text {
-  var label = ""
-  for column, text in repaired.rows[place.row] {
-    if column != place.column and not text.is_empty() {
-      label = " ({printable(text)})"
-      break
-    }
-  }
+  cell = labeled(place, repaired.label(place))
+  "{cell}: {shown(latest.at(place))} goes back to {shown(repaired.at(place))}"
+}
 
-  "{address(place)}{label}: {shown(latest.at(place))} goes back to {shown(repaired.at(place))}"
+fn new_cell(cell: NewCell, column: Size) -> Text {
+  "{labeled(Place { row: cell.row, column }, cell.label)} has {shown(cell.now)}"
+}
+
+fn labeled(place: Place, label: Str) -> Text {
+  if label.is_empty() { address(place) } else { "{address(place)} ({printable(label)})" }
 }
 
 fn doubtful(doubt: Doubt, column: Size) -> Text {

@@ -1,5 +1,6 @@
 import ./samples {
-  colour, column_sorted, dragged, fabric, part_sorted, price, shifted, stock, typed, zeros_stripped,
+  catalog, code, row_inserted, colour, column_sorted, dragged, fabric, part_sorted, price, shifted,
+  stock, typed, zeros_stripped,
 }
 import ./session { saves }
 
@@ -23,6 +24,32 @@ test "a report has the accident, its cells and the edits that may be part of it"
 
 
     """
+}
+
+fn lines_to_check(after: Sheet) -> List<Text> {
+  lines = accidents(saves([catalog(), after]).repair, after, Zone.new_utc(), [], none).lines()
+  lines
+    .filter(line => not line.contains("goes back"))
+    .map(line => copy line.trim())[3..]
+    .filter(line => line != "")
+}
+
+const new_products = "These products were new in that save, and were left alone. Please check them:"
+
+const values_taken =
+  "The repair takes these values out of the column. They may be the new products':"
+
+test "a report lists the new products in a sort or a shift, and the values that were theirs" {
+  added = row_inserted(catalog(), 11, "0300,Jersey,teal,11.25,50")
+  expect lines_to_check(column_sorted(added, code))
+    == [new_products, `A12 (Jersey) has "0960"`, values_taken, `"0300"`]
+  expect lines_to_check(shifted(added, [price], 4, 1))
+    == [new_products, `D12 (0300) has "10.75"`, values_taken, `"11.25"`]
+}
+
+test "a product that was plainly typed in after a slip isn't listed" {
+  damaged = each(column_sorted(catalog(), price), shifted(catalog(), [price], 2, 1))
+  expect lines_to_check(row_inserted(damaged, 5, "0300,Jersey,teal,99,50")).is_empty()
 }
 
 test "each kind of accident has its own words" {

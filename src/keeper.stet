@@ -81,6 +81,6 @@ fn write_files(folder: Folder, known: Memory, own_copies: [Digest], local: Zone)
 
 fn report(folder: Folder, known: Memory, local: Zone) -> List<u8>? {
   if known.repair.accidents.is_empty() { return none }
-  details = explain.accidents(known.repair, known.file.sheet, local, [], known.repair.losses.size)
+  details = explain.accidents(known.repair, known.file.sheet, local, [], max_cells: none)
   concat([details, explain.advice(folder.table_name, folder.name_of(:repaired_copy))])
 }

@@ -124,6 +124,10 @@ test "codes that are sorted alone to put a new one in its place raise an alarm" 
       """)
     expect alarm.exit_code == 1 and alarm.stdout.count("Accident") == 1
     expect alarm.stdout.contains("column A (code) was sorted")
+    for told in [alarm.stdout, read_file(report) else ""] {
+      expect told.contains("A12 (Jersey) has \"0960\"\n") and told.contains("\n    \"0300\"\n")
+    }
+
     expect read_file(repaired) == ten_products + "0960,Jersey,teal,50,11.25\n"
     expect save_and_check(read_file(repaired) else "") == all_clear
   })

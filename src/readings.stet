@@ -30,22 +30,27 @@ fn effort(before: Sheet, after: Sheet, pairing: Pairing, findings: [Finding]) ->
     finding.rows.map(row => Place { row, column: finding.column })
   }))
 
+  slipped = Set.of(findings.map(finding => finding.column))
+  width = pairing.columns.size
   var edits = 0, additions = 0
   for row, origin in pairing.rows {
-    var typed = 0
-    for column in 0..pairing.columns.size {
+    var typed = 0, typed_elsewhere = 0
+    for column in 0..width {
       place = Place { row, column }
       was = if pairing.origin(place) is some(old_place) { before.at(old_place) } else { "" }
       if Cell { row, was, now: after.at(place) }.is_changed() and not blamed.has(place) {
         typed += 1
+        if not slipped.has(column) { typed_elsewhere += 1 }
       }
     }
 
     if origin is not none {
-      edits += typed
+      // A row that's alike only by a value that slipped may as well be one deleted and one added.
+      is_unlike = not slipped.is_empty() and 2 * typed_elsewhere >= max(width - slipped.size, 1)
+      edits += if is_unlike { max(typed, 2) } else { typed }
     } else if typed > 0 {
       // A lone cell is seldom a new product. It's what a shift of all the other columns leaves.
-      additions += if after.filled_cells(row) == 1 { pairing.columns.size } else { 1 }
+      additions += if after.filled_cells(row) == 1 { 2 * width } else { 1 }
     }
   }
 
@@ -56,7 +61,7 @@ fn effort(before: Sheet, after: Sheet, pairing: Pairing, findings: [Finding]) ->
     if not kept.has(row) and (row == 0 or kept.has(row - 1)) { deletions += 1 }
   }
 
-  // Calling a column scrambled is a last resort.
+  // Calling a column scrambled is a last resort, and a second accident is rarer than an edit.
   accidents = findings.sum(finding => if finding.slip is :scrambled { 2 } else { 1 })
-  (accidents + edits + additions + deletions, accidents, edits)
+  (max(2 * accidents - 1, 0) + edits + additions + deletions, accidents, edits)
 }

@@ -16,6 +16,9 @@ pub data Accident {
   first_row: Size,
   last_row: Size,
   doubts: List<Doubt>,
+  new_cells: List<NewCell> = [],
+  // If there are new cells, these are the values that the repair takes out of the column.
+  taken_out: List<Text> = [],
 }
 
 // A save that couldn't be recorded is compared again, at a later time and perhaps with more in it.
@@ -25,6 +28,9 @@ pub fn Accident.is_same(self, other: Accident) -> Bool {
 
 // A cell that changed along with an accident but isn't blamed on it, for a person to check.
 pub data Doubt { row: Size, was: Text, now: Text }
+
+// A cell of a product that was added along with an accident. No save shows what was typed in it.
+pub data NewCell { row: Size, label: Text, now: Text }
 
 // What a cell held just before an accident.
 pub data Loss { accident: Int, value: Text }
@@ -225,6 +231,11 @@ fn describe(
 ) -> Accident {
   old_column = pairing.columns[finding.column] else panic("only an old column can be damaged")
   blamed_rows = finding.rows.sorted()
+  new_cells = finding.new_rows.sorted().filter(row => after.filled_cells(row) > 0).map(row => {
+    place = Place { row, column: finding.column }
+    NewCell { row, label: after.label(place), now: after.at(place) }
+  })
+
   Accident {
     number,
     seen,
@@ -237,7 +248,24 @@ fn describe(
       old_row = pairing.rows[row] else panic("only an old row can have changed")
       Doubt { row, was: before.cell(old_row, old_column), now: after.cell(row, finding.column) }
     }),
+    new_cells,
+    taken_out: if new_cells.is_empty() { [] } else { taken_out(finding, before, after, pairing) },
   }
+}
+
+// The values in the blamed cells that none of them gets back.
+fn taken_out(finding: Finding, before: Sheet, after: Sheet, pairing: Pairing) -> List<Text> {
+  places = finding.rows.sorted().map(row => Place { row, column: finding.column })
+  var restored = Map<Text, Int>()
+  for origin in places.filter_map(place => pairing.origin(place)) {
+    restored.increment(values.loose(before.at(origin)))
+  }
+
+  places.map(place => copy after.at(place)).filter(value => {
+    edit left = restored.get_or_insert(values.loose(value), 0)
+    left -= 1
+    left < 0 and not value.is_empty()
+  })
 }
 
 pub data NoSuchAccident { number: Int }

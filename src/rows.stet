@@ -318,7 +318,14 @@ fn Matcher.pair_afresh_without(edit self, column: Size) -> Bool {
     new_rows.push(to)
   }
 
-  if 4 * old_rows.size < 3 * overlap(old_rests, new_rests) { return false }
+  // A row that has plainly moved mustn't be taken for one deleted and another added.
+  (old_counts, new_counts) = (tally(old_rests), tally(new_rests))
+  lined_up = Set.of(old_rows.map(row => old_rests[row]))
+  has_moved = old_counts.any((rest, count) => {
+    count == 1 and new_counts.get(rest) == 1 and not lined_up.has(rest)
+  })
+
+  if has_moved or 4 * old_rows.size < 3 * overlap(old_rests, new_rests) { return false }
   (old_cells, new_cells) = (@before.map(row => row[column]), @after.map(row => row[column]))
   old_rows = among_twins(old_rows, old_rests, old_cells, Set.of(new_cells))
   new_rows = among_twins(new_rows, new_rests, new_cells, Set.of(old_cells))

@@ -26,6 +26,16 @@ pub fn Sheet.has_any(self, row: Size, columns: [Size]) -> Bool {
   columns.any(column => not @cell(row, column).is_empty())
 }
 
+// What to call a cell's row: the first of its other cells, since row numbers change with every
+// sort.
+pub fn Sheet.label(self, place: Place) -> Str {
+  for column, text in @rows[place.row] {
+    if column != place.column and not text.is_empty() { return text }
+  }
+
+  ""
+}
+
 // The first row that's more than half full, so that a title above the headings is passed over.
 pub fn Sheet.heading_row(self) -> Size {
   width = @width()

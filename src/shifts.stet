@@ -16,28 +16,38 @@ type Sign =
   | neutral      // It's unchanged, as it would be either way.
   | unsure       // The same, if rows were added or deleted at just the right time.
   | against      // It's unchanged, but would have changed.
+  | passed_on    // It's a new product's, and has the value from that far away.
   | hidden       // Its row was deleted or is new, and it may have been the gap.
 
-// There's no cell if it mustn't be blamed.
+// A deleted row has no cell.
 data Clue { cell: Cell?, sign: Sign }
 
 // The rows that may have been in the table when it shifted. No save shows whether a product was
 // added or deleted before that or after it.
-type Kind = kept(Cell) | deleted | new_product | past_end(cell: Cell, is_sparse: Bool)
+type Kind = kept(Cell) | deleted | new_product(Cell) | past_end(cell: Cell, is_sparse: Bool)
 
 // The values are spelled loosely. What was typed for a new product isn't known.
 data Line { kind: Kind, was: Str?, now: Str }
 
-// The lines in the direction of a shift, and the positions of those that had each value.
-data Track { lines: List<Line>, holders: Map<Str, List<Size>> }
+fn Line.is_doubtful(self) -> Bool { @kind is :deleted | :new_product(_) }
+
+// The lines in the direction of a shift, and the positions of those that had each value. Deleted
+// and new rows that are next to each other may have been in any order, so `latest` has the last
+// position that each line can have had.
+data Track { lines: List<Line>, holders: Map<Str, List<Size>>, latest: List<Int> }
 
 fn Track.new(take lines: List<Line>) -> Track {
-  var holders = Map<Str, List<Size>>()
+  var holders = Map<Str, List<Size>>(), latest = List<Int>()
   for at, line in lines {
     if line.was is some(value) { holders.get_or_insert(value, []).push(at) }
+    latest.push(at)
   }
 
-  Track { lines, holders }
+  for at in reverse 1..lines.size {
+    if lines[at - 1].is_doubtful() and lines[at].is_doubtful() { latest[at - 1] = latest[at] }
+  }
+
+  Track { lines, holders, latest }
 }
 
 pub fn find(column: Column) -> List<Finding> {
@@ -51,7 +61,10 @@ pub fn find(column: Column) -> List<Finding> {
     bottom = if distance > 0 { stretches.size - 1 } else { 0 }
     for at, stretch in stretches {
       if shifted_rows(stretch, distance.abs(), is_at_bottom: at == bottom) is some(rows) {
-        candidates.push(Finding { slip: :shifted(distance), column: column.index, rows })
+        new_rows = stretch
+          .filter(clue => clue.sign is :passed_on | :hidden)
+          .filter_map(clue => clue.cell?.row)
+        candidates.push(Finding { slip: :shifted(distance), column: column.index, rows, new_rows })
       }
     }
   }
@@ -69,32 +82,26 @@ pub fn find(column: Column) -> List<Finding> {
 }
 
 fn lines_of(column: Column) -> List<Line> {
-  last_row = column.cells.map(cell => cell.row).max()
-  var added = Map<Size?, List<Line>>(), past_end = List<Line>()
-  for row in column.added {
-    now = values.loose(row.cell.now)
-    if row.is_product {
-      line = Line { kind: :new_product, was: none, now }
-      if past_end.is_empty() {
-        added.get_or_insert(row.above, []).push(line)
-      } else {
-        past_end.push(line)
-      }
-    } else if row.above == last_row {
-      past_end.push(Line { kind: :past_end(row.cell, row.is_sparse), was: "", now })
-    }
-  }
-
-  var below = Map<Size?, List<Line>>()
+  var below = Map<Size?, List<Line>>(), past_end = List<Line>()
   for row in column.deleted {
     line = Line { kind: :deleted, was: values.loose(row.was), now: "" }
     below.get_or_insert(row.above, []).push(line)
   }
 
-  // Where rows were both deleted and added, either may have been above the other.
-  for above, products in added {
-    edit others = below.get_or_insert(above, [])
-    others.append(products + others)
+  last_row = column.cells.map(cell => cell.row).max()
+  for row in column.added {
+    now = values.loose(row.cell.now)
+    line = if row.is_product {
+      Line { kind: :new_product(row.cell), was: none, now }
+    } else {
+      Line { kind: :past_end(row.cell, row.is_sparse), was: "", now }
+    }
+
+    if row.above == last_row {
+      past_end.push(line)
+    } else if row.is_product {
+      below.get_or_insert(row.above, []).push(line)
+    }
   }
 
   var lines = below.swap_remove(none) else List<Line>()
@@ -143,13 +150,14 @@ fn clues(track: Track, column: Column, distance: Int) -> List<Clue> {
   for at, line in track.lines {
     // A value came from `farthest` if none of the doubtful lines between was there, and from
     // `nearest` if they all were. Beyond the first line, all is blank.
-    (farthest, nearest) = (certain.get(certain.size - distance) else -1, at - distance)
+    farthest = certain.get(certain.size - distance) else -1
+    nearest = track.latest.get(track.latest[at] - distance) else -1
     fits_surely = line.now == (track.lines.get(farthest)?.was else "")
     var fits = fits_surely or track.had(line.now, farthest + 1, nearest)
     while sliding.first() is some(source) and source < farthest { _ = sliding.pop_front() }
-    if not fits and (sliding.first() else at) <= nearest {
+    if not fits and sliding.first() is some(source) and source <= nearest {
       fits = true
-      if line.kind is not :new_product and not line.now.is_empty() { _ = sliding.pop_front() }
+      if not line.is_doubtful() and not line.now.is_empty() { _ = sliding.pop_front() }
     }
 
     match line.kind {
@@ -167,10 +175,11 @@ fn clues(track: Track, column: Column, distance: Int) -> List<Clue> {
         }
       }
       :deleted => found.push(Clue { cell: none, sign: :hidden })
-      :new_product => {
+      :new_product(cell) => {
         is_gap = line.now.is_empty() and not is_moving
-        if fits or is_gap { sliding.push_back(at) }
-        if is_gap { found.push(Clue { cell: none, sign: :hidden }) }
+        if not fits and not is_gap { continue }
+        sliding.push_back(at)
+        found.push(Clue { cell, sign: if is_gap { :hidden } else { :passed_on } })
       }
     }
   }

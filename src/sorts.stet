@@ -142,7 +142,12 @@ fn sorted_with_others(by: Order, range: [Cell], column: Column) -> Finding? {
     if order.disorder(old_ranks) <= out_of_order and in_place.size == deleted.size { return none }
   }
 
-  Finding { slip: :sorted, column: column.index, rows: rows_of(blamed) }
+  Finding {
+    slip: :sorted,
+    column: column.index,
+    rows: rows_of(blamed),
+    new_rows: rows_of(sorted_in),
+  }
 }
 
 // Whether this rank is out of order with its neighbors, which are in order without it.
@@ -189,7 +194,12 @@ fn find_among_kept_rows(column: Column) -> Finding? {
     Order.all.filter_map(by => rows_sorted_by(by, range, deleted))
   })
 
-  Finding { slip: :sorted, column: column.index, rows: try readings.max_by(rows => rows.size) }
+  Finding {
+    slip: :sorted,
+    column: column.index,
+    rows: try readings.max_by(rows => rows.size),
+    new_rows: rows_of(exchange.takers(cells_of(column.added))),
+  }
 }
 
 // Returns the rows to blame, if these cells were sorted in this order.
@@ -243,7 +253,12 @@ pub fn find_scrambled(column: Column) -> Finding? {
   if different < min_values_scrambled or not is_match or keeps_ranking(cells) { return none }
   blamed = cells.filter(cell => exchange.has_surely_moved(cell))
   if blamed.is_empty() { return none }
-  Finding { slip: :scrambled, column: column.index, rows: rows_of(blamed) }
+  Finding {
+    slip: :scrambled,
+    column: column.index,
+    rows: rows_of(blamed),
+    new_rows: rows_of(takers),
+  }
 }
 
 // Whether the higher values are still the higher ones, as when every price goes up a step.
@@ -267,14 +282,16 @@ pub fn find_carried(column: Column, leader: Column) -> Finding? {
   }
 
   kept = column.cells.size
-  exchange = Exchange.new(pairs[..kept], []).with_new_rows(pairs[kept..])
+  among_old_rows = Exchange.new(pairs[..kept], [])
+  takers = among_old_rows.takers(pairs[kept..])
+  exchange = among_old_rows.with_new_rows(takers)
   var rows = List<Size>()
   for at, cell in column.cells {
     if cell.is_changed() and exchange.has_surely_moved(pairs[at]) { rows.push(cell.row) }
   }
 
   if rows.size < 2 or not exchange.is_mostly_moves() { return none }
-  Finding { slip: :carried, column: column.index, rows }
+  Finding { slip: :carried, column: column.index, rows, new_rows: rows_of(takers) }
 }
 
 // No file that we read has a zero byte in it.

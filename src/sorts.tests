@@ -157,3 +157,10 @@ test "notes on the top rows aren't a sort, though new products have none" {
   after = sheet_of("id,name,note / a,Linen,damp / b,Silk,torn / c,Denim, / d,Felt, / e,Cord,")
   expect saves([before, after]).repair.alarms == 0
 }
+
+test "a sort of all columns but one isn't read as a row deleted and added, if it moves just one" {
+  row = each(1, 3, 11)
+  before = row_inserted(rows_sorted(catalog(), fabric), row, "0300,Lycra,teal,11.25,50")
+  expect saves([before, part_sorted(before, [fabric, colour, price, metres], 1, 11)]).repaired()
+    == before
+}
