@@ -156,6 +156,69 @@ test "a row that's deleted along with a shift doesn't move the blame" with scena
   })
 }
 
+const numbered_saves: List<Text> = [
+  """
+    no,code,fabric,colour,metres,price
+    1,0110,Linen,navy,40,12.25
+    2,0230,Silk,ivory,15,31.75
+    3,0340,Denim,blue,90,9.45
+    4,0470,Velvet,plum,22,24.95
+    5,0520,Tweed,rust,35,18.75
+    6,0680,Poplin,white,60,6.25
+    7,0750,Satin,gold,18,14.45
+    8,0890,Canvas,sage,75,8.95
+    9,0910,Wool,grey,28,27.25
+    10,0960,Cord,black,44,10.75
+
+    """,
+  """
+    no,code,fabric,colour,metres,price
+    1,0110,Linen,navy,40,12.25
+    2,0230,Silk,ivory,15,31.75
+    3,0340,Denim,blue,90,9.45
+    4,0520,Tweed,rust,35,18.75
+    5,0680,Poplin,white,60,6.25
+    6,0750,Satin,gold,18,14.45
+    7,0890,Canvas,sage,75,8.95
+    8,0910,Wool,grey,28,27.25
+    9,0960,Cord,black,44,10.75
+
+    """,
+  """
+    no,code,fabric,colour,metres,price
+    1,0890,Canvas,sage,75,8.95
+    2,0960,Cord,black,44,10.75
+    3,0340,Denim,blue,90,9.45
+    4,0110,Linen,navy,40,12.25
+    5,0680,Poplin,white,60,6.25
+    6,0750,Satin,gold,18,14.45
+    7,0230,Silk,ivory,15,31.75
+    8,0520,Tweed,rust,35,18.75
+    9,0910,Wool,grey,28,27.25
+
+    """,
+  """
+    no,code,fabric,colour,metres,price
+    1,0890,Canvas,sage,75,8.95
+    2,0960,Cord,black,44,10.75
+    3,0340,Denim,blue,90,9.45
+    4,0300,Jersey,teal,50,11.25
+    5,0110,Linen,navy,40,12.25
+    6,0680,Poplin,white,60,6.25
+    7,0750,Satin,gold,18,14.45
+    8,0230,Silk,ivory,15,31.75
+    9,0520,Tweed,rust,35,18.75
+    10,0910,Wool,grey,28,27.25
+
+    """,
+]
+
+test "deleting, sorting and adding rows beside line numbers raises no alarm" with scenarios {
+  with_stock(() => {
+    for contents in numbered_saves { expect save_and_check(contents) == all_clear }
+  })
+}
+
 fn start_watching() -> HostProcess {
   watcher = start_command("watch {stock}")
   wait(5s)

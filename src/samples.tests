@@ -72,6 +72,19 @@ pub fn row_deleted(take sheet: Sheet, row: Size) -> Sheet {
   sheet
 }
 
+// Puts a column of line numbers in front, as a formula would. It doesn't reach a lone cell.
+pub fn numbered(sheet: Sheet) -> Sheet {
+  var rows = copy sheet.rows, count = 0
+  rows[0].insert(0, "no")
+  for row in 1..rows.size {
+    is_product = sheet.filled_cells(row) > 1
+    if is_product { count += 1 }
+    rows[row].insert(0, if is_product { "{count}" } else { "" })
+  }
+
+  Sheet { rows }
+}
+
 pub fn zeros_stripped(take sheet: Sheet) -> Sheet {
   for edit cells in sheet.rows {
     if cells[code].to_int() is some(number) { cells[code] = "{number}" }
