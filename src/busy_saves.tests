@@ -2,9 +2,9 @@
 // carries what the copy should show for it, so no test has to work out which row is which.
 import random { Rng }
 import ./order
-import ./samples { column_sorted, sheet_of, shifted }
+import ./samples { column_sorted, dragged, numbered, sheet_of, shifted, zeros_stripped }
 import ./session { Session, saves }
-import ./sheet { Sheet }
+import ./sheet { Place, Sheet }
 
 type Seed = u32
 
@@ -169,7 +169,9 @@ test "a sort among added and deleted products gives each its own value back" (se
   check_sort(seed)
 }
 
-test "adding, deleting and sorting whole rows raises no alarm" (seed: Seed) {
+test "adding, deleting and sorting whole rows raises no alarm, with line numbers or without" (
+  seed: Seed,
+) {
   set_time_limit(120s)
   var desk = Desk.new(seed)
   before = desk.sheet()
@@ -180,4 +182,39 @@ test "adding, deleting and sorting whole rows raises no alarm" (seed: Seed) {
   }
 
   expect saves([before, desk.sheet()]).repair.alarms == 0
+  expect saves([numbered(before), numbered(desk.sheet())]).repair.alarms == 0
+}
+
+type Step = sort_column | shift_column | drag | strip_zeros | sort_rows | retype | add_and_delete
+
+fn Desk.perform(edit self, step: Step) {
+  (column, row, sheet) = (@any_column(), @rng.between(1, 10), @sheet())
+  match step {
+    :sort_column => @suffer(column_sorted(sheet, column, @rng.chance(0.5)))
+    :shift_column => @suffer(shifted(sheet, [column], row, [1, 2, -1][@rng.below(3)]))
+    :drag => @suffer(dragged(sheet, column, row, row + 6))
+    :strip_zeros => @suffer(zeros_stripped(sheet))
+    :sort_rows => @rows.sort_by(other => other.cells[column])
+    :retype => @rows[row].cells[column] = @next_product()[column]
+    :add_and_delete => @add_and_delete(row)
+  }
+}
+
+fn check_line_numbers(seed: Seed) {
+  var desk = Desk.new(seed)
+  var plain = saves([desk.sheet()]), with_numbers = saves([numbered(desk.sheet())])
+  for _ in 0..3 {
+    for _ in 0..desk.rng.between(1, 2) { desk.perform(Step.all[desk.rng.below(Step.all.size)]) }
+    plain.save(desk.sheet())
+    with_numbers.save(numbered(desk.sheet()))
+    expect with_numbers.slips() == plain.slips().map(((slip, column)) => (slip, column + 1))
+    expect with_numbers.repair.corrections(with_numbers.latest)
+      == Map.of_pairs(plain.repair.corrections(plain.latest)
+        .map((place, value) => { (Place { ..place, column: place.column + 1 }, value) }))
+  }
+}
+
+test "line numbers make no difference to what's blamed or repaired" (seed: Seed) {
+  set_time_limit(120s)
+  check_line_numbers(seed)
 }
