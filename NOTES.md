@@ -1,15 +1,10 @@
 # Notes
 
 ## Open questions
-- **Which kind of file is the table?** SPEC.md doesn't say. We take it to be CSV, with commas,
-  semicolons, tabs or bars. Workbooks (.xlsx, .ods) are refused with a message.
-- **What if a deliberate change looks just like a slip,** as when one price is filled down on
-  purpose? A saved file can't tell them apart. We raise the alarm, and a person can dismiss it.
-- **Is a column of line numbers part of its row?** CSV has no formulas, so we take it to be. Sorting
-  all the other columns without it raises an alarm, as it should for product numbers.
+None.
 
 ## Rules that must always hold
-1. Sorting whole rows never raises an alarm.
+1. Adding, deleting and sorting whole rows never raises an alarm, with line numbers or without.
 2. The working file is never modified.
 3. A repair changes only the cells blamed on an accident.
 4. A cell that was deliberately edited since the accident keeps its newer value.
@@ -19,6 +14,12 @@
 7. A product that was typed in after a slip keeps all its cells.
 
 ## Other rules
+- The table is CSV, with commas, semicolons, tabs or bars. Workbooks (.xlsx, .ods) are refused with a
+  message.
+- A deliberate change that looks like a slip raises an alarm, which a person can dismiss.
+- A column that reads 1, 2, 3 and so on down all the products, in both saves, only numbers the lines.
+  It doesn't tell which product a row is, and is never blamed. A row that's mostly blank, such as a
+  total or a spill, needs no number, and the numbers may skip it or count it.
 - The first save that's seen is taken to be right. Saves that come while nothing is watching, or
   too quickly to settle, are compared as one.
 - A whole column that comes into order by two values changing places is a sort. Part of a column

@@ -101,24 +101,22 @@ fn changed_columns(
 ) -> List<Column> {
   // No slip has touched these columns, so a new row with something in them was typed.
   untouched = untouched_columns(before, after, pairing)
-  var origins = copy pairing.rows
-  for row, origin in pairing.rows {
-    if origin is some(old_row)
-        and before.filled_cells(old_row) == 0
-        and after.has_any(row, untouched) {
-      origins[row] = none
+  var products = copy pairing
+  for row in 0..pairing.rows.size {
+    if pairing.was_blank(before, row) and after.has_any(row, untouched) {
+      products.rows[row] = none
     }
   }
 
   var new_rows: List<Size?> = List.filled(before.rows.size, none)
-  for row, origin in origins {
+  for row, origin in products.rows {
     if origin is some(old_row) { new_rows[old_row] = row }
   }
 
   heading_row = after.heading_row()
   var changed = List<Column>()
-  for index, origin in pairing.columns {
-    old_column = origin else continue
+  for index in pairing.product_columns() {
+    old_column = pairing.columns[index] else continue
     var cells = List<Cell>(), deleted = List<Deleted>()
     for old_row, new_row in new_rows {
       was = before.cell(old_row, old_column)
@@ -132,7 +130,7 @@ fn changed_columns(
     }
 
     if cells.all(cell => cell.was == cell.now) { continue }
-    added = added_cells(after, origins, index, untouched, pairing.columns.size)
+    added = added_cells(after, products, index, untouched)
     changed.push(Column { index, heading_row, cells, added, deleted })
   }
 
@@ -141,33 +139,27 @@ fn changed_columns(
 
 // The columns in which no product's cell has changed, and the new ones.
 fn untouched_columns(before: Sheet, after: Sheet, pairing: Pairing) -> List<Size> {
-  columns: List<Size> = List.filled_by(pairing.columns.size, column => column)
-  columns.filter(column => {
+  pairing.product_columns().filter(column => {
     for row in 0..pairing.rows.size {
       origin = pairing.origin(Place { row, column }) else continue
       cell = Cell { row, was: before.at(origin), now: after.cell(row, column) }
-      if cell.is_changed() and before.filled_cells(origin.row) > 0 { return false }
+      if cell.is_changed() and not pairing.was_blank(before, row) { return false }
     }
 
     true
   })
 }
 
-fn added_cells(
-  after: Sheet,
-  origins: [Size?],
-  column: Size,
-  untouched: [Size],
-  width: Size,
-) -> List<Added> {
+fn added_cells(after: Sheet, pairing: Pairing, column: Size, untouched: [Size]) -> List<Added> {
+  width = pairing.product_columns().size
   var added = List<Added>(), above: Size? = none
-  for row, origin in origins {
+  for row, origin in pairing.rows {
     if origin is not none {
       above = row
       continue
     }
 
-    filled = after.filled_cells(row)
+    filled = pairing.filled_cells(after, row)
     added.push(Added {
       cell: Cell { row, was: "", now: after.cell(row, column) },
       above,

@@ -1,6 +1,7 @@
 // Puts accidents and their repair into plain words.
 import printf
 import zone { Zone }
+import ./line_numbers
 import ./repair { Accident, Doubt, NewCell, Repair }
 import ./sheet { Place, Sheet }
 
@@ -15,6 +16,7 @@ pub fn accidents(
 ) -> Text {
   corrections = repair.corrections(latest)
   repaired = latest.with_cells(corrections)
+  numbering = line_numbers.find(latest)
   var text = ""
   for accident in repair.accidents {
     if told.any(other => other.is_same(accident)) { continue }
@@ -25,7 +27,7 @@ pub fn accidents(
     text.add("Accident {accident.number}, seen {moment(accident.seen, local)}\n")
     text.add("  {what_happened(accident)}\n")
     text.add("  The repair changes {places.size.with_noun("cell", "cells")}:\n")
-    add_list(edit text, places, max_cells, place => correction(place, latest, repaired))
+    add_list(edit text, places, max_cells, place => correction(place, latest, repaired, numbering))
     if not accident.doubts.is_empty() {
       text.add("  These also changed in that save, and were left alone. Please check them:\n")
       add_list(edit text, accident.doubts, max_cells, doubt => doubtful(doubt, accident.column))
@@ -91,8 +93,8 @@ fn what_happened(accident: Accident) -> Text {
   }
 }
 
-fn correction(place: Place, latest: Sheet, repaired: Sheet) -> Text {
-  cell = labeled(place, repaired.label(place))
+fn correction(place: Place, latest: Sheet, repaired: Sheet, numbering: [Size]) -> Text {
+  cell = labeled(place, repaired.label(place, numbering))
   "{cell}: {shown(latest.at(place))} goes back to {shown(repaired.at(place))}"
 }
 

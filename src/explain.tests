@@ -1,6 +1,6 @@
 import ./samples {
-  catalog, code, row_inserted, colour, column_sorted, dragged, fabric, part_sorted, price, shifted,
-  stock, typed, zeros_stripped,
+  numbered, catalog, code, row_inserted, colour, column_sorted, dragged, fabric, part_sorted, price,
+  shifted, stock, typed, zeros_stripped,
 }
 import ./session { saves }
 
@@ -50,6 +50,12 @@ test "a report lists the new products in a sort or a shift, and the values that 
 test "a product that was plainly typed in after a slip isn't listed" {
   damaged = each(column_sorted(catalog(), price), shifted(catalog(), [price], 2, 1))
   expect lines_to_check(row_inserted(damaged, 5, "0300,Jersey,teal,99,50")).is_empty()
+}
+
+test "a row is named by its code, and not by its line number" {
+  after = numbered(column_sorted(stock(), price))
+  repair = saves([numbered(stock()), after]).repair
+  expect accidents(repair, after, Zone.new_utc(), [], 1).contains("E2 (0412): ")
 }
 
 test "each kind of accident has its own words" {

@@ -4,8 +4,8 @@ import ./evidence { Cell, Finding }
 import ./rows { Pairing }
 import ./sheet { Place, Sheet }
 
-pub fn likeliest(before: Sheet, after: Sheet) -> Pairing {
-  pairings = rows.pair(before, after)
+pub fn likeliest(before: Sheet, after: Sheet, numbering: [Size]) -> Pairing {
+  pairings = rows.pair(before, after, numbering)
   if pairings.rivals.is_empty() { return pairings.plain }
   var best = pairings.plain
   plain_findings = detect.accidents(before, after, best, Set())
@@ -31,11 +31,12 @@ fn effort(before: Sheet, after: Sheet, pairing: Pairing, findings: [Finding]) ->
   }))
 
   slipped = Set.of(findings.map(finding => finding.column))
-  width = pairing.columns.size
+  columns = pairing.product_columns()
+  width = columns.size
   var edits = 0, additions = 0
   for row, origin in pairing.rows {
     var typed = 0, typed_elsewhere = 0
-    for column in 0..width {
+    for column in columns {
       place = Place { row, column }
       was = if pairing.origin(place) is some(old_place) { before.at(old_place) } else { "" }
       if Cell { row, was, now: after.at(place) }.is_changed() and not blamed.has(place) {
@@ -50,7 +51,7 @@ fn effort(before: Sheet, after: Sheet, pairing: Pairing, findings: [Finding]) ->
       edits += if is_unlike { max(typed, 2) } else { typed }
     } else if typed > 0 {
       // A lone cell is seldom a new product. It's what a shift of all the other columns leaves.
-      additions += if after.filled_cells(row) == 1 { 2 * width } else { 1 }
+      additions += if pairing.filled_cells(after, row) == 1 { 2 * width } else { 1 }
     }
   }
 

@@ -1,6 +1,7 @@
 // Remembers what accidents have destroyed, and carries that from each save to the next.
 import ./detect
 import ./evidence { Finding, Slip }
+import ./line_numbers
 import ./readings
 import ./rows { Pairing }
 import ./sheet { Place, Sheet }
@@ -133,10 +134,11 @@ spec fn Repair.rightful_value(self, before: Sheet, pairing: Pairing, place: Plac
 
 // The new save may descend from the repaired copy, and not from the last save.
 fn Repair.pairing(self, before: Sheet, after: Sheet) -> Pairing {
-  direct = readings.likeliest(before, after)
+  numbering = line_numbers.in_both(before, after)
+  direct = readings.likeliest(before, after, numbering)
   if @losses.is_empty() or before.has_same_rows(after) { return direct }
   repaired = before.with_cells(@corrections(before))
-  by_copy = readings.likeliest(repaired, after)
+  by_copy = readings.likeliest(repaired, after, numbering)
   if by_copy.agreement(repaired, after) > direct.agreement(before, after) {
     by_copy
   } else {
@@ -231,10 +233,12 @@ fn describe(
 ) -> Accident {
   old_column = pairing.columns[finding.column] else panic("only an old column can be damaged")
   blamed_rows = finding.rows.sorted()
-  new_cells = finding.new_rows.sorted().filter(row => after.filled_cells(row) > 0).map(row => {
-    place = Place { row, column: finding.column }
-    NewCell { row, label: after.label(place), now: after.at(place) }
-  })
+  new_cells = finding.new_rows.sorted()
+    .filter(row => pairing.filled_cells(after, row) > 0)
+    .map(row => {
+      place = Place { row, column: finding.column }
+      NewCell { row, label: after.label(place, pairing.numbering), now: after.at(place) }
+    })
 
   Accident {
     number,

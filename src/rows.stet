@@ -6,7 +6,28 @@ import ./sheet { Place, Sheet }
 import ./values
 
 // Where each row and each column of a new save was in the last one, or none if it's new.
-pub data Pairing { rows: List<Size?>, columns: List<Size?> }
+// `numbering` has the columns of the new save that number the lines in both. They're no part of any
+// product.
+pub data Pairing { rows: List<Size?>, columns: List<Size?>, numbering: List<Size> }
+
+pub fn Pairing.product_columns(self) -> List<Size> {
+  indexes(@columns.size).filter(column => not @numbering.has(column))
+}
+
+// How many cells a row of the new save has filled in, apart from its line number.
+pub fn Pairing.filled_cells(self, after: Sheet, row: Size) -> Int {
+  after.filled_cells(row) - @numbering.count(column => not after.cell(row, column).is_empty())
+}
+
+// Whether a row of the new save was blank in the last, apart from its line number.
+pub fn Pairing.was_blank(self, before: Sheet, row: Size) -> Bool {
+  old_row = @rows[row] else return false
+  numbers = @numbering.count(column => {
+    @origin(Place { row, column }) is some(origin) and not before.at(origin).is_empty()
+  })
+
+  before.filled_cells(old_row) == numbers
+}
 
 pub fn Pairing.origin(self, place: Place) -> Place? {
   Place { row: try (try @rows.get(place.row)), column: try (try @columns.get(place.column)) }
@@ -25,10 +46,11 @@ pub fn Pairing.places(self) -> List<Place> {
   places
 }
 
-// How many filled cells hold what they did, if this pairing is right.
+// How many of the products' filled cells hold what they did, if this pairing is right.
 pub fn Pairing.agreement(self, before: Sheet, after: Sheet) -> Int {
   @places().count(place => {
     origin = @origin(place) else return false
+    if @numbering.has(place.column) { return false }
     not after.at(place).is_empty() and before.at(origin) == after.at(place)
   })
 }
@@ -37,14 +59,19 @@ pub fn Pairing.agreement(self, before: Sheet, after: Sheet) -> Int {
 // can mislead it, so each of its rivals supposes that one column has slipped, and goes by the rest.
 pub data Pairings { plain: Pairing, rivals: List<Pairing> }
 
-pub fn pair(before: Sheet, after: Sheet) -> Pairings {
+pub fn pair(before: Sheet, after: Sheet, numbering: [Size] = []) -> Pairings {
   column_origins = columns.origins(before, after)
-  var matcher = Matcher.new(before, after, column_origins)
+  var compared = copy column_origins
+  for column in numbering { compared[column] = none }
+  var matcher = Matcher.new(before, after, compared)
   matcher.pair_rows_that_stayed()
-  matcher.pair_equal_rows(before.rows, after.rows)
+  matcher.pair_equal_rows(
+    spellings(before, numbering.filter_map(column => column_origins[column])),
+    spellings(after, numbering),
+  )
   matcher.pair_edited_rows()
   matcher.pair_by_neighbors()
-  plain = Pairing { rows: matcher.origins, columns: column_origins }
+  plain = Pairing { rows: matcher.origins, columns: column_origins, numbering: copy numbering }
 
   changed = matcher.changed_columns()
   if changed == 0 { return Pairings { plain, rivals: [] } }
@@ -101,6 +128,13 @@ fn encode(sheet: Sheet, kept: [Size], edit numbers: Map<Text, Int>) -> List<Code
     unused = numbers.size
     numbers.get_or_insert(values.loose(sheet.cell(row, column)), unused)
   }))
+}
+
+// Each row as it's written, without these columns.
+fn spellings(sheet: Sheet, left_out: [Size]) -> List<List<Str>> {
+  sheet.rows.map(cells => {
+    indexes(cells.size).filter(column => not left_out.has(column)).map(column => cells[column][..])
+  })
 }
 
 // Does nothing if either row is paired already.
@@ -170,7 +204,7 @@ fn is_subsequence(part: [Int], whole: [Int]) -> Bool {
 }
 
 // Rows that are spelled the same go first, so that a code 007 isn't taken for a code 7.
-fn Matcher.pair_equal_rows(edit self, old_rows: [List<Text>], new_rows: [List<Text>]) {
+fn Matcher.pair_equal_rows(edit self, old_rows: [List<Str>], new_rows: [List<Str>]) {
   @pair_equal_keys(old_rows, new_rows)
   @pair_equal_keys(@before, @after)
 }

@@ -28,9 +28,9 @@ pub fn Sheet.has_any(self, row: Size, columns: [Size]) -> Bool {
 
 // What to call a cell's row: the first of its other cells, since row numbers change with every
 // sort.
-pub fn Sheet.label(self, place: Place) -> Str {
+pub fn Sheet.label(self, place: Place, numbering: [Size]) -> Str {
   for column, text in @rows[place.row] {
-    if column != place.column and not text.is_empty() { return text }
+    if column != place.column and not numbering.has(column) and not text.is_empty() { return text }
   }
 
   ""
