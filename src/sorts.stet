@@ -128,11 +128,10 @@ fn sorted_with_others(by: Order, range: [Cell], column: Column) -> Finding? {
   misfits = max(out_of_order, range.count(cell => cell.is_changed()) - blamed.size)
   if blamed.size < 2 or 4 * misfits > blamed.size { return none }
 
-  // Some value has to be seen to have gone from one row to another.
+  // An old product's value has to be seen on another row, or else several of deleted ones.
   arrived = Set.of((blamed + sorted_in).map(cell => values.loose(cell.now)))
-  if blamed.all(cell => cell.was.is_empty() or not arrived.has(values.loose(cell.was))) {
-    return none
-  }
+  is_seen = blamed.any(cell => not cell.was.is_empty() and arrived.has(values.loose(cell.was)))
+  if not is_seen and among_old_rows.different_moved() < 3 { return none }
 
   // And something has to have been out of place, or there was nothing to sort.
   if among_old_rows.takers(sorted_in).is_empty() {
@@ -142,12 +141,10 @@ fn sorted_with_others(by: Order, range: [Cell], column: Column) -> Finding? {
     if order.disorder(old_ranks) <= out_of_order and in_place.size == deleted.size { return none }
   }
 
-  Finding {
-    slip: :sorted,
-    column: column.index,
-    rows: rows_of(blamed),
-    new_rows: rows_of(sorted_in),
-  }
+  // A new row with an old product's value is worth checking, wherever it is.
+  doubted = sorted_in + Exchange.new(cells, []).takers(cells_of(added))
+  new_rows = Set.of(rows_of(doubted)).keys()
+  Finding { slip: :sorted, column: column.index, rows: rows_of(blamed), new_rows }
 }
 
 // Whether this rank is out of order with its neighbors, which are in order without it.

@@ -164,3 +164,8 @@ test "a sort of all columns but one isn't read as a row deleted and added, if it
   expect saves([before, part_sorted(before, [fabric, colour, price, metres], 1, 11)]).repaired()
     == before
 }
+
+test "a sort is found if the rows that took the others' values are all deleted after it" {
+  damaged = Sheet { rows: copy column_sorted(catalog(), code, true).rows[..5] }
+  expect saves([catalog(), damaged]).repaired().rows == catalog().rows[..5]
+}
