@@ -121,3 +121,15 @@ test "cells shifted up in a sorted column aren't a sort, though a new product ha
   after = row_inserted(shifted(catalog(), [code], 2, -1), 2, "0230,Jersey,teal,11.25,50")
   expect saves([catalog(), after]).slips() == [(:shifted(-1), code)]
 }
+
+test "a product that's typed into a spilled row in a later save keeps all its cells" {
+  damaged = shifted(catalog(), [price], 4, 1)
+  jersey = "0300,Jersey,teal,10.75,50"
+  day = saves([catalog(), damaged, row_inserted(row_deleted(damaged, 11), 11, jersey)])
+  expect day.repaired() == row_inserted(catalog(), 11, jersey)
+}
+
+test "a row that a second shift spills into isn't a product" {
+  first = shifted(catalog(), [price], 4, 1)
+  expect saves([catalog(), first, shifted(first, [fabric], 2, 1)]).repaired() == catalog()
+}
