@@ -96,8 +96,12 @@ fn find_among_other_rows(column: Column) -> Finding? {
   whole = cells.filter(cell => cell.row > column.heading_row or cell.is_changed())
   first = try cells.find_where(cell => cell.is_changed())
   last = try cells.find_last_where(cell => cell.is_changed())
-  readings = Order.all.filter_map(by => sorted_with_others(by, whole, column))
-    + Order.all
+
+  // This is much quicker than judging every cell, when a few have been edited.
+  new_values = cells.filter(cell => cell.is_changed()).map(cell => cell.now)
+  orders = Order.all.filter(by => 4 * order.disorder(by.ranks(new_values)) <= new_values.size)
+  readings = orders.filter_map(by => sorted_with_others(by, whole, column))
+    + orders
       .filter_map(by => sorted_with_others(by, cells[first..last + 1], column))
       .filter(finding => finding.rows.size >= min_moved_in_part)
   copy readings.max_by(finding => finding.rows.size)
