@@ -218,3 +218,33 @@ test "line numbers make no difference to what's blamed or repaired" (seed: Seed)
   set_time_limit(120s)
   check_line_numbers(seed)
 }
+
+// Many new products then look like deleted ones, and may be paired with them.
+fn check_new_season(seed: Seed) {
+  var rng = random.new(seed)
+  columns: List<Size> = if rng.chance(0.5) { [0, 2] } else { [0, 1, 2, 3] }
+  products = List.filled_by(600, serial => {
+    cells: List<Text> = [
+      (serial * 379 % 1999).zero_pad(5),
+      "cloth {rng.below(9)}",
+      copy colours[rng.below(colours.size)],
+      "{rng.between(3, 60)}.25",
+    ]
+
+    columns.map(column => cells[column])
+  })
+
+  var before = copy products[..300]
+  var after = before.filter(_ => rng.chance(0.4)) + products[300..480]
+  if rng.chance(0.5) {
+    before.sort_by(cells => cells[1])
+    after.sort_by(cells => cells[1])
+  }
+
+  expect saves([Sheet { rows: before }, Sheet { rows: after }]).repair.alarms == 0
+}
+
+test "replacing most of the products raises no alarm" {
+  set_time_limit(120s)
+  check_new_season(u32(each(0..40)))
+}
