@@ -53,6 +53,7 @@ fn Track.new(take lines: List<Line>) -> Track {
 pub fn find(column: Column) -> List<Finding> {
   lines = lines_of(column)
   (down, up) = (Track.new(lines), Track.new(lines.reversed()))
+  changed = column.cells.count(cell => cell.is_changed())
   var candidates = List<Finding>()
   for distance in likely_distances(column) {
     var found = clues(if distance > 0 { down } else { up }, column, distance.abs())
@@ -60,7 +61,7 @@ pub fn find(column: Column) -> List<Finding> {
     stretches = found.split_where(clue => clue.sign is :against)
     bottom = if distance > 0 { stretches.size - 1 } else { 0 }
     for at, stretch in stretches {
-      if shifted_rows(stretch, distance.abs(), is_at_bottom: at == bottom) is some(rows) {
+      if shifted_rows(stretch, distance.abs(), changed, is_at_bottom: at == bottom) is some(rows) {
         new_rows = stretch
           .filter(clue => clue.sign is :passed_on | :hidden)
           .filter_map(clue => clue.cell?.row)
@@ -217,7 +218,8 @@ fn scattered_spills(column: Column, distance: Int, found: [Clue]) -> List<Clue> 
 
 // Returns the rows to blame, if this stretch of the column has shifted. It takes a gap or a spill
 // as well as moved values, since prices that each go up a step also look like their neighbors.
-fn shifted_rows(stretch: [Clue], distance: Int, is_at_bottom: Bool) -> List<Size>? {
+// `changed` counts the whole column's changed cells.
+fn shifted_rows(stretch: [Clue], distance: Int, changed: Int, is_at_bottom: Bool) -> List<Size>? {
   first = try stretch.find_where(clue => clue.sign is :moved | :spilled)
   last = try stretch.find_last_where(clue => clue.sign is :moved | :spilled)
   (behind, span) = (stretch[..first], stretch[first..last + 1])
@@ -225,7 +227,7 @@ fn shifted_rows(stretch: [Clue], distance: Int, is_at_bottom: Bool) -> List<Size
   misfits = span.count(clue => clue.sign is :edited | :emptied)
 
   // A gap that can't be seen only counts if nearly all else is as a shift would have left it.
-  is_plain = is_at_bottom and moved.size > max(distance, 5 * misfits)
+  is_plain = is_at_bottom and moved.size > max(distance, 5 * misfits) and 2 * moved.size > changed
   has_gap = behind.any(clue => clue.sign is :emptied | :moved_blank)
     or (is_plain and behind.any(clue => clue.sign is :hidden))
   has_spill = span.any(clue => clue.sign is :spilled)

@@ -239,9 +239,11 @@ fn rows_sorted_by(by: Order, cells: [Cell], deleted: [Str]) -> List<Size>? {
 // a sort of dates, or by one that the rows' own sort has since hidden.
 pub fn find_scrambled(column: Column) -> Finding? {
   cells = column.cells
-  among_old_rows = Exchange.new(cells, Set.of(deleted_values(column)).keys())
 
-  // If there are many new rows, some will have the lost values by chance.
+  // If many rows were deleted or added, they'll have the missing values by chance.
+  are_few = column.deleted.size < cells.count(cell => cell.is_changed())
+  among_old_rows =
+    Exchange.new(cells, if are_few { Set.of(deleted_values(column)).keys() } else { [] })
   takers = among_old_rows.takers(cells_of(column.added))
   exchange =
     among_old_rows.with_new_rows(if 2 * takers.size >= column.added.size { takers } else { [] })
