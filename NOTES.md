@@ -11,7 +11,8 @@ None.
 5. A repair follows its row: sorting, adding or deleting other rows never puts an old value on
    another product. That includes rows added or deleted in the same save as a sort or a shift.
 6. Stopping the watcher, or a power cut, doesn't lose the values that a repair needs.
-7. A product that was typed in after a slip keeps all its cells.
+7. A product that was typed in after a slip keeps all its cells, even in a row that cells had
+   spilled into.
 
 ## Other rules
 - The table is CSV, with commas, semicolons, tabs or bars. Workbooks (.xlsx, .ods) are refused with a

@@ -44,6 +44,19 @@ as does undoing the accident or retyping its cells.
 | stock.repaired.edited-1.csv | A repaired copy that someone had changed, set aside |
 | .stock.csv.alarm-state | The last save and the lost values, so that a restart forgets nothing |
 
+## Limits
+- Products may be added or deleted in the same save as a slip. But no save shows which value was
+  typed for which new product, so a new row's cell stays as saved, even if a sort or a shift has left
+  another product's value there. The explanation lists that cell for a person to check, and gives the
+  values that the repair takes out of the column. Do that before you take the repair, which ends the
+  alarm and removes the explanation.
+- A column that reads 1, 2, 3 and so on down all the products, in both saves, is taken for line
+  numbers. So are product numbers that run from 1 with no gap, and sorting all the other columns
+  without them raises no alarm.
+- A new product that shares half its cells with one deleted in the same save may be taken for an edit
+  of it. If most of a narrow table is replaced at once, that can raise a false alarm.
+- With only two columns, a shift of one and a deleted row can look just like a shift of the other.
+
 ## What's proved
 - A save that has the same rows as the last, in any order, raises no alarm.
 - The program never writes, renames or removes anything under the table's name.
@@ -56,7 +69,8 @@ as does undoing the accident or retyping its cells.
 The last two take for granted which row and column of the last save each cell came from. Working
 that out is a judgment, and so is telling an accident from an edit. Both are only tested, on
 examples and on random working days. So are reading and writing CSV, sorts that come along with
-edits, the comparing of values, dismissals, settling, links in the folder, and recovery from a kill,
+edits, products that are added or deleted, line numbers (with them, sorted rows aren't the same
+rows), the comparing of values, dismissals, settling, links in the folder, and recovery from a kill,
 a power cut or a full disk. A script repairs a table of 100,000 rows, at a few seconds a save.
 
 NOTES.md says where the lines between accidents and edits are drawn.

@@ -31,3 +31,27 @@ with_headings < by_fabric | cmp - stock.repaired.csv
 sort damaged | sed 's/^0*//' | with_headings > stock.csv
 check 1
 sort products | with_headings | cmp - stock.repaired.csv
+
+# The repair is taken. Then a product is deleted and the prices slide down, beside line numbers.
+numbered() { with_headings | awk -F, -v OFS=, '{ print (NR == 1 ? "no" : $1 == "" ? "" : NR - 1), $0 }'; }
+cp stock.repaired.csv stock.csv
+check 0
+sort products | numbered > stock.csv
+check 0
+sort products | sed 2d > fewer
+awk -F, -v OFS=, 'NR > 2 { own = $4; $4 = above; above = own } 1; END { print ",,," above }' fewer |
+  numbered > stock.csv
+check 1
+test "$(grep -c Accident out)" = 1
+numbered < fewer | cmp - stock.repaired.csv
+
+# That's undone. Then a new product is typed at the bottom, and the codes are sorted alone.
+numbered < fewer > stock.csv
+check 0
+{ cat fewer; echo 0000000,jersey,50,11.25; } > more
+cut -d, -f2- more > rests
+cut -d, -f1 more | sort | paste -d, - rests > damaged
+numbered < damaged > stock.csv
+check 1
+{ cat fewer; tail -1 damaged; } | numbered | cmp - stock.repaired.csv
+grep -q '"0000000"$' stock.csv.alarm.txt
