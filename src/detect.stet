@@ -45,7 +45,12 @@ fn weight(findings: [Finding]) -> Int {
 fn in_column(column: Column, by_sort: Finding?) -> List<Finding> {
   cells = column.cells
   var findings = shifts.find(column)
-  if by_sort is some(sort) and outweighs(sort, findings, column) { findings = [sort] }
+  if by_sort is some(sort) and outweighs(sort, findings, column) {
+    // The new products that the other reading doubts are worth checking too.
+    doubted = sort.new_rows + findings.flat_map(finding => finding.new_rows)
+    findings = [Finding { ..sort, new_rows: Set.of(doubted).keys() }]
+  }
+
   if findings.is_empty() and sorts.find_scrambled(column) is some(finding) {
     findings.push(finding)
   }
@@ -64,10 +69,14 @@ fn in_column(column: Column, by_sort: Finding?) -> List<Finding> {
   findings
 }
 
-// A gap also looks like the blank of a new product that was sorted in, but is likelier a shift's.
+// A shift among new rows can look as if their values had been sorted in. It's the likelier, if it
+// has left a gap or the column isn't wholly in order.
 fn outweighs(sort: Finding, shifts_found: [Finding], column: Column) -> Bool {
   if sort.rows.size != weight(shifts_found) { return sort.rows.size > weight(shifts_found) }
-  column.added.is_empty() or not column.cells.any(cell => cell.now.is_empty() and cell.is_changed())
+  if column.added.is_empty() { return true }
+  cells = column.cells.filter(cell => cell.row > column.heading_row)
+  not cells.any(cell => cell.now.is_empty() and cell.is_changed())
+    and order.is_sorted(cells.map(cell => cell.now))
 }
 
 // Makes the cells that are already blamed look unchanged.
