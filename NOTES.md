@@ -15,12 +15,12 @@ None.
    spilled into.
 
 ## Other rules
-- The table is CSV, with commas, semicolons, tabs or bars. Workbooks (.xlsx, .ods) are refused with a
-  message.
+- The table is CSV, with commas, semicolons, tabs or bars. Workbooks (.xlsx, .ods) are refused with
+  a message.
 - A deliberate change that looks like a slip raises an alarm, which a person can dismiss.
-- A column that reads 1, 2, 3 and so on down all the products, in both saves, only numbers the lines.
-  It doesn't tell which product a row is, and is never blamed. A row that's mostly blank, such as a
-  total or a spill, needs no number, and the numbers may skip it or count it.
+- A column that reads 1, 2, 3 and so on down all the products, in both saves, only numbers the
+  lines. It doesn't tell which product a row is, and is never blamed. A row that's mostly blank,
+  such as a total or a spill, needs no number, and the numbers may skip it or count it.
 - The first save that's seen is taken to be right. Saves that come while nothing is watching, or
   too quickly to settle, are compared as one.
 - A whole column that comes into order by two values changing places is a sort. Part of a column
@@ -29,9 +29,9 @@ None.
   if at least two old products' values changed. Each old product gets its own value back.
 - A shift takes three moved values and a gap or a spill into a new row, or one value with both. A
   deleted row may stand for the gap, if the shift runs to the bottom of the table.
-- If a save can be read in two ways, we take the one that needs fewer accidents, edits, additions and
-  deletions. So cells deleted from all columns but one are read as a deleted row and a shift of that
-  one, unless the table has only two columns.
+- If a save can be read in two ways, we take the one that needs fewer accidents, edits, additions
+  and deletions. So cells deleted from all columns but one are read as a deleted row and a shift of
+  that one, unless the table has only two columns.
 - A drag takes three overwritten values. It takes five if the value is new to those cells, or if
   most of the column was retyped. Filling blanks, or giving a new value to cells that shared an old
   one, is an edit.

@@ -46,15 +46,15 @@ as does undoing the accident or retyping its cells.
 
 ## Limits
 - Products may be added or deleted in the same save as a slip. But no save shows which value was
-  typed for which new product, so a new row's cell stays as saved, even if a sort or a shift has left
-  another product's value there. The explanation lists that cell for a person to check, and gives the
-  values that the repair takes out of the column. Do that before you take the repair, which ends the
-  alarm and removes the explanation.
+  typed for which new product, so a new row's cell stays as saved, even if a sort or a shift has
+  left another product's value there. The explanation lists that cell for a person to check, and
+  gives the values that the repair takes out of the column. Do that before you take the repair,
+  which ends the alarm and removes the explanation.
 - A column that reads 1, 2, 3 and so on down all the products, in both saves, is taken for line
   numbers. So are product numbers that run from 1 with no gap, and sorting all the other columns
   without them raises no alarm.
-- A new product that shares half its cells with one deleted in the same save may be taken for an edit
-  of it. If most of a narrow table is replaced at once, that can raise a false alarm.
+- A new product that shares half its cells with one deleted in the same save may be taken for an
+  edit of it. If most of a narrow table is replaced at once, that can raise a false alarm.
 - With only two columns, a shift of one and a deleted row can look just like a shift of the other.
 
 ## What's proved

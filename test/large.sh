@@ -33,7 +33,10 @@ check 1
 sort products | with_headings | cmp - stock.repaired.csv
 
 # The repair is taken. Then a product is deleted and the prices slide down, beside line numbers.
-numbered() { with_headings | awk -F, -v OFS=, '{ print (NR == 1 ? "no" : $1 == "" ? "" : NR - 1), $0 }'; }
+numbered() {
+  with_headings | awk -F, -v OFS=, '{ print (NR == 1 ? "no" : $1 == "" ? "" : NR - 1), $0 }'
+}
+
 cp stock.repaired.csv stock.csv
 check 0
 sort products | numbered > stock.csv
