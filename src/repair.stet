@@ -104,6 +104,11 @@ pub fn Repair.following(self, before: Sheet, after: Sheet, seen: Moment) -> Repa
     }
   }
 
+  // This step spares the prover a long search.
+  prove every place, losses in next.losses {
+    losses[0].value == @rightful_value(before, pairing, place)
+  }
+
   products = @spills_typed_into(before, after, pairing, next.losses)
   next.losses.retain((place, _) => not products.has(place.row))
   next.close_settled(after)
