@@ -1,0 +1,98 @@
+// A drawn table for assistants to work on. Each row carries what the copy should show for it, so no
+// test has to work out which row is which.
+import random { Rng }
+import ./samples { sheet_of }
+import ./sheet { Sheet }
+
+pub type Seed = u32
+
+// An old product gets its own cells back, a new one stays as saved, and a spill is left out.
+// A product holds what was typed for it.
+pub type Kind = old_product(List<Text>) | new_product(List<Text>) | spill
+
+pub data Row { cells: List<Text>, kind: Kind }
+
+// `serial` counts the products so far, so that each has a code, a name and a price of its own. A
+// new product that shared most cells with a deleted one couldn't be told from an edit of it.
+pub data Desk { rng: Rng, headings: List<Text>, rows: List<Row> = [], serial: Int = 0 }
+
+pub const colours = ["white", "red", "blue", "grey", "green"]
+
+// The table has three to five columns, and may be kept in the order of one of them.
+pub fn Desk.new(seed: Seed) -> Desk {
+  var rng = random.new(seed)
+  width = rng.between(3, 5)
+  headings = copy sheet_of("code,fabric,colour,price,metres").rows[0][..width]
+  var desk = Desk { rng, headings }
+  for _ in 0..desk.rng.between(30, 60) {
+    cells = desk.next_product()
+    desk.rows.push(Row { cells, kind: :old_product(cells) })
+  }
+
+  if desk.rng.chance(0.5) {
+    column = desk.any_column()
+    desk.rows.sort_by(row => row.cells[column])
+  }
+
+  desk
+}
+
+pub fn Desk.next_product(edit self) -> List<Text> {
+  @serial += 1
+  cells: List<Text> = [
+    (@serial * 379 % 1999).zero_pad(5),
+    "cloth {@serial * 53 % 997}",
+    copy colours[@rng.below(colours.size)],
+    "{10 + @serial * 37 % 89}.{@rng.between(1, 9)}5",
+    "{@rng.between(10, 40)}",
+  ]
+
+  copy cells[..@headings.size]
+}
+
+pub fn Desk.any_column(edit self) -> Size { @rng.below(@headings.size) }
+
+// Much of the work is done at the ends of the table and near `focus`, where it can meet the slip.
+pub fn Desk.any_position(edit self, focus: Int, end: Int) -> Size {
+  match @rng.below(5) {
+    0 => end - @rng.below(3)
+    1 => @rng.below(2)
+    2 => focus + @rng.below(3)
+    else => @rng.between(0, end)
+  }
+}
+
+pub fn Desk.add_and_delete(edit self, focus: Int) {
+  for _ in 0..@rng.below(4) {
+    if @rng.chance(0.5) {
+      cells = @next_product()
+      at = @any_position(focus, @rows.size)
+      @rows.insert(at, Row { cells, kind: :new_product(cells) })
+    } else {
+      at = @any_position(focus, @rows.size - 1)
+      if @rows[at].kind is :old_product(_) { _ = @rows.remove(at) }
+    }
+  }
+}
+
+pub fn Desk.sheet(self) -> Sheet { Sheet { rows: [@headings] + @rows.map(row => row.cells) } }
+
+// `damaged` is this table after a slip, which may have pushed cells into new rows.
+pub fn Desk.suffer(edit self, damaged: Sheet) {
+  @rows.grow_to(damaged.rows.size - 1, Row { cells: [], kind: :spill })
+  for at, cells in damaged.rows[1..] { @rows[at].cells = cells }
+}
+
+// What the repaired copy should hold.
+pub fn Desk.meant(self) -> List<List<Text>> {
+  var wanted: List<List<Text>> = [@headings]
+  for row in @rows {
+    match row.kind {
+      :old_product(cells) => wanted.push(cells)
+      :new_product(_) => wanted.push(row.cells)
+      :spill => {}
+    }
+  }
+
+  wanted
+}
