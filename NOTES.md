@@ -34,7 +34,13 @@ None.
   that one, unless the table has only two columns.
 - A drag takes three overwritten values. It takes five if the value is new to those cells, or if
   most of the column was retyped. Filling blanks, or giving a new value to cells that shared an old
-  one, is an edit.
+  one, is an edit. So are changes to under half of the cells in a stretch that now has one value.
+- A drag is followed past cells that were edited after it, up to three together, unless they're as
+  many as the dragged ones or most of the column was retyped. Its value isn't new if it came from a
+  cell beside it that has since been edited or deleted. If over a tenth of the column had the value
+  already, either reading takes five overwritten values.
+- A new value is taken to have been typed in the top cell that has it, which keeps it. That may be
+  a new product's.
 - One code that loses its zeros while others keep theirs is an edit.
 - Each damaged column is an accident of its own, with its own number. Numbers aren't used again.
 - A cell that changes along with a sort or a shift, but doesn't fit it, keeps its new value and is

@@ -2,7 +2,7 @@
 import random
 import ./desk { Desk, Seed, colours }
 import ./order
-import ./samples { column_sorted, dragged, numbered, shifted, zeros_stripped }
+import ./samples { code, column_sorted, dragged, fabric, numbered, price, shifted, zeros_stripped }
 import ./session { Session, saves }
 import ./sheet { Place, Sheet }
 
@@ -80,6 +80,56 @@ fn check_sort(seed: Seed) {
 test "a sort among added and deleted products gives each its own value back" (seed: Seed) {
   set_time_limit(120s)
   check_sort(seed)
+}
+
+// Drags a value of this column from one row to another. An edit that it covers is in no save.
+fn Desk.drag(edit self, column: Size, from: Size, to: Size) {
+  for at in min(from, to)..=max(from, to) {
+    edit row = @rows[at]
+    if at != from and edit row.kind is :old_product(own) { own[column] = row.last_saved[column] }
+  }
+
+  @suffer(dragged(@sheet(), column, from + 1, to + 1))
+}
+
+fn check_drag(seed: Seed) {
+  var desk = Desk.new(seed)
+  before = desk.sheet()
+
+  // In a column of few values, a drag may change too few cells to tell from edits.
+  column = [code, fabric, price][desk.rng.below(if desk.headings.size > price { 3 } else { 2 })]
+  top = desk.rng.below(12)
+  bottom = top + desk.rng.between(4, 12)
+  desk.work(top, column)
+
+  // A value that's typed and dragged up makes the same save as one that's dragged down.
+  is_old = desk.rows[bottom].last_saved.get(column) == desk.rows[bottom].cells[column]
+  (from, to) = if is_old and desk.rng.chance(0.5) { (bottom, top) } else { (top, bottom) }
+  value = copy desk.rows[from].cells[column]
+  is_new = desk.rows[from].last_saved.get(column) != value
+  desk.drag(column, from, to)
+  desk.work(top, column)
+  if desk.has_stranger() { return }
+
+  // If the cell where a value was typed has gone, it may as well have been typed in the next.
+  if is_new and edit desk.rows.first_where(row => row.cells[column] == value) is some(row) {
+    if edit row.kind is :old_product(own) { own[column] = value }
+  }
+
+  day = saves([before, desk.sheet()])
+  lost = desk.rows.count(row => row.kind is :old_product(own) and own != row.cells)
+  if lost < (if is_new { 5 } else { 3 }) {
+    expect day.repair.alarms == 0
+  } else {
+    expect day.slips() == [(:dragged(value), column)] and day.repaired().rows == desk.meant()
+  }
+}
+
+test "a drag among edits and added and deleted products gives each its own value back" (
+  seed: Seed,
+) {
+  set_time_limit(120s)
+  check_drag(seed)
 }
 
 test "adding, deleting and sorting whole rows raises no alarm, with line numbers or without" (

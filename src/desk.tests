@@ -1,7 +1,7 @@
 // A drawn table for assistants to work on. Each row carries what the copy should show for it, so no
 // test has to work out which row is which.
 import random { Rng }
-import ./samples { sheet_of }
+import ./samples { code, colour, fabric, sheet_of }
 import ./sheet { Sheet }
 
 pub type Seed = u32
@@ -10,7 +10,7 @@ pub type Seed = u32
 // A product holds what was typed for it.
 pub type Kind = old_product(List<Text>) | new_product(List<Text>) | spill
 
-pub data Row { cells: List<Text>, kind: Kind }
+pub data Row { cells: List<Text>, kind: Kind, last_saved: List<Text> = [] }
 
 // `serial` counts the products so far, so that each has a code, a name and a price of its own. A
 // new product that shared most cells with a deleted one couldn't be told from an edit of it.
@@ -26,7 +26,7 @@ pub fn Desk.new(seed: Seed) -> Desk {
   var desk = Desk { rng, headings }
   for _ in 0..desk.rng.between(30, 60) {
     cells = desk.next_product()
-    desk.rows.push(Row { cells, kind: :old_product(cells) })
+    desk.rows.push(Row { cells, kind: :old_product(cells), last_saved: cells })
   }
 
   if desk.rng.chance(0.5) {
@@ -95,4 +95,44 @@ pub fn Desk.meant(self) -> List<List<Text>> {
   }
 
   wanted
+}
+
+// Types a value that no cell has had, in a product near `focus` or anywhere.
+pub fn Desk.retype(edit self, focus: Int, column: Size) {
+  anywhere = @rng.below(@rows.size)
+  at = if @rng.chance(0.6) { min(focus + @rng.below(8), @rows.size - 1) } else { anywhere }
+  @serial += 1
+  text = match column {
+    samples.fabric | samples.colour => "{@headings[column]} {@serial}"
+    else => "{2000 + @serial}"
+  }
+
+  edit row = @rows[at]
+  match edit row.kind {
+    :old_product(own) | :new_product(own) => own[column] = text
+    :spill => return
+  }
+
+  row.cells[column] = text
+}
+
+// Edits, adds and deletes a few products, mostly in this column and just below `focus`.
+pub fn Desk.work(edit self, focus: Int, column: Size) {
+  for _ in 0..@rng.below(3) {
+    @retype(focus, if @rng.chance(0.5) { column } else { @any_column() })
+  }
+
+  @add_and_delete(focus + @rng.below(6))
+}
+
+// Whether a product has lost its code and most of its other cells since the last save. No save can
+// tell that from one product deleted and another added.
+pub fn Desk.has_stranger(self) -> Bool {
+  @rows.any(row => {
+    if row.kind is not :old_product(_) or row.cells[code] == row.last_saved[code] { return false }
+    kept = List
+      .filled_by(row.cells.size, at => row.cells[at] == row.last_saved[at])
+      .count(is_kept => is_kept)
+    2 * kept < row.cells.size
+  })
 }

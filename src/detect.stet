@@ -55,7 +55,7 @@ fn in_column(column: Column, by_sort: Finding?) -> List<Finding> {
     findings.push(finding)
   }
 
-  dragged = drags.find(column.index, excused(cells, findings))
+  dragged = drags.find(Column { ..column, cells: excused(cells, findings) })
   findings.append(dragged)
   stripped = zeros.find(column.index, excused(cells, findings))
   if stripped is some(finding) { findings.push(finding) }

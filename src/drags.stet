@@ -1,5 +1,5 @@
 // Finds one value that was dragged over its neighbors.
-import ./evidence { Cell, Finding, rows_of }
+import ./evidence { Cell, Column, Finding, rows_of }
 import ./values
 
 // Fewer cells than this are as likely to have been typed one by one.
@@ -9,36 +9,142 @@ const min_overwritten = 3
 // run in a column that's been retyped throughout, which may be chance.
 const min_overwritten_if_unsure = 5
 
-pub fn find(column: Size, cells: [Cell]) -> List<Finding> {
-  var findings = List<Finding>()
-  changed = cells.count(cell => cell.is_changed())
-  for run in cells.chunks_by(cell => cell.now) {
-    is_retyped = 2 * (changed - run.count(cell => cell.is_changed())) > cells.size - run.size
-    if dragged_over(run, is_retyped) is some(blamed) {
-      findings.push(Finding { slip: :dragged(copy run[0].now), column, rows: blamed })
+// A drag is followed past this many neighboring cells that were edited after it.
+const max_edited_together = 3
+
+// The value of each deleted row or each new one, along with the old row that's above it.
+type OtherRows = Set<(Text, Size?)>
+
+// A column, how many of its cells have changed, and how many had each value.
+data Scene {
+  cells: [Cell],
+  changed: Int,
+  holders: Map<Str, Int>,
+  deleted: OtherRows,
+  added: OtherRows,
+}
+
+// The positions of cells that now hold one value, from the top down. Any between them were edited.
+type Run = List<Size>
+
+pub fn find(column: Column) -> List<Finding> {
+  cells = column.cells
+  var holders = Map<Str, Int>()
+  for cell in cells { holders.increment(cell.was) }
+  scene = Scene {
+    cells,
+    changed: cells.count(cell => cell.is_changed()),
+    holders,
+    deleted: Set.of(column.deleted.map(row => (copy row.was, row.above))),
+    added: Set.of(column.added.map(row => (copy row.cell.now, row.above))),
+  }
+
+  var findings = List<Finding>(), is_judged = List.filled(cells.size, false)
+  for first, cell in cells {
+    if is_judged[first] or cell.now.is_empty() { continue }
+    joined = scene.run_from(first)
+    for at in joined { is_judged[at] = true }
+    if joined.size < min_overwritten { continue }
+
+    // The value may have come again by chance, beyond the edited cells.
+    edited = joined[joined.size - 1] + 1 - first - joined.size
+    is_chance =
+      edited >= joined.size - 1 or scene.is_retyped(joined) or scene.is_commonplace(joined)
+    for run in if is_chance { unbroken_runs(joined) } else { [joined] } {
+      blamed = scene.dragged_over(run) else continue
+      findings.push(Finding { slip: :dragged(copy cell.now), column: column.index, rows: blamed })
     }
   }
 
   findings
 }
 
-// Given neighboring cells that now hold one value, returns the rows that it was dragged over.
-fn dragged_over(run: [Cell], is_retyped: Bool) -> List<Size>? {
-  if run[0].now.is_empty() { return none }
-  first = try run.find_where(cell => cell.is_changed())
-  last = try run.find_last_where(cell => cell.is_changed())
-  changed = run.filter(cell => cell.is_changed())
+fn Scene.run_from(self, first: Size) -> Run {
+  var run: Run = [first], edited = 0
+  for at in first + 1..@cells.size {
+    if @cells[at].now == @cells[first].now {
+      run.push(at)
+      edited = 0
+    } else {
+      edited += 1
+      if edited > max_edited_together or not @cells[at].is_changed() { break }
+    }
+  }
+
+  run
+}
+
+fn unbroken_runs(joined: Run) -> List<Run> {
+  var runs = List<Run>()
+  for index, at in joined {
+    if index == 0 or at != joined[index - 1] + 1 { runs.push([]) }
+    runs[runs.size - 1].push(at)
+  }
+
+  runs
+}
+
+// Whether most of the column's other cells have changed too.
+fn Scene.is_retyped(self, run: Run) -> Bool {
+  2 * (@changed - run.count(at => @cells[at].is_changed())) > @cells.size - run.size
+}
+
+// Whether just a few cells were given a value that many had already, as with a colour.
+fn Scene.is_commonplace(self, run: Run) -> Bool {
+  holders = @holders.get(@cells[run[0]].now) else 0
+  holders > max(1, @cells.size / 10)
+    and run.count(at => @cells[at].is_changed()) < min_overwritten_if_unsure
+}
+
+// Returns the rows that the run's value was dragged over.
+fn Scene.dragged_over(self, run: Run) -> List<Size>? {
+  changed = run.filter(at => @cells[at].is_changed())
+  if changed.size < min_overwritten { return none }
+  (first, last) = (changed[0], changed[changed.size - 1])
 
   // These are scattered edits in a column where most cells say the same thing.
-  if 2 * changed.size <= last - first { return none }
+  if 2 * changed.size < run.count(at => first <= at <= last) { return none }
 
-  // If none of the cells had the value before, the top one is where it was typed.
-  is_new_value = changed.size == run.size
-  blamed = if is_new_value { changed[1..] } else { changed[..] }
+  // The value may have come from a cell that has since been edited or deleted.
+  value = @cells[first].now
+  (top, bottom) = (@edited_until(first, -1), @edited_until(last, 1))
+  had_source = @cells[top..bottom + 1].any(cell => cell.was == value)
+    or @has_below(@deleted, value, top - 1, bottom)
+  is_new_value = changed.size == run.size and (not had_source or @is_commonplace(run))
+
+  // If no cell had it before, the top one is where it was typed. That may be in a new row.
+  is_typed_here = is_new_value and not @has_below(@added, value, top - 1, first - 1)
+  blamed = changed[if is_typed_here { 1 } else { 0 }..].map(at => @cells[at])
 
   // Filling in blanks loses nothing, and nor does a new price for a group that shared the old one.
   lost = blamed.map(cell => values.loose(cell.was)).filter(text => not text.is_empty())
   if is_new_value and lost.all(text => text == lost[0]) { return none }
-  needed = if is_new_value or is_retyped { min_overwritten_if_unsure } else { min_overwritten }
+  needed = if is_new_value or @is_retyped(run) {
+    min_overwritten_if_unsure
+  } else {
+    min_overwritten
+  }
+
   if lost.size >= needed { rows_of(blamed) } else { none }
+}
+
+// The last of the edited cells that are next to `from`, going up or down by `step`.
+fn Scene.edited_until(self, from: Size, step: Int) -> Size {
+  var at = from
+  for _ in 0..max_edited_together {
+    if @cells.get(at + step)?.is_changed() != true { break }
+    at += step
+  }
+
+  at
+}
+
+// Whether one of these rows has the value, and is just below a cell from `first` through `last`. A
+// row at the top is below -1.
+fn Scene.has_below(self, rows: OtherRows, value: Str, first: Int, last: Int) -> Bool {
+  for at in first..=last {
+    if rows.has((copy value, @cells.get(at)?.row)) { return true }
+  }
+
+  false
 }

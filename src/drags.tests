@@ -1,5 +1,6 @@
 import ./samples {
-  code, dragged, fabric, filled, metres, price, rows_sorted, sheet_of, stock, typed,
+  catalog, code, dragged, fabric, filled, metres, price, row_deleted, row_inserted, rows_sorted,
+  sheet_of, stock, typed,
 }
 import ./session { saves }
 
@@ -77,4 +78,37 @@ test "a cell that's edited between two accidents goes back to the edit" {
 test "a spreadsheet that respells the dragged value doesn't end the repair" {
   day = saves([stock(), dragged(stock(), price, 1, 5), filled(stock(), price, 1, 5, "12.5")])
   expect day.repaired() == typed(stock(), 1, price, "12.5")
+}
+
+test "a cell that's edited after a drag keeps its value, and the rest go back" {
+  (column, row, (from, to)) = (each(0..5), each(2..=6), each((2, 6), (6, 2)))
+  day = saves([catalog(), typed(dragged(catalog(), column, from, to), row, column, "77")])
+  expect day.slips().size == 1 and day.repaired() == typed(catalog(), row, column, "77")
+}
+
+test "a drag is found if the row that it started from is deleted after it" {
+  (column, (from, to)) = (each(1..5), each((1, 4), (4, 1), (10, 7)))
+  day = saves([catalog(), row_deleted(dragged(catalog(), column, from, to), from)])
+  expect day.repaired() == row_deleted(catalog(), from)
+}
+
+test "a new product's value that's dragged down is taken off every old product" {
+  added = row_inserted(catalog(), 3, "0300,Jersey,teal,11.25,50")
+  damaged = dragged(added, price, 3, 9)
+  expect saves([catalog(), damaged]).repaired() == added
+  expect saves([catalog(), typed(damaged, 4, price, "77")]).repaired()
+    == typed(added, 4, price, "77")
+}
+
+test "a value that comes again among many edits isn't part of a drag" {
+  before = sheet_of("a,1 / b,2 / c,3 / d,4 / e,5 / f,6 / g,7 / h,8 / i,9 / j,10 / k,11 / l,12")
+  var edited = before
+  for row, text in ["1", "21", "1", "22", "1", "23", "1"] { edited = typed(edited, row, 1, text) }
+  expect saves([before, edited]).repair.alarms == 0
+}
+
+test "a few cells that are given a common value, among other edits, aren't a drag" {
+  before = sheet_of("a,red / b,tan / c,blue / d,grey / e,tan / f,red / g,blue / h,red / i,tan")
+  edited = typed(filled(before, 1, 1, 4, "red"), each(1..=3), 1, "gold")
+  expect saves([before, typed(edited, 5, 1, "sage")]).repair.alarms == 0
 }
