@@ -33,7 +33,7 @@ None.
   and deletions. So cells deleted from all columns but one are read as a deleted row and a shift of
   that one, unless the table has only two columns.
 - A drag takes three overwritten values. It takes five if the value is new to those cells, or if
-  most of the column was retyped. Filling blanks, or giving a new value to cells that shared an old
+  most of the column was retyped. Clearing cells, filling blanks, or giving a new value to cells that shared an old
   one, is an edit. So are changes to under half of the cells in a stretch that now has one value.
 - A drag is followed past cells that were edited after it, up to three together, unless they're as
   many as the dragged ones or most of the column was retyped. Its value isn't new if it came from a
@@ -47,7 +47,9 @@ None.
   listed for a person to check. It may have been typed just before, on another row.
 - A new product's cell stays as saved. If a sort or a shift may have caught it, it's listed for a
   person to check, along with the values that the repair takes out of the column.
-- A later accident counts as undone when three quarters of its cells go back in one save.
+- A later accident counts as undone when three quarters of its cells go back in one save. If
+  a shift or a sort did that and misplaced other cells, those are a new accident.
+- A cell that has been put right is forgotten, so giving it a damaged value again is an edit.
 - A damaged row or column that's deleted is forgotten, even if a later save brings it back.
 - A row that the repair empties, such as one that cells spilled into, is left out of the copy.
 - The copy keeps the table's separator, quoting, line endings and encoding (UTF-8, or else

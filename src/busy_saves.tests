@@ -2,7 +2,7 @@
 import random
 import ./desk { Desk, Seed, colours }
 import ./order
-import ./samples { code, column_sorted, dragged, fabric, numbered, price, shifted, zeros_stripped }
+import ./samples { column_sorted, dragged, numbered, shifted, zeros_stripped }
 import ./session { Session, saves }
 import ./sheet { Place, Sheet }
 
@@ -95,9 +95,7 @@ fn Desk.drag(edit self, column: Size, from: Size, to: Size) {
 fn check_drag(seed: Seed) {
   var desk = Desk.new(seed)
   before = desk.sheet()
-
-  // In a column of few values, a drag may change too few cells to tell from edits.
-  column = [code, fabric, price][desk.rng.below(if desk.headings.size > price { 3 } else { 2 })]
+  column = desk.varied_column()
   top = desk.rng.below(12)
   bottom = top + desk.rng.between(4, 12)
   desk.work(top, column)
@@ -109,7 +107,7 @@ fn check_drag(seed: Seed) {
   is_new = desk.rows[from].last_saved.get(column) != value
   desk.drag(column, from, to)
   desk.work(top, column)
-  if desk.has_stranger() { return }
+  if desk.has_stranger(before) { return }
 
   // If the cell where a value was typed has gone, it may as well have been typed in the next.
   if is_new and edit desk.rows.first_where(row => row.cells[column] == value) is some(row) {

@@ -1,7 +1,7 @@
 // A drawn table for assistants to work on. Each row carries what the copy should show for it, so no
 // test has to work out which row is which.
 import random { Rng }
-import ./samples { code, colour, fabric, sheet_of }
+import ./samples { code, colour, fabric, price, sheet_of }
 import ./sheet { Sheet }
 
 pub type Seed = u32
@@ -51,6 +51,11 @@ pub fn Desk.next_product(edit self) -> List<Text> {
 }
 
 pub fn Desk.any_column(edit self) -> Size { @rng.below(@headings.size) }
+
+// In a column of few values, a slip may change too few cells to tell from edits.
+pub fn Desk.varied_column(edit self) -> Size {
+  [code, fabric, price][@rng.below(if @headings.size > price { 3 } else { 2 })]
+}
 
 // Much of the work is done at the ends of the table and near `focus`, where it can meet the slip.
 pub fn Desk.any_position(edit self, focus: Int, end: Int) -> Size {
@@ -125,14 +130,36 @@ pub fn Desk.work(edit self, focus: Int, column: Size) {
   @add_and_delete(focus + @rng.below(6))
 }
 
-// Whether a product has lost its code and most of its other cells since the last save. No save can
-// tell that from one product deleted and another added.
-pub fn Desk.has_stranger(self) -> Bool {
+fn agreement(cells: [Text], others: [Text]) -> Int {
+  List
+    .filled_by(min(cells.size, others.size), at => cells[at] == others[at])
+    .count(is_same => is_same)
+}
+
+// Whether no save could show which product some row is. It may have kept neither a code of its own
+// nor half of its cells, or look as much like another that has since been changed or deleted.
+pub fn Desk.has_stranger(self, before: Sheet) -> Bool {
+  var gone = copy before.rows[1..]
+  for row in @rows {
+    if row.cells == row.last_saved and gone.find(row.cells) is some(at) { _ = gone.remove(at) }
+  }
+
   @rows.any(row => {
-    if row.kind is not :old_product(_) or row.cells[code] == row.last_saved[code] { return false }
-    kept = List
-      .filled_by(row.cells.size, at => row.cells[at] == row.last_saved[at])
-      .count(is_kept => is_kept)
-    2 * kept < row.cells.size
+    if row.kind is not :old_product(_) { return false }
+    kept = agreement(row.cells, row.last_saved)
+    has_code = row.cells[code] == row.last_saved[code]
+      and before.rows.count(cells => cells.get(code) == row.cells[code]) == 1
+    lookalikes = gone.count(cells => agreement(row.cells, cells) >= kept)
+    not has_code and (2 * kept < row.cells.size or lookalikes > Int(row.cells != row.last_saved))
   })
+}
+
+// Saves the table. From then on a new product is an old one, whose cells are those that were saved.
+pub fn Desk.save(edit self) -> Sheet {
+  for edit row in @rows {
+    if row.kind is :new_product(_) { row.kind = :old_product(row.cells) }
+    row.last_saved = row.cells
+  }
+
+  @sheet()
 }

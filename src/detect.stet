@@ -8,7 +8,7 @@ import ./shifts
 import ./sorts
 import ./zeros
 
-// No cell is blamed twice. The cells in `undone` have been put back, and count as unchanged.
+// No cell is blamed twice. The cells in `undone` have been put back, and aren't blamed.
 pub fn accidents(
   before: Sheet,
   after: Sheet,
@@ -16,6 +16,31 @@ pub fn accidents(
   undone: Set<Place>,
 ) -> List<Finding> {
   columns = changed_columns(before, after, pairing, undone)
+  var findings = in_columns(columns, before, pairing)
+
+  // A shift or a sort can put most of an earlier one's cells back, and misplace others. That only
+  // shows if the cells that went back count as moved.
+  partly_undone = Set.of(columns.map(column => column.index))
+    .intersection(Set.of(undone.map(place => place.column)))
+  if partly_undone.is_empty() { return findings }
+  blamed = Set.of(findings.flat_map(finding => finding.places()))
+  for finding in in_columns(changed_columns(before, after, pairing, Set()), before, pairing) {
+    if not partly_undone.has(finding.column) or finding.slip is not (:shifted(_) | :sorted) {
+      continue
+    }
+
+    rows = finding.places()
+      .filter(place => not undone.has(place) and not blamed.has(place))
+      .map(place => place.row)
+    unexplained =
+      finding.unexplained.filter(row => not undone.has(Place { row, column: finding.column }))
+    if not rows.is_empty() { findings.push(Finding { ..finding, rows, unexplained }) }
+  }
+
+  findings
+}
+
+fn in_columns(columns: [Column], before: Sheet, pairing: Pairing) -> List<Finding> {
   if columns.is_empty() { return [] }
   is_sorted_first = were_rows_sorted_first(before, pairing)
   sorted = columns.map(column => {

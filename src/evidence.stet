@@ -1,4 +1,5 @@
 // What the detectors are shown, and what they report.
+import ./sheet { Place }
 import ./values
 
 // One cell in the last save and in the new one. `row` is where it is in the new one.
@@ -52,5 +53,7 @@ pub data Finding {
   unexplained: List<Size> = [],
   new_rows: List<Size> = [],
 }
+
+pub fn Finding.places(self) -> List<Place> { @rows.map(row => Place { row, column: @column }) }
 
 pub fn rows_of(cells: [Cell]) -> List<Size> { cells.map(cell => cell.row) }

@@ -23,13 +23,15 @@ pub fn likeliest(before: Sheet, after: Sheet, numbering: [Size]) -> Pairing {
   best
 }
 
-// How many things someone must have done, if this pairing is right. Then, to settle a tie, how many
-// of them were accidents, and how many were edits.
-fn effort(before: Sheet, after: Sheet, pairing: Pairing, findings: [Finding]) -> (Int, Int, Int) {
-  blamed = Set.of(findings.flat_map(finding => {
-    finding.rows.map(row => Place { row, column: finding.column })
-  }))
+// How many things someone must have done, if this pairing is right.
+pub fn cost(before: Sheet, after: Sheet, pairing: Pairing) -> Int {
+  effort(before, after, pairing, detect.accidents(before, after, pairing, Set())).0
+}
 
+// The cost of a pairing that has these findings. Then, to settle a tie, how many of those things
+// were accidents, and how many were edits.
+fn effort(before: Sheet, after: Sheet, pairing: Pairing, findings: [Finding]) -> (Int, Int, Int) {
+  blamed = Set.of(findings.flat_map(finding => finding.places()))
   slipped = Set.of(findings.map(finding => finding.column))
   columns = pairing.product_columns()
   width = columns.size

@@ -177,11 +177,11 @@ fn Repair.pairing(self, before: Sheet, after: Sheet) -> Pairing {
   if @losses.is_empty() or before.has_same_rows(after) { return direct }
   repaired = before.with_cells(@corrections(before))
   by_copy = readings.likeliest(repaired, after, numbering)
-  if by_copy.agreement(repaired, after) > direct.agreement(before, after) {
-    by_copy
-  } else {
-    direct
-  }
+  is_by_copy = by_copy != direct
+    and by_copy.agreement(repaired, after) > direct.agreement(before, after)
+    // One column's shift after another's also looks like the copy with a third one shifted.
+    and readings.cost(repaired, after, by_copy) <= readings.cost(before, after, direct)
+  if is_by_copy { by_copy } else { direct }
 }
 
 // The cells that have gone back to what they held before an accident, along with most of that

@@ -248,14 +248,20 @@ fn Matcher.pair_edited_rows(edit self) {
   if not @is_taken.has(false) or not @origins.has(none) { return }
   (old_hashes, new_hashes) = (@before.map(row_hash), @after.map(row_hash))
   label = @label_column()
-  var candidates = Map<Pair, Candidate>()
+  var candidates = Map<Pair, Candidate>(), by_unique_value = Set<Pair>()
   for column in 0..@width {
     (old_rests, new_rests) = (rests(@before, old_hashes, column), rests(@after, new_hashes, column))
     @propose(edit candidates, @free_pairs(old_rests, new_rests), is_sure: false)
-    @propose(edit candidates, @pairs_by_unique_value(column), is_sure: label == column)
+    unique = @pairs_by_unique_value(column)
+    @propose(edit candidates, unique, is_sure: label == column)
+    by_unique_value.extend(unique)
   }
 
-  ranked = candidates.values().sorted_by(candidate => (-candidate.agreement, -candidate.steadiness))
+  // A value that no other row has says more than one that was dragged over several.
+  ranked = candidates.values().sorted_by(candidate => {
+    (-candidate.agreement, -candidate.steadiness, not by_unique_value.has(candidate.pair))
+  })
+
   for candidate in ranked { @join(candidate.pair) }
 }
 

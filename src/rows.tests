@@ -78,3 +78,9 @@ test "no row is taken for two" (old_rows: List<List<Word>>, new_rows: List<List<
     expect Set.of(taken).size == taken.size
   }
 }
+
+test "of two edited rows that a drag made alike, the one that kept its code is itself" {
+  before = "code,name,shade / 01,silk,red / 02,silk,red / 03,wool,tan"
+  expect origins_of(before, "code,name,shade / 01,lace,red / 09,silk,red / 03,wool,tan")
+    == "0 1 2 3"
+}

@@ -57,6 +57,7 @@ pub fn find(column: Column) -> List<Finding> {
   var candidates = List<Finding>()
   for distance in likely_distances(column) {
     var found = clues(if distance > 0 { down } else { up }, column, distance.abs())
+    excuse_blanks_in_gaps(edit found, distance.abs())
     if distance > 0 { found.append(scattered_spills(column, distance, found)) }
     stretches = found.split_where(clue => clue.sign is :against)
     bottom = if distance > 0 { stretches.size - 1 } else { 0 }
@@ -198,6 +199,19 @@ fn sign_of(line: Line, fits: Bool, fits_surely: Bool) -> Sign {
   }
 
   if fits { :moved } else { :edited }
+}
+
+// A gap may cover cells that were blank already, so those don't count against a shift.
+fn excuse_blanks_in_gaps(edit found: List<Clue>, distance: Int) {
+  var room = 0
+  for edit clue in found {
+    if clue.sign is :emptied | :moved_blank {
+      room = distance - 1
+    } else if clue.cell is some(cell) {
+      room = if cell.now.is_empty() { room - 1 } else { -1 }
+      if room >= 0 and clue.sign is :against { clue.sign = :neutral }
+    }
+  }
 }
 
 // The rows that the last values were pushed into may since have been sorted in among the others.

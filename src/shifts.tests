@@ -133,3 +133,22 @@ test "a row that a second shift spills into isn't a product" {
   first = shifted(catalog(), [price], 4, 1)
   expect saves([catalog(), first, shifted(first, [fabric], 2, 1)]).repaired() == catalog()
 }
+
+test "a shift back from the wrong row doesn't end the alarm" {
+  first = shifted(catalog(), [price], 3, each(1, -1))
+  distance = if first.rows.size > catalog().rows.size { -1 } else { 1 }
+  day = saves([catalog(), first, shifted(first, [price], each(1..=5), distance)])
+  expect day.repaired() == catalog()
+}
+
+test "a gap that covers a blank cell is repaired whole" {
+  before = typed(catalog(), each(3, 4, 5), price, "")
+  expect saves([before, shifted(before, [price], 3, 3)]).repaired() == before
+}
+
+test "codes that shift after the names did aren't taken for the copy with its colours shifted" {
+  before = Sheet { rows: catalog().rows.map(cells => [cells[code], cells[fabric], cells[colour]]) }
+  lookalikes = typed(typed(before, 5, colour, "plum"), 8, colour, "gold")
+  first = shifted(lookalikes, [fabric], 2, 1)
+  expect saves([lookalikes, first, shifted(first, [code], 2, 1)]).repaired() == lookalikes
+}

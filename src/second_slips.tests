@@ -1,0 +1,83 @@
+// Draws working days on which a second accident comes on top of one that's still open.
+import ./desk { Desk, Seed }
+import ./samples { column_sorted, dragged, shifted, zeros_stripped }
+import ./session { Session, saves }
+
+type Mishap = sort | shift | drag | strip
+
+fn Desk.slip(edit self, mishap: Mishap, column: Size, top: Size) {
+  (sheet, bottom) = (@sheet(), top + @rng.between(6, 9))
+  match mishap {
+    :sort => @suffer(column_sorted(sheet, column, @rng.chance(0.5)))
+    :shift => @suffer(shifted(sheet, [column], top, [1, 1, 2, 3, -1, -2][@rng.below(6)]))
+    :strip => @suffer(zeros_stripped(sheet))
+    :drag => {
+      (from, to) = if @rng.chance(0.5) { (top, bottom) } else { (bottom, top) }
+
+      // Clearing cells is an edit, and so is changing only a few in a run of one value.
+      value = sheet.cell(from, column)
+      if value != "" and sheet.rows.count(cells => cells.get(column) == value) == 1 {
+        @suffer(dragged(sheet, column, from, to))
+      }
+    }
+  }
+}
+
+fn Desk.expect_saved(edit self, edit day: Session) {
+  day.save(@save())
+  expect day.repaired().rows == @meant()
+}
+
+// Ordinary work raises no alarm, and the copy keeps up with it.
+fn Desk.carry_on(edit self, edit day: Session, focus: Int, column: Size) {
+  for _ in 0..@rng.below(3) {
+    var next = copy self
+    next.work(focus, column)
+    if next.has_stranger(@sheet()) { return }
+    self = next
+    by = @any_column()
+    if @rng.chance(0.25) { @rows.sort_by(row => row.cells[by]) }
+
+    alarms = day.repair.alarms
+    @expect_saved(edit day)
+    expect day.repair.alarms == alarms
+  }
+}
+
+fn check_day(seed: Seed, first: Mishap, second: Mishap) {
+  var desk = Desk.new(seed)
+  var day = saves([desk.sheet()]), column = desk.varied_column()
+  top = desk.rng.between(1, 8)
+  desk.slip(first, column, top)
+  desk.expect_saved(edit day)
+  desk.carry_on(edit day, top, column)
+
+  if desk.rng.chance(0.4) { column = desk.varied_column() }
+  (earlier, damaged) = (copy desk, day.repair.losses.keys())
+  desk.slip(second, column, desk.rng.between(1, 8))
+  desk.expect_saved(edit day)
+
+  // Undoing the second accident leaves the first to be repaired. But if the second put the first's
+  // cells right, they're forgotten, and the undoing is a change like any other.
+  if damaged.all(place => day.repair.losses.has(place)) {
+    var other_day = copy day
+    other_day.save(earlier.sheet())
+    expect other_day.repaired().rows == earlier.meant()
+  }
+
+  // Taking the repair ends both alarms, and raises no other.
+  desk.carry_on(edit day, top, column)
+  alarms = day.repair.alarms
+  day.save(day.repaired())
+  expect day.slips().is_empty() and day.repair.alarms == alarms
+}
+
+test "after two accidents, the copy is the table as it would have been without them" (seed: Seed) {
+  set_time_limit(120s)
+  check_day(seed, Mishap.all[Int(seed % 4)], Mishap.all[Int(seed / 4 % 4)])
+}
+
+test "each kind of accident is repaired on top of each other kind" {
+  set_time_limit(120s)
+  check_day(u32(each(0..10)), each(Mishap.all), each(Mishap.all))
+}
