@@ -51,6 +51,8 @@ None.
   a shift or a sort did that and misplaced other cells, those are a new accident.
 - A cell that has been put right is forgotten, so giving it a damaged value again is an edit.
 - A damaged row or column that's deleted is forgotten, even if a later save brings it back.
+- A new, blank or spilled row is a product as soon as it has a value that no accident explains, even
+  one that's typed over a spilled cell.
 - A row that the repair empties, such as one that cells spilled into, is left out of the copy.
 - The copy keeps the table's separator, quoting, line endings and encoding (UTF-8, or else
   Windows-1252). But a cell with a stray quote is quoted, and a value that Windows-1252 lacks makes

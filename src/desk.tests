@@ -121,6 +121,15 @@ pub fn Desk.retype(edit self, focus: Int, column: Size) {
   row.cells[column] = text
 }
 
+// Types a product into a row that cells have spilled into, if there is one. It may lack some cells.
+pub fn Desk.type_into_spill(edit self) {
+  (cells, count) = (@next_product(), @rng.between(1, @headings.size))
+  edit row = @rows.first_where(row => row.kind is :spill) else return
+  blanks = List.filled_by(cells.size, at => at).filter(at => row.cells[at].is_empty())
+  for column in blanks.first_items(count) { row.cells[column] = cells[column] }
+  row.kind = :new_product(row.cells)
+}
+
 // Edits, adds and deletes a few products, mostly in this column and just below `focus`.
 pub fn Desk.work(edit self, focus: Int, column: Size) {
   for _ in 0..@rng.below(3) {

@@ -109,38 +109,40 @@ pub fn Repair.following(self, before: Sheet, after: Sheet, seen: Moment) -> Repa
     losses[0].value == @rightful_value(before, pairing, place)
   }
 
-  products = @spills_typed_into(before, after, pairing, next.losses)
+  products = @products_typed_in(before, after, pairing, next.losses)
   next.losses.retain((place, _) => not products.has(place.row))
   next.close_settled(after)
   next
 }
 
-// The rows that had only spilled cells, and have since been given others that no accident explains.
-// They're new products, which keep all their cells.
-fn Repair.spills_typed_into(
+// The rows that had no cells of their own, and now have one that no accident explains. They're new
+// products, which keep all their cells.
+fn Repair.products_typed_in(
   self,
   before: Sheet,
   after: Sheet,
   pairing: Pairing,
   blamed: Map<Place, Losses>,
 ) -> Set<Size> {
-  columns = pairing.product_columns()
   var products = Set<Size>()
   for spilled, losses in blamed {
-    if not losses[0].value.is_empty() or pairing.rows[spilled.row] is none { continue }
-    var was_spill = true, is_typed_into = false
-    for column in columns {
+    if not losses[0].value.is_empty() { continue }
+    var had_cells = false, is_typed_into = false
+    for column, old_column in pairing.columns {
+      if old_column is none or pairing.numbering.has(column) { continue }
       place = Place { row: spilled.row, column }
+      if not after.at(place).is_empty() and not blamed.has(place) { is_typed_into = true }
       origin = pairing.origin(place) else continue
-      was = before.at(origin)
-      rightful = if @losses.get(origin) is some(earlier) { earlier[0].value[..] } else { was }
-      if not rightful.is_empty() { was_spill = false }
-      if was.is_empty() and not after.at(place).is_empty() and not blamed.has(place) {
-        is_typed_into = true
+      rightful = if @losses.get(origin) is some(earlier) {
+        earlier[0].value[..]
+      } else {
+        before.at(origin)
       }
+
+      if not rightful.is_empty() { had_cells = true }
     }
 
-    if was_spill and is_typed_into { products.add(spilled.row) }
+    if is_typed_into and not had_cells { products.add(spilled.row) }
   }
 
   products

@@ -33,6 +33,7 @@ fn Desk.carry_on(edit self, edit day: Session, focus: Int, column: Size) {
   for _ in 0..@rng.below(3) {
     var next = copy self
     next.work(focus, column)
+    if next.rng.chance(0.3) { next.type_into_spill() }
     if next.has_stranger(@sheet()) { return }
     self = next
     by = @any_column()

@@ -129,6 +129,21 @@ test "a product that's typed into a spilled row in a later save keeps all its ce
   expect day.repaired() == row_inserted(catalog(), 11, jersey)
 }
 
+test "a product that's typed into a spilled row a cell at a time keeps all its cells" {
+  var day = saves([catalog(), shifted(catalog(), [price, metres], 4, 1)])
+  for (column, text) in [(metres, "50"), (code, "0300"), (fabric, "Jersey")] {
+    day.save(typed(day.latest, 11, column, text))
+    expect day.repaired().rows == catalog().rows + [day.latest.rows[11]]
+  }
+}
+
+test "a product that's half typed into a spilled row, along with other edits, keeps its cells" {
+  edited = typed(typed(catalog(), 1, code, "0111"), 2, fabric, "Raw silk")
+  jersey = "0300,Jersey,,10.75,"
+  after = row_inserted(row_deleted(shifted(edited, [price], 4, 1), 11), 11, jersey)
+  expect saves([catalog(), after]).repaired() == row_inserted(edited, 11, jersey)
+}
+
 test "a row that a second shift spills into isn't a product" {
   first = shifted(catalog(), [price], 4, 1)
   expect saves([catalog(), first, shifted(first, [fabric], 2, 1)]).repaired() == catalog()
