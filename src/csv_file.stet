@@ -27,7 +27,7 @@ pub fn parse(bytes: [u8]) -> CsvFile {
   // Workbooks and UTF-16 both have zero bytes.
   if bytes.find(0) is not none { fail Unreadable.not_text }
   encoding: Encoding = if bytes.utf8() is none { :windows_1252 } else { :utf8 }
-  decoded = if bytes.utf8() is some(valid) { copy valid } else { from_windows_1252(bytes) }
+  decoded = decode(bytes, encoding) else panic("the encoding was chosen to fit")
   separator = csv.guess_separator(decoded)
 
   // A width such as 54" is often typed with no quotes around it.
@@ -35,6 +35,13 @@ pub fn parse(bytes: [u8]) -> CsvFile {
   rows = read_rows(text, separator) catch e { fail Unreadable.malformed(e) }
   if rows.all(cells => cells.is_empty()) { fail Unreadable.empty }
   CsvFile { sheet: Sheet { rows }, text, separator, encoding }
+}
+
+fn decode(bytes: [u8], encoding: Encoding) -> Text? {
+  match encoding {
+    :utf8 => copy (try bytes.utf8())
+    :windows_1252 => from_windows_1252(bytes)
+  }
 }
 
 // Blank lines are kept, so that rows are numbered as in a spreadsheet. Blank cells at the end of a
@@ -53,6 +60,28 @@ fn read_rows(text: Str, separator: csv.Separator) -> List<List<Text>> {
 // Returns the file with these cells replaced, and the rest as it was written. A row is left out if
 // that empties it, as it does the row that shifted cells have spilled into.
 pub fn CsvFile.with_cells(self, values: Map<Place, Text>) -> List<u8> {
+  claim @is_copied_in(result, values)
+
+  // The library that edits the text has no claims, so what it made is read back.
+  (bytes, encoding) = @encode(@text_with_cells(values))
+  written = @read_back(bytes, encoding) else panic("the copy can't be read")
+  if not written.matches(@sheet, values) { panic("the copy has the wrong cells") }
+  bytes
+}
+
+// Whether these bytes read as this file does, apart from these cells.
+pub spec fn CsvFile.is_copied_in(self, bytes: [u8], values: Map<Place, Text>) -> Bool {
+  any encoding: Encoding {
+    @read_back(bytes, encoding) is some(written) and written.is_copy_of(@sheet, values)
+  }
+}
+
+fn CsvFile.read_back(self, bytes: [u8], encoding: Encoding) -> Sheet? {
+  rows = read_rows(try decode(bytes, encoding), @separator) catch _ { return none }
+  Sheet { rows }
+}
+
+fn CsvFile.text_with_cells(self, values: Map<Place, Text>) -> Text {
   var changes = List<csv.Change>()
   for row, places in values.keys().group_by(place => place.row) {
     replaced = places.count(place => not @sheet.cell(row, place.column).is_empty())
@@ -64,12 +93,19 @@ pub fn CsvFile.with_cells(self, values: Map<Place, Text>) -> List<u8> {
   }
 
   writer = csv.Writer.for_programs(@separator)
-  text = csv.with_changes(@text, writer, changes) catch e { panic("can't replace cells: {e}") }
-  match @encoding {
-    :utf8 => text.into_bytes()
-    // A value from an earlier save may not fit. The mark tells a spreadsheet that this is UTF-8.
-    :windows_1252 => to_windows_1252(text) else concat([byte_order_mark, text])
+  csv.with_changes(@text, writer, changes) catch e { panic("can't replace cells: {e}") }
+}
+
+fn CsvFile.encode(self, text: Str) -> (List<u8>, Encoding) {
+  if @encoding is :windows_1252 and to_windows_1252(text) is some(bytes) {
+    return (bytes, :windows_1252)
   }
+
+  // A value from an earlier save may not fit Windows-1252, and the mark tells a spreadsheet that
+  // this is UTF-8. A first cell that starts like the mark would also lose its start without one.
+  needs_mark = @encoding is :windows_1252
+    or (text.starts_with(byte_order_mark) and not @text.starts_with(byte_order_mark))
+  (concat([if needs_mark { byte_order_mark } else { "" }, text]), :utf8)
 }
 
 const byte_order_mark = "\u{feff}"

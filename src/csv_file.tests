@@ -74,3 +74,57 @@ test "any file is refused or can be repaired" (bytes: List<u8>, pick: u8) {
     replaced(bytes, Int(pick) % file.sheet.rows.size, 1, "x").size
   })
 }
+
+// What a file is made of. These make blank lines, ragged rows, stray quotes and mixed line endings.
+table Piece | bytes: List<u8> {
+  word      | ['a']
+  comma     | [',']
+  semicolon | [';']
+  quote     | ['"']
+  quoted    | ['"', 'b', '\n', '"']
+  space     | [' ']
+  lf        | ['\n']
+  cr        | ['\r']
+  mark      | [0xef, 0xbb, 0xbf]
+  pound     | [0xa3]
+}
+
+type Change = (u8, u8, List<Piece>)
+
+// The copy is read back as it's made, so this would panic if it were wrong.
+fn check_copy(pieces: [Piece], changes: [Change]) {
+  file = parse(pieces.flat_map(piece => piece.bytes)) catch _ { return }
+  values = Map.of(changes, ((row, column, value)) => {
+    place = Place { row: Int(row) % file.sheet.rows.size, column: Int(column) % 3 }
+    (place, value.flat_map(piece => piece.bytes).utf8_lossy())
+  })
+
+  expect file.with_cells(values) succeeds
+}
+
+test "any cells of an odd file can be replaced" (pieces: List<Piece>, changes: List<Change>) {
+  check_copy(pieces, changes)
+}
+
+test "any cell of a tiny file can be replaced" {
+  set_time_limit(120s)
+  pieces = List.filled_by(3, _ => each(Piece.all))
+  for row in 0..3 {
+    for value in Piece.all { check_copy(pieces, [(u8(row), 0, [value])]) }
+    check_copy(pieces, [(u8(row), 0, [])])
+  }
+}
+
+test "a cell that starts like a byte-order mark stays whole at the start of the file" {
+  expect parse(replaced("a,b\n", 0, 0, "\u{feff}code")).sheet.rows == [["\u{feff}code", "b"]]
+}
+
+test "the check of a copy refuses any other difference" {
+  (latest, values) = (parse("a,b\nc,d\n,e\n").sheet, Map<Place, Text>())
+  emptied = Map.of_pairs([(Place { row: 2, column: 1 }, Text())])
+  expect parse("a,b,\nc,d\n,e").sheet.matches(latest, values)
+  expect parse("a,b\nc,d\n").sheet.matches(latest, emptied)
+  wrong =
+    each("a,b\nc,x\n,e\n", "c,d\na,b\n,e\n", "a,b\nc,d\n", "a,b\nc,d\n,e,f\n", "a,b\nc,d\n,e\nf\n")
+  expect not parse(wrong).sheet.matches(latest, values)
+}

@@ -65,11 +65,89 @@ fn row_counts(rows: [List<Text>]) -> Map<List<Text>, Int> {
 }
 
 pub fn Sheet.with_cells(self, values: Map<Place, Text>) -> Sheet {
+  claim result.rows.size == @rows.size
+  claim every place: Place { result.at(place) == @at_with(values, place) }
+
   var rows = copy @rows
   for place, value in values {
+    invariant rows.size == @rows.size
+    invariant every other: Place {
+      Sheet { rows }.at(other)
+        == if _rest.has(other) { @at(other) } else { @at_with(values, other) }
+    }
+
     rows[place.row].grow_to(place.column + 1, "")
     rows[place.row][place.column] = value
   }
 
   Sheet { rows }
+}
+
+// What a cell holds once these cells are replaced.
+pub spec fn Sheet.at_with(self, values: Map<Place, Text>, place: Place) -> Str {
+  if values.get(place) is some(value) { value } else { @at(place) }
+}
+
+// Whether this is `original` with these cells replaced, and no others. The rows that that empties
+// are left out, and the rest are in order.
+pub spec fn Sheet.is_copy_of(self, original: Sheet, values: Map<Place, Text>) -> Bool {
+  kept = range_list(0, original.rows.size).filter(row => not original.is_emptied(values, row))
+  @rows.size <= kept.size and every at, row in kept {
+    every column: Size {
+      @cell(at, column) == original.at_with(values, Place { row, column })
+    }
+  }
+}
+
+pub spec fn Sheet.is_emptied(self, values: Map<Place, Text>, row: Int) -> Bool {
+  (any place, _ in values { place.row == row })
+    and every place: Place { place.row != row or @at_with(values, place) == "" }
+}
+
+// Checks a copy that was read back.
+pub fn Sheet.matches(self, original: Sheet, values: Map<Place, Text>) -> Bool {
+  claim if result { @is_copy_of(original, values) }
+
+  wanted = original.with_cells(values)
+  var touched = Set<Size>(), kept = List<Int>()
+  for place, _ in values { touched.add(place.row) }
+  prove every row: Size {
+    touched.has(row) == any place, _ in values { place.row == row }
+  }
+
+  for row in 0..wanted.rows.size {
+    invariant kept == range_list(0, row).filter(other => not original.is_emptied(values, other))
+
+    is_blank = wanted.has_row(row, [])
+    prove every column: Size {
+      wanted.cell(row, column) == original.at_with(values, Place { row, column })
+    }
+
+    prove is_blank
+      == every place: Place { place.row != row or original.at_with(values, place) == "" }
+    if not (touched.has(row) and is_blank) { kept.push(row) }
+  }
+
+  for at, row in kept {
+    invariant every done in 0..at {
+      every column: Size {
+        @cell(done, column) == wanted.at(Place { row: kept[done], column })
+      }
+    }
+
+    if not @has_row(at, wanted.rows[row]) { return false }
+  }
+
+  @rows.size <= kept.size
+}
+
+// Blank cells at the end of a row make no difference, and nor do blank rows at the end of a sheet.
+fn Sheet.has_row(self, row: Size, cells: [Text]) -> Bool {
+  claim result == every column: Size { @cell(row, column) == (cells.get(column) else "") }
+
+  for column in 0..max(cells.size, @rows.get(row)?.size else 0) {
+    if @cell(row, column) != (cells.get(column) else "") { return false }
+  }
+
+  true
 }
