@@ -51,6 +51,14 @@ pub fn Folder.read(self, file: SideFile) -> List<u8>? {
 pub fn Folder.put(self, file: SideFile, contents: List<u8>?) {
   claim before io.Folder.save(path: target) { target != @table_name }
   claim before io.Folder.remove(path: target) { target != @table_name }
+  claim before io.Folder.save(path: target, data: saved) {
+    target == @name_of(file) and contents is some(wanted) and saved == wanted
+  }
+
+  claim if succeeds and contents is not none {
+    last Folder.read returned present and present == contents or io.Folder.save returned _
+  }
+
   claim before Folder.share_like_table(name: target) { target != @table_name }
   claim never uses files except [
     files.read,

@@ -28,6 +28,19 @@ pub data Outcome { memory: Memory, set_aside: Text? = none, write_failure: io.Er
 
 // `settled` is how the table looked when it was found to have settled.
 pub fn take_in_save(folder: Folder, settled: system.Stat?, local: Zone) -> Outcome {
+  // The files are made from the table as it was just read, and from the state that was on the disk.
+  claim before write_files(known: written) {
+    last Folder.read_table returned table_bytes and written.source == table_bytes
+  }
+
+  claim before write_files(known: written) {
+    any memory.take_in(known: given) returned taken {
+      identical(taken, written) and last recall returned recalled and identical(recalled.0, given)
+    }
+  }
+
+  claim if succeeds { write_files called }
+
   // The table is read under the lock, so that two runs can't take in its saves out of order.
   _lock = folder.lock()
   source = folder.read_table()
@@ -65,6 +78,29 @@ fn record(folder: Folder, take known: Memory, own_copies: [Digest], local: Zone)
 // other files can be made again from it. It names both the copy that's there and the one to come,
 // so that either is recognized after a crash.
 fn write_files(folder: Folder, known: Memory, own_copies: [Digest], local: Zone) -> Text? {
+  // Only the repair is written as the copy, and only this memory as the state.
+  claim before Folder.put(file: side_file, contents: written) {
+    if side_file is :repaired_copy { written == known.repaired_copy() }
+  }
+
+  claim before Folder.put(file: side_file, contents: written) {
+    if side_file is :state {
+      last Memory.encode(self: encoded) returned state
+        and identical(encoded, known)
+        and written == state
+    }
+  }
+
+  // No other file is touched until the lost values are on the disk.
+  claim before Folder.put(file: side_file) {
+    side_file is :state or Folder.put(file: :state) returned _
+  }
+
+  // While an accident is open, the copy is brought up to date or the failure is reported.
+  claim if succeeds and not known.repair.accidents.is_empty() {
+    Folder.put(file: :repaired_copy) returned _
+  }
+
   wanted = known.repaired_copy()
   present = folder.read(:repaired_copy).map(contents => memory.digest(contents))
   var next_copies = own_copies.filter(digest => present == digest)

@@ -9,6 +9,7 @@ import io
 import system
 import ./commands
 import ./folder
+import ./keeper
 import ./settling
 
 // The working file is never modified. These are the only ways to change a file, and the last two
@@ -20,6 +21,9 @@ claim never uses files except [
   folder.Folder.put,
   folder.Folder.set_copy_aside,
 ]
+
+// So the claims of this function cover all that's written beside the table.
+claim never uses folder.Folder.put except [keeper.write_files]
 
 // Recognizes accidents in a saved stock table (CSV), and keeps a repaired copy beside it.
 data Options { command: Command }
