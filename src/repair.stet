@@ -72,8 +72,10 @@ pub fn Repair.corrections(self, latest: Sheet) -> Map<Place, Text> {
 
 // Takes in a new save. This repair is for `before`, and the result is for `after`.
 pub fn Repair.following(self, before: Sheet, after: Sheet, seen: Moment) -> Repair {
-  // Sorting whole rows never raises an alarm.
-  claim if is_permutation(before.rows, after.rows) {
+  // Sorting whole rows never raises an alarm, even along with adding rows or with deleting them.
+  claim if is_permutation(before.rows, after.rows)
+      or before.is_within(after)
+      or after.is_within(before) {
     result.alarms == @alarms and result.accidents.all(accident => @accidents.has(accident))
   }
 
@@ -92,7 +94,7 @@ pub fn Repair.following(self, before: Sheet, after: Sheet, seen: Moment) -> Repa
   pairing = @pairing(before, after)
   undone = @undone_cells(before, after, pairing)
   var next = Repair { ..self, losses: @carried_losses(before, after, pairing, undone) }
-  if not before.has_same_rows(after) {
+  if not before.differs_by_whole_rows(after) {
     for finding in detect.accidents(before, after, pairing, undone) {
       losses = @with_new_losses(finding, before, pairing, next.alarms + 1)
 
@@ -176,7 +178,7 @@ spec fn Repair.rightful_value(self, before: Sheet, pairing: Pairing, place: Plac
 fn Repair.pairing(self, before: Sheet, after: Sheet) -> Pairing {
   numbering = line_numbers.in_both(before, after)
   direct = readings.likeliest(before, after, numbering)
-  if @losses.is_empty() or before.has_same_rows(after) { return direct }
+  if @losses.is_empty() or before.differs_by_whole_rows(after) { return direct }
   repaired = before.with_cells(@corrections(before))
   by_copy = readings.likeliest(repaired, after, numbering)
   is_by_copy = by_copy != direct

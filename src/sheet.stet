@@ -46,13 +46,18 @@ pub fn Sheet.heading_row(self) -> Size {
   0
 }
 
-// Whether two sheets have the same rows, in any order.
-pub fn Sheet.has_same_rows(self, other: Sheet) -> Bool {
-  claim if is_permutation(@rows, other.rows) { result }
+// Whether `other` has every row of this sheet, at least as often, in any order.
+pub spec fn Sheet.is_within(self, other: Sheet) -> Bool {
+  every cells in @rows { @rows.count_of(cells) <= other.rows.count_of(cells) }
+}
+
+// Whether one sheet can be made from the other by deleting and sorting whole rows.
+pub fn Sheet.differs_by_whole_rows(self, other: Sheet) -> Bool {
+  claim result == (@is_within(other) or other.is_within(self))
 
   (ours, theirs) = (row_counts(@rows), row_counts(other.rows))
-  @rows.size == other.rows.size
-    and @rows.all(cells => (ours.get(cells) else 0) == (theirs.get(cells) else 0))
+  @rows.all(cells => (ours.get(cells) else 0) <= (theirs.get(cells) else 0))
+    or other.rows.all(cells => (theirs.get(cells) else 0) <= (ours.get(cells) else 0))
 }
 
 fn row_counts(rows: [List<Text>]) -> Map<List<Text>, Int> {

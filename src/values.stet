@@ -7,6 +7,14 @@ fn is_digits(text: Str) -> Bool {
 // Turns 12.50 into 12.5, and 12,00 into 12. Three digits after the mark are left alone, since 1,500
 // may be fifteen hundred.
 pub fn without_padding(text: Str) -> Str {
+  // All that it drops is zeros after a decimal mark, and perhaps the mark. So 10 never becomes 1.
+  claim result == text or any mark in 0..text.size {
+    text[mark] is '.' | ','
+      and mark <= result.size
+      and text.starts_with(result)
+      and every at in result.size..text.size { at == mark or text[at] == '0' }
+  }
+
   if not text.ends_with("0") { return text }
   mark: Ascii = if text.has('.') { '.' } else { ',' }
   (whole, some(fraction)) = text.cut(mark) else return text
