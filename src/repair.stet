@@ -91,63 +91,202 @@ pub fn Repair.following(self, before: Sheet, after: Sheet, seen: Moment) -> Repa
     losses[0].value == @rightful_value(before, @pairing(before, after), place)
   }
 
-  pairing = @pairing(before, after)
-  undone = @undone_cells(before, after, pairing)
-  var next = Repair { ..self, losses: @carried_losses(before, after, pairing, undone) }
-  if not before.differs_by_whole_rows(after) {
-    for finding in detect.accidents(before, after, pairing, undone) {
-      losses = @with_new_losses(finding, before, pairing, next.alarms + 1)
-
-      // Putting cells right by hand can look like an accident, but leaves nothing to repair.
-      if losses.all((place, list) => values.is_same(list[0].value, after.at(place))) { continue }
-      for place, list in losses { next.losses[place] = list }
-      next.alarms += 1
-      next.accidents.push(describe(finding, next.alarms, seen, before, after, pairing))
+  // A damaged cell stays repaired while nobody edits it, unless a spilled row has become a product.
+  claim every place: Place {
+    if @is_left_damaged(before, after, @pairing(before, after), place) {
+      result.losses.has(place)
+        or @is_changed_spill(before, after, @pairing(before, after), place.row)
     }
   }
 
-  // This step spares the prover a long search.
-  prove every place, losses in next.losses {
-    losses[0].value == @rightful_value(before, pairing, place)
+  // A product that's typed into a new, blank or spilled row keeps all its cells.
+  claim every place, _ in result.losses {
+    @had_own_cells(before, @pairing(before, after), place.row)
+      or not has_typed_cell(after, @pairing(before, after), result.losses, place.row)
   }
 
-  products = @products_typed_in(before, after, pairing, next.losses)
-  next.losses.retain((place, _) => not products.has(place.row))
+  pairing = @pairing(before, after)
+  var next = @with_blame(before, after, pairing, seen)
+  next.losses = @without_products(before, after, pairing, take next.losses)
   next.close_settled(after)
   next
 }
 
-// The rows that had no cells of their own, and now have one that no accident explains. They're new
-// products, which keep all their cells.
-fn Repair.products_typed_in(
+// Carries the losses on to the new save, and adds those of its accidents.
+fn Repair.with_blame(self, before: Sheet, after: Sheet, pairing: Pairing, seen: Moment) -> Repair {
+  claim if before.is_within(after) or after.is_within(before) {
+    result.alarms == @alarms and result.accidents == @accidents
+  }
+
+  claim every place, losses in result.losses {
+    @alarms < losses[losses.size - 1].accident <= result.alarms
+      or @is_still_damaged(before, after, pairing, place, losses[0].value)
+  }
+
+  claim every place, losses in result.losses {
+    losses[0].value == @rightful_value(before, pairing, place)
+  }
+
+  claim every place: Place {
+    if @is_blamed_and_unedited(before, after, pairing, place) { result.losses.has(place) }
+  }
+
+  undone = @undone_cells(before, after, pairing)
+  var next = Repair { ..self, losses: @carried_losses(before, after, pairing, undone) }
+  if before.differs_by_whole_rows(after) { return next }
+  for finding in detect.accidents(before, after, pairing, undone) {
+    losses = @with_new_losses(finding, before, pairing, next.alarms + 1)
+
+    // Putting cells right by hand can look like an accident, but leaves nothing to repair.
+    if losses.all((place, list) => values.is_same(list[0].value, after.at(place))) { continue }
+    for place, list in losses { next.losses[place] = list }
+    next.alarms += 1
+    next.accidents.push(describe(finding, next.alarms, seen, before, after, pairing))
+  }
+
+  next
+}
+
+// A row that had no cells of its own, and now has one that no accident explains, is a new product.
+fn Repair.without_products(
+  self,
+  before: Sheet,
+  after: Sheet,
+  pairing: Pairing,
+  take blamed: Map<Place, Losses>,
+) -> Map<Place, Losses> {
+  claim every place, losses in result { (old blamed).get(place) == losses }
+  claim every place, _ in old blamed {
+    result.has(place)
+      == (@had_own_cells(before, pairing, place.row)
+        or not has_typed_cell(after, pairing, old blamed, place.row))
+  }
+
+  var products = Set<Size>()
+  for place, _ in blamed {
+    invariant every row in products {
+      not @had_own_cells(before, pairing, row) and has_typed_cell(after, pairing, blamed, row)
+    }
+
+    invariant every done, _ in blamed {
+      _rest.has(done)
+        or products.has(done.row)
+        or @had_own_cells(before, pairing, done.row)
+        or not has_typed_cell(after, pairing, blamed, done.row)
+    }
+
+    if @is_new_product(before, after, pairing, blamed, place.row) { products.add(place.row) }
+  }
+
+  blamed.retain((place, _) => not products.has(place.row))
+  blamed
+}
+
+fn Repair.is_new_product(
   self,
   before: Sheet,
   after: Sheet,
   pairing: Pairing,
   blamed: Map<Place, Losses>,
-) -> Set<Size> {
-  var products = Set<Size>()
-  for spilled, losses in blamed {
-    if not losses[0].value.is_empty() { continue }
-    var had_cells = false, is_typed_into = false
-    for column, old_column in pairing.columns {
-      if old_column is none or pairing.numbering.has(column) { continue }
-      place = Place { row: spilled.row, column }
-      if not after.at(place).is_empty() and not blamed.has(place) { is_typed_into = true }
-      origin = pairing.origin(place) else continue
+  row: Size,
+) -> Bool {
+  claim result
+    == (not @had_own_cells(before, pairing, row) and has_typed_cell(after, pairing, blamed, row))
+
+  var is_typed_into = false
+  for column, old_column in pairing.columns {
+    invariant every done in 0..column {
+      not is_product_column(pairing, done)
+        or @rightful_value(before, pairing, Place { row, column: done }) == ""
+    }
+
+    invariant is_typed_into == any done in 0..column {
+      is_product_column(pairing, done)
+        and after.cell(row, done) != ""
+        and not blamed.has(Place { row, column: done })
+    }
+
+    if old_column is none or pairing.numbering.has(column) { continue }
+    place = Place { row, column }
+    if pairing.origin(place) is some(origin) {
       rightful = if @losses.get(origin) is some(earlier) {
         earlier[0].value[..]
       } else {
         before.at(origin)
       }
 
-      if not rightful.is_empty() { had_cells = true }
+      if not rightful.is_empty() { return false }
     }
 
-    if is_typed_into and not had_cells { products.add(spilled.row) }
+    if not after.at(place).is_empty() and not blamed.has(place) { is_typed_into = true }
   }
 
-  products
+  is_typed_into
+}
+
+// Whether both saves have this column, and it isn't just their line numbers.
+spec fn is_product_column(pairing: Pairing, column: Size) -> Bool {
+  pairing.columns.get(column) is some(some(_)) and not pairing.numbering.has(column)
+}
+
+// Whether a row had anything in the last save, apart from what accidents had put there.
+spec fn Repair.had_own_cells(self, before: Sheet, pairing: Pairing, row: Size) -> Bool {
+  any column in 0..pairing.columns.size {
+    is_product_column(pairing, column)
+      and @rightful_value(before, pairing, Place { row, column }) != ""
+  }
+}
+
+// Whether a row has a value that isn't blamed on an accident.
+spec fn has_typed_cell(
+  after: Sheet,
+  pairing: Pairing,
+  blamed: Map<Place, Losses>,
+  row: Size,
+) -> Bool {
+  any column in 0..pairing.columns.size {
+    is_product_column(pairing, column)
+      and after.cell(row, column) != ""
+      and not blamed.has(Place { row, column })
+  }
+}
+
+// Whether a row had nothing of its own, and has been given a value that it didn't have.
+spec fn Repair.is_changed_spill(
+  self,
+  before: Sheet,
+  after: Sheet,
+  pairing: Pairing,
+  row: Size,
+) -> Bool {
+  not @had_own_cells(before, pairing, row) and any column in 0..pairing.columns.size {
+    after.cell(row, column) != ""
+      and is_product_column(pairing, column)
+      and not @is_blamed_and_unedited(before, after, pairing, Place { row, column })
+  }
+}
+
+spec fn Repair.is_blamed_and_unedited(
+  self,
+  before: Sheet,
+  after: Sheet,
+  pairing: Pairing,
+  place: Place,
+) -> Bool {
+  origin = pairing.origin(place) else return false
+  @losses.has(origin) and values.is_same(before.at(origin), after.at(place))
+}
+
+// Whether nobody has edited a blamed cell, and it doesn't hold what it should.
+spec fn Repair.is_left_damaged(
+  self,
+  before: Sheet,
+  after: Sheet,
+  pairing: Pairing,
+  place: Place,
+) -> Bool {
+  @is_blamed_and_unedited(before, after, pairing, place)
+    and not values.is_same(@rightful_value(before, pairing, place), after.at(place))
 }
 
 // Whether the cell at `place` was already waiting for `wanted`, and still holds something that an
@@ -223,8 +362,17 @@ fn Repair.carried_losses(
     @is_still_damaged(before, after, pairing, place, losses[0].value)
   }
 
+  claim every place: Place {
+    if @is_blamed_and_unedited(before, after, pairing, place) { result.has(place) }
+  }
+
   var carried = Map<Place, Losses>()
-  for place in pairing.places() {
+  places = pairing.places()
+  for at, place in places {
+    invariant every done in places[..at] {
+      if @is_blamed_and_unedited(before, after, pairing, done) { carried.has(done) }
+    }
+
     origin = pairing.origin(place) else continue
     losses = @losses.get(origin) else continue
     if values.is_same(before.at(origin), after.at(place)) {
@@ -345,6 +493,9 @@ pub fn Repair.dismiss(edit self, numbers: [Int], latest: Sheet) {
 fn Repair.close_settled(edit self, latest: Sheet) {
   claim @alarms == old @alarms and @accidents.all(accident => (old @accidents).has(accident))
   claim @losses.is_empty() or identical(@losses, old @losses)
+  claim every place, losses in old @losses {
+    values.is_same(losses[0].value, latest.at(place)) or identical(@losses, old @losses)
+  }
 
   if @corrections(latest).is_empty() { @losses.clear() }
   var open = Set<Int>()

@@ -38,6 +38,10 @@ pub fn Pairing.kept_rows(self) -> List<Size> { @rows.filter_map(origin => origin
 
 // Every place in the new save.
 pub fn Pairing.places(self) -> List<Place> {
+  claim every place: Place {
+    if @origin(place) is not none { result.has(place) }
+  }
+
   var places = List<Place>()
   for row in 0..@rows.size {
     for column in 0..@columns.size { places.push(Place { row, column }) }
