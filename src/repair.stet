@@ -470,23 +470,124 @@ pub NoSuchAccident is Shown {
 
 // Treats these accidents as if they had been deliberate edits.
 pub fn Repair.dismiss(edit self, numbers: [Int], latest: Sheet) {
+  // It's refused just if one of them isn't open, and then changes nothing.
+  claim fails == any number in numbers { not (old self).is_open(number) }
+  claim if fails { identical(self, old self) }
+  claim @alarms == old @alarms
+
+  // The accidents are closed, and a cell that's still blamed is so for one that stands.
+  claim if succeeds {
+    every number in numbers { not @is_open(number) }
+  }
+
+  claim if succeeds {
+    every place, left in @losses {
+      (old @losses).get(place) is some(losses) and any at in 0..losses.size {
+        (old self).stands(losses, at, numbers) and left[0] == losses[at]
+      }
+    }
+  }
+
+  // The cells of other accidents are still repaired, to what they held before the first that
+  // stands.
+  claim if succeeds {
+    every place, losses in old @losses {
+      every at, loss in losses {
+        if (old self).is_first_standing(losses, at, numbers)
+            and not values.is_same(loss.value, latest.at(place)) {
+          @losses.get(place) is some(left) and left[0] == loss
+        }
+      }
+    }
+  }
+
   for number in numbers {
     if not @accidents.any(accident => accident.number == number) { fail NoSuchAccident { number } }
   }
 
-  // An edit replaces whatever earlier accidents left in the cell. Dropping zeros only respells it.
-  overwriting = @accidents
-    .filter(accident => numbers.has(accident.number) and accident.slip is not :zeros_lost)
-    .map(accident => accident.number)
   var kept = Map<Place, Losses>()
   for place, losses in @losses {
-    last_edit = losses.find_last_where(loss => overwriting.has(loss.accident)) else -1
-    later = losses[last_edit + 1..].filter(loss => not numbers.has(loss.accident))
-    if not later.is_empty() { kept[place] = later }
+    invariant every done, left in kept {
+      @losses.get(done) is some(had) and @is_left_of(left, had, numbers)
+    }
+
+    invariant every done, had in @losses {
+      _rest.has(done) or kept.has(done) or every at in 0..had.size { not @stands(had, at, numbers) }
+    }
+
+    left = @standing(losses, numbers)
+    if not left.is_empty() { kept[place] = left }
   }
 
   @losses = kept
   @close_settled(latest)
+}
+
+// What's left of a cell's losses once these accidents are dismissed.
+fn Repair.standing(self, losses: [Loss], dismissed: [Int]) -> List<Loss> {
+  claim if result.is_empty() {
+    every at in 0..losses.size { not @stands(losses, at, dismissed) }
+  } else {
+    @is_left_of(result, losses, dismissed)
+  }
+
+  // An edit replaces whatever earlier accidents left in the cell. Dropping zeros only respells it.
+  last_edit = losses.find_last_where(loss => {
+    dismissed.has(loss.accident) and @accidents.any(accident => {
+      accident.number == loss.accident and accident.slip is not :zeros_lost
+    })
+  }) else -1
+
+  prove every at in 0..losses.size {
+    @stands(losses, at, dismissed) == (at > last_edit and not dismissed.has(losses[at].accident))
+  }
+
+  var left = List<Loss>()
+  for at in last_edit + 1..losses.size {
+    invariant if left.is_empty() {
+      every done in 0..at { not @stands(losses, done, dismissed) }
+    } else {
+      @is_left_of(left, losses, dismissed)
+    }
+
+    if not dismissed.has(losses[at].accident) { left.push(losses[at]) }
+  }
+
+  left
+}
+
+// Whether `left` starts with the first of these losses that stands, and has none that's dismissed.
+spec fn Repair.is_left_of(self, left: [Loss], losses: [Loss], dismissed: [Int]) -> Bool {
+  left.size > 0
+    and (every loss in left { losses.has(loss) and not dismissed.has(loss.accident) })
+    and any at in 0..losses.size {
+      @is_first_standing(losses, at, dismissed) and left[0] == losses[at]
+    }
+}
+
+pub spec fn Repair.is_open(self, number: Int) -> Bool {
+  any accident in @accidents { accident.number == number }
+}
+
+// Whether one of a cell's losses is still to be repaired once these accidents are dismissed. It
+// isn't if a dismissed one has overwritten the cell since.
+spec fn Repair.stands(self, losses: [Loss], at: Int, dismissed: [Int]) -> Bool {
+  0 <= at < losses.size
+    and not dismissed.has(losses[at].accident)
+    and every later in at + 1..losses.size {
+      not @is_overwriting(losses[later].accident, dismissed)
+    }
+}
+
+spec fn Repair.is_overwriting(self, number: Int, dismissed: [Int]) -> Bool {
+  dismissed.has(number) and any accident in @accidents {
+    accident.number == number and accident.slip is not :zeros_lost
+  }
+}
+
+spec fn Repair.is_first_standing(self, losses: [Loss], at: Int, dismissed: [Int]) -> Bool {
+  @stands(losses, at, dismissed)
+    and every earlier in 0..at { not @stands(losses, earlier, dismissed) }
 }
 
 // Forgets the accidents that have no cells left.
@@ -497,11 +598,34 @@ fn Repair.close_settled(edit self, latest: Sheet) {
     values.is_same(losses[0].value, latest.at(place)) or identical(@losses, old @losses)
   }
 
-  if @corrections(latest).is_empty() { @losses.clear() }
-  var open = Set<Int>()
-  for _, losses in @losses {
-    for loss in losses { open.add(loss.accident) }
+  // The accidents that stay open are those that have a cell.
+  claim every accident in old @accidents {
+    @accidents.has(accident) == has_cells(@losses, accident.number)
   }
 
+  if @corrections(latest).is_empty() { @losses.clear() }
+  open = blamed_accidents(@losses)
   @accidents.retain(accident => open.has(accident.number))
+}
+
+spec fn has_cells(blamed: Map<Place, Losses>, accident: Int) -> Bool {
+  any _, losses in blamed {
+    any loss in losses { loss.accident == accident }
+  }
+}
+
+fn blamed_accidents(blamed: Map<Place, Losses>) -> Set<Int> {
+  claim every number: Int { result.has(number) == has_cells(blamed, number) }
+
+  var numbers = Set<Int>()
+  for _, losses in blamed {
+    invariant every number in numbers { has_cells(blamed, number) }
+    invariant every done, had in blamed {
+      _rest.has(done) or every loss in had { numbers.has(loss.accident) }
+    }
+
+    numbers.extend(losses.map(loss => loss.accident))
+  }
+
+  numbers
 }

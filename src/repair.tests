@@ -62,3 +62,11 @@ test "dismissing the loss of zeros leaves a sort of the same codes to be repaire
   expect day.slips() == [(:sorted, code)]
   expect zeros_stripped(day.repaired()) == zeros_stripped(stock())
 }
+
+test "dismissing one column's accident leaves another's to be repaired" {
+  sorted = column_sorted(stock(), price)
+  var day = saves([stock(), sorted, dragged(sorted, fabric, 2, 7)])
+  expect day.repair.dismiss([2, 3], day.latest) fails NoSuchAccident { number: 3 }
+  day.repair.dismiss([2], day.latest)
+  expect day.slips() == [(:sorted, price)] and day.repaired() == dragged(stock(), fabric, 2, 7)
+}
