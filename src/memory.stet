@@ -26,7 +26,7 @@ pub fn take_in(known: Memory?, source: [u8], now: Moment) -> Memory {
   repair = if known is some(last) {
     last.repair.following(last.file.sheet, file.sheet, now)
   } else {
-    Repair {}
+    Repair.new()
   }
 
   Memory { source: copy source, file, repair }

@@ -1,4 +1,5 @@
 // Remembers what accidents have destroyed, and carries that from each save to the next.
+import bytes { Bytes }
 import ./detect
 import ./evidence { Finding, Slip }
 import ./line_numbers
@@ -42,11 +43,25 @@ pub type Losses = List<Loss> where it.size > 0
 
 // The places are those of the latest save. `alarms` counts every accident so far, so that a number
 // is never used twice.
-pub data Repair {
-  losses: Map<Place, Losses> = Map(),
-  accidents: List<Accident> = [],
-  alarms: Int = 0,
+pub type Repair {
+  pub readonly losses: Map<Place, Losses> = Map(),
+  pub readonly accidents: List<Accident> = [],
+  pub readonly alarms: Int = 0,
 }
+  // A cell is only blamed on open accidents. So while one needs repair, there's a copy and a
+  // report.
+  // allow(slow-guard): few accidents are open at once, and the report does as much for each.
+  claim every _, losses in @losses {
+    every loss in losses {
+      any accident in @accidents { accident.number == loss.accident }
+    }
+  }
+
+  claim every accident in @accidents { accident.number <= @alarms }
+
+pub Repair is Bytes
+
+pub fn Repair.new() -> Repair { Repair {} }
 
 // The cells in which the repaired copy differs from the latest save, and what it has there.
 pub fn Repair.corrections(self, latest: Sheet) -> Map<Place, Text> {
@@ -135,13 +150,29 @@ fn Repair.with_blame(self, before: Sheet, after: Sheet, pairing: Pairing, seen: 
   var next = Repair { ..self, losses: @carried_losses(before, after, pairing, undone) }
   if before.differs_by_whole_rows(after) { return next }
   for finding in detect.accidents(before, after, pairing, undone) {
+    invariant every number: Int {
+      if @is_open(number) { next.accidents.any(accident => accident.number == number) }
+    }
+
+    invariant every _, list in next.losses {
+      every loss in list {
+        next.accidents.any(accident => accident.number == loss.accident)
+      }
+    }
+
     losses = @with_new_losses(finding, before, pairing, next.alarms + 1)
 
     // Putting cells right by hand can look like an accident, but leaves nothing to repair.
     if losses.all((place, list) => values.is_same(list[0].value, after.at(place))) { continue }
-    for place, list in losses { next.losses[place] = list }
     next.alarms += 1
     next.accidents.push(describe(finding, next.alarms, seen, before, after, pairing))
+    prove every _, list in losses {
+      every loss in list {
+        next.accidents.any(accident => accident.number == loss.accident)
+      }
+    }
+
+    for place, list in losses { next.losses[place] = list }
   }
 
   next
@@ -366,6 +397,10 @@ fn Repair.carried_losses(
     if @is_blamed_and_unedited(before, after, pairing, place) { result.has(place) }
   }
 
+  claim every _, losses in result {
+    every loss in losses { @is_open(loss.accident) }
+  }
+
   var carried = Map<Place, Losses>()
   places = pairing.places()
   for at, place in places {
@@ -395,6 +430,10 @@ fn Repair.with_new_losses(
   accident: Int,
 ) -> Map<Place, Losses> {
   claim every _, losses in result { losses[losses.size - 1].accident == accident }
+  claim every _, losses in result {
+    every loss in losses { loss.accident == accident or @is_open(loss.accident) }
+  }
+
   claim every place, losses in result { losses[0].value == @rightful_value(before, pairing, place) }
 
   var blamed = Map<Place, Losses>()
@@ -421,6 +460,8 @@ fn describe(
   after: Sheet,
   pairing: Pairing,
 ) -> Accident {
+  claim result.number == number
+
   old_column = pairing.columns[finding.column] else panic("only an old column can be damaged")
   blamed_rows = finding.rows.sorted()
   new_cells = finding.new_rows.sorted()

@@ -3,7 +3,7 @@ import ./evidence { Slip }
 import ./repair { Repair }
 import ./sheet { Sheet }
 
-pub data Session { latest: Sheet, repair: Repair = Repair {} }
+pub data Session { latest: Sheet, repair: Repair = Repair.new() }
 
 pub fn saves(sheets: [Sheet]) -> Session {
   var session = Session { latest: sheets[0] }
