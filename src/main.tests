@@ -331,6 +331,26 @@ test "a kill, a power cut or a failing disk loses no repair" with scenarios {
   })
 }
 
+test "a kill, a power cut or a failing disk as an accident is found loses no value" with scenarios {
+  set_time_limit(120s)
+  with_stock(() => {
+    expect save_and_check(good) == all_clear
+    write_file(stock, sorted)
+    simulate(() => { _ = run_command("check {stock}") })
+    power_loss()
+    expect save_and_check(sorted).exit_code == 1 and read_file(repaired) == good
+    expect save_and_check(edited).exit_code == 1 and read_file(repaired) == edited_repair
+  })
+}
+
+test "the dismissal of one of two accidents happens whole or not at all" with scenarios {
+  set_time_limit(120s)
+  with_accident(() => {
+    expect save_and_check(sorted.replace("\n00", "\n").replace("\n0", "\n")).exit_code == 1
+    check_all_or_nothing("dismiss {stock} 2", reads: ["check {stock}"])
+  })
+}
+
 test "an accident that's dismissed stays dismissed, even for a watcher that's running"
     with scenarios {
   with_accident(() => {
