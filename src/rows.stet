@@ -166,6 +166,10 @@ fn Matcher.pair_rows_that_stayed(edit self) {
   is_one_column = still.size == @width - 1 and @has_changed_alone(differing, still)
   for row in 0..size {
     key = old_keys[row]
+
+    // Rows that cells spilled into are blank there, so they'd seem still after a deletion above
+    // them.
+    if @after.size < @before.size and key.all(code => code == blank) { continue }
     if key == new_keys[row] and (is_one_column or (old_counts[key] == 1 and new_counts[key] == 1)) {
       @join(Pair { from: row, to: row })
     }
@@ -293,11 +297,14 @@ fn Matcher.propose(self, edit candidates: Map<Pair, Candidate>, pairs: [Pair], i
   }
 }
 
-// The first column that tells nearly all rows apart, which is usually the product's code.
+// The first column that tells nearly all rows apart, which is usually the product's code. One value
+// may have been dragged over up to half of it.
 fn Matcher.label_column(self) -> Size? {
   filled = @before.count(codes => codes.any(code => code != blank))
   indexes(@width).find_where(column => {
-    10 * Set.of(@before.map(codes => codes[column])).size >= 9 * filled
+    counts = tally(@before.map(codes => codes[column]))
+    dragged = counts.map((code, count) => if code == blank { 0 } else { count - 1 }).max() else 0
+    10 * counts.size >= 9 * (filled - min(dragged, filled / 2))
   })
 }
 

@@ -84,3 +84,8 @@ test "of two edited rows that a drag made alike, the one that kept its code is i
   expect origins_of(before, "code,name,shade / 01,lace,red / 09,silk,red / 03,wool,tan")
     == "0 1 2 3"
 }
+
+test "a row is known by its code, though another code was dragged over some rows" {
+  dragged = "code,name,shade / 01,silk,red / 01,wool,tan / 01,lace,red / 04,felt,tan"
+  expect origins_of("{dragged} / 05,cord,red", "{dragged} / 05,jute,teal") == "0 1 2 3 4 5"
+}

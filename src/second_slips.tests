@@ -1,7 +1,7 @@
 // Draws working days on which a second accident comes on top of one that's still open.
 import ./desk { Desk, Seed }
+import ./memory { Memory }
 import ./samples { column_sorted, dragged, shifted, zeros_stripped }
-import ./session { Session, saves }
 
 type Mishap = sort | shift | drag | strip
 
@@ -23,13 +23,27 @@ fn Desk.slip(edit self, mishap: Mishap, column: Size, top: Size) {
   }
 }
 
-fn Desk.expect_saved(edit self, edit day: Session) {
-  day.save(@save())
-  expect day.repaired().rows == @meant()
+fn file_of(rows: [List<Text>]) -> Text { rows.map(cells => "{cells.join(",")}\n").join("") }
+
+// Each save is a file, and what's known of it goes through the saved state, as at a restart.
+fn Memory.save(edit self, file: [u8]) {
+  state = memory.take_in(self, file, Moment.epoch()).encode([])
+  self = (memory.decode(state) else panic("the state can't be read")).0
+}
+
+// The file that a person would take. A row that a later shift has emptied may still be in it.
+fn Memory.best_file(self) -> Text {
+  lines = (@repaired_copy() else copy @source).utf8_lossy().lines().map(line => "{line}\n")
+  lines.filter(line => line.trim_chars(",") != "\n").join("")
+}
+
+fn Desk.expect_saved(edit self, edit day: Memory) {
+  day.save(file_of(@save().rows))
+  expect day.best_file() == file_of(@meant())
 }
 
 // Ordinary work raises no alarm, and the copy keeps up with it.
-fn Desk.carry_on(edit self, edit day: Session, focus: Int, column: Size) {
+fn Desk.carry_on(edit self, edit day: Memory, focus: Int, column: Size) {
   for _ in 0..@rng.below(3) {
     var next = copy self
     next.work(focus, column)
@@ -47,7 +61,8 @@ fn Desk.carry_on(edit self, edit day: Session, focus: Int, column: Size) {
 
 fn check_day(seed: Seed, first: Mishap, second: Mishap) {
   var desk = Desk.new(seed)
-  var day = saves([desk.sheet()]), column = desk.varied_column()
+  var day = memory.take_in(none, file_of(desk.sheet().rows), Moment.epoch())
+  var column = desk.varied_column()
   top = desk.rng.between(1, 8)
   desk.slip(first, column, top)
   desk.expect_saved(edit day)
@@ -62,15 +77,15 @@ fn check_day(seed: Seed, first: Mishap, second: Mishap) {
   // cells right, they're forgotten, and the undoing is a change like any other.
   if damaged.all(place => day.repair.losses.has(place)) {
     var other_day = copy day
-    other_day.save(earlier.sheet())
-    expect other_day.repaired().rows == earlier.meant()
+    other_day.save(file_of(earlier.sheet().rows))
+    expect other_day.best_file() == file_of(earlier.meant())
   }
 
   // Taking the repair ends both alarms, and raises no other.
   desk.carry_on(edit day, top, column)
   alarms = day.repair.alarms
-  day.save(day.repaired())
-  expect day.slips().is_empty() and day.repair.alarms == alarms
+  day.save(day.best_file())
+  expect day.repaired_copy() is none and day.repair.alarms == alarms
 }
 
 test "after two accidents, the copy is the table as it would have been without them" (seed: Seed) {

@@ -144,6 +144,17 @@ test "a product that's half typed into a spilled row, along with other edits, ke
   expect saves([catalog(), after]).repaired() == row_inserted(edited, 11, jersey)
 }
 
+test "spilled rows are followed when the last product is deleted, among edits to their column" {
+  damaged = shifted(catalog(), [fabric], 2, 3)
+  var after = row_deleted(damaged, 10), meant = row_deleted(catalog(), 10)
+  for row in 5..=9 {
+    (after, meant) =
+      (typed(after, row, fabric, "Felt {row}"), typed(meant, row, fabric, "Felt {row}"))
+  }
+
+  expect saves([catalog(), damaged, after]).repaired() == meant
+}
+
 test "a row that a second shift spills into isn't a product" {
   first = shifted(catalog(), [price], 4, 1)
   expect saves([catalog(), first, shifted(first, [fabric], 2, 1)]).repaired() == catalog()
