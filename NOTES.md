@@ -38,7 +38,8 @@ None.
 - A drag is followed past cells that were edited after it, up to three together, unless they're as
   many as the dragged ones or most of the column was retyped. Its value isn't new if it came from a
   cell beside it that has since been edited or deleted. If over a tenth of the column had the value
-  already, either reading takes five overwritten values.
+  already, either reading takes five overwritten values. Neither is tried if the save deleted more
+  than ten rows, and over a tenth as many as it kept.
 - A new value is taken to have been typed in the top cell that has it, which keeps it. That may be
   a new product's.
 - One code that loses its zeros while others keep theirs is an edit.

@@ -12,6 +12,9 @@ const min_overwritten_if_unsure = 5
 // A drag is followed past this many neighboring cells that were edited after it.
 const max_edited_together = 3
 
+// This many rows are few, however short the table is.
+const few_rows = 10
+
 // The value of each deleted row or each new one, along with the old row that's above it.
 type OtherRows = Set<(Text, Size?)>
 
@@ -31,11 +34,17 @@ pub fn find(column: Column) -> List<Finding> {
   cells = column.cells
   var holders = Map<Str, Int>()
   for cell in cells { holders.increment(cell.was) }
+
+  // If many rows were deleted, one of them will have any value by chance, and many of the cells
+  // that seem edited may be those of new products.
+  are_few_deleted = column.deleted.size <= max(few_rows, cells.size / 10)
   scene = Scene {
     cells,
     changed: cells.count(cell => cell.is_changed()),
     holders,
-    deleted: Set.of(column.deleted.map(row => (copy row.was, row.above))),
+    deleted: Set.of(
+      column.deleted.filter(_ => are_few_deleted).map(row => (copy row.was, row.above))
+    ),
     added: Set.of(column.added.map(row => (copy row.cell.now, row.above))),
   }
 
@@ -48,8 +57,10 @@ pub fn find(column: Column) -> List<Finding> {
 
     // The value may have come again by chance, beyond the edited cells.
     edited = joined[joined.size - 1] + 1 - first - joined.size
-    is_chance =
-      edited >= joined.size - 1 or scene.is_retyped(joined) or scene.is_commonplace(joined)
+    is_chance = not are_few_deleted
+      or edited >= joined.size - 1
+      or scene.is_retyped(joined)
+      or scene.is_commonplace(joined)
     for run in if is_chance { unbroken_runs(joined) } else { [joined] } {
       blamed = scene.dragged_over(run) else continue
       findings.push(Finding { slip: :dragged(copy cell.now), column: column.index, rows: blamed })

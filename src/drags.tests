@@ -3,6 +3,7 @@ import ./samples {
   sheet_of, stock, typed,
 }
 import ./session { saves }
+import ./sheet { Sheet }
 
 test "a value that's dragged down or up any column is found" {
   column = each(0..5)
@@ -111,4 +112,11 @@ test "a few cells that are given a common value, among other edits, aren't a dra
   before = sheet_of("a,red / b,tan / c,blue / d,grey / e,tan / f,red / g,blue / h,red / i,tan")
   edited = typed(filled(before, 1, 1, 4, "red"), each(1..=3), 1, "gold")
   expect saves([before, typed(edited, 5, 1, "sage")]).repair.alarms == 0
+}
+
+test "one of many deleted rows isn't taken for the start of a drag" {
+  before = Sheet { rows: List.filled_by(30, row => ["item {row}", "shade {row}", "{row * 7}"]) }
+  edited = dragged(before, 2, 14, 17)
+  expect saves([before, Sheet { rows: edited.rows[..14] + edited.rows[15..] }]).repair.alarms == 1
+  expect saves([before, Sheet { rows: edited.rows[..3] + edited.rows[15..] }]).repair.alarms == 0
 }
