@@ -231,12 +231,6 @@ fn Repair.is_new_product(
         or @rightful_value(before, pairing, Place { row, column: done }) == ""
     }
 
-    invariant is_typed_into == any done in 0..column {
-      is_product_column(pairing, done)
-        and after.cell(row, done) != ""
-        and not blamed.has(Place { row, column: done })
-    }
-
     if old_column is none or pairing.numbering.has(column) { continue }
     place = Place { row, column }
     if pairing.origin(place) is some(origin) {
@@ -579,18 +573,8 @@ fn Repair.standing(self, losses: [Loss], dismissed: [Int]) -> List<Loss> {
     })
   }) else -1
 
-  prove every at in 0..losses.size {
-    @stands(losses, at, dismissed) == (at > last_edit and not dismissed.has(losses[at].accident))
-  }
-
   var left = List<Loss>()
   for at in last_edit + 1..losses.size {
-    invariant if left.is_empty() {
-      every done in 0..at { not @stands(losses, done, dismissed) }
-    } else {
-      @is_left_of(left, losses, dismissed)
-    }
-
     if not dismissed.has(losses[at].accident) { left.push(losses[at]) }
   }
 

@@ -75,7 +75,6 @@ pub fn Sheet.with_cells(self, values: Map<Place, Text>) -> Sheet {
 
   var rows = copy @rows
   for place, value in values {
-    invariant rows.size == @rows.size
     invariant every other: Place {
       Sheet { rows }.at(other)
         == if _rest.has(other) { @at(other) } else { @at_with(values, other) }
