@@ -60,6 +60,20 @@ pub fn dismiss(folder: Folder, numbers: [Int], local: Zone) -> Outcome {
 }
 
 fn recall(folder: Folder) -> (Memory?, List<Digest>) {
+  // It starts afresh only if there's no state.
+  claim if succeeds {
+    any Folder.read(file: side_file) returned state {
+      side_file is :state
+        and if state is some(contents) {
+          result.0 is some(recalled)
+            and memory.decode(contents) is some((saved, _))
+            and identical(recalled, saved)
+        } else {
+          result.0 is none
+        }
+    }
+  }
+
   encoded = folder.read(:state) else return (none, [])
   (known, own_copies) = memory.decode(encoded)
     else fail DamagedState { name: folder.name_of(:state) }
