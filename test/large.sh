@@ -58,3 +58,14 @@ numbered < damaged > stock.csv
 check 1
 { cat fewer; tail -1 damaged; } | numbered | cmp - stock.repaired.csv
 grep -q '"0000000"$' stock.csv.alarm.txt
+
+# The repair is taken. Then a price is dragged over half the table, and some of those are edited.
+cp stock.repaired.csv meant.csv
+cp meant.csv stock.csv
+check 0
+edit() { awk -F, -v OFS=, 'NR % 10 == 0 && NR < 50000 { $5 = NR ".75" } 1'; }
+awk -F, -v OFS=, 'NR == 2 { price = $5 } NR > 2 && NR < 50000 { $5 = price } 1' meant.csv |
+  edit > stock.csv
+check 1
+test "$(grep -c Accident out)" = 1
+edit < meant.csv | cmp - stock.repaired.csv
