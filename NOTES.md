@@ -33,8 +33,9 @@ None.
   and deletions. So cells deleted from all columns but one are read as a deleted row and a shift of
   that one, unless the table has only two columns.
 - A drag takes three overwritten values. It takes five if the value is new to those cells, or if
-  most of the column was retyped. Clearing cells, filling blanks, or giving a new value to cells that shared an old
-  one, is an edit. So are changes to under half of the cells in a stretch that now has one value.
+  most of the column was retyped. Clearing cells, filling blanks, or giving a new value to cells
+  that shared an old one, is an edit. So are changes to under half of the cells in a stretch that
+  now has one value.
 - A drag is followed past cells that were edited after it, up to three together, unless they're as
   many as the dragged ones or most of the column was retyped. Its value isn't new if it came from a
   cell beside it that has since been edited or deleted. If over a tenth of the column had the value
@@ -50,10 +51,12 @@ None.
   person to check, along with the values that the repair takes out of the column.
 - A later accident counts as undone when three quarters of its cells go back in one save. If
   a shift or a sort did that and misplaced other cells, those are a new accident.
-- A cell that has been put right is forgotten, so giving it a damaged value again is an edit.
+- A cell that was put right by hand or by an undo is forgotten, so giving it a damaged value
+  again is an edit.
 - A damaged row or column that's deleted is forgotten, even if a later save brings it back.
 - A new, blank or spilled row is a product as soon as it has a value that no accident explains, even
-  one that's typed over a spilled cell.
+  one that's typed over a spilled cell. A product that's typed into a spilled row may keep a spilled
+  value without being listed.
 - A row that the repair empties, such as one that cells spilled into, is left out of the copy.
 - The copy keeps the table's separator, quoting, line endings and encoding (UTF-8, or else
   Windows-1252). But a cell with a stray quote is quoted, and a value that Windows-1252 lacks makes

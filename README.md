@@ -55,22 +55,56 @@ as does undoing the accident or retyping its cells.
   without them raises no alarm.
 - A new product that shares half its cells with one deleted in the same save may be taken for an
   edit of it. If most of a narrow table is replaced at once, that can raise a false alarm.
+- A new product that a drag covers keeps the dragged value, and isn't listed. So does the top cell
+  of a drag whose value is new to the column, even if it was typed at the bottom and dragged up.
+- A damaged row is recognized by a code of its own, or by half its cells. If it's edited until it
+  has neither, it counts as a new product and stays as saved. If drags have made two rows alike, and
+  one is then edited, moved or deleted, each may get the other's old values.
 - With only two columns, a shift of one and a deleted row can look just like a shift of the other.
 
 ## What's proved
-- A save that has the same rows as the last, in any order, raises no alarm.
+- A save that only sorts whole rows raises no alarm. Nor does one that also adds rows, or one that
+  also deletes rows.
 - The program never writes, renames or removes anything under the table's name.
-- The list of repairs has only cells that are blamed on an accident. Each gets back what that same
-  cell held before it.
+- The list of repairs has only cells that are blamed on an open accident. Each gets back what that
+  same cell held before it.
+- A damaged cell stays on that list for as long as nobody edits it, unless its accident, or a later
+  one that overwrote it, is dismissed. The other exception is a spilled row that gets a new value.
 - A blamed cell that has been given another value is no longer repaired. The exceptions are a new
   accident that blames it, and a return to the value that an earlier accident left there, as when
-  the second of two is undone. Showing 12.50 as 12.5 isn't another value.
+  the second of two is undone. Showing 12.50 as 12.5 isn't another value, and such zeros after a
+  decimal mark are all that's overlooked.
+- A new, blank or spilled row that has a value which isn't blamed on an accident keeps all its
+  cells. That's how a product that's typed in after a slip is kept.
+- A dismissal closes the accidents that it names. A cell of any other is still repaired, to what it
+  held before the first accident that stands, unless a dismissed one has overwritten it since.
+  If it names one that isn't open, it's refused, and the repair is as it was.
+- While an accident is open, a save that's taken in gets a copy, unless a write fails. The copy is
+  made from the bytes that were read from the table, and from the state that was on the disk.
+- The state holds the whole of the last save and its repair, and is saved before the copy or the
+  explanation is touched.
 
-The last two take for granted which row and column of the last save each cell came from. Working
-that out is a judgment, and so is telling an accident from an edit. Both are only tested, on
-examples and on random working days. So are reading and writing CSV, sorts that come along with
-edits, products that are added or deleted, line numbers (with them, sorted rows aren't the same
-rows), the comparing of values, dismissals, settling, links in the folder, and recovery from a kill,
-a power cut or a full disk. A script repairs a table of 100,000 rows, at a few seconds a save.
+## What's checked on every save
+The copy is the latest save with only the listed cells changed, and without the rows that this
+empties. That isn't proved of the code that edits the file. Each copy is read back, in the table's
+separator, and compared cell by cell, and the program stops if they differ. It's proved that the
+comparison lets no other difference through, and that no copy is written without it.
+
+## What's only tested
+The proofs about cells take for granted which row and column of the last save each cell came from.
+Working that out is a judgment, and so is telling an accident from an edit, and which cells to
+blame. Those are tested on examples and on random working days, which have one accident or two,
+among edits and added, deleted and sorted rows. The random drags and second accidents are in columns
+whose values seldom repeat.
+
+These are only tested too:
+- that there's no alarm for a save that both adds and deletes rows, or that changes line numbers
+- that a row stays a spill when a second shift spills into it
+- reading CSV, and that the copy keeps the table's quoting and line endings
+- the words of the explanation, and that `dismiss` saves its result
+- settling, links in the folder, and setting aside a copy that someone has changed
+- that the state can be read again after a kill, a power cut or a full disk
+
+A script repairs a table of 100,000 rows, at a few seconds a save.
 
 NOTES.md says where the lines between accidents and edits are drawn.
