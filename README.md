@@ -56,7 +56,7 @@ as does undoing the accident or retyping its cells.
 - A new product that shares half its cells with one deleted in the same save may be taken for an
   edit of it. If most of a narrow table is replaced at once, that can raise a false alarm.
 - A new product that a drag covers keeps the dragged value, and isn't listed. So does the top cell
-  of a drag whose value is new to the column, even if it was typed at the bottom and dragged up.
+  of a drag whose value is new to those cells, even if it was typed at the bottom and dragged up.
 - A damaged row is recognized by a code of its own, or by half its cells. If it's edited until it
   has neither, it counts as a new product and stays as saved. If drags have made two rows alike, and
   one is then edited, moved or deleted, each may get the other's old values.
@@ -79,8 +79,9 @@ as does undoing the accident or retyping its cells.
 - A dismissal closes the accidents that it names. A cell of any other is still repaired, to what it
   held before the first accident that stands, unless a dismissed one has overwritten it since.
   If it names one that isn't open, it's refused, and the repair is as it was.
-- While an accident is open, a save that's taken in gets a copy, unless a write fails. The copy is
-  made from the bytes that were read from the table, and from the state that was on the disk.
+- While an accident is open, a save that's taken in gets a copy, unless a file can't be read or
+  written. The copy is made from the bytes that were read from the table, and from the state that
+  was on the disk.
 - The state holds the whole of the last save and its repair, and is saved before the copy or the
   explanation is touched.
 
