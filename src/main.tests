@@ -71,6 +71,13 @@ test "a save that can't be read is refused, and the repair outlasts it" with sce
   })
 }
 
+test "a save that's cut short, and then made again, loses no repair" with scenarios {
+  with_accident(() => {
+    expect save_and_check("code,fabric,price\n041,Lin") == all_clear
+    expect save_and_check(sorted).exit_code == 1 and read_file(repaired) == good
+  })
+}
+
 test "a damaged state is reported, and isn't replaced" with scenarios {
   with_accident(() => {
     write_file(state, "junk")
