@@ -1,4 +1,5 @@
-// Draws working days on which a second accident comes on top of one that's still open.
+// Draws working days on which a second accident comes on top of one that's still open, or a save
+// leaves out part of the table.
 import ./desk { Desk, Seed }
 import ./memory { Memory }
 import ./samples { column_sorted, dragged, shifted, zeros_stripped }
@@ -96,4 +97,49 @@ test "after two accidents, the copy is the table as it would have been without t
 test "each kind of accident is repaired on top of each other kind" {
   set_time_limit(120s)
   check_day(u32(each(0..10)), each(Mishap.all), each(Mishap.all))
+}
+
+type Omission = cut_short | some_rows | a_column | other_table
+
+// A save that lacks at least one damaged product, or the damaged column.
+fn Desk.partial_file(edit self, omission: Omission, column: Size, damaged_row: Size) -> Text {
+  var rows = @sheet().rows
+  match omission {
+    :cut_short => {
+      above = file_of(rows[..damaged_row])
+      return copy above.first_bytes(@rng.between(1, above.size))
+    }
+    :some_rows =>
+      rows.remove_range(@rng.between(1, damaged_row), @rng.between(damaged_row + 1, rows.size))
+    :a_column => for edit cells in rows { _ = cells.remove(column) }
+    :other_table => return "supplier,town\nAcme,Leeds\n"
+  }
+
+  file_of(rows)
+}
+
+fn check_omission(seed: Seed, mishap: Mishap, omission: Omission) {
+  var desk = Desk.new(seed)
+  var day = memory.take_in(none, file_of(desk.sheet().rows), Moment.epoch())
+  (column, top) = (if mishap is :strip { samples.code } else { desk.varied_column() }, 3)
+  desk.slip(mishap, column, top)
+  desk.expect_saved(edit day)
+  damaged =
+    desk.rows.find_last_where(row => row.kind is :old_product(own) and own != row.cells) else return
+
+  day.save(desk.partial_file(omission, column, damaged + 1))
+  by = desk.any_column()
+  if desk.rng.chance(0.5) { desk.rows.sort_by(row => row.cells[by]) }
+  desk.expect_saved(edit day)
+  expect day.repair.alarms == 1
+  desk.carry_on(edit day, top, column)
+}
+
+test "whatever one save leaves out is still repaired if the next brings it back" (
+  seed: Seed,
+  mishap: Mishap,
+  omission: Omission,
+) {
+  set_time_limit(120s)
+  check_omission(seed, mishap, omission)
 }
