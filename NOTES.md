@@ -53,7 +53,9 @@ None.
   a shift or a sort did that and misplaced other cells, those are a new accident.
 - A cell that was put right by hand or by an undo is forgotten, so giving it a damaged value
   again is an edit.
-- A damaged row or column that's deleted is forgotten, even if a later save brings it back.
+- If a save leaves out a damaged product or column, and the very next has that product again just as
+  it was, the first is passed over. That covers a file cut short, a cut and paste, and an undo.
+  Otherwise what's deleted is forgotten, as it is if the save that deleted it raised an alarm.
 - A new, blank or spilled row is a product as soon as it has a value that no accident explains, even
   one that's typed over a spilled cell. A product that's typed into a spilled row may keep a spilled
   value without being listed.

@@ -55,7 +55,7 @@ pub fn dismiss(folder: Folder, numbers: [Int], local: Zone) -> Outcome {
   _lock = folder.lock()
   (recalled, own_copies) = recall(folder)
   var known = recalled else fail NeverSeen {}
-  known.repair.dismiss(numbers, known.file.sheet)
+  known.dismiss(numbers)
   record(folder, known, own_copies, local)
 }
 

@@ -78,6 +78,22 @@ test "a save that's cut short, and then made again, loses no repair" with scenar
   })
 }
 
+test "a damaged cell that's edited, and changed back in the next save, stays as it's typed"
+    with scenarios {
+  with_accident(() => {
+    expect save_and_check(sorted.replace("Linen,9", "Linen,13")).exit_code == 1
+    expect save_and_check(sorted).exit_code == 1
+    expect read_file(repaired) == good.replace("Linen,12", "Linen,9")
+  })
+}
+
+test "an accident that's dismissed doesn't come back with its rows" with scenarios {
+  with_accident(() => {
+    expect save_and_check(sorted.replace("041,Linen,9\n", "")).exit_code == 1
+    expect run_command("dismiss {stock} 1") == all_clear and save_and_check(sorted) == all_clear
+  })
+}
+
 test "a damaged state is reported, and isn't replaced" with scenarios {
   with_accident(() => {
     write_file(state, "junk")

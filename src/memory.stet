@@ -3,33 +3,75 @@ import bytes { Bytes }
 import sha256
 import ./csv_file { CsvFile }
 import ./repair { Repair }
+import ./sheet { Sheet }
 
-// The latest settled save, and the repair for it.
-pub type Memory { pub readonly source: List<u8>, pub readonly file: CsvFile, pub repair: Repair }
+// A save's cells, and the repair for them.
+pub data Snapshot { sheet: Sheet, repair: Repair }
+
+// The latest settled save, and the repair for it. If that save took cells off the repair, `earlier`
+// is what it followed, in case it was cut short or they're about to be pasted back.
+pub type Memory {
+  pub readonly source: List<u8>,
+  pub readonly file: CsvFile,
+  pub readonly repair: Repair,
+  earlier: Snapshot? = none,
+}
   claim csv_file.parse(@source) returns parsed and identical(parsed, @file)
 
 // The first save has nothing to be compared with.
 pub fn take_in(known: Memory?, source: [u8], now: Moment) -> Memory {
   claim if succeeds { result.source == source }
 
-  // The repair is carried on from the last save, and only a new save changes it.
+  // The repair is carried on from the last save that counts, and only a new save changes it.
   claim if succeeds and known is some(last) {
     if last.source == source {
-      identical(result.repair, last.repair)
+      identical(result, last)
     } else {
-      identical(result.repair, last.repair.following(last.file.sheet, result.file.sheet, now))
+      base = last.base_for(result.file.sheet)
+      identical(result.repair, base.repair.following(base.sheet, result.file.sheet, now))
+        and if result.earlier is some(kept) { identical(kept, base) }
     }
   }
 
   if known is some(last) and last.source == source { return last }
   file = csv_file.parse(source)
-  repair = if known is some(last) {
-    last.repair.following(last.file.sheet, file.sheet, now)
-  } else {
-    Repair.new()
+  last = known else return Memory { source: copy source, file, repair: Repair.new() }
+  base = last.base_for(file.sheet)
+  repair = base.repair.following(base.sheet, file.sheet, now)
+
+  // To pass over a save that raised an alarm would lose that accident, and use its number again.
+  may_be_partial =
+    repair.losses.size < base.repair.losses.size and repair.alarms == base.repair.alarms
+  Memory { source: copy source, file, repair, earlier: if may_be_partial { base } else { none } }
+}
+
+// What a new save is compared with. The latest is passed over if it left out damaged cells that the
+// new one brings back.
+fn Memory.base_for(self, next: Sheet) -> Snapshot {
+  claim identical(result, Snapshot { sheet: @file.sheet, repair: @repair })
+    or (@earlier is some(kept)
+      and identical(result, kept)
+      and kept.repair.is_brought_back(kept.sheet, @file.sheet, next))
+
+  if @earlier is some(kept) and kept.repair.is_brought_back(kept.sheet, @file.sheet, next) {
+    return kept
   }
 
-  Memory { source: copy source, file, repair }
+  Snapshot { sheet: @file.sheet, repair: @repair }
+}
+
+pub fn Memory.dismiss(edit self, numbers: [Int]) {
+  // A dismissed accident can't come back with its rows.
+  claim if succeeds {
+    every number in numbers {
+      not @repair.is_open(number) and if @earlier is some(kept) { not kept.repair.is_open(number) }
+    }
+  }
+
+  @repair.dismiss(numbers, @file.sheet)
+  if edit @earlier is some(kept) {
+    kept.repair.dismiss(numbers, kept.sheet) catch _ { panic("no accident has opened since") }
+  }
 }
 
 pub fn Memory.repaired_copy(self) -> List<u8>? {
@@ -49,7 +91,12 @@ pub fn digest(contents: [u8]) -> Digest { sha256.sha256(contents) }
 
 // `own_copies` identifies the repaired copies that may be on the disk as this program wrote them.
 // Any other is somebody's work.
-pub data Saved { source: List<u8>, repair: Repair, own_copies: List<Digest> }
+pub data Saved {
+  source: List<u8>,
+  repair: Repair,
+  own_copies: List<Digest>,
+  earlier: Snapshot? = none,
+}
 
 pub Saved is Bytes { is_saved = true }
 
@@ -58,8 +105,14 @@ pub fn Memory.encode(self, own_copies: [Digest]) -> List<u8> {
   claim bytes.try_decode<Saved>(result) is some(saved)
     and saved.source == @source
     and saved.repair == @repair
+    and saved.earlier == @earlier
 
-  bytes.encode(Saved { source: @source, repair: @repair, own_copies: copy own_copies })
+  bytes.encode(Saved {
+    source: @source,
+    repair: @repair,
+    own_copies: copy own_copies,
+    earlier: @earlier,
+  })
 }
 
 // Returns none if the bytes are damaged.
@@ -68,10 +121,16 @@ pub fn decode(encoded: [u8]) -> (Memory, List<Digest>)? {
     bytes.try_decode<Saved>(encoded) is some(saved)
       and known.source == saved.source
       and identical(known.repair, saved.repair)
+      and identical(known.earlier, saved.earlier)
   }
 
-  Saved { source, repair, own_copies } = try bytes.try_decode<Saved>(encoded)
+  Saved { source, repair, own_copies, earlier } = try bytes.try_decode<Saved>(encoded)
   file = csv_file.parse(source) catch _ { return none }
-  if repair.losses.any((place, _) => place.row >= file.sheet.rows.size) { return none }
-  (Memory { source, file, repair }, own_copies)
+  if not fits(repair, file.sheet) { return none }
+  if earlier is some(kept) and not fits(kept.repair, kept.sheet) { return none }
+  (Memory { source, file, repair, earlier }, own_copies)
+}
+
+fn fits(repair: Repair, sheet: Sheet) -> Bool {
+  repair.losses.all((place, _) => place.row < sheet.rows.size)
 }

@@ -338,6 +338,23 @@ spec fn Repair.rightful_value(self, before: Sheet, pairing: Pairing, place: Plac
   if @losses.get(origin) is some(losses) { losses[0].value } else { before.at(origin) }
 }
 
+// Whether `between` deleted a damaged product or its damaged column, and `after` has that product
+// again just as it was. This repair is for `before`. The columns may be in another order.
+pub fn Repair.is_brought_back(self, before: Sheet, between: Sheet, after: Sheet) -> Bool {
+  returned = Set.of(after.rows.map(cells => cells.sorted()))
+    .difference(Set.of(between.rows.map(cells => cells.sorted())))
+  repaired = before.with_cells(@corrections(before))
+  places = @losses.keys().filter(place => {
+    repaired.filled_cells(place.row) > 0 and returned.has(before.rows[place.row].sorted())
+  })
+
+  // A cell that was edited, and then changed back, is as someone meant it.
+  if places.is_empty() { return false }
+  pairing = @pairing(before, between)
+  kept = Set.of(pairing.kept_rows())
+  places.any(place => not kept.has(place.row) or not pairing.columns.has(place.column))
+}
+
 // The new save may descend from the repaired copy, and not from the last save.
 fn Repair.pairing(self, before: Sheet, after: Sheet) -> Pairing {
   numbering = line_numbers.in_both(before, after)
