@@ -36,6 +36,13 @@ for file in stock.repaired.csv stock.csv.alarm.txt .stock.csv.alarm-state; do
   test "$(stat -c %a "shop/$file")" = 640
 done
 
+# They follow it when it's made private, even with no new save.
+chmod 600 shop/stock.csv
+expect_exit 1 "$PROGRAM" check shop/stock.csv
+test "$(stat -c %a shop/stock.repaired.csv)" = 600
+chmod 640 shop/stock.csv
+stat -c '%i %y %z' shop/stock.csv > stamp
+
 # A link that's put in the copy's place can't lead a write to the table.
 rm shop/stock.repaired.csv
 ln -s stock.csv shop/stock.repaired.csv
