@@ -63,7 +63,8 @@ None.
 - The copy keeps the table's separator, quoting, line endings and encoding (UTF-8, or else
   Windows-1252). But a cell with a stray quote is quoted, and a value that Windows-1252 lacks makes
   it UTF-8.
-- The files beside the table get its permissions, or stay private if they can't.
+- The copy, the explanation and the state follow the table's permissions, or are private if they
+  can't. Their owner can always write them. A copy that someone has changed keeps its own.
 - A save that's empty or malformed is reported and passed over. The watcher also waits out a missing
   table or a full disk, but stops if the folder is moved or removed.
 - A file that's held open for writing counts as settled after a minute of quiet.

@@ -46,7 +46,7 @@ pub fn Folder.read(self, file: SideFile) -> List<u8>? {
   @handle.read(@name_of(file)) catch io.Error { reason: :missing, .. } { none }
 }
 
-// Makes a file hold `contents`, or removes it if that's none. It's left alone if it's right
+// Makes a file hold `contents`, or removes it if that's none. It isn't written if it's right
 // already.
 pub fn Folder.put(self, file: SideFile, contents: List<u8>?) {
   claim before io.Folder.save(path: target) { target != @table_name }
@@ -68,31 +68,50 @@ pub fn Folder.put(self, file: SideFile, contents: List<u8>?) {
     Folder.share_like_table,
   ]
 
-  if @read(file) == contents { return }
-  name = @name_of(file)
+  // A file that's replaced keeps its permissions, so they have to be right before that.
+  (name, present) = (@name_of(file), @read(file))
+  if present is not none { @share_like_table(name) }
+  if present == contents { return }
   bytes = contents else return @handle.remove(name)
   @handle.save(name, bytes, 0o600)
   @share_like_table(name)
 }
 
-// These files have the table's prices in them, so they're open to the same people. They stay
-// private if that can't be arranged, or if they'd become read-only.
+// These files have the table's prices in them, so they're open to the same people, or private if
+// that can't be arranged. Their owner can always write them, to keep them current.
 fn Folder.share_like_table(self, name: Str) {
   claim before file_details.copy_permissions<io.File, io.File>(to: target) {
     any io.Folder.open(path: given) returned opened { given == name and identical(opened, target) }
   }
 
-  claim never uses files except [files.read, io.Folder.open, file_details.copy_permissions]
+  claim before file_details.set_metadata<io.File>(file: target) {
+    any io.Folder.open(path: given) returned opened { given == name and identical(opened, target) }
+  }
+
+  claim never uses files except [
+    files.read,
+    io.Folder.open,
+    file_details.copy_permissions,
+    file_details.set_metadata,
+  ]
 
   original = @handle.open(@table_name) catch io.Error { reason: :missing, .. } { return }
-  if (file_details.metadata_of(original).mode & 0o200) == 0 { return }
-  _ = file_details.copy_permissions(
+  side_file = @handle.open(name)
+  (wanted, had) = (file_details.metadata_of(original), file_details.metadata_of(side_file))
+
+  // The name may be a hard link to the table.
+  if (had.device, had.inode) == (wanted.device, wanted.inode) { return }
+  is_shared = file_details.copy_permissions(
     original,
-    @handle.open(name),
+    side_file,
     0o666,
   ) catch io.Error { reason: :denied, .. } {
-    return
+    false
   }
+
+  // Only its owner can change a colleague's file, and the next save makes that us.
+  mode = if is_shared { (wanted.mode & 0o666) | 0o200 } else { 0o600 }
+  file_details.set_metadata(side_file, mode: mode) catch io.Error { reason: :denied, .. } {}
 }
 
 // Gives the repaired copy a name that's free, and returns that name.

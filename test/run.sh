@@ -54,6 +54,12 @@ expect_exit 1 "$PROGRAM" check shop/stock.csv
 cmp sorted shop/stock.csv
 cmp good shop/stock.repaired.csv
 
+# Nor can a hard link lead a change of permissions to it.
+ln -f shop/stock.csv shop/stock.csv.alarm.txt
+chmod 440 shop/stock.csv
+expect_exit 1 "$PROGRAM" check shop/stock.csv
+test "$(stat -c %a shop/stock.csv)" = 440
+
 expect_exit 2 "$PROGRAM" check missing.csv
 expect_text err 'no such file or folder'
 
