@@ -19,3 +19,35 @@ test "a table's only accent comes back in Windows-1252" {
   original = with_fabric(concat(["Cr", [0xea], "pe"]))
   expect copy_after([original, copy dragged.bytes]) == original
 }
+
+// Letters that both encodings have.
+table Letter | utf8: Str | windows_1252: u8 {
+  plain      | "e"       | 'e'
+  accent     | "ê"       | 0xea
+  pound      | "£"       | 0xa3
+  euro       | "€"       | 0x80
+}
+
+fn spelled(letters: [Letter], is_utf8: Bool) -> List<u8> {
+  concat([
+    "x",
+    letters.flat_map(letter => {
+      if is_utf8 { copy letter.utf8.bytes } else { concat([[letter.windows_1252]]) }
+    }),
+  ])
+}
+
+test "a lost value comes back byte for byte, whatever the later saves add" (
+  lost: List<Letter>,
+  notes: List<List<Letter>>,
+  is_utf8: Bool,
+) {
+  original = with_fabric(spelled(lost, is_utf8))
+  var saves: List<List<u8>> = [original, copy dragged.bytes], last_row = List<u8>()
+  for note in notes {
+    last_row = concat(["5a,", spelled(note, is_utf8), "\n"])
+    saves.push(concat([dragged, last_row]))
+  }
+
+  expect copy_after(saves) == original + last_row
+}
