@@ -62,7 +62,7 @@ None.
 - A row that the repair empties, such as one that cells spilled into, is left out of the copy.
 - The copy keeps the table's separator, quoting, line endings and encoding (UTF-8, or else
   Windows-1252). But a cell with a stray quote is quoted, and a value that Windows-1252 lacks makes
-  it UTF-8.
+  it UTF-8. A save in plain ASCII has the encoding of the one before.
 - The copy, the explanation and the state follow the table's permissions, or are private if they
   can't. Their owner can always write them. A copy that someone has changed keeps its own.
 - A save that's empty or malformed is reported and passed over. The watcher also waits out a missing

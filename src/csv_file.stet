@@ -14,19 +14,27 @@ pub Unreadable is Shown {
   }
 }
 
-type Encoding = utf8 | windows_1252
+pub type Encoding = utf8 | windows_1252
 
 pub type CsvFile {
   pub readonly sheet: Sheet,
   text: Text,
   separator: csv.Separator,
-  encoding: Encoding,
+  pub readonly encoding: Encoding,
 }
 
-pub fn parse(bytes: [u8]) -> CsvFile {
+// Plain ASCII doesn't show which encoding it's in, so it's taken to be in the `usual` one.
+pub fn parse(bytes: [u8], usual: Encoding = :utf8) -> CsvFile {
   // Workbooks and UTF-16 both have zero bytes.
   if bytes.find(0) is not none { fail Unreadable.not_text }
-  encoding: Encoding = if bytes.utf8() is none { :windows_1252 } else { :utf8 }
+  encoding: Encoding = if bytes.is_ascii() {
+    usual
+  } else if bytes.utf8() is none {
+    :windows_1252
+  } else {
+    :utf8
+  }
+
   decoded = decode(bytes, encoding) else panic("the encoding was chosen to fit")
   separator = csv.guess_separator(decoded)
 

@@ -1,7 +1,7 @@
 // What the program knows about a table, and the form in which that's kept between runs.
 import bytes { Bytes }
 import sha256
-import ./csv_file { CsvFile }
+import ./csv_file { CsvFile, Encoding }
 import ./repair { Repair }
 import ./sheet { Sheet }
 
@@ -15,8 +15,9 @@ pub type Memory {
   pub readonly file: CsvFile,
   pub readonly repair: Repair,
   earlier: Snapshot? = none,
+  usual: Encoding,  // that of the save before
 }
-  claim csv_file.parse(@source) returns parsed and identical(parsed, @file)
+  claim csv_file.parse(@source, @usual) returns parsed and identical(parsed, @file)
 
 // The first save has nothing to be compared with.
 pub fn take_in(known: Memory?, source: [u8], now: Moment) -> Memory {
@@ -34,15 +35,17 @@ pub fn take_in(known: Memory?, source: [u8], now: Moment) -> Memory {
   }
 
   if known is some(last) and last.source == source { return last }
-  file = csv_file.parse(source)
-  last = known else return Memory { source: copy source, file, repair: Repair.new() }
+  usual = known?.file.encoding else :utf8
+  file = csv_file.parse(source, usual)
+  last = known else return Memory { source: copy source, file, repair: Repair.new(), usual }
   base = last.base_for(file.sheet)
   repair = base.repair.following(base.sheet, file.sheet, now)
 
   // To pass over a save that raised an alarm would lose that accident, and use its number again.
   may_be_partial =
     repair.losses.size < base.repair.losses.size and repair.alarms == base.repair.alarms
-  Memory { source: copy source, file, repair, earlier: if may_be_partial { base } else { none } }
+  earlier = if may_be_partial { base } else { none }
+  Memory { source: copy source, file, repair, earlier, usual }
 }
 
 // What a new save is compared with. The latest is passed over if it left out damaged cells that the
@@ -96,6 +99,7 @@ pub data Saved {
   repair: Repair,
   own_copies: List<Digest>,
   earlier: Snapshot? = none,
+  usual: Encoding = :utf8,
 }
 
 pub Saved is Bytes { is_saved = true }
@@ -106,12 +110,14 @@ pub fn Memory.encode(self, own_copies: [Digest]) -> List<u8> {
     and saved.source == @source
     and saved.repair == @repair
     and saved.earlier == @earlier
+    and saved.usual == @usual
 
   bytes.encode(Saved {
     source: @source,
     repair: @repair,
     own_copies: copy own_copies,
     earlier: @earlier,
+    usual: @usual,
   })
 }
 
@@ -122,13 +128,14 @@ pub fn decode(encoded: [u8]) -> (Memory, List<Digest>)? {
       and known.source == saved.source
       and identical(known.repair, saved.repair)
       and identical(known.earlier, saved.earlier)
+      and known.usual == saved.usual
   }
 
-  Saved { source, repair, own_copies, earlier } = try bytes.try_decode<Saved>(encoded)
-  file = csv_file.parse(source) catch _ { return none }
+  Saved { source, repair, own_copies, earlier, usual } = try bytes.try_decode<Saved>(encoded)
+  file = csv_file.parse(source, usual) catch _ { return none }
   if not fits(repair, file.sheet) { return none }
   if earlier is some(kept) and not fits(kept.repair, kept.sheet) { return none }
-  (Memory { source, file, repair, earlier }, own_copies)
+  (Memory { source, file, repair, earlier, usual }, own_copies)
 }
 
 fn fits(repair: Repair, sheet: Sheet) -> Bool {
