@@ -169,3 +169,16 @@ test "a sort is found if the rows that took the others' values are all deleted a
   damaged = Sheet { rows: copy column_sorted(catalog(), code, true).rows[..5] }
   expect saves([catalog(), damaged]).repaired().rows == catalog().rows[..5]
 }
+
+test "colours and prices that are sorted without their fabrics, which repeat, go back" {
+  before = sheet_of(
+    """
+      fabric,colour,price / Satin,sage,39 / Poplin,navy,57 / Poplin,grey,57 / Poplin,black,57
+      / Poplin,plum,57 / Crepe,blue,37 / Crepe,white,37 / Crepe,sage,37 / Denim,sage,54
+      / Denim,blue,54 / Jersey,navy,41 / Twill,gold,20 / Tweed,gold,36 / Tweed,ivory,36
+      / Tweed,sage,36 / Tweed,white,36
+      """.replace("\n", " ")
+  )
+
+  expect saves([before, part_sorted(before, [1, 2], 1, 16)]).repaired() == before
+}
