@@ -1,3 +1,4 @@
+import random { Rng }
 import ./samples {
   catalog, code, colour, column_sorted, dragged, fabric, metres, part_sorted, price, row_deleted,
   row_inserted, rows_sorted, sheet_of, stock, typed, zeros_stripped,
@@ -181,4 +182,31 @@ test "colours and prices that are sorted without their fabrics, which repeat, go
   )
 
   expect saves([before, part_sorted(before, [1, 2], 1, 16)]).repaired() == before
+}
+
+// Each fabric comes in a few colours at one price, so no column tells the rows apart.
+fn by_fabric(edit rng: Rng) -> Sheet {
+  var sheet = sheet_of("fabric,colour,price,supplier")
+  for serial in 1..=rng.between(10, 16) {
+    (cost, supplier) = (rng.between(3, 60), rng.below(3))
+    var shades = List.filled_by(10, at => "shade {at}")
+    rng.shuffle(edit shades)
+    for shade in shades[..rng.between(2, 4)] {
+      sheet.rows.push(["cloth {serial * 53 % 97}", shade, "{cost}.25", "mill {supplier}"])
+    }
+  }
+
+  sheet
+}
+
+test "any columns that are sorted without the rest give back the same products" (seed: u32) {
+  set_time_limit(120s)
+  var rng = random.new(seed), columns: List<Size> = [0, 1, 2, 3]
+  before = by_fabric(edit rng)
+  rng.shuffle(edit columns)
+  after = part_sorted(before, columns[..rng.between(2, 3)], 1, before.rows.size - 1)
+
+  // If it left nearly all the products whole, it's no more than a sort of the rows and a few edits.
+  if after.rows.count(cells => not before.rows.has(cells)) < 10 { return }
+  expect saves([before, after]).repaired().rows.sorted() == before.rows.sorted()
 }
