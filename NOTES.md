@@ -31,7 +31,8 @@ None.
   deleted row may stand for the gap, if the shift runs to the bottom of the table.
 - If a save can be read in two ways, we take the one that needs fewer accidents, edits, additions
   and deletions. So cells deleted from all columns but one are read as a deleted row and a shift of
-  that one, unless the table has only two columns.
+  that one, unless the table has only two columns. But accidents that explain every change beat
+  fewer that need edits too.
 - A drag takes three overwritten values. It takes five if the value is new to those cells, or if
   most of the column was retyped. Clearing cells, filling blanks, or giving a new value to cells
   that shared an old one, is an edit. So are changes to under half of the cells in a stretch that

@@ -17,10 +17,18 @@ pub fn likeliest(before: Sheet, after: Sheet, numbering: [Size]) -> Pairing {
 
     // If they agree on what slipped, the rival is better at telling look-alike rows apart.
     agrees = findings.map(found => found.column) == plain_findings.map(found => found.column)
-    if needed < least or (needed == least and agrees) { (best, least) = (rival, needed) }
+    if needed < least or (needed == least and agrees) or is_tidier(needed, least) {
+      (best, least) = (rival, needed)
+    }
   }
 
   best
+}
+
+// Accidents that explain every change beat fewer that leave some over, which the copy would keep.
+fn is_tidier(needed: Effort, least: Effort) -> Bool {
+  ((total, accidents, _), (_, other_accidents, other_edits)) = (needed, least)
+  total == cost_of_accidents(accidents) and other_accidents > 0 and other_edits > 0
 }
 
 // How many things someone must have done, if this pairing is right.
@@ -28,9 +36,11 @@ pub fn cost(before: Sheet, after: Sheet, pairing: Pairing) -> Int {
   effort(before, after, pairing, detect.accidents(before, after, pairing, Set())).0
 }
 
-// The cost of a pairing that has these findings. Then, to settle a tie, how many of those things
-// were accidents, and how many were edits.
-fn effort(before: Sheet, after: Sheet, pairing: Pairing, findings: [Finding]) -> (Int, Int, Int) {
+// The cost of a pairing. Then, to settle a tie, how many of those things were accidents, and how
+// many were edits.
+type Effort = (Int, Int, Int)
+
+fn effort(before: Sheet, after: Sheet, pairing: Pairing, findings: [Finding]) -> Effort {
   blamed = Set.of(findings.flat_map(finding => finding.places()))
   slipped = Set.of(findings.map(finding => finding.column))
   columns = pairing.product_columns()
@@ -64,7 +74,10 @@ fn effort(before: Sheet, after: Sheet, pairing: Pairing, findings: [Finding]) ->
     if not kept.has(row) and (row == 0 or kept.has(row - 1)) { deletions += 1 }
   }
 
-  // Calling a column scrambled is a last resort, and a second accident is rarer than an edit.
+  // Calling a column scrambled is a last resort.
   accidents = findings.sum(finding => if finding.slip is :scrambled { 2 } else { 1 })
-  (max(2 * accidents - 1, 0) + edits + additions + deletions, accidents, edits)
+  (cost_of_accidents(accidents) + edits + additions + deletions, accidents, edits)
 }
+
+// A second accident is rarer than an edit.
+fn cost_of_accidents(count: Int) -> Int { max(2 * count - 1, 0) }

@@ -60,7 +60,8 @@ pub fn Pairing.agreement(self, before: Sheet, after: Sheet) -> Int {
 }
 
 // The likeliest pairing, going by how alike the rows are. Adding or deleting rows along with a slip
-// can mislead it, so each of its rivals supposes that one column has slipped, and goes by the rest.
+// can mislead it, and so can a sort of several columns. So each of its rivals supposes that one
+// column or one block of them has slipped, and goes by the rest.
 pub data Pairings { plain: Pairing, rivals: List<Pairing> }
 
 pub fn pair(before: Sheet, after: Sheet, numbering: [Size] = []) -> Pairings {
@@ -85,6 +86,8 @@ pub fn pair(before: Sheet, after: Sheet, numbering: [Size] = []) -> Pairings {
   kept = plain.kept_rows()
   min_kept = if changed == 1 and kept.is_sorted() { kept.size } else { 0 }
   var rivals = List<Pairing>()
+  in_place = Pairing { ..plain, rows: indexes(after.rows.size).map(row => some(row)) }
+  if in_place != plain and matcher.has_moved_as_block() { rivals.push(in_place) }
   for column in matcher.suspect_columns() {
     if not matcher.pair_afresh_without(column) { continue }
     rival = Pairing { ..plain, rows: matcher.origins }
@@ -343,6 +346,19 @@ fn Matcher.changed_columns(self) -> Int {
 
     false
   })
+}
+
+// Whether some columns are just as they were, and the cells of the others have changed rows
+// together. The still ones needn't tell the rows apart.
+fn Matcher.has_moved_as_block(self) -> Bool {
+  if @before.size != @after.size { return false }
+  moving = indexes(@width).filter(column => {
+    indexes(@before.size).any(row => @before[row][column] != @after[row][column])
+  })
+
+  if not 1 < moving.size < @width { return false }
+  tally(@before.map(codes => moving.map(column => codes[column])))
+    == tally(@after.map(codes => moving.map(column => codes[column])))
 }
 
 // The columns that keep the most rows from matching.

@@ -199,8 +199,7 @@ fn by_fabric(edit rng: Rng) -> Sheet {
   sheet
 }
 
-test "any columns that are sorted without the rest give back the same products" (seed: u32) {
-  set_time_limit(120s)
+fn check_block_sort(seed: u32) {
   var rng = random.new(seed), columns: List<Size> = [0, 1, 2, 3]
   before = by_fabric(edit rng)
   rng.shuffle(edit columns)
@@ -209,4 +208,13 @@ test "any columns that are sorted without the rest give back the same products" 
   // If it left nearly all the products whole, it's no more than a sort of the rows and a few edits.
   if after.rows.count(cells => not before.rows.has(cells)) < 10 { return }
   expect saves([before, after]).repaired().rows.sorted() == before.rows.sorted()
+}
+
+test "any columns that are sorted without the rest give back the same products" (seed: u32) {
+  set_time_limit(120s)
+  check_block_sort(seed)
+}
+
+test "a sort of most columns isn't taken for a slip of the last one and a few edits" {
+  check_block_sort(each(324, 1413, 10617, 524346))
 }
