@@ -1,6 +1,6 @@
 import ./samples {
-  code, column_sorted, dragged, filled, fabric, price, row_deleted, row_inserted, rows_sorted,
-  sheet_of, stock, typed, zeros_stripped,
+  catalog, metres, code, column_sorted, dragged, filled, fabric, price, row_deleted, row_inserted,
+  rows_sorted, sheet_of, stock, typed, zeros_stripped,
 }
 import ./session { saves }
 
@@ -69,4 +69,17 @@ test "dismissing one column's accident leaves another's to be repaired" {
   expect day.repair.dismiss([2, 3], day.latest) fails NoSuchAccident { number: 3 }
   day.repair.dismiss([2], day.latest)
   expect day.slips() == [(:sorted, price)] and day.repaired() == dragged(stock(), fabric, 2, 7)
+}
+
+test "a new product in a deleted one's place isn't taken for it, though it has its price" {
+  damaged = column_sorted(catalog(), price)
+  jersey = "0300,Jersey,teal,31.75,50"
+  day = saves([catalog(), damaged, row_inserted(row_deleted(damaged, 10), 10, jersey)])
+  expect day.repaired() == row_inserted(row_deleted(catalog(), 10), 10, jersey)
+}
+
+test "the last product is still repaired if it's edited as a look-alike is put above it" {
+  (damaged, jersey) = (column_sorted(catalog(), price), "0300,Jersey,black,11.25,44")
+  day = saves([catalog(), damaged, row_inserted(typed(damaged, 10, metres, "3"), 10, jersey)])
+  expect day.repaired() == row_inserted(typed(catalog(), 10, metres, "3"), 10, jersey)
 }
