@@ -1,4 +1,4 @@
-import ./samples { sheet_of }
+import ./samples { catalog, row_deleted, row_inserted, sheet_of, typed }
 
 // Returns the row that each row of `after` came from, with a dash for a new one.
 fn origins_of(before: Str, after: Str) -> Text {
@@ -88,4 +88,24 @@ test "of two edited rows that a drag made alike, the one that kept its code is i
 test "a row is known by its code, though another code was dragged over some rows" {
   dragged = "code,name,shade / 01,silk,red / 01,wool,tan / 01,lace,red / 04,felt,tan"
   expect origins_of("{dragged} / 05,cord,red", "{dragged} / 05,jute,teal") == "0 1 2 3 4 5"
+}
+
+test "a new product that shares one cell with the one that stood there is new, wherever it is" {
+  set_time_limit(120s)
+  (row, shared, is_deleted) = (each(1..=10), each(1..5), each(true, false))
+  var after = if is_deleted {
+    row_deleted(catalog(), row)
+  } else {
+    typed(catalog(), row, shared, "7")
+  }
+
+  after = row_inserted(after, row, "0300,Jersey,teal,11.25,50")
+  after = typed(after, row, shared, catalog().cell(row, shared))
+  for other in [2, 5, 8].filter(other => other != row).first_items(each(0..=3)) {
+    after = typed(after, other, 4, "{other}00")
+  }
+
+  for at, origin in pair(catalog(), after).plain.rows {
+    expect origin == catalog().rows.find_where(cells => cells[0] == after.cell(at, 0))
+  }
 }
