@@ -167,16 +167,27 @@ fn Matcher.pair_rows_that_stayed(edit self) {
 
   // Rows that look the same in the still columns may have been sorted among themselves.
   is_one_column = still.size == @width - 1 and @has_changed_alone(differing, still)
-  for row in 0..size {
+  stayed = indexes(size).filter(row => {
     key = old_keys[row]
 
     // Rows that cells spilled into are blank there, so they'd seem still after a deletion above
     // them.
-    if @after.size < @before.size and key.all(code => code == blank) { continue }
-    if key == new_keys[row] and (is_one_column or (old_counts[key] == 1 and new_counts[key] == 1)) {
-      @join(Pair { from: row, to: row })
-    }
+    if @after.size < @before.size and key.all(code => code == blank) { return false }
+    key == new_keys[row] and (is_one_column or (old_counts[key] == 1 and new_counts[key] == 1))
+  })
+
+  newcomer = if is_one_column { none } else { @lone_newcomer(stayed) }
+  for row in stayed {
+    if newcomer != row { @join(Pair { from: row, to: row }) }
   }
+}
+
+// Codes that move change several rows, or leave a gap. So if just one of these rows has another
+// code, it's likelier a product that shares a value with the one that stood there.
+fn Matcher.lone_newcomer(self, stayed: [Size]) -> Size? {
+  label = try @label_column()
+  [row] = stayed.filter(row => @before[row][label] != @after[row][label]) else return none
+  if @after[row][label] == blank { none } else { row }
 }
 
 // Whether the one column that isn't `still` has changed by itself, and not by the moving of rows
