@@ -44,7 +44,8 @@ None.
   than ten rows, and over a tenth as many as it kept.
 - A new value is taken to have been typed in the top cell that has it, which keeps it. That may be
   a new product's.
-- One code that loses its zeros while others keep theirs is an edit.
+- A code has lost its zeros if it's now the same number without them, as 041.20 is 41.2. One that
+  does so while others keep theirs is an edit.
 - Each damaged column is an accident of its own, with its own number. Numbers aren't used again.
 - A cell that changes along with a sort or a shift, but doesn't fit it, keeps its new value and is
   listed for a person to check. It may have been typed just before, on another row.

@@ -6,7 +6,7 @@ on. It recognizes:
 - a column, part of one or several, sorted without the rest of the rows
 - cells shifted down or up
 - one value dragged over many
-- codes stripped of their leading zeros
+- codes stripped of their leading zeros, or long ones shortened to the likes of 5.01234E+12
 
 Build it with `stet release -o out/sheet-alarm`, and put out/ on your PATH.
 

@@ -80,6 +80,9 @@ fn in_column(column: Column, by_sort: Finding?) -> List<Finding> {
     findings.push(finding)
   }
 
+  // Codes that were shortened may now be all alike, as if one had been dragged.
+  shortened = zeros.find_shortened(column.index, excused(cells, findings))
+  if shortened is some(finding) { findings.push(finding) }
   dragged = drags.find(Column { ..column, cells: excused(cells, findings) })
   findings.append(dragged)
   stripped = zeros.find(column.index, excused(cells, findings))

@@ -42,6 +42,7 @@ pub type Slip =
   | shifted(rows_down: Int)
   | dragged(Text)
   | zeros_lost
+  | digits_lost  // Long codes were written with an exponent.
 
 // An accident in one column, and the rows of the new save whose cells are blamed on it.
 // `unexplained` has the rows whose cells also changed, but don't fit it. `new_rows` are products

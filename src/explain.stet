@@ -90,6 +90,8 @@ fn what_happened(accident: Accident) -> Text {
     :dragged(value) => "It looks as if {shown(value)} was dragged over {rows} of {column}."
     :zeros_lost =>
       "It looks as if the codes in {column} were read as numbers, and lost their leading zeros."
+    :digits_lost =>
+      "It looks as if the codes in {column} were read as numbers, and lost their last digits."
   }
 }
 
