@@ -178,3 +178,14 @@ test "codes that shift after the names did aren't taken for the copy with its co
   first = shifted(lookalikes, [fabric], 2, 1)
   expect saves([lookalikes, first, shifted(first, [code], 2, 1)]).repaired() == lookalikes
 }
+
+// Products with a mark in these rows, and otherwise a blank.
+fn marked(size: Size, rows: [Int]) -> Sheet {
+  products: List<List<Text>> =
+    List.filled_by(size, at => ["item {at + 1}", if rows.has(at + 1) { "sale" } else { "" }])
+  Sheet { rows: sheet_of("fabric,note").rows + products }
+}
+
+test "marks that slide onto the next products go back, though they all say the same" {
+  expect saves([marked(12, [2, 5, 9]), marked(12, [3, 6, 10])]).repaired() == marked(12, [2, 5, 9])
+}
