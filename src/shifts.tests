@@ -1,3 +1,4 @@
+import random
 import ./samples {
   catalog, code, colour, fabric, metres, price, row_deleted, row_inserted, rows_sorted, sheet_of,
   shifted, stock, typed,
@@ -188,4 +189,16 @@ fn marked(size: Size, rows: [Int]) -> Sheet {
 
 test "marks that slide onto the next products go back, though they all say the same" {
   expect saves([marked(12, [2, 5, 9]), marked(12, [3, 6, 10])]).repaired() == marked(12, [2, 5, 9])
+}
+
+test "a shift of three or more marks that are apart goes back" (seed: u32) {
+  var rng = random.new(seed), rows: List<Int> = [rng.between(5, 9)]
+  for _ in 0..rng.between(2, 10) { rows.push(rows[rows.size - 1] + rng.between(4, 9)) }
+  (size, distance) = (rows[rows.size - 1] + rng.between(3, 9), [1, 2, 3, -1, -2][rng.below(5)])
+  day = saves([marked(size, rows), marked(size, rows.map(row => row + distance))])
+  expect day.slips().size == 1 and day.repaired() == marked(size, rows)
+}
+
+test "marks that go from one group of products to another aren't a shift" {
+  expect saves([marked(20, [2, 3, 4]), marked(20, each([7, 8, 9], [6, 11, 17]))]).repair.alarms == 0
 }
