@@ -28,7 +28,8 @@ None.
 - A column that's in order, and holds all its old values and one more for each new row, was sorted,
   if at least two old products' values changed. Each old product gets its own value back.
 - A shift takes three moved values and a gap or a spill into a new row, or one value with both. A
-  deleted row may stand for the gap, if the shift runs to the bottom of the table.
+  deleted row may stand for the gap, if the shift runs to the bottom of the table. Values that are
+  all the same need a cell between them that it emptied.
 - If a save can be read in two ways, we take the one that needs fewer accidents, edits, additions
   and deletions. So cells deleted from all columns but one are read as a deleted row and a shift of
   that one, unless the table has only two columns. But accidents that explain every change beat

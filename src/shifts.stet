@@ -245,9 +245,14 @@ fn shifted_rows(stretch: [Clue], distance: Int, changed: Int, is_at_bottom: Bool
   has_gap = behind.any(clue => clue.sign is :emptied | :moved_blank)
     or (is_plain and behind.any(clue => clue.sign is :hidden))
   has_spill = span.any(clue => clue.sign is :spilled)
+
+  // One value in neighboring cells was likelier dragged or typed, but not marks that have kept
+  // their distances.
+  has_pattern = moved.any(clue => clue.cell?.now != moved[0].cell?.now)
+    or (misfits == 0 and span.any(clue => clue.sign is :moved_blank))
   is_long = moved.size >= 3
     and moved.size > misfits + span.count(clue => clue.sign is :unsure)
-    and moved.any(clue => clue.cell?.now != moved[0].cell?.now)
+    and has_pattern
   if not ((has_gap and has_spill) or ((has_gap or has_spill) and is_long)) { return none }
 
   emptied = behind.filter(clue => clue.sign is :emptied)

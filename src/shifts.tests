@@ -200,5 +200,8 @@ test "a shift of three or more marks that are apart goes back" (seed: u32) {
 }
 
 test "marks that go from one group of products to another aren't a shift" {
-  expect saves([marked(20, [2, 3, 4]), marked(20, each([7, 8, 9], [6, 11, 17]))]).repair.alarms == 0
+  expect saves([marked(20, [2, 3, 4]), marked(20, [6, 11, 17])]).repair.alarms == 0
+
+  // A sort of rows 2 to 9 that puts blanks first would make this save.
+  expect saves([marked(20, [2, 3, 4]), marked(20, [7, 8, 9])]).slips() == [(:sorted, 1)]
 }
