@@ -218,3 +218,8 @@ test "any columns that are sorted without the rest give back the same products" 
 test "a sort of most columns isn't taken for a slip of the last one and a few edits" {
   check_block_sort(each(324, 1413, 10617, 524346))
 }
+
+test "a small table's column that's sorted under a title goes back" {
+  before = sheet_of("Stock,, / code,fabric,price / 041,Linen,12 / 007,Silk,31 / 125,Denim,9")
+  expect saves([before, part_sorted(before, [2], 2, 4)]).repaired() == before
+}
