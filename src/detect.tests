@@ -139,6 +139,17 @@ test "after an accident, the repaired copy is the table as it would have been wi
   }
 }
 
+test "a title above the headings makes no difference to the repair" (seed: Seed, mishap: Mishap) {
+  set_time_limit(120s)
+  var rng = random.new(seed)
+  size = if mishap is :sort { rng.between(3, 8) } else { 16 }
+  before = Sheet { rows: copy random_table(edit rng).rows[..size] }
+  after = damaged(edit rng, before, mishap)
+  title = sheet_of(if rng.chance(0.5) { "Stock" } else { "Stock / January,,,2027" }).rows
+  day = saves([Sheet { rows: title + before.rows }, Sheet { rows: title + after.rows }])
+  expect day.repaired().rows == title + saves([before, after]).repaired().rows
+}
+
 table Word | text: Str {
   blank    | ""
   seven    | "7"
