@@ -80,6 +80,11 @@ fn deleted_values(column: Column) -> List<Str> { column.deleted.map(row => value
 
 fn cells_of(added: [Added]) -> List<Cell> { added.map(row => row.cell) }
 
+// All the cells, but for a heading and any title that are still there.
+fn whole_column(column: Column) -> List<Cell> {
+  column.cells.filter(cell => cell.row > column.heading_row or cell.is_changed())
+}
+
 pub fn find_sorted(column: Column) -> Finding? {
   find_among_other_rows(column) else find_among_kept_rows(column)
 }
@@ -93,7 +98,7 @@ fn find_among_other_rows(column: Column) -> Finding? {
   unaccounted = exchange.surplus() - exchange.takers(cells_of(column.added)).size
   if exchange.changed() < 2 or 4 * unaccounted > exchange.changed() { return none }
 
-  whole = cells.filter(cell => cell.row > column.heading_row or cell.is_changed())
+  whole = whole_column(column)
   first = try cells.find_where(cell => cell.is_changed())
   last = try cells.find_last_where(cell => cell.is_changed())
 
@@ -181,9 +186,9 @@ fn find_among_kept_rows(column: Column) -> Finding? {
   exchange = Exchange.new(cells, deleted)
   if not exchange.is_mostly_moves() { return none }
 
-  // The sort covered the whole column, but for a heading that's still there, or else just the part
-  // where values have moved.
-  var ranges: List<[Cell]> = [if cells[0].is_changed() { cells } else { cells[1..] }]
+  // The sort covered the whole column, or else just the part where values have moved.
+  whole = whole_column(column)
+  var ranges: List<[Cell]> = [whole]
   if cells.find_where(cell => exchange.has_surely_moved(cell)) is some(first)
       and cells.find_last_where(cell => exchange.has_surely_moved(cell)) is some(last) {
     part = cells[first..last + 1]
