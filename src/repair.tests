@@ -83,3 +83,16 @@ test "the last product is still repaired if it's edited as a look-alike is put a
   day = saves([catalog(), damaged, row_inserted(typed(damaged, 10, metres, "3"), 10, jersey)])
   expect day.repaired() == row_inserted(typed(catalog(), 10, metres, "3"), 10, jersey)
 }
+
+test "a damaged column is still repaired when its heading is given to a new one" {
+  day = saves([
+    stock(),
+    column_sorted(stock(), price),
+    with_new_prices(column_sorted(stock(), price)),
+  ])
+  expect day.repaired() == with_new_prices(stock())
+}
+
+fn with_new_prices(sheet: Sheet) -> Sheet {
+  typed(typed(sheet, 0, price, "old price"), 0, metres + 1, "price")
+}
