@@ -1,4 +1,5 @@
-import ./samples { sheet_of }
+import random
+import ./samples { catalog, sheet_of }
 
 fn origins_in(after: Str) -> List<Size?> {
   origins(sheet_of("code,name,price / 01,silk,9 / 02,wool,7 / 03,lace,8"), sheet_of(after))
@@ -32,4 +33,17 @@ test "no column is taken for two" (before: Sheet, after: Sheet) {
   found = origins(before, after)
   expect found.size == after.width()
   expect found.all(origin => origin is none or found.count(other => other == origin) == 1)
+}
+
+test "a column that keeps its values is followed, whatever the headings become" (seed: u32) {
+  var rng = random.new(seed)
+  var wanted: List<Size?> = [some(0), some(1), some(2), some(3), some(4), none]
+  var headings = catalog().rows[0] + sheet_of("note").rows[0]
+  if rng.chance(0.5) { rng.shuffle(edit wanted) }
+  for _ in 0..rng.below(3) { headings.swap(rng.below(6), rng.below(6)) }
+  body = catalog().rows[1..].map(cells => {
+    wanted.map(origin => if origin is some(column) { copy cells[column] } else { Text() })
+  })
+
+  expect origins(catalog(), Sheet { rows: [headings] + body }) == wanted
 }
