@@ -21,6 +21,8 @@ None.
 - A column that reads 1, 2, 3 and so on down all the products, in both saves, only numbers the
   lines. It doesn't tell which product a row is, and is never blamed. A row that's mostly blank,
   such as a total or a spill, needs no number, and the numbers may skip it or count it.
+- If the headings have changed, a column is the one that has at least half its values, and otherwise
+  the one that has its heading. If they haven't, each column is where it was.
 - The first save that's seen is taken to be right. Saves that come while nothing is watching, or
   too quickly to settle, are compared as one.
 - A whole column that comes into order by two values changing places is a sort. Part of a column

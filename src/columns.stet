@@ -13,8 +13,22 @@ pub fn origins(before: Sheet, after: Sheet) -> List<Size?> {
     return List.filled_by(after.width(), column => some(column))
   }
 
-  var found = by_heading(old_headings, after)
-  add_by_contents(edit found, before, after)
+  // A heading can be given to another column, so it yields to values that have plainly gone
+  // elsewhere.
+  named = by_heading(old_headings, after)
+  (old_values, new_values) = (tallies(before), tallies(after))
+  var found = copy named
+  for column, origin in named {
+    if origin is some(other) and kept_values(old_values[other], new_values[column]) is none {
+      found[column] = none
+    }
+  }
+
+  add_by_contents(edit found, old_values, new_values)
+  for column, origin in named {
+    if found[column] is none and not found.has(origin) { found[column] = origin }
+  }
+
   for column, origin in found {
     if origin is some(other) and other != column { return found }
   }
@@ -40,21 +54,15 @@ fn by_heading(old_headings: [Text], after: Sheet) -> List<Size?> {
   if are_headings { found } else { List.filled(found.size, none) }
 }
 
-// Pairs the columns that are left, if one still has at least half of the other's values.
-fn add_by_contents(edit found: List<Size?>, before: Sheet, after: Sheet) {
+// Pairs the columns that are left, by their values.
+fn add_by_contents(edit found: List<Size?>, old_values: [Tally], new_values: [Tally]) {
   var candidates = List<(Int, Size, Size)>()
-  for origin in 0..before.width() {
+  for origin, had in old_values {
     if found.has(origin) { continue }
-    old_values = tally(before, origin)
-    total = old_values.values().sum()
-    for column in 0..found.size {
-      if found[column] is not none { continue }
-      var shared = 0
-      for value, count in tally(after, column) {
-        shared += min(count, old_values.get(value) else 0)
+    for column, has in new_values {
+      if found[column] is none and kept_values(had, has) is some(shared) {
+        candidates.push((shared, origin, column))
       }
-
-      if shared > 0 and 2 * shared >= total { candidates.push((shared, origin, column)) }
     }
   }
 
@@ -64,11 +72,21 @@ fn add_by_contents(edit found: List<Size?>, before: Sheet, after: Sheet) {
   }
 }
 
-fn tally(sheet: Sheet, column: Size) -> Map<Text, Int> {
-  var counts = Map<Text, Int>()
-  for row in 0..sheet.rows.size {
-    text = sheet.cell(row, column)
-    if not text.is_empty() { counts.increment(values.loose(text)) }
+// How many of a column's cells have each value.
+type Tally = Map<Text, Int>
+
+// How many of one column's values another has, if that's at least half of them.
+fn kept_values(had: Tally, has: Tally) -> Int? {
+  shared = has.map((value, count) => min(count, had.get(value) else 0)).sum()
+  if shared > 0 and 2 * shared >= had.values().sum() { shared } else { none }
+}
+
+fn tallies(sheet: Sheet) -> List<Tally> {
+  var counts = List.filled(sheet.width(), Map<Text, Int>())
+  for cells in sheet.rows {
+    for column, text in cells {
+      if not text.is_empty() { counts[column].increment(values.loose(text)) }
+    }
   }
 
   counts
