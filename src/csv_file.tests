@@ -128,3 +128,7 @@ test "the check of a copy refuses any other difference" {
     each("a,b\nc,x\n,e\n", "c,d\na,b\n,e\n", "a,b\nc,d\n", "a,b\nc,d\n,e,f\n", "a,b\nc,d\n,e\nf\n")
   expect not parse(wrong).sheet.matches(latest, values)
 }
+
+test "a table of bars may have a title" {
+  expect parse("Stock\ncode|price\n041|12\n007|31\n").sheet.width() == 2
+}
