@@ -132,3 +132,18 @@ test "the check of a copy refuses any other difference" {
 test "a table of bars may have a title" {
   expect parse("Stock\ncode|price\n041|12\n007|31\n").sheet.width() == 2
 }
+
+test "any separator is found under a title, among sections and with others in the cells" {
+  separator: csv.Separator = each(',', ';', '\t', '|')
+  (name, price) = (each("Silk", "Silk, raw", "Silk|raw"), each("12.50", "12,50"))
+  var rows: List<List<Text>> = [["code", "fabric", "price"]]
+  for code in 1..=6 { rows.push(["0{code}", copy name, copy price]) }
+  if each(false, true) { rows.insert(each(1, 2), ["Linens"]) }
+  if each(false, true) { rows.insert(0, [each("Stock", "Stock, January")]) }
+  var text = ""
+  for cells in rows {
+    csv.add_exact_row(edit text, cells.map(cell => cell[..]), separator)
+  }
+
+  expect parse(text).sheet.rows == rows
+}
