@@ -36,13 +36,21 @@ pub fn parse(bytes: [u8], usual: Encoding = :utf8) -> CsvFile {
   }
 
   decoded = decode(bytes, encoding) else panic("the encoding was chosen to fit")
-  separator = csv.guess_separator(decoded)
+  separator = separator_of(decoded)
 
   // A width such as 54" is often typed with no quotes around it.
   text = csv.repair(decoded, separator, csv.Leniency { quotes: :allow_stray, allow_lone_cr: true })
   rows = read_rows(text, separator) catch e { fail Unreadable.malformed(e) }
   if rows.all(cells => cells.is_empty()) { fail Unreadable.empty }
   CsvFile { sheet: Sheet { rows }, text, separator, encoding }
+}
+
+// The library finds bars only if every line at the top has one, which a title doesn't.
+fn separator_of(text: Str) -> csv.Separator {
+  (guess, lines) = (csv.guess_separator(text), text.lines())
+  with_bars = lines.filter(line => line.has('|'))
+  if with_bars.size < lines.count(line => line.has(guess)) { return guess }
+  csv.guess_separator(with_bars.join("\n"))
 }
 
 fn decode(bytes: [u8], encoding: Encoding) -> Text? {
