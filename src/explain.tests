@@ -76,3 +76,15 @@ test "a cell can't break a line or reach the terminal" {
 test "columns are lettered as in a spreadsheet" {
   expect [0, 25, 26, 701, 702].map(column_letters) == ["A", "Z", "AA", "ZZ", "AAA"]
 }
+
+test "a cell to check is named by its product, since its row may move" {
+  damaged = typed(column_sorted(catalog(), price), 4, price, "13")
+  expect lines_to_check(damaged).has(`D5 (0470) was "24.95", and became "13"`)
+}
+
+test "a report lists the cells that a drag may have covered and the repair leaves" {
+  added = row_inserted(catalog(), 5, "0300,Jersey,teal,11.25,50")
+  expect lines_to_check(dragged(added, price, 2, 8)) == [new_products, `D6 (0300) has "31.75"`]
+  expect lines_to_check(dragged(typed(catalog(), 8, price, "5"), price, 8, 2))
+    .has(`D3 (0230) was "31.75", and became "5"`)
+}
