@@ -1,6 +1,8 @@
 // Draws saves in which products are added and deleted both before and after a slip.
 import random
+import zone { Zone }
 import ./desk { Desk, Seed, colours }
+import ./explain
 import ./order
 import ./samples { column_sorted, dragged, numbered, shifted, zeros_stripped }
 import ./session { Session, saves }
@@ -92,6 +94,18 @@ fn Desk.drag(edit self, column: Size, from: Size, to: Size) {
   @suffer(dragged(@sheet(), column, from + 1, to + 1))
 }
 
+// A product that the copy leaves with a value that it didn't have is named, for a person to check.
+fn Desk.expect_listed(self, day: Session, column: Size, value: Str) {
+  report = explain.accidents(day.repair, day.latest, Zone.new_utc(), [], none)
+  repaired = day.repaired()
+  for at, row in @rows {
+    place = Place { row: at + 1, column }
+    if repaired.at(place) == value and row.last_saved.get(column) != value {
+      expect report.contains("{place.row + 1} ({repaired.label(place, [])}) ")
+    }
+  }
+}
+
 fn check_drag(seed: Seed) {
   var desk = Desk.new(seed)
   before = desk.sheet()
@@ -120,6 +134,7 @@ fn check_drag(seed: Seed) {
     expect day.repair.alarms == 0
   } else {
     expect day.slips() == [(:dragged(value), column)] and day.repaired().rows == desk.meant()
+    desk.expect_listed(day, column, value)
   }
 }
 
