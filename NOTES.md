@@ -52,8 +52,9 @@ None.
 - Each damaged column is an accident of its own, with its own number. Numbers aren't used again.
 - A cell that changes along with a sort or a shift, but doesn't fit it, keeps its new value and is
   listed for a person to check. It may have been typed just before, on another row.
-- A new product's cell stays as saved. If a sort or a shift may have caught it, it's listed for a
-  person to check, along with the values that the repair takes out of the column.
+- A new product's cell stays as saved. If an accident may have caught it, it's listed for a person
+  to check. After a sort or a shift, so are the values that the repair takes out of the column.
+- A cell that's listed to be checked has the address that it had in the accident's save.
 - A later accident counts as undone when three quarters of its cells go back in one save. If
   a shift or a sort did that and misplaced other cells, those are a new accident.
 - A cell that was put right by hand or by an undo is forgotten, so giving it a damaged value

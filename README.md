@@ -55,8 +55,8 @@ as does undoing the accident or retyping its cells.
   without them raises no alarm.
 - A new product that shares half its cells with one deleted in the same save may be taken for an
   edit of it. If most of a narrow table is replaced at once, that can raise a false alarm.
-- A new product that a drag covers keeps the dragged value, and isn't listed. So does the top cell
-  of a drag whose value is new to those cells, even if it was typed at the bottom and dragged up.
+- A new row that a drag covers keeps the dragged value. So does the top cell of a drag whose value
+  is new to those cells, even if it was typed at the bottom and dragged up. Both are listed.
 - A damaged row is recognized by a code of its own, or by half its cells. If it's edited until it
   has neither, it counts as a new product and stays as saved. If drags have made two rows alike, and
   one is then edited, moved or deleted, each may get the other's old values.

@@ -1,7 +1,7 @@
 // Draws saves in which products are added and deleted both before and after a slip.
 import random
 import zone { Zone }
-import ./desk { Desk, Seed, colours }
+import ./desk { Desk, Seed, agreement, colours }
 import ./explain
 import ./order
 import ./samples { column_sorted, dragged, numbered, shifted, zeros_stripped }
@@ -95,10 +95,16 @@ fn Desk.drag(edit self, column: Size, from: Size, to: Size) {
 }
 
 // A product that the copy leaves with a value that it didn't have is named, for a person to check.
-fn Desk.expect_listed(self, day: Session, column: Size, value: Str) {
+fn Desk.expect_listed(self, before: Sheet, day: Session, column: Size, value: Str) {
   report = explain.accidents(day.repair, day.latest, Zone.new_utc(), [], none)
   repaired = day.repaired()
+  deleted_sources = before.rows.filter(cells => {
+    cells[column] == value and not @rows.any(row => row.last_saved == cells)
+  })
+
   for at, row in @rows {
+    // No save could show that this isn't the deleted product, edited.
+    if deleted_sources.any(cells => 2 * agreement(cells, row.cells) >= cells.size) { continue }
     place = Place { row: at + 1, column }
     if repaired.at(place) == value and row.last_saved.get(column) != value {
       expect report.contains("{place.row + 1} ({repaired.label(place, [])}) ")
@@ -134,7 +140,7 @@ fn check_drag(seed: Seed) {
     expect day.repair.alarms == 0
   } else {
     expect day.slips() == [(:dragged(value), column)] and day.repaired().rows == desk.meant()
-    desk.expect_listed(day, column, value)
+    desk.expect_listed(before, day, column, value)
   }
 }
 

@@ -139,7 +139,7 @@ pub fn Desk.work(edit self, focus: Int, column: Size) {
   @add_and_delete(focus + @rng.below(6))
 }
 
-fn agreement(cells: [Text], others: [Text]) -> Int {
+pub fn agreement(cells: [Text], others: [Text]) -> Int {
   List
     .filled_by(min(cells.size, others.size), at => cells[at] == others[at])
     .count(is_same => is_same)

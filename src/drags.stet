@@ -1,5 +1,5 @@
 // Finds one value that was dragged over its neighbors.
-import ./evidence { Cell, Column, Finding, rows_of }
+import ./evidence { Added, Cell, Column, Finding, rows_of }
 import ./values
 
 // Fewer cells than this are as likely to have been typed one by one.
@@ -15,16 +15,17 @@ const max_edited_together = 3
 // This many rows are few, however short the table is.
 const few_rows = 10
 
-// The value of each deleted row or each new one, along with the old row that's above it.
-type OtherRows = Set<(Text, Size?)>
+// A deleted row's value or a new one's, along with the old row that's above it.
+type Spot = (Text, Size?)
 
 // A column, how many of its cells have changed, and how many had each value.
 data Scene {
+  column: Size,
   cells: [Cell],
   changed: Int,
   holders: Map<Str, Int>,
-  deleted: OtherRows,
-  added: OtherRows,
+  deleted: Set<Spot>,
+  added: Map<Spot, List<Added>>,
 }
 
 // The positions of cells that now hold one value, from the top down. Any between them were edited.
@@ -39,13 +40,14 @@ pub fn find(column: Column) -> List<Finding> {
   // that seem edited may be those of new products.
   are_few_deleted = column.deleted.size <= max(few_rows, cells.size / 10)
   scene = Scene {
+    column: column.index,
     cells,
     changed: cells.count(cell => cell.is_changed()),
     holders,
     deleted: Set.of(
       column.deleted.filter(_ => are_few_deleted).map(row => (copy row.was, row.above))
     ),
-    added: Set.of(column.added.map(row => (copy row.cell.now, row.above))),
+    added: column.added.group_by(row => (copy row.cell.now, row.above)),
   }
 
   var findings = List<Finding>(), is_judged = List.filled(cells.size, false)
@@ -62,8 +64,7 @@ pub fn find(column: Column) -> List<Finding> {
       or scene.is_retyped(joined)
       or scene.is_commonplace(joined)
     for run in if is_chance { unbroken_runs(joined) } else { [joined] } {
-      blamed = scene.dragged_over(run) else continue
-      findings.push(Finding { slip: :dragged(copy cell.now), column: column.index, rows: blamed })
+      if scene.drag_in(run) is some(finding) { findings.push(finding) }
     }
   }
 
@@ -107,8 +108,7 @@ fn Scene.is_commonplace(self, run: Run) -> Bool {
     and run.count(at => @cells[at].is_changed()) < min_overwritten_if_unsure
 }
 
-// Returns the rows that the run's value was dragged over.
-fn Scene.dragged_over(self, run: Run) -> List<Size>? {
+fn Scene.drag_in(self, run: Run) -> Finding? {
   changed = run.filter(at => @cells[at].is_changed())
   if changed.size < min_overwritten { return none }
   (first, last) = (changed[0], changed[changed.size - 1])
@@ -120,11 +120,11 @@ fn Scene.dragged_over(self, run: Run) -> List<Size>? {
   value = @cells[first].now
   (top, bottom) = (@edited_until(first, -1), @edited_until(last, 1))
   had_source = @cells[top..bottom + 1].any(cell => cell.was == value)
-    or @has_below(@deleted, value, top - 1, bottom)
+    or @spots(value, top - 1, bottom).any(spot => @deleted.has(spot))
   is_new_value = changed.size == run.size and (not had_source or @is_commonplace(run))
 
   // If no cell had it before, the top one is where it was typed. That may be in a new row.
-  is_typed_here = is_new_value and not @has_below(@added, value, top - 1, first - 1)
+  is_typed_here = is_new_value and @new_rows(value, top - 1, first - 1).is_empty()
   blamed = changed[if is_typed_here { 1 } else { 0 }..].map(at => @cells[at])
 
   // Filling in blanks loses nothing, and nor does a new price for a group that shared the old one.
@@ -136,7 +136,15 @@ fn Scene.dragged_over(self, run: Run) -> List<Size>? {
     min_overwritten
   }
 
-  if lost.size >= needed { rows_of(blamed) } else { none }
+  if lost.size < needed { return none }
+  Finding {
+    slip: :dragged(copy value),
+    column: @column,
+    rows: rows_of(blamed),
+    // It may as well have been typed at the bottom, and dragged up.
+    unexplained: if is_typed_here { [@cells[first].row] } else { [] },
+    new_rows: @new_rows(value, top - 1, bottom),
+  }
 }
 
 // The last of the edited cells that are next to `from`, going up or down by `step`.
@@ -150,12 +158,16 @@ fn Scene.edited_until(self, from: Size, step: Int) -> Size {
   at
 }
 
-// Whether one of these rows has the value, and is just below a cell from `first` through `last`. A
-// row at the top is below -1.
-fn Scene.has_below(self, rows: OtherRows, value: Str, first: Int, last: Int) -> Bool {
-  for at in first..=last {
-    if rows.has((copy value, @cells.get(at)?.row)) { return true }
+// This value, just below each cell from `first` through `last`. A row at the top is below -1.
+fn Scene.spots(self, value: Str, first: Int, last: Int) -> List<Spot> {
+  List.filled_by(last + 1 - first, at => (copy value, @cells.get(first + at)?.row))
+}
+
+fn Scene.new_rows(self, value: Str, first: Int, last: Int) -> List<Size> {
+  var rows = List<Size>()
+  for spot in @spots(value, first, last) {
+    if @added.get(spot) is some(added) { rows.extend(added.map(row => row.cell.row)) }
   }
 
-  false
+  rows
 }

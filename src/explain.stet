@@ -109,7 +109,8 @@ fn labeled(place: Place, label: Str) -> Text {
 }
 
 fn doubtful(doubt: Doubt, column: Size) -> Text {
-  "{address(Place { row: doubt.row, column })} was {shown(doubt.was)}, and became {shown(doubt.now)}"
+  cell = labeled(Place { row: doubt.row, column }, doubt.label)
+  "{cell} was {shown(doubt.was)}, and became {shown(doubt.now)}"
 }
 
 fn shown(value: Str) -> Text {

@@ -20,7 +20,7 @@ test "a report has the accident, its cells and the edits that may be part of it"
         D3 (0077): "9.75" goes back to "31"
         and 5 more
       These also changed in that save, and were left alone. Please check them:
-        D5 was "24", and became "13"
+        D5 (0003) was "24", and became "13"
 
 
     """

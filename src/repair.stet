@@ -19,7 +19,7 @@ pub data Accident {
   last_row: Size,
   doubts: List<Doubt>,
   new_cells: List<NewCell> = [],
-  // If there are new cells, these are the values that the repair takes out of the column.
+  // If new cells may have moved, these are the values that the repair takes out of the column.
   taken_out: List<Text> = [],
 }
 
@@ -29,7 +29,7 @@ pub fn Accident.is_same(self, other: Accident) -> Bool {
 }
 
 // A cell that changed along with an accident but isn't blamed on it, for a person to check.
-pub data Doubt { row: Size, was: Text, now: Text }
+pub data Doubt { row: Size, was: Text, now: Text, label: Text = "" }
 
 // A cell of a product that was added along with an accident. No save shows what was typed in it.
 pub data NewCell { row: Size, label: Text, now: Text }
@@ -482,6 +482,8 @@ fn describe(
       NewCell { row, label: after.label(place, pairing.numbering), now: after.at(place) }
     })
 
+  // A drag destroys what was typed for a new product. A sort or a shift puts it on another row.
+  has_moved_values = not new_cells.is_empty() and finding.slip is not :dragged(_)
   Accident {
     number,
     seen,
@@ -492,10 +494,12 @@ fn describe(
     last_row: blamed_rows[blamed_rows.size - 1],
     doubts: finding.unexplained.map(row => {
       old_row = pairing.rows[row] else panic("only an old row can have changed")
-      Doubt { row, was: before.cell(old_row, old_column), now: after.cell(row, finding.column) }
+      place = Place { row, column: finding.column }
+      label = after.label(place, pairing.numbering)
+      Doubt { row, was: before.cell(old_row, old_column), now: after.at(place), label }
     }),
     new_cells,
-    taken_out: if new_cells.is_empty() { [] } else { taken_out(finding, before, after, pairing) },
+    taken_out: if has_moved_values { taken_out(finding, before, after, pairing) } else { [] },
   }
 }
 
