@@ -151,6 +151,10 @@ test "a drag among edits and added and deleted products gives each its own value
   check_drag(seed)
 }
 
+test "drawn drags that were once missed or that mislead are repaired" {
+  check_drag(each(2026529403, 3526028599))
+}
+
 test "adding, deleting and sorting whole rows raises no alarm, with line numbers or without" (
   seed: Seed,
 ) {

@@ -120,3 +120,9 @@ test "one of many deleted rows isn't taken for the start of a drag" {
   expect saves([before, Sheet { rows: edited.rows[..14] + edited.rows[15..] }]).repair.alarms == 1
   expect saves([before, Sheet { rows: edited.rows[..3] + edited.rows[15..] }]).repair.alarms == 0
 }
+
+test "a drag is found past two edited cells if the row that it started from is deleted" {
+  edited = typed(typed(dragged(catalog(), price, 2, 7), 4, price, "77"), 5, price, "78")
+  meant = typed(typed(catalog(), 4, price, "77"), 5, price, "78")
+  expect saves([catalog(), row_deleted(edited, 2)]).repaired() == row_deleted(meant, 2)
+}
