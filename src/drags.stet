@@ -57,10 +57,13 @@ pub fn find(column: Column) -> List<Finding> {
     for at in joined { is_judged[at] = true }
     if joined.size < min_overwritten { continue }
 
+    // The cell that it was dragged from is among these, unless that's been edited or deleted.
+    dragged = joined.size - Int(joined.any(at => not cells[at].is_changed()))
+
     // The value may have come again by chance, beyond the edited cells.
     edited = joined[joined.size - 1] + 1 - first - joined.size
     is_chance = not are_few_deleted
-      or edited >= joined.size - 1
+      or edited >= dragged
       or scene.is_retyped(joined)
       or scene.is_commonplace(joined)
     for run in if is_chance { unbroken_runs(joined) } else { [joined] } {
