@@ -98,13 +98,17 @@ fn Desk.drag(edit self, column: Size, from: Size, to: Size) {
 fn Desk.expect_listed(self, before: Sheet, day: Session, column: Size, value: Str) {
   report = explain.accidents(day.repair, day.latest, Zone.new_utc(), [], none)
   repaired = day.repaired()
-  deleted_sources = before.rows.filter(cells => {
-    cells[column] == value and not @rows.any(row => row.last_saved == cells)
+  gone_sources = before.rows.filter(cells => {
+    cells[column] == value and not @rows.any(row => row.cells == cells)
   })
 
   for at, row in @rows {
-    // No save could show that this isn't the deleted product, edited.
-    if deleted_sources.any(cells => 2 * agreement(cells, row.cells) >= cells.size) { continue }
+    // No save could show that this isn't the product that the drag began from, edited.
+    if row.kind is :new_product(_)
+        and gone_sources.any(cells => 2 * agreement(cells, row.cells) >= cells.size) {
+      continue
+    }
+
     place = Place { row: at + 1, column }
     if repaired.at(place) == value and row.last_saved.get(column) != value {
       expect report.contains("{place.row + 1} ({repaired.label(place, [])}) ")
@@ -152,7 +156,7 @@ test "a drag among edits and added and deleted products gives each its own value
 }
 
 test "drawn drags that were once missed or that mislead are repaired" {
-  check_drag(each(2026529403, 3526028599))
+  check_drag(each(2026529403, 3526028599, 978950607))
 }
 
 test "adding, deleting and sorting whole rows raises no alarm, with line numbers or without" (

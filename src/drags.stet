@@ -146,7 +146,7 @@ fn Scene.drag_in(self, run: Run) -> Finding? {
     rows: rows_of(blamed),
     // It may as well have been typed at the bottom, and dragged up.
     unexplained: if is_typed_here { [@cells[first].row] } else { [] },
-    new_rows: @new_rows(value, top - 1, bottom),
+    new_rows: @new_rows(value, min(top, run[0]) - 1, max(bottom, run[run.size - 1])),
   }
 }
 
