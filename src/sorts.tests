@@ -223,3 +223,12 @@ test "a small table's column that's sorted under a title goes back" {
   before = sheet_of("Stock,, / code,fabric,price / 041,Linen,12 / 007,Silk,31 / 125,Denim,9")
   expect saves([before, part_sorted(before, [2], 2, 4)]).repaired() == before
 }
+
+test "work on a product stays with it, after the rows were sorted without their last column" {
+  damaged = part_sorted(catalog(), [fabric, code, colour, price], 1, 10)
+  silk = damaged.rows.find_where(cells => cells[fabric] == "Silk") else panic("it's in the catalog")
+  day = saves([catalog(), damaged, typed(damaged, silk, price, "33")])
+  expect day.repaired().rows.sorted() == typed(catalog(), 2, price, "33").rows.sorted()
+  expect saves([catalog(), damaged, row_deleted(damaged, silk)]).repaired().rows.sorted()
+    == row_deleted(catalog(), 2).rows.sorted()
+}
