@@ -2,7 +2,7 @@
 // leaves out part of the table.
 import ./desk { Desk, Seed }
 import ./memory { Memory }
-import ./samples { column_sorted, dragged, shifted, zeros_stripped }
+import ./samples { code, column_sorted, dragged, fabric, part_sorted, shifted, zeros_stripped }
 
 type Mishap = sort | shift | drag | strip
 
@@ -121,7 +121,7 @@ fn Desk.partial_file(edit self, omission: Omission, column: Size, damaged_row: S
 fn check_omission(seed: Seed, mishap: Mishap, omission: Omission) {
   var desk = Desk.new(seed)
   var day = memory.take_in(none, file_of(desk.sheet().rows), Moment.epoch())
-  (column, top) = (if mishap is :strip { samples.code } else { desk.varied_column() }, 3)
+  (column, top) = (if mishap is :strip { code } else { desk.varied_column() }, 3)
   desk.slip(mishap, column, top)
   desk.expect_saved(edit day)
   damaged =
@@ -142,4 +142,35 @@ test "whatever one save leaves out is still repaired if the next brings it back"
 ) {
   set_time_limit(120s)
   check_omission(seed, mishap, omission)
+}
+
+// Sorts the codes, the names and perhaps other columns. People go on knowing a row by its code and
+// name, so each has kept its product and been left some cells of another's.
+fn Desk.sort_without_some_columns(edit self) {
+  var columns: List<Size> = [code, fabric]
+  left_out = @rng.between(2, @headings.size - 1)
+  for column in 2..@headings.size {
+    if column != left_out and @rng.chance(0.5) { columns.push(column) }
+  }
+
+  @rng.shuffle(edit columns)
+  damaged = part_sorted(@sheet(), columns, 1, @rows.size, is_falling: true)
+  @rows.sort_by(row => damaged.rows.find_where(cells => cells[code] == row.cells[code]) else 0)
+  @suffer(damaged)
+}
+
+test "work after a sort that left some columns out stays with the product it was done on" (
+  seed: Seed,
+) {
+  set_time_limit(120s)
+  var desk = Desk.new(seed)
+  original = file_of(desk.sheet().rows)
+  var day = memory.take_in(none, original, Moment.epoch())
+  desk.sort_without_some_columns()
+  desk.expect_saved(edit day)
+
+  var undone = copy day
+  undone.save(original)
+  expect undone.repaired_copy() is none and undone.repair.alarms == day.repair.alarms
+  for _ in 0..2 { desk.carry_on(edit day, 3, desk.any_column()) }
 }
