@@ -29,6 +29,9 @@ None.
   takes four moved values, and a reordering into no known order takes five different ones.
 - A column that's in order, and holds all its old values and one more for each new row, was sorted,
   if at least two old products' values changed. Each old product gets its own value back.
+- A product is known by its first two columns, apart from line numbers. If both were in a sort, the
+  copy keeps the new order, and the columns that were left out are repaired. That takes four changed
+  cells. Otherwise the columns that moved go back.
 - A shift takes three moved values and a gap or a spill into a new row, or one value with both. A
   deleted row may stand for the gap, if the shift runs to the bottom of the table. Values that are
   all the same need a cell between them that it emptied.

@@ -48,11 +48,13 @@ fn in_columns(columns: [Column], before: Sheet, pairing: Pairing) -> List<Findin
     if found is none and is_sorted_first { sorts.find_sorted(column.in_new_order()) } else { found }
   })
 
+  left_behind = sorts.find_left_behind(columns)
   leader = sorted.find_where(found => found is not none)
   var findings = List<Finding>()
   for at, column in columns {
     carried = if leader is some(other) { sorts.find_carried(column, columns[other]) } else { none }
-    by_sort = copy (sorted[at] else carried)
+    left = left_behind.first_where(finding => finding.column == column.index)
+    by_sort = copy (left else sorted[at] else carried)
     found = in_column(column, by_sort)
     found_after_sort = if is_sorted_first { in_column(column.in_new_order(), by_sort) } else { [] }
     findings.extend(if weight(found_after_sort) > weight(found) { found_after_sort } else { found })

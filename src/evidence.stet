@@ -42,6 +42,7 @@ pub type Slip =
   | shifted(rows_down: Int)
   | dragged(Text)
   | zeros_lost
+  | left_behind  // The rows were sorted without it.
   | digits_lost  // Long codes were written with an exponent.
 
 // An accident in one column, and the rows of the new save whose cells are blamed on it.

@@ -82,6 +82,7 @@ fn what_happened(accident: Accident) -> Text {
     :sorted => "It looks as if {column} was sorted without the rest of its rows, {misplaced}."
     :carried => "It looks as if {column} was caught up in a sort of only some columns, {misplaced}."
     :scrambled => "It looks as if {column} was reordered without the rest of its rows, {misplaced}."
+    :left_behind => "It looks as if the rows were sorted without {column}, {misplaced}."
     :shifted(distance) => {
       (cause, way) = if distance > 0 { ("inserted", "down") } else { ("deleted", "up") }
       "It looks as if cells were {cause} in {column} alone, so that those in {rows} slid {way} by "

@@ -64,6 +64,8 @@ test "each kind of accident has its own words" {
   expect summary(shifted(stock(), [price], 3, 1)).ends_with("in rows 4 to 10 slid down by 1 row.")
   expect summary(shifted(stock(), [price], 3, -2)).contains("cells were deleted in column D")
   expect summary(zeros_stripped(stock())).contains("column A (code) were read as numbers")
+  expect summary(part_sorted(stock(), [code, fabric, colour, price], 1, 8))
+    .contains("the rows were sorted without column E (metres)")
   expect summary(typed(stock(), 3, code, "1.25E+3")).ends_with("and lost their last digits.")
   expect explained(part_sorted(stock(), [fabric, colour], 1, 8), 0)
     .contains("C (colour) was caught")

@@ -5,6 +5,45 @@ import ./rows { Pairing }
 import ./sheet { Place, Sheet }
 
 pub fn likeliest(before: Sheet, after: Sheet, numbering: [Size]) -> Pairing {
+  pairing = simplest(before, after, numbering)
+  by_names(before, after, pairing) else pairing
+}
+
+// People know a product by its first two cells, such as a code and a name, and their later work
+// goes by those. So if both were in a sort, it's the other columns that are beside the wrong ones.
+fn by_names(before: Sheet, after: Sheet, pairing: Pairing) -> Pairing? {
+  columns = pairing.product_columns()
+  names = columns.first_items(2)
+  if not names.all(column => has_changed(before, after, pairing, column)) { return none }
+  findings = detect.accidents(before, after, pairing, Set())
+  moved = findings
+    .filter(finding => finding.slip is :sorted | :carried | :scrambled)
+    .map(finding => finding.column)
+  still = columns.filter(column => not moved.has(column))
+  if still.is_empty() or names.any(column => still.has(column)) { return none }
+
+  other = Pairing {
+    ..pairing,
+    rows: rows.pair(before, after, pairing.numbering + still).plain.rows,
+  }
+
+  other_findings = detect.accidents(before, after, other, Set())
+  explains_as_much = not other_findings.is_empty()
+    and other.kept_rows().size >= pairing.kept_rows().size
+    and effort(before, after, other, other_findings).2 <= effort(before, after, pairing, findings).2
+  if explains_as_much { other } else { none }
+}
+
+fn has_changed(before: Sheet, after: Sheet, pairing: Pairing, column: Size) -> Bool {
+  for row in 0..pairing.rows.size {
+    origin = pairing.origin(Place { row, column }) else continue
+    if before.at(origin) != after.cell(row, column) { return true }
+  }
+
+  false
+}
+
+fn simplest(before: Sheet, after: Sheet, numbering: [Size]) -> Pairing {
   pairings = rows.pair(before, after, numbering)
   if pairings.rivals.is_empty() { return pairings.plain }
   var best = pairings.plain

@@ -302,5 +302,21 @@ pub fn find_carried(column: Column, leader: Column) -> Finding? {
   Finding { slip: :carried, column: column.index, rows, new_rows: rows_of(takers) }
 }
 
+// Finds the columns that read just as they did, from top to bottom, though their rows have moved.
+pub fn find_left_behind(columns: [Column]) -> List<Finding> {
+  findings = columns.filter_map(column => {
+    (old_order, new_order) = (column.cells, column.in_new_order().cells)
+    for at, cell in new_order {
+      if Cell { ..cell, was: old_order[at].was }.is_changed() { return none }
+    }
+
+    rows = rows_of(old_order.filter(cell => cell.is_changed()))
+    if rows.is_empty() { none } else { Finding { slip: :left_behind, column: column.index, rows } }
+  })
+
+  // Two products may have been given each other's places on purpose.
+  if findings.sum(finding => finding.rows.size) >= min_moved_in_part { findings } else { [] }
+}
+
 // No file that we read has a zero byte in it.
 fn joined(a: Str, b: Str) -> Text { "{values.loose(a)}\u{0}{values.loose(b)}" }

@@ -142,9 +142,16 @@ test "a sort is found if the only row that was out of place is deleted after it"
 }
 
 test "columns that were sorted together with a new product in them go back" {
+  day = saves([catalog(), part_sorted(with_jersey(), [fabric, colour], 1, 11)])
+  expect day.slips() == [(:sorted, fabric), (:carried, colour)]
+  expect day.repaired() == row_inserted(catalog(), 11, "0300,Wool,grey,11.25,50")
+}
+
+test "codes and names that were sorted with a new product in them get their other cells back" {
   day = saves([catalog(), part_sorted(with_jersey(), [code, fabric], 1, 11)])
-  expect day.slips() == [(:sorted, code), (:carried, fabric)]
-  expect day.repaired() == row_inserted(catalog(), 11, "0960,Cord,teal,11.25,50")
+  expect day.slips() == [(:scrambled, colour), (:scrambled, price), (:scrambled, metres)]
+  expect day.repaired() == row_inserted(catalog(), 3, "0300,Jersey,blue,9.45,90")
+  expect day.repair.accidents.map(accident => accident.taken_out) == [["teal"], ["11.25"], ["50"]]
 }
 
 test "dates that were sorted with a new one among them go back" {
