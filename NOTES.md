@@ -1,7 +1,29 @@
 # Notes
 
 ## Open questions
-None.
+Each of these was tried, and can leave a wrong value with no warning or raise a false alarm.
+
+1. Should reformatting a damaged column count as editing it? Today it does. If 9.45 becomes £9.45 or
+   9.450, the alarm ends with the values still wrong, and the right ones are forgotten. So it does
+   if the column is cleared and that's undone. To overlook formats would mix them in the copy.
+2. How long should deleted rows be remembered? Today it's for one save. Rows that come back later
+   keep their damage. Remembering longer could change a product that was retyped on purpose.
+3. Should the owner say which column is the product's code? Today that's guessed, and:
+   - Product numbers that run 1, 2, 3 are taken for line numbers, so sorting all the rest without
+     them raises no alarm. Line numbers that start at 0 or 2 are taken for product numbers, so
+     sorting or deleting whole rows raises a false one.
+   - If codes and names are shifted together, the columns that stayed say which product a row is. A
+     later edit beside the name Silk then goes to Silk's neighbor in the copy.
+   - A new product that shares half its cells with one deleted in that save can get its old values.
+     Replacing most of a table that has no codes can raise a false alarm.
+   - A damaged row that's edited beyond recognition stays damaged, and rows that an accident has
+     made alike can swap their old values.
+4. Should these raise an alarm? Today they're edits: a value dragged along a row, a drag that counts
+   up (0110, 0111, 0112), and two columns that change places under their headings.
+5. Should the explanation outlast the repair? Today, taking the repair removes it, along with its
+   list of cells for a person to check.
+6. Should a blank row between sections stay in the copy, if a shift ran through it? Today it's left
+   out, like a row that cells spilled into.
 
 ## Rules that must always hold
 1. Adding, deleting and sorting whole rows never raises an alarm, with line numbers or without.

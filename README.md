@@ -61,8 +61,16 @@ as does undoing the accident or retyping its cells.
   has neither, it counts as a new product and stays as saved. If drags have made two rows alike, and
   one is then edited, moved or deleted, each may get the other's old values.
 - With only two columns, a shift of one and a deleted row can look just like a shift of the other.
+- After a shift of the codes and names together, take the repair before doing other work on those
+  rows, or that work may go to a neighboring product in the copy.
+- Reformatting a damaged cell, as from 9.45 to £9.45, counts as editing it, and ends its repair.
+- If a save is cut short, or damaged rows are cut out, the very next save has to bring them back.
+  After that they're forgotten.
 
 ## What's proved
+These compare a save with the last. But if the last left out damaged rows or columns that this one
+brings back, it's passed over, and the two are compared as one save.
+
 - A save that only sorts whole rows raises no alarm. Nor does one that also adds rows, or one that
   also deletes rows.
 - The program never writes, renames or removes anything under the table's name.
@@ -78,7 +86,8 @@ as does undoing the accident or retyping its cells.
   cells. That's how a product that's typed in after a slip is kept.
 - A dismissal closes the accidents that it names. A cell of any other is still repaired, to what it
   held before the first accident that stands, unless a dismissed one has overwritten it since.
-  If it names one that isn't open, it's refused, and the repair is as it was.
+  If it names one that isn't open, it's refused, and the repair is as it was. A dismissed accident
+  doesn't come back with rows that were left out.
 - While an accident is open, a save that's taken in gets a copy, unless a file can't be read or
   written. The copy is made from the bytes that were read from the table, and from the state that
   was on the disk.
@@ -101,11 +110,13 @@ whose values seldom repeat.
 These are only tested too:
 - that there's no alarm for a save that both adds and deletes rows, or that changes line numbers
 - that a row stays a spill when a second shift spills into it
-- reading CSV, and that the copy keeps the table's quoting and line endings
+- that a save is passed over when the next brings back what it left out
+- reading CSV, and that the copy keeps the table's encoding, quoting and line endings
 - the words of the explanation, and that `dismiss` saves its result
-- settling, links in the folder, and setting aside a copy that someone has changed
+- settling, permissions, links in the folder, and setting aside a copy that someone has changed
 - that the state can be read again after a kill, a power cut or a full disk
 
-A script repairs a table of 100,000 rows, at a few seconds a save.
+A script repairs a table of 100,000 rows, at a few seconds a save. Thousands of separate accidents
+in one save take longer.
 
 NOTES.md says where the lines between accidents and edits are drawn.
