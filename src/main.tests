@@ -242,6 +242,49 @@ test "deleting, sorting and adding rows beside line numbers raises no alarm" wit
   })
 }
 
+test "sorting and deleting rows beside the sheet's row numbers raises no alarm" with scenarios {
+  with_stock(() => {
+    expect save_and_check("""
+      no,code,fabric,colour,metres,price
+      2,0110,Linen,navy,40,12.25
+      3,0230,Silk,ivory,15,31.75
+      4,0340,Denim,blue,90,9.45
+      5,0470,Velvet,plum,22,24.95
+      6,0520,Tweed,rust,35,18.75
+      7,0680,Poplin,white,60,6.25
+      8,0750,Satin,gold,18,14.45
+      9,0890,Canvas,sage,75,8.95
+
+      """)
+      == all_clear
+    expect save_and_check("""
+      no,code,fabric,colour,metres,price
+      2,0890,Canvas,sage,75,8.95
+      3,0340,Denim,blue,90,9.45
+      4,0110,Linen,navy,40,12.25
+      5,0680,Poplin,white,60,6.25
+      6,0750,Satin,gold,18,14.45
+      7,0230,Silk,ivory,15,31.75
+      8,0520,Tweed,rust,35,18.75
+      9,0470,Velvet,plum,22,24.95
+
+      """)
+      == all_clear
+    expect save_and_check("""
+      no,code,fabric,colour,metres,price
+      2,0890,Canvas,sage,75,8.95
+      3,0340,Denim,blue,90,9.45
+      4,0680,Poplin,white,60,6.25
+      5,0750,Satin,gold,18,14.45
+      6,0230,Silk,ivory,15,31.75
+      7,0520,Tweed,rust,35,18.75
+      8,0470,Velvet,plum,22,24.95
+
+      """)
+      == all_clear
+  })
+}
+
 fn start_watching() -> HostProcess {
   watcher = start_command("watch {stock}")
   wait(5s)
