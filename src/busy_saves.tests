@@ -175,6 +175,25 @@ test "adding, deleting and sorting whole rows raises no alarm, with line numbers
   expect saves([numbered(before), numbered(desk.sheet())]).repair.alarms == 0
 }
 
+// Puts titles above the table, and numbers its products from `first`.
+fn Desk.numbered_from(self, first: Int, titles: Size) -> Sheet {
+  var rows = numbered(@sheet()).rows
+  for row in 1..rows.size { rows[row][0] = "{first + row - 1}" }
+  Sheet { rows: List.filled_by(titles, at => ["Title {at}"]) + rows }
+}
+
+test "work on whole rows raises no alarm, wherever the line numbers start" (seed: Seed) {
+  set_time_limit(120s)
+  var desk = Desk.new(seed)
+  titles = desk.rng.below(4)
+  first = desk.rng.between(0, titles + 2)
+  before = desk.numbered_from(first, titles)
+  desk.add_and_delete(0)
+  column = desk.any_column()
+  if desk.rng.chance(0.5) { desk.rows.sort_by(row => row.cells[column]) }
+  expect saves([before, desk.numbered_from(first, titles)]).repair.alarms == 0
+}
+
 type Step = sort_column | shift_column | drag | strip_zeros | sort_rows | retype | add_and_delete
 
 fn Desk.perform(edit self, step: Step) {
