@@ -10,8 +10,7 @@ Each of these was tried, and can leave a wrong value with no warning or raise a 
    keep their damage. Remembering longer could change a product that was retyped on purpose.
 3. Should the owner say which column is the product's code? Today that's guessed, and:
    - Product numbers that run 1, 2, 3 are taken for line numbers, so sorting all the rest without
-     them raises no alarm. Line numbers that start at 0 or 2 are taken for product numbers, so
-     sorting or deleting whole rows raises a false one.
+     them raises no alarm.
    - If codes and names are shifted together, the columns that stayed say which product a row is. A
      later edit beside the name Silk then goes to Silk's neighbor in the copy.
    - A new product that shares half its cells with one deleted in that save can get its old values.
@@ -40,9 +39,9 @@ Each of these was tried, and can leave a wrong value with no warning or raise a 
 - The table is CSV, with commas, semicolons, tabs or bars. Workbooks (.xlsx, .ods) are refused with
   a message.
 - A deliberate change that looks like a slip raises an alarm, which a person can dismiss.
-- A column that reads 1, 2, 3 and so on down all the products, in both saves, only numbers the
-  lines. It doesn't tell which product a row is, and is never blamed. A row that's mostly blank,
-  such as a total or a spill, needs no number, and the numbers may skip it or count it.
+- A column of line numbers doesn't tell which product a row is, and is never blamed. A row that's
+  mostly blank, such as a total or a spill, needs no number, and the numbers may skip it or count
+  it. They needn't start from the same number in both saves.
 - If the headings have changed, a column is the one that has at least half its values, and otherwise
   the one that has its heading. If they haven't, each column is where it was.
 - The first save that's seen is taken to be right. Saves that come while nothing is watching, or

@@ -50,9 +50,10 @@ as does undoing the accident or retyping its cells.
   left another product's value there. The explanation lists that cell for a person to check, and
   gives the values that the repair takes out of the column. Do that before you take the repair,
   which ends the alarm and removes the explanation.
-- A column that reads 1, 2, 3 and so on down all the products, in both saves, is taken for line
-  numbers. So are product numbers that run from 1 with no gap, and sorting all the other columns
-  without them raises no alarm.
+- A column that counts up by one down all the products, in both saves, is taken for line numbers if
+  it starts anywhere from 0 to the first product's row number in the sheet. So are product numbers
+  that run like that, and sorting all the other columns without them raises no alarm. Line numbers
+  that start higher are taken for product numbers, and can raise a false one.
 - A new product that shares half its cells with one deleted in the same save may be taken for an
   edit of it. If most of a narrow table is replaced at once, that can raise a false alarm.
 - A new row that a drag covers keeps the dragged value. So does the top cell of a drag whose value

@@ -15,18 +15,23 @@ pub fn find(sheet: Sheet) -> List<Size> {
   var found = List<Size>()
   for column in 0..width {
     // The table may have no headings.
-    first = if sheet.cell(headings, column) == "1" { headings } else { headings + 1 }
+    first = headings + Int(first_number(sheet.cell(headings, column), headings) is none)
     if counts_products(sheet, column, first, width) { found.push(column) }
   }
 
   found
 }
 
-// Whether the column reads 1, 2, 3 and so on down all the products. Other rows, such as a blank
-// one, a total or one that cells spilled into, needn't have a number, and may or may not be
-// counted.
+// Line numbers start anywhere from 0 to the number that a spreadsheet gives their first row.
+fn first_number(text: Str, row: Size) -> Int? {
+  number = try text.to_int()
+  if 0 <= number <= row + 1 and text == "{number}" { number } else { none }
+}
+
+// Whether the column counts up by one down all the products. Other rows, such as a blank one, a
+// total or one that cells spilled into, needn't have a number, and may or may not be counted.
 fn counts_products(sheet: Sheet, column: Size, first: Size, width: Size) -> Bool {
-  var last = 0, passed = 0, fullest_passed = 0
+  var start = 0, counted = 0, passed = 0, fullest_passed = 0
   for row in first..sheet.rows.size {
     text = sheet.cell(row, column)
     if text.to_int() is none {
@@ -39,10 +44,11 @@ fn counts_products(sheet: Sheet, column: Size, first: Size, width: Size) -> Bool
 
     // Several columns can spill at once, but only below the last product.
     if 2 * fullest_passed >= width { return false }
-    if text == "{last + 1}" {
-      last += 1
-    } else if text == "{last + 1 + passed}" and last > 0 {
-      last += 1 + passed
+    if counted == 0 { start = first_number(text, row) else return false }
+    if text == "{start + counted}" {
+      counted += 1
+    } else if text == "{start + counted + passed}" {
+      counted += 1 + passed
     } else {
       return false
     }
@@ -52,5 +58,5 @@ fn counts_products(sheet: Sheet, column: Size, first: Size, width: Size) -> Bool
 
   filled_rows =
     sheet.rows[min(first, sheet.rows.size)..].count(cells => cells.any(text => text != ""))
-  last > 0 and 2 * last >= filled_rows
+  counted > 0 and 2 * counted >= filled_rows
 }

@@ -10,9 +10,17 @@ test "line numbers read 1, 2, 3 down all the products" {
   expect has_numbers("no,a,b / 1,x,y / 2,x,y") and has_numbers("1,x,y / 2,x,y")
   expect has_numbers("Stock / no,a,b / 1,x,y / 2,x,y / Total,,9")
   expect has_numbers("no,a,b / 1,x,y / ,, / {each(2, 3)},x,y / ,,y")
-  expect not has_numbers("no,a,b / {each("2,x,y / 3,x,y", "1,x,y / 3,x,y", "01,x,y / 02,x,y")}")
+  expect not has_numbers("no,a,b / {each("3,x,y / 4,x,y", "1,x,y / 3,x,y", "01,x,y / 02,x,y")}")
   expect not has_numbers("no,a,b / 1,x,y / {each(",x,y / 2,x,y", "2,x,y / ,x,y", "x,x,y")}")
   expect not has_numbers("no,a,b") and find(Sheet { rows: [] }).is_empty()
+}
+
+test "line numbers start from 0 up to the first product's row number" {
+  (above, row) = each(("no,a,b /", 2), ("no,a,b / ,, /", 3), ("Stock / / no,a,b /", 4))
+  first = each(-1..=5)
+  lines = List.filled_by(3, at => "{first + at},x,y").join(" / ")
+  expect has_numbers("{above} {lines}") == (0 <= first <= row)
+  expect has_numbers("0,x,y / 1,x,y") and has_numbers("Stock / 2,x,y / 3,x,y")
 }
 
 test "numbers that don't read so in both saves are a product's, and can be damaged" {
