@@ -179,6 +179,44 @@ test "a row that's deleted along with a shift doesn't move the blame" with scena
   })
 }
 
+const eight_products = """
+  code,fabric,colour,metres,price
+  0110,Linen,navy,40,12.25
+  0230,Silk,ivory,15,31.75
+  0340,Denim,blue,90,9.45
+  0470,Velvet,plum,22,24.95
+  0520,Tweed,rust,35,18.75
+  0680,Poplin,white,60,6.25
+  0750,Satin,gold,18,14.45
+  0890,Canvas,sage,75,8.95
+
+  """
+
+const sorted_prices = ["6.25", "8.95", "9.45", "12.25", "14.45", "18.75", "24.95", "31.75"]
+
+// The eight products with their prices sorted alone, and each of those shown in this way.
+fn with_sorted_prices(show: fn(Str) -> Text) -> Text {
+  lines = eight_products.lines()
+  var text = "{lines[0]}\n"
+  for at, price in sorted_prices { text.add("{lines[at + 1].cut_last(',').0},{show(price)}\n") }
+  text
+}
+
+fn with_prices_as_money(scene: fn()) {
+  with_stock(() => {
+    expect save_and_check(eight_products) == all_clear
+    expect save_and_check(with_sorted_prices(price => copy price)).exit_code == 1
+    expect save_and_check(with_sorted_prices(price => "£{price}")).exit_code == 1
+    scene()
+  })
+}
+
+test "sorted prices are still repaired once they're shown as money" with scenarios {
+  with_prices_as_money(() => {
+    expect read_file(repaired) == eight_products.replace("9.45", "£9.45")
+  })
+}
+
 const numbered_saves: List<Text> = [
   """
     no,code,fabric,colour,metres,price
