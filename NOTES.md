@@ -3,9 +3,7 @@
 ## Open questions
 Each of these was tried, and can leave a wrong value with no warning or raise a false alarm.
 
-1. Should reformatting a damaged column count as editing it? Today it does. If 9.45 becomes £9.45 or
-   9.450, the alarm ends with the values still wrong, and the right ones are forgotten. So it does
-   if the column is cleared and that's undone. To overlook formats would mix them in the copy.
+1. Should clearing a damaged column, and undoing that, end its repair? Today it does.
 2. How long should deleted rows be remembered? Today it's for one save. Rows that come back later
    keep their damage. Remembering longer could change a product that was retyped on purpose.
 3. Should the owner say which column is the product's code? Today that's guessed, and:
@@ -34,6 +32,8 @@ Each of these was tried, and can leave a wrong value with no warning or raise a 
 6. Stopping the watcher, or a power cut, doesn't lose the values that a repair needs.
 7. A product that was typed in after a slip keeps all its cells, even in a row that cells had
    spilled into.
+8. Changing only how a damaged number is shown never ends its repair, apart from the limit that
+   README.md gives.
 
 ## Other rules
 - The table is CSV, with commas, semicolons, tabs or bars. Workbooks (.xlsx, .ods) are refused with
@@ -71,6 +71,10 @@ Each of these was tried, and can leave a wrong value with no warning or raise a 
   than ten rows, and over a tenth as many as it kept.
 - A new value is taken to have been typed in the top cell that has it, which keeps it. That may be
   a new product's.
+- Thousands may be marked by commas, points, spaces or apostrophes, and the decimal mark may change,
+  as from 9.45 to 9,45. But a cell like 1,250 can be read in two ways. It shows the same as 1250 and
+  as 1,25, and not the same as 1.25 or 1.250. Leading zeros, rounding and % are never overlooked.
+- A slip is found even if its column gets a new format in the same save.
 - A code has lost its zeros if it's now the same number without them, as 041.20 is 41.2. One that
   does so while others keep theirs is an edit.
 - Each damaged column is an accident of its own, with its own number. Numbers aren't used again.

@@ -64,7 +64,11 @@ as does undoing the accident or retyping its cells.
 - With only two columns, a shift of one and a deleted row can look just like a shift of the other.
 - After a shift of the codes and names together, take the repair before doing other work on those
   rows, or that work may go to a neighboring product in the copy.
-- Reformatting a damaged cell, as from 9.45 to £9.45, counts as editing it, and ends its repair.
+- A damaged cell that still shows the same number hasn't been edited. £, $ or € before or after it,
+  marks between thousands and zeros after the decimal mark may all come or go. But a whole number
+  that gains or loses a mark and three zeros, as from 2 to 2,000, counts as edited.
+- The copy gets each old value as it was written. So it can mix formats, with 12.25 in a cell that
+  was repaired and £9.45 in one that wasn't damaged.
 - If a save is cut short, or damaged rows are cut out, the very next save has to bring them back.
   After that they're forgotten.
 
@@ -81,8 +85,8 @@ brings back, it's passed over, and the two are compared as one save.
   one that overwrote it, is dismissed. The other exception is a spilled row that gets a new value.
 - A blamed cell that has been given another value is no longer repaired. The exceptions are a new
   accident that blames it, and a return to the value that an earlier accident left there, as when
-  the second of two is undone. Showing 12.50 as 12.5 isn't another value, and such zeros after a
-  decimal mark are all that's overlooked.
+  the second of two is undone. The same number in another format isn't another value. Telling
+  whether two cells show the same number is only tested.
 - A new, blank or spilled row that has a value which isn't blamed on an accident keeps all its
   cells. That's how a product that's typed in after a slip is kept.
 - A dismissal closes the accidents that it names. A cell of any other is still repaired, to what it

@@ -1,6 +1,7 @@
 // Draws days on which numbers are shown in one way and then another. The amounts are kept in
 // hundredths, so no test has to read a number back.
 import random { Rng }
+import ./memory
 import ./samples { column_sorted, dragged, row_deleted, rows_sorted, sheet_of, shifted, typed }
 import ./session { saves }
 import ./sheet { Sheet }
@@ -72,7 +73,10 @@ test "however damaged numbers are shown, each product gets its own back as it wa
   if rng.chance(0.7) { day.save(first.apply(damaged, price)) }
   for _ in 0..3 {
     shown = Format.new(edit rng, point).apply(damaged, price)
-    day.save(if rng.chance(0.3) { rows_sorted(shown, 0) } else { shown })
+
+    // With two columns, a shift of one that comes with a sort of the rows could be the other's.
+    may_sort = meant.width() > 2 or day.repair.alarms > 0
+    day.save(if may_sort and rng.chance(0.3) { rows_sorted(shown, 0) } else { shown })
     var wanted = copy original.rows
     for row, edit cells in wanted {
       if damaged.rows[row] == meant.rows[row] { cells = shown.rows[row] }
@@ -98,4 +102,50 @@ test "another number in a damaged cell is kept, however it's shown" (seed: u32) 
   edited = second.apply(typed(damaged, row, price, "{amount}"), price)
   day = saves([first.apply(meant, price), first.apply(damaged, price), edited])
   expect day.slips().size == 1 and day.repaired().rows[row] == edited.rows[row]
+}
+
+test shows_same {
+  "9.45", "£9.45"              => true
+  "9.45", " $9.450 "           => true
+  "9.45", "9,45 €"             => true
+  "-1250.5", "-£1,250.50"      => true
+  "£-1250", "-1.250,00\u{a0}€" => true
+  "2000", "2,000"              => true
+  "1234567", "1’234’567"       => true
+  "2", "2.00"                  => true
+  "2.00", "2.000"              => true
+  "1,5", "1,500"               => true
+  "2", "2,000"                 => false
+  "£2", "2.000"                => false
+  "2.00", "2,000"              => false
+  "2,000", "2,000,000"         => false
+  "1.5", "1,500"               => false
+  "1.250", "1,250"             => false
+  "450", "0.450"               => false
+  "125", "1,25"                => false
+  "110", "0110"                => false
+  "9.45", "£9"                 => false
+  "5", "5%"                    => false
+  "", "£"                      => false
+}
+
+test "amounts that differ only in their currency are each put back" {
+  before = sheet_of("name,price / a,$7 / b,£5 / c,$5 / d,£7 / e,€5")
+  expect saves([before, column_sorted(before, price)]).repaired() == before
+}
+
+test "a damaged column is followed when it's formatted, renamed and moved at once" {
+  before = sheet_of("name,price / a,12 / b,31 / c,9")
+  after = sheet_of("cost,name,note / £9,a, / £12,b, / £31,c,")
+  expect saves([before, column_sorted(before, price), after]).repaired()
+    == sheet_of("cost,name,note / 12,a, / 31,b, / 9,c,")
+}
+
+test "rows that were left out are still repaired if they come back in a new format" {
+  var day = memory.take_in(none, "name,price\na,12\nb,31\nc,9\n", Moment.epoch())
+  for rows in ["a,9\nb,12\nc,31\n", each("a,9\n", "a,£9\n"), "a,£9\nb,£12\nc,£31\n"] {
+    day = memory.take_in(day, "name,price\n{rows}", Moment.epoch())
+  }
+
+  expect day.repaired_copy() == copy "name,price\na,12\nb,31\nc,9\n".bytes
 }

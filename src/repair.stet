@@ -2,6 +2,7 @@
 import bytes { Bytes }
 import ./detect
 import ./evidence { Finding, Slip }
+import ./formats
 import ./line_numbers
 import ./readings
 import ./rows { Pairing }
@@ -149,7 +150,8 @@ fn Repair.with_blame(self, before: Sheet, after: Sheet, pairing: Pairing, seen: 
   undone = @undone_cells(before, after, pairing)
   var next = Repair { ..self, losses: @carried_losses(before, after, pairing, undone) }
   if before.differs_by_whole_rows(after) { return next }
-  for finding in detect.accidents(before, after, pairing, undone) {
+  respelled = formats.as_in(before, after)
+  for finding in detect.accidents(before, respelled, pairing, undone) {
     invariant every number: Int {
       if @is_open(number) { next.accidents.any(accident => accident.number == number) }
     }
@@ -163,9 +165,9 @@ fn Repair.with_blame(self, before: Sheet, after: Sheet, pairing: Pairing, seen: 
     losses = @with_new_losses(finding, before, pairing, next.alarms + 1)
 
     // Putting cells right by hand can look like an accident, but leaves nothing to repair.
-    if losses.all((place, list) => values.is_same(list[0].value, after.at(place))) { continue }
+    if losses.all((place, list) => formats.shows_same(list[0].value, after.at(place))) { continue }
     next.alarms += 1
-    next.accidents.push(describe(finding, next.alarms, seen, before, after, pairing))
+    next.accidents.push(describe(finding, next.alarms, seen, before, respelled, pairing))
     prove every _, list in losses {
       every loss in list {
         next.accidents.any(accident => accident.number == loss.accident)
@@ -299,7 +301,7 @@ spec fn Repair.is_blamed_and_unedited(
   place: Place,
 ) -> Bool {
   origin = pairing.origin(place) else return false
-  @losses.has(origin) and values.is_same(before.at(origin), after.at(place))
+  @losses.has(origin) and formats.shows_same(before.at(origin), after.at(place))
 }
 
 // Whether nobody has edited a blamed cell, and it doesn't hold what it should.
@@ -326,8 +328,8 @@ spec fn Repair.is_still_damaged(
 ) -> Bool {
   origin = pairing.origin(place) else return false
   losses = @losses.get(origin) else return false
-  is_unedited = values.is_same(before.at(origin), after.at(place))
-  is_undone = any at in 1..losses.size { values.is_same(losses[at].value, after.at(place)) }
+  is_unedited = formats.shows_same(before.at(origin), after.at(place))
+  is_undone = any at in 1..losses.size { formats.shows_same(losses[at].value, after.at(place)) }
   wanted == losses[0].value and (is_unedited or is_undone)
 }
 
@@ -339,10 +341,10 @@ spec fn Repair.rightful_value(self, before: Sheet, pairing: Pairing, place: Plac
 }
 
 // Whether `between` deleted a damaged product or its damaged column, and `after` has that product
-// again just as it was. This repair is for `before`. The columns may be in another order.
+// again as it was. This repair is for `before`. The columns may be in another order.
 pub fn Repair.is_brought_back(self, before: Sheet, between: Sheet, after: Sheet) -> Bool {
-  returned = Set.of(after.rows.map(cells => cells.sorted()))
-    .difference(Set.of(between.rows.map(cells => cells.sorted())))
+  returned = Set.of(formats.as_in(before, after).rows.map(cells => cells.sorted()))
+    .difference(Set.of(formats.as_in(before, between).rows.map(cells => cells.sorted())))
   repaired = before.with_cells(@corrections(before))
   places = @losses.keys().filter(place => {
     repaired.filled_cells(place.row) > 0 and returned.has(before.rows[place.row].sorted())
@@ -358,14 +360,16 @@ pub fn Repair.is_brought_back(self, before: Sheet, between: Sheet, after: Sheet)
 // The new save may descend from the repaired copy, and not from the last save.
 fn Repair.pairing(self, before: Sheet, after: Sheet) -> Pairing {
   numbering = line_numbers.in_both(before, after)
-  direct = readings.likeliest(before, after, numbering)
+  like_last = formats.as_in(before, after)
+  direct = readings.likeliest(before, like_last, numbering)
   if @losses.is_empty() or before.differs_by_whole_rows(after) { return direct }
   repaired = before.with_cells(@corrections(before))
-  by_copy = readings.likeliest(repaired, after, numbering)
+  like_copy = formats.as_in(repaired, after)
+  by_copy = readings.likeliest(repaired, like_copy, numbering)
   is_by_copy = by_copy != direct
-    and by_copy.agreement(repaired, after) > direct.agreement(before, after)
+    and by_copy.agreement(repaired, like_copy) > direct.agreement(before, like_last)
     // One column's shift after another's also looks like the copy with a third one shifted.
-    and readings.cost(repaired, after, by_copy) <= readings.cost(before, after, direct)
+    and readings.cost(repaired, like_copy, by_copy) <= readings.cost(before, like_last, direct)
   if is_by_copy { by_copy } else { direct }
 }
 
@@ -376,10 +380,10 @@ fn Repair.undone_cells(self, before: Sheet, after: Sheet, pairing: Pairing) -> S
   for place in pairing.places() {
     origin = pairing.origin(place) else continue
     losses = @losses.get(origin) else continue
-    is_edited = not values.is_same(before.at(origin), after.at(place))
+    is_edited = not formats.shows_same(before.at(origin), after.at(place))
     for loss in losses {
       sizes.increment(loss.accident)
-      if is_edited and values.is_same(loss.value, after.at(place)) {
+      if is_edited and formats.shows_same(loss.value, after.at(place)) {
         returned.get_or_insert(loss.accident, []).push(place)
       }
     }
@@ -421,10 +425,10 @@ fn Repair.carried_losses(
 
     origin = pairing.origin(place) else continue
     losses = @losses.get(origin) else continue
-    if values.is_same(before.at(origin), after.at(place)) {
+    if formats.shows_same(before.at(origin), after.at(place)) {
       carried[place] = losses
     } else if undone.has(place) {
-      back_to = losses.find_where(loss => values.is_same(loss.value, after.at(place)))
+      back_to = losses.find_where(loss => formats.shows_same(loss.value, after.at(place)))
       if back_to is some(count) and count > 0 { carried[place] = copy losses[..count] }
     }
   }

@@ -29,7 +29,7 @@ pub fn without_padding(text: Str) -> Str {
   text.first_bytes(whole.size + last_kept + 2)
 }
 
-// Whether a cell still says what it did. Showing a price with more or fewer places isn't an edit.
+// Whether two cells say the same, as a price does with more or fewer places.
 pub fn is_same(a: Str, b: Str) -> Bool { a == b or without_padding(a) == without_padding(b) }
 
 // Turns 0042 into 42, and 042.5 into 42.5, as a spreadsheet does when it takes a code for a number.

@@ -1,0 +1,109 @@
+// Sees through the ways that a number can be shown, such as 1250.5 and £1,250.50.
+import ./columns
+import ./sheet { Place, Sheet }
+import ./values
+
+// Whether a cell still shows what it did, though perhaps in another format.
+pub fn shows_same(a: Str, b: Str) -> Bool { values.is_same(a, b) or is_same_number(a, b) }
+
+// A cell such as 1,250 can be read with either decimal mark, so then the other has to share it.
+fn is_same_number(a: Str, b: Str) -> Bool {
+  (ours, theirs) =
+    (points.map(point => number_in(a, point)), points.map(point => number_in(b, point)))
+  matches(ours[0], theirs[0])
+    or matches(ours[1], theirs[1])
+    or (ours.has(none)
+      and theirs.has(none)
+      and matches(ours[0] else ours[1], theirs[0] else theirs[1]))
+}
+
+// From 2 to 2,000 is likelier an edit than a new format.
+fn matches(a: Number?, b: Number?) -> Bool {
+  (some(one), some(other)) = (a, b) else return false
+  one.amount() == other.amount() and [one.fraction, other.fraction].sorted() != ["", "000"]
+}
+
+const points: List<Ascii> = ['.', ',']
+const currencies = ["£", "$", "€"]
+const spaces = [" ", "\u{a0}", "\u{202f}"]
+const thousands_marks = [",", ".", "'", "’", " ", "\u{a0}", "\u{202f}"]
+
+// The digits before and after the decimal mark. Leading zeros are kept, since a code needs them.
+data Number { is_negative: Bool, whole: Text, fraction: Text }
+
+// Numbers that are equal have the same text.
+fn Number.amount(self) -> Text {
+  last_kept = @fraction.bytes.find_last_where(digit => digit != '0') else -1
+  "{if @is_negative { "-" } else { "" }}{@whole}.{@fraction.first_bytes(last_kept + 1)}"
+}
+
+// Reads a cell, supposing that `point` is the decimal mark.
+fn number_in(text: Str, point: Ascii) -> Number? {
+  outer = without_currency(text)
+  is_negative = outer.starts_with("-")
+  (grouped, fraction) = without_currency(outer.trim_prefix("-")).cut(point)
+  if not values.is_digits(fraction else "0") { return none }
+  Number { is_negative, whole: try without_thousands_marks(grouped), fraction: fraction else "" }
+}
+
+fn without_currency(text: Str) -> Str {
+  trim_any(trim_any(trim_any(text, spaces), currencies), spaces)
+}
+
+fn trim_any(text: Str, ends: [Str]) -> Str {
+  var left = text
+  for end in ends { left = left.trim_prefix(end).trim_suffix(end) }
+  left
+}
+
+fn without_thousands_marks(text: Str) -> Text? {
+  if values.is_digits(text) { return copy text }
+  groups = text.split_text(try thousands_marks.first_where(mark => text.contains(mark))).list()
+  are_thousands = groups.all(group => values.is_digits(group))
+    and groups[0].size <= 3
+    and not groups[0].starts_with("0")
+    and groups[1..].all(group => group.size == 3)
+  if are_thousands { groups.join("") } else { none }
+}
+
+// What a value is recognized by in any format. It may mistake one like 1,250.
+pub fn bare(text: Str) -> Text {
+  loose = values.loose(text)
+  (number_in(loose, '.') else number_in(loose, ','))?.amount() else copy loose
+}
+
+// Returns `after` with each number that's in a new format written as its column had it in `before`.
+// Then it can be followed like any other value. £5 and $5 stay apart, if the column had both.
+pub fn as_in(before: Sheet, after: Sheet) -> Sheet {
+  var respelled = Map<Place, Text>()
+  for column, origin in columns.origins(before, after) {
+    old_column = origin else continue
+    known = Set.of(List.filled_by(before.rows.size, row => before.cell(row, old_column)))
+    unknown = List
+      .filled_by(after.rows.size, row => Place { row, column })
+      .filter(place => not known.has(after.at(place)))
+    if unknown.is_empty() { continue }
+
+    (point, other) = decimal_marks(known)
+    var spellings = Map<Text, Str>()
+    for text in known {
+      if number_in(text, point) is some(number) { spellings[number.amount()] = text }
+    }
+
+    for place in unknown {
+      text = after.at(place)
+      number = number_in(text, point) else number_in(text, other) else continue
+      if spellings.get(number.amount()) is some(had) and shows_same(had, text) {
+        respelled[place] = copy had
+      }
+    }
+  }
+
+  after.with_cells(respelled)
+}
+
+// The one that reads more of these cells comes first.
+fn decimal_marks(texts: Set<Str>) -> (Ascii, Ascii) {
+  counts = points.map(point => texts.count(text => number_in(text, point) is not none))
+  if counts[0] >= counts[1] { ('.', ',') } else { (',', '.') }
+}
