@@ -217,6 +217,16 @@ test "sorted prices are still repaired once they're shown as money" with scenari
   })
 }
 
+test "prices that are cleared, and then undone, get their accident and their copy back"
+    with scenarios {
+  with_prices_as_money(() => {
+    expect save_and_check(with_sorted_prices(_ => "")) == all_clear
+    alarm = save_and_check(with_sorted_prices(price => "£{price}"))
+    expect alarm.exit_code == 1 and alarm.stdout.contains("Accident 1,")
+    expect read_file(repaired) == eight_products.replace("9.45", "£9.45")
+  })
+}
+
 const numbered_saves: List<Text> = [
   """
     no,code,fabric,colour,metres,price
