@@ -2,7 +2,9 @@
 // leaves out part of the table.
 import ./desk { Desk, Seed }
 import ./memory { Memory }
-import ./samples { code, column_sorted, dragged, fabric, part_sorted, shifted, zeros_stripped }
+import ./samples {
+  code, colour, column_sorted, dragged, fabric, part_sorted, shifted, zeros_stripped,
+}
 
 type Mishap = sort | shift | drag | strip
 
@@ -142,6 +144,37 @@ test "whatever one save leaves out is still repaired if the next brings it back"
 ) {
   set_time_limit(120s)
   check_omission(seed, mishap, omission)
+}
+
+fn check_clearing(seed: Seed, mishap: Mishap) {
+  var desk = Desk.new(seed)
+  var day = memory.take_in(none, file_of(desk.sheet().rows), Moment.epoch())
+  (column, top) = (if mishap is :strip { code } else { desk.varied_column() }, 3)
+  desk.slip(mishap, column, top)
+  desk.expect_saved(edit day)
+
+  // It's one cell, some cells or all of them, and the heading may go too.
+  var rows = desk.sheet().rows
+  first = if desk.rng.chance(0.3) { desk.rng.below(2) } else { desk.rng.below(rows.size) }
+  last = [first, desk.rng.between(first, rows.size - 1), rows.size - 1][desk.rng.below(3)]
+  for row in first..=last { rows[row][column] = "" }
+  day.save(file_of(rows))
+
+  // The save that brings them back may have other work in it, even on their rows.
+  if desk.rng.chance(0.5) and desk.headings.size > 3 { desk.retype(first, colour) }
+  by = desk.any_column()
+  if desk.rng.chance(0.3) { desk.rows.sort_by(row => row.cells[by]) }
+  desk.expect_saved(edit day)
+  expect day.repair.alarms == 1
+  desk.carry_on(edit day, top, column)
+}
+
+test "whatever cells one save clears are still repaired if the next has them back" (
+  seed: Seed,
+  mishap: Mishap,
+) {
+  set_time_limit(120s)
+  check_clearing(seed, mishap)
 }
 
 // Sorts the codes, the names and perhaps other columns. People go on knowing a row by its code and
