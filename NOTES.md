@@ -1,26 +1,10 @@
 # Notes
 
 ## Open questions
-Each of these was tried, and can leave a wrong value with no warning or raise a false alarm.
 
-1. Should clearing a damaged column, and undoing that, end its repair? Today it does.
-2. How long should deleted rows be remembered? Today it's for one save. Rows that come back later
-   keep their damage. Remembering longer could change a product that was retyped on purpose.
-3. Should the owner say which column is the product's code? Today that's guessed, and:
-   - Product numbers that run 1, 2, 3 are taken for line numbers, so sorting all the rest without
-     them raises no alarm.
-   - If codes and names are shifted together, the columns that stayed say which product a row is. A
-     later edit beside the name Silk then goes to Silk's neighbor in the copy.
-   - A new product that shares half its cells with one deleted in that save can get its old values.
-     Replacing most of a table that has no codes can raise a false alarm.
-   - A damaged row that's edited beyond recognition stays damaged, and rows that an accident has
-     made alike can swap their old values.
-4. Should these raise an alarm? Today they're edits: a value dragged along a row, a drag that counts
-   up (0110, 0111, 0112), and two columns that change places under their headings.
-5. Should the explanation outlast the repair? Today, taking the repair removes it, along with its
-   list of cells for a person to check.
-6. Should a blank row between sections stay in the copy, if a shift ran through it? Today it's left
-   out, like a row that cells spilled into.
+1. A cell like 1,250 can be read with either decimal mark, and each cell is judged by itself. So a
+   damaged 1.250 that's retyped as 1250 is taken for a new format, and goes back. Should the owner
+   say which mark the table uses?
 
 ## Rules that must always hold
 1. Adding, deleting and sorting whole rows never raises an alarm, with line numbers or without.
@@ -44,6 +28,8 @@ Each of these was tried, and can leave a wrong value with no warning or raise a 
   it. They needn't start from the same number in both saves.
 - If the headings have changed, a column is the one that has at least half its values, and otherwise
   the one that has its heading. If they haven't, each column is where it was.
+- A value dragged along a row, a drag that counts up (0110, 0111, 0112) and two columns that change
+  places under their headings are edits.
 - The first save that's seen is taken to be right. Saves that come while nothing is watching, or
   too quickly to settle, are compared as one.
 - A whole column that comes into order by two values changing places is a sort. Part of a column
@@ -89,7 +75,8 @@ Each of these was tried, and can leave a wrong value with no warning or raise a 
   again is an edit.
 - If a save leaves out a damaged product or column, and the very next has that product again just as
   it was, the first is passed over. That covers a file cut short, a cut and paste, and an undo.
-  Otherwise what's deleted is forgotten, as it is if the save that deleted it raised an alarm.
+  So is a save that clears a damaged cell, if the very next has that cell back, whatever else is in
+  its row. Otherwise what's deleted or cleared is forgotten, as it is if that save raised an alarm.
 - A new, blank or spilled row is a product as soon as it has a value that no accident explains, even
   one that's typed over a spilled cell. A product that's typed into a spilled row may keep a spilled
   value without being listed.

@@ -69,11 +69,11 @@ as does undoing the accident or retyping its cells.
   that gains or loses a mark and three zeros, as from 2 to 2,000, counts as edited.
 - The copy gets each old value as it was written. So it can mix formats, with 12.25 in a cell that
   was repaired and £9.45 in one that wasn't damaged.
-- If a save is cut short, or damaged rows are cut out, the very next save has to bring them back.
-  After that they're forgotten.
+- If a save is cut short, or damaged rows are cut out, or damaged cells are cleared, the very next
+  save has to bring them back. After that they're forgotten.
 
 ## What's proved
-These compare a save with the last. But if the last left out damaged rows or columns that this one
+These compare a save with the last. But if the last left out or cleared damaged cells that this one
 brings back, it's passed over, and the two are compared as one save.
 
 - A save that only sorts whole rows raises no alarm. Nor does one that also adds rows, or one that
@@ -92,7 +92,7 @@ brings back, it's passed over, and the two are compared as one save.
 - A dismissal closes the accidents that it names. A cell of any other is still repaired, to what it
   held before the first accident that stands, unless a dismissed one has overwritten it since.
   If it names one that isn't open, it's refused, and the repair is as it was. A dismissed accident
-  doesn't come back with rows that were left out.
+  doesn't come back with cells that were left out or cleared.
 - While an accident is open, a save that's taken in gets a copy, unless a file can't be read or
   written. The copy is made from the bytes that were read from the table, and from the state that
   was on the disk.
@@ -115,7 +115,7 @@ whose values seldom repeat.
 These are only tested too:
 - that there's no alarm for a save that both adds and deletes rows, or that changes line numbers
 - that a row stays a spill when a second shift spills into it
-- that a save is passed over when the next brings back what it left out
+- that a save is passed over when the next brings back what it left out or cleared
 - reading CSV, and that the copy keeps the table's encoding, quoting and line endings
 - the words of the explanation, and that `dismiss` saves its result
 - settling, permissions, links in the folder, and setting aside a copy that someone has changed

@@ -9,7 +9,7 @@ import ./sheet { Sheet }
 pub data Snapshot { sheet: Sheet, repair: Repair }
 
 // The latest settled save, and the repair for it. If that save took cells off the repair, `earlier`
-// is what it followed, in case it was cut short or they're about to be pasted back.
+// is what it followed, in case it was cut short or they're about to be put back.
 pub type Memory {
   pub readonly source: List<u8>,
   pub readonly file: CsvFile,
@@ -48,8 +48,8 @@ pub fn take_in(known: Memory?, source: [u8], now: Moment) -> Memory {
   Memory { source: copy source, file, repair, earlier, usual }
 }
 
-// What a new save is compared with. The latest is passed over if it left out damaged cells that the
-// new one brings back.
+// What a new save is compared with. The latest is passed over if it left out or cleared damaged
+// cells that the new one brings back.
 fn Memory.base_for(self, next: Sheet) -> Snapshot {
   claim identical(result, Snapshot { sheet: @file.sheet, repair: @repair })
     or (@earlier is some(kept)

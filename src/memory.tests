@@ -53,3 +53,28 @@ test "a lost value comes back byte for byte, whatever the later saves add" (
   if not is_utf8 and saves.any(save => not save.is_ascii() and save.utf8() is not none) { return }
   expect copy_after(saves) == original + last_row
 }
+
+const prices = "name,price\na,12\nb,31\nc,9\nd,24\n"
+const shifted_prices = "name,price\na,12\nb,\nc,31\nd,9\n,24\n"
+
+fn copy_after_texts(texts: [Str]) -> Text? {
+  (try copy_after(texts.map(text => copy text.bytes))).utf8_lossy()
+}
+
+test "a spilled cell that's cleared, and then undone, is still left out" {
+  cleared = shifted_prices.replace("\n,24", "\n,")
+  expect copy_after_texts([prices, shifted_prices, cleared, shifted_prices]) == prices
+}
+
+test "a cell that the repair emptied, and that's then given its damaged value, stays as it's typed" {
+  before = prices.replace("d,24", "d,") + "e,5\n"
+  damaged = "name,price\na,5\nb,9\nc,12\nd,31\ne,\n"
+  expect copy_after_texts([before, damaged]) == before
+  expect copy_after_texts([before, damaged, before, before.replace("d,", "d,31")]) is none
+}
+
+test "a cell that's cleared for two saves stays as it's then typed" {
+  cleared = shifted_prices.replace("c,31", "c,")
+  saves: List<Str> = [prices, shifted_prices, cleared, cleared + "e,5\n", shifted_prices + "e,5\n"]
+  expect copy_after_texts(saves) == prices.replace("c,9", "c,31") + "e,5\n"
+}

@@ -153,6 +153,9 @@ fn check_clearing(seed: Seed, mishap: Mishap) {
   desk.slip(mishap, column, top)
   desk.expect_saved(edit day)
 
+  // A column that was in order already isn't damaged by a sort.
+  if desk.sheet().rows == desk.meant() { return }
+
   // It's one cell, some cells or all of them, and the heading may go too.
   var rows = desk.sheet().rows
   first = if desk.rng.chance(0.3) { desk.rng.below(2) } else { desk.rng.below(rows.size) }
