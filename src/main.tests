@@ -227,6 +227,30 @@ test "prices that are cleared, and then undone, get their accident and their cop
   })
 }
 
+test "a lone note that's sorted along with the prices goes back with them" with scenarios {
+  with_stock(() => {
+    noted = eight_products
+      .replace("\n", ",\n")
+      .replace("price,", "price,note")
+      .replace("18.75,", "18.75,discontinued")
+    expect save_and_check(noted) == all_clear
+    expect save_and_check("""
+      code,fabric,colour,metres,price,note
+      0110,Linen,navy,40,18.75,discontinued
+      0230,Silk,ivory,15,12.25,
+      0340,Denim,blue,90,31.75,
+      0470,Velvet,plum,22,9.45,
+      0520,Tweed,rust,35,24.95,
+      0680,Poplin,white,60,6.25,
+      0750,Satin,gold,18,14.45,
+      0890,Canvas,sage,75,8.95,
+
+      """).exit_code
+      == 1
+    expect read_file(repaired) == noted
+  })
+}
+
 const numbered_saves: List<Text> = [
   """
     no,code,fabric,colour,metres,price
