@@ -1,4 +1,5 @@
 import random { Rng }
+import ./desk { Desk, Seed }
 import ./samples {
   catalog, code, colour, column_sorted, dragged, fabric, metres, part_sorted, price, row_deleted,
   row_inserted, rows_sorted, sheet_of, stock, typed, zeros_stripped,
@@ -238,4 +239,56 @@ test "work on a product stays with it, after the rows were sorted without their 
   expect day.repaired().rows.sorted() == typed(catalog(), 2, price, "33").rows.sorted()
   expect saves([catalog(), damaged, row_deleted(damaged, silk)]).repaired().rows.sorted()
     == row_deleted(catalog(), 2).rows.sorted()
+}
+
+// Adds a last column in which one to three products differ from the rest, and returns it.
+fn add_notes(edit desk: Desk) -> Size {
+  usual = if desk.rng.chance(0.8) { "" } else { "in stock" }
+  desk.headings.push("note")
+  for edit row in desk.rows { row.cells.push(usual) }
+  for _ in 0..desk.rng.between(1, 3) {
+    at = desk.rng.between(8, desk.rows.size - 1)
+    desk.rows[at].cells[desk.headings.size - 1] = if desk.rng.chance(0.7) { "damp" } else { "torn" }
+  }
+
+  for edit row in desk.rows { row.kind = :old_product(row.cells) }
+  desk.headings.size - 1
+}
+
+test "a few notes go back with whatever was reordered along with them" (seed: Seed) {
+  set_time_limit(120s)
+  var desk = Desk.new(seed)
+  column = desk.varied_column()
+  note = add_notes(edit desk)
+  before = desk.sheet()
+  columns: List<Size> = if desk.rng.chance(0.5) { [note, column] } else { [column, note] }
+  desk.suffer(part_sorted(before, columns, 1, desk.rows.size, desk.rng.chance(0.5)))
+  moved = desk.rows.count(row => row.kind is :old_product(own) and own[column] != row.cells[column])
+  if moved < 12 { return }
+
+  if desk.rng.chance(0.5) { desk.retype(0, colour) }
+  if desk.rng.chance(0.3) { desk.rows.sort_by(row => row.cells[colour]) }
+  expect saves([before, desk.sheet()]).repaired().rows == desk.meant()
+}
+
+test "notes that are typed, cleared or copied as another column is sorted stay as saved" (
+  seed: Seed,
+) {
+  set_time_limit(120s)
+  var desk = Desk.new(seed)
+  column = desk.varied_column()
+  note = add_notes(edit desk)
+  before = desk.sheet()
+  damaged = column_sorted(before, column, desk.rng.chance(0.5))
+
+  // The work is on a product with a note, or on the one that got its value.
+  noted = before.rows.find_last_where(cells => cells[note] is "damp" | "torn") else panic("one is")
+  heir = damaged.rows.find_where(cells => cells[column] == before.cell(noted, column)) else noted
+  (row, text) = [
+    (noted, before.cell(1, note)),
+    (heir, before.cell(noted, note)),
+    (heir, "faded"),
+  ][desk.rng.below(3)]
+  expect saves([before, typed(damaged, row, note, text)]).repaired()
+    == typed(before, row, note, text)
 }
