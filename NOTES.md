@@ -34,6 +34,8 @@
   too quickly to settle, are compared as one.
 - A whole column that comes into order by two values changing places is a sort. Part of a column
   takes four moved values, and a reordering into no known order takes five different ones.
+- A column whose values moved just as a blamed reordering's did is repaired too, however few they
+  are, if more of its cells fit that than don't.
 - A column that's in order, and holds all its old values and one more for each new row, was sorted,
   if at least two old products' values changed. Each old product gets its own value back.
 - A product is known by its first two columns, apart from line numbers. If both were in a sort, the

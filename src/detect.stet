@@ -60,7 +60,22 @@ fn in_columns(columns: [Column], before: Sheet, pairing: Pairing) -> List<Findin
     findings.extend(if weight(found_after_sort) > weight(found) { found_after_sort } else { found })
   }
 
-  findings
+  columns.flat_map(column => with_moved_along(column, columns, findings))
+}
+
+// Returns this column's findings. It may have too few values to show a reordering by itself, and
+// yet have been in another column's.
+fn with_moved_along(column: Column, columns: [Column], findings: [Finding]) -> List<Finding> {
+  own = findings.filter(finding => finding.column == column.index)
+  if not excused(column.cells, own).any(cell => cell.is_changed()) { return own }
+  readings = findings.filter_map(finding => {
+    if finding.column == column.index or not finding.slip.is_reordering() { return none }
+    leader = try columns.first_where(other => other.index == finding.column)
+    sorts.find_moved_along(column, leader, finding)
+  })
+
+  best = readings.max_by(finding => finding.rows.size) else return own
+  if best.rows.size > own.sum(finding => finding.rows.size) { in_column(column, best) } else { own }
 }
 
 // How much some findings explain. Calling a column scrambled is a last resort.

@@ -45,6 +45,8 @@ pub type Slip =
   | left_behind  // The rows were sorted without it.
   | digits_lost  // Long codes were written with an exponent.
 
+pub fn Slip.is_reordering(self) -> Bool { self is :sorted | :carried | :scrambled | :left_behind }
+
 // An accident in one column, and the rows of the new save whose cells are blamed on it.
 // `unexplained` has the rows whose cells also changed, but don't fit it. `new_rows` are products
 // that were added in the same save, and may have been caught in it. They're never blamed.

@@ -113,8 +113,13 @@ fn effort(before: Sheet, after: Sheet, pairing: Pairing, findings: [Finding]) ->
     if not kept.has(row) and (row == 0 or kept.has(row - 1)) { deletions += 1 }
   }
 
-  // Calling a column scrambled is a last resort.
-  accidents = findings.sum(finding => if finding.slip is :scrambled { 2 } else { 1 })
+  // Calling a column scrambled is a last resort. A few notes that went along with a sort are free.
+  accidents = findings.sum(finding => match finding.slip {
+    :scrambled => 2
+    :carried if findings.any(other => other.rows.size > 2 * finding.rows.size) => 0
+    else => 1
+  })
+
   (cost_of_accidents(accidents) + edits + additions + deletions, accidents, edits)
 }
 

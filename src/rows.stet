@@ -88,6 +88,10 @@ pub fn pair(before: Sheet, after: Sheet, numbering: [Size] = []) -> Pairings {
   var rivals = List<Pairing>()
   in_place = Pairing { ..plain, rows: indexes(after.rows.size).map(row => some(row)) }
   if in_place != plain and matcher.has_moved_as_block() { rivals.push(in_place) }
+  for column in 0..min(matcher.width, 2) {
+    if matcher.origins_by(column) is some(rows) { rivals.push(Pairing { ..plain, rows }) }
+  }
+
   for column in matcher.suspect_columns() {
     if not matcher.pair_afresh_without(column) { continue }
     rival = Pairing { ..plain, rows: matcher.origins }
@@ -370,6 +374,25 @@ fn Matcher.has_moved_as_block(self) -> Bool {
   if not 1 < moving.size < @width { return false }
   tally(@before.map(codes => moving.map(column => codes[column])))
     == tally(@after.map(codes => moving.map(column => codes[column])))
+}
+
+// A row that got most of another's cells in a sort looks more like that one. If up to half the rows
+// are paired against their code or their name, this is how they'd be paired by that column.
+fn Matcher.origins_by(self, column: Size) -> List<Size?>? {
+  strays = indexes(@after.size).count(to => {
+    @origins[to] is some(from) and @before[from][column] != @after[to][column]
+  })
+
+  if strays == 0 or 2 * strays > @after.size { return none }
+  var other = copy self
+  other.origins.fill(none)
+  other.is_taken.fill(false)
+  for found in other.pairs_by_unique_value(column) { other.join(found) }
+  for to, origin in @origins {
+    if origin is some(from) { other.join(Pair { from, to }) }
+  }
+
+  if other.origins == @origins { none } else { other.origins }
 }
 
 // The columns that keep the most rows from matching.

@@ -284,11 +284,7 @@ pub fn find_carried(column: Column, leader: Column) -> Finding? {
   (cells, leading) = (column.cells + cells_of(column.added), leader.cells + cells_of(leader.added))
   old_pairs = List.filled_by(cells.size, at => joined(leading[at].was, cells[at].was))
   new_pairs = List.filled_by(cells.size, at => joined(leading[at].now, cells[at].now))
-  var pairs = List<Cell>()
-  for at, cell in cells {
-    pairs.push(Cell { row: cell.row, was: old_pairs[at], now: new_pairs[at] })
-  }
-
+  pairs = paired(cells, old_pairs, new_pairs)
   kept = column.cells.size
   among_old_rows = Exchange.new(pairs[..kept], [])
   takers = among_old_rows.takers(pairs[kept..])
@@ -300,6 +296,69 @@ pub fn find_carried(column: Column, leader: Column) -> Finding? {
 
   if rows.size < 2 or not exchange.is_mostly_moves() { return none }
   Finding { slip: :carried, column: column.index, rows, new_rows: rows_of(takers) }
+}
+
+// Finds the cells, however few, that went where those of `leader` did in a reordering that's
+// already blamed.
+pub fn find_moved_along(column: Column, leader: Column, reordering: Finding) -> Finding? {
+  (cells, leading) = (column.cells + cells_of(column.added), leader.cells + cells_of(leader.added))
+  old_pairs = List.filled_by(cells.size, at => joined(leading[at].was, cells[at].was))
+  new_pairs = List.filled_by(cells.size, at => joined(leading[at].now, cells[at].now))
+  deleted_pairs = List.filled_by(column.deleted.size, at => {
+    joined(leader.deleted[at].was, column.deleted[at].was)
+  })
+
+  pairs = paired(cells, old_pairs, new_pairs)
+  kept = column.cells.size
+  together = Exchange.new(pairs[..kept], deleted_pairs.map(pair => pair[..]))
+  alone = Exchange.new(column.cells, deleted_values(column))
+  (reordered, known, leading_known) =
+    (Set.of(reordering.rows), old_values(column), old_values(leader))
+  var followed = List<Cell>(), unled = List<Cell>(), misfits = 0
+  for at, cell in column.cells {
+    if together.has_surely_moved(pairs[at]) {
+      // A value that's still where it was has been copied, and not moved.
+      if cell.is_changed() and (cell.now.is_empty() or alone.has_surely_moved(cell)) {
+        followed.push(cell)
+      }
+    } else if not leading_known.has(values.loose(leading[at].now)) {
+      // The leader's cell has been edited since, or came from a new product.
+      if alone.has_surely_moved(cell) { unled.push(cell) }
+    } else if reordered.has(cell.row) and known.has(values.loose(cell.now)) {
+      misfits += 1
+    }
+  }
+
+  // Cells that were only emptied were cleared, unless their values went to new or deleted rows.
+  taken = Set.of(rows_of(together.takers(pairs[kept..])))
+  takers = cells[kept..].filter(cell => taken.has(cell.row) and not cell.now.is_empty())
+  is_seen = (followed + unled + takers).any(cell => not cell.now.is_empty())
+  (top, bottom) = (try reordering.rows.min(), try reordering.rows.max())
+  if followed.size <= misfits
+      or not followed.any(cell => top <= cell.row <= bottom)
+      or (not is_seen and column.deleted.is_empty()) {
+    return none
+  }
+
+  Finding {
+    slip: :carried,
+    column: column.index,
+    rows: rows_of(followed + unled),
+    new_rows: rows_of(takers),
+  }
+}
+
+fn paired(cells: [Cell], was: [Text], now: [Text]) -> List<Cell> {
+  var pairs = List<Cell>()
+  for at, cell in cells {
+    pairs.push(Cell { row: cell.row, was: was[at], now: now[at] })
+  }
+
+  pairs
+}
+
+fn old_values(column: Column) -> Set<Str> {
+  Set.of(column.cells.map(cell => values.loose(cell.was)) + deleted_values(column))
 }
 
 // Finds the columns that read just as they did, from top to bottom, though their rows have moved.

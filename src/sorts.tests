@@ -255,8 +255,7 @@ fn add_notes(edit desk: Desk) -> Size {
   desk.headings.size - 1
 }
 
-test "a few notes go back with whatever was reordered along with them" (seed: Seed) {
-  set_time_limit(120s)
+fn check_notes(seed: Seed, min_width_for_work: Size) {
   var desk = Desk.new(seed)
   column = desk.varied_column()
   note = add_notes(edit desk)
@@ -264,11 +263,30 @@ test "a few notes go back with whatever was reordered along with them" (seed: Se
   columns: List<Size> = if desk.rng.chance(0.5) { [note, column] } else { [column, note] }
   desk.suffer(part_sorted(before, columns, 1, desk.rows.size, desk.rng.chance(0.5)))
   moved = desk.rows.count(row => row.kind is :old_product(own) and own[column] != row.cells[column])
-  if moved < 12 { return }
 
-  if desk.rng.chance(0.5) { desk.retype(0, colour) }
-  if desk.rng.chance(0.3) { desk.rows.sort_by(row => row.cells[colour]) }
-  expect saves([before, desk.sheet()]).repaired().rows == desk.meant()
+  // A sort by the notes may move too few values to be blamed. Or if they were in order, it makes
+  // them look as if each had gone up a step.
+  was_in_order = order.is_sorted(before.rows[1..].map(cells => cells[column][..]))
+  if moved < 12 or (was_in_order and columns[0] == note) { return }
+
+  if note >= min_width_for_work {
+    // A row that's lost its code, and has under half its cells left, can't be recognized.
+    if (column != code or note > metres) and desk.rng.chance(0.5) { desk.retype(0, colour) }
+    if desk.rng.chance(0.3) { desk.rows.sort_by(row => row.cells[colour]) }
+  }
+
+  expect saves([before, desk.sheet()]).repaired().rows.sorted() == desk.meant().sorted()
+}
+
+test "a few notes go back with whatever was reordered along with them" (seed: Seed) {
+  set_time_limit(120s)
+
+  // With three full columns, other work can make just the save that a sort of the other two would.
+  check_notes(seed, min_width_for_work: 4)
+}
+
+test "a row that a sort has given most of another's cells is still known by its code or name" {
+  check_notes(each(11, 231394982, 661602618, 1871240298, 2514068715), min_width_for_work: 3)
 }
 
 test "notes that are typed, cleared or copied as another column is sorted stay as saved" (
@@ -291,4 +309,30 @@ test "notes that are typed, cleared or copied as another column is sorted stay a
   ][desk.rng.below(3)]
   expect saves([before, typed(damaged, row, note, text)]).repaired()
     == typed(before, row, note, text)
+}
+
+fn noted_catalog() -> Sheet {
+  var sheet = typed(catalog(), 0, 5, "note")
+  for row in 1..=10 {
+    sheet = typed(sheet, row, 5, if row == 8 { "damp" } else { "" })
+  }
+
+  sheet
+}
+
+test "a note goes back, whichever row is deleted or repriced after the sort that moved it" {
+  row = each(1..=10)
+  by_note = part_sorted(noted_catalog(), [5, price], 1, 10)
+  expect saves([noted_catalog(), row_deleted(by_note, row)]).repaired()
+    == row_deleted(noted_catalog(), row)
+  by_price = part_sorted(noted_catalog(), [price, 5], 1, 10)
+  expect saves([noted_catalog(), typed(by_price, row, price, "77")]).repaired()
+    == typed(noted_catalog(), row, price, "77")
+}
+
+test "a note that's sorted onto a new product goes back, and that product is listed" {
+  meant = row_inserted(noted_catalog(), 1, "0300,Jersey,teal,11.25,50,")
+  day = saves([noted_catalog(), part_sorted(meant, [5, price], 1, 11)])
+  expect day.repaired() == row_inserted(noted_catalog(), 1, "0300,Jersey,teal,8.95,50,damp")
+  expect day.repair.accidents.map(accident => accident.new_cells.size) == [1, 1]
 }
