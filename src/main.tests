@@ -251,6 +251,29 @@ test "a lone note that's sorted along with the prices goes back with them" with 
   })
 }
 
+test "a blank row between sections stays in the copy when a shift runs through it" with scenarios {
+  with_stock(() => {
+    in_sections = eight_products.replace("0520,", ",,,,\n0520,")
+    expect save_and_check(in_sections) == all_clear
+    expect save_and_check("""
+      code,fabric,colour,metres,price
+      0110,Linen,navy,40,12.25
+      0230,Silk,ivory,15,
+      0340,Denim,blue,90,31.75
+      0470,Velvet,plum,22,9.45
+      ,,,,24.95
+      0520,Tweed,rust,35,
+      0680,Poplin,white,60,18.75
+      0750,Satin,gold,18,6.25
+      0890,Canvas,sage,75,14.45
+      ,,,,8.95
+
+      """).exit_code
+      == 1
+    expect read_file(repaired) == in_sections
+  })
+}
+
 const numbered_saves: List<Text> = [
   """
     no,code,fabric,colour,metres,price
