@@ -1,6 +1,6 @@
 // Draws working days on which a second accident comes on top of one that's still open, or a save
 // leaves out part of the table.
-import ./desk { Desk, Seed }
+import ./desk { Desk, Row, Seed }
 import ./memory { Memory }
 import ./samples {
   code, colour, column_sorted, dragged, fabric, part_sorted, shifted, zeros_stripped,
@@ -99,6 +99,33 @@ test "after two accidents, the copy is the table as it would have been without t
 test "each kind of accident is repaired on top of each other kind" {
   set_time_limit(120s)
   check_day(u32(each(0..10)), each(Mishap.all), each(Mishap.all))
+}
+
+// Puts a few blank rows among the products, and perhaps one below them.
+fn Desk.add_blank_rows(edit self) {
+  blanks = List.filled(@headings.size, Text())
+  for _ in 0..@rng.between(1, 4) {
+    at = if @rng.chance(0.1) { @rows.size } else { @rng.between(1, @rows.size - 1) }
+    @rows.insert(at, Row { cells: blanks, kind: :old_product(blanks), last_saved: blanks })
+  }
+}
+
+fn Memory.copy_text(self) -> Text { (@repaired_copy() else copy @source).utf8_lossy() }
+
+test "the copy has just the rows that the table had, blank or not, whatever runs through them" (
+  seed: Seed,
+  mishaps: (Mishap, Mishap),
+) {
+  set_time_limit(120s)
+  var desk = Desk.new(seed)
+  desk.add_blank_rows()
+  original = file_of(desk.sheet().rows)
+  var day = memory.take_in(none, original, Moment.epoch())
+  for mishap in [mishaps.0, :shift, mishaps.1].first_items(desk.rng.between(1, 3)) {
+    desk.slip(mishap, desk.varied_column(), desk.rng.between(1, 8))
+    day.save(file_of(desk.save().rows))
+    expect day.copy_text() == original
+  }
 }
 
 type Omission = cut_short | some_rows | a_column | other_table
