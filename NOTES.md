@@ -82,7 +82,8 @@
 - A new, blank or spilled row is a product as soon as it has a value that no accident explains, even
   one that's typed over a spilled cell. A product that's typed into a spilled row may keep a spilled
   value without being listed.
-- A row that the repair empties, such as one that cells spilled into, is left out of the copy.
+- A row that an accident added, such as one that cells spilled into, is left out of the copy if the
+  repair leaves it empty. A row that was blank before the accident stays.
 - The copy keeps the table's separator, quoting, line endings and encoding (UTF-8, or else
   Windows-1252). But a cell with a stray quote is quoted, and a value that Windows-1252 lacks makes
   it UTF-8. A save in plain ASCII has the encoding of the one before.

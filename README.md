@@ -100,8 +100,8 @@ brings back, it's passed over, and the two are compared as one save.
   explanation is touched.
 
 ## What's checked on every save
-The copy is the latest save with only the listed cells changed, and without the rows that this
-empties. That isn't proved of the code that edits the file. Each copy is read back, in the table's
+The copy is the latest save with only the listed cells changed, and without the spilled rows that
+are then empty. That isn't proved of the code that edits the file. Each copy is read back, in the table's
 separator, and compared cell by cell, and the program stops if they differ. It's proved that the
 comparison lets no other difference through, and that no copy is written without it.
 
@@ -114,7 +114,8 @@ whose values seldom repeat.
 
 These are only tested too:
 - that there's no alarm for a save that both adds and deletes rows, or that changes line numbers
-- that a row stays a spill when a second shift spills into it
+- which rows are spills and which were blank before, and that a row stays a spill when a second
+  shift spills into it
 - that a save is passed over when the next brings back what it left out or cleared
 - reading CSV, and that the copy keeps the table's encoding, quoting and line endings
 - the words of the explanation, and that `dismiss` saves its result

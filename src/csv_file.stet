@@ -73,22 +73,27 @@ fn read_rows(text: Str, separator: csv.Separator) -> List<List<Text>> {
   rows
 }
 
-// Returns the file with these cells replaced, and the rest as it was written. A row is left out if
-// that empties it, as it does the row that shifted cells have spilled into.
-pub fn CsvFile.with_cells(self, values: Map<Place, Text>) -> List<u8> {
-  claim @is_copied_in(result, values)
+// Returns the file with these cells replaced, and the rest as it was written. A row among `spills`
+// is left out if it's then empty.
+pub fn CsvFile.with_cells(self, values: Map<Place, Text>, spills: Set<Size>) -> List<u8> {
+  claim @is_copied_in(result, values, spills)
 
   // The library that edits the text has no claims, so what it made is read back.
-  (bytes, encoding) = @encode(@text_with_cells(values))
+  (bytes, encoding) = @encode(@text_with_cells(values, spills))
   written = @read_back(bytes, encoding) else panic("the copy can't be read")
-  if not written.matches(@sheet, values) { panic("the copy has the wrong cells") }
+  if not written.matches(@sheet, values, spills) { panic("the copy has the wrong cells") }
   bytes
 }
 
 // Whether these bytes read as this file does, apart from these cells.
-pub spec fn CsvFile.is_copied_in(self, bytes: [u8], values: Map<Place, Text>) -> Bool {
+pub spec fn CsvFile.is_copied_in(
+  self,
+  bytes: [u8],
+  values: Map<Place, Text>,
+  spills: Set<Size>,
+) -> Bool {
   any encoding: Encoding {
-    @read_back(bytes, encoding) is some(written) and written.is_copy_of(@sheet, values)
+    @read_back(bytes, encoding) is some(written) and written.is_copy_of(@sheet, values, spills)
   }
 }
 
@@ -97,11 +102,14 @@ fn CsvFile.read_back(self, bytes: [u8], encoding: Encoding) -> Sheet? {
   Sheet { rows }
 }
 
-fn CsvFile.text_with_cells(self, values: Map<Place, Text>) -> Text {
-  var changes = List<csv.Change>()
-  for row, places in values.keys().group_by(place => place.row) {
+fn CsvFile.text_with_cells(self, values: Map<Place, Text>, spills: Set<Size>) -> Text {
+  var changes = List<csv.Change>(), by_row = values.keys().group_by(place => place.row)
+  for row in spills { _ = by_row.get_or_insert(row, []) }
+  for row, places in by_row {
     replaced = places.count(place => not @sheet.cell(row, place.column).is_empty())
-    if replaced == @sheet.filled_cells(row) and places.all(place => values[place].is_empty()) {
+    is_empty =
+      replaced == @sheet.filled_cells(row) and places.all(place => values[place].is_empty())
+    if is_empty and spills.has(row) {
       changes.push(:remove(row + 1))
     } else {
       for place in places { changes.push(:set(row + 1, place.column, values[place])) }

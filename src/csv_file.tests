@@ -1,7 +1,7 @@
 import tasks
 
 fn replaced(file: [u8], row: Size, column: Size, value: Str) -> List<u8> {
-  parse(file).with_cells(Map.of_pairs([(Place { row, column }, copy value)]))
+  parse(file).with_cells(Map.of_pairs([(Place { row, column }, copy value)]), Set.of([row]))
 }
 
 test "rows are numbered as a spreadsheet numbers them" {
@@ -21,7 +21,9 @@ test "the rest of the file stays as it was written" {
   expect replaced(file, 1, 0, "007") == "\u{feff}\"code\";price;\r\n007;\"1,50\";\r\n\r\n8;2"
 }
 
-test "a row that's emptied is left out" {
+test "a spilled row that's emptied is left out, and any other stays" {
+  emptied = Map.of_pairs([(Place { row: 1, column: 1 }, Text())])
+  expect parse("a,b\n,e\n,\nc,d\n").with_cells(emptied, Set.of([Size(2)])) == "a,b\n,\nc,d\n"
   expect replaced("a,b\nc,d\n,e\n", 2, 1, "") == "a,b\nc,d\n"
   expect replaced("a,b\nc,d\n", 1, 1, "") == "a,b\nc,\n"
 }
@@ -99,7 +101,8 @@ fn check_copy(pieces: [Piece], changes: [Change]) {
     (place, value.flat_map(piece => piece.bytes).utf8_lossy())
   })
 
-  expect file.with_cells(values) succeeds
+  expect file.with_cells(values, Set.of(values.keys().map(place => place.row))) succeeds
+  expect file.with_cells(values, Set()) succeeds
 }
 
 test "any cells of an odd file can be replaced" (pieces: List<Piece>, changes: List<Change>) {
@@ -122,11 +125,11 @@ test "a cell that starts like a byte-order mark stays whole at the start of the 
 test "the check of a copy refuses any other difference" {
   (latest, values) = (parse("a,b\nc,d\n,e\n").sheet, Map<Place, Text>())
   emptied = Map.of_pairs([(Place { row: 2, column: 1 }, Text())])
-  expect parse("a,b,\nc,d\n,e").sheet.matches(latest, values)
-  expect parse("a,b\nc,d\n").sheet.matches(latest, emptied)
+  expect parse("a,b,\nc,d\n,e").sheet.matches(latest, values, Set())
+  expect parse("a,b\nc,d\n").sheet.matches(latest, emptied, Set.of([Size(2)]))
   wrong =
     each("a,b\nc,x\n,e\n", "c,d\na,b\n,e\n", "a,b\nc,d\n", "a,b\nc,d\n,e,f\n", "a,b\nc,d\n,e\nf\n")
-  expect not parse(wrong).sheet.matches(latest, values)
+  expect not parse(wrong).sheet.matches(latest, values, Set())
 }
 
 test "a table of bars may have a title" {

@@ -81,11 +81,11 @@ pub fn Memory.repaired_copy(self) -> List<u8>? {
   // There's a copy just while an accident is open. It's the latest save, but for the corrections.
   claim (result is none) == @repair.accidents.is_empty()
   claim if result is some(contents) {
-    @file.is_copied_in(contents, @repair.corrections(@file.sheet))
+    @file.is_copied_in(contents, @repair.corrections(@file.sheet), @repair.spills())
   }
 
   if @repair.accidents.is_empty() { return none }
-  @file.with_cells(@repair.corrections(@file.sheet))
+  @file.with_cells(@repair.corrections(@file.sheet), @repair.spills())
 }
 
 pub type Digest = [u8; 32]

@@ -35,8 +35,8 @@ pub data Doubt { row: Size, was: Text, now: Text, label: Text = "" }
 // A cell of a product that was added along with an accident. No save shows what was typed in it.
 pub data NewCell { row: Size, label: Text, now: Text }
 
-// What a cell held just before an accident.
-pub data Loss { accident: Int, value: Text }
+// What a cell held just before an accident, and whether its row was one of the table's own then.
+pub data Loss { accident: Int, value: Text, is_own_row: Bool = false }
 
 // A cell can be caught in one accident after another. Its losses are oldest first, so the first has
 // the value that belongs there, and the others let a later accident be undone by itself.
@@ -84,6 +84,20 @@ pub fn Repair.corrections(self, latest: Sheet) -> Map<Place, Text> {
   }
 
   corrections
+}
+
+// The rows that are only there because of an accident, such as one that cells spilled into.
+pub fn Repair.spills(self) -> Set<Size> {
+  claim every row in result {
+    any place, losses in @losses { place.row == row and not losses[0].is_own_row }
+  }
+
+  var rows = Set<Size>()
+  for place, losses in @losses {
+    if not losses[0].is_own_row { rows.add(place.row) }
+  }
+
+  rows
 }
 
 // Takes in a new save. This repair is for `before`, and the result is for `after`.
@@ -150,7 +164,7 @@ fn Repair.with_blame(self, before: Sheet, after: Sheet, pairing: Pairing, seen: 
   undone = @undone_cells(before, after, pairing)
   var next = Repair { ..self, losses: @carried_losses(before, after, pairing, undone) }
   if before.differs_by_whole_rows(after) { return next }
-  respelled = formats.as_in(before, after)
+  (respelled, spills) = (formats.as_in(before, after), @spills())
   for finding in detect.accidents(before, respelled, pairing, undone) {
     invariant every number: Int {
       if @is_open(number) { next.accidents.any(accident => accident.number == number) }
@@ -162,7 +176,7 @@ fn Repair.with_blame(self, before: Sheet, after: Sheet, pairing: Pairing, seen: 
       }
     }
 
-    losses = @with_new_losses(finding, before, pairing, next.alarms + 1)
+    losses = @with_new_losses(finding, before, pairing, spills, next.alarms + 1)
 
     // Putting cells right by hand can look like an accident, but leaves nothing to repair.
     if losses.all((place, list) => formats.shows_same(list[0].value, after.at(place))) { continue }
@@ -498,6 +512,7 @@ fn Repair.with_new_losses(
   finding: Finding,
   before: Sheet,
   pairing: Pairing,
+  spills: Set<Size>,
   accident: Int,
 ) -> Map<Place, Losses> {
   claim every _, losses in result { losses[losses.size - 1].accident == accident }
@@ -510,13 +525,13 @@ fn Repair.with_new_losses(
   var blamed = Map<Place, Losses>()
   for row in finding.rows {
     place = Place { row, column: finding.column }
-    var losses = List<Loss>(), value = ""
+    var losses = List<Loss>(), value = "", is_own_row = false
     if pairing.origin(place) is some(origin) {
-      value = before.at(origin)
+      (value, is_own_row) = (copy before.at(origin), not spills.has(origin.row))
       if @losses.get(origin) is some(earlier) { losses.extend(earlier) }
     }
 
-    losses.push(Loss { accident, value })
+    losses.push(Loss { accident, value, is_own_row })
     blamed[place] = losses
   }
 

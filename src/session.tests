@@ -21,8 +21,13 @@ pub fn Session.slips(self) -> List<(Slip, Int)> {
   @repair.accidents.map(accident => (accident.slip, Int(accident.column)))
 }
 
-// Leaves out the rows that are empty, as the repaired copy does.
+// Leaves out the spilled rows that are empty, as the repaired copy does. It also leaves out blank
+// rows at the bottom, which `shifted` adds even if nothing spills into them.
 pub fn Session.repaired(self) -> Sheet {
-  rows = @latest.with_cells(@repair.corrections(@latest)).rows
-  Sheet { rows: rows.filter(cells => cells.any(text => not text.is_empty())) }
+  (whole, spills) = (@latest.with_cells(@repair.corrections(@latest)), @repair.spills())
+  kept = List
+    .filled_by(whole.rows.size, row => row)
+    .filter(row => not spills.has(row) or whole.filled_cells(row) > 0)
+  last = kept.find_last_where(row => whole.filled_cells(row) > 0) else -1
+  Sheet { rows: kept[..last + 1].map(row => whole.rows[row]) }
 }

@@ -92,10 +92,16 @@ pub spec fn Sheet.at_with(self, values: Map<Place, Text>, place: Place) -> Str {
   if values.get(place) is some(value) { value } else { @at(place) }
 }
 
-// Whether this is `original` with these cells replaced, and no others. The rows that that empties
-// are left out, and the rest are in order.
-pub spec fn Sheet.is_copy_of(self, original: Sheet, values: Map<Place, Text>) -> Bool {
-  kept = range_list(0, original.rows.size).filter(row => not original.is_emptied(values, row))
+// Whether this is `original` with these cells replaced, and no others. The rows among `spills` that
+// are then empty are left out, and the rest are in order.
+pub spec fn Sheet.is_copy_of(
+  self,
+  original: Sheet,
+  values: Map<Place, Text>,
+  spills: Set<Size>,
+) -> Bool {
+  kept =
+    range_list(0, original.rows.size).filter(row => not original.is_left_out(values, spills, row))
   @rows.size <= kept.size and every at, row in kept {
     every column: Size {
       @cell(at, column) == original.at_with(values, Place { row, column })
@@ -103,24 +109,20 @@ pub spec fn Sheet.is_copy_of(self, original: Sheet, values: Map<Place, Text>) ->
   }
 }
 
-pub spec fn Sheet.is_emptied(self, values: Map<Place, Text>, row: Int) -> Bool {
-  (any place, _ in values { place.row == row })
+pub spec fn Sheet.is_left_out(self, values: Map<Place, Text>, spills: Set<Size>, row: Int) -> Bool {
+  (any spill in spills { spill == row })
     and every place: Place { place.row != row or @at_with(values, place) == "" }
 }
 
 // Checks a copy that was read back.
-pub fn Sheet.matches(self, original: Sheet, values: Map<Place, Text>) -> Bool {
-  claim if result { @is_copy_of(original, values) }
+pub fn Sheet.matches(self, original: Sheet, values: Map<Place, Text>, spills: Set<Size>) -> Bool {
+  claim if result { @is_copy_of(original, values, spills) }
 
   wanted = original.with_cells(values)
-  var touched = Set<Size>(), kept = List<Int>()
-  for place, _ in values { touched.add(place.row) }
-  prove every row: Size {
-    touched.has(row) == any place, _ in values { place.row == row }
-  }
-
+  var kept = List<Int>()
   for row in 0..wanted.rows.size {
-    invariant kept == range_list(0, row).filter(other => not original.is_emptied(values, other))
+    invariant kept
+      == range_list(0, row).filter(other => not original.is_left_out(values, spills, other))
 
     is_blank = wanted.has_row(row, [])
     prove every column: Size {
@@ -129,7 +131,7 @@ pub fn Sheet.matches(self, original: Sheet, values: Map<Place, Text>) -> Bool {
 
     prove is_blank
       == every place: Place { place.row != row or original.at_with(values, place) == "" }
-    if not (touched.has(row) and is_blank) { kept.push(row) }
+    if not (spills.has(row) and is_blank) { kept.push(row) }
   }
 
   for at, row in kept {
