@@ -274,6 +274,69 @@ test "a blank row between sections stays in the copy when a shift runs through i
   })
 }
 
+const names_shifted = """
+  code,fabric,colour,metres,price
+  0110,Linen,navy,40,12.25
+  0230,Silk,ivory,15,31.75
+  ,,blue,90,9.45
+  0340,Denim,plum,22,24.95
+  0470,Velvet,rust,35,18.75
+  0520,Tweed,white,60,6.25
+  0680,Poplin,gold,18,14.45
+  0750,Satin,sage,75,8.95
+  0890,Canvas,,,
+
+  """
+
+test "a product that's typed into a gap in the codes and names is kept, and so are the rest"
+    with scenarios {
+  with_stock(() => {
+    expect save_and_check(eight_products) == all_clear
+    if each(true, false) {
+      expect save_and_check(names_shifted).exit_code == 1 and read_file(repaired) == eight_products
+    }
+
+    expect save_and_check(names_shifted.replace("\n,,", "\n0300,Jersey,")).exit_code == 1
+    expect read_file(repaired) == eight_products.replace("0340", "0300,Jersey,blue,90,9.45\n0340")
+    for cell in [`C4 (0300) has "blue"`, `D4 (0300) has "90"`, `E4 (0300) has "9.45"`] {
+      expect (read_file(report) else "").contains(cell)
+    }
+  })
+}
+
+test "work after a shift of codes and names goes with the name that it was done beside"
+    with scenarios {
+  with_stock(() => {
+    expect save_and_check(eight_products) == all_clear
+    if each(true, false) { expect save_and_check(names_shifted).exit_code == 1 }
+    (saved, meant) = each(("0520,Tweed,white,60,19\n", "0520,Tweed,rust,35,19\n"), ("", ""))
+    expect save_and_check(names_shifted.replace("0520,Tweed,white,60,6.25\n", saved)).exit_code == 1
+    expect read_file(repaired) == eight_products.replace("0520,Tweed,rust,35,18.75\n", meant)
+  })
+}
+
+test "a product whose code and name went as the rest slid up is deleted, and named" with scenarios {
+  with_stock(() => {
+    expect save_and_check(eight_products) == all_clear
+    alarm = save_and_check("""
+      code,fabric,colour,metres,price
+      0110,Linen,navy,40,12.25
+      0230,Silk,ivory,15,31.75
+      0470,Velvet,blue,90,9.45
+      0520,Tweed,plum,22,24.95
+      0680,Poplin,rust,35,18.75
+      0750,Satin,white,60,6.25
+      0890,Canvas,gold,18,14.45
+      ,,sage,75,8.95
+
+      """)
+    expect read_file(repaired) == eight_products.replace("0340,Denim,blue,90,9.45\n", "")
+    for told in [alarm.stdout, read_file(report) else ""] {
+      expect told.contains("deleted:\n    0340, Denim\n")
+    }
+  })
+}
+
 const numbered_saves: List<Text> = [
   """
     no,code,fabric,colour,metres,price
