@@ -5,6 +5,8 @@
 1. A cell like 1,250 can be read with either decimal mark, and each cell is judged by itself. So a
    damaged 1.250 that's retyped as 1250 is taken for a new format, and goes back. Should the owner
    say which mark the table uses?
+2. The copy can't add a row. So if codes and names slide down into a nameless row, and no further,
+   a blank one is lost and a total takes the gap's place. Should the copy be allowed to add one?
 
 ## Rules that must always hold
 1. Adding, deleting and sorting whole rows never raises an alarm, with line numbers or without.
@@ -18,6 +20,7 @@
    spilled into.
 8. Changing only how a damaged number is shown never ends its repair, apart from the limit that
    README.md gives.
+9. Shifting codes and names together never loses a product, or gives its later edits to another.
 
 ## Other rules
 - The table is CSV, with commas, semicolons, tabs or bars. Workbooks (.xlsx, .ods) are refused with
@@ -41,6 +44,11 @@
 - A product is known by its first two columns, apart from line numbers. If both were in a sort, the
   copy keeps the new order, and the columns that were left out are repaired. That takes four changed
   cells. Otherwise the columns that moved go back.
+- If both were shifted, the copy follows them too, and the other columns are repaired. The gap is
+  left out until a product is typed there. It takes both ends of the slide, or one and three moved
+  values, counted over all those columns. So even one note goes back, unless it was the deleted
+  product's and no other column stayed.
+- If the codes and names slide up, the explanation names every product that went in that save.
 - A shift takes three moved values and a gap or a spill into a new row, or one value with both. A
   deleted row may stand for the gap, if the shift runs to the bottom of the table. Values that are
   all the same need a cell between them that it emptied.
@@ -80,8 +88,8 @@
   So is a save that clears a damaged cell, if the very next has that cell back, whatever else is in
   its row. Otherwise what's deleted or cleared is forgotten, as it is if that save raised an alarm.
 - A new, blank or spilled row is a product as soon as it has a value that no accident explains, even
-  one that's typed over a spilled cell. A product that's typed into a spilled row may keep a spilled
-  value without being listed.
+  one that's typed over a spilled cell. Each value that it keeps from a gap or a spill is listed, by
+  its address in the save that showed the product.
 - A row that an accident added, such as one that cells spilled into, is left out of the copy if the
   repair leaves it empty. A row that was blank before the accident stays.
 - The copy keeps the table's separator, quoting, line endings and encoding (UTF-8, or else

@@ -4,7 +4,7 @@ with the last, explains any likely accident, and keeps a repaired copy beside th
 on. It recognizes:
 
 - a column, part of one or several, sorted without the rest of the rows
-- cells shifted down or up
+- cells shifted down or up, even the codes and names
 - one value dragged over many
 - codes stripped of their leading zeros, or long ones shortened to the likes of 5.01234E+12
 
@@ -62,13 +62,22 @@ as does undoing the accident or retyping its cells.
   has neither, it counts as a new product and stays as saved. If drags have made two rows alike, and
   one is then edited, moved or deleted, each may get the other's old values.
 - With only two columns, a shift of one and a deleted row can look just like a shift of the other.
-- After a shift of the codes and names together, take the repair before doing other work on those
-  rows, or that work may go to a neighboring product in the copy.
+- A product is known by its first two columns, apart from line numbers. If those are shifted
+  together, each product gets its other cells back, and later work goes with the code and name that
+  it was done beside. A product that's typed into the gap stays as saved, and its other cells are
+  listed to be checked. One whose code and name went counts as deleted, and is named.
+- If they slide down into a row with no code or name, and no further, the copy loses that row if it
+  was blank, and otherwise has it in the gap's place. A gap that has a line number keeps it.
+- Work in the same save as such a shift can hide it, if it's in the last two or three products. If
+  just one other column shows the shift, and a product is typed into the gap in that save, an edit
+  just above it or in the last row may be taken for that product's value, and listed as that.
 - A damaged cell that still shows the same number hasn't been edited. £, $ or € before or after it,
   marks between thousands and zeros after the decimal mark may all come or go. But a whole number
   that gains or loses a mark and three zeros, as from 2 to 2,000, counts as edited.
 - The copy gets each old value as it was written. So it can mix formats, with 12.25 in a cell that
   was repaired and £9.45 in one that wasn't damaged.
+- The separator is guessed. It may be guessed wrong in a table of semicolons, tabs or bars, if the
+  title, a heading and the values all have commas in them.
 - If a save is cut short, or damaged rows are cut out, or damaged cells are cleared, the very next
   save has to bring them back. After that they're forgotten.
 

@@ -47,6 +47,7 @@ pub fn Desk.next_product(edit self) -> List<Text> {
     "{@rng.between(10, 40)}",
   ]
 
+  if @headings.last() == "note" { return cells[..@headings.size - 1] + [Text()] }
   copy cells[..@headings.size]
 }
 
@@ -54,7 +55,7 @@ pub fn Desk.any_column(edit self) -> Size { @rng.below(@headings.size) }
 
 // In a column of few values, a slip may change too few cells to tell from edits.
 pub fn Desk.varied_column(edit self) -> Size {
-  [code, fabric, price][@rng.below(if @headings.size > price { 3 } else { 2 })]
+  [code, fabric, price][@rng.below(if @headings.has("price") { 3 } else { 2 })]
 }
 
 // Much of the work is done at the ends of the table and near `focus`, where it can meet the slip.

@@ -1,10 +1,11 @@
 // Lays two saves side by side, a column at a time, and asks each detector about them.
 import ./drags
-import ./evidence { Added, Cell, Column, Deleted, Finding, rows_of }
+import ./evidence { Added, Cell, Column, Deleted, Finding, rows_of, size }
 import ./order
 import ./rows { Pairing }
 import ./sheet { Place, Sheet }
 import ./shifts
+import ./slides
 import ./sorts
 import ./zeros
 
@@ -16,7 +17,7 @@ pub fn accidents(
   undone: Set<Place>,
 ) -> List<Finding> {
   columns = changed_columns(before, after, pairing, undone)
-  var findings = in_columns(columns, before, pairing)
+  var findings = in_columns(columns, before, after, pairing)
 
   // A shift or a sort can put most of an earlier one's cells back, and misplace others. That only
   // shows if the cells that went back count as moved.
@@ -24,8 +25,14 @@ pub fn accidents(
     .intersection(Set.of(undone.map(place => place.column)))
   if partly_undone.is_empty() { return findings }
   blamed = Set.of(findings.flat_map(finding => finding.places()))
-  for finding in in_columns(changed_columns(before, after, pairing, Set()), before, pairing) {
-    if not partly_undone.has(finding.column) or finding.slip is not (:shifted(_) | :sorted) {
+  for finding in in_columns(
+    changed_columns(before, after, pairing, Set()),
+    before,
+    after,
+    pairing,
+  ) {
+    if not partly_undone.has(finding.column)
+        or not (finding.slip.is_shift() or finding.slip is :sorted) {
       continue
     }
 
@@ -40,7 +47,7 @@ pub fn accidents(
   findings
 }
 
-fn in_columns(columns: [Column], before: Sheet, pairing: Pairing) -> List<Finding> {
+fn in_columns(columns: [Column], before: Sheet, after: Sheet, pairing: Pairing) -> List<Finding> {
   if columns.is_empty() { return [] }
   is_sorted_first = were_rows_sorted_first(before, pairing)
   sorted = columns.map(column => {
@@ -60,7 +67,42 @@ fn in_columns(columns: [Column], before: Sheet, pairing: Pairing) -> List<Findin
     findings.extend(if weight(found_after_sort) > weight(found) { found_after_sort } else { found })
   }
 
-  columns.flat_map(column => with_moved_along(column, columns, findings))
+  findings = columns.flat_map(column => with_moved_along(column, columns, findings))
+  var slid = slides.find(before, after, pairing, columns)
+  if is_sorted_first {
+    slid_after_sort =
+      slides.find(before, after, pairing, columns.map(column => column.in_new_order()))
+    if size(slid_after_sort) > size(slid) { slid = slid_after_sort }
+  }
+
+  with_slides(slid, columns, findings)
+}
+
+// Slides take the place of the other findings in their columns, if they explain as much. Judged
+// together, several columns can tell an edit from a moved value, so they may blame a cell fewer.
+fn with_slides(slid: [Finding], columns: [Column], findings: [Finding]) -> List<Finding> {
+  slid_columns = Set.of(slid.map(finding => finding.column))
+  others = findings.filter(finding => not slid_columns.has(finding.column))
+  moves = findings.filter(finding => slid_columns.has(finding.column) and finding.slip.is_move())
+  is_last_resort = moves.all(finding => finding.slip is :scrambled)
+  slack = if slid_columns.size > 1 or is_last_resort { slid_columns.size } else { 0 }
+
+  // A slide up with a product typed in the gap moves the values in a ring, as a reordering does.
+  is_up = slid.all(finding => finding.slip is :names_shifted(false))
+  if size(slid) + slack <= (if is_up { weight(moves) } else { size(moves) }) {
+    return copy findings
+  }
+
+  found = slid_columns.keys().flat_map(index => {
+    own = slid.filter(finding => finding.column == index)
+    if columns.first_where(column => column.index == index) is some(column) {
+      with_overwriting(column, own)
+    } else {
+      own
+    }
+  })
+
+  (others + found).sorted_by(finding => finding.column)
 }
 
 // Returns this column's findings. It may have too few values to show a reordering by itself, and
@@ -75,7 +117,7 @@ fn with_moved_along(column: Column, columns: [Column], findings: [Finding]) -> L
   })
 
   best = readings.max_by(finding => finding.rows.size) else return own
-  if best.rows.size > own.sum(finding => finding.rows.size) { in_column(column, best) } else { own }
+  if best.rows.size > size(own) { in_column(column, best) } else { own }
 }
 
 // How much some findings explain. Calling a column scrambled is a last resort.
@@ -85,7 +127,6 @@ fn weight(findings: [Finding]) -> Int {
 
 // The column's cells are in the order that they're supposed to have had at the accident.
 fn in_column(column: Column, by_sort: Finding?) -> List<Finding> {
-  cells = column.cells
   var findings = shifts.find(column)
   if by_sort is some(sort) and outweighs(sort, findings, column) {
     // The new products that the other reading doubts are worth checking too.
@@ -97,6 +138,13 @@ fn in_column(column: Column, by_sort: Finding?) -> List<Finding> {
     findings.push(finding)
   }
 
+  with_overwriting(column, findings)
+}
+
+// Adds the slips that overwrite values to those that moved them.
+fn with_overwriting(column: Column, take findings: List<Finding>) -> List<Finding> {
+  cells = column.cells
+
   // Codes that were shortened may now be all alike, as if one had been dragged.
   shortened = zeros.find_shortened(column.index, excused(cells, findings))
   if shortened is some(finding) { findings.push(finding) }
@@ -106,7 +154,7 @@ fn in_column(column: Column, by_sort: Finding?) -> List<Finding> {
   if stripped is some(finding) { findings.push(finding) }
 
   // A value that was typed just before its column moved has gone to the wrong row with the rest.
-  if findings.first()?.slip is some(:sorted | :carried | :scrambled | :shifted(_)) {
+  if findings.first() is some(first) and first.slip.is_move() {
     unexplained = rows_of(excused(cells, findings).filter(cell => cell.is_changed()))
     findings[0].unexplained = unexplained.sorted()
   }

@@ -42,10 +42,15 @@ pub type Slip =
   | shifted(rows_down: Int)
   | dragged(Text)
   | zeros_lost
-  | left_behind  // The rows were sorted without it.
-  | digits_lost  // Long codes were written with an exponent.
+  | left_behind                   // The rows were sorted without it.
+  | digits_lost                   // Long codes were written with an exponent.
+  | names_shifted(is_down: Bool)  // The codes and names slid past it.
 
 pub fn Slip.is_reordering(self) -> Bool { self is :sorted | :carried | :scrambled | :left_behind }
+
+pub fn Slip.is_shift(self) -> Bool { self is :shifted(_) | :names_shifted(_) }
+
+pub fn Slip.is_move(self) -> Bool { @is_reordering() or @is_shift() }
 
 // An accident in one column, and the rows of the new save whose cells are blamed on it.
 // `unexplained` has the rows whose cells also changed, but don't fit it. `new_rows` are products
@@ -61,3 +66,6 @@ pub data Finding {
 pub fn Finding.places(self) -> List<Place> { @rows.map(row => Place { row, column: @column }) }
 
 pub fn rows_of(cells: [Cell]) -> List<Size> { cells.map(cell => cell.row) }
+
+// How many cells these findings blame.
+pub fn size(findings: [Finding]) -> Int { findings.sum(finding => finding.rows.size) }

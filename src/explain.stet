@@ -45,6 +45,18 @@ pub fn accidents(
       add_list(edit text, accident.taken_out, max_cells, value => shown(value))
     }
 
+    if not accident.kept_cells.is_empty() {
+      text.add("  These products were typed beside values that it left there. Please check them:\n")
+      add_list(edit text, accident.kept_cells, max_cells, cell => {
+        "{labeled(cell.place, cell.label)} has {shown(cell.now)}"
+      })
+    }
+
+    if not accident.gone.is_empty() {
+      text.add("  These products went in that save, and count as deleted:\n")
+      add_list(edit text, accident.gone, max_cells, name => printable(name))
+    }
+
     text.add("\n")
   }
 
@@ -87,6 +99,10 @@ fn what_happened(accident: Accident) -> Text {
       (cause, way) = if distance > 0 { ("inserted", "down") } else { ("deleted", "up") }
       "It looks as if cells were {cause} in {column} alone, so that those in {rows} slid {way} by "
         + "{distance.abs().with_noun("row", "rows")}."
+    }
+    :names_shifted(is_down) => {
+      way = if is_down { "down" } else { "up" }
+      "It looks as if the codes and names were shifted {way} without {column}, {misplaced}."
     }
     :dragged(value) => "It looks as if {shown(value)} was dragged over {rows} of {column}."
     :zeros_lost =>

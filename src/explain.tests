@@ -63,6 +63,8 @@ test "each kind of accident has its own words" {
     == "It looks as if \"Silk\" was dragged over rows 4 to 7 of column B (fabric)."
   expect summary(shifted(stock(), [price], 3, 1)).ends_with("in rows 4 to 10 slid down by 1 row.")
   expect summary(shifted(stock(), [price], 3, -2)).contains("cells were deleted in column D")
+  expect summary(shifted(stock(), [code, fabric], 3, 1))
+    .contains("the codes and names were shifted down without column C (colour)")
   expect summary(zeros_stripped(stock())).contains("column A (code) were read as numbers")
   expect summary(part_sorted(stock(), [code, fabric, colour, price], 1, 8))
     .contains("the rows were sorted without column E (metres)")

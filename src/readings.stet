@@ -4,16 +4,39 @@ import ./evidence { Cell, Finding }
 import ./rows { Pairing }
 import ./sheet { Place, Sheet }
 
+// Moving three notes changes this many cells.
+const few_cells = 6
+
 pub fn likeliest(before: Sheet, after: Sheet, numbering: [Size]) -> Pairing {
   pairing = simplest(before, after, numbering)
-  by_names(before, after, pairing) else pairing
+  by_shifted_names(before, after, pairing) else by_names(before, after, pairing) else pairing
 }
 
-// People know a product by its first two cells, such as a code and a name, and their later work
-// goes by those. So if both were in a sort, it's the other columns that are beside the wrong ones.
+// People's later work goes by a product's code and name. So if both were shifted, it's the other
+// columns that are beside the wrong ones, and however many those are, it was one slip.
+fn by_shifted_names(before: Sheet, after: Sheet, pairing: Pairing) -> Pairing? {
+  names = pairing.name_columns()
+  could_differ =
+    pairing.rows.has(none) or names.any(column => has_changed(before, after, pairing, column))
+  if pairing.product_columns().size == names.size or not could_differ { return none }
+  other = rows.pair_by_names(before, after, pairing)
+  if other == pairing or 2 * other.kept_names(before, after) <= other.kept_rows().size {
+    return none
+  }
+
+  findings = detect.accidents(before, after, other, Set())
+  shifts = findings.filter(finding => finding.slip.is_shift())
+  if shifts.is_empty() or shifts.any(finding => names.has(finding.column)) { return none }
+  (total, accidents, _) = effort(before, after, other, findings)
+  extra = max(shifts.count(finding => finding.slip is :shifted(_)) - 1, 0)
+  needed = total - cost_of_accidents(accidents) + cost_of_accidents(accidents - extra)
+  if needed <= cost(before, after, pairing) { other } else { none }
+}
+
+// Likewise if both were in a sort, it's the other columns that are beside the wrong ones.
 fn by_names(before: Sheet, after: Sheet, pairing: Pairing) -> Pairing? {
   columns = pairing.product_columns()
-  names = columns.first_items(2)
+  names = pairing.name_columns()
   if not names.all(column => has_changed(before, after, pairing, column)) { return none }
   findings = detect.accidents(before, after, pairing, Set())
   moved = findings
@@ -51,7 +74,12 @@ fn simplest(before: Sheet, after: Sheet, numbering: [Size]) -> Pairing {
   var least = effort(before, after, best, plain_findings)
   for rival in pairings.rivals {
     findings = detect.accidents(before, after, rival, Set())
-    if not findings.any(finding => finding.slip is :sorted | :scrambled | :shifted(_)) { continue }
+    if not findings.any(
+      finding => finding.slip is :sorted | :scrambled or finding.slip.is_shift()
+    ) {
+      continue
+    }
+
     needed = effort(before, after, rival, findings)
 
     // If they agree on what slipped, the rival is better at telling look-alike rows apart.
@@ -106,19 +134,26 @@ fn effort(before: Sheet, after: Sheet, pairing: Pairing, findings: [Finding]) ->
     }
   }
 
-  // Rows that were next to each other can be deleted at a stroke.
+  // Rows that were next to each other can be deleted at a stroke. Blank ones at the bottom, as
+  // where a repair has emptied a spill, may just not have been saved.
   kept = Set.of(pairing.kept_rows())
   var deletions = 0
-  for row in 0..before.rows.size {
+  last = before.rows.find_last_where(cells => cells.any(text => text != "")) else -1
+  for row in 0..=last {
     if not kept.has(row) and (row == 0 or kept.has(row - 1)) { deletions += 1 }
   }
 
-  // Calling a column scrambled is a last resort. A few notes that went along with a sort are free.
-  accidents = findings.sum(finding => match finding.slip {
-    :scrambled => 2
-    :carried if findings.any(other => other.rows.size > 2 * finding.rows.size) => 0
-    else => 1
-  })
+  most_rows = findings.map(finding => finding.rows.size).max() else 0
+
+  // Calling a column scrambled is a last resort. A few notes that went along with a sort are free,
+  // and the names slide past all their columns at once.
+  accidents = Int(findings.any(finding => finding.slip is :names_shifted(_)))
+    + findings.sum(finding => match finding.slip {
+      :scrambled => 2
+      :names_shifted(_) => 0
+      :carried if finding.rows.size <= few_cells and 2 * finding.rows.size < most_rows => 0
+      else => 1
+    })
 
   (cost_of_accidents(accidents) + edits + additions + deletions, accidents, edits)
 }

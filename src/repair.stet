@@ -22,6 +22,9 @@ pub data Accident {
   new_cells: List<NewCell> = [],
   // If new cells may have moved, these are the values that the repair takes out of the column.
   taken_out: List<Text> = [],
+  // The products that count as deleted, since their codes and names went as the others slid.
+  gone: List<Text> = [],
+  kept_cells: List<KeptCell> = [],
 }
 
 // A save that couldn't be recorded is compared again, at a later time and perhaps with more in it.
@@ -34,6 +37,10 @@ pub data Doubt { row: Size, was: Text, now: Text, label: Text = "" }
 
 // A cell of a product that was added along with an accident. No save shows what was typed in it.
 pub data NewCell { row: Size, label: Text, now: Text }
+
+// A value that an accident left in a gap or a spill, where a product was then typed. The place is
+// that of the save which showed the product.
+pub data KeptCell { place: Place, label: Text, now: Text }
 
 // What a cell held just before an accident, and whether its row was one of the table's own then.
 pub data Loss { accident: Int, value: Text, is_own_row: Bool = false }
@@ -137,7 +144,12 @@ pub fn Repair.following(self, before: Sheet, after: Sheet, seen: Moment) -> Repa
 
   pairing = @pairing(before, after)
   var next = @with_blame(before, after, pairing, seen)
+  strays = next.strays(after)
   next.losses = @without_products(before, after, pairing, take next.losses)
+  if not strays.is_empty() and not before.differs_by_whole_rows(after) {
+    next.list_kept_cells(strays, after, pairing)
+  }
+
   next.close_settled(after)
   next
 }
@@ -192,6 +204,26 @@ fn Repair.with_blame(self, before: Sheet, after: Sheet, pairing: Pairing, seen: 
   }
 
   next
+}
+
+// The cells that have a value where there should be none, and the accident that left it in each.
+fn Repair.strays(self, latest: Sheet) -> List<(Place, Int)> {
+  @losses.filter_map((place, losses) => {
+    is_stray = losses[0].value.is_empty() and not latest.at(place).is_empty()
+    if is_stray { (place, losses[losses.size - 1].accident) } else { none }
+  })
+}
+
+// Those that are no longer blamed are a new product's now, and a person has to check them.
+fn Repair.list_kept_cells(edit self, strays: [(Place, Int)], latest: Sheet, pairing: Pairing) {
+  kept = strays.filter(((place, _)) => not @losses.has(place))
+  for edit accident in @accidents {
+    for (place, number) in kept {
+      if number != accident.number { continue }
+      label = latest.label(place, pairing.numbering)
+      accident.kept_cells.push(KeptCell { place, label, now: latest.at(place) })
+    }
+  }
 }
 
 // A row that had no cells of its own, and now has one that no accident explains, is a new product.
@@ -437,10 +469,22 @@ fn Repair.pairing(self, before: Sheet, after: Sheet) -> Pairing {
   like_copy = formats.as_in(repaired, after)
   by_copy = readings.likeliest(repaired, like_copy, numbering)
   is_by_copy = by_copy != direct
-    and by_copy.agreement(repaired, like_copy) > direct.agreement(before, like_last)
+    and (by_copy.agreement(repaired, like_copy) > direct.agreement(before, like_last)
+      // Codes and names may have been shifted one save apart.
+      or by_copy.kept_names(repaired, like_copy) > direct.kept_names(before, like_last))
     // One column's shift after another's also looks like the copy with a third one shifted.
     and readings.cost(repaired, like_copy, by_copy) <= readings.cost(before, like_last, direct)
-  if is_by_copy { by_copy } else { direct }
+  if not is_by_copy { return direct }
+
+  // The copy has nothing in the spilled rows, so only the last save can say which those are.
+  spills = @spills().filter(row => repaired.filled_cells(row) == 0)
+  var pairing = by_copy
+  for row, edit origin in pairing.rows {
+    if origin is some(from) and not spills.has(from) { continue }
+    origin = if direct.rows[row] is some(from) and spills.has(from) { from } else { none }
+  }
+
+  pairing
 }
 
 // The cells that have gone back to what they held before an accident, along with most of that
@@ -575,7 +619,31 @@ fn describe(
     }),
     new_cells,
     taken_out: if has_moved_values { taken_out(finding, before, after, pairing) } else { [] },
+    gone: gone_products(finding, before, after, pairing),
   }
+}
+
+// A column that has shifted down from a deleted row is also what names that slid up would leave.
+fn gone_products(finding: Finding, before: Sheet, after: Sheet, pairing: Pairing) -> List<Text> {
+  if not finding.slip.is_shift() { return [] }
+  old_columns = pairing.product_columns().filter_map(column => pairing.columns[column])
+  kept = Set.of(pairing.kept_rows())
+  deleted = List
+    .filled_by(before.rows.size, row => row)
+    .filter(row => not kept.has(row) and before.has_any(row, old_columns))
+  if finding.slip is :shifted(distance) {
+    top = after.cell(finding.rows.min() else panic("a finding has rows"), finding.column)
+    old_column = pairing.columns[finding.column] else panic("only an old column can be damaged")
+    if distance < 0 or not deleted.any(row => before.cell(row, old_column) == top) { return [] }
+  }
+
+  deleted.map(row => {
+    old_columns
+      .map(column => before.cell(row, column))
+      .filter(text => text != "")
+      .first_items(2)
+      .join(", ")
+  })
 }
 
 // The values in the blamed cells that none of them gets back.

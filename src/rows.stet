@@ -14,6 +14,9 @@ pub fn Pairing.product_columns(self) -> List<Size> {
   indexes(@columns.size).filter(column => not @numbering.has(column))
 }
 
+// People know a product by its first two cells, such as a code and a name.
+pub fn Pairing.name_columns(self) -> List<Size> { copy @product_columns().first_items(2) }
+
 // How many cells a row of the new save has filled in, apart from its line number.
 pub fn Pairing.filled_cells(self, after: Sheet, row: Size) -> Int {
   after.filled_cells(row) - @numbering.count(column => not after.cell(row, column).is_empty())
@@ -59,6 +62,14 @@ pub fn Pairing.agreement(self, before: Sheet, after: Sheet) -> Int {
   })
 }
 
+// How many rows have the code and the name that they had, if this pairing is right.
+pub fn Pairing.kept_names(self, before: Sheet, after: Sheet) -> Int {
+  names = @name_columns()
+  indexes(@rows.size).count(row => names.all(column => {
+    @origin(Place { row, column }) is some(origin) and before.at(origin) == after.cell(row, column)
+  }))
+}
+
 // The likeliest pairing, going by how alike the rows are. Adding or deleting rows along with a slip
 // can mislead it, and so can a sort of several columns. So each of its rivals supposes that one
 // column or one block of them has slipped, and goes by the rest.
@@ -100,6 +111,51 @@ pub fn pair(before: Sheet, after: Sheet, numbering: [Size] = []) -> Pairings {
 
   Pairings { plain, rivals }
 }
+
+// Pairs each row with the one whose code and name it has. Rows that have neither go by their
+// neighbors. Any that are left are as in `other`, such as one whose code and name were both
+// retyped.
+pub fn pair_by_names(before: Sheet, after: Sheet, other: Pairing) -> Pairing {
+  var compared: List<Size?> = List.filled(other.columns.size, none)
+  for column in other.name_columns() { compared[column] = other.columns[column] }
+  var matcher = Matcher.new(before, after, compared)
+  matcher.pair_equal_keys(matcher.before, matcher.after)
+  matcher.pair_edited_rows()
+  old_nameless = Set.of(indexes(before.rows.size).filter(row => is_blank(matcher.before[row])))
+  new_nameless = Set.of(indexes(after.rows.size).filter(row => is_blank(matcher.after[row])))
+  for from in old_nameless { matcher.is_taken[from] = false }
+  for to in new_nameless { matcher.origins[to] = none }
+
+  // The names can slide into the rows below the last of them, such as a total, but not past those.
+  for up in 1..=min(before.rows.size, after.rows.size) {
+    pair = Pair { from: before.rows.size - up, to: after.rows.size - up }
+    if not new_nameless.has(pair.to) or before.rows[pair.from] != after.rows[pair.to] { break }
+    matcher.join(pair)
+  }
+
+  matcher.pair_by_neighbors()
+  for to, origin in other.rows {
+    from = origin else continue
+    is_in_line = [-1, 1].any(
+      step => matcher.origins.get(to + step) is some(some(beside)) and beside == from + step
+    )
+    if old_nameless.has(from) == new_nameless.has(to) and (is_in_line or old_nameless.has(from)) {
+      matcher.join(Pair { from, to })
+    }
+  }
+
+  // If they've slid into one that had cells of its own, the gap is the only row left for those.
+  homeless = old_nameless.keys()
+    .filter(row => not matcher.is_taken[row] and before.filled_cells(row) > other.numbering.size)
+  gaps = new_nameless.keys().filter(row => matcher.origins[row] is none)
+  for at in 0..min(homeless.size, gaps.size) {
+    matcher.join(Pair { from: homeless[at], to: gaps[at] })
+  }
+
+  Pairing { ..other, rows: matcher.origins }
+}
+
+fn is_blank(codes: Codes) -> Bool { codes.all(code => code == blank) }
 
 // A row's cells in the columns that both saves have. Values that are loosely equal have one number.
 type Codes = List<Int>
@@ -327,7 +383,7 @@ fn Matcher.label_column(self) -> Size? {
 }
 
 // Pairs a row with the one that stood beside its neighbor, if they're alike, if that neighbor was
-// dragged over it, or if it was blank.
+// dragged over it, or if only its blank cells have changed.
 fn Matcher.pair_by_neighbors(edit self) {
   for to in 1..@after.size {
     if @origins[to - 1] is some(above) and above + 1 < @before.size {
@@ -348,8 +404,12 @@ fn Matcher.join_beside(edit self, pair: Pair, neighbor: Size) {
     code == @before[pair.from][column] or code == @after[neighbor][column]
   })
 
-  was_blank = @before[pair.from].all(code => code == blank)
-  if is_dragged_over or was_blank or @are_alike(pair) { @join(pair) }
+  is_filled_in = indexes(@width).all(column => {
+    code = @before[pair.from][column]
+    code == blank or code == @after[pair.to][column]
+  })
+
+  if is_dragged_over or is_filled_in or @are_alike(pair) { @join(pair) }
 }
 
 // In how many columns the paired rows differ.

@@ -7,7 +7,7 @@ import ./values
 const short_distance = 10
 
 // How a cell looks if the column is supposed to have shifted by some distance.
-type Sign =
+pub type Sign =
   | moved        // It has the value from that far away.
   | spilled      // The same, but in a new row that has little else in it.
   | moved_blank  // It was emptied, and the cell that far away was blank.
@@ -19,8 +19,8 @@ type Sign =
   | passed_on    // It's a new product's, and has the value from that far away.
   | hidden       // Its row was deleted or is new, and it may have been the gap.
 
-// A deleted row has no cell.
-data Clue { cell: Cell?, sign: Sign }
+// A deleted row has no cell. It's a guess if the value can only have been a new product's.
+pub data Clue { cell: Cell?, sign: Sign, is_guess: Bool = false }
 
 // The rows that may have been in the table when it shifted. No save shows whether a product was
 // added or deleted before that or after it.
@@ -83,6 +83,27 @@ pub fn find(column: Column) -> List<Finding> {
   findings
 }
 
+// How each of the column's old cells looks, in their order, if it's shifted by this distance.
+pub fn clues_of_cells(column: Column, distance: Int) -> List<Clue> {
+  lines = lines_of(column)
+  track = Track.new(if distance > 0 { lines } else { lines.reversed() })
+  added = Set.of(column.added.map(row => row.cell.row))
+  var found = clues(track, column, distance.abs())
+    .filter(clue => clue.cell is some(cell) and not added.has(cell.row))
+  if distance < 0 { found.reverse() }
+
+  // A blank too can have come from a deleted row that may have been anywhere.
+  if column.deleted.any(row => row.above is none and row.was.is_empty()) {
+    for edit clue in found {
+      if clue.cell?.now != "" { continue }
+      if clue.sign is :emptied { clue.sign = :moved_blank }
+      if clue.sign is :against { clue.sign = :unsure }
+    }
+  }
+
+  found
+}
+
 fn lines_of(column: Column) -> List<Line> {
   var below = Map<Size?, List<Line>>(), past_end = List<Line>()
   for row in column.deleted {
@@ -116,7 +137,7 @@ fn lines_of(column: Column) -> List<Line> {
 }
 
 // A distance is positive for a shift down. The shortest come first.
-fn likely_distances(column: Column) -> List<Int> {
+pub fn likely_distances(column: Column) -> List<Int> {
   cells = column.cells
   var distances = List<Int>(), old_positions = Map<Text, Int>(), votes = Map<Int, Int>()
   for distance in 1..=short_distance { distances.extend([distance, -distance]) }
@@ -157,7 +178,8 @@ fn clues(track: Track, column: Column, distance: Int) -> List<Clue> {
     fits_surely = line.now == (track.lines.get(farthest)?.was else "")
     var fits = fits_surely or track.had(line.now, farthest + 1, nearest)
     while sliding.first() is some(source) and source < farthest { _ = sliding.pop_front() }
-    if not fits and sliding.first() is some(source) and source <= nearest {
+    is_guess = not fits and sliding.first() is some(source) and source <= nearest
+    if is_guess {
       fits = true
       if not line.is_doubtful() and not line.now.is_empty() { _ = sliding.pop_front() }
     }
@@ -167,7 +189,7 @@ fn clues(track: Track, column: Column, distance: Int) -> List<Clue> {
         certain.push(at)
         is_from_anywhere = not line.now.is_empty() and unplaced.has(line.now)
         sign = sign_of(line, fits or is_from_anywhere, fits_surely)
-        found.push(Clue { cell, sign })
+        found.push(Clue { cell, sign, is_guess })
         is_moving = sign is :moved
       }
       :past_end(cell, is_sparse) => {

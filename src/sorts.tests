@@ -224,7 +224,7 @@ test "any columns that are sorted without the rest give back the same products" 
 }
 
 test "a sort of most columns isn't taken for a slip of the last one and a few edits" {
-  check_block_sort(each(324, 1413, 10617, 524346))
+  check_block_sort(each(324, 1413, 10617, 524346, 635891153))
 }
 
 test "a small table's column that's sorted under a title goes back" {

@@ -69,3 +69,20 @@ awk -F, -v OFS=, 'NR == 2 { price = $5 } NR > 2 && NR < 50000 { $5 = price } 1' 
 check 1
 test "$(grep -c Accident out)" = 1
 edit < meant.csv | cmp - stock.repaired.csv
+
+# The repair is taken. Then the codes and names slide down, and a product is typed into the gap as
+# the prices are shown as money.
+cp stock.repaired.csv meant.csv
+cut -d, -f2- meant.csv > stock.csv
+cp stock.csv meant.csv
+check 0
+awk -F, -v OFS=, 'NR > 2 { own = $1 OFS $2; print (NR == 3 ? OFS : above), $3, $4; above = own; next }
+  1; END { print above, "", "" }' meant.csv > damaged
+cp damaged stock.csv
+check 1
+cmp meant.csv stock.repaired.csv
+sed '3s/^,/9999999,felt/; 4,$s/,\([0-9.]*[0-9]\)$/,$\1/' damaged > stock.csv
+check 1
+sed -n 3p stock.csv > typed
+sed '2r typed' meant.csv | tr -d '$' > wanted
+tr -d '$' < stock.repaired.csv | cmp - wanted
