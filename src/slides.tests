@@ -111,7 +111,10 @@ test "a slide loses no product, and later work stays with the name that it was d
     desk.expect_saved(edit day)
     if new_row is some(row) { expect_listed(day, row) }
     if turn == 0 {
-      expect gone.all(row => report(day).contains("{row.cells[code]}, {row.cells[fabric]}\n"))
+      // One column that's in order can look sorted, with a product deleted and another added.
+      could_be_sort = new_row is not none and day.slips() is [(:sorted, _)]
+      expect could_be_sort
+        or gone.all(row => report(day).contains("{row.cells[code]}, {row.cells[fabric]}\n"))
     } else {
       expect day.repair.alarms == alarms
     }
