@@ -134,8 +134,18 @@ pub fn pair_by_names(before: Sheet, after: Sheet, other: Pairing) -> Pairing {
   }
 
   matcher.pair_by_neighbors()
+
+  // Unknown names just above a slide are new products', which slid into the place of some that
+  // went.
+  var above_slides = Set<Size>(), is_sliding = false
+  for to in indexes(after.rows.size).reversed() {
+    if matcher.origins[to] is not none { is_sliding = matcher.origins[to] != other.rows[to] }
+    if is_sliding and not new_nameless.has(to) { above_slides.add(to) }
+  }
+
   for to, origin in other.rows {
     from = origin else continue
+    if above_slides.has(to) { continue }
     is_in_line = [-1, 1].any(
       step => matcher.origins.get(to + step) is some(some(beside)) and beside == from + step
     )

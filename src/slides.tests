@@ -133,6 +133,15 @@ test "a slide among other work in the same save gives each product its own cells
   seed: Seed,
 ) {
   set_time_limit(120s)
+  expect_slide_among_work(seed)
+}
+
+test "products that are added in the same save, just below names that went, aren't lost" {
+  expect_slide_among_work(2200586929)
+  expect_slide_among_work(4219)
+}
+
+fn expect_slide_among_work(seed: Seed) {
   var desk = any_desk(seed)
   before = desk.sheet()
   (at, distance) = (desk.rng.below(12), [1, 1, 2, 3, -1, -2][desk.rng.below(6)])
