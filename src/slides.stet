@@ -184,10 +184,6 @@ fn Slide.above(self) -> Reach {
   Reach { top: @reach(@stretch).top, bottom: @reach(@span).top + @distance.abs() - 1 }
 }
 
-fn Slide.has_last(self, part: [Verdict]) -> Bool {
-  part.any(verdict => verdict.at == @cells().size - 1)
-}
-
 fn Slide.is_of_notes(self) -> Bool { @strips.all(strip => strip.has_moved_notes(@span)) }
 
 fn Slide.filled(self) -> List<Cell> {
@@ -248,7 +244,7 @@ fn Scene.is_shown(self, slide: Slide, gap: Gap) -> Bool {
     return has_start or is_lower or (is_down and (is_wide or is_long))
   }
 
-  is_at_bottom = slide.has_last(slide.stretch)
+  is_at_bottom = slide.stretch.any(verdict => verdict.at == slide.cells().size - 1)
   if slide.is_of_notes() and has_start and is_at_bottom {
     (above, deleted) = (slide.above(), slide.strips[0].column.deleted)
     if is_down and not gap.is_unseen() { return true }
@@ -261,7 +257,7 @@ fn Scene.is_shown(self, slide: Slide, gap: Gap) -> Bool {
     return (is_down or is_lower) and is_wide and is_long and (is_at_bottom or slide.strips.size > 1)
   }
 
-  slide.has_last(slide.span) or (is_wide and (is_long or is_at_bottom))
+  is_at_bottom or (is_wide and is_long)
 }
 
 // Names that slide down leave the last product with blanks. Those that slide up leave the first

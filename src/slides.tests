@@ -355,6 +355,18 @@ test "a total below a blank row stays where it is when the names slide into that
   expect saves([before, after]).repaired() == row_deleted(before, 11)
 }
 
+test "a slide up with a product in the gap is found where only a few colours show it" {
+  before = sheet_of(
+    """
+      code,fabric,colour,unit / 1A,Linen,navy,m / 2B,Silk,white,m / 3C,Denim,white,m
+      / 4D,Velvet,grey,m / 5E,Tweed,green,m / 6F,Wool,green,m
+      """.replace("\n", " ")
+  )
+  slid = typed(typed(shifted(before, [code, fabric], 2, -1), 6, code, "7G"), 6, fabric, "Cord")
+  expect saves([before, slid]).repaired()
+    == row_inserted(row_deleted(before, 2), 6, "7G,Cord,green,m")
+}
+
 test "two slides in one save are both repaired" {
   set_time_limit(120s)
   var desk = catalog_desk(5)
