@@ -70,6 +70,13 @@ pub fn Pairing.kept_names(self, before: Sheet, after: Sheet) -> Int {
   }))
 }
 
+// How many cells of a row have changed, apart from its line number.
+fn Pairing.changes(self, before: Sheet, after: Sheet, row: Size) -> Int {
+  @product_columns().count(column => {
+    @origin(Place { row, column }) is some(origin) and before.at(origin) != after.cell(row, column)
+  })
+}
+
 // The likeliest pairing, going by how alike the rows are. Adding or deleting rows along with a slip
 // can mislead it, and so can a sort of several columns. So each of its rivals supposes that one
 // column or one block of them has slipped, and goes by the rest.
@@ -137,10 +144,14 @@ pub fn pair_by_names(before: Sheet, after: Sheet, other: Pairing) -> Pairing {
 
   // Unknown names just above a slide are new products', which slid into the place of some that
   // went.
+  by_names = Pairing { ..other, rows: matcher.origins }
   var above_slides = Set<Size>(), is_sliding = false
-  for to in indexes(after.rows.size).reversed() {
-    if matcher.origins[to] is not none { is_sliding = matcher.origins[to] != other.rows[to] }
-    if is_sliding and not new_nameless.has(to) { above_slides.add(to) }
+  for to in reverse 0..after.rows.size {
+    if by_names.rows[to] is not none {
+      is_sliding = by_names.rows[to] != other.rows[to] or by_names.changes(before, after, to) > 1
+    } else if is_sliding and not new_nameless.has(to) {
+      above_slides.add(to)
+    }
   }
 
   for to, origin in other.rows {

@@ -139,6 +139,7 @@ test "a slide among other work in the same save gives each product its own cells
 test "products that are added in the same save, just below names that went, aren't lost" {
   expect_slide_among_work(2200586929)
   expect_slide_among_work(4219)
+  expect_slide_among_work(11267)
 }
 
 fn expect_slide_among_work(seed: Seed) {
