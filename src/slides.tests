@@ -172,6 +172,15 @@ fn expect_slide_among_work(seed: Seed) {
     return
   }
 
+  // A product that got just one new cell from a new product may as well have been edited. That's
+  // listed, with its old value.
+  doubts = day.repair.accidents.flat_map(accident => accident.doubts)
+  if work == 0
+      and doubts is [doubt]
+      and desk.rows.any(row => row.kind is :new_product(own) and own.has(doubt.now)) {
+    return
+  }
+
   // What was typed for a product that was added first may be left in the gap. It stays, as saved.
   expect day.repaired().rows
       .filter(cells => cells[code] != "" or work != 0 or not holds_new_cells(desk, cells))
