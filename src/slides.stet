@@ -241,7 +241,7 @@ fn Scene.is_shown(self, slide: Slide, gap: Gap) -> Bool {
     // If the last products were only emptied, and their cells are below them, those slid down.
     last_row = slide.cells()[slide.span[0].at].row
     if is_down and filled.is_empty() and gap.nameless.any(row => row > last_row) { return false }
-    return has_start or is_lower or (is_down and (is_wide or is_long))
+    return has_start or is_lower or (if is_down { is_wide or is_long } else { is_wide and is_long })
   }
 
   is_at_bottom = slide.stretch.any(verdict => verdict.at == slide.cells().size - 1)

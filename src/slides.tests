@@ -386,3 +386,13 @@ test "two slides in one save are both repaired" {
   for _ in 0..each(0..=2) { _ = desk.type_into_gap() }
   expect saves([before, desk.sheet()]).repaired().rows == desk.meant()
 }
+
+test "an edit in a dull column doesn't hide the slide below it" {
+  expect_slide_among_work(1839394203)
+}
+
+test "a product that's added just below a name that goes in the same save stays as saved" {
+  added = row_inserted(catalog(), 4, "0400,Jersey,red,7.15,12")
+  day = saves([catalog(), shifted(added, [code, fabric], 3, -1)])
+  expect day.repaired() == row_inserted(row_deleted(catalog(), 3), 3, "0400,Jersey,blue,9.45,90")
+}
