@@ -130,16 +130,21 @@ fn left_behind(take strips: List<Strip>) -> List<Strip> {
 
 fn Scene.verdict(self, strips: [Strip], at: Size) -> Verdict {
   clues = strips.map(strip => strip.clues[at])
-  (slid, unsure) = (clues.count(has_slid), clues.count(clue => clue.sign is :unsure))
+  (slid, row) = (clues.count(has_slid), @columns[0].cells[at].row)
+  var unsure = clues.count(clue => clue.sign is :unsure)
 
-  // The product just below a gap has surely slid.
-  row = @columns[0].cells[at].row
+  // The product just below a gap has surely slid. One just above a gap needs most of its cells to.
+  if @is_new_and_nameless(row - 1) { unsure = 0 }
+  if @pairing.rows.get(row - 1) is some(some(_)) and @pairing.rows.get(row + 1) is some(none) {
+    unsure = clues.size - slid
+  }
+
   Verdict {
     at,
     slid,
     guessed: clues.count(clue => has_slid(clue) and clue.is_guess),
     stood: clues.count(clue => clue.sign is :against),
-    unsure: if unsure > 0 and @is_new_and_nameless(row - 1) { 0 } else { unsure },
+    unsure,
     edited: @columns.count(column => column.cells[at].is_changed()) - slid,
   }
 }

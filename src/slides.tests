@@ -396,3 +396,7 @@ test "a product that's added just below a name that goes in the same save stays 
   day = saves([catalog(), shifted(added, [code, fabric], 3, -1)])
   expect day.repaired() == row_inserted(row_deleted(catalog(), 3), 3, "0400,Jersey,blue,9.45,90")
 }
+
+test "an edit just above a product that's typed into the gap stays, though colours repeat there" {
+  expect_slide_among_work(3989229436)
+}
