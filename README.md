@@ -123,6 +123,7 @@ whose values seldom repeat.
 
 These are only tested too:
 - that there's no alarm for a save that both adds and deletes rows, or that changes line numbers
+- that each product keeps its cells and its later edits when the codes and names are shifted
 - which rows are spills and which were blank before, and that a row stays a spill when a second
   shift spills into it
 - that a save is passed over when the next brings back what it left out or cleared
