@@ -132,7 +132,7 @@ These are only tested too:
 - settling, permissions, links in the folder, and setting aside a copy that someone has changed
 - that the state can be read again after a kill, a power cut or a full disk
 
-A script repairs a table of 100,000 rows, at a few seconds a save. Thousands of separate accidents
-in one save take longer.
+A script repairs a table of 100,000 rows, at a few seconds a save, or about ten if it shifts the
+codes and names. Thousands of separate accidents in one save take longer.
 
 NOTES.md says where the lines between accidents and edits are drawn.
