@@ -2,11 +2,11 @@
 
 ## Open questions
 
-1. A cell like 1,250 can be read with either decimal mark, and each cell is judged by itself. So a
-   damaged 1.250 that's retyped as 1250 is taken for a new format, and goes back. Should the owner
-   say which mark the table uses?
-2. The copy can't add a row. So if codes and names slide down into a nameless row, and no further,
-   a blank one is lost and a total takes the gap's place. Should the copy be allowed to add one?
+1. If one save both takes the repair and changes a cell that was damaged, no save shows which came
+   first. We take it for an edit of the damaged value, so that none is missed. If it was really made
+   after the repair, its item is needless and its figure is wrong. Should such a save open no items?
+2. A later accident that's dismissed was deliberate. What it did to a listed cell still isn't counted
+   in the figure. Should it be?
 
 ## Rules that must always hold
 1. Adding, deleting and sorting whole rows never raises an alarm, with line numbers or without.
@@ -21,6 +21,9 @@
 8. Changing only how a damaged number is shown never ends its repair, apart from the limit that
    README.md gives.
 9. Shifting codes and names together never loses a product, or gives its later edits to another.
+10. An edit made on top of damage stays on the checklist, with its own product, until it's closed in
+    one of the ways that README.md gives.
+11. The checklist never changes the copy. Its figure is only ever suggested.
 
 ## Other rules
 - The table is CSV, with commas, semicolons, tabs or bars. Workbooks (.xlsx, .ods) are refused with
@@ -70,6 +73,7 @@
 - Thousands may be marked by commas, points, spaces or apostrophes, and the decimal mark may change,
   as from 9.45 to 9,45. But a cell like 1,250 can be read in two ways. It shows the same as 1250 and
   as 1,25, and not the same as 1.25 or 1.250. Leading zeros, rounding and % are never overlooked.
+  Each cell is judged by itself, so a damaged 1.250 that's retyped as 1250 goes back.
 - A slip is found even if its column gets a new format in the same save.
 - A code has lost its zeros if it's now the same number without them, as 041.20 is 41.2. One that
   does so while others keep theirs is an edit.
@@ -78,7 +82,8 @@
   listed for a person to check. It may have been typed just before, on another row.
 - A new product's cell stays as saved. If an accident may have caught it, it's listed for a person
   to check. After a sort or a shift, so are the values that the repair takes out of the column.
-- A cell that's listed to be checked has the address that it had in the accident's save.
+- In the explanation, a cell that's listed to be checked has the address that it had in the
+  accident's save. On the checklist it has its address in the latest.
 - A later accident counts as undone when three quarters of its cells go back in one save. If
   a shift or a sort did that and misplaced other cells, those are a new accident.
 - A cell that was put right by hand or by an undo is forgotten, so giving it a damaged value
@@ -92,12 +97,36 @@
   its address in the save that showed the product.
 - A row that an accident added, such as one that cells spilled into, is left out of the copy if the
   repair leaves it empty. A row that was blank before the accident stays.
+- The copy never adds a row.
 - The copy keeps the table's separator, quoting, line endings and encoding (UTF-8, or else
   Windows-1252). But a cell with a stray quote is quoted, and a value that Windows-1252 lacks makes
   it UTF-8. A save in plain ASCII has the encoding of the one before.
-- The copy, the explanation and the state follow the table's permissions, or are private if they
-  can't. Their owner can always write them. A copy that someone has changed keeps its own.
+- The copy, the explanation, the checklist and the state follow the table's permissions, or are
+  private if they can't. Their owner can always write them. A copy that someone has changed keeps its
+  own.
 - A save that's empty or malformed is reported and passed over. The watcher also waits out a missing
   table or a full disk, but stops if the folder is moved or removed.
 - A file that's held open for writing counts as settled after a minute of quiet.
 - The table can't be a symbolic link. Name the file that it leads to.
+- Items are numbered from 1, by row and then column within a save. A cell has one at most, and
+  numbers aren't used again. An item's product is labelled as it is in the repaired copy.
+- If a cell was in several accidents before it was edited, its item's is the first. Only dismissing
+  that one closes it, and an accident whose alarm has ended can't be dismissed.
+- A damaged cell that's edited, and that a new explanation lists too, gets the item with a figure.
+- If an explanation's cell is damaged later and then edited, its item closes and a new one opens.
+- The values in a figure are the one before the accident, and those before and after each edit. It
+  has as many decimals as the one with most, and a decimal comma if any has. Once one of them isn't a
+  number, has a leading zero or fits either decimal mark, the item has no figure again.
+- A value that an accident leaves in a cell never closes its item, even if it's the figure or a
+  blank. Giving the cell back what it had before a later accident isn't an edit, if the cell was
+  still damaged or that save ends the accident.
+- An item returns if the very next save has its cell back as it was, or has its deleted product or
+  column back under the same name. The others that went with it return too, with any edit that they
+  have now. That holds even if the save between raised an alarm.
+- An item that was opened by a save that's passed over goes, if its cell is to be repaired again.
+- If a repair takes over 100 values out of a column, only the first item that needs them lists them,
+  and the others refer to it.
+- An explanation that was written before there was a checklist gets no items.
+- `tick all` succeeds if no item is open. `watch` gives both status lines when either changes, and
+  learns of a tick or a dismissal at the next save.
+- `checklist` says on standard error that it has set aside a copy that someone had changed.
