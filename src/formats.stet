@@ -23,13 +23,13 @@ fn matches(a: Number?, b: Number?) -> Bool {
   one.amount() == other.amount() and [one.fraction, other.fraction].sorted() != ["", "000"]
 }
 
-const points: List<Ascii> = ['.', ',']
+pub const points: List<Ascii> = ['.', ',']
 const currencies = ["£", "$", "€"]
 const spaces = [" ", "\u{a0}", "\u{202f}"]
 const thousands_marks = [",", ".", "'", "’", " ", "\u{a0}", "\u{202f}"]
 
 // The digits before and after the decimal mark. Leading zeros are kept, since a code needs them.
-data Number { is_negative: Bool, whole: Text, fraction: Text }
+pub data Number { is_negative: Bool, whole: Text, fraction: Text }
 
 // Numbers that are equal have the same text.
 fn Number.amount(self) -> Text {
@@ -38,7 +38,7 @@ fn Number.amount(self) -> Text {
 }
 
 // Reads a cell, supposing that `point` is the decimal mark.
-fn number_in(text: Str, point: Ascii) -> Number? {
+pub fn number_in(text: Str, point: Ascii) -> Number? {
   outer = without_currency(text)
   is_negative = outer.starts_with("-")
   (grouped, fraction) = without_currency(outer.trim_prefix("-")).cut(point)
