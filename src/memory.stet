@@ -29,7 +29,8 @@ pub fn take_in(known: Memory?, source: [u8], now: Moment) -> Memory {
       identical(result, last)
     } else {
       base = last.base_for(result.file.sheet)
-      identical(result.repair, base.repair.following(base.sheet, result.file.sheet, now))
+      pairing = base.repair.pairing(base.sheet, result.file.sheet)
+      identical(result.repair, base.repair.following(base.sheet, result.file.sheet, pairing, now))
         and if result.earlier is some(kept) { identical(kept, base) }
     }
   }
@@ -39,7 +40,8 @@ pub fn take_in(known: Memory?, source: [u8], now: Moment) -> Memory {
   file = csv_file.parse(source, usual)
   last = known else return Memory { source: copy source, file, repair: Repair.new(), usual }
   base = last.base_for(file.sheet)
-  repair = base.repair.following(base.sheet, file.sheet, now)
+  pairing = base.repair.pairing(base.sheet, file.sheet)
+  repair = base.repair.following(base.sheet, file.sheet, pairing, now)
 
   // To pass over a save that raised an alarm would lose that accident, and use its number again.
   may_be_partial =

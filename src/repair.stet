@@ -108,7 +108,13 @@ pub fn Repair.spills(self) -> Set<Size> {
 }
 
 // Takes in a new save. This repair is for `before`, and the result is for `after`.
-pub fn Repair.following(self, before: Sheet, after: Sheet, seen: Moment) -> Repair {
+pub fn Repair.following(
+  self,
+  before: Sheet,
+  after: Sheet,
+  pairing: Pairing,
+  seen: Moment,
+) -> Repair {
   // Sorting whole rows never raises an alarm, even along with adding rows or with deleting them.
   claim if is_permutation(before.rows, after.rows)
       or before.is_within(after)
@@ -120,29 +126,27 @@ pub fn Repair.following(self, before: Sheet, after: Sheet, seen: Moment) -> Repa
   // before and hasn't been edited since.
   claim every place, losses in result.losses {
     @alarms < losses[losses.size - 1].accident <= result.alarms
-      or @is_still_damaged(before, after, @pairing(before, after), place, losses[0].value)
+      or @is_still_damaged(before, after, pairing, place, losses[0].value)
   }
 
   // No value is made up, or taken from another row.
   claim every place, losses in result.losses {
-    losses[0].value == @rightful_value(before, @pairing(before, after), place)
+    losses[0].value == @rightful_value(before, pairing, place)
   }
 
   // A damaged cell stays repaired while nobody edits it, unless a spilled row has become a product.
   claim every place: Place {
-    if @is_left_damaged(before, after, @pairing(before, after), place) {
-      result.losses.has(place)
-        or @is_changed_spill(before, after, @pairing(before, after), place.row)
+    if @is_left_damaged(before, after, pairing, place) {
+      result.losses.has(place) or @is_changed_spill(before, after, pairing, place.row)
     }
   }
 
   // A product that's typed into a new, blank or spilled row keeps all its cells.
   claim every place, _ in result.losses {
-    @had_own_cells(before, @pairing(before, after), place.row)
-      or not has_typed_cell(after, @pairing(before, after), result.losses, place.row)
+    @had_own_cells(before, pairing, place.row)
+      or not has_typed_cell(after, pairing, result.losses, place.row)
   }
 
-  pairing = @pairing(before, after)
   var next = @with_blame(before, after, pairing, seen)
   strays = next.strays(after)
   next.losses = @without_products(before, after, pairing, take next.losses)
@@ -460,7 +464,7 @@ fn Repair.once_held(self, place: Place, text: Str) -> Bool {
 }
 
 // The new save may descend from the repaired copy, and not from the last save.
-fn Repair.pairing(self, before: Sheet, after: Sheet) -> Pairing {
+pub fn Repair.pairing(self, before: Sheet, after: Sheet) -> Pairing {
   numbering = line_numbers.in_both(before, after)
   like_last = formats.as_in(before, after)
   direct = readings.likeliest(before, like_last, numbering)

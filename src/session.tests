@@ -12,7 +12,7 @@ pub fn saves(sheets: [Sheet]) -> Session {
 }
 
 pub fn Session.save(edit self, sheet: Sheet) {
-  @repair = @repair.following(@latest, sheet, Moment.epoch())
+  @repair = @repair.following(@latest, sheet, @repair.pairing(@latest, sheet), Moment.epoch())
   @latest = sheet
 }
 
