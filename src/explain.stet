@@ -1,6 +1,7 @@
-// Puts accidents and their repair into plain words.
+// Puts accidents, their repair and the checklist into plain words.
 import printf
 import zone { Zone }
+import ./checklist { Checklist, Item }
 import ./line_numbers
 import ./repair { Accident, Doubt, NewCell, Repair }
 import ./sheet { Place, Sheet }
@@ -70,6 +71,27 @@ pub fn advice(table_name: Str, copy_name: Str) -> Text {
     If a change was meant, run `sheet-alarm dismiss` with the table and the accident's number.
 
     """
+}
+
+// A line for each item, by number.
+pub fn items(list: Checklist, repair: Repair, latest: Sheet) -> List<Text> {
+  if list.items.is_empty() { return [] }
+  repaired = latest.with_cells(repair.corrections(latest))
+  numbering = line_numbers.find(latest)
+  list.items.keys().sorted().map(number => {
+    item = list.items[number]
+    cell = labeled(item.place, repaired.label(item.place, numbering))
+    "{number}. {cell} has {shown(latest.at(item.place))}. {why_listed(item)}"
+  })
+}
+
+fn why_listed(item: Item) -> Text {
+  accident = "accident {item.accident}"
+  match item.reason {
+    :edited(had, none) => "It had {shown(had)} before {accident}."
+    :edited(had, some(figure)) =>
+      "It had {shown(had)} before {accident}. The edits since would make that {figure}."
+  }
 }
 
 fn add_list<T>(edit text: Text, items: [T], limit: Size?, line: fn(T) -> Text) {

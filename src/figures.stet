@@ -1,9 +1,12 @@
 // Works out exactly what a cell would hold, if its edits had been made to another value.
 import big { Integer }
+import bytes { Bytes }
 import ./formats
 
 // `units` counts in the last of its decimal places, so 32.5 has 325.
 pub type Figure { units: Integer, places: Size, has_comma: Bool }
+
+pub Figure is Bytes
 
 // Returns none if the cell isn't a number, is a code with a leading zero, or fits either decimal
 // mark.

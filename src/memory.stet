@@ -1,6 +1,8 @@
 // What the program knows about a table, and the form in which that's kept between runs.
 import bytes { Bytes }
 import sha256
+import ./changes { Step }
+import ./checklist { Checklist }
 import ./csv_file { CsvFile, Encoding }
 import ./repair { Repair }
 import ./sheet { Sheet }
@@ -8,12 +10,13 @@ import ./sheet { Sheet }
 // A save's cells, and the repair for them.
 pub data Snapshot { sheet: Sheet, repair: Repair }
 
-// The latest settled save, and the repair for it. If that save took cells off the repair, `earlier`
-// is what it followed, in case it was cut short or they're about to be put back.
+// The latest settled save, and the repair and the checklist for it. If that save took cells off the
+// repair, `earlier` is what it followed, in case it was cut short or they're about to be put back.
 pub type Memory {
   pub readonly source: List<u8>,
   pub readonly file: CsvFile,
   pub readonly repair: Repair,
+  pub readonly checklist: Checklist = Checklist.new(),
   earlier: Snapshot? = none,
   usual: Encoding,  // that of the save before
 }
@@ -47,7 +50,16 @@ pub fn take_in(known: Memory?, source: [u8], now: Moment) -> Memory {
   may_be_partial =
     repair.losses.size < base.repair.losses.size and repair.alarms == base.repair.alarms
   earlier = if may_be_partial { base } else { none }
-  Memory { source: copy source, file, repair, earlier, usual }
+  checklist = last.checklist_after(Step.new(base.sheet, file.sheet, pairing, base.repair, repair))
+  Memory { source: copy source, file, repair, checklist, earlier, usual }
+}
+
+// `counted` is the step that the repair took. The checklist goes on from the latest save even if
+// the repair has passed over it, since a person may have seen its items.
+fn Memory.checklist_after(self, counted: Step) -> Checklist {
+  if counted.before == @file.sheet { return @checklist.following(counted) }
+  pairing = @repair.pairing(@file.sheet, counted.after)
+  @checklist.following(Step.new(@file.sheet, counted.after, pairing, @repair, counted.now))
 }
 
 // What a new save is compared with. The latest is passed over if it left out or cleared damaged
@@ -102,17 +114,19 @@ pub data Saved {
   own_copies: List<Digest>,
   earlier: Snapshot? = none,
   usual: Encoding = :utf8,
+  checklist: Checklist = Checklist.new(),
 }
 
 pub Saved is Bytes { is_saved = true }
 
 pub fn Memory.encode(self, own_copies: [Digest]) -> List<u8> {
-  // The state loses nothing of the last save or its repair.
+  // The state loses nothing of the last save, its repair or its checklist.
   claim bytes.try_decode<Saved>(result) is some(saved)
     and saved.source == @source
     and saved.repair == @repair
     and saved.earlier == @earlier
     and saved.usual == @usual
+    and saved.checklist == @checklist
 
   bytes.encode(Saved {
     source: @source,
@@ -120,6 +134,7 @@ pub fn Memory.encode(self, own_copies: [Digest]) -> List<u8> {
     own_copies: copy own_copies,
     earlier: @earlier,
     usual: @usual,
+    checklist: @checklist,
   })
 }
 
@@ -131,13 +146,16 @@ pub fn decode(encoded: [u8]) -> (Memory, List<Digest>)? {
       and identical(known.repair, saved.repair)
       and identical(known.earlier, saved.earlier)
       and known.usual == saved.usual
+      and identical(known.checklist, saved.checklist)
   }
 
-  Saved { source, repair, own_copies, earlier, usual } = try bytes.try_decode<Saved>(encoded)
+  Saved { source, repair, own_copies, earlier, usual, checklist } =
+    try bytes.try_decode<Saved>(encoded)
   file = csv_file.parse(source, usual) catch _ { return none }
   if not fits(repair, file.sheet) { return none }
   if earlier is some(kept) and not fits(kept.repair, kept.sheet) { return none }
-  (Memory { source, file, repair, earlier, usual }, own_copies)
+  if checklist.items.any((_, item) => item.place.row >= file.sheet.rows.size) { return none }
+  (Memory { source, file, repair, checklist, earlier, usual }, own_copies)
 }
 
 fn fits(repair: Repair, sheet: Sheet) -> Bool {

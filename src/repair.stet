@@ -265,7 +265,7 @@ fn Repair.without_products(
   blamed
 }
 
-fn Repair.is_new_product(
+pub fn Repair.is_new_product(
   self,
   before: Sheet,
   after: Sheet,
@@ -449,7 +449,7 @@ fn Repair.damaged_cells_in(self, before: Sheet, later: Sheet) -> Map<Place, Text
 }
 
 // Where each old row or column is now.
-fn positions(origins: [Size?]) -> Map<Size, Size> {
+pub fn positions(origins: [Size?]) -> Map<Size, Size> {
   var found = Map<Size, Size>()
   for at, origin in origins {
     if origin is some(from) { found[from] = at }

@@ -1,0 +1,58 @@
+// Tells what one save did to each cell, by the repairs from before and after it.
+import ./formats
+import ./repair { Repair }
+import ./rows { Pairing }
+import ./sheet { Place, Sheet }
+
+// The way from one save to a later one. `was` is the repair for `before`, and `now` for `after`.
+pub data Step {
+  before: read Sheet,
+  after: read Sheet,
+  pairing: read Pairing,
+  was: read Repair,
+  now: read Repair,
+  new_rows: Map<Size, Size>,
+  new_columns: Map<Size, Size>,
+}
+
+pub fn Step.new(before: Sheet, after: Sheet, pairing: Pairing, was: Repair, now: Repair) -> Step {
+  (new_rows, new_columns) = (repair.positions(pairing.rows), repair.positions(pairing.columns))
+  Step { before, after, pairing, was, now, new_rows, new_columns }
+}
+
+// Where a cell has gone, or none if its row or its column was deleted.
+pub fn Step.destination(self, origin: Place) -> Place? {
+  Place { row: try @new_rows.get(origin.row), column: try @new_columns.get(origin.column) }
+}
+
+pub type Change =
+  | unchanged  // It may be in a new format.
+  | damaged    // An accident left this value, perhaps before a later one that's been undone.
+  | put_right  // It was damaged, and has its own value again.
+  | cleared
+  | edited
+
+// What happened to the cell that went from `origin` to `place`.
+pub fn Step.change(self, origin: Place, place: Place) -> Change {
+  text = @after.at(place)
+  if formats.shows_same(@before.at(origin), text) { return :unchanged }
+  if @now.losses.has(place) { return :damaged }
+  if @was.losses.get(origin) is some(losses) and formats.shows_same(losses[0].value, text) {
+    return :put_right
+  }
+
+  if text.is_empty() { :cleared } else { :edited }
+}
+
+// A blamed cell may have had its own value all the same, as when a second accident brought it back.
+pub fn Step.is_edit_on_damage(self, origin: Place, place: Place) -> Bool {
+  losses = @was.losses.get(origin) else return false
+  @change(origin, place) is :edited
+    and not formats.shows_same(losses[0].value, @before.at(origin))
+    and not @was.is_new_product(@before, @after, @pairing, @now.losses, place.row)
+}
+
+pub fn Step.ends_accident(self, number: Int) -> Bool {
+  @was.accidents.any(accident => accident.number == number)
+    and not @now.accidents.any(accident => accident.number == number)
+}

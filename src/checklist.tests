@@ -1,0 +1,148 @@
+import ./explain
+import ./memory { Memory }
+import ./samples {
+  catalog, code, colour, column_sorted, dragged, fabric, metres, numbered, price, row_deleted,
+  row_inserted, rows_sorted, shifted, typed, zeros_stripped,
+}
+import ./sheet { Sheet }
+
+// What's known after some saves, with a restart after each.
+data Day { known: Memory }
+
+fn file_of(sheet: Sheet) -> Text { sheet.rows.map(cells => "{cells.join(";")}\n").join("") }
+
+fn day_of(sheets: [Sheet]) -> Day {
+  var day = Day { known: memory.take_in(none, file_of(sheets[0]), Moment.epoch()) }
+  for sheet in sheets[1..] { day.save(sheet) }
+  day
+}
+
+fn Day.save(edit self, sheet: Sheet) {
+  state = memory.take_in(@known, file_of(sheet), Moment.epoch()).encode([])
+  @known = (memory.decode(state) else panic("the state can't be read")).0
+}
+
+fn Day.lines(self) -> List<Text> {
+  explain.items(@known.checklist, @known.repair, @known.file.sheet)
+}
+
+// Linen's 40 metres become 15, and then someone sells 5.
+fn damaged() -> Sheet { column_sorted(catalog(), metres) }
+fn sold() -> Sheet { typed(damaged(), 1, metres, "10") }
+fn repaired() -> Sheet { typed(catalog(), 1, metres, "10") }
+fn after_sale(later: [Sheet]) -> Day { day_of([catalog(), damaged(), sold()] + later) }
+
+fn linen(cell: Str, has: Str, figure: Str) -> Text {
+  "1. {cell} (0110) has \"{has}\". It had \"40\" before accident 1. "
+    + "The edits since would make that {figure}."
+}
+
+test "an edit of a damaged cell is listed, and the copy keeps it" {
+  day = after_sale([])
+  expect day.lines() == [linen("E2", "10", "35")]
+  expect day.known.repaired_copy() == file_of(repaired()).bytes
+}
+
+test "a cell that's put right, cleared, given a new format or never damaged isn't listed" {
+  (column, text) = each((metres, "40.0"), (metres, ""), (metres, "15.00"), (price, "7"))
+  expect day_of([catalog(), damaged(), typed(damaged(), 1, column, text)]).lines().is_empty()
+}
+
+test "a cell that a second accident has put right isn't damaged" {
+  first = dragged(catalog(), metres, 1, 5)
+  second = shifted(typed(first, 1, metres, "15"), [metres], 1, 1)
+  day = day_of([
+    catalog(),
+    first,
+    typed(first, 1, metres, "15"),
+    second,
+    typed(second, 2, metres, "9"),
+  ])
+  expect day.known.repair.alarms == 2 and day.lines().is_empty()
+}
+
+test "typing over a spill opens no item, and typing into a gap opens one with no figure" {
+  slid = shifted(catalog(), [price], 3, 1)
+  day = day_of([catalog(), slid, typed(typed(slid, 11, price, "3"), 3, price, "9")])
+  expect day.lines() == [`1. D4 (0340) has "9". It had "9.45" before accident 1.`]
+}
+
+test "items are numbered by row and then column, and no number is used again" {
+  both = column_sorted(damaged(), price)
+  edits = typed(typed(typed(both, 5, price, "1"), 2, metres, "2"), 2, price, "3")
+  var day = day_of([catalog(), damaged(), both, edits])
+  expect day.lines().map(line => copy line[..5]) == ["1. D3", "2. E3", "3. D6"]
+  day.save(typed(typed(edits, 5, price, "18.75"), 1, metres, "4"))
+  expect day.lines().map(line => copy line[..5]) == ["1. D3", "2. E3", "4. E2"]
+}
+
+test "an item outlasts the alarm, and counts each edit but no new format" {
+  day = after_sale([repaired(), typed(repaired(), 1, metres, "10.00")])
+  expect day.known.repair.accidents.is_empty() and day.lines() == [linen("E2", "10.00", "35")]
+  expect after_sale([repaired(), typed(repaired(), 1, metres, "7,5")]).lines()
+    == [linen("E2", "7,5", "32,5")]
+}
+
+test "an item follows its cell as rows and columns move" {
+  var moved = rows_sorted(row_inserted(row_deleted(sold(), 3), 1, "0300,Felt,red,6,11"), fabric)
+  for edit cells in moved.rows { cells.swap(colour, metres) }
+  expect after_sale([moved, numbered(moved)]).lines() == [linen("D5", "10", "35")]
+}
+
+test "an item's product is labelled as it is in the copy" {
+  expect after_sale([zeros_stripped(sold())]).lines() == [linen("E2", "10", "35")]
+  expect after_sale([shifted(sold(), [code, fabric], 1, 1)]).lines() == [linen("E3", "18", "35")]
+}
+
+test "an item closes when its cell gets the figure or its old value, in any format" {
+  base = each(sold(), repaired())
+  expect after_sale([base, typed(base, 1, metres, each("35", "£35.00", "40", "40,0"))])
+    .lines()
+    .is_empty()
+  expect after_sale([damaged()]).lines() == [linen("E2", "15", "40")]
+  expect after_sale([catalog()]).lines().is_empty()
+}
+
+test "an item closes when its cell is cleared, or its product or column deleted" {
+  narrow = Sheet { rows: sold().rows.map(cells => copy cells[..metres]) }
+  gone = each(typed(sold(), 1, metres, ""), row_deleted(sold(), 1), narrow)
+  expect after_sale([gone]).lines().is_empty()
+}
+
+test "a figure that's been left out doesn't come back" {
+  expect after_sale([typed(sold(), 1, metres, "ask"), sold(), typed(sold(), 1, metres, "35")])
+      .lines()
+    == [`1. E2 (0110) has "35". It had "40" before accident 1.`]
+}
+
+test "a later accident and its repair aren't edits, whatever they leave in the cell" {
+  again = each(
+    dragged(repaired(), metres, 5, 1),
+    shifted(repaired(), [metres], 1, 1),
+    column_sorted(repaired(), metres, is_falling: true),
+  )
+
+  var day = after_sale([repaired(), again])
+  expect day.known.repair.alarms == 2 and day.lines().size == 1
+  expect day.lines()[0].ends_with("before accident 1. The edits since would make that 35.")
+  day.save(repaired())
+  expect day.lines() == [linen("E2", "10", "35")]
+}
+
+test "an edit on top of a later accident goes to the same item, and undoing that accident doesn't" {
+  again = column_sorted(repaired(), metres, is_falling: true)
+  var day = after_sale([repaired(), again, typed(again, 1, metres, "88")])
+  expect day.lines() == [linen("E2", "88", "33")]
+  day.save(again)
+  day.save(repaired())
+  expect day.lines() == [linen("E2", "10", "35")]
+  expect after_sale([repaired(), again, typed(again, 1, metres, "35")]).lines().is_empty()
+}
+
+test "a cell that was in two accidents is listed with what it had before the first" {
+  again = column_sorted(damaged(), metres, is_falling: true)
+  var day = day_of([catalog(), damaged(), again, typed(again, 1, metres, "88")])
+  expect day.lines() == [linen("E2", "88", "38")]
+  day.save(damaged())
+  expect day.lines() == [linen("E2", "15", "38")]
+}
