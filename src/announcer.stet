@@ -4,6 +4,7 @@ import zone { Zone }
 import ./explain
 import ./folder { Folder }
 import ./keeper { Outcome }
+import ./memory { Memory }
 import ./repair { Accident }
 
 // The report beside the table lists them all.
@@ -28,16 +29,24 @@ pub fn Announcer.announce(edit self, folder: Folder, outcome: Outcome) {
   if outcome.write_failure is not none { return }
 
   @complaint = ""
-  cells = repair.corrections(sheet).size.with_noun("cell", "cells")
-  status = if repair.accidents.is_empty() {
+  status = status_lines(folder, outcome.memory)
+  if status != @status or not news.is_empty() { Console.print(status) }
+  if not news.is_empty() { Console.print(explain.advice(name, copy_name).trim_end()) }
+  @status = status
+}
+
+fn status_lines(folder: Folder, known: Memory) -> Text {
+  name = folder.table_name
+  cells = known.repair.corrections(known.file.sheet).size.with_noun("cell", "cells")
+  status = if known.repair.accidents.is_empty() {
     "{name}: nothing to repair."
   } else {
     "{name}: {cells} to repair, listed in {folder.name_of(:report)}."
   }
 
-  if status != @status or not news.is_empty() { Console.print(status) }
-  if not news.is_empty() { Console.print(explain.advice(name, copy_name).trim_end()) }
-  @status = status
+  if known.checklist.items.is_empty() { return status }
+  items = known.checklist.items.size.with_noun("cell", "cells")
+  "{status}\n{name}: {items} to check, listed in {folder.name_of(:checklist)}."
 }
 
 // Trouble that lasts is reported once, and the status is given again when it's over.

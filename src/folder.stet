@@ -4,7 +4,7 @@ import file_details
 import io
 import system
 
-pub type SideFile = repaired_copy | report | state | edited_copy(number: Int)
+pub type SideFile = repaired_copy | report | checklist | state | edited_copy(number: Int)
 
 pub type Folder { handle: io.Folder, pub readonly table_name: Text }
 
@@ -22,6 +22,7 @@ pub fn Folder.name_of(self, file: SideFile) -> Text {
     :repaired_copy => "{stem}.repaired{extension}"
     :edited_copy(number) => "{stem}.repaired.edited-{number}{extension}"
     :report => "{@table_name}.alarm.txt"
+    :checklist => "{@table_name}.checklist.txt"
     :state => ".{@table_name}.alarm-state"
   }
 }

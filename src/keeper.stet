@@ -126,6 +126,7 @@ fn write_files(folder: Folder, known: Memory, own_copies: [Digest], local: Zone)
   if is_foreign and wanted is not none { set_aside = folder.set_copy_aside() }
   if not is_foreign or wanted is not none { folder.put(:repaired_copy, wanted) }
   folder.put(:report, report(folder, known, local))
+  folder.put(:checklist, checklist_file(known))
   set_aside
 }
 
@@ -133,4 +134,10 @@ fn report(folder: Folder, known: Memory, local: Zone) -> List<u8>? {
   if known.repair.accidents.is_empty() { return none }
   details = explain.accidents(known.repair, known.file.sheet, local, [], max_cells: none)
   concat([details, explain.advice(folder.table_name, folder.name_of(:repaired_copy))])
+}
+
+fn checklist_file(known: Memory) -> List<u8>? {
+  if known.checklist.items.is_empty() { return none }
+  lines = explain.items(known.checklist, known.repair, known.file.sheet)
+  concat([lines.join("\n"), "\n"])
 }

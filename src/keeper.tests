@@ -25,5 +25,9 @@ test "the files beside a table are open to just the people that it is, however t
   first = each(modes)
   check_with_mode(shop, good, first)
   check_with_mode(shop, sorted, first)
-  check_with_mode(shop, each(sorted, sorted + "d,5\n", good), each(modes))
+  check_with_mode(
+    shop,
+    each(sorted, sorted + "d,5\n", good, sorted.replace("a,9", "a,8")),
+    each(modes),
+  )
 }

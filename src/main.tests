@@ -14,6 +14,7 @@ const edited_repair =
 const stock = "shop/stock.csv"
 const repaired = "shop/stock.repaired.csv"
 const report = "shop/stock.csv.alarm.txt"
+const checklist = "shop/stock.csv.checklist.txt"
 const state = "shop/.stock.csv.alarm-state"
 
 fn with_stock(scene: fn()) {
@@ -46,6 +47,25 @@ test "an accident is explained, and its repair is kept current until it's taken"
 
     expect save_and_check(edited_repair).exit_code == 0
     expect read_file(repaired) is none and read_file(report) is none
+  })
+}
+
+const velvet_line =
+  "1. C2 (003) has \"25\". It had \"24\" before accident 1. The edits since would make that 18.\n"
+
+const one_to_check = "stock.csv: 1 cell to check, listed in stock.csv.checklist.txt.\n"
+
+test "the checklist is beside the table while an item is open, and changes no exit code"
+    with scenarios {
+  with_accident(() => {
+    expect read_file(checklist) is none
+    expect save_and_check(edited).stdout.contains("stock.csv.alarm.txt.\n{one_to_check}")
+    expect read_file(checklist) == velvet_line
+    expect save_and_check(edited_repair)
+      == CommandResult { stdout: all_clear.stdout + one_to_check }
+    expect read_file(checklist) == velvet_line
+    expect save_and_check(edited_repair.replace("25\n", "18\n")) == all_clear
+    expect read_file(checklist) is none
   })
 }
 
@@ -464,6 +484,8 @@ test "the watcher raises each alarm once, and keeps the repair current" with sce
     expect read_file(repaired) == edited_repair
     save_and_wait(edited_repair)
     expect read_file(repaired) is none and watcher.stderr() == ""
+    save_and_wait(edited_repair.replace("25\n", "20\n"))
+    save_and_wait(edited_repair.replace("25\n", "13\n"))
     expect watcher.stdout()
         .lines()
         .filter(line => line.contains("stock.csv:") or line.contains("ALARM"))
@@ -472,6 +494,9 @@ test "the watcher raises each alarm once, and keeps the repair current" with sce
         "ALARM in stock.csv",
         "stock.csv: 4 cells to repair, listed in stock.csv.alarm.txt.",
         "stock.csv: 3 cells to repair, listed in stock.csv.alarm.txt.",
+        "stock.csv: 1 cell to check, listed in stock.csv.checklist.txt.",
+        "stock.csv: nothing to repair.",
+        "stock.csv: 1 cell to check, listed in stock.csv.checklist.txt.",
         "stock.csv: nothing to repair.",
       ]
     watcher.signal(:kill)
