@@ -19,9 +19,7 @@ pub fn Announcer.new(local: Zone, told: [Accident] = []) -> Announcer {
 pub fn Announcer.announce(edit self, folder: Folder, outcome: Outcome) {
   (name, copy_name) = (folder.table_name, folder.name_of(:repaired_copy))
   (repair, sheet) = (outcome.memory.repair, outcome.memory.file.sheet)
-  if outcome.set_aside is some(kept) {
-    Console.print("Someone had changed {copy_name}. Their version is now {kept}.")
-  }
+  if outcome.set_aside is some(kept) { Console.print(set_aside_notice(folder, kept)) }
 
   news = explain.accidents(repair, sheet, @local, @told, max_cells_printed)
   @told = repair.accidents
@@ -33,6 +31,18 @@ pub fn Announcer.announce(edit self, folder: Folder, outcome: Outcome) {
   if status != @status or not news.is_empty() { Console.print(status) }
   if not news.is_empty() { Console.print(explain.advice(name, copy_name).trim_end()) }
   @status = status
+}
+
+// Standard output gets only the items and the status, so that it can be printed out or piped.
+pub fn print_checklist(folder: Folder, outcome: Outcome) {
+  if outcome.set_aside is some(kept) { io.print_error(set_aside_notice(folder, kept)) }
+  known = outcome.memory
+  for line in explain.items(known.checklist, known.repair, known.file.sheet) { Console.print(line) }
+  Console.print(status_lines(folder, known))
+}
+
+fn set_aside_notice(folder: Folder, kept: Str) -> Text {
+  "Someone had changed {folder.name_of(:repaired_copy)}. Their version is now {kept}."
 }
 
 fn status_lines(folder: Folder, known: Memory) -> Text {

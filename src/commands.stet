@@ -1,16 +1,32 @@
 // What each command does, once its arguments have been read.
 import io
 import system
-import zone
+import zone { Zone }
 import ./announcer { Announcer }
 import ./csv_file
 import ./folder { Folder }
-import ./keeper
+import ./keeper { Outcome }
 import ./settling { Saves }
 
 // Returns whether an accident is open.
 pub fn check(folder: Folder, take saves: Saves) -> Bool {
   local = zone.local(system.time_zone())
+  outcome = take_in_latest(folder, saves, local)
+  var announcer = Announcer.new(local)
+  announcer.announce(folder, outcome)
+  if outcome.write_failure is some(e) { fail e }
+  not outcome.memory.repair.accidents.is_empty()
+}
+
+// Returns whether there's anything to repair or to check.
+pub fn checklist(folder: Folder, take saves: Saves) -> Bool {
+  outcome = take_in_latest(folder, saves, zone.local(system.time_zone()))
+  if outcome.write_failure is some(e) { fail e }
+  announcer.print_checklist(folder, outcome)
+  not outcome.memory.repair.accidents.is_empty() or not outcome.memory.checklist.items.is_empty()
+}
+
+fn take_in_latest(folder: Folder, take saves: Saves, local: Zone) -> Outcome {
   loop {
     settled = saves.next(folder) else fail folder.table_error(:canceled)
     outcome = keeper.take_in_save(folder, settled.stat, local) catch keeper.SavedAgain(_) {
@@ -18,10 +34,7 @@ pub fn check(folder: Folder, take saves: Saves) -> Bool {
       continue
     }
 
-    var announcer = Announcer.new(local)
-    announcer.announce(folder, outcome)
-    if outcome.write_failure is some(e) { fail e }
-    return not outcome.memory.repair.accidents.is_empty()
+    return outcome
   }
 }
 

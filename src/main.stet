@@ -1,5 +1,6 @@
 // sheet-alarm watch FILE
 // sheet-alarm check FILE
+// sheet-alarm checklist FILE
 // sheet-alarm dismiss FILE NUMBER...
 //
 // Compares each settled save of a table with the last, explains any accident, and keeps a repaired
@@ -31,6 +32,7 @@ data Options { command: Command }
 type Command =
   | watch(file: cli.File, Timing)              // look at every save, until stopped
   | check(file: cli.File, Timing)              // look at the latest save once
+  | checklist(file: cli.File, Timing)          // do that, and print the cells to check
   | dismiss(file: cli.File, numbers: Numbers)  // accept these accidents as deliberate
 
 type Numbers = List<Int> where it.size > 0
@@ -45,7 +47,7 @@ Options is cli.Cli { command as "COMMAND" }
 Timing is cli.Cli { settle as "--settle DURATION" }
 
 const all_well: u8 = 0
-const needs_repair: u8 = 1
+const needs_work: u8 = 1
 const trouble: u8 = 2
 
 fn run(command: Command, file: cli.File) -> u8 {
@@ -56,7 +58,13 @@ fn run(command: Command, file: cli.File) -> u8 {
     :watch(_, timing) => commands.watch(home, settling.watch(path, home, timing.settle))
     :dismiss(_, numbers) => commands.dismiss(home, numbers)
     :check(_, timing) => if commands.check(home, settling.watch(path, home, timing.settle)) {
-      return needs_repair
+      return needs_work
+    }
+    :checklist(_, timing) => if commands.checklist(
+      home,
+      settling.watch(path, home, timing.settle),
+    ) {
+      return needs_work
     }
   }
 
@@ -66,7 +74,7 @@ fn run(command: Command, file: cli.File) -> u8 {
 fn main() -> u8 {
   Options { command } = cli.read<Options>("sheet-alarm") catch e { return cli.report(e) }
   file = match command {
-    :watch(named, _) | :check(named, _) | :dismiss(named, _) => named
+    :watch(named, _) | :check(named, _) | :checklist(named, _) | :dismiss(named, _) => named
   }
 
   run(command, file) catch e {

@@ -624,3 +624,29 @@ test "a check and a dismissal at once act as if one ran after the other" with sc
     check_concurrent(first, second, reads: ["check {stock}"], busy: ["busy"])
   })
 }
+
+fn save_and_list(contents: Str) -> CommandResult {
+  write_file(stock, contents)
+  outcome = run_command("checklist {stock} --settle 10ms")
+  expect read_file(stock) == contents
+  outcome
+}
+
+test "the checklist command prints just the items and the status, even with a new alarm"
+    with scenarios {
+  with_stock(() => {
+    expect save_and_list(good) == all_clear
+    to_repair = "stock.csv: 4 cells to repair, listed in stock.csv.alarm.txt.\n"
+    expect save_and_list(sorted) == CommandResult { exit_code: 1, stdout: to_repair }
+    write_file(repaired, "work")
+    expect save_and_list(edited) == CommandResult {
+      exit_code: 1,
+      stdout: velvet_line + to_repair.replace("4", "3") + one_to_check,
+      stderr: "Someone had changed stock.repaired.csv. Their version is now stock.repaired.edited-1.csv.\n",
+    }
+
+    expect save_and_list(edited_repair)
+      == CommandResult { exit_code: 1, stdout: velvet_line + all_clear.stdout + one_to_check }
+    expect save_and_list("code,\"fab").exit_code == 2 and read_file(checklist) == velvet_line
+  })
+}
