@@ -106,3 +106,48 @@ fn Checklist.open(edit self, found: [Item]) {
     @items[@opened] = item
   }
 }
+
+// What a person may name to be ticked.
+pub type Choice = all | item(number: Int)
+
+pub Choice is Shown, FromText {
+  misfit = "must be an item's number, or all"
+
+  fn text(self) -> Text {
+    match self {
+      :all => "all"
+      :item(number) => "{number}"
+    }
+  }
+
+  fn read(text: Str) -> Choice? {
+    if text == "all" { :all } else { :item(try text.to_int()) }
+  }
+}
+
+pub data NoSuchItem { number: Int }
+
+pub NoSuchItem is Shown {
+  fn text(self) -> Text { "item {@number} isn't open, so none was ticked" }
+}
+
+pub fn Checklist.tick(edit self, choices: [Choice]) {
+  var ticked = Set<Int>()
+  for choice in choices {
+    match choice {
+      :all => ticked.extend(@items.keys())
+      :item(number) => if @items.has(number) {
+        ticked.add(number)
+      } else {
+        fail NoSuchItem { number }
+      }
+    }
+  }
+
+  @items.retain((number, _) => not ticked.has(number))
+}
+
+// Closes the items of these accidents.
+pub fn Checklist.dismiss(edit self, accidents: [Int]) {
+  @items.retain((_, item) => not accidents.has(item.accident))
+}

@@ -146,3 +146,22 @@ test "a cell that was in two accidents is listed with what it had before the fir
   day.save(damaged())
   expect day.lines() == [linen("E2", "15", "38")]
 }
+
+test "a ticked item stays closed, whatever its cell is then given" {
+  var day = after_sale([typed(sold(), 2, metres, "1")])
+  expect day.known.tick([:item(1), :item(3)]) fails NoSuchItem { number: 3 }
+  expect day.lines().size == 2
+  day.known.tick([:item(1), :item(1)])
+  day.save(typed(typed(sold(), 2, metres, "1"), 1, metres, "9"))
+  expect day.known.checklist.items.keys() == [2]
+  day.known.tick([:all])
+  expect day.lines().is_empty()
+}
+
+test "a dismissal closes the items of its own accident, and leaves the figures of others" {
+  again = column_sorted(repaired(), metres, is_falling: true)
+  var day = after_sale([repaired(), again, typed(again, 2, metres, "1")])
+  expect day.lines().size == 2
+  day.known.dismiss([2])
+  expect day.lines() == [linen("E2", "90", "35")]
+}

@@ -5,7 +5,7 @@ import zone { Zone }
 import ./announcer { Announcer }
 import ./csv_file
 import ./folder { Folder }
-import ./keeper { Outcome }
+import ./keeper { Decision, Outcome }
 import ./settling { Saves }
 
 // Returns whether an accident is open.
@@ -38,9 +38,9 @@ fn take_in_latest(folder: Folder, take saves: Saves, local: Zone) -> Outcome {
   }
 }
 
-pub fn dismiss(folder: Folder, numbers: [Int]) {
+pub fn decide(folder: Folder, decision: Decision) {
   local = zone.local(system.time_zone())
-  outcome = keeper.dismiss(folder, numbers, local)
+  outcome = keeper.decide(folder, decision, local)
   if outcome.write_failure is some(e) { fail e }
   var announcer = Announcer.new(local, told: outcome.memory.repair.accidents)
   announcer.announce(folder, outcome)

@@ -2,6 +2,7 @@
 import io
 import system
 import zone { Zone }
+import ./checklist { Choice }
 import ./explain
 import ./folder { Folder }
 import ./memory { Digest, Memory }
@@ -50,12 +51,19 @@ pub fn take_in_save(folder: Folder, settled: system.Stat?, local: Zone) -> Outco
   record(folder, memory.take_in(known, source, Clock.now()), own_copies, local)
 }
 
+// What a person has decided about some accidents, or some items of the checklist.
+pub type Decision = dismiss(List<Int>) | tick(List<Choice>)
+
 // This goes by the last save that was taken in, and doesn't read the table.
-pub fn dismiss(folder: Folder, numbers: [Int], local: Zone) -> Outcome {
+pub fn decide(folder: Folder, decision: Decision, local: Zone) -> Outcome {
   _lock = folder.lock()
   (recalled, own_copies) = recall(folder)
   var known = recalled else fail NeverSeen {}
-  known.dismiss(numbers)
+  match decision {
+    :dismiss(numbers) => known.dismiss(numbers)
+    :tick(choices) => known.tick(choices)
+  }
+
   record(folder, known, own_copies, local)
 }
 

@@ -2,12 +2,14 @@
 // sheet-alarm check FILE
 // sheet-alarm checklist FILE
 // sheet-alarm dismiss FILE NUMBER...
+// sheet-alarm tick FILE NUMBER... | all
 //
 // Compares each settled save of a table with the last, explains any accident, and keeps a repaired
 // copy beside the table.
 import cli
 import io
 import system
+import ./checklist { Choice }
 import ./commands
 import ./folder
 import ./keeper
@@ -34,8 +36,10 @@ type Command =
   | check(file: cli.File, Timing)              // look at the latest save once
   | checklist(file: cli.File, Timing)          // do that, and print the cells to check
   | dismiss(file: cli.File, numbers: Numbers)  // accept these accidents as deliberate
+  | tick(file: cli.File, items: Choices)       // take these items off the checklist, or all
 
 type Numbers = List<Int> where it.size > 0
+type Choices = List<Choice> where it.size > 0
 
 data Timing {
   settle: QuietTime = 2s,  // how long the file has to be left alone for a save to count
@@ -56,7 +60,8 @@ fn run(command: Command, file: cli.File) -> u8 {
   home = folder.open(path, system.decode_file_name(name.bytes))
   match command {
     :watch(_, timing) => commands.watch(home, settling.watch(path, home, timing.settle))
-    :dismiss(_, numbers) => commands.dismiss(home, numbers)
+    :dismiss(_, numbers) => commands.decide(home, :dismiss(numbers))
+    :tick(_, items) => commands.decide(home, :tick(items))
     :check(_, timing) => if commands.check(home, settling.watch(path, home, timing.settle)) {
       return needs_work
     }
@@ -74,7 +79,11 @@ fn run(command: Command, file: cli.File) -> u8 {
 fn main() -> u8 {
   Options { command } = cli.read<Options>("sheet-alarm") catch e { return cli.report(e) }
   file = match command {
-    :watch(named, _) | :check(named, _) | :checklist(named, _) | :dismiss(named, _) => named
+    :watch(named, _)
+      | :check(named, _)
+      | :checklist(named, _)
+      | :dismiss(named, _)
+      | :tick(named, _) => named
   }
 
   run(command, file) catch e {

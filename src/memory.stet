@@ -2,7 +2,7 @@
 import bytes { Bytes }
 import sha256
 import ./changes { Step }
-import ./checklist { Checklist }
+import ./checklist { Checklist, Choice }
 import ./csv_file { CsvFile, Encoding }
 import ./repair { Repair }
 import ./sheet { Sheet }
@@ -86,10 +86,13 @@ pub fn Memory.dismiss(edit self, numbers: [Int]) {
   }
 
   @repair.dismiss(numbers, @file.sheet)
+  @checklist.dismiss(numbers)
   if edit @earlier is some(kept) {
     kept.repair.dismiss(numbers, kept.sheet) catch _ { panic("no accident has opened since") }
   }
 }
+
+pub fn Memory.tick(edit self, choices: [Choice]) { @checklist.tick(choices) }
 
 pub fn Memory.repaired_copy(self) -> List<u8>? {
   // There's a copy just while an accident is open. It's the latest save, but for the corrections.
