@@ -4,20 +4,28 @@ import bytes { Bytes }
 import ./changes { Change, Step }
 import ./figures { Figure }
 import ./formats
-import ./repair { Loss }
+import ./repair { Accident, Loss }
 import ./sheet { Place }
 
 // Why a cell is listed.
 pub type Reason =
   | edited(had: Text, figure: Figure?)  // It was damaged, and had this before the accident.
+  | doubted(was: Text, now: Text)       // It changed along with the accident, but didn't fit it.
+  | new_product(now: Text)              // Its product was added along with the accident.
+  | kept(now: Text)                     // The accident left this where a product was then typed.
 
 // The place is that of the latest save. `overwritten` has the losses that the repair forgot when
 // the cell was edited, so that undoing one of those accidents isn't taken for another edit.
 pub data Item { place: Place, accident: Int, reason: Reason, overwritten: List<Loss> = [] }
 
 // The open items, by number. `opened` counts every item so far, so that a number is never used
-// twice.
-pub type Checklist { pub readonly items: Map<Int, Item> = Map(), pub readonly opened: Int = 0 }
+// twice. `taken_out` has the values that each accident's repair takes out of its column, which all
+// the items of its new products share.
+pub type Checklist {
+  pub readonly items: Map<Int, Item> = Map(),
+  pub readonly opened: Int = 0,
+  pub readonly taken_out: Map<Int, List<Text>> = Map(),
+}
 
 pub Checklist is Bytes
 
@@ -29,8 +37,16 @@ pub fn Checklist.following(self, step: Step) -> Checklist {
 
   // Typing the figure into a cell that's been damaged again leaves nothing to check.
   settled = Set.of(@items.filter_map((_, item) => item.settled_place(step)))
-  next.open(edits_on_damage(step).filter(item => not settled.has(item.place)))
+  edits = edits_on_damage(step).filter(item => not settled.has(item.place))
+  next.open(edits + asked_about(step))
+  next.update_taken_out(step.now.accidents)
   next
+}
+
+fn Checklist.update_taken_out(edit self, accidents: [Accident]) {
+  for accident in accidents { @taken_out[accident.number] = accident.taken_out }
+  needed = Set.of(@items.map((_, item) => item.accident))
+  @taken_out.retain((accident, _) => needed.has(accident))
 }
 
 fn carried(items: Map<Int, Item>, step: Step) -> Map<Int, Item> {
@@ -67,6 +83,8 @@ fn Item.change(self, step: Step, place: Place) -> Change {
 fn Item.is_settled_by(self, text: Str) -> Bool {
   match @reason {
     :edited(had, figure) => formats.shows_same(had, text) or figure?.is_shown_by(text) == true
+    :doubted(was, _) => formats.shows_same(was, text)
+    :new_product(_) | :kept(_) => false
   }
 }
 
@@ -75,8 +93,9 @@ fn Item.settled_place(self, step: Step) -> Place? {
   if @is_settled_by(step.after.at(place)) { place } else { none }
 }
 
+// An explanation's item is closed by any edit.
 fn Item.edited(self, step: Step, place: Place) -> Item? {
-  :edited(had, figure) = @reason
+  :edited(had, figure) = @reason else return none
   var overwritten = copy @overwritten
   if step.was.losses.get(@place) is some(losses) { overwritten.extend(losses) }
   reason: Reason = :edited(had, figure?.after_edit(step.before.at(@place), step.after.at(place)))
@@ -96,7 +115,32 @@ fn edits_on_damage(step: Step) -> List<Item> {
   found
 }
 
-// Numbers these by row and then column. A cell that has an item already keeps that one.
+// The cells that the explanation asks a person to check, and didn't before this save.
+fn asked_about(step: Step) -> List<Item> {
+  var found = List<Item>()
+  for told in step.now.accidents {
+    (accident, column) = (told.number, told.column)
+    known = step.was.accidents.first_where(other => other.number == accident)
+    for cell in told.kept_cells[(known?.kept_cells.size else 0)..] {
+      found.push(Item { place: cell.place, accident, reason: :kept(cell.now) })
+    }
+
+    if known is not none { continue }
+    for cell in told.doubts {
+      place = Place { row: cell.row, column }
+      found.push(Item { place, accident, reason: :doubted(cell.was, cell.now) })
+    }
+
+    for cell in told.new_cells {
+      place = Place { row: cell.row, column }
+      found.push(Item { place, accident, reason: :new_product(cell.now) })
+    }
+  }
+
+  found
+}
+
+// Numbers these by row and then column. A cell only gets the first, and none if it has one already.
 fn Checklist.open(edit self, found: [Item]) {
   var listed = Set.of(@items.map((_, item) => item.place))
   for item in found.sorted_by(item => (item.place.row, item.place.column)) {

@@ -165,3 +165,76 @@ test "a dismissal closes the items of its own accident, and leaves the figures o
   day.known.dismiss([2])
   expect day.lines() == [linen("E2", "90", "35")]
 }
+
+// Velvet's price is retyped in the same save as the prices are sorted.
+fn doubted() -> Sheet { typed(column_sorted(catalog(), price), 4, price, "13") }
+
+const velvet = `1. D5 (0470) has "13". It was "24.95", and became "13" along with accident 1.`
+
+test "a cell that changed along with an accident is listed until it's edited" {
+  taken = typed(catalog(), 4, price, "13")
+  var day = day_of([catalog(), doubted()])
+  expect day.lines() == [velvet]
+  for sheet in [taken, column_sorted(taken, price), taken] {
+    day.save(sheet)
+    expect day.lines().size == 1 and day.lines()[0].ends_with("along with accident 1.")
+  }
+
+  day.save(typed(taken, 4, price, each("14", "24.95", "")))
+  expect day.lines().is_empty()
+}
+
+test "a ticked cell of an explanation isn't listed again while its alarm lasts" {
+  var day = day_of([catalog(), doubted()])
+  day.known.tick([:all])
+  day.save(rows_sorted(doubted(), fabric))
+  expect day.lines().is_empty()
+}
+
+test "an explanation's cell that's damaged later, and then edited, gets a new item" {
+  taken = typed(catalog(), 4, price, "13")
+  again = dragged(taken, price, 1, 6)
+  expect day_of([catalog(), doubted(), taken, again, typed(again, 4, price, "12")]).lines() == [
+    `2. D5 (0470) has "12". It had "13" before accident 2. The edits since would make that 12.75.`,
+  ]
+}
+
+test "a damaged cell that's edited along with another accident has one item, with its figure" {
+  again = typed(column_sorted(damaged(), metres, is_falling: true), 1, metres, "10")
+  day = day_of([catalog(), damaged(), again])
+  expect day.known.repair.accidents[1].doubts.size == 1 and day.lines() == [linen("E2", "10", "35")]
+}
+
+test "a new product's item keeps the values that the repair took out" {
+  added = column_sorted(row_inserted(catalog(), 11, "0300,Jersey,teal,11.25,50"), code)
+  taken = row_inserted(catalog(), 1, "0960,Jersey,teal,11.25,50")
+  expect day_of([catalog(), added, taken]).lines() == [
+    `1. A2 (Jersey) has "0960". The product was added along with accident 1, and had "0960" here. `
+      + `Its own value may be one that the repair takes out of the column: "0300".`,
+  ]
+}
+
+test "a great many values that were taken out are listed once" {
+  rows = List.filled_by(900, at => {
+    cells: List<Text> = ["c{at}", "cloth {at}", "{at * 379 % 1999}"]
+    cells
+  })
+
+  lines = day_of([Sheet { rows: copy rows[..700] }, column_sorted(Sheet { rows }, 2)]).lines()
+  expect lines.size > 100 and lines[0].count(", ") > 100
+  expect lines[1..].all(line => line.ends_with("as listed in item 1."))
+}
+
+test "the cells that a product keeps from a gap are listed, each until it's edited" {
+  slid = shifted(catalog(), [code, fabric], 3, 1)
+  named = typed(typed(slid, 3, code, "0300"), 3, fabric, "Jersey")
+  var day = day_of([catalog(), slid, named])
+  expect day.lines() == [
+    `1. C4 (0300) has "blue". The product was typed beside "blue", which accident 1 had left here.`,
+    `2. D4 (0300) has "9.45". The product was typed beside "9.45", which accident 2 had left here.`,
+    `3. E4 (0300) has "90". The product was typed beside "90", which accident 3 had left here.`,
+  ]
+
+  day.save(typed(named, 3, colour, "teal"))
+  expect day.known.checklist.items.keys() == [2, 3]
+}

@@ -78,11 +78,33 @@ pub fn items(list: Checklist, repair: Repair, latest: Sheet) -> List<Text> {
   if list.items.is_empty() { return [] }
   repaired = latest.with_cells(repair.corrections(latest))
   numbering = line_numbers.find(latest)
-  list.items.keys().sorted().map(number => {
+  var lines = List<Text>(), first_items = Map<Int, Int>()
+  for number in list.items.keys().sorted() {
     item = list.items[number]
     cell = labeled(item.place, repaired.label(item.place, numbering))
-    "{number}. {cell} has {shown(latest.at(item.place))}. {why_listed(item)}"
-  })
+    var line = "{number}. {cell} has {shown(latest.at(item.place))}. {why_listed(item)}"
+    if item.reason is :new_product(_) and list.taken_out.get(item.accident) is some(values) {
+      first = first_items.get_or_insert(item.accident, number)
+      line.add(taken_out(values, listed_in: if first == number { none } else { first }))
+    }
+
+    lines.push(line)
+  }
+
+  lines
+}
+
+// With thousands of new products, every line can't list a value for each of them.
+const max_values_repeated = 100
+
+fn taken_out(values: [Text], listed_in: Int? = none) -> Text {
+  if values.is_empty() { return "" }
+  start = " Its own value may be one that the repair takes out of the column"
+  if values.size > max_values_repeated and listed_in is some(number) {
+    return "{start}, as listed in item {number}."
+  }
+
+  "{start}: {values.map(value => shown(value)).join(", ")}."
 }
 
 fn why_listed(item: Item) -> Text {
@@ -91,6 +113,9 @@ fn why_listed(item: Item) -> Text {
     :edited(had, none) => "It had {shown(had)} before {accident}."
     :edited(had, some(figure)) =>
       "It had {shown(had)} before {accident}. The edits since would make that {figure}."
+    :doubted(was, now) => "It was {shown(was)}, and became {shown(now)} along with {accident}."
+    :new_product(now) => "The product was added along with {accident}, and had {shown(now)} here."
+    :kept(now) => "The product was typed beside {shown(now)}, which {accident} had left here."
   }
 }
 

@@ -172,7 +172,9 @@ test "codes that are sorted alone to put a new one in its place raise an alarm" 
     }
 
     expect read_file(repaired) == ten_products + "0960,Jersey,teal,50,11.25\n"
-    expect save_and_check(read_file(repaired) else "") == all_clear
+    expect save_and_check(read_file(repaired) else "")
+      == CommandResult { stdout: all_clear.stdout + one_to_check }
+    expect (read_file(to_check) else "").ends_with("out of the column: \"0300\".\n")
   })
 }
 
