@@ -3,6 +3,7 @@ import ./formats
 import ./repair { Repair }
 import ./rows { Pairing }
 import ./sheet { Place, Sheet }
+import ./values
 
 // The way from one save to a later one. `was` is the repair for `before`, and `now` for `after`.
 pub data Step {
@@ -55,4 +56,34 @@ pub fn Step.is_edit_on_damage(self, origin: Place, place: Place) -> Bool {
 pub fn Step.ends_accident(self, number: Int) -> Bool {
   @was.accidents.any(accident => accident.number == number)
     and not @now.accidents.any(accident => accident.number == number)
+}
+
+// Whether the earlier save lacked this cell, or had it blank.
+pub fn Step.was_missing(self, place: Place) -> Bool {
+  origin = @pairing.origin(place) else return true
+  @before.at(origin).is_empty()
+}
+
+// Whether the earlier save had this cell as it is now, and didn't blame it on an accident.
+pub fn Step.was_own_value(self, place: Place) -> Bool {
+  origin = @pairing.origin(place) else return false
+  not @was.losses.has(origin) and @change(origin, place) is :unchanged
+}
+
+// Whether a row has the code or the name that it had, or still has neither.
+pub fn Step.keeps_name(self, row: Size) -> Bool {
+  names = @pairing.name_columns().filter_map(column => {
+    place = Place { row, column }
+    (@before.at(try @pairing.origin(place)), @after.at(place))
+  })
+
+  names.all(((was, now)) => was == now)
+    or names.any(((was, now)) => was != "" and values.loose(was) == values.loose(now))
+}
+
+pub fn Step.columns_with_same_heading(self) -> List<Size> {
+  (old_row, new_row) = (@before.heading_row(), @after.heading_row())
+  @new_columns.filter_map((origin, column) => {
+    if @before.cell(old_row, origin) == @after.cell(new_row, column) { column } else { none }
+  })
 }

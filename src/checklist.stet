@@ -4,8 +4,8 @@ import bytes { Bytes }
 import ./changes { Change, Step }
 import ./figures { Figure }
 import ./formats
-import ./repair { Accident, Loss }
-import ./sheet { Place }
+import ./repair { Accident, Loss, Repair }
+import ./sheet { Place, Sheet }
 
 // Why a cell is listed.
 pub type Reason =
@@ -18,6 +18,10 @@ pub type Reason =
 // the cell was edited, so that undoing one of those accidents isn't taken for another edit.
 pub data Item { place: Place, accident: Int, reason: Reason, overwritten: List<Loss> = [] }
 
+// The save before the latest, with its repair and its items. The latest has cleared or deleted the
+// cells of those that are `dropped`.
+data Earlier { sheet: Sheet, repair: Repair, items: Map<Int, Item>, dropped: Set<Int> }
+
 // The open items, by number. `opened` counts every item so far, so that a number is never used
 // twice. `taken_out` has the values that each accident's repair takes out of its column, which all
 // the items of its new products share.
@@ -25,27 +29,101 @@ pub type Checklist {
   pub readonly items: Map<Int, Item> = Map(),
   pub readonly opened: Int = 0,
   pub readonly taken_out: Map<Int, List<Text>> = Map(),
+  earlier: Earlier? = none,
 }
 
 pub Checklist is Bytes
 
 pub fn Checklist.new() -> Checklist { Checklist {} }
 
-// Takes in a new save. This checklist is for `step.before`, and the result is for `step.after`.
-pub fn Checklist.following(self, step: Step) -> Checklist {
-  var next = Checklist { ..self, items: carried(@items, step) }
+// Takes in a new save. This checklist is for `step.before`, and the result is for `step.after`. If
+// the repair has passed over `step.before`, then `passing` is the step that it took.
+pub fn Checklist.following(self, step: Step, passing: Step?) -> Checklist {
+  var next = Checklist { ..self, items: carried(@items, step), earlier: none }
+  if passing is not none { next.take_back_edits(step) }
+  if @earlier is some(kept) {
+    next.restore(kept.returned(step, is_passed_over: passing is not none))
+  }
 
-  // Typing the figure into a cell that's been damaged again leaves nothing to check.
-  settled = Set.of(@items.filter_map((_, item) => item.settled_place(step)))
-  edits = edits_on_damage(step).filter(item => not settled.has(item.place))
-  next.open(edits + asked_about(step))
+  next.earlier = @dropped_by(step, next.items)
+  next.open(@found_in(step, passing))
   next.update_taken_out(step.now.accidents)
   next
 }
 
+fn Checklist.found_in(self, step: Step, passing: Step?) -> List<Item> {
+  var edits = edits_on_damage(step), asked = asked_about(passing else step)
+  if passing is some(longer) {
+    edits.extend(edits_on_damage(longer).filter(item => step.was_missing(item.place)))
+
+    // A product that was typed in the save between has had its items, which may have been ticked.
+    asked.retain(item => item.accident > step.was.alarms or not step.was_own_value(item.place))
+  }
+
+  // Typing the figure into a cell that's been damaged again leaves nothing to check.
+  settled = Set.of(@items.filter_map((_, item) => item.settled_place(step)))
+  edits.filter(item => not settled.has(item.place)) + asked
+}
+
+// The repair has passed over the last save, so a cell that was edited there may be damaged again.
+fn Checklist.take_back_edits(edit self, step: Step) {
+  for number, item in copy @items {
+    losses = step.now.losses.get(item.place) else continue
+    origin = step.pairing.origin(item.place) else panic("a carried item has an origin")
+    latest = losses[losses.size - 1].accident
+    if latest > step.was.alarms { continue }
+    if losses[0].accident == item.accident {
+      _ = @items.swap_remove(number)
+    } else if item.reason is :edited(had, some(figure))
+        and item.overwritten.any(loss => loss.accident == latest) {
+      @items[number].reason =
+        :edited(had, figure.after_edit(step.before.at(origin), step.after.at(item.place)))
+    }
+  }
+}
+
+// What it takes to bring back the items whose cells this save has cleared or deleted.
+fn Checklist.dropped_by(self, step: Step, open: Map<Int, Item>) -> Earlier? {
+  dropped = Set.of(@items.keys().filter(number => {
+    if open.has(number) { return false }
+    place = step.destination(@items[number].place) else return true
+    @items[number].change(step, place) is :cleared
+  }))
+
+  if dropped.is_empty() { return none }
+  Earlier { sheet: step.before, repair: step.was, items: @items, dropped }
+}
+
+// The items that come back with this save. If any does, the last save was likely cut short or has
+// been undone, so it doesn't count for the other cells that are as they were either.
+fn Earlier.returned(self, step: Step, is_passed_over: Bool) -> Map<Int, Item> {
+  pairing = @repair.pairing(@sheet, step.after)
+  longer = Step.new(@sheet, step.after, pairing, @repair, step.now)
+  same_columns = longer.columns_with_same_heading()
+  var returning = Map<Int, Item>(), is_brought_back = is_passed_over
+  for number, item in @items {
+    place = longer.destination(item.place) else continue
+    if not longer.keeps_name(place.row) { continue }
+    is_unchanged = longer.change(item.place, place) is :unchanged
+    if is_unchanged or @dropped.has(number) { returning[number] = item }
+    is_put_back = step.pairing.origin(place) is none and same_columns.has(place.column)
+    if @dropped.has(number) and (is_unchanged or is_put_back) { is_brought_back = true }
+  }
+
+  if is_brought_back { carried(returning, longer) } else { Map() }
+}
+
+// These take the place of any other items that their cells have got since.
+fn Checklist.restore(edit self, returned: Map<Int, Item>) {
+  places = Set.of(returned.map((_, item) => item.place))
+  @items.retain((_, item) => not places.has(item.place))
+  for number, item in returned { @items[number] = item }
+}
+
 fn Checklist.update_taken_out(edit self, accidents: [Accident]) {
   for accident in accidents { @taken_out[accident.number] = accident.taken_out }
-  needed = Set.of(@items.map((_, item) => item.accident))
+  var needed = Set.of(@items.map((_, item) => item.accident))
+  if @earlier is some(kept) { needed.extend(kept.items.map((_, item) => item.accident)) }
   @taken_out.retain((accident, _) => needed.has(accident))
 }
 
@@ -189,9 +267,13 @@ pub fn Checklist.tick(edit self, choices: [Choice]) {
   }
 
   @items.retain((number, _) => not ticked.has(number))
+  if edit @earlier is some(kept) { kept.items.retain((number, _) => not ticked.has(number)) }
 }
 
 // Closes the items of these accidents.
 pub fn Checklist.dismiss(edit self, accidents: [Int]) {
   @items.retain((_, item) => not accidents.has(item.accident))
+  if edit @earlier is some(kept) {
+    kept.items.retain((_, item) => not accidents.has(item.accident))
+  }
 }

@@ -238,3 +238,91 @@ test "the cells that a product keeps from a gap are listed, each until it's edit
   day.save(typed(named, 3, colour, "teal"))
   expect day.known.checklist.items.keys() == [2, 3]
 }
+
+// The table without Linen's metres, in each way that they can go.
+fn without_linen(sheet: Sheet) -> Sheet {
+  narrow = Sheet { rows: sheet.rows.map(cells => copy cells[..metres]) }
+  cut_short = Sheet { rows: copy sheet.rows[..1] }
+  each(typed(sheet, 1, metres, ""), row_deleted(sheet, 1), narrow, cut_short)
+}
+
+test "an item returns with its number if the very next save brings its cell back" {
+  base = each(sold(), repaired())
+  var day = after_sale([base, without_linen(base)])
+  expect day.lines().is_empty() and day.known.tick([:item(1)]) fails NoSuchItem { .. }
+  var later = copy day
+  day.save(rows_sorted(base, fabric))
+  expect day.lines() == [linen("E5", "10", "35")]
+
+  later.save(typed(later.known.file.sheet, 0, colour, "shade"))
+  later.save(base)
+  expect later.lines().is_empty()
+}
+
+test "a product that comes back with another edit keeps its item" {
+  back = typed(repaired(), 1, metres, "7")
+  expect after_sale([repaired(), row_deleted(repaired(), 1), back]).lines()
+    == [linen("E2", "7", "32")]
+}
+
+test "an item doesn't return for a cell that's typed anew, or for another product or column" {
+  narrow = Sheet { rows: repaired().rows.map(cells => copy cells[..metres]) }
+  (between, next) = each(
+    (typed(repaired(), 1, metres, ""), typed(repaired(), 1, metres, "7")),
+    (row_deleted(repaired(), 1), typed(typed(repaired(), 1, code, "0111"), 1, fabric, "Felt")),
+    (narrow, typed(typed(narrow, 0, metres, "shelf"), 1, metres, "7")),
+  )
+
+  expect after_sale([repaired(), between, next]).lines().is_empty()
+}
+
+test "an item returns even if the save between raised an alarm" {
+  between = column_sorted(row_deleted(repaired(), 1), price)
+  day = after_sale([repaired(), between, row_inserted(between, 1, "0110,Linen,navy,12.25,10")])
+  expect day.known.repair.alarms == 2 and day.lines() == [linen("E2", "10", "35")]
+}
+
+test "an item that was ticked or dismissed doesn't come back with the others" {
+  both = typed(sold(), 2, metres, "1")
+  var day = after_sale([both, row_deleted(both, 1)])
+  var dismissed = copy day
+  day.known.tick([each(Choice.all, Choice.item(2))])
+  day.save(both)
+  expect day.lines() == [linen("E2", "10", "35")]
+  dismissed.known.dismiss([1])
+  dismissed.save(both)
+  expect dismissed.lines().is_empty()
+}
+
+test "an item that's opened by a save that's passed over keeps its number, or stays ticked" {
+  var day = day_of([catalog(), damaged(), row_deleted(sold(), 3)])
+  var ticked = copy day
+  day.save(sold())
+  expect day.lines() == [linen("E2", "10", "35")]
+  ticked.known.tick([:item(1)])
+  ticked.save(sold())
+  expect ticked.lines().is_empty()
+}
+
+test "a damaged cell that's left out, and comes back edited, is listed" {
+  expect day_of([catalog(), damaged(), Sheet { rows: copy damaged().rows[..1] }, sold()]).lines()
+    == [linen("E2", "10", "35")]
+}
+
+test "a save that's cut short in the middle of a cell isn't an edit of it" {
+  cut_short = Sheet { rows: copy typed(damaged(), 1, metres, "1").rows[..2] }
+  expect day_of([catalog(), damaged(), cut_short, damaged()]).lines().is_empty()
+
+  again = column_sorted(repaired(), metres, is_falling: true)
+  cut_again = Sheet { rows: copy typed(again, 1, metres, "9").rows[..2] }
+  expect after_sale([repaired(), again, cut_again, again]).lines() == [linen("E2", "90", "35")]
+}
+
+test "the cells that a product keeps aren't listed twice when their save is passed over" {
+  slid = shifted(catalog(), [code, fabric], 3, 1)
+  named = typed(typed(slid, 3, code, "0300"), 3, fabric, "Jersey")
+  var day = day_of([catalog(), slid, row_deleted(named, 6)])
+  day.known.tick([:item(2)])
+  day.save(named)
+  expect day.known.checklist.items.keys().sorted() == [1, 3]
+}

@@ -57,9 +57,9 @@ pub fn take_in(known: Memory?, source: [u8], now: Moment) -> Memory {
 // `counted` is the step that the repair took. The checklist goes on from the latest save even if
 // the repair has passed over it, since a person may have seen its items.
 fn Memory.checklist_after(self, counted: Step) -> Checklist {
-  if counted.before == @file.sheet { return @checklist.following(counted) }
+  if counted.before == @file.sheet { return @checklist.following(counted, none) }
   pairing = @repair.pairing(@file.sheet, counted.after)
-  @checklist.following(Step.new(@file.sheet, counted.after, pairing, @repair, counted.now))
+  @checklist.following(Step.new(@file.sheet, counted.after, pairing, @repair, counted.now), counted)
 }
 
 // What a new save is compared with. The latest is passed over if it left out or cleared damaged
