@@ -41,17 +41,24 @@ pub fn Checklist.new() -> Checklist { Checklist {} }
 pub fn Checklist.following(self, step: Step, passing: Step?) -> Checklist {
   var next = Checklist { ..self, items: carried(@items, step), earlier: none }
   if passing is not none { next.take_back_edits(step) }
+  var settled = settled_cells(@items, step)
   if @earlier is some(kept) {
-    next.restore(kept.returned(step, is_passed_over: passing is not none))
+    pairing = kept.repair.pairing(kept.sheet, step.after)
+    longer = Step.new(kept.sheet, step.after, pairing, kept.repair, step.now)
+    returning = kept.returning(longer, step, is_passed_over: passing is not none)
+    next.restore(carried(returning, longer))
+    settled.add_all(settled_cells(returning, longer))
   }
 
   next.earlier = @dropped_by(step, next.items)
-  next.open(@found_in(step, passing))
+  next.open(found_in(step, passing, settled))
   next.update_taken_out(step.now.accidents)
   next
 }
 
-fn Checklist.found_in(self, step: Step, passing: Step?) -> List<Item> {
+// Typing the figure into a cell that's been damaged again leaves nothing to check, so an edit of a
+// `settled` cell opens no item.
+fn found_in(step: Step, passing: Step?, settled: Set<Place>) -> List<Item> {
   var edits = edits_on_damage(step), asked = asked_about(passing else step)
   if passing is some(longer) {
     edits.extend(edits_on_damage(longer).filter(item => step.was_missing(item.place)))
@@ -60,8 +67,6 @@ fn Checklist.found_in(self, step: Step, passing: Step?) -> List<Item> {
     asked.retain(item => item.accident > step.was.alarms or not step.was_own_value(item.place))
   }
 
-  // Typing the figure into a cell that's been damaged again leaves nothing to check.
-  settled = Set.of(@items.filter_map((_, item) => item.settled_place(step)))
   edits.filter(item => not settled.has(item.place)) + asked
 }
 
@@ -71,7 +76,7 @@ fn Checklist.take_back_edits(edit self, step: Step) {
     losses = step.now.losses.get(item.place) else continue
     origin = step.pairing.origin(item.place) else panic("a carried item has an origin")
     latest = losses[losses.size - 1].accident
-    if latest > step.was.alarms { continue }
+    if latest > step.was.alarms or step.was.losses.has(origin) { continue }
     if losses[0].accident == item.accident {
       _ = @items.swap_remove(number)
     } else if item.reason is :edited(had, some(figure))
@@ -95,10 +100,9 @@ fn Checklist.dropped_by(self, step: Step, open: Map<Int, Item>) -> Earlier? {
 }
 
 // The items that come back with this save. If any does, the last save was likely cut short or has
-// been undone, so it doesn't count for the other cells that are as they were either.
-fn Earlier.returned(self, step: Step, is_passed_over: Bool) -> Map<Int, Item> {
-  pairing = @repair.pairing(@sheet, step.after)
-  longer = Step.new(@sheet, step.after, pairing, @repair, step.now)
+// been undone, so it doesn't count for the other cells that are as they were either. `longer` goes
+// from this earlier save to the new one.
+fn Earlier.returning(self, longer: Step, step: Step, is_passed_over: Bool) -> Map<Int, Item> {
   same_columns = longer.columns_with_same_heading()
   var returning = Map<Int, Item>(), is_brought_back = is_passed_over
   for number, item in @items {
@@ -110,7 +114,7 @@ fn Earlier.returned(self, step: Step, is_passed_over: Bool) -> Map<Int, Item> {
     if @dropped.has(number) and (is_unchanged or is_put_back) { is_brought_back = true }
   }
 
-  if is_brought_back { carried(returning, longer) } else { Map() }
+  if is_brought_back { returning } else { Map() }
 }
 
 // These take the place of any other items that their cells have got since.
@@ -166,9 +170,14 @@ fn Item.is_settled_by(self, text: Str) -> Bool {
   }
 }
 
-fn Item.settled_place(self, step: Step) -> Place? {
-  place = try step.destination(@place)
-  if @is_settled_by(step.after.at(place)) { place } else { none }
+fn settled_cells(items: Map<Int, Item>, step: Step) -> Set<Place> {
+  var settled = Set<Place>()
+  for _, item in items {
+    place = step.destination(item.place) else continue
+    if item.is_settled_by(step.after.at(place)) { settled.add(place) }
+  }
+
+  settled
 }
 
 // An explanation's item is closed by any edit.

@@ -326,3 +326,11 @@ test "the cells that a product keeps aren't listed twice when their save is pass
   day.save(named)
   expect day.known.checklist.items.keys().sorted() == [1, 3]
 }
+
+test "a product that comes back with its figure isn't listed anew, though it was damaged again" {
+  again = column_sorted(repaired(), metres, is_falling: true)
+  cut_short = Sheet { rows: copy again.rows[..1] }
+  expect after_sale([repaired(), again, cut_short, typed(again, 1, metres, "35")])
+    .lines()
+    .is_empty()
+}

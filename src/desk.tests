@@ -1,7 +1,9 @@
 // A drawn table for assistants to work on. Each row carries what the copy should show for it, so no
 // test has to work out which row is which.
 import random { Rng }
-import ./samples { code, colour, fabric, price, sheet_of }
+import ./samples {
+  code, colour, column_sorted, dragged, fabric, price, sheet_of, shifted, zeros_stripped,
+}
 import ./sheet { Sheet }
 
 pub type Seed = u32
@@ -173,3 +175,25 @@ pub fn Desk.save(edit self) -> Sheet {
 
   @sheet()
 }
+
+pub type Mishap = sort | shift | drag | strip
+
+pub fn Desk.slip(edit self, mishap: Mishap, column: Size, top: Size) {
+  (sheet, bottom) = (@sheet(), top + @rng.between(6, 9))
+  match mishap {
+    :sort => @suffer(column_sorted(sheet, column, @rng.chance(0.5)))
+    :shift => @suffer(shifted(sheet, [column], top, [1, 1, 2, 3, -1, -2][@rng.below(6)]))
+    :strip => @suffer(zeros_stripped(sheet))
+    :drag => {
+      (from, to) = if @rng.chance(0.5) { (top, bottom) } else { (bottom, top) }
+
+      // Clearing cells is an edit, and so is changing only a few in a run of one value.
+      value = sheet.cell(from, column)
+      if value != "" and sheet.rows.count(cells => cells.get(column) == value) == 1 {
+        @suffer(dragged(sheet, column, from, to))
+      }
+    }
+  }
+}
+
+pub fn file_of(rows: [List<Text>]) -> Text { rows.map(cells => "{cells.join(",")}\n").join("") }

@@ -1,32 +1,8 @@
 // Draws working days on which a second accident comes on top of one that's still open, or a save
 // leaves out part of the table.
-import ./desk { Desk, Row, Seed }
+import ./desk { Desk, Mishap, Row, Seed, file_of }
 import ./memory { Memory }
-import ./samples {
-  code, colour, column_sorted, dragged, fabric, part_sorted, shifted, zeros_stripped,
-}
-
-type Mishap = sort | shift | drag | strip
-
-fn Desk.slip(edit self, mishap: Mishap, column: Size, top: Size) {
-  (sheet, bottom) = (@sheet(), top + @rng.between(6, 9))
-  match mishap {
-    :sort => @suffer(column_sorted(sheet, column, @rng.chance(0.5)))
-    :shift => @suffer(shifted(sheet, [column], top, [1, 1, 2, 3, -1, -2][@rng.below(6)]))
-    :strip => @suffer(zeros_stripped(sheet))
-    :drag => {
-      (from, to) = if @rng.chance(0.5) { (top, bottom) } else { (bottom, top) }
-
-      // Clearing cells is an edit, and so is changing only a few in a run of one value.
-      value = sheet.cell(from, column)
-      if value != "" and sheet.rows.count(cells => cells.get(column) == value) == 1 {
-        @suffer(dragged(sheet, column, from, to))
-      }
-    }
-  }
-}
-
-fn file_of(rows: [List<Text>]) -> Text { rows.map(cells => "{cells.join(",")}\n").join("") }
+import ./samples { code, colour, fabric, part_sorted }
 
 // Each save is a file, and what's known of it goes through the saved state, as at a restart.
 fn Memory.save(edit self, file: [u8]) {
