@@ -17,6 +17,15 @@ pub data Step {
 }
 
 pub fn Step.new(before: Sheet, after: Sheet, pairing: Pairing, was: Repair, now: Repair) -> Step {
+  // A cell is followed to a place that came from it, and is only deleted if there's none.
+  claim every origin: Place {
+    if result.destination(origin) is some(place) {
+      pairing.origin(place) == origin
+    } else {
+      every place: Place { pairing.origin(place) != origin }
+    }
+  }
+
   (new_rows, new_columns) = (repair.positions(pairing.rows), repair.positions(pairing.columns))
   Step { before, after, pairing, was, now, new_rows, new_columns }
 }

@@ -31,6 +31,10 @@ pub type Checklist {
   pub readonly taken_out: Map<Int, List<Text>> = Map(),
   earlier: Earlier? = none,
 }
+  claim every number, _ in @items { number <= @opened }
+  claim if @earlier is some(kept) {
+    every number, _ in kept.items { number <= @opened }
+  }
 
 pub Checklist is Bytes
 
@@ -39,6 +43,30 @@ pub fn Checklist.new() -> Checklist { Checklist {} }
 // Takes in a new save. This checklist is for `step.before`, and the result is for `step.after`. If
 // the repair has passed over `step.before`, then `passing` is the step that it took.
 pub fn Checklist.following(self, step: Step, passing: Step?) -> Checklist {
+  // An item stays with its cell, unless that's deleted or something is done to it that closes it.
+  claim if passing is none and @earlier is none {
+    every number, item in @items {
+      if step.destination(item.place) is some(place) and not item.may_close(step, place) {
+        result.items.get(number) is some(next) and next.place == place and next.continues(item)
+      }
+    }
+  }
+
+  // An edit on top of damage is listed, unless it settles an item that the cell had.
+  claim if @earlier is none {
+    every origin, _ in step.was.losses {
+      if step.destination(origin) is some(place) and step.is_edit_on_damage(origin, place) {
+        result.lists(place) or any _, item in @items { item.is_settled_at(step, place) }
+      }
+    }
+  }
+
+  // A number that's gone for good isn't used again.
+  claim result.opened >= @opened
+  claim every number: Int {
+    if result.remembers(number) { @remembers(number) or number > @opened }
+  }
+
   var next = Checklist { ..self, items: carried(@items, step), earlier: none }
   if passing is not none { next.take_back_edits(step) }
   var settled = settled_cells(@items, step)
@@ -56,9 +84,46 @@ pub fn Checklist.following(self, step: Step, passing: Step?) -> Checklist {
   next
 }
 
+// Whether an item is open, or could return with the next save.
+pub spec fn Checklist.remembers(self, number: Int) -> Bool {
+  @items.has(number) or (@earlier is some(kept) and kept.items.has(number))
+}
+
+spec fn Checklist.lists(self, place: Place) -> Bool {
+  any _, item in @items { item.place == place }
+}
+
+// Whether something other than an accident has changed the cell, in a way that can close its item.
+spec fn Item.may_close(self, step: Step, place: Place) -> Bool {
+  text = step.after.at(place)
+  not formats.shows_same(step.before.at(@place), text)
+    and not step.now.losses.has(place)
+    and (text == "" or @is_settled_by(text) or @reason is not :edited(_, _))
+}
+
+// Whether this says what `earlier` did, apart from the figure.
+spec fn Item.continues(self, earlier: Item) -> Bool {
+  @accident == earlier.accident
+    and if earlier.reason is :edited(had, _) {
+      @reason is :edited(still, _) and still == had
+    } else {
+      @reason == earlier.reason
+    }
+}
+
+spec fn Item.is_settled_at(self, step: Step, place: Place) -> Bool {
+  step.destination(@place) == place and @is_settled_by(step.after.at(place))
+}
+
 // Typing the figure into a cell that's been damaged again leaves nothing to check, so an edit of a
 // `settled` cell opens no item.
 fn found_in(step: Step, passing: Step?, settled: Set<Place>) -> List<Item> {
+  claim every origin, _ in step.was.losses {
+    if step.destination(origin) is some(place) and step.is_edit_on_damage(origin, place) {
+      settled.has(place) or any item in result { item.place == place }
+    }
+  }
+
   var edits = edits_on_damage(step), asked = asked_about(passing else step)
   if passing is some(longer) {
     edits.extend(edits_on_damage(longer).filter(item => step.was_missing(item.place)))
@@ -72,6 +137,9 @@ fn found_in(step: Step, passing: Step?, settled: Set<Place>) -> List<Item> {
 
 // The repair has passed over the last save, so a cell that was edited there may be damaged again.
 fn Checklist.take_back_edits(edit self, step: Step) {
+  claim @opened == old @opened and identical(@earlier, old @earlier)
+  claim every number, _ in @items { (old @items).has(number) }
+
   for number, item in copy @items {
     losses = step.now.losses.get(item.place) else continue
     origin = step.pairing.origin(item.place) else panic("a carried item has an origin")
@@ -89,6 +157,8 @@ fn Checklist.take_back_edits(edit self, step: Step) {
 
 // What it takes to bring back the items whose cells this save has cleared or deleted.
 fn Checklist.dropped_by(self, step: Step, open: Map<Int, Item>) -> Earlier? {
+  claim if result is some(kept) { identical(kept.items, @items) }
+
   dropped = Set.of(@items.keys().filter(number => {
     if open.has(number) { return false }
     place = step.destination(@items[number].place) else return true
@@ -103,6 +173,8 @@ fn Checklist.dropped_by(self, step: Step, open: Map<Int, Item>) -> Earlier? {
 // been undone, so it doesn't count for the other cells that are as they were either. `longer` goes
 // from this earlier save to the new one.
 fn Earlier.returning(self, longer: Step, step: Step, is_passed_over: Bool) -> Map<Int, Item> {
+  claim every number, _ in result { @items.has(number) }
+
   same_columns = longer.columns_with_same_heading()
   var returning = Map<Int, Item>(), is_brought_back = is_passed_over
   for number, item in @items {
@@ -119,12 +191,18 @@ fn Earlier.returning(self, longer: Step, step: Step, is_passed_over: Bool) -> Ma
 
 // These take the place of any other items that their cells have got since.
 fn Checklist.restore(edit self, returned: Map<Int, Item>) {
+  proved require every number, _ in returned { number <= @opened }
+  claim @opened == old @opened
+  claim every number, _ in @items { (old @items).has(number) or returned.has(number) }
+
   places = Set.of(returned.map((_, item) => item.place))
   @items.retain((_, item) => not places.has(item.place))
   for number, item in returned { @items[number] = item }
 }
 
 fn Checklist.update_taken_out(edit self, accidents: [Accident]) {
+  claim identical(self, Checklist { ..old self, taken_out: @taken_out })
+
   for accident in accidents { @taken_out[accident.number] = accident.taken_out }
   var needed = Set.of(@items.map((_, item) => item.accident))
   if @earlier is some(kept) { needed.extend(kept.items.map((_, item) => item.accident)) }
@@ -132,6 +210,13 @@ fn Checklist.update_taken_out(edit self, accidents: [Accident]) {
 }
 
 fn carried(items: Map<Int, Item>, step: Step) -> Map<Int, Item> {
+  claim every number, _ in result { items.has(number) }
+  claim every number, item in items {
+    if step.destination(item.place) is some(place) and not item.may_close(step, place) {
+      result.get(number) is some(next) and next.place == place and next.continues(item)
+    }
+  }
+
   var kept = Map<Int, Item>()
   for number, item in items {
     place = step.destination(item.place) else continue
@@ -143,6 +228,12 @@ fn carried(items: Map<Int, Item>, step: Step) -> Map<Int, Item> {
 
 // Returns none if the save closes the item. Its cell is now at `place`.
 fn Item.following(self, step: Step, place: Place) -> Item? {
+  claim if result is some(next) {
+    next.place == place and next.continues(self)
+  } else {
+    @may_close(step, place)
+  }
+
   moved = Item { ..self, place }
   match @change(step, place) {
     :unchanged | :damaged => moved
@@ -171,6 +262,10 @@ fn Item.is_settled_by(self, text: Str) -> Bool {
 }
 
 fn settled_cells(items: Map<Int, Item>, step: Step) -> Set<Place> {
+  claim every place in result {
+    any _, item in items { item.is_settled_at(step, place) }
+  }
+
   var settled = Set<Place>()
   for _, item in items {
     place = step.destination(item.place) else continue
@@ -190,6 +285,12 @@ fn Item.edited(self, step: Step, place: Place) -> Item? {
 }
 
 fn edits_on_damage(step: Step) -> List<Item> {
+  claim every origin, _ in step.was.losses {
+    if step.destination(origin) is some(place) and step.is_edit_on_damage(origin, place) {
+      any item in result { item.place == place }
+    }
+  }
+
   var found = List<Item>()
   for origin, losses in step.was.losses {
     place = step.destination(origin) else continue
@@ -229,8 +330,17 @@ fn asked_about(step: Step) -> List<Item> {
 
 // Numbers these by row and then column. A cell only gets the first, and none if it has one already.
 fn Checklist.open(edit self, found: [Item]) {
+  claim every item in found { @lists(item.place) }
+  claim every number, item in old @items { @items.get(number) == item }
+  claim every number, _ in @items { (old @items).has(number) or number > old @opened }
+  claim @opened >= old @opened and identical(@earlier, old @earlier)
+
   var listed = Set.of(@items.map((_, item) => item.place))
-  for item in found.sorted_by(item => (item.place.row, item.place.column)) {
+  in_order = found.sorted_by(item => (item.place.row, item.place.column))
+  for at, item in in_order {
+    invariant every place in listed { @lists(place) }
+    invariant every done in in_order[..at] { listed.has(done.place) }
+
     if listed.has(item.place) { continue }
     listed.add(item.place)
     @opened += 1
@@ -263,24 +373,47 @@ pub NoSuchItem is Shown {
 }
 
 pub fn Checklist.tick(edit self, choices: [Choice]) {
-  var ticked = Set<Int>()
-  for choice in choices {
-    match choice {
-      :all => ticked.extend(@items.keys())
-      :item(number) => if @items.has(number) {
-        ticked.add(number)
+  // It's refused just if a number isn't open, and then changes nothing.
+  claim fails == any choice in choices { choice is :item(number) and not (old @items).has(number) }
+  claim if fails { identical(self, old self) }
+
+  // The chosen items are gone for good, and the others are as they were.
+  claim @opened == old @opened
+  claim every number: Int {
+    if @remembers(number) { (old self).remembers(number) }
+  }
+
+  claim if succeeds {
+    every number, item in old @items {
+      if choices.has(:all) or choices.has(:item(number)) {
+        not @remembers(number)
       } else {
-        fail NoSuchItem { number }
+        @items.get(number) == item
       }
     }
   }
 
+  for choice in choices {
+    if choice is :item(number) and not @items.has(number) { fail NoSuchItem { number } }
+  }
+
+  (named, is_all) = (Set.of(choices), choices.has(:all))
+  ticked = Set.of(@items.keys().filter(number => is_all or named.has(:item(number))))
   @items.retain((number, _) => not ticked.has(number))
   if edit @earlier is some(kept) { kept.items.retain((number, _) => not ticked.has(number)) }
 }
 
 // Closes the items of these accidents.
 pub fn Checklist.dismiss(edit self, accidents: [Int]) {
+  claim @opened == old @opened
+  claim every number: Int {
+    if @remembers(number) { (old self).remembers(number) }
+  }
+
+  claim every number, item in old @items {
+    if accidents.has(item.accident) { not @items.has(number) } else { @items.get(number) == item }
+  }
+
   @items.retain((_, item) => not accidents.has(item.accident))
   if edit @earlier is some(kept) {
     kept.items.retain((_, item) => not accidents.has(item.accident))

@@ -113,6 +113,12 @@ fn write_files(folder: Folder, known: Memory, own_copies: [Digest], local: Zone)
     }
   }
 
+  // The checklist is brought up to date, or removed, or the failure is reported.
+  claim if succeeds { Folder.put(file: :checklist) returned _ }
+  claim before Folder.put(file: side_file, contents: written) {
+    if side_file is :checklist { (written is none) == known.checklist.items.is_empty() }
+  }
+
   // No other file is touched until the lost values are on the disk.
   claim before Folder.put(file: side_file) {
     side_file is :state or Folder.put(file: :state) returned _

@@ -92,7 +92,12 @@ pub fn Memory.dismiss(edit self, numbers: [Int]) {
   }
 }
 
-pub fn Memory.tick(edit self, choices: [Choice]) { @checklist.tick(choices) }
+pub fn Memory.tick(edit self, choices: [Choice]) {
+  // A tick never changes the copy.
+  claim identical(self, Memory { ..old self, checklist: @checklist })
+
+  @checklist.tick(choices)
+}
 
 pub fn Memory.repaired_copy(self) -> List<u8>? {
   // There's a copy just while an accident is open. It's the latest save, but for the corrections.

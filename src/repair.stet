@@ -450,6 +450,11 @@ fn Repair.damaged_cells_in(self, before: Sheet, later: Sheet) -> Map<Place, Text
 
 // Where each old row or column is now.
 pub fn positions(origins: [Size?]) -> Map<Size, Size> {
+  claim every from, at in result { origins.get(at) is some(some(origin)) and origin == from }
+  claim every origin in origins {
+    if origin is some(from) { result.has(from) }
+  }
+
   var found = Map<Size, Size>()
   for at, origin in origins {
     if origin is some(from) { found[from] = at }
