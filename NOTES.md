@@ -127,6 +127,6 @@
 - If a repair takes over 100 values out of a column, only the first item that needs them lists them,
   and the others refer to it.
 - An explanation that was written before there was a checklist gets no items.
-- `tick all` succeeds if no item is open. `watch` gives both status lines when either changes, and
-  learns of a tick or a dismissal at the next save.
+- `tick all` succeeds if no item is open. `watch` gives both status lines when either changes, even
+  by a tick.
 - `checklist` says on standard error that it has set aside a copy that someone had changed.

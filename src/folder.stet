@@ -30,6 +30,8 @@ pub fn Folder.name_of(self, file: SideFile) -> Text {
 pub fn Folder.table_stat(self) -> system.Stat? { @handle.stat(@table_name) }
 pub fn Folder.read_table(self) -> List<u8> { @handle.read(@table_name) }
 
+pub fn Folder.stat(self, file: SideFile) -> system.Stat? { @handle.stat(@name_of(file)) }
+
 pub fn Folder.table_error(self, reason: system.FsError) -> io.Error {
   @handle.error(@table_name, reason)
 }

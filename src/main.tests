@@ -773,3 +773,22 @@ test "a check and a tick at once act as if one ran after the other" with scenari
     check_concurrent(first, second, reads: ["checklist {stock}"], busy: ["busy"])
   })
 }
+
+test "a watcher gives the new count when items are ticked, and doesn't bring them back"
+    with scenarios {
+  with_item(() => {
+    watchers = [start_command("watch {stock}"), start_watching()]
+    save_and_wait(edited.replace("Linen,9", "Linen,8"))
+    expect run_command("tick {stock} 1").exit_code == 0
+    wait(10s)
+    expect (read_file(to_check) else "").starts_with("2. ")
+    for watcher in watchers {
+      counts = watcher.stdout()
+        .lines()
+        .filter(line => line.contains("to check"))
+        .map(line => copy line[11..12])
+      expect counts == ["1", "2", "1"] and watcher.stderr() == ""
+      watcher.signal(:kill)
+    }
+  })
+}

@@ -36,9 +36,11 @@ fn is_other(name: [u8], folder: Folder) -> Bool {
 // How the table looked when it settled. It has no stat if it's gone.
 pub data Settled { stat: system.Stat? }
 
-// Returns none if the task is canceled.
+// Returns the same save again if another run changes the checklist, as a tick does. Returns none
+// if the task is canceled.
 pub fn Saves.next(edit self, folder: Folder) -> Settled? {
   var quiet = 0s
+  listed = folder.stat(:checklist)
   while not tasks.is_canceled() {
     has_events = @wait_for_events(folder)
     stat = folder.table_stat()
@@ -48,6 +50,7 @@ pub fn Saves.next(edit self, folder: Folder) -> Settled? {
     }
 
     quiet += @quiet_time
+    if folder.stat(:checklist) != listed { @is_pending = true }
     if not @is_pending or tasks.is_canceled() { continue }
     is_open = folder.is_table_being_written() else @is_unclosed
     if not is_open or quiet >= patience_with_open_file {
