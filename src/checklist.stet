@@ -40,6 +40,11 @@ pub Checklist is Bytes
 
 pub fn Checklist.new() -> Checklist { Checklist {} }
 
+pub fn Checklist.fits(self, sheet: Sheet) -> Bool {
+  if @earlier is some(kept) and not kept.repair.fits(kept.sheet) { return false }
+  @items.all((_, item) => item.place.row < sheet.rows.size)
+}
+
 // Takes in a new save. This checklist is for `step.before`, and the result is for `step.after`. If
 // the repair has passed over `step.before`, then `passing` is the step that it took.
 pub fn Checklist.following(self, step: Step, passing: Step?) -> Checklist {

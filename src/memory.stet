@@ -160,12 +160,7 @@ pub fn decode(encoded: [u8]) -> (Memory, List<Digest>)? {
   Saved { source, repair, own_copies, earlier, usual, checklist } =
     try bytes.try_decode<Saved>(encoded)
   file = csv_file.parse(source, usual) catch _ { return none }
-  if not fits(repair, file.sheet) { return none }
-  if earlier is some(kept) and not fits(kept.repair, kept.sheet) { return none }
-  if checklist.items.any((_, item) => item.place.row >= file.sheet.rows.size) { return none }
+  if not repair.fits(file.sheet) or not checklist.fits(file.sheet) { return none }
+  if earlier is some(kept) and not kept.repair.fits(kept.sheet) { return none }
   (Memory { source, file, repair, checklist, earlier, usual }, own_copies)
-}
-
-fn fits(repair: Repair, sheet: Sheet) -> Bool {
-  repair.losses.all((place, _) => place.row < sheet.rows.size)
 }

@@ -71,6 +71,10 @@ pub Repair is Bytes
 
 pub fn Repair.new() -> Repair { Repair {} }
 
+pub fn Repair.fits(self, sheet: Sheet) -> Bool {
+  @losses.all((place, _) => place.row < sheet.rows.size)
+}
+
 // The cells in which the repaired copy differs from the latest save, and what it has there.
 pub fn Repair.corrections(self, latest: Sheet) -> Map<Place, Text> {
   // A repair changes only cells that are blamed on an accident, each to what it held before that.
