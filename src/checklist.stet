@@ -66,7 +66,8 @@ pub fn Checklist.following(self, step: Step, passing: Step?) -> Checklist {
     }
   }
 
-  // A number that's gone for good isn't used again.
+  // A number that's gone for good isn't used again, and only this save's can return with the next.
+  claim if result.earlier is some(kept) { identical(kept.items, @items) }
   claim result.opened >= @opened
   claim every number: Int {
     if result.remembers(number) { @remembers(number) or number > @opened }

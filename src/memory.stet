@@ -38,6 +38,14 @@ pub fn take_in(known: Memory?, source: [u8], now: Moment) -> Memory {
     }
   }
 
+  // So is the checklist, from the latest save.
+  claim if succeeds and known is some(last) and last.source != source {
+    base = last.base_for(result.file.sheet)
+    pairing = base.repair.pairing(base.sheet, result.file.sheet)
+    step = Step.new(base.sheet, result.file.sheet, pairing, base.repair, result.repair)
+    identical(result.checklist, last.checklist_after(step))
+  }
+
   if known is some(last) and last.source == source { return last }
   usual = known?.file.encoding else :utf8
   file = csv_file.parse(source, usual)
@@ -82,6 +90,13 @@ pub fn Memory.dismiss(edit self, numbers: [Int]) {
   claim if succeeds {
     every number in numbers {
       not @repair.is_open(number) and if @earlier is some(kept) { not kept.repair.is_open(number) }
+    }
+  }
+
+  // Just their items are closed.
+  claim if succeeds {
+    every number, item in old @checklist.items {
+      @checklist.items.has(number) == not numbers.has(item.accident)
     }
   }
 
