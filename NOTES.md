@@ -4,9 +4,10 @@
 
 1. If one save both takes the repair and changes a cell that was damaged, no save shows which came
    first. We take it for an edit of the damaged value, so that none is missed. If it was really made
-   after the repair, its item is needless and its figure is wrong. Should such a save open no items?
-2. A later accident that's dismissed was deliberate. What it did to a listed cell still isn't counted
-   in the figure. Should it be?
+   after the repair, the figure is wrong, and a new item is needless. Should such an edit count as
+   made after the repair?
+2. A later accident that's dismissed was deliberate. What it did to a listed cell still isn't
+   counted in the figure. Should it be?
 
 ## Rules that must always hold
 1. Adding, deleting and sorting whole rows never raises an alarm, with line numbers or without.
@@ -102,8 +103,8 @@
   Windows-1252). But a cell with a stray quote is quoted, and a value that Windows-1252 lacks makes
   it UTF-8. A save in plain ASCII has the encoding of the one before.
 - The copy, the explanation, the checklist and the state follow the table's permissions, or are
-  private if they can't. Their owner can always write them. A copy that someone has changed keeps its
-  own.
+  private if they can't. Their owner can always write them. A copy that someone has changed keeps
+  its own.
 - A save that's empty or malformed is reported and passed over. The watcher also waits out a missing
   table or a full disk, but stops if the folder is moved or removed.
 - A file that's held open for writing counts as settled after a minute of quiet.
@@ -115,14 +116,15 @@
 - A damaged cell that's edited, and that a new explanation lists too, gets the item with a figure.
 - If an explanation's cell is damaged later and then edited, its item closes and a new one opens.
 - The values in a figure are the one before the accident, and those before and after each edit. It
-  has as many decimals as the one with most, and a decimal comma if any has. Once one of them isn't a
-  number, has a leading zero or fits either decimal mark, the item has no figure again.
+  has as many decimals as the one with most, and a decimal comma if any has. Once one of them isn't
+  a number, has a leading zero or fits either decimal mark, the item has no figure again.
 - A value that an accident leaves in a cell never closes its item, even if it's the figure or a
   blank. Giving the cell back what it had before a later accident isn't an edit, if the cell was
   still damaged or that save ends the accident.
 - An item returns if the very next save has its cell back as it was, or has its deleted product or
   column back under the same name. The others that went with it return too, with any edit that they
-  have now. That holds even if the save between raised an alarm.
+  have now, and so does any that it closed whose cell is as it was. That holds even if the save
+  between raised an alarm.
 - An item that was opened by a save that's passed over goes, if its cell is to be repaired again.
 - If a repair takes over 100 values out of a column, only the first item that needs them lists them,
   and the others refer to it.

@@ -13,9 +13,12 @@ Build it with `stet release -o out/sheet-alarm`, and put out/ on your PATH.
     sheet-alarm watch stock.csv      # look at every save, until stopped
     sheet-alarm check stock.csv      # look at the latest save once
     sheet-alarm dismiss stock.csv 1  # accident 1 was deliberate
+    sheet-alarm checklist stock.csv  # look at the latest save, and print the cells to check
+    sheet-alarm tick stock.csv 2 3   # items 2 and 3 have been checked (or `all`)
 
 A save has settled once the file has been closed and left alone for 2 seconds (`--settle 10s`
-changes that). The exit code is 1 if `check` finds something to repair, and 2 for an error.
+changes that). The exit code is 1 if `check` finds something to repair, or `checklist` something to
+repair or to check, and 2 for an error.
 
 ## Try it
     printf 'code,fabric,price\n041,Linen,12\n007,Silk,31\n125,Denim,9\n' > stock.csv
@@ -41,15 +44,42 @@ as does undoing the accident or retyping its cells.
 |-|-|
 | stock.repaired.csv | The latest save with the damage undone. It's there while an accident is open |
 | stock.csv.alarm.txt | The explanation, with every cell that's repaired |
+| stock.csv.checklist.txt | The cells to check. It's there while an item is open |
 | stock.repaired.edited-1.csv | A repaired copy that someone had changed, set aside |
-| .stock.csv.alarm-state | The last save and the lost values, so that a restart forgets nothing |
+| .stock.csv.alarm-state | The last save, the lost values and the checklist, so that a restart forgets nothing |
+
+## The checklist
+Say the metres are sorted alone, so Linen's 40 becomes 15. Someone sells 5 and types 10. The copy
+keeps the 10, and the checklist says:
+
+    1. D2 (0110) has "10". It had "40" before accident 1. The edits since would make that 35.
+
+The figure is what the cell had before the accident, plus or minus each edit since. **It suits sales
+and deliveries, and not a recount or a new price.** It's only a suggestion, and never goes into the
+copy. It's left out if any of those values isn't a number, is a code with a leading zero, or fits
+either decimal mark, like 1,250.
+
+Editing a damaged cell opens an item, unless that puts it right, clears it, or is a new product's
+value. Each cell that an explanation asks a person to check is an item too, with no figure. An item
+outlasts the alarm, and follows its cell. It closes only when:
+
+- an edit or an undo gives the cell the figure last listed, or what it had before the accident
+- it's from an explanation, and its cell is edited
+- its accident is dismissed
+- its cell is cleared, or its product or column deleted. If the very next save brings that back, the
+  item returns with its number
+- a person ticks it. `tick` goes by the last save that was taken in, and closes nothing if one of
+  the numbers isn't open.
 
 ## Limits
+- Let a save that takes the repair, or undoes the accident, be seen before you go on working. If
+  the same save changes a cell that was damaged, that's taken for an edit of the damaged value, so
+  the cell is listed with a wrong figure.
 - Products may be added or deleted in the same save as a slip. But no save shows which value was
   typed for which new product, so a new row's cell stays as saved, even if a sort or a shift has
   left another product's value there. The explanation lists that cell for a person to check, and
-  gives the values that the repair takes out of the column. Do that before you take the repair,
-  which ends the alarm and removes the explanation.
+  gives the values that the repair takes out of the column. The checklist keeps both once the alarm
+  has ended.
 - A column that counts up by one down all the products, in both saves, is taken for line numbers if
   it starts anywhere from 0 to the first product's row number in the sheet. So are product numbers
   that run like that, and sorting all the other columns without them raises no alarm. Line numbers
@@ -59,8 +89,8 @@ as does undoing the accident or retyping its cells.
 - A new row that a drag covers keeps the dragged value. So does the top cell of a drag whose value
   is new to those cells, even if it was typed at the bottom and dragged up. Both are listed.
 - A damaged row is recognized by a code of its own, or by half its cells. If it's edited until it
-  has neither, it counts as a new product and stays as saved. If drags have made two rows alike, and
-  one is then edited, moved or deleted, each may get the other's old values.
+  has neither, it counts as a new product, stays as saved and loses its items. If drags have made
+  two rows alike, and one is then edited, moved or deleted, each may get the other's old values.
 - With only two columns, a shift of one and a deleted row can look just like a shift of the other.
 - A product is known by its first two columns, apart from line numbers. If those are shifted
   together, each product gets its other cells back, and later work goes with the code and name that
@@ -79,7 +109,8 @@ as does undoing the accident or retyping its cells.
 - The separator is guessed. It may be guessed wrong in a table of semicolons, tabs or bars, if the
   title, a heading and the values all have commas in them.
 - If a save is cut short, or damaged rows are cut out, or damaged cells are cleared, the very next
-  save has to bring them back. After that they're forgotten.
+  save has to bring them back. After that they're forgotten. So are damaged products that all come
+  back changed, whose edits then aren't listed.
 
 ## What's proved
 These compare a save with the last. But if the last left out or cleared damaged cells that this one
@@ -105,14 +136,23 @@ brings back, it's passed over, and the two are compared as one save.
 - While an accident is open, a save that's taken in gets a copy, unless a file can't be read or
   written. The copy is made from the bytes that were read from the table, and from the state that
   was on the disk.
-- The state holds the whole of the last save and its repair, and is saved before the copy or the
-  explanation is touched.
+- The state holds the whole of the last save, its repair and its checklist, and is saved before the
+  copy, the explanation or the checklist's file is touched.
+- The repair is worked out without the checklist, and a tick doesn't change it.
+- An edit on top of damage is listed, unless it gives a listed cell its figure or its old value. An
+  item stays with its cell, its number and its accident, until the cell is deleted, cleared or given
+  one of those values, or is an explanation's and changes. An accident that changes the cell never
+  closes it. If the save before cleared or deleted a listed cell, or is passed over, all that is
+  only tested. Telling whether a cell shows the figure is only tested too.
+- A tick closes just the items that it names, for good. If one isn't open, it's refused and changes
+  nothing. A dismissal closes just the items of its accidents. A closed item's number only comes
+  back with the very next save.
 
 ## What's checked on every save
 The copy is the latest save with only the listed cells changed, and without the spilled rows that
-are then empty. That isn't proved of the code that edits the file. Each copy is read back, in the table's
-separator, and compared cell by cell, and the program stops if they differ. It's proved that the
-comparison lets no other difference through, and that no copy is written without it.
+are then empty. That isn't proved of the code that edits the file. Each copy is read back, in the
+table's separator, and compared cell by cell, and the program stops if they differ. It's proved that
+the comparison lets no other difference through, and that no copy is written without it.
 
 ## What's only tested
 The proofs about cells take for granted which row and column of the last save each cell came from.
@@ -128,11 +168,14 @@ These are only tested too:
   shift spills into it
 - that a save is passed over when the next brings back what it left out or cleared
 - reading CSV, and that the copy keeps the table's encoding, quoting and line endings
-- the words of the explanation, and that `dismiss` saves its result
+- the figure, which changes are edits on top of damage, the items that come from an explanation,
+  the order of the numbers, that a cell has one item at most, and that an item closes when it should
+- the words of the explanation and the checklist, and that `dismiss` and `tick` save their results
 - settling, permissions, links in the folder, and setting aside a copy that someone has changed
 - that the state can be read again after a kill, a power cut or a full disk
 
 A script repairs a table of 100,000 rows, at a few seconds a save, or about ten if it shifts the
-codes and names. Thousands of separate accidents in one save take longer.
+codes and names. It also lists a sale of each of those products. Thousands of separate accidents in
+one save take longer.
 
 NOTES.md says where the lines between accidents and edits are drawn.
