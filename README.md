@@ -175,7 +175,7 @@ These are only tested too:
 - that the state can be read again after a kill, a power cut or a full disk
 
 A script repairs a table of 100,000 rows, at a few seconds a save, or about ten if it shifts the
-codes and names. It also lists a sale of each of those products. Thousands of separate accidents in
+codes and names. Another lists a sale of each of those products. Thousands of separate accidents in
 one save take longer.
 
 NOTES.md says where the lines between accidents and edits are drawn.

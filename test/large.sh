@@ -86,28 +86,3 @@ check 1
 sed -n 3p stock.csv > typed
 sed '2r typed' meant.csv | tr -d '$' > wanted
 tr -d '$' < stock.repaired.csv | cmp - wanted
-
-# The repair is taken. Then the metres are sorted alone, and half a metre is sold of each product.
-cp meant.csv stock.csv
-check 0
-"$PROGRAM" tick stock.csv all > out
-test ! -e stock.csv.checklist.txt
-sed 1d meant.csv > rows
-cut -d, -f3 rows | sort -n | paste -d, rows - | awk -F, -v OFS=, '{ print $1, $2, $5, $4 }' > damaged
-with_headings < damaged > stock.csv
-check 1
-awk -F, -v OFS=, '{ $3 -= 0.5 } 1' damaged | with_headings > sold.csv
-cp sold.csv stock.csv
-check 0
-paste -d, rows damaged | awk -F, '$3 != $7 { print "(" $1 ")", $3 - 0.5 "." }' > wanted
-awk '{ print $3, $NF }' stock.csv.checklist.txt | cmp - wanted
-
-# A save is cut short, and then made again.
-cp stock.csv.checklist.txt listed
-head -n 1000 sold.csv > stock.csv
-check 0
-cp sold.csv stock.csv
-code=0
-"$PROGRAM" checklist stock.csv --settle 10ms > out || code=$?
-test $code = 1
-grep -v '^stock.csv: ' out | cmp - listed
