@@ -104,7 +104,7 @@
   it UTF-8. A save in plain ASCII has the encoding of the one before.
 - The copy, the explanation, the checklist and the state follow the table's permissions, or are
   private if they can't. Their owner can always write them. A copy that someone has changed keeps
-  its own.
+  its own. Each has its permissions from the moment it appears, and may be moved away at any time.
 - A save that's empty or malformed is reported and passed over. The watcher also waits out a missing
   table or a full disk, but stops if the folder is moved or removed.
 - A file that's held open for writing counts as settled after a minute of quiet.

@@ -47,6 +47,7 @@ as does undoing the accident or retyping its cells.
 | stock.csv.checklist.txt | The cells to check. It's there while an item is open |
 | stock.repaired.edited-1.csv | A repaired copy that someone had changed, set aside |
 | .stock.csv.alarm-state | The last save, the lost values and the checklist, so that a restart forgets nothing |
+| .stock.csv.alarm-draft | One of these files while it's being written. If a crash leaves it, the next write removes it |
 
 ## The checklist
 Say the metres are sorted alone, so Linen's 40 becomes 15. Someone sells 5 and types 10. The copy

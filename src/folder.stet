@@ -4,7 +4,7 @@ import file_details
 import io
 import system
 
-pub type SideFile = repaired_copy | report | checklist | state | edited_copy(number: Int)
+pub type SideFile = repaired_copy | report | checklist | state | draft | edited_copy(number: Int)
 
 pub type Folder { handle: io.Folder, pub readonly table_name: Text }
 
@@ -24,6 +24,7 @@ pub fn Folder.name_of(self, file: SideFile) -> Text {
     :report => "{@table_name}.alarm.txt"
     :checklist => "{@table_name}.checklist.txt"
     :state => ".{@table_name}.alarm-state"
+    :draft => ".{@table_name}.alarm-draft"
   }
 }
 
@@ -50,23 +51,32 @@ pub fn Folder.read(self, file: SideFile) -> List<u8>? {
 }
 
 // Makes a file hold `contents`, or removes it if that's none. It isn't written if it's right
-// already.
+// already. The folder has to be locked, since every file is written by way of the same draft.
 pub fn Folder.put(self, file: SideFile, contents: List<u8>?) {
-  claim before io.Folder.save(path: target) { target != @table_name }
+  claim before io.Folder.stage(at: target) { target != @table_name }
   claim before io.Folder.remove(path: target) { target != @table_name }
-  claim before io.Folder.save(path: target, data: saved) {
-    target == @name_of(file) and contents is some(wanted) and saved == wanted
+  claim before io.Folder.rename(from: source, to: target) {
+    source != @table_name and target != @table_name
+  }
+
+  claim before io.Folder.rename(from: source, to: target) {
+    target == @name_of(file)
+      and last io.Folder.stage(at: staged, data: saved) returned _
+      and staged == source
+      and contents is some(wanted)
+      and saved == wanted
   }
 
   claim if succeeds and contents is not none {
-    last Folder.read returned present and present == contents or io.Folder.save returned _
+    last Folder.read returned present and present == contents or io.Folder.rename returned _
   }
 
   claim before Folder.share_like_table(name: target) { target != @table_name }
   claim never uses files except [
     files.read,
     io.Folder.read,
-    io.Folder.save,
+    io.Folder.stage,
+    io.Folder.rename,
     io.Folder.remove,
     Folder.share_like_table,
   ]
@@ -76,8 +86,14 @@ pub fn Folder.put(self, file: SideFile, contents: List<u8>?) {
   if present is not none { @share_like_table(name) }
   if present == contents { return }
   bytes = contents else return @handle.remove(name)
-  @handle.save(name, bytes, 0o600)
-  @share_like_table(name)
+
+  // A person may move the copy over the table as soon as it's there, so it has to arrive with its
+  // permissions. A crash may have left a draft.
+  draft = @name_of(:draft)
+  @handle.remove(draft, durable: false)
+  @handle.stage(name, bytes, at: draft, mode: 0o600)
+  @share_like_table(draft)
+  @handle.rename(draft, name)
 }
 
 // These files have the table's prices in them, so they're open to the same people, or private if
@@ -99,7 +115,7 @@ fn Folder.share_like_table(self, name: Str) {
   ]
 
   original = @handle.open(@table_name) catch io.Error { reason: :missing, .. } { return }
-  side_file = @handle.open(name)
+  side_file = @handle.open(name) catch io.Error { reason: :missing, .. } { return }
   (wanted, had) = (file_details.metadata_of(original), file_details.metadata_of(side_file))
 
   // The name may be a hard link to the table.
@@ -117,8 +133,8 @@ fn Folder.share_like_table(self, name: Str) {
   file_details.set_metadata(side_file, mode: mode) catch io.Error { reason: :denied, .. } {}
 }
 
-// Gives the repaired copy a name that's free, and returns that name.
-pub fn Folder.set_copy_aside(self) -> Text {
+// Gives the repaired copy a name that's free, and returns that name, or none if the copy has gone.
+pub fn Folder.set_copy_aside(self) -> Text? {
   claim before io.Folder.rename_new(from: source, to: target) {
     source != @table_name and target != @table_name
   }
@@ -128,6 +144,9 @@ pub fn Folder.set_copy_aside(self) -> Text {
   var number = 1
   while @handle.exists(@name_of(:edited_copy(number))) { number += 1 }
   name = @name_of(:edited_copy(number))
-  @handle.rename_new(@name_of(:repaired_copy), name)
+  @handle.rename_new(@name_of(:repaired_copy), name) catch io.Error { reason: :missing, .. } {
+    return none
+  }
+
   name
 }

@@ -1,4 +1,6 @@
 // These tests run the real main on a simulated machine.
+import file_details
+import sim
 import server/scenarios {
   CommandResult, HostProcess, check_all_or_nothing, check_concurrent, main_host, power_loss,
   remove_file, set_disk_fault, start_command, wait, read_file, run_command, write_file,
@@ -81,6 +83,40 @@ test "a repaired copy that someone has edited is set aside" with scenarios {
     write_file(repaired, "more work")
     expect save_and_check(edited_repair).exit_code == 0 and read_file(repaired) == "more work"
   })
+}
+
+// Pauses a check before one of its file operations, in turn, and moves the copy away meanwhile.
+test "a copy that's moved during a check is no error, and has the table's permissions"
+    with scenarios {
+  with_accident(() => {
+    main_host().run_function(() => file_details.chmod(stock, 0o644))
+    expect save_and_check(sorted).exit_code == 1
+    present = each<Text?>(good, edited, none)  // The program's own, someone's changed one, or none
+    if present is some(contents) { write_file(repaired, contents) } else { remove_file(repaired) }
+
+    write_file(stock, edited)
+    operation = each(1..=last_operation)
+    (outcome, moved) = sim.pause_at_file_operation(
+      operation,
+      1m,
+      () => run_command("check {stock}"),
+      _ => main_host().run_function(() => move_copy_away()),
+    )
+
+    if operation == last_operation { expect moved is none }  // So none was left out.
+    expect outcome.exit_code == 1 and outcome.stderr == ""
+    if moved is some(some(mode)) { expect mode == 0o644 }
+    expect read_file(repaired) == edited_repair or read_file("taken.csv") == edited_repair
+  })
+}
+
+const last_operation = 200
+
+// Returns its mode, if it was there.
+fn move_copy_away() -> Int? {
+  mode = file_details.metadata(repaired, false)?.mode else return none
+  io.rename(repaired, "taken.csv")
+  mode
 }
 
 test "a save that can't be read is refused, and the repair outlasts it" with scenarios {
