@@ -2,15 +2,21 @@
 # Runs the built watcher, $PROGRAM, against the ways that real programs save a file.
 set -eu
 
+# expect TEST...: stops, and shows what the watcher printed, unless the test passes.
+expect() {
+  if "$@"; then return; fi
+  echo "not true: $*"
+  cat out err
+  exit 1
+}
+
 # wait_for TEST...: waits up to 20 seconds for the test to pass.
 wait_for() {
   for _ in $(seq 200); do
     if "$@" > /dev/null 2>&1; then return; fi
     sleep 0.1
   done
-  echo "still not true: $*"
-  cat out err
-  exit 1
+  expect "$@"
 }
 
 mkdir shop
@@ -37,14 +43,14 @@ wait_for cmp expected shop/stock.repaired.csv
 # Taking the repair ends the alarm.
 mv shop/stock.repaired.csv shop/stock.csv
 wait_for test ! -e shop/stock.csv.alarm.txt
-cmp expected shop/stock.csv
-test "$(grep -c ALARM out)" = 1
-test ! -s err
+expect cmp expected shop/stock.csv
+expect test "$(grep -c ALARM out)" = 1
+expect test ! -s err
 
 # The watcher doesn't go on watching nothing.
 mv shop gone
 status=0
 wait $watcher || status=$?
 trap - EXIT
-test $status = 2
-grep -q 'folder was moved or removed' err
+expect test $status = 2
+expect grep -q 'folder was moved or removed' err
