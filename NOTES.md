@@ -1,13 +1,7 @@
 # Notes
 
 ## Open questions
-
-1. If one save both takes the repair and changes a cell that was damaged, no save shows which came
-   first. We take it for an edit of the damaged value, so that none is missed. If it was really made
-   after the repair, the figure is wrong, and a new item is needless. Should such an edit count as
-   made after the repair?
-2. A later accident that's dismissed was deliberate. What it did to a listed cell still isn't
-   counted in the figure. Should it be?
+None.
 
 ## Rules that must always hold
 1. Adding, deleting and sorting whole rows never raises an alarm, with line numbers or without.
@@ -25,6 +19,8 @@
 10. An edit made on top of damage stays on the checklist, with its own product, until it's closed in
     one of the ways that README.md gives.
 11. The checklist never changes the copy. Its figure is only ever suggested.
+12. What was in the log stays there, unchanged.
+13. No opening, ending or dismissal is logged twice.
 
 ## Other rules
 - The table is CSV, with commas, semicolons, tabs or bars. Workbooks (.xlsx, .ods) are refused with
@@ -118,6 +114,8 @@
 - The values in a figure are the one before the accident, and those before and after each edit. It
   has as many decimals as the one with most, and a decimal comma if any has. Once one of them isn't
   a number, has a leading zero or fits either decimal mark, the item has no figure again.
+- If one save both takes the repair and changes a cell that was damaged, the edit counts as made
+  before the repair. What a dismissed later accident did to a listed cell isn't counted in a figure.
 - A value that an accident leaves in a cell never closes its item, even if it's the figure or a
   blank. Giving the cell back what it had before a later accident isn't an edit, if the cell was
   still damaged or that save ends the accident.
@@ -132,3 +130,14 @@
 - `tick all` succeeds if no item is open. `watch` gives both status lines when either changes, even
   by a tick.
 - `checklist` says on standard error that it has set aside a copy that someone had changed.
+- The log can't be the table (rule 2), or its copy, explanation, checklist, state or draft (rule
+  12), under any name or link, even if that file isn't there yet. That's checked at the start, and
+  again for each line. Nor can it be a folder or a named pipe, but /dev/null and /dev/stderr will do.
+- A missing log is created at the start. A last line gets its line ending only when there's a line
+  to add. The lines are UTF-8 and end in LF, and a control character in a table's name is replaced.
+- A line has the time at which the save or the dismissal was taken in, even for an accident that
+  comes back. It's written once the state is on the disk, even if the copy then can't be written.
+- If a dismissal also closes an accident that it didn't name, that one is logged as ended. An
+  accident that was opened without the log still gets a line when it ends or is dismissed.
+- A line is tried once, and what a full disk leaves of it stays. It waits up to 2 seconds for
+  another program's lock on the log. A log that's locked at the start counts as usable.
