@@ -1,7 +1,8 @@
-// Puts accidents, their repair and the checklist into plain words.
+// Puts accidents, their repair, the checklist and the log into plain words.
 import printf
 import zone { Zone }
 import ./checklist { Checklist, Item }
+import ./events { Events }
 import ./line_numbers
 import ./repair { Accident, Doubt, NewCell, Repair }
 import ./sheet { Place, Sheet }
@@ -119,6 +120,21 @@ fn why_listed(item: Item) -> Text {
   }
 }
 
+// A line for each event, by its accident's number.
+pub fn log_lines(events: Events, table_name: Str, at: Moment, local: Zone) -> Text {
+  start = "{local.to_local(at).date} {time_of_day(at, local)} {printable(table_name)}: accident"
+  var text = ""
+  for number in events.keys().sorted() {
+    text.add(match events[number] {
+      :opened(column, heading) => "{start} {number} opened in {named_column(column, heading)}.\n"
+      :ended => "{start} {number} ended.\n"
+      :dismissed => "{start} {number} dismissed.\n"
+    })
+  }
+
+  text
+}
+
 fn add_list<T>(edit text: Text, items: [T], limit: Size?, line: fn(T) -> Text) {
   max_items = limit else items.size
   for item in items.first_items(max_items) { text.add("    {line(item)}\n") }
@@ -128,8 +144,7 @@ fn add_list<T>(edit text: Text, items: [T], limit: Size?, line: fn(T) -> Text) {
 }
 
 fn what_happened(accident: Accident) -> Text {
-  heading = if accident.heading.is_empty() { "" } else { " ({printable(accident.heading)})" }
-  column = "column {column_letters(accident.column)}{heading}"
+  column = named_column(accident.column, accident.heading)
   rows = if accident.first_row == accident.last_row {
     "row {accident.first_row + 1}"
   } else {
@@ -157,6 +172,11 @@ fn what_happened(accident: Accident) -> Text {
     :digits_lost =>
       "It looks as if the codes in {column} were read as numbers, and lost their last digits."
   }
+}
+
+fn named_column(column: Size, heading: Str) -> Text {
+  name = "column {column_letters(column)}"
+  if heading.is_empty() { name } else { "{name} ({printable(heading)})" }
 }
 
 fn correction(place: Place, latest: Sheet, repaired: Sheet, numbering: [Size]) -> Text {
@@ -192,6 +212,10 @@ fn column_letters(column: Int) -> Text {
 }
 
 fn moment(at: Moment, local: Zone) -> Text {
-  wall = local.to_local(at)
-  "{wall.date} at {wall.time.hour.zero_pad(2)}:{wall.time.minute.zero_pad(2)}"
+  "{local.to_local(at).date} at {time_of_day(at, local)}"
+}
+
+fn time_of_day(at: Moment, local: Zone) -> Text {
+  time = local.to_local(at).time
+  "{time.hour.zero_pad(2)}:{time.minute.zero_pad(2)}"
 }

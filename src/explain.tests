@@ -1,3 +1,4 @@
+import ./events { Event }
 import ./samples {
   numbered, catalog, code, row_inserted, colour, column_sorted, dragged, fabric, part_sorted, price,
   shifted, stock, typed, zeros_stripped,
@@ -91,4 +92,27 @@ test "a report lists the cells that a drag may have covered and the repair leave
   expect lines_to_check(dragged(added, price, 2, 8)) == [new_products, `D6 (0300) has "31.75"`]
   expect lines_to_check(dragged(typed(catalog(), 8, price, "5"), price, 8, 2))
     .has(`D3 (0230) was "31.75", and became "5"`)
+}
+
+test "the log's lines go by the accident's number, and have the local time" {
+  happened = Map.of_pairs([
+    (10, Event.opened(27, "")),
+    (9, Event.ended),
+    (2, Event.opened(3, "metres")),
+    (3, Event.dismissed),
+  ])
+  behind = zone.parse_posix("EST5") else panic("that's a zone")
+  expect log_lines(happened, "stock.csv", Moment.epoch() + 5m, behind) == """
+    1969-12-31 19:05 stock.csv: accident 2 opened in column D (metres).
+    1969-12-31 19:05 stock.csv: accident 3 dismissed.
+    1969-12-31 19:05 stock.csv: accident 9 ended.
+    1969-12-31 19:05 stock.csv: accident 10 opened in column AB.
+
+    """
+}
+
+test "no name or heading can break a line of the log" (name: Text, heading: Text) {
+  happened = Map.of_pairs([(1, Event.opened(0, "{heading}\r\n"))])
+  line = log_lines(happened, "{name}\n", Moment.epoch(), Zone.new_utc())
+  expect line.count("\n") == 1 and line.ends_with(").\n") and not line.has('\r')
 }
