@@ -4,4 +4,4 @@ stet 55 sha384:26ddffcae810c9e652173bd82c143449b901fbec22662ef3d37be99e9c436ea6b
 // src/main.stet and src/folder.stet say which files are changed there.
 limits src/main.stet
   may edit anything
-  only src/folder may use files except files.read
+  only src/folder, src/logbook may use files except files.read

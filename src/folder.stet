@@ -1,15 +1,18 @@
-// The table's folder. This is the only module that changes files, and it has no way to name the
-// table when it does.
+// The table's folder. Apart from the log's, this is the only module that changes files, and it has
+// no way to name the table when it does.
 import file_details
 import io
 import system
 
 pub type SideFile = repaired_copy | report | checklist | state | draft | edited_copy(number: Int)
 
-pub type Folder { handle: io.Folder, pub readonly table_name: Text }
+// These are replaced or removed as the table changes.
+pub const rewritten_files: List<SideFile> = [:repaired_copy, :report, :checklist, :state, :draft]
+
+pub type Folder { path: Path, handle: io.Folder, pub readonly table_name: Text }
 
 pub fn open(path: Path, table_name: Str) -> Folder {
-  Folder { handle: io.Folder.open_to_edit(path), table_name: copy table_name }
+  Folder { path, handle: io.Folder.open_to_edit(path), table_name: copy table_name }
 }
 
 pub fn Folder.name_of(self, file: SideFile) -> Text {
@@ -26,6 +29,13 @@ pub fn Folder.name_of(self, file: SideFile) -> Text {
     :state => ".{@table_name}.alarm-state"
     :draft => ".{@table_name}.alarm-draft"
   }
+}
+
+// Which of the table and its rewritten files `path` names, if any. That needn't be there yet.
+pub fn Folder.own_name_at(self, path: Path) -> Text? {
+  name = system.decode_file_name((try path.name()).bytes)
+  is_own = name == @table_name or rewritten_files.any(file => @name_of(file) == name)
+  if is_own and io.is_within(path, "{@path}/{name}") { name } else { none }
 }
 
 pub fn Folder.table_stat(self) -> system.Stat? { @handle.stat(@table_name) }
