@@ -59,6 +59,11 @@ fn status_lines(folder: Folder, known: Memory) -> Text {
   "{status}\n{name}: {items} to check, listed in {folder.name_of(:checklist)}."
 }
 
+// Each of these may have lost a line, so it's reported even if the last was the same.
+pub fn report_log_failure(outcome: Outcome) {
+  if outcome.log_failure is some(e) { io.print_error("sheet-alarm: {e}") }
+}
+
 // Trouble that lasts is reported once, and the status is given again when it's over.
 pub fn Announcer.complain(edit self, message: Str) {
   if message != @complaint { io.print_error("sheet-alarm: {message}") }

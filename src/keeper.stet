@@ -1,10 +1,12 @@
-// Takes in a settled save, and brings the files beside the table up to date.
+// Takes in a settled save, and brings the files beside the table, and any log, up to date.
 import io
 import system
 import zone { Zone }
 import ./checklist { Choice }
+import ./events { Events }
 import ./explain
 import ./folder { Folder }
+import ./logbook { Logbook, Unusable }
 import ./memory { Digest, Memory }
 
 pub data DamagedState { name: Text }
@@ -24,11 +26,22 @@ pub NeverSeen is Shown {
 // The table isn't as it was when it settled.
 pub data SavedAgain {}
 
-// An accident is worth telling even if the files couldn't be written, so that failure is in here.
-pub data Outcome { memory: Memory, set_aside: Text? = none, write_failure: io.Error? = none }
+// An accident is worth telling even if the files couldn't be written, so those failures are in
+// here.
+pub data Outcome {
+  memory: Memory,
+  set_aside: Text? = none,
+  write_failure: io.Error? = none,
+  log_failure: Unusable? = none,
+}
 
 // `settled` is how the table looked when it was found to have settled.
-pub fn take_in_save(folder: Folder, settled: system.Stat?, local: Zone) -> Outcome {
+pub fn take_in_save(
+  folder: Folder,
+  settled: system.Stat?,
+  local: Zone,
+  log: Logbook? = none,
+) -> Outcome {
   // The files are made from the table as it was just read, and from the state that was on the disk.
   claim before write_files(known: written) {
     last Folder.read_table returned table_bytes and written.source == table_bytes
@@ -48,23 +61,32 @@ pub fn take_in_save(folder: Folder, settled: system.Stat?, local: Zone) -> Outco
   if folder.table_stat() != settled { fail SavedAgain {} }
 
   (known, own_copies) = recall(folder)
-  record(folder, memory.take_in(known, source, Clock.now()), own_copies, local)
+  now = Clock.now()
+  was_open = known?.repair.accidents else []
+  taken = memory.take_in(known, source, now)
+  news = News { events: events.between(was_open, taken.repair.accidents, []), at: now }
+  record(folder, taken, own_copies, local, log, news)
 }
 
 // What a person has decided about some accidents, or some items of the checklist.
 pub type Decision = dismiss(List<Int>) | tick(List<Choice>)
 
 // This goes by the last save that was taken in, and doesn't read the table.
-pub fn decide(folder: Folder, decision: Decision, local: Zone) -> Outcome {
+pub fn decide(folder: Folder, decision: Decision, local: Zone, log: Logbook?) -> Outcome {
   _lock = folder.lock()
   (recalled, own_copies) = recall(folder)
   var known = recalled else fail NeverSeen {}
+  var news = News { events: Events(), at: Clock.now() }
   match decision {
-    :dismiss(numbers) => known.dismiss(numbers)
+    :dismiss(numbers) => {
+      was_open = known.repair.accidents
+      known.dismiss(numbers)
+      news.events = events.between(was_open, known.repair.accidents, numbers)
+    }
     :tick(choices) => known.tick(choices)
   }
 
-  record(folder, known, own_copies, local)
+  record(folder, known, own_copies, local, log, news)
 }
 
 fn recall(folder: Folder) -> (Memory?, List<Digest>) {
@@ -88,18 +110,50 @@ fn recall(folder: Folder) -> (Memory?, List<Digest>) {
   (known, own_copies)
 }
 
-fn record(folder: Folder, take known: Memory, own_copies: [Digest], local: Zone) -> Outcome {
-  set_aside = write_files(folder, known, own_copies, local) catch e {
-    return Outcome { memory: known, write_failure: e }
+// How the new state's accidents differ from those of the state that it replaces.
+data News { events: Events, at: Moment }
+
+// The log comes last, so that it can't hold up the repair. The folder is still locked, which keeps
+// a table's lines in order.
+fn record(
+  folder: Folder,
+  take known: Memory,
+  own_copies: [Digest],
+  local: Zone,
+  log: Logbook?,
+  news: News,
+) -> Outcome {
+  var outcome = Outcome { memory: known }, is_state_saved = false
+  outcome.set_aside = write_files(
+    folder,
+    outcome.memory,
+    own_copies,
+    local,
+    edit is_state_saved,
+  ) catch e {
+    outcome.write_failure = e
+    none
   }
 
-  Outcome { memory: known, set_aside }
+  // Until the state is saved, the next try finds the same news. After that, none does.
+  if log is some(book) and is_state_saved and not news.events.is_empty() {
+    lines = explain.log_lines(news.events, folder.table_name, news.at, local)
+    book.add(folder, lines) catch e { outcome.log_failure = e }
+  }
+
+  outcome
 }
 
 // Returns the new name of a repaired copy that someone had edited. The state goes first, since the
 // other files can be made again from it. It names both the copy that's there and the one to come,
 // so that either is recognized after a crash.
-fn write_files(folder: Folder, known: Memory, own_copies: [Digest], local: Zone) -> Text? {
+fn write_files(
+  folder: Folder,
+  known: Memory,
+  own_copies: [Digest],
+  local: Zone,
+  edit is_state_saved: Bool,
+) -> Text? {
   // Only the repair is written as the copy, and only this memory as the state.
   claim before Folder.put(file: side_file, contents: written) {
     if side_file is :repaired_copy { written == known.repaired_copy() }
@@ -134,6 +188,7 @@ fn write_files(folder: Folder, known: Memory, own_copies: [Digest], local: Zone)
   var next_copies = own_copies.filter(digest => present == digest)
   if wanted is some(contents) { next_copies.push_unique(memory.digest(contents)) }
   folder.put(:state, known.encode(next_copies))
+  is_state_saved = true
 
   is_foreign = present is some(digest) and not next_copies.has(digest)
   var set_aside: Text? = none

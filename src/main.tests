@@ -3,7 +3,8 @@ import file_details
 import sim
 import server/scenarios {
   CommandResult, HostProcess, check_all_or_nothing, check_concurrent, main_host, power_loss,
-  remove_file, set_disk_fault, start_command, wait, read_file, run_command, write_file,
+  remove_file, set_disk_fault, start_command, wait, read_file, read_file_bytes, run_command,
+  write_file,
 }
 
 const good = "code,fabric,price\n041,Linen,12\n007,Silk,31\n125,Denim,9\n003,Velvet,24\n"
@@ -826,5 +827,124 @@ test "a watcher gives the new count when items are ticked, and doesn't bring the
       expect counts == ["1", "2", "1"] and watcher.stderr() == ""
       watcher.signal(:kill)
     }
+  })
+}
+
+const log_path = "records/january.txt"
+const first_line = "Kept by the stock room."
+const price_opened = "stock.csv: accident 1 opened in column C (price)."
+
+// The table has been seen once, and the log has one line, with no ending.
+fn with_log(scene: fn()) {
+  with_stock(() => {
+    expect save_and_check(good) == all_clear
+    write_file(log_path, first_line)
+    scene()
+  })
+}
+
+fn save_and_log(contents: Str, command: Str = "check", log: Str = log_path) -> CommandResult {
+  write_file(stock, contents)
+  outcome = run_command("{command} {stock} --settle 10ms --log {log}")
+  expect read_file(stock) == contents
+  outcome
+}
+
+// The lines that have been added after the first, without their times.
+fn logged() -> List<Text> {
+  lines = (read_file(log_path) else "").lines()
+  expect lines[0] == first_line
+  lines[1..].map(line => copy line["2027-01-09 14:05 ".size..])
+}
+
+test "each accident is logged as it's opened, dismissed and ended" with scenarios {
+  scenarios.run(main, autostart: false, files: [(log_path, first_line)], () => {
+    expect save_and_log(eight_products) == all_clear and read_file(log_path) == first_line
+    expect save_and_log(metres_sorted).exit_code == 1
+    sold = metres_sorted.replace("navy,15", "navy,10")
+    expect save_and_log(sold, "checklist") == CommandResult {
+      exit_code: 1,
+      stdout: """
+        1. D2 (0110) has "10". It had "40" before accident 1. The edits since would make that 35.
+        stock.csv: 6 cells to repair, listed in stock.csv.alarm.txt.
+        stock.csv: 1 cell to check, listed in stock.csv.checklist.txt.
+
+        """,
+    }
+
+    mended = eight_products.replace("navy,40", "navy,10")
+    for refusal in [
+      save_and_log(mended, log: "missing/january.txt"),
+      run_command("dismiss {stock} 1 --log records"),
+    ] {
+      expect refusal.exit_code == 2 and refusal.stderr.contains("log") and refusal.stdout == ""
+    }
+
+    expect run_command("dismiss {stock} 1 --log {log_path}") == all_clear
+    expect save_and_log("""
+      code,fabric,colour,metres,price
+      0110,Linen,navy,10,6.25
+      0230,Silk,ivory,18,8.95
+      0340,Denim,blue,22,9.45
+      0470,Velvet,plum,35,12.25
+      0520,Tweed,rust,40,14.45
+      0680,Poplin,white,60,18.75
+      0750,Satin,gold,75,24.95
+      0890,Canvas,sage,90,31.75
+
+      """).exit_code
+      == 1
+    expect save_and_log(sold) == all_clear
+    expect logged() == [
+      "stock.csv: accident 1 opened in column D (metres).",
+      "stock.csv: accident 1 dismissed.",
+      "stock.csv: accident 2 opened in column E (price).",
+      "stock.csv: accident 2 ended.",
+    ]
+  })
+}
+
+test "an accident that comes back is logged as opened again, at that time" with scenarios {
+  scenarios.run(main, autostart: false, settings: ["TZ=JST-9"], () => {
+    write_file(log_path, "")
+    expect save_and_log(good) == all_clear
+    var expected = ""
+    for (contents, line) in [
+      (sorted, price_opened),
+      ("code,fabric,price\n041,Lin", "stock.csv: accident 1 ended."),
+      (sorted, price_opened),
+    ] {
+      wait(10m)
+      in_japan = "{main_host().run_function(() => Clock.now()) + 9h}"
+      expected.add("{in_japan[..16].replace("T", " ")} {line}\n")
+      expect save_and_log(contents).stderr == ""
+    }
+
+    expect read_file(log_path) == expected
+  })
+}
+
+test "the log isn't remembered, and an accident that's already open gets no line" with scenarios {
+  with_log(() => {
+    expect save_and_log(good) == all_clear and save_and_check(sorted).exit_code == 1
+    expect save_and_log(edited).exit_code == 1
+    expect run_command("dismiss {stock} 1 2 --log {log_path}").exit_code == 2
+    expect run_command("tick {stock} 1 --log {log_path}").exit_code == 2
+    expect read_file(log_path) == first_line
+    expect save_and_log(edited_repair).exit_code == 0
+    expect logged() == ["stock.csv: accident 1 ended."]
+  })
+}
+
+test "a command whose log can't be used at the start changes nothing" with scenarios {
+  with_accident(() => {
+    write_file(stock, edited)
+    saved = read_file_bytes(state)
+    command = each("watch {stock}", "check {stock}", "checklist {stock}", "dismiss {stock} 1")
+    refusal = run_command("{command} --log {each("missing/log", "shop", stock, state, to_check)}")
+    expect refusal.exit_code == 2 and refusal.stdout == ""
+    expect refusal.stderr.contains("the log can't be used")
+    expect read_file_bytes(state) == saved and read_file(stock) == edited
+    expect read_file(repaired) == good and read_file(to_check) is none
   })
 }
