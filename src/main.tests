@@ -948,3 +948,166 @@ test "a command whose log can't be used at the start changes nothing" with scena
     expect read_file(repaired) == good and read_file(to_check) is none
   })
 }
+
+fn start_logging(path: Str = stock) -> HostProcess {
+  watcher = start_command("watch {path} --log {log_path}")
+  wait(5s)
+  watcher
+}
+
+test "if the log is moved away from a watcher, its next line starts a new one" with scenarios {
+  with_log(() => {
+    watcher = start_logging()
+    save_and_wait(sorted)
+    expect logged() == [price_opened]
+    had = read_file(log_path)
+    main_host().run_function(() => io.rename(log_path, "records/old.txt"))
+    save_and_wait(edited)
+    expect read_file(log_path) is none
+
+    save_and_wait(edited_repair)
+    expect read_file(log_path) is some(text)
+      and text["2027-01-09 14:05 ".size..] == "stock.csv: accident 1 ended.\n"
+    expect read_file("records/old.txt") == had and watcher.stderr() == ""
+    watcher.signal(:kill)
+  })
+}
+
+test "a watcher reports each failure of the log, and goes on as it would without one"
+    with scenarios {
+  with_log(() => {
+    watcher = start_logging()
+    main_host().run_function(() => io.rename("records", "away"))
+    save_and_wait(sorted)
+    expect read_file(repaired) == good
+    save_and_wait(good)
+    expect watcher.stderr().lines().map(line => line.contains("the log")) == [true, true]
+
+    main_host().run_function(() => io.rename("away", "records"))
+    save_and_wait(good)
+    save_and_wait(sorted)
+    expect logged() == [price_opened.replace("1", "2")]
+    expect watcher.stdout().count("nothing to repair") == 2 and watcher.stderr().lines().size == 2
+    watcher.signal(:kill)
+  })
+}
+
+test "a log that fails after the start costs only its line and the exit code" with scenarios {
+  with_log(() => {
+    (command, before, status) = each(
+      ("check {stock}", good, "4 cells to repair"),
+      ("checklist {stock}", good, "4 cells to repair"),
+      ("dismiss {stock} 1", sorted, "nothing to repair"),
+    )
+
+    _ = save_and_check(before)
+    write_file(stock, sorted)
+    outcome = main_host().run_function(() => {
+      _lock = io.lock(log_path)
+      run_command("{command} --log {log_path}")
+    })
+
+    expect outcome.exit_code == 2 and outcome.stdout.contains(status)
+    expect outcome.stderr.contains("the log") and read_file(log_path) == first_line
+    expect read_file(repaired) == if before == good { good } else { none }
+  })
+}
+
+test "an accident is logged once, whichever file couldn't be written at first" with scenarios {
+  with_log(() => {
+    watcher = start_logging()
+    blocked = each<Path>(repaired, report, to_check)
+    main_host().run_function(() => io.make_folders(blocked))
+    save_and_wait(sorted)
+    expect watcher.stderr().contains("the repair isn't up to date")
+    main_host().run_function(() => io.remove(blocked))
+    wait(10s)
+    expect read_file(repaired) == good and logged() == [price_opened]
+    watcher.signal(:kill)
+  })
+}
+
+test "if the log and the explanation both fail, both are reported" with scenarios {
+  with_log(() => {
+    outcome = main_host().run_function(() => {
+      io.make_folders(report)
+      _lock = io.lock(log_path)
+      save_and_log(sorted)
+    })
+
+    expect outcome.exit_code == 2
+    expect outcome.stderr.contains("the log") and outcome.stderr.contains("alarm.txt")
+  })
+}
+
+test "watchers and checks of two tables share a log, and each line is there once" with scenarios {
+  with_log(() => {
+    trims = "store/trims.csv"
+    write_file(trims, good)
+    watchers = [start_logging(), start_logging(), start_logging(trims), start_logging(trims)]
+    for contents in [sorted, good] {
+      write_file(stock, contents)
+      write_file(trims, contents)
+      checks = [stock, trims].map(path => start_command("check {path} --log {log_path}"))
+      wait(10s)
+      expect checks.all(check => check.exit_code() == if contents == good { 0 } else { 1 })
+    }
+
+    for name in ["stock.csv", "trims.csv"] {
+      expect logged().filter(line => line.starts_with(name))
+        == ["{name}: accident 1 opened in column C (price).", "{name}: accident 1 ended."]
+    }
+
+    expect logged().size == 4
+    for watcher in watchers {
+      expect watcher.stderr() == ""
+      watcher.signal(:kill)
+    }
+  })
+}
+
+// Pauses a check before each of its file operations in turn, and starts a dismissal meanwhile.
+test "a dismissal is never logged ahead of its accident's opening" with scenarios {
+  with_log(() => {
+    write_file(stock, sorted)
+    operation = each(1..=last_operation)
+    (_, dismissal) = sim.pause_at_file_operation(
+      operation,
+      1s,
+      () => run_command("check {stock} --log {log_path}"),
+      _ => run_command("dismiss {stock} 1 --log {log_path}"),
+    )
+
+    if operation == last_operation { expect dismissal is none }  // So none was left out.
+    expect logged()
+      == if dismissal?.exit_code == 0 {
+        [price_opened, "stock.csv: accident 1 dismissed."]
+      } else {
+        [price_opened]
+      }
+  })
+}
+
+test "no kill, power cut or failing disk changes what was logged, or logs anything twice"
+    with scenarios {
+  set_time_limit(120s)
+  with_log(() => {
+    (command, before, after, line) = each(
+      ("check {stock}", good, sorted, "accident 1 opened"),
+      ("check {stock}", sorted, good, "accident 1 ended"),
+      ("dismiss {stock} 1", sorted, sorted, "accident 1 dismissed"),
+    )
+
+    _ = save_and_log(before)
+    write_file(stock, after)
+    had = read_file_bytes(log_path) else panic("the log has been written")
+    outcome = simulate(() => run_command("{command} --log {log_path}"))
+    power_loss()
+    _ = run_command("{command} --log {log_path}")
+
+    kept = read_file_bytes(log_path) else panic("the log has gone")
+    times = kept.utf8_lossy().count(line)
+    expect kept.starts_with(had) and times <= 1
+    if outcome.exit_code is 0 | 1 { expect times == 1 }
+  })
+}
