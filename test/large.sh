@@ -4,7 +4,7 @@ set -eu
 
 check() {
   code=0
-  "$PROGRAM" check stock.csv --settle 10ms > out || code=$?
+  "$PROGRAM" check stock.csv --settle 10ms --log log > out || code=$?
   test $code = "$1"
 }
 
@@ -31,6 +31,7 @@ with_headings < by_fabric | cmp - stock.repaired.csv
 sort damaged | sed 's/^0*//' | with_headings > stock.csv
 check 1
 sort products | with_headings | cmp - stock.repaired.csv
+test "$(cut -d' ' -f5,6,9 log | paste -s -d,)" = '1 opened D,2 opened A'
 
 # The repair is taken. Then a product is deleted and the prices slide down, beside line numbers.
 numbered() {
