@@ -55,6 +55,15 @@ pub fn take_in_save(
 
   claim if succeeds { write_files called }
 
+  // The news is how the state on the disk differs from the one that replaces it.
+  claim before record(known: written, news: told) {
+    last recall returned recalled
+      and identical(
+        told.events,
+        events.between(recalled.0?.repair.accidents else [], written.repair.accidents, []),
+      )
+  }
+
   // The table is read under the lock, so that two runs can't take in its saves out of order.
   _lock = folder.lock()
   source = folder.read_table()
@@ -73,6 +82,16 @@ pub type Decision = dismiss(List<Int>) | tick(List<Choice>)
 
 // This goes by the last save that was taken in, and doesn't read the table.
 pub fn decide(folder: Folder, decision: Decision, local: Zone, log: Logbook?) -> Outcome {
+  claim before record(known: written, news: told) {
+    last recall returned recalled and recalled.0 is some(had) and match decision {
+      :dismiss(numbers) => identical(
+        told.events,
+        events.between(had.repair.accidents, written.repair.accidents, numbers),
+      )
+      :tick(_) => told.events.is_empty()
+    }
+  }
+
   _lock = folder.lock()
   (recalled, own_copies) = recall(folder)
   var known = recalled else fail NeverSeen {}
@@ -123,6 +142,19 @@ fn record(
   log: Logbook?,
   news: News,
 ) -> Outcome {
+  // The lines are tried once, and only after the state and whatever else can be written.
+  claim Logbook.add.calls.size <= 1
+  claim before Logbook.add(_) { Folder.put(file: :state) returned _ }
+  claim before Folder.put(_) { Logbook.add never called }
+  claim before Logbook.add(lines: added) {
+    added == explain.log_lines(news.events, folder.table_name, news.at, local)
+  }
+
+  // If the state is saved, its news is logged or the failure is reported.
+  claim if log is not none and not news.events.is_empty() and result.log_failure is none {
+    Logbook.add returned _ or not Folder.put(file: :state) returned _
+  }
+
   var outcome = Outcome { memory: known }, is_state_saved = false
   outcome.set_aside = write_files(
     folder,
@@ -154,6 +186,8 @@ fn write_files(
   local: Zone,
   edit is_state_saved: Bool,
 ) -> Text? {
+  claim is_state_saved == (old is_state_saved or Folder.put(file: :state) returned _)
+
   // Only the repair is written as the copy, and only this memory as the state.
   claim before Folder.put(file: side_file, contents: written) {
     if side_file is :repaired_copy { written == known.repaired_copy() }

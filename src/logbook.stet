@@ -40,6 +40,21 @@ pub fn Logbook.add(self, folder: Folder, lines: Str) {
 }
 
 fn Logbook.append(self, folder: Folder, lines: Str, wait: Duration) {
+  // A regular file is only ever added to, and not until it's been told from the table's own.
+  claim before io.open_appender(append_only: keeps_every_byte) {
+    last Folder.own_name_at returned none and (keeps_every_byte or is_special_file())
+  }
+
+  claim before io.Appender.add(_) { last Logbook.own_name_of returned none or is_special_file() }
+  claim before io.append_lines(_) { is_special_file() }
+  claim never uses files except [
+    files.read,
+    io.open_appender,
+    io.Appender.add,
+    io.Appender.sync,
+    io.append_lines,
+  ]
+
   // Opening the log may create it, so its name is checked first.
   if folder.own_name_at(file_details.resolve_link(@path)) is some(name) {
     fail Unusable.taken(name)
@@ -56,6 +71,8 @@ fn Logbook.append(self, folder: Folder, lines: Str, wait: Duration) {
   turn.add(if is_mid_line { "\n{lines}" } else { copy lines })
   turn.sync()
 }
+
+spec fn is_special_file() -> Bool { io.open_appender failed io.Error { reason: :not_file, .. } }
 
 // The log may be a hard link to one of the table's files, or the table a symbolic link to the log.
 fn Logbook.own_name_of(self, folder: Folder, opened: system.Stat) -> Text? {

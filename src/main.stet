@@ -30,6 +30,9 @@ claim never uses files except [
 // So the claims of this function cover all that's written beside the table.
 claim never uses folder.Folder.put except [keeper.write_files]
 
+// And those of this one cover all the log's lines.
+claim never uses logbook.Logbook.add except [keeper.record]
+
 // Recognizes accidents in a saved stock table (CSV), and keeps a repaired copy beside it.
 data Options { command: Command }
 
