@@ -72,6 +72,30 @@ outlasts the alarm, and follows its cell. It closes only when:
 - a person ticks it. `tick` goes by the last save that was taken in, and closes nothing if one of
   the numbers isn't open.
 
+## The log
+The explanation goes when the alarm ends. For a lasting record, give `watch`, `check`, `checklist`
+or `dismiss` the option `--log FILE`. That run adds a line to FILE for each accident that it opens,
+ends or dismisses, with the local time:
+
+    2027-01-09 14:05 stock.csv: accident 1 opened in column D (metres).
+    2027-01-09 14:20 stock.csv: accident 1 dismissed.
+    2027-01-09 15:02 stock.csv: accident 2 opened in column E (price).
+    2027-01-09 15:10 stock.csv: accident 2 ended.
+
+**The option isn't remembered, so give it to every run.** If a `check` without it takes in a save
+before the watcher does, that save gets no lines.
+
+- Lines from one save or dismissal go by the accident's number. One that comes back is opened again.
+- FILE may be anywhere, may be a link, and may be shared by several tables. It's created if it's
+  missing, but its folder isn't. If it's moved away, the next line starts a new one.
+- It can't be the table, or a file that's kept up to date beside it. Those of other tables aren't
+  known, so don't name one.
+- If it can't be used at the start, the command does nothing, and exits with 2. A later failure is
+  reported, and may lose those lines. The repair is still made, `watch` goes on, and the others exit
+  with 2.
+- Nothing is logged twice. So a line is also lost if the program is stopped, or the table's disk
+  fails, between saving the state and adding the line.
+
 ## Limits
 - Let a save that takes the repair, or undoes the accident, be seen before you go on working. If
   the same save changes a cell that was damaged, that's taken for an edit of the damaged value, so
@@ -119,7 +143,8 @@ brings back, it's passed over, and the two are compared as one save.
 
 - A save that only sorts whole rows raises no alarm. Nor does one that also adds rows, or one that
   also deletes rows.
-- The program never writes, renames or removes anything under the table's name.
+- Apart from the log, the program never writes, renames or removes anything under the table's name.
+  Refusing a log that is the table is only tested.
 - The list of repairs has only cells that are blamed on an open accident. Each gets back what that
   same cell held before it.
 - A damaged cell stays on that list for as long as nobody edits it, unless its accident, or a later
@@ -148,6 +173,12 @@ brings back, it's passed over, and the two are compared as one save.
 - A tick closes just the items that it names, for good. If one isn't open, it's refused and changes
   nothing. A dismissal closes just the items of its accidents. A closed item's number only comes
   back with the very next save.
+- A log that's a regular file is only ever added to.
+- A save or a dismissal has an event for just those accidents that are open in only one of the state
+  on the disk and the state that replaces it. It's a dismissal just if that accident was named.
+  Their lines are tried once, and only after the new state is saved. No file beside the table waits
+  for them. Once the state is saved, they're added or the command gets the failure. Turning events
+  into lines, and reporting that failure, are only tested.
 
 ## What's checked on every save
 The copy is the latest save with only the listed cells changed, and without the spilled rows that
@@ -174,6 +205,8 @@ These are only tested too:
 - the words of the explanation and the checklist, and that `dismiss` and `tick` save their results
 - settling, permissions, links in the folder, and setting aside a copy that someone has changed
 - that the state can be read again after a kill, a power cut or a full disk
+- that those never change what's in the log or log anything twice, and nor do runs at the same time
+- the log's words, times, order and line endings, and that it may be moved, locked or a link
 
 A script repairs a table of 100,000 rows, at a few seconds a save, or about ten if it shifts the
 codes and names. Another lists a sale of each of those products. Thousands of separate accidents in
