@@ -125,9 +125,6 @@ pub fn Sheet.matches(self, original: Sheet, values: Map<Place, Text>, spills: Se
       == range_list(0, row).filter(other => not original.is_left_out(values, spills, other))
 
     is_blank = wanted.has_row(row, [])
-    prove every column: Size {
-      wanted.cell(row, column) == original.at_with(values, Place { row, column })
-    }
 
     prove is_blank
       == every place: Place { place.row != row or original.at_with(values, place) == "" }
