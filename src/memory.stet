@@ -103,7 +103,9 @@ pub fn Memory.dismiss(edit self, numbers: [Int]) {
   @repair.dismiss(numbers, @file.sheet)
   @checklist.dismiss(numbers)
   if edit @earlier is some(kept) {
-    kept.repair.dismiss(numbers, kept.sheet) catch _ { panic("no accident has opened since") }
+    // One of them may have ended there already, when one that had overwritten it was dismissed.
+    open = numbers.filter(number => kept.repair.accidents.any(other => other.number == number))
+    kept.repair.dismiss(open, kept.sheet) catch _ { panic("those are all open") }
   }
 }
 

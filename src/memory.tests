@@ -78,3 +78,26 @@ test "a cell that's cleared for two saves stays as it's then typed" {
   saves: List<Str> = [prices, shifted_prices, cleared, cleared + "e,5\n", shifted_prices + "e,5\n"]
   expect copy_after_texts(saves) == prices.replace("c,9", "c,31") + "e,5\n"
 }
+
+// Thirty prices, in which the one in row `from` has been dragged down to row `to`, for each drag.
+fn with_drags(drags: [(Size, Size)]) -> Text {
+  var values = List.filled_by(30, row => row * 37 % 101 + 10), text = "code,name,price\n"
+  for (from, to) in drags {
+    for row in from..=to { values[row] = values[from] }
+  }
+
+  for row, value in values { text.add("c{row},n{row},{value}\n") }
+  text
+}
+
+test "two drags can be dismissed in turn, once the one that covered the other is mostly undone" {
+  var known = take_in(none, with_drags([]), Moment.epoch())
+  for save in [with_drags([(2, 6)]), with_drags([(2, 6), (0, 13)]), with_drags([(2, 6), (0, 1)])] {
+    known = take_in(known, save, Moment.epoch())
+  }
+
+  known.dismiss([2])
+  expect known.repair.accidents.map(accident => accident.number) == [1]
+  known.dismiss([1])
+  expect known.repaired_copy() is none
+}
