@@ -105,6 +105,9 @@ pub fn Memory.dismiss(edit self, numbers: [Int]) {
   if edit @earlier is some(kept) {
     // One of them may have ended there already, when one that had overwritten it was dismissed.
     open = numbers.filter(number => kept.repair.accidents.any(other => other.number == number))
+
+    // So those that are left out are closed already.
+    prove every number in numbers { open.has(number) or not kept.repair.is_open(number) }
     kept.repair.dismiss(open, kept.sheet) catch _ { panic("those are all open") }
   }
 }

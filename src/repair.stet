@@ -687,6 +687,9 @@ pub fn Repair.dismiss(edit self, numbers: [Int], latest: Sheet) {
   claim if fails { identical(self, old self) }
   claim @alarms == old @alarms
 
+  // It opens none.
+  claim every accident in @accidents { (old self).is_open(accident.number) }
+
   // The accidents are closed, and a cell that's still blamed is so for one that stands.
   claim if succeeds {
     every number in numbers { not @is_open(number) }
