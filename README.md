@@ -177,8 +177,8 @@ brings back, it's passed over, and the two are compared as one save.
 - A save or a dismissal has an event for just those accidents that are open in only one of the state
   on the disk and the state that replaces it. It's a dismissal just if that accident was named.
   Their lines are tried once, and only after the new state is saved. No file beside the table waits
-  for them. Once the state is saved, they're added or the command gets the failure. Turning events
-  into lines, and reporting that failure, are only tested.
+  for them. Turning events into lines, and that those reach the log or a failure is reported, are
+  only tested.
 
 ## What's checked on every save
 The copy is the latest save with only the listed cells changed, and without the spilled rows that
