@@ -138,47 +138,59 @@ before the watcher does, that save gets no lines.
   back changed, whose edits then aren't listed.
 
 ## What's proved
-These compare a save with the last. But if the last left out or cleared damaged cells that this one
-brings back, it's passed over, and the two are compared as one save.
+The rules about cells rest on three judgments that are only tested: which row and column of the last
+save each cell came from, which changes are accidents, and whether two cells show the same number.
+**So it isn't proved that a repair goes to the right product.** If one row is taken for another, it
+gets that row's old values.
 
+Each save is compared with the last. But if the last left out or cleared damaged cells, and this one
+brings them back, the last is passed over, and the one before it is used.
+
+The repair
 - A save that only sorts whole rows raises no alarm. Nor does one that also adds rows, or one that
   also deletes rows.
+- Only cells that are blamed on an open accident are repaired. Each gets back what it held before.
+- A damaged cell goes on being repaired until someone edits it. That also ends if its accident is
+  dismissed, or a later one that overwrote it is, or if its row holds only cells that a shift pushed
+  there and is given a new value.
+- A damaged cell that's given another value is no longer repaired, unless a new accident is blamed
+  for that, or it's a value that an earlier accident left there, as when the second of two is
+  undone. The same number in another format isn't another value.
+- A row that had nothing of its own keeps all its cells once it has a value that isn't blamed on an
+  accident. That's how a product that's typed in after a slip is kept.
+- A dismissal closes the accidents that it names, and they don't come back with cells that were left
+  out or cleared. Other accidents' cells are still repaired, unless a dismissed one has overwritten
+  them since. Each gets what it held before the first accident that still counts. Naming an accident
+  that isn't open changes nothing.
+
+The checklist
+- The checklist has no effect on the repair, and nor does a tick.
+- A change that's judged to be an edit on top of damage is listed, unless it gives a listed cell its
+  figure or its old value.
+- An item keeps its cell, its number and its accident from save to save, until the cell is deleted,
+  cleared or given one of those two values. An item from an explanation may close on any edit. An
+  accident that changes the cell never closes it.
+- Those last two rules are only tested when a save is passed over, and just after one that cleared
+  or deleted a listed cell.
+- A tick closes just the items that it names, for good. If one isn't open, nothing changes. A
+  dismissal closes just the items of its accidents. A closed item can only come back with the very
+  next save.
+
+The files
 - Apart from the log, the program never writes, renames or removes anything under the table's name.
-  Refusing a log that is the table is only tested.
-- The list of repairs has only cells that are blamed on an open accident. Each gets back what that
-  same cell held before it.
-- A damaged cell stays on that list for as long as nobody edits it, unless its accident, or a later
-  one that overwrote it, is dismissed. The other exception is a spilled row that gets a new value.
-- A blamed cell that has been given another value is no longer repaired. The exceptions are a new
-  accident that blames it, and a return to the value that an earlier accident left there, as when
-  the second of two is undone. The same number in another format isn't another value. Telling
-  whether two cells show the same number is only tested.
-- A new, blank or spilled row that has a value which isn't blamed on an accident keeps all its
-  cells. That's how a product that's typed in after a slip is kept.
-- A dismissal closes the accidents that it names. A cell of any other is still repaired, to what it
-  held before the first accident that stands, unless a dismissed one has overwritten it since.
-  If it names one that isn't open, it's refused, and the repair is as it was. A dismissed accident
-  doesn't come back with cells that were left out or cleared.
-- While an accident is open, a save that's taken in gets a copy, unless a file can't be read or
-  written. The copy is made from the bytes that were read from the table, and from the state that
-  was on the disk.
-- The state holds the whole of the last save, its repair and its checklist, and is saved before the
-  copy, the explanation or the checklist's file is touched.
-- The repair is worked out without the checklist, and a tick doesn't change it.
-- An edit on top of damage is listed, unless it gives a listed cell its figure or its old value. An
-  item stays with its cell, its number and its accident, until the cell is deleted, cleared or given
-  one of those values, or is an explanation's and changes. An accident that changes the cell never
-  closes it. If the save before cleared or deleted a listed cell, or is passed over, all that is
-  only tested. Telling whether a cell shows the figure is only tested too.
-- A tick closes just the items that it names, for good. If one isn't open, it's refused and changes
-  nothing. A dismissal closes just the items of its accidents. A closed item's number only comes
-  back with the very next save.
-- A log that's a regular file is only ever added to.
-- A save or a dismissal has an event for just those accidents that are open in only one of the state
-  on the disk and the state that replaces it. It's a dismissal just if that accident was named.
-  Their lines are tried once, and only after the new state is saved. No file beside the table waits
-  for them. Turning events into lines, and that those reach the log or a failure is reported, are
-  only tested.
+- While an accident is open, each save that's taken in gets a copy, unless a file can't be read or
+  written. It's made from the table as it was just read, and from the state that was on the disk.
+- The state holds the whole of the last save, its repair and its checklist. It's saved before the
+  copy, the explanation or the checklist's file is written or removed.
+
+The log
+- Writing to a log that's a regular file only ever adds to its end. Refusing a log that is the
+  table, or a file that's replaced beside it, is only tested.
+- The accidents picked for the log are just those that a save or a dismissal opens or closes. One
+  counts as dismissed only if it was named. Turning those into lines, and that the lines arrive or a
+  failure is reported, are only tested.
+- A save's or a dismissal's lines are tried at most once. That's after its state is saved, and its
+  other files have been tried. A slow log can still hold up the start of a run, or the next save.
 
 ## What's checked on every save
 The copy is the latest save with only the listed cells changed, and without the spilled rows that
@@ -187,11 +199,10 @@ table's separator, and compared cell by cell, and the program stops if they diff
 the comparison lets no other difference through, and that no copy is written without it.
 
 ## What's only tested
-The proofs about cells take for granted which row and column of the last save each cell came from.
-Working that out is a judgment, and so is telling an accident from an edit, and which cells to
-blame. Those are tested on examples and on random working days, which have one accident or two,
-among edits and added, deleted and sorted rows. The random drags and second accidents are in columns
-whose values seldom repeat.
+Matching rows and columns, telling an accident from an edit, and choosing the cells to blame are
+tested on examples and on random working days. Those have one accident or two, among edits and
+added, deleted and sorted rows. The random drags and second accidents are in columns whose values
+seldom repeat.
 
 These are only tested too:
 - that there's no alarm for a save that both adds and deletes rows, or that changes line numbers
@@ -200,9 +211,11 @@ These are only tested too:
   shift spills into it
 - that a save is passed over when the next brings back what it left out or cleared
 - reading CSV, and that the copy keeps the table's encoding, quoting and line endings
-- the figure, which changes are edits on top of damage, the items that come from an explanation,
-  the order of the numbers, that a cell has one item at most, and that an item closes when it should
-- the words of the explanation and the checklist, and that `dismiss` and `tick` save their results
+- the figure, whether a cell shows it, and which changes are edits on top of damage
+- the items that come from an explanation, the order of the numbers, that a cell has one item at
+  most, and that an item closes when it should
+- the words of the explanation and the checklist
+- that the commands `dismiss` and `tick` pass on the numbers that you give, and save the result
 - settling, permissions, links in the folder, and setting aside a copy that someone has changed
 - that the state can be read again after a kill, a power cut or a full disk
 - that those never change what's in the log or log anything twice, and nor do runs at the same time
