@@ -91,3 +91,104 @@ These are named as limits or follow from NOTES.md, or nothing rules on them. Eac
 - **The log may be another table's file.** `--log b.csv` added a line to a second watched table. A
   log named as another table's explanation was deleted by that table's next check.
 - A log that's a link into a missing folder is refused, rightly, but with "access is denied".
+
+## 2027-01-09, at 5118be4
+A second look at the same code, where the review above didn't go. I tried about 130 cases by hand:
+long codes, encodings, accents, line endings, quotes, slips that take in the headings, and changes
+around a running `watch`. I ran 19,000 random slips on tables laid out as people do, with sections,
+blank rows, margins, footers or no codes. 123 gave another copy than the known one, in ten groups,
+and I read one of each. In 1,557 runs, one file operation was made to fail (disk full, I/O error) or
+to kill the program. The next `check` always put the files right, and the log only ever lost lines,
+as README.md allows. A million blank rows, 16,384 columns, and big slips in 30,000 rows each took
+under 9 seconds a save. I didn't try running as another user, network shares or a real full disk.
+
+The cases start from the table above, and each save is followed by the same `check`.
+
+### Bugs, worst first
+**5. In a table that starts in column C, a shift of the codes and names gives later edits to another
+product, with no warning.**
+- Input: put two empty columns to the left of the table, before the first save. Insert cells at
+  C4:D4, so that the codes and names slide down, and save. Type 20 for the metres beside
+  `0470,Velvet`, and save. That row is now `,,0470,Velvet,rust,20,18.75`.
+- Right: Velvet has 20 metres and Tweed its 35, and the edit is listed, as happens without the empty
+  columns. Rule 9 in NOTES.md says so. Empty columns can't be what a product is known by.
+- Seen: the copy has `0470,Velvet,plum,22` and `0520,Tweed,rust,20`, and there's no checklist.
+- With one empty column it goes wrong the other way. Slide only the codes down from B3, save, and
+  type 20 for Velvet's metres. The copy gives the 20 to Denim. That is listed, but there are four
+  accidents, each saying that "the codes and names were shifted down", though no name moved.
+
+**6. Showing shortened barcodes in another format ends their repair.**
+- Input: add a column of barcodes, 5011234567810, 5021234567820 and so on. Save them as 5.01123E+12
+  and so on, which raises the alarm. Then format the column as numbers, which is what people try
+  first, and save 5011230000000 and so on.
+- Right: the copy still has the real barcodes. Rule 8 says that changing only how a damaged number
+  is shown never ends its repair, and these are exactly the same numbers.
+- Seen: "nothing to repair", exit code 0, and the copy is removed. The real barcodes are left only
+  on the checklist, to be retyped. Saving them as 5.01123E+012, or as 5,01123E+12 with semicolons,
+  does the same. If the column then goes back to 5.01123E+12, the new copy has 5011230000000.
+
+**7. `watch` goes on in silence, and sees no more saves, if a folder above the table's is moved.**
+- Input: run `watch shop/data/stock.csv`, and then `mv shop old && cp -a old shop`, as when a backup
+  is restored. Sort the metres alone in shop/data/stock.csv, and save.
+- Right: it raises the alarm, or stops and says why. NOTES.md says that it stops if the folder is
+  moved, and it does for `mv shop/data shop/old`.
+- Seen: it keeps running, with no alarm, copy or message. Its last word is "nothing to repair". The
+  same happens to `watch cur/stock.csv` when the link `cur` is pointed at a new folder.
+
+**8. A column with an accented word can be sorted alone with no alarm.**
+- Input: before the first save, make the colours navy, écru, blue, white, écru, navy, white, blue.
+  Sort them alone, as a spreadsheet does, to blue, blue, écru, écru, navy, navy, white, white. Save.
+- Right: an alarm, and the colours go back. It's the spec's first slip, into alphabetical order, and
+  that is the answer with "ecru".
+- Seen: "nothing to repair", with seven of the eight colours wrong. With those four colours drawn at
+  random, 7 of 20 tables of 40 rows didn't get the right copy. With "ecru" all 20 did.
+
+**9. Two columns shifted down together aren't fully repaired, if the table ends in a blank row that
+slides down too.**
+- Input: end the table with a row `,,,,` before the first save. Insert cells at D4:E4, so that the
+  metres and prices slide down. Save it ending `0890,Canvas,sage,18,14.45`, `,,,75,8.95` and `,,,,`.
+- Right: cells were inserted in columns D and E, and Denim gets back 90 and 9.45. It does without
+  that last blank row, and a shift of one column is repaired with it.
+- Seen: "the codes and names were shifted up", though none moved, and the copy has
+  `0340,Denim,blue,,`. The two cells are only listed. All 74 random cases like this failed. It looks
+  like bug 2, but needs no formula or equal prices.
+
+**10. Codes that lose their zeros raise no alarm if they gain thousands marks in the same save.**
+- Input: make the codes 01105, 02305 and so on, and then save them as `"1,105"`, `"2,305"` and so on.
+- Right: an alarm, as there is for 1105. NOTES.md says that a slip is found even if its column gets
+  a new format in the same save.
+- Seen: "nothing to repair", and nothing is listed.
+
+**11. A save that's cut short inside a character of its last row ends the repair of a whole column.**
+- Input: write the prices as £12.25 and so on, in UTF-8. Sort them alone, rising, and save. Save
+  that again without its last 7 bytes, so that it ends in half a £. Then save the whole of it again.
+- Right: the cut is passed over, as it is when it's one byte shorter. Nobody edited a cell.
+- Seen: "nothing to repair", and no copy. All seven prices are listed as edits. Bug 3 has the same
+  kind of cut, but loses only the cell that was cut.
+
+**12. A repair goes into a new blank row, far from its own.**
+- Input: end the table with `,,,,` and `Prices exclude VAT,,,,`. Insert a cell at A4, so that the
+  codes and that note slide down, and save. Insert a blank row below Linen, and save.
+- Right: the note goes back below the products. Rule 5 says that a repair follows its row.
+- Seen: the copy has the note between Linen and Silk.
+
+**13. A table whose lines end in CR alone gets a copy with LF.**
+- Input: save the table with CR line endings, as "CSV (Macintosh)" does, and sort the prices alone.
+- Right: NOTES.md says that the copy keeps the table's line endings.
+- Seen: every line of the copy ends in LF. Its cells are right.
+
+### For the owner to decide
+- **Barcodes that become 5011230000000 in one save raise no alarm.** Nor do 16-digit codes whose
+  last digit becomes 0, or a small e, as in 5.01123e+12. Codes such as 12E3 and 1-5 that become
+  1.20E+04 and 01-May stay so in a copy that gives the others their zeros back, and aren't listed.
+- **Other formats end a repair too**, though the cells are listed: (5.00) for -5, a dash for 0, and
+  "15 m" for 15. Sorting a column alone and adding that unit in one save raises no alarm.
+- **One line in Windows-1252 added to a UTF-8 table** ends the repair of every cell with a £ in it.
+- **A save that's cut short isn't passed over if the next also adds a column or strips the zeros.**
+  The rows that came back stay damaged, while the alarm stays on for the rest. Nothing is listed.
+- **A shift up can go unseen where neighbours share a price.** With colourways at one price under
+  section headings, two moved values aren't enough, and three products are left with no price.
+- **A drag that runs on below the last product** leaves rows like `,,,35,` in the copy. Each is
+  listed as a new product.
+- **A copy that's deleted under `watch` isn't made again until the next save**, though the
+  explanation still says to use it.
