@@ -140,7 +140,7 @@ product, with no warning.**
   Sort them alone, as a spreadsheet does, to blue, blue, écru, écru, navy, navy, white, white. Save.
 - Right: an alarm, and the colours go back. It's the spec's first slip, into alphabetical order, and
   that is the answer with "ecru".
-- Seen: "nothing to repair", with seven of the eight colours wrong. With those four colours drawn at
+- Seen: "nothing to repair", with six of the eight colours wrong. With those four colours drawn at
   random, 7 of 20 tables of 40 rows didn't get the right copy. With "ecru" all 20 did.
 
 **9. Two columns shifted down together aren't fully repaired, if the table ends in a blank row that
