@@ -1111,3 +1111,39 @@ test "no kill, power cut or failing disk changes what was logged, or logs anythi
     if outcome.exit_code is 0 | 1 { expect times == 1 }
   })
 }
+
+// The eight products with a column of barcodes, each shown in this way.
+fn with_barcodes(show: fn(Int) -> Text) -> Text {
+  lines = eight_products.lines()
+  var text = "{lines[0]},barcode\n"
+  for at in 1..=8 { text.add("{lines[at]},{show(at)}\n") }
+  text
+}
+
+const eight_to_repair = "stock.csv: 8 cells to repair, listed in stock.csv.alarm.txt.\n"
+
+test "shortened barcodes are still repaired when they're shown in full, and not once they're rounded"
+    with scenarios {
+  with_stock(() => {
+    real = with_barcodes(at => "50{at}12345678{at}0")
+    expect save_and_list(real) == all_clear
+    for form in [
+      "5.0#123E+12",
+      "50#1230000000",
+      "5.0#123E+12",
+      "5.0#123E+012",
+      "5.0#123e+12",
+      `"5,0#123E+12"`,
+      "50#1230000000",
+    ] {
+      expect save_and_list(with_barcodes(at => form.replace("#", "{at}"))).stdout == eight_to_repair
+      expect read_file(repaired) == real and (read_file(report) else "").count("Accident") == 1
+    }
+
+    short = with_barcodes(at => "5.0{at}123E+12")
+    if each(true, false) { expect save_and_list(short).stdout == eight_to_repair }
+    expect save_and_list(short.replace("5.01123E", "5.01E")).stdout
+      .starts_with(`1. F2 (0110) has "5.01E+12". It had "5011234567810" before accident 1.`)
+    expect read_file(repaired) == real.replace("5011234567810", "5.01E+12")
+  })
+}
