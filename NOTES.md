@@ -71,6 +71,10 @@ None.
   as from 9.45 to 9,45. But a cell like 1,250 can be read in two ways. It shows the same as 1250 and
   as 1,25, and not the same as 1.25 or 1.250. Leading zeros, rounding and % are never overlooked.
   Each cell is judged by itself, so a damaged 1.250 that's retyped as 1250 goes back.
+- A number with an exponent, such as 5.01123E+12, is the same as when it's written out. It needs a
+  decimal mark or a sign in the exponent, so 12E3 is a code. It gives no figure on the checklist.
+- A code that's shortened is an accident even if it loses only zeros. While that's open, showing it
+  in full and then short again is no new one, and rounding it from either form is an edit.
 - A slip is found even if its column gets a new format in the same save.
 - A code has lost its zeros if it's now the same number without them, as 041.20 is 41.2. One that
   does so while others keep theirs is an edit.

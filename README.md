@@ -127,8 +127,8 @@ before the watcher does, that save gets no lines.
   just one other column shows the shift, and a product is typed into the gap in that save, an edit
   just above it or in the last row may be taken for that product's value, and listed as that.
 - A damaged cell that still shows the same number hasn't been edited. £, $ or € before or after it,
-  marks between thousands and zeros after the decimal mark may all come or go. But a whole number
-  that gains or loses a mark and three zeros, as from 2 to 2,000, counts as edited.
+  marks between thousands, zeros after the decimal mark and an exponent may all come or go. But a
+  whole number that gains or loses a mark and three zeros, as from 2 to 2,000, counts as edited.
 - The copy gets each old value as it was written. So it can mix formats, with 12.25 in a cell that
   was repaired and £9.45 in one that wasn't damaged.
 - The separator is guessed. It may be guessed wrong in a table of semicolons, tabs or bars, if the

@@ -1,4 +1,4 @@
-// Sees through the ways that a number can be shown, such as 1250.5 and £1,250.50.
+// Sees through the ways that a number can be shown, such as 1250.5, £1,250.50 and 1.2505E+03.
 import ./columns
 import ./sheet { Place, Sheet }
 import ./values
@@ -9,7 +9,7 @@ pub fn shows_same(a: Str, b: Str) -> Bool { values.is_same(a, b) or is_same_numb
 // A cell such as 1,250 can be read with either decimal mark, so then the other has to share it.
 fn is_same_number(a: Str, b: Str) -> Bool {
   (ours, theirs) =
-    (points.map(point => number_in(a, point)), points.map(point => number_in(b, point)))
+    (points.map(point => value_of(a, point)), points.map(point => value_of(b, point)))
   matches(ours[0], theirs[0])
     or matches(ours[1], theirs[1])
     or (ours.has(none)
@@ -33,17 +33,50 @@ pub data Number { is_negative: Bool, whole: Text, fraction: Text }
 
 // Numbers that are equal have the same text.
 fn Number.amount(self) -> Text {
-  last_kept = @fraction.bytes.find_last_where(digit => digit != '0') else -1
-  "{if @is_negative { "-" } else { "" }}{@whole}.{@fraction.first_bytes(last_kept + 1)}"
+  "{if @is_negative { "-" } else { "" }}{@whole}.{without_last_zeros(@fraction)}"
+}
+
+fn without_last_zeros(digits: Str) -> Str {
+  digits.first_bytes((digits.bytes.find_last_where(digit => digit != '0') else -1) + 1)
 }
 
 // Reads a cell, supposing that `point` is the decimal mark.
+fn value_of(text: Str, point: Ascii) -> Number? {
+  number_in(text, point) else with_exponent(text, point)
+}
+
+// Reads one that has all its digits written out.
 pub fn number_in(text: Str, point: Ascii) -> Number? {
   outer = without_currency(text)
   is_negative = outer.starts_with("-")
   (grouped, fraction) = without_currency(outer.trim_prefix("-")).cut(point)
   if not values.is_digits(fraction else "0") { return none }
   Number { is_negative, whole: try without_thousands_marks(grouped), fraction: fraction else "" }
+}
+
+// No spreadsheet has a number with more digits.
+const max_exponent = 308
+
+// Reads one like 5.01123E+12. With neither a decimal mark nor a sign, as in 12E3, it's a code.
+fn with_exponent(text: Str, point: Ascii) -> Number? {
+  (start, some(exponent)) = text.trim().cut(if text.has('e') { 'e' } else { 'E' }) else return none
+  (whole, fraction) = start.trim_prefix("-").cut(point)
+  power = try exponent.to_int()
+  if not values.is_digits(whole)
+      or not values.is_digits(fraction else "0")
+      or not -max_exponent <= power <= max_exponent
+      or (fraction is none and values.is_digits(exponent)) {
+    return none
+  }
+
+  zeros = "0".repeat(power.abs())
+  digits = "{zeros}{whole}{fraction else ""}{zeros}"
+  mark = zeros.size + whole.size + power
+  Number {
+    is_negative: start.starts_with("-"),
+    whole: values.without_leading_zeros(digits[..mark]),
+    fraction: without_last_zeros(digits[mark..]),
+  }
 }
 
 fn without_currency(text: Str) -> Str {
@@ -69,7 +102,7 @@ fn without_thousands_marks(text: Str) -> Text? {
 // What a value is recognized by in any format. It may mistake one like 1,250.
 pub fn bare(text: Str) -> Text {
   loose = values.loose(text)
-  (number_in(loose, '.') else number_in(loose, ','))?.amount() else copy loose
+  (value_of(loose, '.') else value_of(loose, ','))?.amount() else copy loose
 }
 
 // Returns `after` with each number that's in a new format written as its column had it in `before`.
@@ -87,15 +120,17 @@ pub fn as_in(before: Sheet, after: Sheet) -> Sheet {
     (point, other) = decimal_marks(known)
     var spellings = Map<Text, Str>()
     for text in known {
-      if number_in(text, point) is some(number) { spellings[number.amount()] = text }
+      if value_of(text, point) is some(number) { spellings[number.amount()] = text }
     }
 
     for place in unknown {
       text = after.at(place)
-      number = number_in(text, point) else number_in(text, other) else continue
-      if spellings.get(number.amount()) is some(had) and shows_same(had, text) {
-        respelled[place] = copy had
-      }
+      number = value_of(text, point) else value_of(text, other) else continue
+      had = spellings.get(number.amount()) else continue
+
+      // A code that's been shortened may be any that starts the same, so it isn't written out.
+      is_shortened = values.is_digits(had) and text.contains("E+")
+      if shows_same(had, text) and not is_shortened { respelled[place] = copy had }
     }
   }
 
@@ -104,6 +139,6 @@ pub fn as_in(before: Sheet, after: Sheet) -> Sheet {
 
 // The one that reads more of these cells comes first.
 fn decimal_marks(texts: Set<Str>) -> (Ascii, Ascii) {
-  counts = points.map(point => texts.count(text => number_in(text, point) is not none))
+  counts = points.map(point => texts.count(text => value_of(text, point) is not none))
   if counts[0] >= counts[1] { ('.', ',') } else { (',', '.') }
 }

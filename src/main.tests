@@ -1112,11 +1112,12 @@ test "no kill, power cut or failing disk changes what was logged, or logs anythi
   })
 }
 
-// The eight products with a column of barcodes, each shown in this way.
+// The eight products with a column of barcodes, each shown in this way. Semicolons allow for
+// commas.
 fn with_barcodes(show: fn(Int) -> Text) -> Text {
   lines = eight_products.lines()
-  var text = "{lines[0]},barcode\n"
-  for at in 1..=8 { text.add("{lines[at]},{show(at)}\n") }
+  var text = "{lines[0].replace(",", ";")};barcode\n"
+  for at in 1..=8 { text.add("{lines[at].replace(",", ";")};{show(at)}\n") }
   text
 }
 
@@ -1133,7 +1134,7 @@ test "shortened barcodes are still repaired when they're shown in full, and not 
       "5.0#123E+12",
       "5.0#123E+012",
       "5.0#123e+12",
-      `"5,0#123E+12"`,
+      "5,0#123E+12",
       "50#1230000000",
     ] {
       expect save_and_list(with_barcodes(at => form.replace("#", "{at}"))).stdout == eight_to_repair
