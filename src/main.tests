@@ -1148,3 +1148,41 @@ test "shortened barcodes are still repaired when they're shown in full, and not 
     expect read_file(repaired) == real.replace("5011234567810", "5.01E+12")
   })
 }
+
+// Puts empty columns at the left of a table.
+fn indented(table_text: Str, columns: Size) -> Text {
+  table_text.lines().map(line => "{",".repeat(columns)}{line}\n").join("")
+}
+
+test "in a table that starts in column C, a sale after a shift goes with its code and name"
+    with scenarios {
+  with_stock(() => {
+    expect save_and_list(indented(eight_products, 2)) == all_clear
+    expect save_and_list(indented(names_shifted, 2)).exit_code == 1
+    sale = save_and_list(indented(names_shifted.replace("rust,35", "rust,20"), 2))
+    expect read_file(repaired) == indented(eight_products.replace("plum,22", "plum,20"), 2)
+    expect sale.stdout.starts_with(`1. F6 (0470) has "20". It had "22" before accident 2.`)
+  })
+}
+
+test "in a table that starts in column B, codes that slide alone go back" with scenarios {
+  with_stock(() => {
+    slid = """
+      code,fabric,colour,metres,price
+      0110,Linen,navy,40,12.25
+      ,Silk,ivory,15,31.75
+      0230,Denim,blue,90,9.45
+      0340,Velvet,plum,22,24.95
+      0470,Tweed,rust,35,18.75
+      0520,Poplin,white,60,6.25
+      0680,Satin,gold,18,14.45
+      0750,Canvas,sage,75,8.95
+      0890,,,,
+
+      """
+    expect save_and_check(indented(eight_products, 1)) == all_clear
+    expect save_and_check(indented(slid, 1)).stdout.count("Accident") == 1
+    expect save_and_check(indented(slid.replace("plum,22", "plum,20"), 1)).exit_code == 1
+    expect read_file(repaired) == indented(eight_products.replace("plum,22", "plum,20"), 1)
+  })
+}
