@@ -41,9 +41,13 @@ None.
   are, if more of its cells fit that than don't.
 - A column that's in order, and holds all its old values and one more for each new row, was sorted,
   if at least two old products' values changed. Each old product gets its own value back.
-- A product is known by its first two columns, apart from line numbers. If both were in a sort, the
-  copy keeps the new order, and the columns that were left out are repaired. That takes four changed
-  cells. Otherwise the columns that moved go back.
+- A column that's empty in every product, with a heading or without, changes no answer but the
+  column letters. A title, a repeated heading and a row with at most half the usual number of cells,
+  such as a total, don't count as products for this.
+- A product is known by its first two columns, apart from line numbers and those that were empty or
+  missing in the last save. If both were in a sort, the copy keeps the new order, and the columns
+  that were left out are repaired. That takes four changed cells. Otherwise the columns that moved
+  go back.
 - If both were shifted, the copy follows them too, and the other columns are repaired. The gap is
   left out until a product is typed there. It takes both ends of the slide, or one and three moved
   values, counted over all those columns. So even one note goes back, unless it was the deleted

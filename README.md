@@ -117,10 +117,11 @@ before the watcher does, that save gets no lines.
   has neither, it counts as a new product, stays as saved and loses its items. If drags have made
   two rows alike, and one is then edited, moved or deleted, each may get the other's old values.
 - With only two columns, a shift of one and a deleted row can look just like a shift of the other.
-- A product is known by its first two columns, apart from line numbers. If those are shifted
-  together, each product gets its other cells back, and later work goes with the code and name that
-  it was done beside. A product that's typed into the gap stays as saved, and its other cells are
-  listed to be checked. One whose code and name went counts as deleted, and is named.
+- A product is known by its first two columns, apart from line numbers and columns that were empty
+  in every product. If those two are shifted together, each product gets its other cells back, and
+  later work goes with the code and name that it was done beside. A product that's typed into the
+  gap stays as saved, and its other cells are listed to be checked. One whose code and name went
+  counts as deleted, and is named.
 - If they slide down into a row with no code or name, and no further, the copy loses that row if it
   was blank, and otherwise has it in the gap's place. A gap that has a line number keeps it.
 - Work in the same save as such a shift can hide it, if it's in the last two or three products. If

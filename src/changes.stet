@@ -81,7 +81,7 @@ pub fn Step.was_own_value(self, place: Place) -> Bool {
 
 // Whether a row has the code or the name that it had, or still has neither.
 pub fn Step.keeps_name(self, row: Size) -> Bool {
-  names = @pairing.name_columns().filter_map(column => {
+  names = @pairing.name_columns.filter_map(column => {
     place = Place { row, column }
     (@before.at(try @pairing.origin(place)), @after.at(place))
   })

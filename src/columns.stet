@@ -15,7 +15,7 @@ pub fn origins(before: Sheet, after: Sheet) -> List<Size?> {
 
   // A heading can be given to another column, so it yields to values that have plainly gone
   // elsewhere.
-  named = by_heading(old_headings, after)
+  named = by_heading(old_headings, after, min(before.used_width(), after.used_width()))
   (old_values, new_values) = (tallies(before), tallies(after))
   var found = copy named
   for column, origin in named {
@@ -37,7 +37,7 @@ pub fn origins(before: Sheet, after: Sheet) -> List<Size?> {
   if is_same_width { List.filled_by(found.size, column => some(column)) } else { found }
 }
 
-fn by_heading(old_headings: [Text], after: Sheet) -> List<Size?> {
+fn by_heading(old_headings: [Text], after: Sheet, width: Int) -> List<Size?> {
   row = after.heading_row()
   var found: List<Size?> = List.filled(after.width(), none)
   for column in 0..found.size {
@@ -50,7 +50,7 @@ fn by_heading(old_headings: [Text], after: Sheet) -> List<Size?> {
   }
 
   // If most are new, these are probably two rows of data that happen to share a word.
-  are_headings = 2 * found.count(origin => origin is not none) >= min(old_headings.size, found.size)
+  are_headings = 2 * found.count(origin => origin is not none) >= width
   if are_headings { found } else { List.filled(found.size, none) }
 }
 

@@ -217,7 +217,7 @@ fn changed_columns(
 
   heading_row = after.heading_row()
   var changed = List<Column>()
-  for index in pairing.product_columns() {
+  for index in pairing.product_columns {
     old_column = pairing.columns[index] else continue
     var cells = List<Cell>(), deleted = List<Deleted>()
     for old_row, new_row in new_rows {
@@ -241,7 +241,7 @@ fn changed_columns(
 
 // The columns in which no product's cell has changed, and the new ones.
 fn untouched_columns(before: Sheet, after: Sheet, pairing: Pairing) -> List<Size> {
-  pairing.product_columns().filter(column => {
+  pairing.product_columns.filter(column => {
     for row in 0..pairing.rows.size {
       origin = pairing.origin(Place { row, column }) else continue
       cell = Cell { row, was: before.at(origin), now: after.cell(row, column) }
@@ -253,7 +253,7 @@ fn untouched_columns(before: Sheet, after: Sheet, pairing: Pairing) -> List<Size
 }
 
 fn added_cells(after: Sheet, pairing: Pairing, column: Size, untouched: [Size]) -> List<Added> {
-  width = pairing.product_columns().size
+  width = pairing.product_columns.size
   var added = List<Added>(), above: Size? = none
   for row, origin in pairing.rows {
     if origin is not none {

@@ -11,9 +11,9 @@ pub fn in_both(before: Sheet, after: Sheet) -> List<Size> {
 }
 
 pub fn find(sheet: Sheet) -> List<Size> {
-  (width, headings) = (sheet.width(), sheet.heading_row())
+  (width, headings) = (sheet.used_width(), sheet.heading_row())
   var found = List<Size>()
-  for column in 0..width {
+  for column in 0..sheet.width() {
     // The table may have no headings.
     first = headings + Int(first_number(sheet.cell(headings, column), headings) is none)
     if counts_products(sheet, column, first, width) { found.push(column) }

@@ -15,10 +15,10 @@ pub fn likeliest(before: Sheet, after: Sheet, numbering: [Size]) -> Pairing {
 // People's later work goes by a product's code and name. So if both were shifted, it's the other
 // columns that are beside the wrong ones, and however many those are, it was one slip.
 fn by_shifted_names(before: Sheet, after: Sheet, pairing: Pairing) -> Pairing? {
-  names = pairing.name_columns()
+  names = pairing.name_columns
   could_differ =
     pairing.rows.has(none) or names.any(column => has_changed(before, after, pairing, column))
-  if pairing.product_columns().size == names.size or not could_differ { return none }
+  if pairing.product_columns.size == names.size or not could_differ { return none }
   other = rows.pair_by_names(before, after, pairing)
   if other == pairing or 2 * other.kept_names(before, after) <= other.kept_rows().size {
     return none
@@ -35,8 +35,8 @@ fn by_shifted_names(before: Sheet, after: Sheet, pairing: Pairing) -> Pairing? {
 
 // Likewise if both were in a sort, it's the other columns that are beside the wrong ones.
 fn by_names(before: Sheet, after: Sheet, pairing: Pairing) -> Pairing? {
-  columns = pairing.product_columns()
-  names = pairing.name_columns()
+  columns = pairing.product_columns
+  names = pairing.name_columns
   if not names.all(column => has_changed(before, after, pairing, column)) { return none }
   findings = detect.accidents(before, after, pairing, Set())
   moved = findings
@@ -110,7 +110,7 @@ type Effort = (Int, Int, Int)
 fn effort(before: Sheet, after: Sheet, pairing: Pairing, findings: [Finding]) -> Effort {
   blamed = Set.of(findings.flat_map(finding => finding.places()))
   slipped = Set.of(findings.map(finding => finding.column))
-  columns = pairing.product_columns()
+  columns = pairing.product_columns
   width = columns.size
   var edits = 0, additions = 0
   for row, origin in pairing.rows {

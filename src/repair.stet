@@ -663,7 +663,7 @@ fn describe(
 // A column that has shifted down from a deleted row is also what names that slid up would leave.
 fn gone_products(finding: Finding, before: Sheet, after: Sheet, pairing: Pairing) -> List<Text> {
   if not finding.slip.is_shift() { return [] }
-  old_columns = pairing.product_columns().filter_map(column => pairing.columns[column])
+  old_columns = pairing.product_columns.filter_map(column => pairing.columns[column])
   kept = Set.of(pairing.kept_rows())
   deleted = List
     .filled_by(before.rows.size, row => row)

@@ -6,16 +6,17 @@ import ./sheet { Place, Sheet }
 import ./values
 
 // Where each row and each column of a new save was in the last one, or none if it's new.
-// `numbering` has the columns of the new save that number the lines in both. They're no part of any
-// product.
-pub data Pairing { rows: List<Size?>, columns: List<Size?>, numbering: List<Size> }
-
-pub fn Pairing.product_columns(self) -> List<Size> {
-  indexes(@columns.size).filter(column => not @numbering.has(column))
+// The other lists are of the new save's columns.
+pub data Pairing {
+  rows: List<Size?>,
+  columns: List<Size?>,
+  // These number the lines in both saves. They're no part of any product.
+  numbering: List<Size>,
+  // The rest, apart from those that are empty in every product of both.
+  product_columns: List<Size>,
+  // People know a product by the first two that were in use, such as a code and a name.
+  name_columns: List<Size>,
 }
-
-// People know a product by its first two cells, such as a code and a name.
-pub fn Pairing.name_columns(self) -> List<Size> { copy @product_columns().first_items(2) }
 
 // How many cells a row of the new save has filled in, apart from its line number.
 pub fn Pairing.filled_cells(self, after: Sheet, row: Size) -> Int {
@@ -64,7 +65,7 @@ pub fn Pairing.agreement(self, before: Sheet, after: Sheet) -> Int {
 
 // How many rows have the code and the name that they had, if this pairing is right.
 pub fn Pairing.kept_names(self, before: Sheet, after: Sheet) -> Int {
-  names = @name_columns()
+  names = @name_columns
   indexes(@rows.size).count(row => names.all(column => {
     @origin(Place { row, column }) is some(origin) and before.at(origin) == after.cell(row, column)
   }))
@@ -72,7 +73,7 @@ pub fn Pairing.kept_names(self, before: Sheet, after: Sheet) -> Int {
 
 // How many cells of a row have changed, apart from its line number.
 fn Pairing.changes(self, before: Sheet, after: Sheet, row: Size) -> Int {
-  @product_columns().count(column => {
+  @product_columns.count(column => {
     @origin(Place { row, column }) is some(origin) and before.at(origin) != after.cell(row, column)
   })
 }
@@ -84,8 +85,17 @@ pub data Pairings { plain: Pairing, rivals: List<Pairing> }
 
 pub fn pair(before: Sheet, after: Sheet, numbering: [Size] = []) -> Pairings {
   column_origins = columns.origins(before, after)
-  var compared = copy column_origins
-  for column in numbering { compared[column] = none }
+  (was_used, is_used) = (before.columns_in_use(), after.columns_in_use())
+  var compared: List<Size?> = List.filled(column_origins.size, none)
+  var product_columns = List<Size>(), name_columns = List<Size>()
+  for column, origin in column_origins {
+    is_known = origin is some(from) and was_used[from]
+    if numbering.has(column) or not (is_known or is_used[column]) { continue }
+    compared[column] = origin
+    product_columns.push(column)
+    if is_known and name_columns.size < 2 { name_columns.push(column) }
+  }
+
   var matcher = Matcher.new(before, after, compared)
   matcher.pair_rows_that_stayed()
   matcher.pair_equal_rows(
@@ -94,7 +104,13 @@ pub fn pair(before: Sheet, after: Sheet, numbering: [Size] = []) -> Pairings {
   )
   matcher.pair_edited_rows()
   matcher.pair_by_neighbors()
-  plain = Pairing { rows: matcher.origins, columns: column_origins, numbering: copy numbering }
+  plain = Pairing {
+    rows: matcher.origins,
+    columns: column_origins,
+    numbering: copy numbering,
+    product_columns,
+    name_columns,
+  }
 
   changed = matcher.changed_columns()
   if changed == 0 { return Pairings { plain, rivals: [] } }
@@ -124,7 +140,7 @@ pub fn pair(before: Sheet, after: Sheet, numbering: [Size] = []) -> Pairings {
 // retyped.
 pub fn pair_by_names(before: Sheet, after: Sheet, other: Pairing) -> Pairing {
   var compared: List<Size?> = List.filled(other.columns.size, none)
-  for column in other.name_columns() { compared[column] = other.columns[column] }
+  for column in other.name_columns { compared[column] = other.columns[column] }
   var matcher = Matcher.new(before, after, compared)
   matcher.pair_equal_keys(matcher.before, matcher.after)
   matcher.pair_edited_rows()

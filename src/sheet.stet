@@ -36,14 +36,41 @@ pub fn Sheet.label(self, place: Place, numbering: [Size]) -> Str {
   ""
 }
 
-// The first row that's more than half full, so that a title above the headings is passed over.
+// The first row that's more than half full, so that a title above the headings is passed over. A
+// column with no more than a heading or a title in it doesn't count.
 pub fn Sheet.heading_row(self) -> Size {
-  width = @width()
+  width = @filled_by_column(_ => true).count(filled => filled > 1)
   for row in 0..@rows.size {
     if 2 * @filled_cells(row) > width { return row }
   }
 
   0
+}
+
+// Whether each column has a value in some product. The headings aren't one, and nor is a row with
+// at most half the usual number of cells, such as a total. If there's none, every column counts.
+pub fn Sheet.columns_in_use(self) -> List<Bool> {
+  headings = @heading_row()
+  sizes = List.filled_by(@rows.size, row => {
+    if row <= headings or @rows[row] == @rows[headings] { 0 } else { @filled_cells(row) }
+  })
+
+  in_order = sizes.filter(size => size > 0).sorted()
+  usual = in_order.get(in_order.size / 2) else return List.filled(@width(), true)
+  @filled_by_column(row => 2 * sizes[row] > usual).map(filled => filled > 0)
+}
+
+pub fn Sheet.used_width(self) -> Int { @columns_in_use().count(is_used => is_used) }
+
+// How many of the chosen rows have a value in each column.
+fn Sheet.filled_by_column(self, is_chosen: fn(Size) -> Bool) -> List<Int> {
+  var counts = List.filled(@width(), 0)
+  for row, cells in @rows {
+    if not is_chosen(row) { continue }
+    for column, text in cells { counts[column] += Int(not text.is_empty()) }
+  }
+
+  counts
 }
 
 // Whether `other` has every row of this sheet, at least as often, in any order.

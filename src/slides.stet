@@ -31,7 +31,7 @@ data Strip { column: read Column, clues: List<Clue> }
 data Verdict { at: Size, slid: Int, guessed: Int, stood: Int, unsure: Int, edited: Int }
 
 pub fn find(before: Sheet, after: Sheet, pairing: Pairing, changed: [Column]) -> List<Finding> {
-  names = pairing.name_columns()
+  names = pairing.name_columns
   var scene = Scene { before, after, pairing, names: [], columns: [] }
   for column in changed {
     if names.has(column.index) { scene.names.push(column) } else { scene.columns.push(column) }
@@ -206,7 +206,7 @@ fn Scene.findings(self, slide: Slide) -> List<Finding>? {
   // If the gap has been deleted, it's just as if cells of the other columns had been.
   is_unseen = slide.is_down() and gap.is_unseen()
   slip: Slip = if is_unseen { :shifted(slide.distance) } else { :names_shifted(slide.is_down()) }
-  @pairing.product_columns().filter_map(column => {
+  @pairing.product_columns.filter_map(column => {
     var rows = @left_in(gap.nameless, column)
     if slide.moves.first_where(moved => moved.column == column) is some(moved) {
       rows.extend(rows_of(moved.cells))
@@ -223,8 +223,8 @@ fn Scene.may_be_whole_rows(self, slide: Slide) -> Bool {
   named =
     slide.span.filter(verdict => not @names.any(column => column.cells[verdict.at].is_changed()))
   if 2 * named.size < slide.span.size { return true }
-  old_columns = @pairing.product_columns().filter_map(column => @pairing.columns[column])
-  new_columns = @pairing.product_columns().filter(column => @pairing.columns[column] is not none)
+  old_columns = @pairing.product_columns.filter_map(column => @pairing.columns[column])
+  new_columns = @pairing.product_columns.filter(column => @pairing.columns[column] is not none)
   old_rows = Set.of(
     List.filled_by(@before.rows.size, row => old_columns.map(column => @before.cell(row, column)))
   )
@@ -238,7 +238,7 @@ fn Scene.is_shown(self, slide: Slide, gap: Gap) -> Bool {
   (is_down, filled) = (slide.is_down(), slide.filled())
   has_start = slide.strips.any(strip => strip.starts_at(slide.span[0].at, slide.distance))
   is_long = filled.size >= min_moved and filled.any(cell => cell.now != filled[0].now)
-  is_wide = slide.strips.size >= min(2, @pairing.product_columns().size - 2)
+  is_wide = slide.strips.size >= min(2, @pairing.product_columns.size - 2)
 
   // The lower of two slides up starts with cells that the upper one moved.
   is_lower = slide.strips[0].column.deleted.size >= slide.distance > 1 and slide.strips.size > 1
@@ -325,7 +325,7 @@ fn Scene.new_rows(self, reach: Reach, count: Size) -> Gap {
 fn Scene.gap(self, slide: Slide) -> Gap {
   (moves, reach) = (slide.moves, slide.reach(slide.stretch))
   slid = Set.of(moves.flat_map(moved => rows_of(moved.cells)))
-  names = @pairing.name_columns()
+  names = @pairing.name_columns
   var gap = Gap { nameless: [], typed: [], blank: [] }
   for row, origin in @pairing.rows {
     is_nameless = not @after.has_any(row, names)
@@ -372,7 +372,7 @@ fn Scene.gap(self, slide: Slide) -> Gap {
 }
 
 fn Scene.is_new_and_nameless(self, row: Int) -> Bool {
-  @pairing.rows.get(row) is some(none) and not @after.has_any(row, @pairing.name_columns())
+  @pairing.rows.get(row) is some(none) and not @after.has_any(row, @pairing.name_columns)
 }
 
 fn Scene.is_changed(self, row: Size, column: Size) -> Bool {
