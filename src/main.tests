@@ -1186,3 +1186,54 @@ test "in a table that starts in column B, codes that slide alone go back" with s
     expect read_file(repaired) == indented(eight_products.replace("plum,22", "plum,20"), 1)
   })
 }
+
+const valued = """
+  code,fabric,colour,metres,price,value
+  0110,Linen,navy,40,12.25,490.00
+  0230,Silk,ivory,15,31.75,476.25
+  0340,Denim,blue,90,9.45,850.50
+  0470,Velvet,plum,22,24.95,548.90
+  0520,Tweed,rust,35,24.95,873.25
+  0680,Poplin,white,60,6.25,375.00
+  0750,Satin,gold,18,14.45,260.10
+  0890,Canvas,sage,75,8.95,671.25
+
+  """
+
+const valued_shifted = """
+  code,fabric,colour,metres,price,value
+  0110,Linen,navy,40,12.25,490.00
+  0230,Silk,ivory,,31.75,0.00
+  0340,Denim,blue,15,9.45,141.75
+  0470,Velvet,plum,90,24.95,2245.50
+  0520,Tweed,rust,22,24.95,548.90
+  0680,Poplin,white,35,6.25,218.75
+  0750,Satin,gold,60,14.45,867.00
+  0890,Canvas,sage,18,8.95,161.10
+  ,,,75,,
+
+  """
+
+const valued_repair = """
+  code,fabric,colour,metres,price,value
+  0110,Linen,navy,40,12.25,490.00
+  0230,Silk,ivory,15,31.75,0.00
+  0340,Denim,blue,90,9.45,141.75
+  0470,Velvet,plum,22,24.95,2245.50
+  0520,Tweed,rust,35,24.95,548.90
+  0680,Poplin,white,60,6.25,218.75
+  0750,Satin,gold,18,14.45,867.00
+  0890,Canvas,sage,75,8.95,161.10
+
+  """
+
+test "a shift beside a column of metres times price is one accident, though two prices are the same"
+    with scenarios {
+  with_stock(() => {
+    expect save_and_check(valued) == all_clear
+    expect save_and_list(valued_shifted).stdout == eight_to_repair
+    told = read_file(report) else ""
+    expect told.count("Accident") == 1 and told.contains("cells were inserted in column D")
+    expect read_file(repaired) == valued_repair
+  })
+}
