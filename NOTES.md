@@ -60,6 +60,9 @@ None.
   and deletions. So cells deleted from all columns but one are read as a deleted row and a shift of
   that one, unless the table has only two columns. But accidents that explain every change beat
   fewer that need edits too.
+- A column was recalculated if each of its new values is two other cells of the row multiplied, to
+  the places shown, from columns within 26 of it. It stays as saved, unless a sort or a shift moved
+  both of those columns, or a drag covered one.
 - A drag takes three overwritten values. It takes five if the value is new to those cells, or if
   most of the column was retyped. Clearing cells, filling blanks, or giving a new value to cells
   that shared an old one, is an edit. So are changes to under half of the cells in a stretch that

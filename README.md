@@ -97,6 +97,13 @@ before the watcher does, that save gets no lines.
   fails, between saving the state and adding the line.
 
 ## Limits
+- **The copy has no formulas, and their results aren't repaired.** A CSV file has only the results,
+  and a new one counts as an edit. So after a slip of the metres, the copy has the right metres
+  beside values and totals that were worked out from the wrong ones, and those aren't listed. Put
+  the formulas back when you take the repair.
+- A column that's two others multiplied, such as metres times price, isn't taken for a slip of its
+  own. One with any other formula may be, and can make a plain shift look like one of the codes and
+  names. The gap is then listed, and not repaired.
 - Let a save that takes the repair, or undoes the accident, be seen before you go on working. If
   the same save changes a cell that was damaged, that's taken for an edit of the damaged value, so
   the cell is listed with a wrong figure.

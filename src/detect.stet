@@ -1,6 +1,7 @@
 // Lays two saves side by side, a column at a time, and asks each detector about them.
 import ./drags
 import ./evidence { Added, Cell, Column, Deleted, Finding, rows_of, size }
+import ./formulas
 import ./order
 import ./rows { Pairing }
 import ./sheet { Place, Sheet }
@@ -47,7 +48,34 @@ pub fn accidents(
   findings
 }
 
+// A column that's been worked out again hasn't slipped, and can make a plain shift look like one of
+// the codes and names. So the others are judged again without it.
 fn in_columns(columns: [Column], before: Sheet, after: Sheet, pairing: Pairing) -> List<Finding> {
+  findings = in_all_columns(columns, before, after, pairing)
+  moved = Set.of(findings.filter(found => found.slip.is_move()).map(found => Int(found.column)))
+  dragged =
+    Set.of(findings.filter(found => found.slip is :dragged(_)).map(found => Int(found.column)))
+  others = columns.filter(column => {
+    if not moved.has(column.index) and not dragged.has(column.index) { return true }
+    (left, right) = formulas.factors(column, after) else return true
+
+    // It may have gone along with the two that it's worked out from.
+    (moved.has(left) and moved.has(right)) or dragged.has(left) or dragged.has(right)
+  })
+
+  if others.size == columns.size {
+    findings
+  } else {
+    in_all_columns(others, before, after, pairing)
+  }
+}
+
+fn in_all_columns(
+  columns: [Column],
+  before: Sheet,
+  after: Sheet,
+  pairing: Pairing,
+) -> List<Finding> {
   if columns.is_empty() { return [] }
   is_sorted_first = were_rows_sorted_first(before, pairing)
   sorted = columns.map(column => {

@@ -1,7 +1,7 @@
 // Draws tables of colourways that share a price, beside a column of metres times price. A shift has
 // to be read as it is without that column, which stays as saved.
 import random { Rng }
-import ./samples { code, fabric, metres, price, rows_sorted, sheet_of, shifted, typed }
+import ./samples { code, fabric, filled, metres, price, sheet_of, shifted, typed }
 import ./session { Session, saves }
 import ./sheet { Sheet }
 
@@ -100,4 +100,16 @@ test "values that were left behind or moved with both the others go back with th
   before = Formula.new(edit rng).apply(colourways(edit rng))
   columns = each<List<Size>>([code, fabric], [price, metres, value], [value])
   expect saves([before, shifted(before, columns, rng.between(1, 4), 1)]).repaired() == before
+}
+
+test "values that come out the same for several colourways weren't dragged" {
+  formula = Formula { places: 2, currency: "", if_blank: "0.00" }
+  meant = sheet_of(
+    """
+      code,fabric,colour,price,metres,value / 01,Silk,red,9,20, / 02,Silk,tan,9,20,
+      / 03,Silk,sky,9,20, / 04,Silk,jet,9,20, / 05,Silk,ash,9,20, / 06,Wool,red,7,35,
+      """.replace("\n", " ")
+  )
+  stale = filled(filled(formula.apply(meant), value, 2, 3, "63.00"), value, 4, 4, "45.00")
+  expect saves([stale, formula.apply(meant)]).repair.alarms == 0
 }
