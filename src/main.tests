@@ -1237,3 +1237,17 @@ test "a shift beside a column of metres times price is one accident, though two 
     expect read_file(repaired) == valued_repair
   })
 }
+
+test "a row that's copied to start a colourway doesn't take the repair, wherever it's pasted"
+    with scenarios {
+  with_stock(() => {
+    expect save_and_check(eight_products) == all_clear
+    expect save_and_check(metres_sorted).exit_code == 1
+    (below, black) = (each("0110", "0340", "0470", "0890"), "0335,Denim,black,22,9.45\n")
+    pasted = metres_sorted.replace(below, "0340,Denim,blue,22,9.45\n{below}")
+    expect save_and_check(pasted).exit_code == 1
+    expect save_and_list(metres_sorted.replace(below, black + below)).stdout
+      == "stock.csv: 7 cells to repair, listed in stock.csv.alarm.txt.\n"
+    expect read_file(repaired) == eight_products.replace(below, black + below)
+  })
+}
