@@ -21,6 +21,7 @@ None.
 11. The checklist never changes the copy. Its figure is only ever suggested.
 12. What was in the log stays there, unchanged.
 13. No opening, ending or dismissal is logged twice.
+14. Copying a row never gives one product's repair to another, once their codes differ.
 
 ## Other rules
 - The table is CSV, with commas, semicolons, tabs or bars. Workbooks (.xlsx, .ods) are refused with
@@ -103,6 +104,11 @@ None.
 - A new, blank or spilled row is a product as soon as it has a value that no accident explains, even
   one that's typed over a spilled cell. Each value that it keeps from a gap or a spill is listed, by
   its address in the save that showed the product.
+- A row is a copy if it comes to have another's code, and at least half its cells. The code is the
+  first cell, or as many cells as it takes to tell four products in five apart.
+- While copies share a code, the one that has changed least has the repair and the items. So an edit
+  of one may not be listed until the codes differ. Each has its own repair for a later accident.
+- If the row that had the repair is deleted, a copy gets it only if it has kept the name too.
 - A row that an accident added, such as one that cells spilled into, is left out of the copy if the
   repair leaves it empty. A row that was blank before the accident stays.
 - The copy never adds a row.

@@ -123,6 +123,12 @@ before the watcher does, that save gets no lines.
 - A damaged row is recognized by a code of its own, or by half its cells. If it's edited until it
   has neither, it counts as a new product, stays as saved and loses its items. If drags have made
   two rows alike, and one is then edited, moved or deleted, each may get the other's old values.
+- No save shows which of two identical rows is the original. So once a row has been copied, **the
+  one that keeps the code is the old product**, and has its repair and its items. While both have
+  the code, either may get them, so give the copy its own before you take the repair. If both get
+  new codes in one save, the product counts as deleted, and both stay as saved.
+- If two such rows come to differ in a damaged cell, through another slip or because each was edited
+  in a different one, the old product's cell may be listed and not repaired.
 - With only two columns, a shift of one and a deleted row can look just like a shift of the other.
 - A product is known by its first two columns, apart from line numbers and columns that were empty
   in every product. If those two are shifted together, each product gets its other cells back, and

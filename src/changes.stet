@@ -32,7 +32,8 @@ pub fn Step.new(before: Sheet, after: Sheet, pairing: Pairing, was: Repair, now:
 
 // Where a cell has gone, or none if its row or its column was deleted.
 pub fn Step.destination(self, origin: Place) -> Place? {
-  Place { row: try @new_rows.get(origin.row), column: try @new_columns.get(origin.column) }
+  Place { row, column } = @pairing.traded(origin)
+  Place { row: try @new_rows.get(row), column: try @new_columns.get(column) }
 }
 
 pub type Change =

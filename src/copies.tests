@@ -191,3 +191,10 @@ test "where the first column doesn't tell the products apart, the next is part o
   day.save(row_deleted(black, 7 - row))
   expect day.repaired().rows[3] == black.rows[row]
 }
+
+test "a row whose code slid away may be copied too" {
+  (slid, row) = (shifted(catalog(), [code], 3, 1), each(3, 4))
+  twice = row_inserted(slid, 3, ",Denim,blue,9.45,90")
+  expect saves([catalog(), slid, twice, recoded(twice, row)]).repaired()
+    == row_inserted(catalog(), row, "0335,Denim,blue,9.45,90")
+}

@@ -1,5 +1,6 @@
 // Remembers what accidents have destroyed, and carries that from each save to the next.
 import bytes { Bytes }
+import ./copies { Family }
 import ./detect
 import ./evidence { Finding, Slip }
 import ./formats
@@ -55,6 +56,7 @@ pub type Repair {
   pub readonly losses: Map<Place, Losses> = Map(),
   pub readonly accidents: List<Accident> = [],
   pub readonly alarms: Int = 0,
+  pub readonly families: List<Family> = [],
 }
   // A cell is only blamed on open accidents. So while one needs repair, there's a copy and a
   // report.
@@ -73,6 +75,7 @@ pub fn Repair.new() -> Repair { Repair {} }
 
 pub fn Repair.fits(self, sheet: Sheet) -> Bool {
   @losses.all((place, _) => place.row < sheet.rows.size)
+    and @families.all(family => family.rows.all(row => row < sheet.rows.size))
 }
 
 // The cells in which the repaired copy differs from the latest save, and what it has there.
@@ -159,6 +162,7 @@ pub fn Repair.following(
   }
 
   next.close_settled(after)
+  next.families = copies.families(before, after, self, pairing, next)
   next
 }
 
@@ -226,7 +230,8 @@ fn Repair.new_accidents(
   undone: Set<Place>,
 ) -> List<Finding> {
   shortenings = @accidents.filter(other => other.slip is :digits_lost).map(other => other.number)
-  detect.accidents(before, after, pairing, undone).filter_map(finding => {
+  as_rows_went = Pairing { ..pairing, trades: Map() }
+  detect.accidents(before, after, as_rows_went, undone).filter_map(finding => {
     if finding.slip is not :digits_lost { return finding }
     rows = finding.rows.filter(row => {
       origin = pairing.origin(Place { row, column: finding.column }) else return true
@@ -492,14 +497,19 @@ pub fn positions(origins: [Size?]) -> Map<Size, Size> {
 }
 
 // Whether a damaged cell showed this before one of its accidents.
-fn Repair.once_held(self, place: Place, text: Str) -> Bool {
+pub fn Repair.once_held(self, place: Place, text: Str) -> Bool {
   @losses[place].any(loss => formats.shows_same(loss.value, text))
 }
 
-// The new save may descend from the repaired copy, and not from the last save.
 pub fn Repair.pairing(self, before: Sheet, after: Sheet) -> Pairing {
-  numbering = line_numbers.in_both(before, after)
   like_last = formats.as_in(before, after)
+  copies.follow(before, like_last, self, @likeliest_pairing(before, after, like_last))
+}
+
+// The new save may descend from the repaired copy, and not from the last save. `like_last` is the
+// new save in the last one's formats.
+fn Repair.likeliest_pairing(self, before: Sheet, after: Sheet, like_last: Sheet) -> Pairing {
+  numbering = line_numbers.in_both(before, after)
   direct = readings.likeliest(before, like_last, numbering)
   if @losses.is_empty() or before.differs_by_whole_rows(after) { return direct }
   repaired = before.with_cells(@corrections(before))

@@ -2,11 +2,12 @@
 // since an accident can hit any of them, so this goes from the surest evidence to the weakest.
 import diff
 import ./columns
+import ./copies { Family }
 import ./sheet { Place, Sheet }
 import ./values
 
 // Where each row and each column of a new save was in the last one, or none if it's new.
-// The other lists are of the new save's columns.
+// The next three lists are of the new save's columns.
 pub data Pairing {
   rows: List<Size?>,
   columns: List<Size?>,
@@ -16,6 +17,10 @@ pub data Pairing {
   product_columns: List<Size>,
   // People know a product by the first two that were in use, such as a code and a name.
   name_columns: List<Size>,
+  // The copied rows that still share a code, where they are now.
+  families: List<Family> = [],
+  // Cells of the last save that count as each other's, since a row turned out to be the copy.
+  trades: Map<Place, Place> = Map(),
 }
 
 // How many cells a row of the new save has filled in, apart from its line number.
@@ -34,7 +39,15 @@ pub fn Pairing.was_blank(self, before: Sheet, row: Size) -> Bool {
 }
 
 pub fn Pairing.origin(self, place: Place) -> Place? {
-  Place { row: try (try @rows.get(place.row)), column: try (try @columns.get(place.column)) }
+  @traded(Place {
+    row: try (try @rows.get(place.row)),
+    column: try (try @columns.get(place.column)),
+  })
+}
+
+// The cell of the last save that this one counts as, and that counts as this one.
+pub fn Pairing.traded(self, place: Place) -> Place {
+  if @trades.get(place) is some(other) and @trades.get(other) == place { other } else { place }
 }
 
 // The rows of the last save that are still there, in their new order.
@@ -592,7 +605,7 @@ fn hash(column: Size, code: Int) -> u64 {
   (mixed ^ (mixed >> 29)) *% 0xbf58_476d_1ce4_e5b9
 }
 
-fn indexes(size: Size) -> List<Size> { List.filled_by(size, at => at) }
+pub fn indexes(size: Size) -> List<Size> { List.filled_by(size, at => at) }
 
 fn tally<K: Key + Copy>(keys: [K]) -> Map<K, Int> {
   var counts = Map<K, Int>()
