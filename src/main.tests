@@ -1251,3 +1251,23 @@ test "a row that's copied to start a colourway doesn't take the repair, wherever
     expect read_file(repaired) == eight_products.replace(below, black + below)
   })
 }
+
+// Starts watching `path`, does something to the folders, and expects the watcher to stop.
+fn expect_watcher_stops(path: Str, settle: Str, change: fn()) {
+  watcher = start_command("watch {path} --settle {settle}")
+  wait(7300ms)
+  expect watcher.wait_for_exit(0s) is none
+  main_host().run_function(change)
+  expect watcher.wait_for_exit(5s) == 2 and watcher.stderr().contains("folder was moved or removed")
+}
+
+test "the watcher stops when a backup takes the place of a folder above the table's"
+    with scenarios {
+  scenarios.run(main, autostart: false, files: [("shop/data/stock.csv", good)], () => {
+    expect_watcher_stops("shop/data/stock.csv", "2s", () => {
+      io.rename("shop", "old")
+      io.make_folders("shop/data")
+      io.save("shop/data/stock.csv", sorted)
+    })
+  })
+}
