@@ -1271,3 +1271,67 @@ test "the watcher stops when a backup takes the place of a folder above the tabl
     })
   })
 }
+
+fn link(target: Str, at: Path) {
+  file_details.make_symlink(system.any_path(target), "new link")
+  io.rename("new link", at)
+}
+
+// The table is in site/shop/data, and in a backup. `current` is a link to site/shop, by way of
+// `via`.
+fn with_folders(scene: fn()) {
+  files: List<(Str, [u8])> = [
+    ("site/shop/data/stock.csv", good),
+    ("backup/shop/data/stock.csv", good),
+  ]
+  scenarios.run(main, autostart: false, files: files, () => {
+    main_host().run_function(() => {
+      link("site", "via")
+      link("via/shop", "current")
+    })
+
+    scene()
+  })
+}
+
+test "the watcher stops whichever folder on the way is moved, however long a save takes to settle"
+    with scenarios {
+  with_folders(() => {
+    (moved, is_restored) = (each("", "/shop", "/shop/data"), each(true, false))
+    path = each("site/shop/data/stock.csv", "current/data/stock.csv")
+    expect_watcher_stops(path, each("200ms", "1h"), () => {
+      io.rename(system.any_path("site{moved}"), "old")
+      if is_restored {
+        io.rename(system.any_path("backup{moved}"), system.any_path("site{moved}"))
+      }
+    })
+  })
+}
+
+test "the watcher stops when any link on the way leads elsewhere" with scenarios {
+  with_folders(() => {
+    expect_watcher_stops("current/data/stock.csv", each("200ms", "1h"), () => match each(0..3) {
+      0 => link("backup/shop", "current")
+      1 => link("backup", "via")
+      else => io.remove("current")
+    })
+  })
+}
+
+test "the watcher goes on while its path leads to the same folder" with scenarios {
+  with_folders(() => {
+    watcher = start_command("watch current/data/stock.csv --settle 2500ms")
+    wait(5s)
+    main_host().run_function(() => {
+      io.rename("backup", "site/backup")
+      link("site/shop", "current")
+    })
+
+    write_file("site/shop/data/stock.csv", sorted)
+    wait(2400ms)
+    expect not watcher.stdout().contains("ALARM")
+    wait(400ms)
+    expect watcher.stdout().contains("ALARM") and watcher.exit_code() is none
+    watcher.signal(:kill)
+  })
+}

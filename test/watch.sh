@@ -54,3 +54,28 @@ wait $watcher || status=$?
 trap - EXIT
 expect test $status = 2
 expect grep -q 'folder was moved or removed' err
+
+# stops_after FOLDER TABLE COMMAND: starts a watcher in the folder, and then runs the command here.
+stops_after() {
+  rm -rf site old backup current out
+  mkdir -p site/shop/data
+  cp good site/shop/data/stock.csv
+  cp -a site backup
+  ln -s site/shop current
+  (cd "$1" && exec timeout 20 "$PROGRAM" watch "$2" --settle 200ms) > out 2> err &
+  watcher=$!
+  wait_for grep 'nothing to repair' out
+  sh -c "$3"
+  status=0
+  wait $watcher || status=$?
+  expect test $status = 2
+  expect grep -q 'folder was moved or removed' err
+}
+
+# Nor does it stay with a folder that's no longer the one where people save.
+stops_after . site/shop/data/stock.csv 'mv site old && cp -a old site'
+stops_after site/shop/data stock.csv 'mv site/shop old && cp -a old site/shop'
+stops_after site/shop data/stock.csv 'mv site old'
+stops_after current/data stock.csv 'mv site old && ln -sfn old/shop current'
+stops_after . "$PWD/current/data/stock.csv" 'ln -sfn backup/shop current'
+stops_after current/data stock.csv 'ln -sfn backup/shop current'
