@@ -119,7 +119,10 @@ None.
   private if they can't. Their owner can always write them. A copy that someone has changed keeps
   its own. Each has its permissions from the moment it appears, and may be moved away at any time.
 - A save that's empty or malformed is reported and passed over. The watcher also waits out a missing
-  table or a full disk, but stops if the folder is moved or removed.
+  table or a full disk.
+- The watcher stops within five seconds, with exit code 2, if the table's folder or any above it is
+  moved or removed, or a link in its path leads to another folder. That includes a link that the
+  shell followed to the folder that it was started in.
 - A file that's held open for writing counts as settled after a minute of quiet.
 - The table can't be a symbolic link. Name the file that it leads to.
 - Items are numbered from 1, by row and then column within a save. A cell has one at most, and

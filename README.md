@@ -18,7 +18,8 @@ Build it with `stet release -o out/sheet-alarm`, and put out/ on your PATH.
 
 A save has settled once the file has been closed and left alone for 2 seconds (`--settle 10s`
 changes that). The exit code is 1 if `check` finds something to repair, or `checklist` something to
-repair or to check, and 2 for an error.
+repair or to check, and 2 for an error. `watch` stops with 2 if a folder on the way to the table is
+moved, or a link there is pointed elsewhere, as when a backup is restored. Start it again then.
 
 ## Try it
     printf 'code,fabric,price\n041,Linen,12\n007,Silk,31\n125,Denim,9\n' > stock.csv

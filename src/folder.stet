@@ -38,6 +38,11 @@ pub fn Folder.own_name_at(self, path: Path) -> Text? {
   if is_own and io.is_within(path, "{@path}/{name}") { name } else { none }
 }
 
+// Whether a path leads to this folder now.
+pub fn Folder.is_at(self, path: Path) -> Bool {
+  io.stat(path) is some(found) and @handle.stat() is some(own) and found.is_same_file(own)
+}
+
 pub fn Folder.table_stat(self) -> system.Stat? { @handle.stat(@table_name) }
 pub fn Folder.read_table(self) -> List<u8> { @handle.read(@table_name) }
 

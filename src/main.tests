@@ -111,7 +111,7 @@ test "a copy that's moved during a check is no error, and has the table's permis
   })
 }
 
-const last_operation = 200
+const last_operation = 230
 
 // Returns its mode, if it was there.
 fn move_copy_away() -> Int? {

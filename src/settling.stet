@@ -1,5 +1,6 @@
 // Waits for the table to be saved and then left alone, so that half of a save is never judged.
 import file_watch { TreeWatch }
+import io
 import system
 import tasks
 import ./folder { Folder }
@@ -8,14 +9,42 @@ import ./folder { Folder }
 // they've written is taken to be whole.
 const patience_with_open_file = 1m
 
+// inotify says nothing when a folder above the table's is moved, so that's looked for this often.
+const route_interval = 1s
+
 pub data FolderGone {}
 
 pub FolderGone is Shown {
   fn text(self) -> Text { "its folder was moved or removed" }
 }
 
+// How people reach the table's folder. A relative path moves along with the working folder, so the
+// full one is kept too, if we're allowed to see it.
+type Route { path: Path, full_path: Text?, start: Path? }
+
+fn Route.new(path: Path) -> Route {
+  full_path: Text? = io.real_path(path) catch io.Error { reason: :denied, .. } { none }
+
+  // Whatever started us may have left anything in PWD.
+  start: Path? = shell_start(path) catch _ { none }
+  Route { path, full_path, start }
+}
+
+// The working folder as the shell reached it, perhaps through links, if `path` goes on from there.
+fn shell_start(path: Path) -> Path? {
+  start: Path = "{try Env.get("PWD")}"
+  is_below = not path.display().starts_with("/") and io.is_within(path, ".")
+  if is_below and io.is_same_file(start, ".") { start } else { none }
+}
+
+fn Route.leads_to(self, folder: Folder) -> Bool {
+  if @start is some(start) and not io.is_same_file(start, ".") { return false }
+  folder.is_at(@path) and (@full_path is none or @full_path == io.real_path(@path))
+}
+
 pub type Saves {
   events: TreeWatch,
+  route: Route,
   quiet_time: Duration,
   // How the table last looked. This notices the saves that inotify doesn't, as on a network share.
   seen: system.Stat?,
@@ -26,7 +55,7 @@ pub type Saves {
 // The table as it is now counts as the first save.
 pub fn watch(path: Path, folder: Folder, quiet_time: Duration) -> Saves {
   events = file_watch.watch_tree_filtered(path, [], (name, _) => is_other(name, folder))
-  Saves { events, quiet_time, seen: folder.table_stat() }
+  Saves { events, route: Route.new(path), quiet_time, seen: folder.table_stat() }
 }
 
 fn is_other(name: [u8], folder: Folder) -> Bool {
@@ -67,7 +96,19 @@ pub fn Saves.retry(edit self) { @is_pending = true }
 
 // Returns false if the quiet time passes with none.
 fn Saves.wait_for_events(edit self, folder: Folder) -> Bool {
-  changes = tasks.limit_waits(@quiet_time, () => {
+  var left = @quiet_time
+  while left > 0s and not tasks.is_canceled() {
+    has_events = @take_events(folder, min(left, route_interval))
+    if not @route.leads_to(folder) { fail FolderGone {} }
+    if has_events { return true }
+    left -= route_interval
+  }
+
+  false
+}
+
+fn Saves.take_events(edit self, folder: Folder, patience: Duration) -> Bool {
+  changes = tasks.limit_waits(patience, () => {
     @events.next_skipping((name, _) => is_other(name, folder))
   }) else return false
 

@@ -55,6 +55,9 @@ trap - EXIT
 expect test $status = 2
 expect grep -q 'folder was moved or removed' err
 
+# It needn't have been started by a shell.
+expect env PWD= "$PROGRAM" check good --settle 10ms
+
 # stops_after FOLDER TABLE COMMAND: starts a watcher in the folder, and then runs the command here.
 stops_after() {
   rm -rf site old backup current out
