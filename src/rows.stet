@@ -56,7 +56,7 @@ pub fn Pairing.kept_rows(self) -> List<Size> { @rows.filter_map(origin => origin
 // Every place in the new save.
 pub fn Pairing.places(self) -> List<Place> {
   claim every place: Place {
-    if @origin(place) is not none { result.has(place) }
+    if place.row < @rows.size and place.column < @columns.size { result.has(place) }
   }
 
   var places = List<Place>()
