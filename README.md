@@ -192,15 +192,18 @@ The checklist
   next save.
 
 The files
-- Apart from the log, the program never writes, renames or removes anything under the table's name.
+- The table is never written to. Apart from the log, nothing is written, renamed or removed under
+  its name. The log isn't opened or created under that name, and nothing is added until it's been
+  found to be another file than the table, whatever names or links lead to them. That can't allow
+  for another program that makes the two one file between that look and the write.
 - While an accident is open, each save that's taken in gets a copy, unless a file can't be read or
   written. It's made from the table as it was just read, and from the state that was on the disk.
 - The state holds the whole of the last save, its repair and its checklist. It's saved before the
   copy, the explanation or the checklist's file is written or removed.
 
 The log
-- Writing to a log that's a regular file only ever adds to its end. Refusing a log that is the
-  table, or a file that's replaced beside it, is only tested.
+- Writing to a log that's a regular file only ever adds to its end. Refusing a log that is one
+  of the files that are replaced beside the table is only tested.
 - The accidents picked for the log are just those that a save or a dismissal opens or closes. One
   counts as dismissed only if it was named. Turning those into lines, and that the lines arrive or a
   failure is reported, are only tested.

@@ -31,8 +31,20 @@ pub fn Folder.name_of(self, file: SideFile) -> Text {
   }
 }
 
+fn Folder.table_path(self) -> Path { "{@path}/{@table_name}" }
+
 // Which of the table and its rewritten files `path` names, if any. That needn't be there yet.
 pub fn Folder.own_name_at(self, path: Path) -> Text? {
+  // A path that ends in the table's name is only let through if it's in another folder.
+  claim if succeeds
+      and result is none
+      and path.name() is some(last)
+      and system.decode_file_name(last.bytes) == @table_name {
+    any io.is_within(path: inner, folder: outer) returned false {
+      inner == path and outer == @table_path()
+    }
+  }
+
   name = system.decode_file_name((try path.name()).bytes)
   is_own = name == @table_name or rewritten_files.any(file => @name_of(file) == name)
   if is_own and io.is_within(path, "{@path}/{name}") { name } else { none }

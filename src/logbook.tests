@@ -114,3 +114,14 @@ test "nor can it be the file that a link in the table's place leads to" {
   make_link("../records/stock", "shop/stock.csv")
   expect opened("records/stock") fails Unusable.taken("stock.csv")
 }
+
+test "nor can it be the table in a folder that has been moved since it was opened" {
+  home = shop()
+  io.save("shop/stock.csv", stock)
+  log = opened("log")
+  io.rename("shop", "old")
+  io.remove("log")
+  file_details.make_hard_link("old/stock.csv", "log")
+  expect log.add(home, "one\n") fails Unusable.taken("stock.csv")
+  expect io.read_text("old/stock.csv") == stock
+}

@@ -17,7 +17,7 @@ import ./logbook
 import ./settling
 
 // The working file is never modified. These are the only ways to change a file. `put` and
-// `set_copy_aside` each claim that they don't name the table, and `append` refuses it.
+// `set_copy_aside` each claim that they don't name the table, and `append` that its file isn't it.
 claim never uses files except [
   files.read,
   folder.open,
@@ -74,6 +74,9 @@ fn log_file(command: Command) -> cli.File? {
 }
 
 fn run(command: Command, file: cli.File) -> u8 {
+  // The file that the log is told from is the one that was named as the table.
+  claim before logbook.open(table: guarded) { guarded == file.path() }
+
   name = file.path().name() else fail io.error(file.path(), :is_folder)
   path: Path = "{file.setting().parent_folder()}"
   home = folder.open(path, system.decode_file_name(name.bytes))

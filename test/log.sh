@@ -52,6 +52,9 @@ done
 
 expect test ! -e shop/stock.csv.checklist.txt
 
+# Nor can a stream that leads to the table.
+check 2 good /dev/fd/3 3>> shop/stock.csv
+
 check 0 good /dev/null
 cp sorted shop/stock.csv
 "$PROGRAM" check shop/stock.csv --settle 10ms --log /dev/stderr 2>&1 > out | cat > err
