@@ -5,10 +5,11 @@ import ./samples { code, fabric, filled, metres, price, sheet_of, shifted, typed
 import ./session { Session, saves }
 import ./sheet { Sheet }
 
-// The last column is left for the values.
+// The last column is left for the values. Only their codes may tell a cloth's colourways apart.
 fn colourways(edit rng: Rng) -> Sheet {
   var sheet = sheet_of("code,fabric,colour,price,metres,value")
   (size, most) = (rng.between(8, 30), [2, 4, 8, 30][rng.below(4)])
+  has_shades = rng.chance(0.5)
   while sheet.rows.size <= size {
     (cloth, cost) = (sheet.rows.size, "{rng.between(5, 40)}.{rng.below(10)}5")
     for shade in 0..rng.between(1, most) {
@@ -16,7 +17,7 @@ fn colourways(edit rng: Rng) -> Sheet {
       sheet.rows.push([
         "0{100 + sheet.rows.size}",
         "cloth {cloth}",
-        "shade {shade}",
+        if has_shades { "shade {shade}" } else { "" },
         cost,
         length,
         "",
