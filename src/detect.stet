@@ -57,7 +57,9 @@ fn in_columns(columns: [Column], before: Sheet, after: Sheet, pairing: Pairing) 
     Set.of(findings.filter(found => found.slip is :dragged(_)).map(found => Int(found.column)))
   others = columns.filter(column => {
     if not moved.has(column.index) and not dragged.has(column.index) { return true }
-    (left, right) = formulas.factors(column, after) else return true
+    changed = rows_of(column.cells.filter(cell => cell.is_changed()))
+    added = column.added.map(row => row.cell.row)
+    (left, right) = formulas.factors(after, column.index, changed, added) else return true
 
     // It may have gone along with the two that it's worked out from.
     (moved.has(left) and moved.has(right)) or dragged.has(left) or dragged.has(right)

@@ -1,34 +1,56 @@
 // Recognizes a column that's worked out by multiplying two others, such as metres and price. Where
 // neighbors share a price, its values seem to slide when the metres do.
-import ./evidence { Column, rows_of }
 import ./formats
-import ./sheet { Sheet }
+import ./rows { indexes }
+import ./sheet { Place, Sheet }
 
 // The two are looked for this far to either side, so that a very wide table stays quick.
 const reach = 26
 
-// The two columns that give this one's new values in `sheet`, if any do.
-pub fn factors(column: Column, sheet: Sheet) -> (Int, Int)? {
+// The two columns that give this one's new values in `sheet`, if any do. Those are in the
+// `old_rows` where it has changed, and in the `new_rows`.
+pub fn factors(sheet: Sheet, column: Size, old_rows: [Size], new_rows: [Size]) -> (Int, Int)? {
   // A product that lacks one of the two may get a zero, a blank or an error.
-  changed = rows_of(column.cells.filter(cell => cell.is_changed() and has_figures(cell.now)))
-  added = rows_of(column.added.map(row => row.cell).filter(cell => has_figures(cell.now)))
-  sample = try changed.max_by(row => sheet.filled_cells(row))
-  for point in formats.points {
-    result = amount(sheet.cell(sample, column.index), point) else continue
-    near = List
-      .filled_by(2 * reach + 1, at => column.index + at - reach)
-      .filter(other => other != column.index)
-      .filter_map(other => (other, try amount(sheet.cell(sample, other), point)))
-    for at, (left, a) in near {
-      for (right, b) in near[at + 1..] {
-        if not Line { a, b, result }.is_right() { continue }
-        guess = Guess { left, right, column: column.index, point }
-        if guess.explains(sheet, changed, added) { return (left, right) }
-      }
+  changed = old_rows.filter(row => has_figures(sheet.cell(row, column)))
+  added = new_rows.filter(row => has_figures(sheet.cell(row, column)))
+
+  // The first row may be a total.
+  for row in changed.first_items(2) {
+    for point in formats.points {
+      guess = guesses(sheet, Place { row, column }, point)
+          .first_where(guess => guess.explains(sheet, changed, added))
+        else continue
+      return (guess.left, guess.right)
     }
   }
 
   none
+}
+
+// The columns that are worked out from others, in every row that `before` doesn't have as it is.
+pub fn columns(before: Sheet, after: Sheet) -> List<Size> {
+  known = Set.of(before.rows)
+  changed = indexes(after.rows.size).filter(row => not known.has(after.rows[row]))
+  indexes(after.width()).filter(column => factors(after, column, changed, []) is not none)
+}
+
+// The ways to get one cell by multiplying two others in its row.
+fn guesses(sheet: Sheet, place: Place, point: Ascii) -> List<Guess> {
+  result = amount(sheet.at(place), point) else return []
+  near = List
+    .filled_by(2 * reach + 1, at => place.column + at - reach)
+    .filter(other => other != place.column)
+    .filter_map(other => (other, try amount(sheet.cell(place.row, other), point)))
+  var found = List<Guess>()
+  for at, (left, a) in near {
+    for (right, b) in near[at + 1..] {
+      if Line { a, b, result }.is_right() {
+        found.push(Guess { left, right, column: place.column, point })
+      }
+    }
+  }
+
+  found
 }
 
 fn has_figures(text: Str) -> Bool { text.bytes.any(byte => byte is '1'..='9') }

@@ -1,6 +1,7 @@
 // Chooses among the ways to pair two saves' rows, by which tells the simplest story.
 import ./detect
 import ./evidence { Cell, Finding }
+import ./formulas
 import ./rows { Pairing }
 import ./sheet { Place, Sheet }
 
@@ -8,8 +9,13 @@ import ./sheet { Place, Sheet }
 const few_cells = 6
 
 pub fn likeliest(before: Sheet, after: Sheet, numbering: [Size]) -> Pairing {
-  pairing = simplest(before, after, numbering)
-  by_shifted_names(before, after, pairing) else by_names(before, after, pairing) else pairing
+  // A column that's worked out from others tells no more of its row than they do, and would make
+  // a slip of one of them look like two.
+  worked_out = formulas.columns(before, after).filter(column => not numbering.has(column))
+  first = simplest(before, after, numbering + worked_out)
+  pairing = by_shifted_names(before, after, first) else by_names(before, after, first) else first
+  product_columns = (pairing.product_columns + worked_out).sorted()
+  Pairing { ..pairing, numbering: copy numbering, product_columns }
 }
 
 // People's later work goes by a product's code and name. So if both were shifted, it's the other
