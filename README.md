@@ -130,6 +130,8 @@ before the watcher does, that save gets no lines.
   new codes in one save, the product counts as deleted, and both stay as saved.
 - If two such rows come to differ in a damaged cell, through another slip or because each was edited
   in a different one, the old product's cell may be listed and not repaired.
+- Several columns that slide down together may be explained as codes and names that slid up, if the
+  table ends in a blank row or one of them has few values. The gap is then listed, and not repaired.
 - With only two columns, a shift of one and a deleted row can look just like a shift of the other.
 - A product is known by its first two columns, apart from line numbers and columns that were empty
   in every product. If those two are shifted together, each product gets its other cells back, and

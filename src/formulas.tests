@@ -6,10 +6,9 @@ import ./session { Session, saves }
 import ./sheet { Sheet }
 
 // The last column is left for the values. Only their codes may tell a cloth's colourways apart.
-fn colourways(edit rng: Rng) -> Sheet {
+fn colourways(edit rng: Rng, has_shades: Bool) -> Sheet {
   var sheet = sheet_of("code,fabric,colour,price,metres,value")
   (size, most) = (rng.between(8, 30), [2, 4, 8, 30][rng.below(4)])
-  has_shades = rng.chance(0.5)
   while sheet.rows.size <= size {
     (cloth, cost) = (sheet.rows.size, "{rng.between(5, 40)}.{rng.below(10)}5")
     for shade in 0..rng.between(1, most) {
@@ -64,7 +63,7 @@ fn expect_alike(day: Session, plain: Session) {
 
 fn check_shift(seed: u32) {
   var rng = random.new(seed)
-  (meant, formula) = (colourways(edit rng), Formula.new(edit rng))
+  (meant, formula) = (colourways(edit rng, has_shades: seed % 2 == 0), Formula.new(edit rng))
   (column, row) =
     (if rng.chance(0.6) { metres } else { price }, rng.between(1, meant.rows.size - 3))
   slid = shifted(meant, [column], row, [1, 1, 2, 3, -1, -1, -2][rng.below(7)])
@@ -98,7 +97,7 @@ test "so it is in some set tables" {
 test "values that were left behind or moved with both the others go back with them" (seed: u32) {
   set_time_limit(120s)
   var rng = random.new(seed)
-  before = Formula.new(edit rng).apply(colourways(edit rng))
+  before = Formula.new(edit rng).apply(colourways(edit rng, has_shades: true))
   columns = each<List<Size>>([code, fabric], [price, metres, value], [value])
   expect saves([before, shifted(before, columns, rng.between(1, 4), 1)]).repaired() == before
 }
