@@ -137,7 +137,10 @@ fn Scene.claimants(self) -> Map<Size, Size> {
   for row, origin in @pairing.rows {
     if origin is not none or not @after.has_any(row, @code_columns) { continue }
     some([from]) = owners.get(@code(row)) else continue
-    if @is_like(row, column => @old_text(from, column)) { claimants[from] = row }
+
+    // A row that has lost its name may only hold cells that slid there.
+    is_named = @pairing.name_columns.all(column => @after.cell(row, column) != "")
+    if is_named and @is_like(row, column => @old_text(from, column)) { claimants[from] = row }
   }
 
   claimants

@@ -198,3 +198,9 @@ test "a row whose code slid away may be copied too" {
   expect saves([catalog(), slid, twice, recoded(twice, row)]).repaired()
     == row_inserted(catalog(), row, "0335,Denim,blue,9.45,90")
 }
+
+test "a row that a code and a colour spilled into isn't a copy of their product" {
+  before = Sheet { rows: catalog().rows.map(cells => copy cells[..3]) }
+  after = shifted(shifted(before, [colour], 8, 1), [code], 9, 1)
+  expect saves([before, after]).slips().has((:shifted(1), colour))
+}
