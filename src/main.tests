@@ -1335,3 +1335,42 @@ test "the watcher goes on while its path leads to the same folder" with scenario
     watcher.signal(:kill)
   })
 }
+
+test "a colourway that's started from a shifted row, beside a column of values, stays as typed"
+    with scenarios {
+  with_stock(() => {
+    (blue, black) = ("0340,Denim,blue,15,9.45,141.75\n", "0335,Denim,black,12,9.45,113.40\n")
+    expect save_and_check(valued) == all_clear
+    for above in ["", blue, black] {
+      listed = save_and_list(valued_shifted.replace(blue, above + blue))
+      expect listed.exit_code == 1 and listed.stdout == eight_to_repair
+    }
+
+    expect read_file(repaired) == valued_repair.replace("0340", "{black}0340")
+  })
+}
+
+test "barcodes are shown in full as the names slide, in a table that starts in column C"
+    with scenarios {
+  with_stock(() => {
+    real = indented(with_barcodes(at => "50{at}12345678{at}0").replace(";", ","), 2)
+    short = indented(with_barcodes(at => "5.0{at}123E+12").replace(";", ","), 2)
+    expect save_and_check(real) == all_clear and save_and_list(short).stdout == eight_to_repair
+
+    var slid = ""
+    for at, line in names_shifted.lines() {
+      barcode = if at == 0 { "barcode" } else if at <= 8 { "50{at}1230000000" } else { "" }
+      slid.add(",,{line},{barcode}\n")
+    }
+
+    expect save_and_list(slid).stdout == eight_to_repair.replace("8", "30")
+    expect read_file(repaired) == real
+    expect save_and_list(slid.replace("rust,35", "rust,20")).stdout == """
+      1. F6 (0470) has "20". It had "22" before accident 3. The edits since would make that 7.
+      stock.csv: 29 cells to repair, listed in stock.csv.alarm.txt.
+      stock.csv: 1 cell to check, listed in stock.csv.checklist.txt.
+
+      """
+    expect read_file(repaired) == real.replace("plum,22", "plum,20")
+  })
+}
