@@ -63,7 +63,7 @@ None.
   fewer that need edits too.
 - A column was recalculated if each of its new values is two other cells of the row multiplied, to
   the places shown, from columns within 26 of it. It stays as saved, unless a sort or a shift moved
-  both of those columns, or a drag covered one.
+  both of those columns, or a drag covered one. It doesn't tell which product a row is.
 - A drag takes three overwritten values. It takes five if the value is new to those cells, or if
   most of the column was retyped. Clearing cells, filling blanks, or giving a new value to cells
   that shared an old one, is an edit. So are changes to under half of the cells in a stretch that
@@ -83,7 +83,8 @@ None.
   decimal mark or a sign in the exponent, so 12E3 is a code. It gives no figure on the checklist.
 - A code that's shortened is an accident even if it loses only zeros. While that's open, showing it
   in full and then short again is no new one, and rounding it from either form is an edit.
-- A slip is found even if its column gets a new format in the same save.
+- A slip is found even if its column gets one of those formats in the same save, apart from the
+  limits that README.md gives.
 - A code has lost its zeros if it's now the same number without them, as 041.20 is 41.2. One that
   does so while others keep theirs is an edit.
 - Each damaged column is an accident of its own, with its own number. Numbers aren't used again.
@@ -114,7 +115,7 @@ None.
 - The copy never adds a row.
 - The copy keeps the table's separator, quoting, line endings and encoding (UTF-8, or else
   Windows-1252). But a cell with a stray quote is quoted, and a value that Windows-1252 lacks makes
-  it UTF-8. A save in plain ASCII has the encoding of the one before.
+  it UTF-8. A lone CR becomes LF. A save in plain ASCII has the encoding of the one before.
 - The copy, the explanation, the checklist and the state follow the table's permissions, or are
   private if they can't. Their owner can always write them. A copy that someone has changed keeps
   its own. Each has its permissions from the moment it appears, and may be moved away at any time.

@@ -94,6 +94,7 @@ before the watcher does, that save gets no lines.
 - If it can't be used at the start, the command does nothing, and exits with 2. A later failure is
   reported, and may lose those lines. The repair is still made, `watch` goes on, and the others exit
   with 2.
+- If another program holds a lease on it, as a file server may, a run can be held up for 45 seconds.
 - Nothing is logged twice. So a line is also lost if the program is stopped, or the table's disk
   fails, between saving the state and adding the line.
 
@@ -104,7 +105,8 @@ before the watcher does, that save gets no lines.
   the formulas back when you take the repair.
 - A column that's two others multiplied, such as metres times price, isn't taken for a slip of its
   own. One with any other formula may be, and can make a plain shift look like one of the codes and
-  names. The gap is then listed, and not repaired.
+  names. The gap is then listed, and not repaired. A total that a shift pushes down can leave both
+  its old figure and its new one in the copy.
 - Let a save that takes the repair, or undoes the accident, be seen before you go on working. If
   the same save changes a cell that was damaged, that's taken for an edit of the damaged value, so
   the cell is listed with a wrong figure.
@@ -146,13 +148,37 @@ before the watcher does, that save gets no lines.
 - A damaged cell that still shows the same number hasn't been edited. £, $ or € before or after it,
   marks between thousands, zeros after the decimal mark and an exponent may all come or go. But a
   whole number that gains or loses a mark and three zeros, as from 2 to 2,000, counts as edited.
+- Any other new format counts as an edit, so the cell is listed and no longer repaired: rounding,
+  a date written another way, (5.00) for -5, a dash for 0, or a unit as in "15 m". A slip that comes
+  in the same save as one of those may raise no alarm.
 - The copy gets each old value as it was written. So it can mix formats, with 12.25 in a cell that
   was repaired and £9.45 in one that wasn't damaged.
 - The separator is guessed. It may be guessed wrong in a table of semicolons, tabs or bars, if the
   title, a heading and the values all have commas in them.
 - If a save is cut short, or damaged rows are cut out, or damaged cells are cleared, the very next
   save has to bring them back. After that they're forgotten. So are damaged products that all come
-  back changed, whose edits then aren't listed.
+  back changed, whose edits then aren't listed, and those that come back as a column is added or the
+  codes lose their zeros. The alarm stays on for the rest, so the copy looks complete.
+- A save that's cut short inside a damaged cell of its last row ends that cell's repair. One that's
+  cut inside a character such as £ ends the repair of every cell that has one, as does adding a line
+  in Windows-1252 to a table in UTF-8. Those cells are listed.
+- A drag that runs on below the last product leaves rows with just that value in the copy. They're
+  listed as new products.
+- A footer that was caught in a shift may go back into a blank row that's since been inserted among
+  the products.
+- A table whose lines end in CR alone gets a copy with LF.
+- If you delete the copy under `watch`, it isn't made again until the next save.
+
+**These slips can go unseen, with no alarm and nothing listed:**
+- a shift whose gap is filled in the same save
+- a shift up that moves under three values, as where neighbours share a price
+- a new value that's dragged over only four other cells
+- a sort of a column with few different values, if one starts with an accent, like écru
+- a slip in rows that the save before had left out
+- codes that lose their zeros and gain thousands marks in one save
+- barcodes that go straight to the likes of 5011230000000 or 5.01123e+12, and 16-digit codes whose
+  last digit becomes 0
+- codes such as 12E3 and 1-5 that become 1.20E+04 and 01-May
 
 ## What's proved
 The rules about cells rest on three judgments that are only tested: which row and column of the last
@@ -227,6 +253,8 @@ seldom repeat.
 These are only tested too:
 - that there's no alarm for a save that both adds and deletes rows, or that changes line numbers
 - that each product keeps its cells and its later edits when the codes and names are shifted
+- that a copied product's repair and items go to the row that keeps its code
+- that empty columns change nothing, and that a recalculated column isn't blamed
 - which rows are spills and which were blank before, and that a row stays a spill when a second
   shift spills into it
 - that a save is passed over when the next brings back what it left out or cleared
@@ -236,13 +264,14 @@ These are only tested too:
   most, and that an item closes when it should
 - the words of the explanation and the checklist
 - that the commands `dismiss` and `tick` pass on the numbers that you give, and save the result
+- that the watcher stops when the table's path leads elsewhere
 - settling, permissions, links in the folder, and setting aside a copy that someone has changed
 - that the state can be read again after a kill, a power cut or a full disk
 - that those never change what's in the log or log anything twice, and nor do runs at the same time
 - the log's words, times, order and line endings, and that it may be moved, locked or a link
 
 A script repairs a table of 100,000 rows, at a few seconds a save, or about ten if it shifts the
-codes and names. Another lists a sale of each of those products. Thousands of separate accidents in
-one save take longer.
+codes and names. Another lists a sale of each of those products, and a third copies a fifth of
+them. Thousands of separate accidents in one save take longer.
 
 NOTES.md says where the lines between accidents and edits are drawn.
