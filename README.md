@@ -270,8 +270,8 @@ These are only tested too:
 - that those never change what's in the log or log anything twice, and nor do runs at the same time
 - the log's words, times, order and line endings, and that it may be moved, locked or a link
 
-A script repairs a table of 100,000 rows, at a few seconds a save, or about ten if it shifts the
-codes and names. Another lists a sale of each of those products, and a third copies a fifth of
-them. Thousands of separate accidents in one save take longer.
+Scripts repair a table of 100,000 rows, at a few seconds a save, or about ten if they shift the
+codes and names. Others list a sale of each of those products, and copy a fifth of them. Thousands
+of separate accidents in one save take longer.
 
 NOTES.md says where the lines between accidents and edits are drawn.
