@@ -3,40 +3,16 @@ import file_details
 import sim
 import server/scenarios {
   CommandResult, HostProcess, check_all_or_nothing, check_concurrent, main_host, power_loss,
-  remove_file, set_disk_fault, start_command, wait, read_file, read_file_bytes, run_command,
+  read_file, read_file_bytes, remove_file, run_command, set_disk_fault, start_command, wait,
   write_file,
 }
-
-const good = "code,fabric,price\n041,Linen,12\n007,Silk,31\n125,Denim,9\n003,Velvet,24\n"
-const sorted = "code,fabric,price\n041,Linen,9\n007,Silk,12\n125,Denim,24\n003,Velvet,31\n"
-const edited = "code,fabric,price\n003,Velvet,25\n041,Linen,9\n007,Raw silk,12\n125,Denim,24\n"
-
-const edited_repair =
-  "code,fabric,price\n003,Velvet,25\n041,Linen,12\n007,Raw silk,31\n125,Denim,9\n"
-
-const stock = "shop/stock.csv"
-const repaired = "shop/stock.repaired.csv"
-const report = "shop/stock.csv.alarm.txt"
-const to_check = "shop/stock.csv.checklist.txt"
-const state = "shop/.stock.csv.alarm-state"
-
-fn with_stock(scene: fn()) {
-  scenarios.run(main, autostart: false, files: [(stock, good)], scene)
+import ./end_to_end/machine {
+  all_clear, last_operation, one_to_check, repaired, report, save_and_check, save_and_list,
+  save_and_run, save_and_wait, start_watching, state, stock, to_check, velvet_line, with_accident,
+  with_item, with_stock,
 }
-
-fn save_and_check(contents: Str) -> CommandResult {
-  write_file(stock, contents)
-  outcome = run_command("check {stock}")
-  expect read_file(stock) == contents
-  outcome
-}
-
-fn with_accident(scene: fn()) {
-  with_stock(() => {
-    expect save_and_check(good) == CommandResult { stdout: "stock.csv: nothing to repair.\n" }
-    expect save_and_check(sorted).exit_code == 1
-    scene()
-  })
+import ./end_to_end/tables {
+  edited, edited_repair, eight_products, good, metres_sorted, names_shifted, sorted,
 }
 
 test "an accident is explained, and its repair is kept current until it's taken" with scenarios {
@@ -52,11 +28,6 @@ test "an accident is explained, and its repair is kept current until it's taken"
     expect read_file(repaired) is none and read_file(report) is none
   })
 }
-
-const velvet_line =
-  "1. C2 (003) has \"25\". It had \"24\" before accident 1. The edits since would make that 18.\n"
-
-const one_to_check = "stock.csv: 1 cell to check, listed in stock.csv.checklist.txt.\n"
 
 test "the checklist is beside the table while an item is open, and changes no exit code"
     with scenarios {
@@ -110,8 +81,6 @@ test "a copy that's moved during a check is no error, and has the table's permis
     expect read_file(repaired) == edited_repair or read_file("taken.csv") == edited_repair
   })
 }
-
-const last_operation = 230
 
 // Returns its mode, if it was there.
 fn move_copy_away() -> Int? {
@@ -182,8 +151,6 @@ const ten_products = """
 
   """
 
-const all_clear = CommandResult { stdout: "stock.csv: nothing to repair.\n" }
-
 test "codes that are sorted alone to put a new one in its place raise an alarm" with scenarios {
   with_stock(() => {
     expect save_and_check(ten_products) == all_clear
@@ -237,19 +204,6 @@ test "a row that's deleted along with a shift doesn't move the blame" with scena
     expect read_file(repaired) == ten_products.replace("0230,Silk,ivory,15,31.75\n", "")
   })
 }
-
-const eight_products = """
-  code,fabric,colour,metres,price
-  0110,Linen,navy,40,12.25
-  0230,Silk,ivory,15,31.75
-  0340,Denim,blue,90,9.45
-  0470,Velvet,plum,22,24.95
-  0520,Tweed,rust,35,18.75
-  0680,Poplin,white,60,6.25
-  0750,Satin,gold,18,14.45
-  0890,Canvas,sage,75,8.95
-
-  """
 
 const sorted_prices = ["6.25", "8.95", "9.45", "12.25", "14.45", "18.75", "24.95", "31.75"]
 
@@ -332,20 +286,6 @@ test "a blank row between sections stays in the copy when a shift runs through i
     expect read_file(repaired) == in_sections
   })
 }
-
-const names_shifted = """
-  code,fabric,colour,metres,price
-  0110,Linen,navy,40,12.25
-  0230,Silk,ivory,15,31.75
-  ,,blue,90,9.45
-  0340,Denim,plum,22,24.95
-  0470,Velvet,rust,35,18.75
-  0520,Tweed,white,60,6.25
-  0680,Poplin,gold,18,14.45
-  0750,Satin,sage,75,8.95
-  0890,Canvas,,,
-
-  """
 
 test "a product that's typed into a gap in the codes and names is kept, and so are the rest"
     with scenarios {
@@ -502,18 +442,6 @@ test "sorting and deleting rows beside the sheet's row numbers raises no alarm" 
   })
 }
 
-fn start_watching() -> HostProcess {
-  watcher = start_command("watch {stock}")
-  wait(5s)
-  watcher
-}
-
-fn save_and_wait(contents: Str) {
-  write_file(stock, contents)
-  wait(10s)
-  expect read_file(stock) == contents
-}
-
 test "the watcher raises each alarm once, and keeps the repair current" with scenarios {
   with_stock(() => {
     watcher = start_watching()
@@ -664,13 +592,6 @@ test "a check and a dismissal at once act as if one ran after the other" with sc
   })
 }
 
-fn save_and_list(contents: Str) -> CommandResult {
-  write_file(stock, contents)
-  outcome = run_command("checklist {stock} --settle 10ms")
-  expect read_file(stock) == contents
-  outcome
-}
-
 test "the checklist command prints just the items and the status, even with a new alarm"
     with scenarios {
   with_stock(() => {
@@ -689,19 +610,6 @@ test "the checklist command prints just the items and the status, even with a ne
     expect save_and_list("code,\"fab").exit_code == 2 and read_file(to_check) == velvet_line
   })
 }
-
-const metres_sorted = """
-  code,fabric,colour,metres,price
-  0110,Linen,navy,15,12.25
-  0230,Silk,ivory,18,31.75
-  0340,Denim,blue,22,9.45
-  0470,Velvet,plum,35,24.95
-  0520,Tweed,rust,40,18.75
-  0680,Poplin,white,60,6.25
-  0750,Satin,gold,75,14.45
-  0890,Canvas,sage,90,8.95
-
-  """
 
 const metres_edited = """
   code,fabric,colour,metres,price
@@ -763,13 +671,6 @@ test "sales on top of sorted metres stay listed until they're put right, ticked 
       == CommandResult { stdout: all_clear.stdout + one_to_check }
     expect read_file(stock) == corrected
     expect save_and_list(corrected.replace("0520,Tweed,rust,37.5,18.75\n", "")) == all_clear
-  })
-}
-
-fn with_item(scene: fn()) {
-  with_accident(() => {
-    expect save_and_check(edited).exit_code == 1 and read_file(to_check) == velvet_line
-    scene()
   })
 }
 
@@ -844,10 +745,7 @@ fn with_log(scene: fn()) {
 }
 
 fn save_and_log(contents: Str, command: Str = "check", log: Str = log_path) -> CommandResult {
-  write_file(stock, contents)
-  outcome = run_command("{command} {stock} --settle 10ms --log {log}")
-  expect read_file(stock) == contents
-  outcome
+  save_and_run(contents, "{command} {stock} --settle 10ms --log {log}")
 }
 
 // The lines that have been added after the first, without their times.
@@ -950,9 +848,7 @@ test "a command whose log can't be used at the start changes nothing" with scena
 }
 
 fn start_logging(path: Str = stock) -> HostProcess {
-  watcher = start_command("watch {path} --log {log_path}")
-  wait(5s)
-  watcher
+  start_watching("watch {path} --log {log_path}")
 }
 
 test "if the log is moved away from a watcher, its next line starts a new one" with scenarios {
