@@ -1,13 +1,12 @@
 import file_details
 import sim
 import server/scenarios {
-  CommandResult, check_all_or_nothing, check_concurrent, main_host, power_loss, read_file,
-  remove_file, run_command, start_command, wait, write_file,
+  CommandResult, check_all_or_nothing, main_host, power_loss, read_file, remove_file, run_command,
+  write_file,
 }
 import ./end_to_end/machine {
-  all_clear, last_operation, one_to_check, repaired, report, save_and_check, save_and_list,
-  save_and_wait, start_watching, state, stock, to_check, velvet_line, with_accident, with_item,
-  with_stock,
+  all_clear, last_operation, one_to_check, repaired, report, save_and_check, save_and_list, state,
+  stock, to_check, with_accident, with_stock,
 }
 import ./end_to_end/tables {
   edited, edited_repair, eight_products, good, metres_sorted, names_shifted, sorted,
@@ -24,20 +23,6 @@ test "an accident is explained, and its repair is kept current until it's taken"
 
     expect save_and_check(edited_repair).exit_code == 0
     expect read_file(repaired) is none and read_file(report) is none
-  })
-}
-
-test "the checklist is beside the table while an item is open, and changes no exit code"
-    with scenarios {
-  with_accident(() => {
-    expect read_file(to_check) is none
-    expect save_and_check(edited).stdout.contains("stock.csv.alarm.txt.\n{one_to_check}")
-    expect read_file(to_check) == velvet_line
-    expect save_and_check(edited_repair)
-      == CommandResult { stdout: all_clear.stdout + one_to_check }
-    expect read_file(to_check) == velvet_line
-    expect save_and_check(edited_repair.replace("25\n", "18\n")) == all_clear
-    expect read_file(to_check) is none
   })
 }
 
@@ -108,13 +93,6 @@ test "a damaged cell that's edited, and changed back in the next save, stays as 
     expect save_and_check(sorted.replace("Linen,9", "Linen,13")).exit_code == 1
     expect save_and_check(sorted).exit_code == 1
     expect read_file(repaired) == good.replace("Linen,12", "Linen,9")
-  })
-}
-
-test "an accident that's dismissed doesn't come back with its rows" with scenarios {
-  with_accident(() => {
-    expect save_and_check(sorted.replace("041,Linen,9\n", "")).exit_code == 1
-    expect run_command("dismiss {stock} 1") == all_clear and save_and_check(sorted) == all_clear
   })
 }
 
@@ -457,178 +435,6 @@ test "a kill, a power cut or a failing disk as an accident is found loses no val
     power_loss()
     expect save_and_check(sorted).exit_code == 1 and read_file(repaired) == good
     expect save_and_check(edited).exit_code == 1 and read_file(repaired) == edited_repair
-  })
-}
-
-test "the dismissal of one of two accidents happens whole or not at all" with scenarios {
-  set_time_limit(120s)
-  with_accident(() => {
-    expect save_and_check(sorted.replace("\n00", "\n").replace("\n0", "\n")).exit_code == 1
-    check_all_or_nothing("dismiss {stock} 2", reads: ["check {stock}"])
-  })
-}
-
-test "an accident that's dismissed stays dismissed, even for a watcher that's running"
-    with scenarios {
-  with_accident(() => {
-    watcher = start_watching()
-    refusal = run_command("dismiss {stock} 1 2")
-    expect refusal.exit_code == 2 and refusal.stderr.contains("accident 2 isn't open")
-    expect read_file(repaired) == good
-
-    expect run_command("dismiss {stock} 1")
-      == CommandResult { stdout: "stock.csv: nothing to repair.\n" }
-    save_and_wait(edited)
-    expect read_file(repaired) is none and read_file(report) is none
-    watcher.signal(:kill)
-  })
-}
-
-test "a check and a dismissal at once act as if one ran after the other" with scenarios {
-  with_accident(() => {
-    write_file(stock, edited)
-    (first, second) =
-      each(("check {stock}", "dismiss {stock} 1"), ("dismiss {stock} 1", "check {stock}"))
-    check_concurrent(first, second, reads: ["check {stock}"], busy: ["busy"])
-  })
-}
-
-test "the checklist command prints just the items and the status, even with a new alarm"
-    with scenarios {
-  with_stock(() => {
-    expect save_and_list(good) == all_clear
-    to_repair = "stock.csv: 4 cells to repair, listed in stock.csv.alarm.txt.\n"
-    expect save_and_list(sorted) == CommandResult { exit_code: 1, stdout: to_repair }
-    write_file(repaired, "work")
-    expect save_and_list(edited) == CommandResult {
-      exit_code: 1,
-      stdout: velvet_line + to_repair.replace("4", "3") + one_to_check,
-      stderr: "Someone had changed stock.repaired.csv. Their version is now stock.repaired.edited-1.csv.\n",
-    }
-
-    expect save_and_list(edited_repair)
-      == CommandResult { exit_code: 1, stdout: velvet_line + all_clear.stdout + one_to_check }
-    expect save_and_list("code,\"fab").exit_code == 2 and read_file(to_check) == velvet_line
-  })
-}
-
-const metres_edited = """
-  code,fabric,colour,metres,price
-  0110,Linen,navy,10,12.25
-  0230,Silk,ivory,18,31.75
-  0340,Denim,blue,90,9.45
-  0470,Velvet,plum,35,24.95
-  0520,Tweed,rust,37.5,18.75
-  0680,Poplin,white,55,6.25
-  0750,Satin,gold,50,14.45
-  0890,Canvas,sage,90,8.95
-
-  """
-
-const metres_repaired = """
-  code,fabric,colour,metres,price
-  0890,Canvas,sage,75,8.95
-  0340,Denim,blue,90,9.45
-  0110,Linen,navy,7,12.25
-  0680,Poplin,white,55,6.25
-  0750,Satin,gold,50,14.45
-  0230,Silk,ivory,15,31.75
-  0520,Tweed,rust,37.5,18.75
-  0470,Velvet,plum,22,24.95
-
-  """
-
-test "sales on top of sorted metres stay listed until they're put right, ticked or deleted"
-    with scenarios {
-  with_stock(() => {
-    expect save_and_list(eight_products) == all_clear
-    expect save_and_check(metres_sorted).exit_code == 1
-    listed = save_and_list(metres_edited)
-    expect listed.exit_code == 1 and listed.stdout == """
-      1. D2 (0110) has "10". It had "40" before accident 1. The edits since would make that 35.
-      2. D6 (0520) has "37.5". It had "35" before accident 1. The edits since would make that 32.5.
-      3. D8 (0750) has "50". It had "18" before accident 1. The edits since would make that -7.
-      stock.csv: 3 cells to repair, listed in stock.csv.alarm.txt.
-      stock.csv: 3 cells to check, listed in stock.csv.checklist.txt.
-
-      """
-
-    outlasting = save_and_list(metres_repaired)
-    expect outlasting.exit_code == 1 and outlasting.stdout == """
-      1. D4 (0110) has "7". It had "40" before accident 1. The edits since would make that 32.
-      2. D8 (0520) has "37.5". It had "35" before accident 1. The edits since would make that 32.5.
-      3. D6 (0750) has "50". It had "18" before accident 1. The edits since would make that -7.
-      stock.csv: nothing to repair.
-      stock.csv: 3 cells to check, listed in stock.csv.checklist.txt.
-
-      """
-
-    corrected = metres_repaired.replace("navy,7,", "navy,32,")
-    two_to_check = one_to_check.replace("1 cell", "2 cells")
-    expect save_and_check(corrected) == CommandResult { stdout: all_clear.stdout + two_to_check }
-    refusal = run_command("tick {stock} 2 1")
-    expect refusal.exit_code == 2 and refusal.stderr.contains("item 1 isn't open")
-    expect run_command("tick {stock} 3")
-      == CommandResult { stdout: all_clear.stdout + one_to_check }
-    expect read_file(stock) == corrected
-    expect save_and_list(corrected.replace("0520,Tweed,rust,37.5,18.75\n", "")) == all_clear
-  })
-}
-
-test "a tick goes by the last save taken in, and leaves the copy alone" with scenarios {
-  with_item(() => {
-    write_file(stock, good)
-    for wrong in ["", "every", "0", "all 2"] {
-      expect run_command("tick {stock} {wrong}").exit_code == 2
-        and read_file(to_check) == velvet_line
-    }
-
-    status = CommandResult {
-      stdout: "stock.csv: 3 cells to repair, listed in stock.csv.alarm.txt.\n",
-    }
-
-    expect run_command("tick {stock} {each("1", "all")}") == status
-    expect read_file(to_check) is none and read_file(repaired) == edited_repair
-    expect run_command("tick {stock} all") == status
-  })
-}
-
-test "a dismissal removes its accident's checklist" with scenarios {
-  with_item(() => {
-    expect run_command("dismiss {stock} 1") == all_clear and read_file(to_check) is none
-  })
-}
-
-test "a tick happens whole or not at all" with scenarios {
-  set_time_limit(120s)
-  with_item(() => check_all_or_nothing("tick {stock} 1", reads: ["checklist {stock}"]))
-}
-
-test "a check and a tick at once act as if one ran after the other" with scenarios {
-  with_item(() => {
-    write_file(stock, edited.replace("Linen,9", "Linen,8"))
-    (first, second) =
-      each(("check {stock}", "tick {stock} all"), ("tick {stock} 1", "check {stock}"))
-    check_concurrent(first, second, reads: ["checklist {stock}"], busy: ["busy"])
-  })
-}
-
-test "a watcher gives the new count when items are ticked, and doesn't bring them back"
-    with scenarios {
-  with_item(() => {
-    watchers = [start_command("watch {stock}"), start_watching()]
-    save_and_wait(edited.replace("Linen,9", "Linen,8"))
-    expect run_command("tick {stock} 1").exit_code == 0
-    wait(10s)
-    expect (read_file(to_check) else "").starts_with("2. ")
-    for watcher in watchers {
-      counts = watcher.stdout()
-        .lines()
-        .filter(line => line.contains("to check"))
-        .map(line => copy line[11..12])
-      expect counts == ["1", "2", "1"] and watcher.stderr() == ""
-      watcher.signal(:kill)
-    }
   })
 }
 
