@@ -14,6 +14,7 @@ pub const state = "shop/.stock.csv.alarm-state"
 
 pub const all_clear = CommandResult { stdout: "stock.csv: nothing to repair.\n" }
 
+pub const eight_to_repair = "stock.csv: 8 cells to repair, listed in stock.csv.alarm.txt.\n"
 pub const one_to_check = "stock.csv: 1 cell to check, listed in stock.csv.checklist.txt.\n"
 
 // The item that the save `edited` opens.

@@ -49,3 +49,23 @@ pub const names_shifted = """
   0890,Canvas,,,
 
   """
+
+pub const ten_products = """
+  code,fabric,colour,metres,price
+  0110,Linen,navy,40,12.25
+  0230,Silk,ivory,15,31.75
+  0340,Denim,blue,90,9.45
+  0470,Velvet,plum,22,24.95
+  0520,Tweed,rust,35,18.75
+  0680,Poplin,white,60,6.25
+  0750,Satin,gold,18,14.45
+  0890,Canvas,sage,75,8.95
+  0910,Wool,grey,28,27.25
+  0960,Cord,black,44,10.75
+
+  """
+
+// Puts empty columns at the left of a table.
+pub fn indented(table_text: Str, columns: Size) -> Text {
+  table_text.lines().map(line => "{",".repeat(columns)}{line}\n").join("")
+}
