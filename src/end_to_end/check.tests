@@ -6,10 +6,10 @@ import server/scenarios {
   check_all_or_nothing, main_host, power_loss, read_file, remove_file, run_command, write_file,
 }
 import ./machine {
-  all_clear, last_operation, repaired, report, save_and_check, state, stock, with_accident,
-  with_stock,
+  all_clear, last_operation, repaired, report, save_and_check, save_and_list, state, stock,
+  with_accident, with_stock,
 }
-import ./tables { edited, edited_repair, good, sorted }
+import ./tables { edited, edited_repair, eight_products, good, metres_sorted, sorted }
 
 // Returns its mode, if it was there.
 fn move_copy_away() -> Int? {
@@ -128,5 +128,26 @@ test "a kill, a power cut or a failing disk as an accident is found loses no val
     power_loss()
     expect save_and_check(sorted).exit_code == 1 and read_file(repaired) == good
     expect save_and_check(edited).exit_code == 1 and read_file(repaired) == edited_repair
+  })
+}
+
+// The release of 2027-01-09 wrote this. The metres had been sorted alone, Denim's row copied and
+// five metres of Satin sold, and then a save was cut short above Satin.
+const old_state: [u8] = embed "cut_short.alarm-state"
+
+test "an earlier release's state still opens, with its copied rows and the saves to go back to"
+    with scenarios {
+  with_stock(() => {
+    write_file(state, old_state)
+    colourway = "0335,Denim,blue,22,9.45\n0340,"
+    whole = metres_sorted.replace("gold,75", "gold,70").replace("0340,", colourway)
+    expect save_and_list(whole).stdout == """
+      1. D9 (0750) has "70". It had "18" before accident 1. The edits since would make that 13.
+      stock.csv: 6 cells to repair, listed in stock.csv.alarm.txt.
+      stock.csv: 1 cell to check, listed in stock.csv.checklist.txt.
+
+      """
+    expect read_file(repaired)
+      == eight_products.replace("gold,18", "gold,70").replace("0340,", colourway)
   })
 }
