@@ -1,36 +1,18 @@
-import ./explain
-import ./memory { Memory }
+import ./days { Day }
 import ./samples {
-  catalog, code, colour, column_sorted, dragged, fabric, metres, numbered, price, row_deleted,
-  row_inserted, rows_sorted, shifted, typed, zeros_stripped,
+  catalog, code, colour, column_sorted, dragged, fabric, file_of, metres, numbered, price,
+  row_deleted, row_inserted, rows_sorted, shifted, typed, zeros_stripped,
 }
 import ./sheet { Sheet }
 
-// What's known after some saves, with a restart after each.
-data Day { known: Memory }
-
-fn file_of(sheet: Sheet) -> Text { sheet.rows.map(cells => "{cells.join(";")}\n").join("") }
-
-fn day_of(sheets: [Sheet]) -> Day {
-  var day = Day { known: memory.take_in(none, file_of(sheets[0]), Moment.epoch()) }
-  for sheet in sheets[1..] { day.save(sheet) }
-  day
-}
-
-fn Day.save(edit self, sheet: Sheet) {
-  state = memory.take_in(@known, file_of(sheet), Moment.epoch()).encode([])
-  @known = (memory.decode(state) else panic("the state can't be read")).0
-}
-
-fn Day.lines(self) -> List<Text> {
-  explain.items(@known.checklist, @known.repair, @known.file.sheet)
-}
+// Semicolons allow for decimal commas.
+fn played(sheets: [Sheet]) -> Day { days.day_of(sheets, separator: ";") }
 
 // Linen's 40 metres become 15, and then someone sells 5.
 fn damaged() -> Sheet { column_sorted(catalog(), metres) }
 fn sold() -> Sheet { typed(damaged(), 1, metres, "10") }
 fn repaired() -> Sheet { typed(catalog(), 1, metres, "10") }
-fn after_sale(later: [Sheet]) -> Day { day_of([catalog(), damaged(), sold()] + later) }
+fn after_sale(later: [Sheet]) -> Day { played([catalog(), damaged(), sold()] + later) }
 
 fn linen(cell: Str, has: Str, figure: Str) -> Text {
   "1. {cell} (0110) has \"{has}\". It had \"40\" before accident 1. "
@@ -40,18 +22,18 @@ fn linen(cell: Str, has: Str, figure: Str) -> Text {
 test "an edit of a damaged cell is listed, and the copy keeps it" {
   day = after_sale([])
   expect day.lines() == [linen("E2", "10", "35")]
-  expect day.known.repaired_copy() == file_of(repaired()).bytes
+  expect day.known.repaired_copy() == file_of(repaired().rows, ";").bytes
 }
 
 test "a cell that's put right, cleared, given a new format or never damaged isn't listed" {
   (column, text) = each((metres, "40.0"), (metres, ""), (metres, "15.00"), (price, "7"))
-  expect day_of([catalog(), damaged(), typed(damaged(), 1, column, text)]).lines().is_empty()
+  expect played([catalog(), damaged(), typed(damaged(), 1, column, text)]).lines().is_empty()
 }
 
 test "a cell that a second accident has put right isn't damaged" {
   first = dragged(catalog(), metres, 1, 5)
   second = shifted(typed(first, 1, metres, "15"), [metres], 1, 1)
-  day = day_of([
+  day = played([
     catalog(),
     first,
     typed(first, 1, metres, "15"),
@@ -63,14 +45,14 @@ test "a cell that a second accident has put right isn't damaged" {
 
 test "typing over a spill opens no item, and typing into a gap opens one with no figure" {
   slid = shifted(catalog(), [price], 3, 1)
-  day = day_of([catalog(), slid, typed(typed(slid, 11, price, "3"), 3, price, "9")])
+  day = played([catalog(), slid, typed(typed(slid, 11, price, "3"), 3, price, "9")])
   expect day.lines() == [`1. D4 (0340) has "9". It had "9.45" before accident 1.`]
 }
 
 test "items are numbered by row and then column, and no number is used again" {
   both = column_sorted(damaged(), price)
   edits = typed(typed(typed(both, 5, price, "1"), 2, metres, "2"), 2, price, "3")
-  var day = day_of([catalog(), damaged(), both, edits])
+  var day = played([catalog(), damaged(), both, edits])
   expect day.lines().map(line => copy line[..5]) == ["1. D3", "2. E3", "3. D6"]
   day.save(typed(typed(edits, 5, price, "18.75"), 1, metres, "4"))
   expect day.lines().map(line => copy line[..5]) == ["1. D3", "2. E3", "4. E2"]
@@ -141,7 +123,7 @@ test "an edit on top of a later accident goes to the same item, and undoing that
 
 test "a cell that was in two accidents is listed with what it had before the first" {
   again = column_sorted(damaged(), metres, is_falling: true)
-  var day = day_of([catalog(), damaged(), again, typed(again, 1, metres, "88")])
+  var day = played([catalog(), damaged(), again, typed(again, 1, metres, "88")])
   expect day.lines() == [linen("E2", "88", "38")]
   day.save(damaged())
   expect day.lines() == [linen("E2", "15", "38")]
@@ -173,7 +155,7 @@ const velvet = `1. D5 (0470) has "13". It was "24.95", and became "13" along wit
 
 test "a cell that changed along with an accident is listed until it's edited" {
   taken = typed(catalog(), 4, price, "13")
-  var day = day_of([catalog(), doubted()])
+  var day = played([catalog(), doubted()])
   expect day.lines() == [velvet]
   for sheet in [taken, column_sorted(taken, price), taken] {
     day.save(sheet)
@@ -185,7 +167,7 @@ test "a cell that changed along with an accident is listed until it's edited" {
 }
 
 test "a ticked cell of an explanation isn't listed again while its alarm lasts" {
-  var day = day_of([catalog(), doubted()])
+  var day = played([catalog(), doubted()])
   day.known.tick([:all])
   day.save(rows_sorted(doubted(), fabric))
   expect day.lines().is_empty()
@@ -194,21 +176,21 @@ test "a ticked cell of an explanation isn't listed again while its alarm lasts" 
 test "an explanation's cell that's damaged later, and then edited, gets a new item" {
   taken = typed(catalog(), 4, price, "13")
   again = dragged(taken, price, 1, 6)
-  expect day_of([catalog(), doubted(), taken, again, typed(again, 4, price, "12")]).lines() == [
+  expect played([catalog(), doubted(), taken, again, typed(again, 4, price, "12")]).lines() == [
     `2. D5 (0470) has "12". It had "13" before accident 2. The edits since would make that 12.75.`,
   ]
 }
 
 test "a damaged cell that's edited along with another accident has one item, with its figure" {
   again = typed(column_sorted(damaged(), metres, is_falling: true), 1, metres, "10")
-  day = day_of([catalog(), damaged(), again])
+  day = played([catalog(), damaged(), again])
   expect day.known.repair.accidents[1].doubts.size == 1 and day.lines() == [linen("E2", "10", "35")]
 }
 
 test "a new product's item keeps the values that the repair took out" {
   added = column_sorted(row_inserted(catalog(), 11, "0300,Jersey,teal,11.25,50"), code)
   taken = row_inserted(catalog(), 1, "0960,Jersey,teal,11.25,50")
-  expect day_of([catalog(), added, taken]).lines() == [
+  expect played([catalog(), added, taken]).lines() == [
     `1. A2 (Jersey) has "0960". The product was added along with accident 1, and had "0960" here. `
       + `Its own value may be one that the repair takes out of the column: "0300".`,
   ]
@@ -220,7 +202,7 @@ test "a great many values that were taken out are listed once" {
     cells
   })
 
-  lines = day_of([Sheet { rows: copy rows[..700] }, column_sorted(Sheet { rows }, 2)]).lines()
+  lines = played([Sheet { rows: copy rows[..700] }, column_sorted(Sheet { rows }, 2)]).lines()
   expect lines.size > 100 and lines[0].count(", ") > 100
   expect lines[1..].all(line => line.ends_with("as listed in item 1."))
 }
@@ -228,7 +210,7 @@ test "a great many values that were taken out are listed once" {
 test "the cells that a product keeps from a gap are listed, each until it's edited" {
   slid = shifted(catalog(), [code, fabric], 3, 1)
   named = typed(typed(slid, 3, code, "0300"), 3, fabric, "Jersey")
-  var day = day_of([catalog(), slid, named])
+  var day = played([catalog(), slid, named])
   expect day.lines() == [
     `1. C4 (0300) has "blue". The product was typed beside "blue", which accident 1 had left here.`,
     `2. D4 (0300) has "9.45". The product was typed beside "9.45", which accident 2 had left here.`,
@@ -295,7 +277,7 @@ test "an item that was ticked or dismissed doesn't come back with the others" {
 }
 
 test "an item that's opened by a save that's passed over keeps its number, or stays ticked" {
-  var day = day_of([catalog(), damaged(), row_deleted(sold(), 3)])
+  var day = played([catalog(), damaged(), row_deleted(sold(), 3)])
   var ticked = copy day
   day.save(sold())
   expect day.lines() == [linen("E2", "10", "35")]
@@ -305,13 +287,13 @@ test "an item that's opened by a save that's passed over keeps its number, or st
 }
 
 test "a damaged cell that's left out, and comes back edited, is listed" {
-  expect day_of([catalog(), damaged(), Sheet { rows: copy damaged().rows[..1] }, sold()]).lines()
+  expect played([catalog(), damaged(), Sheet { rows: copy damaged().rows[..1] }, sold()]).lines()
     == [linen("E2", "10", "35")]
 }
 
 test "a save that's cut short in the middle of a cell isn't an edit of it" {
   cut_short = Sheet { rows: copy typed(damaged(), 1, metres, "1").rows[..2] }
-  expect day_of([catalog(), damaged(), cut_short, damaged()]).lines().is_empty()
+  expect played([catalog(), damaged(), cut_short, damaged()]).lines().is_empty()
 
   again = column_sorted(repaired(), metres, is_falling: true)
   cut_again = Sheet { rows: copy typed(again, 1, metres, "9").rows[..2] }
@@ -321,7 +303,7 @@ test "a save that's cut short in the middle of a cell isn't an edit of it" {
 test "the cells that a product keeps aren't listed twice when their save is passed over" {
   slid = shifted(catalog(), [code, fabric], 3, 1)
   named = typed(typed(slid, 3, code, "0300"), 3, fabric, "Jersey")
-  var day = day_of([catalog(), slid, row_deleted(named, 6)])
+  var day = played([catalog(), slid, row_deleted(named, 6)])
   day.known.tick([:item(2)])
   day.save(named)
   expect day.known.checklist.items.keys().sorted() == [1, 3]

@@ -1,28 +1,17 @@
 // Draws days on which a product's row is copied, and all but one of its rows then become new
 // products. Which one keeps the code is drawn too, since no save shows which was the original.
-import ./desk { Desk, Mishap, Row, Seed, file_of }
-import ./explain
-import ./memory { Memory }
+import ./days { Day, day_of }
+import ./desk { Desk, Mishap, Row, Seed }
 import ./samples {
-  catalog, code, colour, column_sorted, dragged, fabric, metres, price, row_deleted, row_inserted,
-  shifted, typed,
+  catalog, code, colour, column_sorted, dragged, fabric, file_of, metres, price, row_deleted,
+  row_inserted, shifted, typed,
 }
 import ./session { saves }
 import ./sheet { Sheet }
 
-// What's known goes through the saved state, as at a restart.
-fn Memory.save(edit self, sheet: Sheet) {
-  state = memory.take_in(self, file_of(sheet.rows), Moment.epoch()).encode([])
-  self = (memory.decode(state) else panic("the state can't be read")).0
-}
-
-fn Memory.best_file(self) -> Text { (@repaired_copy() else copy @source).utf8_lossy() }
-
 // The checklist's lines, without their numbers and addresses.
-fn Memory.listed(self) -> List<Text> {
-  explain.items(@checklist, @repair, @file.sheet)
-    .map(line => copy (line.cut('(').1 else ""))
-    .sorted()
+fn Day.listed(self) -> List<Text> {
+  @lines().map(line => copy (line.cut('(').1 else "")).sorted()
 }
 
 fn Desk.type_in(edit self, at: Size, column: Size) {
@@ -39,7 +28,7 @@ fn Desk.copies(self) -> List<Size> {
 // Another table has the same day but for the copies, so it has to have the same checklist.
 fn check_day(seed: Seed) {
   var desk = Desk.new(seed)
-  var day = memory.take_in(none, file_of(desk.sheet().rows), Moment.epoch())
+  var day = day_of([desk.sheet()])
   (mishap, column) = (Mishap.all[desk.rng.below(4)], desk.varied_column())
   desk.slip(mishap, column, desk.rng.between(1, 4))
   day.save(desk.sheet())
@@ -89,8 +78,8 @@ fn check_day(seed: Seed) {
   plain.save(others.sheet())
   if desk.rng.chance(0.3) { desk.rows.sort_by(row => row.cells[fabric]) }
   day.save(desk.sheet())
-  expect day.best_file() == file_of(desk.meant())
-  expect day.repair.alarms == plain.repair.alarms and day.listed() == plain.listed()
+  expect day.copy_text() == file_of(desk.meant())
+  expect day.known.repair.alarms == plain.known.repair.alarms and day.listed() == plain.listed()
 }
 
 test "the row that keeps the code has the repair and the items, and its copies stay as typed" (

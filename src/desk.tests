@@ -195,5 +195,3 @@ pub fn Desk.slip(edit self, mishap: Mishap, column: Size, top: Size) {
     }
   }
 }
-
-pub fn file_of(rows: [List<Text>]) -> Text { rows.map(cells => "{cells.join(",")}\n").join("") }

@@ -1,9 +1,9 @@
 // Plays the same drawn days to a table, and to one that also has empty columns. Those may change no
 // answer but the column letters.
-import ./desk { Desk, Mishap, Seed, file_of }
+import ./desk { Desk, Mishap, Seed }
 import ./explain
 import ./memory { Memory }
-import ./samples { catalog, code, fabric, metres, numbered, part_sorted, shifted, typed }
+import ./samples { catalog, code, fabric, file_of, metres, numbered, part_sorted, shifted, typed }
 import ./session { saves }
 import ./sheet { Sheet }
 

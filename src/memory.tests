@@ -1,12 +1,10 @@
+import ./days { Day }
+
 // The copy after these saves, with a restart after each.
 fn copy_after(saves: [List<u8>]) -> List<u8>? {
-  var known: Memory? = none
-  for source in saves {
-    state = take_in(known, source, Moment.epoch()).encode([])
-    known = (decode(state) else panic("the state can't be read")).0
-  }
-
-  (try known).repaired_copy()
+  var day = Day.new(saves[0])
+  for source in saves[1..] { day.save_file(source) }
+  day.known.repaired_copy()
 }
 
 fn with_fabric(fabric: [u8]) -> List<u8> {

@@ -1,9 +1,9 @@
 // Draws working days with sales on top of damage, and compares the checklist after each save with
 // one that's kept by someone who sees all that's done.
-import ./desk { Desk, Mishap, Seed, file_of }
-import ./explain
-import ./memory { Memory }
+import ./days { Day, day_of }
+import ./desk { Desk, Mishap, Seed }
 import ./samples { code, fabric, part_sorted, price, shifted }
+import ./sheet { Sheet }
 
 // The figure is in hundredths.
 data Note { number: Int, accident: Int, had: Text, figure: Int }
@@ -11,7 +11,7 @@ data Note { number: Int, accident: Int, had: Text, figure: Int }
 // The notes, and the first accident in each damaged price, go by the product's true code.
 data Shop {
   desk: Desk,
-  day: Memory,
+  day: Day,
   notes: Map<Text, Note> = Map(),
   damage: Map<Text, Int> = Map(),
   opened: Int = 0,
@@ -25,8 +25,6 @@ fn hundredths(text: Str) -> Int {
 fn as_price(amount: Int) -> Text {
   "{if amount < 0 { "-" } else { "" }}{amount.abs() / 100}.{(amount.abs() % 100).zero_pad(2)}"
 }
-
-fn Shop.lines(self) -> List<Text> { explain.items(@day.checklist, @day.repair, @day.file.sheet) }
 
 fn Shop.wanted_lines(self) -> List<Text> {
   var lines = List<(Int, Text)>()
@@ -46,16 +44,10 @@ fn Shop.wanted_lines(self) -> List<Text> {
   lines.sorted().map(((_, line)) => line)
 }
 
-// What's known goes through the saved state, as at a restart.
-fn Shop.take_in(edit self, rows: [List<Text>]) {
-  state = memory.take_in(@day, file_of(rows), Moment.epoch()).encode([])
-  @day = (memory.decode(state) else panic("the state can't be read")).0
-}
-
 // A second slip can leave a cell that the repair is unsure of, and keeps. The notes then no longer
 // know the copy's prices, so the day ends.
 fn Shop.is_in_doubt(self) -> Bool {
-  @day.repair.accidents.any(accident => not accident.doubts.is_empty())
+  @day.known.repair.accidents.any(accident => not accident.doubts.is_empty())
 }
 
 // Types a price that no cell has had, or the figure, for one product in the top rows.
@@ -94,7 +86,7 @@ fn Shop.slip(edit self, mishap: Mishap, column: Size) {
   @open_slips += 1
   for row in @desk.rows {
     if row.kind is :old_product(own) and own[price] != row.cells[price] {
-      _ = @damage.get_or_insert(own[code], @day.repair.alarms + 1)
+      _ = @damage.get_or_insert(own[code], @day.known.repair.alarms + 1)
     }
   }
 }
@@ -123,9 +115,10 @@ fn Shop.lapse(edit self) -> Bool {
     else => rows = part_sorted(sheet, [fabric, code], 1, rows.size - 1, is_falling: true).rows
   }
 
-  cut_off = Set.of(@day.repair.losses.keys().map(place => place.row).filter(row => row >= top))
-    .difference(@day.repair.spills())
-  @take_in(rows)
+  cut_off = Set.of(
+    @day.known.repair.losses.keys().map(place => place.row).filter(row => row >= top)
+  ).difference(@day.known.repair.spills())
+  @day.save(Sheet { rows })
   kind == 0 and cut_off.size != 1
 }
 
@@ -143,8 +136,8 @@ fn Shop.work(edit self) {
       may_sell = @lapse()
       if may_sell and @desk.rng.chance(0.3) { @sell() }
     }
-    6 => if @day.checklist.items.keys().min() is some(number) and @desk.rng.chance(0.3) {
-      @day.tick([:item(number)])
+    6 => if @day.known.checklist.items.keys().min() is some(number) and @desk.rng.chance(0.3) {
+      @day.known.tick([:item(number)])
       @notes.retain((_, note) => note.number != number)
     }
     else => @sell()
@@ -154,12 +147,12 @@ fn Shop.work(edit self) {
 fn check_day(seed: Seed) {
   var desk = Desk.new(seed)
   if desk.headings.size <= price { return }
-  var shop = Shop { desk, day: memory.take_in(none, file_of(desk.sheet().rows), Moment.epoch()) }
+  var shop = Shop { desk, day: day_of([desk.sheet()]) }
   shop.slip(Mishap.all[shop.desk.rng.below(3)], price)
   for _ in 0..16 {
-    shop.take_in(shop.desk.save().rows)
+    shop.day.save(shop.desk.save())
     if shop.open_slips == 2 and shop.is_in_doubt() { return }
-    expect shop.lines() == shop.wanted_lines()
+    expect shop.day.lines() == shop.wanted_lines()
     shop.work()
   }
 }

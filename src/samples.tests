@@ -6,6 +6,10 @@ pub fn sheet_of(text: Str) -> Sheet {
   Sheet { rows: text.split('/').map(row => row.trim().split(',').map(cell => copy cell)) }
 }
 
+pub fn file_of(rows: [List<Text>], separator: Str = ",") -> Text {
+  rows.map(cells => "{cells.join(separator)}\n").join("")
+}
+
 pub fn stock() -> Sheet {
   sheet_of(
     """

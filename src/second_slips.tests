@@ -1,28 +1,22 @@
 // Draws working days on which a second accident comes on top of one that's still open, or a save
 // leaves out part of the table.
-import ./desk { Desk, Mishap, Row, Seed, file_of }
-import ./memory { Memory }
-import ./samples { code, colour, fabric, part_sorted }
+import ./days { Day, day_of }
+import ./desk { Desk, Mishap, Row, Seed }
+import ./samples { code, colour, fabric, file_of, part_sorted }
 
-// Each save is a file, and what's known of it goes through the saved state, as at a restart.
-fn Memory.save(edit self, file: [u8]) {
-  state = memory.take_in(self, file, Moment.epoch()).encode([])
-  self = (memory.decode(state) else panic("the state can't be read")).0
-}
-
-// The file that a person would take. A row that a later shift has emptied may still be in it.
-fn Memory.best_file(self) -> Text {
-  lines = (@repaired_copy() else copy @source).utf8_lossy().lines().map(line => "{line}\n")
+// A row that a later shift has emptied may still be in the copy, so this leaves out blank rows.
+fn Day.filled_lines(self) -> Text {
+  lines = @copy_text().lines().map(line => "{line}\n")
   lines.filter(line => line.trim_chars(",") != "\n").join("")
 }
 
-fn Desk.expect_saved(edit self, edit day: Memory) {
-  day.save(file_of(@save().rows))
-  expect day.best_file() == file_of(@meant())
+fn Desk.expect_saved(edit self, edit day: Day) {
+  day.save(@save())
+  expect day.filled_lines() == file_of(@meant())
 }
 
 // Ordinary work raises no alarm, and the copy keeps up with it.
-fn Desk.carry_on(edit self, edit day: Memory, focus: Int, column: Size) {
+fn Desk.carry_on(edit self, edit day: Day, focus: Int, column: Size) {
   for _ in 0..@rng.below(3) {
     var next = copy self
     next.work(focus, column)
@@ -32,15 +26,15 @@ fn Desk.carry_on(edit self, edit day: Memory, focus: Int, column: Size) {
     by = @any_column()
     if @rng.chance(0.25) { @rows.sort_by(row => row.cells[by]) }
 
-    alarms = day.repair.alarms
+    alarms = day.known.repair.alarms
     @expect_saved(edit day)
-    expect day.repair.alarms == alarms
+    expect day.known.repair.alarms == alarms
   }
 }
 
 fn check_day(seed: Seed, first: Mishap, second: Mishap) {
   var desk = Desk.new(seed)
-  var day = memory.take_in(none, file_of(desk.sheet().rows), Moment.epoch())
+  var day = day_of([desk.sheet()])
   var column = desk.varied_column()
   top = desk.rng.between(1, 8)
   desk.slip(first, column, top)
@@ -48,23 +42,23 @@ fn check_day(seed: Seed, first: Mishap, second: Mishap) {
   desk.carry_on(edit day, top, column)
 
   if desk.rng.chance(0.4) { column = desk.varied_column() }
-  (earlier, damaged) = (copy desk, day.repair.losses.keys())
+  (earlier, damaged) = (copy desk, day.known.repair.losses.keys())
   desk.slip(second, column, desk.rng.between(1, 8))
   desk.expect_saved(edit day)
 
   // Undoing the second accident leaves the first to be repaired. But if the second put the first's
   // cells right, they're forgotten, and the undoing is a change like any other.
-  if damaged.all(place => day.repair.losses.has(place)) {
+  if damaged.all(place => day.known.repair.losses.has(place)) {
     var other_day = copy day
-    other_day.save(file_of(earlier.sheet().rows))
-    expect other_day.best_file() == file_of(earlier.meant())
+    other_day.save(earlier.sheet())
+    expect other_day.filled_lines() == file_of(earlier.meant())
   }
 
   // Taking the repair ends both alarms, and raises no other.
   desk.carry_on(edit day, top, column)
-  alarms = day.repair.alarms
-  day.save(day.best_file())
-  expect day.repaired_copy() is none and day.repair.alarms == alarms
+  alarms = day.known.repair.alarms
+  day.save_file(day.filled_lines())
+  expect day.known.repaired_copy() is none and day.known.repair.alarms == alarms
 }
 
 test "after two accidents, the copy is the table as it would have been without them" (seed: Seed) {
@@ -86,8 +80,6 @@ fn Desk.add_blank_rows(edit self) {
   }
 }
 
-fn Memory.copy_text(self) -> Text { (@repaired_copy() else copy @source).utf8_lossy() }
-
 test "the copy has just the rows that the table had, blank or not, whatever runs through them" (
   seed: Seed,
   first: Mishap,
@@ -96,7 +88,7 @@ test "the copy has just the rows that the table had, blank or not, whatever runs
   var desk = Desk.new(seed)
   desk.add_blank_rows()
   original = file_of(desk.sheet().rows)
-  var day = memory.take_in(none, original, Moment.epoch())
+  var day = Day.new(original)
 
   // A later drag might only fill the blanks that these have left, which is an edit.
   for mishap in [first, :shift, :sort].first_items(desk.rng.between(1, 3)) {
@@ -104,7 +96,7 @@ test "the copy has just the rows that the table had, blank or not, whatever runs
 
     // If a sort only moves a value or two into blank cells, those are edits.
     if desk.rows.count(row => row.cells != row.last_saved) is 1..=4 { return }
-    day.save(file_of(desk.save().rows))
+    day.save(desk.save())
 
     // A shift may add rows at the bottom that nothing spills into.
     blank_line = file_of([List.filled(desk.headings.size, Text())])
@@ -134,18 +126,18 @@ fn Desk.partial_file(edit self, omission: Omission, column: Size, damaged_row: S
 
 fn check_omission(seed: Seed, mishap: Mishap, omission: Omission) {
   var desk = Desk.new(seed)
-  var day = memory.take_in(none, file_of(desk.sheet().rows), Moment.epoch())
+  var day = day_of([desk.sheet()])
   (column, top) = (if mishap is :strip { code } else { desk.varied_column() }, 3)
   desk.slip(mishap, column, top)
   desk.expect_saved(edit day)
   damaged =
     desk.rows.find_last_where(row => row.kind is :old_product(own) and own != row.cells) else return
 
-  day.save(desk.partial_file(omission, column, damaged + 1))
+  day.save_file(desk.partial_file(omission, column, damaged + 1))
   by = desk.any_column()
   if desk.rng.chance(0.5) { desk.rows.sort_by(row => row.cells[by]) }
   desk.expect_saved(edit day)
-  expect day.repair.alarms == 1
+  expect day.known.repair.alarms == 1
   desk.carry_on(edit day, top, column)
 }
 
@@ -160,7 +152,7 @@ test "whatever one save leaves out is still repaired if the next brings it back"
 
 fn check_clearing(seed: Seed, mishap: Mishap) {
   var desk = Desk.new(seed)
-  var day = memory.take_in(none, file_of(desk.sheet().rows), Moment.epoch())
+  var day = day_of([desk.sheet()])
   (column, top) = (if mishap is :strip { code } else { desk.varied_column() }, 3)
   desk.slip(mishap, column, top)
   desk.expect_saved(edit day)
@@ -173,14 +165,14 @@ fn check_clearing(seed: Seed, mishap: Mishap) {
   first = if desk.rng.chance(0.3) { desk.rng.below(2) } else { desk.rng.below(rows.size) }
   last = [first, desk.rng.between(first, rows.size - 1), rows.size - 1][desk.rng.below(3)]
   for row in first..=last { rows[row][column] = "" }
-  day.save(file_of(rows))
+  day.save_file(file_of(rows))
 
   // The save that brings them back may have other work in it, even on their rows.
   if desk.rng.chance(0.5) and desk.headings.size > 3 { desk.retype(first, colour) }
   by = desk.any_column()
   if desk.rng.chance(0.3) { desk.rows.sort_by(row => row.cells[by]) }
   desk.expect_saved(edit day)
-  expect day.repair.alarms == 1
+  expect day.known.repair.alarms == 1
   desk.carry_on(edit day, top, column)
 }
 
@@ -213,12 +205,13 @@ test "work after a sort that left some columns out stays with the product it was
   set_time_limit(120s)
   var desk = Desk.new(seed)
   original = file_of(desk.sheet().rows)
-  var day = memory.take_in(none, original, Moment.epoch())
+  var day = Day.new(original)
   desk.sort_without_some_columns()
   desk.expect_saved(edit day)
 
   var undone = copy day
-  undone.save(original)
-  expect undone.repaired_copy() is none and undone.repair.alarms == day.repair.alarms
+  undone.save_file(original)
+  expect undone.known.repaired_copy() is none
+    and undone.known.repair.alarms == day.known.repair.alarms
   for _ in 0..2 { desk.carry_on(edit day, 3, desk.any_column()) }
 }

@@ -1,7 +1,6 @@
 import random { Rng }
-import ./desk { file_of }
 import ./memory
-import ./samples { catalog, code, column_sorted, metres, price, rows_sorted, typed }
+import ./samples { catalog, code, column_sorted, file_of, metres, price, rows_sorted, typed }
 import ./session { saves }
 import ./sheet { Sheet }
 
