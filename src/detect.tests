@@ -1,6 +1,7 @@
 // Plays random working days on random tables. Each test knows what the assistants meant to do, and
 // keeps its own copy of the table with no accidents in it.
 import random { Rng }
+import ./desk { Mishap, Seed, colours }
 import ./samples {
   code, colour, column_sorted, dragged, fabric, metres, price, row_deleted, row_inserted,
   rows_sorted, sheet_of, shifted, typed, zeros_stripped,
@@ -8,7 +9,6 @@ import ./samples {
 import ./session { Session, saves }
 
 const fabrics = ["Linen", "Silk", "Denim", "Velvet", "Tweed", "Muslin", "Chiffon", "Satin", "Felt"]
-const colours = ["white", "red", "blue", "grey", "green"]
 
 fn random_price(edit rng: Rng) -> Text { "{rng.between(3, 60)}.{rng.between(1, 9)}5" }
 
@@ -41,8 +41,6 @@ fn worked_on(edit rng: Rng, sheet: Sheet, work: Work, serial: Int) -> Sheet {
   }
 }
 
-type Seed = u32
-
 test "ordinary work raises no alarm" (seed: Seed) {
   set_time_limit(120s)
   var rng = random.new(seed)
@@ -64,8 +62,6 @@ test "a stocktake and then a sort of the rows raises no alarm" (seed: Seed) {
   for row in 1..after.rows.size { after = typed(after, row, metres, "{rng.below(40)}") }
   expect saves([before, rows_sorted(after, rng.below(5))]).repair.alarms == 0
 }
-
-type Mishap = sort | shift | drag | strip
 
 fn damaged(edit rng: Rng, sheet: Sheet, mishap: Mishap) -> Sheet {
   column = rng.below(5)

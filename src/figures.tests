@@ -1,3 +1,5 @@
+import ./samples { as_price }
+
 // The figure for a cell that had the first value, and was then edited through the rest.
 fn figure(had: Str, shown: [Text]) -> Text? {
   var found = try of(had)
@@ -35,13 +37,8 @@ test "a figure is recognized in any format" {
   expect not whole.is_shown_by(each("01250", "1.25", "-1250", "1250.01", ""))
 }
 
-fn in_hundredths(amount: Int) -> Text {
-  "{if amount < 0 { "-" } else { "" }}{amount.abs() / 100}.{(amount.abs() % 100).zero_pad(2)}"
-}
-
 test "a figure agrees with sums in hundredths" (had: i32, damaged: i32, edits: List<i32>) {
   amounts = [Int(damaged)] + edits.map(amount => Int(amount))
-  shown = amounts.map(in_hundredths)
-  expect figure(in_hundredths(had), shown)
-    == in_hundredths(Int(had) + amounts[amounts.size - 1] - damaged)
+  shown = amounts.map(as_price)
+  expect figure(as_price(had), shown) == as_price(Int(had) + amounts[amounts.size - 1] - damaged)
 }

@@ -2,7 +2,7 @@
 // one that's kept by someone who sees all that's done.
 import ./days { Day, day_of }
 import ./desk { Desk, Mishap, Seed }
-import ./samples { code, fabric, part_sorted, price, shifted }
+import ./samples { as_price, code, fabric, part_sorted, price, shifted }
 import ./sheet { Sheet }
 
 // The figure is in hundredths.
@@ -20,10 +20,6 @@ data Shop {
 
 fn hundredths(text: Str) -> Int {
   text.replace(".", "").to_int() else panic("a price is a number")
-}
-
-fn as_price(amount: Int) -> Text {
-  "{if amount < 0 { "-" } else { "" }}{amount.abs() / 100}.{(amount.abs() % 100).zero_pad(2)}"
 }
 
 fn Shop.wanted_lines(self) -> List<Text> {

@@ -45,11 +45,26 @@ pub fn catalog() -> Sheet {
   )
 }
 
+// The catalog with a last column of notes, in which only this row has one.
+pub fn noted_catalog(row: Size) -> Sheet {
+  var sheet = typed(catalog(), 0, 5, "note")
+  for at in 1..=10 {
+    sheet = typed(sheet, at, 5, if at == row { "damp" } else { "" })
+  }
+
+  sheet
+}
+
 pub const code = 0
 pub const fabric = 1
 pub const colour = 2
 pub const price = 3
 pub const metres = 4
+
+// Writes 1225 as 12.25.
+pub fn as_price(amount: Int) -> Text {
+  "{if amount < 0 { "-" } else { "" }}{amount.abs() / 100}.{(amount.abs() % 100).zero_pad(2)}"
+}
 
 pub fn typed(sheet: Sheet, row: Size, column: Size, text: Str) -> Sheet {
   sheet.with_cells(Map.of_pairs([(Place { row, column }, copy text)]))

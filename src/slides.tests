@@ -5,7 +5,8 @@ import zone { Zone }
 import ./desk { Desk, Row, Seed }
 import ./explain
 import ./samples {
-  catalog, code, column_sorted, fabric, price, row_deleted, row_inserted, sheet_of, shifted, typed,
+  catalog, code, column_sorted, fabric, noted_catalog, price, row_deleted, row_inserted, sheet_of,
+  shifted, typed,
 }
 import ./session { Session, saves }
 import ./sheet { Sheet }
@@ -248,15 +249,6 @@ test "a slide is repaired along with another accident, and undoing it ends its a
   alarms = day.repair.alarms
   day.save(day.repaired())
   expect day.slips().is_empty() and day.repair.alarms == alarms
-}
-
-fn noted_catalog(row: Size) -> Sheet {
-  var sheet = typed(catalog(), 0, 5, "note")
-  for at in 1..=10 {
-    sheet = typed(sheet, at, 5, if at == row { "damp" } else { "" })
-  }
-
-  sheet
 }
 
 test "a lone note goes back to its product when all the other columns slide past it" {

@@ -1,8 +1,8 @@
 import random { Rng }
 import ./desk { Desk, Seed }
 import ./samples {
-  catalog, code, colour, column_sorted, dragged, fabric, metres, part_sorted, price, row_deleted,
-  row_inserted, rows_sorted, sheet_of, stock, typed, zeros_stripped,
+  catalog, code, colour, column_sorted, dragged, fabric, metres, noted_catalog, part_sorted, price,
+  row_deleted, row_inserted, rows_sorted, sheet_of, stock, typed, zeros_stripped,
 }
 import ./session { saves }
 import ./sheet { Sheet }
@@ -311,28 +311,19 @@ test "notes that are typed, cleared or copied as another column is sorted stay a
     == typed(before, row, note, text)
 }
 
-fn noted_catalog() -> Sheet {
-  var sheet = typed(catalog(), 0, 5, "note")
-  for row in 1..=10 {
-    sheet = typed(sheet, row, 5, if row == 8 { "damp" } else { "" })
-  }
-
-  sheet
-}
-
 test "a note goes back, whichever row is deleted or repriced after the sort that moved it" {
   row = each(1..=10)
-  by_note = part_sorted(noted_catalog(), [5, price], 1, 10)
-  expect saves([noted_catalog(), row_deleted(by_note, row)]).repaired()
-    == row_deleted(noted_catalog(), row)
-  by_price = part_sorted(noted_catalog(), [price, 5], 1, 10)
-  expect saves([noted_catalog(), typed(by_price, row, price, "77")]).repaired()
-    == typed(noted_catalog(), row, price, "77")
+  by_note = part_sorted(noted_catalog(8), [5, price], 1, 10)
+  expect saves([noted_catalog(8), row_deleted(by_note, row)]).repaired()
+    == row_deleted(noted_catalog(8), row)
+  by_price = part_sorted(noted_catalog(8), [price, 5], 1, 10)
+  expect saves([noted_catalog(8), typed(by_price, row, price, "77")]).repaired()
+    == typed(noted_catalog(8), row, price, "77")
 }
 
 test "a note that's sorted onto a new product goes back, and that product is listed" {
-  meant = row_inserted(noted_catalog(), 1, "0300,Jersey,teal,11.25,50,")
-  day = saves([noted_catalog(), part_sorted(meant, [5, price], 1, 11)])
-  expect day.repaired() == row_inserted(noted_catalog(), 1, "0300,Jersey,teal,8.95,50,damp")
+  meant = row_inserted(noted_catalog(8), 1, "0300,Jersey,teal,11.25,50,")
+  day = saves([noted_catalog(8), part_sorted(meant, [5, price], 1, 11)])
+  expect day.repaired() == row_inserted(noted_catalog(8), 1, "0300,Jersey,teal,8.95,50,damp")
   expect day.repair.accidents.map(accident => accident.new_cells.size) == [1, 1]
 }
