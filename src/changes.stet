@@ -1,5 +1,6 @@
 // Tells what one save did to each cell, by the repairs from before and after it.
 import ./formats
+import ./lists { positions }
 import ./repair { Repair }
 import ./rows { Pairing }
 import ./sheet { Place, Sheet }
@@ -26,7 +27,7 @@ pub fn Step.new(before: Sheet, after: Sheet, pairing: Pairing, was: Repair, now:
     }
   }
 
-  (new_rows, new_columns) = (repair.positions(pairing.rows), repair.positions(pairing.columns))
+  (new_rows, new_columns) = (positions(pairing.rows), positions(pairing.columns))
   Step { before, after, pairing, was, now, new_rows, new_columns }
 }
 

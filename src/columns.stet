@@ -1,6 +1,7 @@
 // Works out which column of the last save each column of a new one is. Columns may have been added,
 // deleted, moved or renamed.
 import ./formats
+import ./lists { Tally, overlap }
 import ./sheet { Sheet }
 
 // Returns each column's position in `before`, or none for a new column.
@@ -72,12 +73,9 @@ fn add_by_contents(edit found: List<Size?>, old_values: [Tally], new_values: [Ta
   }
 }
 
-// How many of a column's cells have each value.
-type Tally = Map<Text, Int>
-
 // How many of one column's values another has, if that's at least half of them.
 fn kept_values(had: Tally, has: Tally) -> Int? {
-  shared = has.map((value, count) => min(count, had.get(value) else 0)).sum()
+  shared = overlap(had, has)
   if shared > 0 and 2 * shared >= had.values().sum() { shared } else { none }
 }
 

@@ -2,8 +2,9 @@
 // original, so one stands for the product until their codes differ. Then it's the one that kept it.
 import ./detect
 import ./formats
+import ./lists { indexes, positions }
 import ./repair { Repair }
-import ./rows { Pairing, indexes }
+import ./rows { Pairing }
 import ./sheet { Place, Sheet }
 import ./values
 
@@ -98,7 +99,7 @@ fn Scene.is_like(self, row: Size, other: fn(Size) -> Text) -> Bool {
 pub fn follow(before: Sheet, after: Sheet, known: Repair, take pairing: Pairing) -> Pairing {
   if known.families.is_empty() and not pairing.rows.has(none) { return pairing }
   var scene = Scene.new(before, after, known, pairing)
-  (claimants, new_rows) = (scene.claimants(), repair.positions(pairing.rows))
+  (claimants, new_rows) = (scene.claimants(), positions(pairing.rows))
   doubtful = claimants.keys() + known.families.flat_map(family => family.rows)
 
   // A code that an accident has changed isn't a new one.
@@ -120,7 +121,7 @@ pub fn follow(before: Sheet, after: Sheet, known: Repair, take pairing: Pairing)
     pairing.rows[claimant] = from
   }
 
-  found = repair.positions(pairing.rows)
+  found = positions(pairing.rows)
   for family in known.families { scene.hand_on(family, found, edit pairing) }
   pairing
 }

@@ -1,7 +1,7 @@
 // Recognizes a column that's worked out by multiplying two others, such as metres and price. Where
 // neighbors share a price, its values seem to slide when the metres do.
 import ./formats
-import ./rows { indexes }
+import ./lists { indexes }
 import ./sheet { Place, Sheet }
 
 // The two are looked for this far to either side, so that a very wide table stays quick.

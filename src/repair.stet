@@ -5,6 +5,7 @@ import ./detect
 import ./evidence { Finding, Slip }
 import ./formats
 import ./line_numbers
+import ./lists { positions }
 import ./readings
 import ./rows { Pairing }
 import ./sheet { Place, Sheet }
@@ -479,21 +480,6 @@ fn Repair.damaged_cells_in(self, before: Sheet, later: Sheet) -> Map<Place, Text
   }
 
   cells
-}
-
-// Where each old row or column is now.
-pub fn positions(origins: [Size?]) -> Map<Size, Size> {
-  claim every from, at in result { origins.get(at) is some(some(origin)) and origin == from }
-  claim every origin in origins {
-    if origin is some(from) { result.has(from) }
-  }
-
-  var found = Map<Size, Size>()
-  for at, origin in origins {
-    if origin is some(from) { found[from] = at }
-  }
-
-  found
 }
 
 // Whether a damaged cell showed this before one of its accidents.

@@ -3,6 +3,7 @@
 import diff
 import ./columns
 import ./copies { Family }
+import ./lists { indexes, overlap, tally }
 import ./sheet { Place, Sheet }
 import ./values
 
@@ -508,9 +509,10 @@ fn Matcher.origins_by(self, column: Size) -> List<Size?>? {
 // The columns that keep the most rows from matching.
 fn Matcher.suspect_columns(self) -> List<Size> {
   (old_hashes, new_hashes) = (@before.map(row_hash), @after.map(row_hash))
-  intact = overlap(old_hashes, new_hashes)
+  intact = overlap(tally(old_hashes), tally(new_hashes))
   gains = List.filled_by(@width, column => {
-    overlap(rests(@before, old_hashes, column), rests(@after, new_hashes, column)) - intact
+    (old_rests, new_rests) = (rests(@before, old_hashes, column), rests(@after, new_hashes, column))
+    overlap(tally(old_rests), tally(new_rests)) - intact
   })
 
   indexes(@width)
@@ -536,7 +538,7 @@ fn Matcher.pair_afresh_without(edit self, column: Size) -> Bool {
     count == 1 and new_counts.get(rest) == 1 and not lined_up.has(rest)
   })
 
-  if has_moved or 4 * old_rows.size < 3 * overlap(old_rests, new_rests) { return false }
+  if has_moved or 4 * old_rows.size < 3 * overlap(old_counts, new_counts) { return false }
   (old_cells, new_cells) = (@before.map(row => row[column]), @after.map(row => row[column]))
   old_rows = among_twins(old_rows, old_rests, old_cells, Set.of(new_cells))
   new_rows = among_twins(new_rows, new_rests, new_cells, Set.of(old_cells))
@@ -594,21 +596,7 @@ fn rests(rows: [Codes], hashes: [u64], column: Size) -> List<u64> {
   List.filled_by(rows.size, at => hashes[at] -% hash(column, rows[at][column]))
 }
 
-// How many keys the two lists share.
-fn overlap(old_keys: [u64], new_keys: [u64]) -> Int {
-  old_counts = tally(old_keys)
-  tally(new_keys).map((key, count) => min(count, old_counts.get(key) else 0)).sum()
-}
-
 fn hash(column: Size, code: Int) -> u64 {
   mixed = (u64(code) +% (u64(column) <<% 32)) *% 0x9e37_79b9_7f4a_7c15
   (mixed ^ (mixed >> 29)) *% 0xbf58_476d_1ce4_e5b9
-}
-
-pub fn indexes(size: Size) -> List<Size> { List.filled_by(size, at => at) }
-
-fn tally<K: Key + Copy>(keys: [K]) -> Map<K, Int> {
-  var counts = Map<K, Int>()
-  for key in keys { counts.increment(key) }
-  counts
 }

@@ -1,5 +1,6 @@
 // Finds a column whose values have changed places among rows that stayed where they were.
 import ./evidence { Added, Cell, Column, Finding, rows_of }
+import ./lists { Tally, overlap }
 import ./order { Order }
 import ./values
 
@@ -10,10 +11,8 @@ const min_moved_in_part = 4
 // Without an order to show for it, it takes this many different values to rule out chance.
 const min_values_scrambled = 5
 
-// How many of the changed cells have each value, spelled loosely.
-type Tally = Map<Text, Int>
-
-// The values that were taken out of cells, and the ones that were put in.
+// The values that were taken out of the changed cells, and the ones that were put in, spelled
+// loosely.
 data Exchange { taken_out: Tally, put_in: Tally }
 
 fn Exchange.new(cells: [Cell], deleted: [Str]) -> Exchange {
@@ -31,9 +30,7 @@ fn Exchange.new(cells: [Cell], deleted: [Str]) -> Exchange {
 fn Exchange.changed(self) -> Int { @put_in.values().sum() }
 
 // How many of the changed cells can have got their value from another.
-fn Exchange.moved(self) -> Int {
-  @put_in.map((value, count) => min(count, @taken_out.get(value) else 0)).sum()
-}
+fn Exchange.moved(self) -> Int { overlap(@taken_out, @put_in) }
 
 // How many can't, and so hold something that was typed.
 fn Exchange.surplus(self) -> Int { @changed() - @moved() }
