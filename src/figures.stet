@@ -1,7 +1,7 @@
 // Works out exactly what a cell would hold, if its edits had been made to another value.
 import big { Integer }
 import bytes { Bytes }
-import ./formats
+import ./numbers
 
 // `units` counts in the last of its decimal places, so 32.5 has 325.
 pub type Figure { units: Integer, places: Size, has_comma: Bool }
@@ -18,8 +18,8 @@ pub fn of(text: Str) -> Figure? {
 
 // What a cell says, with each decimal mark that fits it.
 fn readings(text: Str) -> List<Figure> {
-  formats.points.filter_map(point => {
-    number = try formats.number_in(text, point)
+  numbers.points.filter_map(point => {
+    number = try numbers.written_out(text, point)
     if number.whole.size > 1 and number.whole.starts_with("0") { return none }
     digits = "{if number.is_negative { "-" } else { "" }}{number.whole}{number.fraction}"
     Figure {

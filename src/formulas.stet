@@ -1,7 +1,7 @@
 // Recognizes a column that's worked out by multiplying two others, such as metres and price. Where
 // neighbors share a price, its values seem to slide when the metres do.
-import ./formats
 import ./lists { indexes }
+import ./numbers { Rounded, rounded }
 import ./sheet { Place, Sheet }
 
 // The two are looked for this far to either side, so that a very wide table stays quick.
@@ -16,7 +16,7 @@ pub fn factors(sheet: Sheet, column: Size, old_rows: [Size], new_rows: [Size]) -
 
   // The first row may be a total.
   for row in changed.first_items(2) {
-    for point in formats.points {
+    for point in numbers.points {
       guess = guesses(sheet, Place { row, column }, point)
           .first_where(guess => guess.explains(sheet, changed, added))
         else continue
@@ -36,11 +36,11 @@ pub fn columns(before: Sheet, after: Sheet) -> List<Size> {
 
 // The ways to get one cell by multiplying two others in its row.
 fn guesses(sheet: Sheet, place: Place, point: Ascii) -> List<Guess> {
-  result = amount(sheet.at(place), point) else return []
+  result = rounded(sheet.at(place), point) else return []
   near = List
     .filled_by(2 * reach + 1, at => place.column + at - reach)
     .filter(other => other != place.column)
-    .filter_map(other => (other, try amount(sheet.cell(place.row, other), point)))
+    .filter_map(other => (other, try rounded(sheet.cell(place.row, other), point)))
   var found = List<Guess>()
   for at, (left, a) in near {
     for (right, b) in near[at + 1..] {
@@ -69,24 +69,14 @@ fn Guess.explains(self, sheet: Sheet, changed: [Size], added: [Size]) -> Bool {
 
 fn Guess.line(self, sheet: Sheet, row: Size) -> Line? {
   Line {
-    a: try amount(sheet.cell(row, @left), @point),
-    b: try amount(sheet.cell(row, @right), @point),
-    result: try amount(sheet.cell(row, @column), @point),
+    a: try rounded(sheet.cell(row, @left), @point),
+    b: try rounded(sheet.cell(row, @right), @point),
+    result: try rounded(sheet.cell(row, @column), @point),
   }
 }
 
-data Line { a: Amount, b: Amount, result: Amount }
+data Line { a: Rounded, b: Rounded, result: Rounded }
 
 fn Line.is_right(self) -> Bool {
   (@result.value - @a.value * @b.value).abs() <= @result.rounding
-}
-
-// A number, and how far off it may be for being rounded.
-data Amount { value: F64, rounding: F64 }
-
-fn amount(text: Str, point: Ascii) -> Amount? {
-  number = try formats.number_in(text, point)
-  size = try "{number.whole}.{number.fraction}0".to_float()
-  rounding = 0.501 / F64(10).pow(F64(number.fraction.size))
-  Amount { value: if number.is_negative { -size } else { size }, rounding }
 }

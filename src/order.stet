@@ -1,4 +1,5 @@
 // The orders that a sort may leave values in.
+import ./numbers
 
 // A spreadsheet puts numbers by size, then words whatever their case, and always blanks last. A
 // column that's formatted as text, or a script, may go by spelling alone.
@@ -25,33 +26,15 @@ pub fn Order.ranks(self, texts: [Str]) -> List<Int> {
 
 fn Order.key(self, text: Str) -> (Bool, F64, Text) {
   if @is_by_spelling { return (true, 0.0, copy text) }
-  if number_in(text) is some(number) {
+  if numbers.for_sorting(text) is some(number) {
     (false, number, "")
   } else {
     (true, 0.0, text.lower_ascii())
   }
 }
 
-// Reads a number as a cell may show it, such as £1,200.50 or 12,5 %.
-fn number_in(text: Str) -> F64? {
-  var digits = ""
-  for char in text.chars {
-    match char {
-      '0'..='9' | '-' | '.' | ',' => digits.push_char(char)
-      '$' | '£' | '€' | '%' | ' ' | '\u{a0}' => {}
-      else => return none
-    }
-  }
-
-  is_decimal_comma = digits.cut_last(',').1 is some(rest) and rest.size != 3 and not rest.has('.')
-  if is_decimal_comma { return digits.replace(".", "").replace(",", ".").to_float() }
-  digits.replace(",", "").to_float()
-}
-
 pub fn is_sorted(texts: [Str]) -> Bool { Order.all.any(order => order.ranks(texts).is_sorted()) }
 
-expect number_in("£1,200.50") == 1200.5 and number_in("1.200,5 €") == 1200.5
-expect number_in("1,200") == 1200.0 and number_in("A12") is none and number_in("") is none
 expect is_sorted(["9", "10", "apple", "Bean", ""]) and is_sorted(["b", "a", "10", "9", ""])
 expect is_sorted(["10", "9", "Bean", "apple"]) and not is_sorted(["b", "c", "a"])
 

@@ -1,16 +1,14 @@
 // Finds codes that were taken for numbers, and lost their leading zeros or their last digits.
 import ./evidence { Cell, Finding, rows_of }
-import ./values
+import ./numbers
 
-fn has_leading_zeros(text: Str) -> Bool { values.without_leading_zeros(text) != text }
-
-fn number_in(text: Str) -> F64? { text.replace(",", ".").to_float() }
+fn has_leading_zeros(text: Str) -> Bool { numbers.without_leading_zeros(text) != text }
 
 pub fn find(column: Size, cells: [Cell]) -> Finding? {
   stripped = cells.filter(cell => {
     has_leading_zeros(cell.was)
       and not has_leading_zeros(cell.now)
-      and number_in(cell.now) == number_in(cell.was)
+      and numbers.from_code(cell.now) == numbers.from_code(cell.was)
   })
 
   // A spreadsheet strips them all. One code that's changed while others keep theirs is an edit.
@@ -27,12 +25,9 @@ pub fn find_shortened(column: Size, cells: [Cell]) -> Finding? {
 }
 
 fn is_short_for(text: Str, code: Str) -> Bool {
-  if not values.is_digits(code) { return false }
-  (digits, some(exponent)) = text.cut_text("E+") else return false
-  power = exponent.to_float() else return false
-  (some(shown), some(meant)) = (number_in(text), number_in(code)) else return false
-  places = max(digits.size - "5.".size, 0)
-  (shown - meant).abs() < F64(10).pow(power - F64(places))
+  if not numbers.is_digits(code) or not text.contains("E+") { return false }
+  (some(shown), some(meant)) = (numbers.from_code(text), numbers.from_code(code)) else return false
+  numbers.last_place(text) is some(worth) and (shown - meant).abs() < worth
 }
 
 expect is_short_for("5.01235E+12", "5012345678900") and is_short_for("5E+11", "0500000000017")

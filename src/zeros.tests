@@ -3,6 +3,7 @@ import ./memory
 import ./samples { catalog, code, column_sorted, file_of, metres, price, rows_sorted, typed }
 import ./session { saves }
 import ./sheet { Sheet }
+import ./values
 
 fn with_codes(spell: fn(Str) -> Text) -> Sheet {
   var sheet = catalog()
