@@ -1,5 +1,4 @@
 // Tells what one save did to each cell, by the repairs from before and after it.
-import ./formats
 import ./lists { positions }
 import ./repair { Repair }
 import ./rows { Pairing }
@@ -47,9 +46,9 @@ pub type Change =
 // What happened to the cell that went from `origin` to `place`.
 pub fn Step.change(self, origin: Place, place: Place) -> Change {
   text = @after.at(place)
-  if formats.shows_same(@before.at(origin), text) { return :unchanged }
+  if values.shows_same(@before.at(origin), text) { return :unchanged }
   if @now.losses.has(place) { return :damaged }
-  if @was.losses.get(origin) is some(losses) and formats.shows_same(losses[0].value, text) {
+  if @was.losses.get(origin) is some(losses) and values.shows_same(losses[0].value, text) {
     return :put_right
   }
 
@@ -60,7 +59,7 @@ pub fn Step.change(self, origin: Place, place: Place) -> Change {
 pub fn Step.is_edit_on_damage(self, origin: Place, place: Place) -> Bool {
   losses = @was.losses.get(origin) else return false
   @change(origin, place) is :edited
-    and not formats.shows_same(losses[0].value, @before.at(origin))
+    and not values.shows_same(losses[0].value, @before.at(origin))
     and not @was.is_new_product(@before, @after, @pairing, @now.losses, place.row)
 }
 

@@ -3,9 +3,9 @@
 import bytes { Bytes }
 import ./changes { Change, Step }
 import ./figures { Figure }
-import ./formats
 import ./repair { Accident, Loss, Repair }
 import ./sheet { Place, Sheet }
+import ./values
 
 // Why a cell is listed.
 pub type Reason =
@@ -102,7 +102,7 @@ spec fn Checklist.lists(self, place: Place) -> Bool {
 // Whether something other than an accident has changed the cell, in a way that can close its item.
 spec fn Item.may_close(self, step: Step, place: Place) -> Bool {
   text = step.after.at(place)
-  not formats.shows_same(step.before.at(@place), text)
+  not values.shows_same(step.before.at(@place), text)
     and not step.now.losses.has(place)
     and (text == "" or @is_settled_by(text) or @reason is not :edited(_, _))
 }
@@ -252,7 +252,7 @@ fn Item.following(self, step: Step, place: Place) -> Item? {
 fn Item.change(self, step: Step, place: Place) -> Change {
   change = step.change(@place, place)
   is_undone = change is :cleared | :edited and @overwritten.any(loss => {
-    formats.shows_same(loss.value, step.after.at(place)) and step.ends_accident(loss.accident)
+    values.shows_same(loss.value, step.after.at(place)) and step.ends_accident(loss.accident)
   })
 
   if is_undone { :put_right } else { change }
@@ -261,8 +261,8 @@ fn Item.change(self, step: Step, place: Place) -> Change {
 // Whether this is the figure, or what the cell had before the accident.
 fn Item.is_settled_by(self, text: Str) -> Bool {
   match @reason {
-    :edited(had, figure) => formats.shows_same(had, text) or figure?.is_shown_by(text) == true
-    :doubted(was, _) => formats.shows_same(was, text)
+    :edited(had, figure) => values.shows_same(had, text) or figure?.is_shown_by(text) == true
+    :doubted(was, _) => values.shows_same(was, text)
     :new_product(_) | :kept(_) => false
   }
 }

@@ -1,8 +1,8 @@
 // Works out which column of the last save each column of a new one is. Columns may have been added,
 // deleted, moved or renamed.
-import ./formats
 import ./lists { Tally, overlap }
 import ./sheet { Sheet }
+import ./values
 
 // Returns each column's position in `before`, or none for a new column.
 pub fn origins(before: Sheet, after: Sheet) -> List<Size?> {
@@ -83,7 +83,7 @@ fn tallies(sheet: Sheet) -> List<Tally> {
   var counts = List.filled(sheet.width(), Map<Text, Int>())
   for cells in sheet.rows {
     for column, text in cells {
-      if not text.is_empty() { counts[column].increment(formats.bare(text)) }
+      if not text.is_empty() { counts[column].increment(values.bare(text)) }
     }
   }
 

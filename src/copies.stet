@@ -1,7 +1,6 @@
 // Follows a product whose row has been copied. No save shows which of two identical rows is the
 // original, so one stands for the product until their codes differ. Then it's the one that kept it.
 import ./detect
-import ./formats
 import ./lists { indexes, positions }
 import ./repair { Repair }
 import ./rows { Pairing }
@@ -80,7 +79,7 @@ fn Scene.code(self, row: Size) -> Code {
 // Whether a row has what old row `from` had in this column, now or before an accident.
 fn Scene.has_kept(self, from: Size, row: Size, column: Size) -> Bool {
   (place, text) = (@old_place(from, column) else return true, @after.cell(row, column))
-  formats.shows_same(values.loose(@before.at(place)), values.loose(text))
+  values.shows_same(values.loose(@before.at(place)), values.loose(text))
     or (@repair.losses.has(place) and @repair.once_held(place, text))
 }
 

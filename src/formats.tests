@@ -104,41 +104,6 @@ test "another number in a damaged cell is kept, however it's shown" (seed: u32) 
   expect day.slips().size == 1 and day.repaired().rows[row] == edited.rows[row]
 }
 
-test shows_same {
-  "9.45", "£9.45"                    => true
-  "9.45", " $9.450 "                 => true
-  "9.45", "9,45 €"                   => true
-  "-1250.5", "-£1,250.50"            => true
-  "£-1250", "-1.250,00\u{a0}€"       => true
-  "2000", "2,000"                    => true
-  "1234567", "1’234’567"             => true
-  "2", "2.00"                        => true
-  "2.00", "2.000"                    => true
-  "1,5", "1,500"                     => true
-  "5.01123E+12", "5,011,230,000,000" => true
-  "5.01123E+12", "5,01123e+012"      => true
-  "5E+11", "500.0E9"                 => true
-  "-9.45E-02", "-0.0945"             => true
-  "0.00E+00", "0"                    => true
-  "5.01123E+12", "5.01E+12"          => false
-  "5.01123E+12", "5011234567810"     => false
-  "5.01123E+12", "5.01123E-12"       => false
-  "12E3", "12000"                    => false
-  "1E+9999999999", "10E+9999999998"  => false
-  "2", "2,000"                       => false
-  "£2", "2.000"                      => false
-  "2.00", "2,000"                    => false
-  "2,000", "2,000,000"               => false
-  "1.5", "1,500"                     => false
-  "1.250", "1,250"                   => false
-  "450", "0.450"                     => false
-  "125", "1,25"                      => false
-  "110", "0110"                      => false
-  "9.45", "£9"                       => false
-  "5", "5%"                          => false
-  "", "£"                            => false
-}
-
 test "amounts that differ only in their currency are each put back" {
   before = sheet_of("name,price / a,$7 / b,£5 / c,$5 / d,£7 / e,€5")
   expect saves([before, column_sorted(before, price)]).repaired() == before

@@ -205,7 +205,7 @@ fn Repair.with_blame(self, before: Sheet, after: Sheet, pairing: Pairing, seen: 
 
     // Putting cells right by hand can look like an accident, but leaves nothing to repair. A code
     // that's shortened does, even if it's the same number.
-    is_right = losses.all((place, list) => formats.shows_same(list[0].value, after.at(place)))
+    is_right = losses.all((place, list) => values.shows_same(list[0].value, after.at(place)))
     if is_right and finding.slip is not :digits_lost { continue }
     next.alarms += 1
     next.accidents.push(describe(finding, next.alarms, seen, before, respelled, pairing))
@@ -385,7 +385,7 @@ spec fn Repair.is_blamed_and_unedited(
   place: Place,
 ) -> Bool {
   origin = pairing.origin(place) else return false
-  @losses.has(origin) and formats.shows_same(before.at(origin), after.at(place))
+  @losses.has(origin) and values.shows_same(before.at(origin), after.at(place))
 }
 
 // Whether nobody has edited a blamed cell, and it doesn't hold what it should.
@@ -412,8 +412,8 @@ spec fn Repair.is_still_damaged(
 ) -> Bool {
   origin = pairing.origin(place) else return false
   losses = @losses.get(origin) else return false
-  is_unedited = formats.shows_same(before.at(origin), after.at(place))
-  is_undone = any at in 1..losses.size { formats.shows_same(losses[at].value, after.at(place)) }
+  is_unedited = values.shows_same(before.at(origin), after.at(place))
+  is_undone = any at in 1..losses.size { values.shows_same(losses[at].value, after.at(place)) }
   wanted == losses[0].value and (is_unedited or is_undone)
 }
 
@@ -452,7 +452,7 @@ fn Repair.has_cleared_cells_back(self, before: Sheet, between: Sheet, after: She
   if between.rows.all(cells => cells.count(text => text != "") >= width) { return false }
   changed = @damaged_cells_in(before, between)
     .entry_list()
-    .filter(cell => not formats.shows_same(before.at(cell.key), cell.value))
+    .filter(cell => not values.shows_same(before.at(cell.key), cell.value))
 
   // An undo, or taking the repair, also empties the cells that used to be blank.
   is_undo = changed.any(cell => cell.value != "" and @once_held(cell.key, cell.value))
@@ -460,7 +460,7 @@ fn Repair.has_cleared_cells_back(self, before: Sheet, between: Sheet, after: She
   if cleared.is_empty() { return false }
   now = @damaged_cells_in(before, after)
   cleared.any(
-    cell => now.get(cell.key) is some(text) and formats.shows_same(before.at(cell.key), text)
+    cell => now.get(cell.key) is some(text) and values.shows_same(before.at(cell.key), text)
   )
 }
 
@@ -484,7 +484,7 @@ fn Repair.damaged_cells_in(self, before: Sheet, later: Sheet) -> Map<Place, Text
 
 // Whether a damaged cell showed this before one of its accidents.
 pub fn Repair.once_held(self, place: Place, text: Str) -> Bool {
-  @losses[place].any(loss => formats.shows_same(loss.value, text))
+  @losses[place].any(loss => values.shows_same(loss.value, text))
 }
 
 pub fn Repair.pairing(self, before: Sheet, after: Sheet) -> Pairing {
@@ -527,10 +527,10 @@ fn Repair.undone_cells(self, before: Sheet, after: Sheet, pairing: Pairing) -> S
   for place in pairing.places() {
     origin = pairing.origin(place) else continue
     losses = @losses.get(origin) else continue
-    is_edited = not formats.shows_same(before.at(origin), after.at(place))
+    is_edited = not values.shows_same(before.at(origin), after.at(place))
     for loss in losses {
       sizes.increment(loss.accident)
-      if is_edited and formats.shows_same(loss.value, after.at(place)) {
+      if is_edited and values.shows_same(loss.value, after.at(place)) {
         returned.get_or_insert(loss.accident, []).push(place)
       }
     }
@@ -572,10 +572,10 @@ fn Repair.carried_losses(
 
     origin = pairing.origin(place) else continue
     losses = @losses.get(origin) else continue
-    if formats.shows_same(before.at(origin), after.at(place)) {
+    if values.shows_same(before.at(origin), after.at(place)) {
       carried[place] = losses
     } else if undone.has(place) {
-      back_to = losses.find_where(loss => formats.shows_same(loss.value, after.at(place)))
+      back_to = losses.find_where(loss => values.shows_same(loss.value, after.at(place)))
       if back_to is some(count) and count > 0 { carried[place] = copy losses[..count] }
     }
   }
