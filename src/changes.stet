@@ -1,7 +1,7 @@
 // Tells what one save did to each cell, by the repairs from before and after it.
 import ./lists { positions }
+import ./pairing { Pairing }
 import ./repair { Repair }
-import ./rows { Pairing }
 import ./sheet { Place, Sheet }
 import ./values
 

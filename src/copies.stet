@@ -2,16 +2,10 @@
 // original, so one stands for the product until their codes differ. Then it's the one that kept it.
 import ./detect
 import ./lists { indexes, positions }
+import ./pairing { Family, Members, Pairing }
 import ./repair { Repair }
-import ./rows { Pairing }
 import ./sheet { Place, Sheet }
 import ./values
-
-// Rows that share a code because one was copied. The first has the product's repair and its items.
-// `alarms` counts the accidents that came before the copy.
-pub data Family { rows: Members, alarms: Int }
-
-type Members = List<Size> where it.size > 1
 
 type Code = List<Str>
 
@@ -157,7 +151,7 @@ fn Scene.hand_on(self, family: Family, new_rows: Map<Size, Size>, edit pairing: 
     from => (are_alike and left[0] == holder) or @has_kept_all(from, new_rows[from], needed)
   )
   damaged = @pairing.product_columns.filter(column => {
-    @old_place(holder, column) is some(place) and family.shares_damage(@repair, place)
+    @old_place(holder, column) is some(place) and shares_damage(family, @repair, place)
   })
 
   heir = keepers.max_by(from => {
@@ -183,15 +177,15 @@ fn Scene.hand_on(self, family: Family, new_rows: Map<Size, Size>, edit pairing: 
   for column in @pairing.columns.filter_map(origin => origin) {
     (ours, theirs) = (Place { row: holder, column }, Place { row: heir, column })
     is_later = @repair.losses.has(ours) or @repair.losses.has(theirs)
-    if is_later and not family.shares_damage(@repair, ours) { continue }
+    if is_later and not shares_damage(family, @repair, ours) { continue }
     pairing.trades[ours] = theirs
     pairing.trades[theirs] = ours
   }
 }
 
-// Whether a cell of the first row was damaged before it was copied.
-fn Family.shares_damage(self, known: Repair, place: Place) -> Bool {
-  known.losses.get(place) is some(losses) and losses[0].accident <= @alarms
+// Whether a cell of a family's first row was damaged before it was copied.
+fn shares_damage(family: Family, known: Repair, place: Place) -> Bool {
+  known.losses.get(place) is some(losses) and losses[0].accident <= family.alarms
 }
 
 // The families of the new save, whose repair is `next`. They include any rows that it has copied.
@@ -207,7 +201,7 @@ pub fn families(
   // Rows that have only been damaged since the copy each have a past of their own.
   var found = pairing.families.filter(family => {
     not family.rows.any(row => damaged.has(row))
-      or damaged.get(family.rows[0])?.any(place => family.shares_damage(next, place)) == true
+      or damaged.get(family.rows[0])?.any(place => shares_damage(family, next, place)) == true
   })
 
   var owners = Map<Size, Size>()

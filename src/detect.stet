@@ -3,7 +3,7 @@ import ./drags
 import ./evidence { Added, Cell, Column, Deleted, Finding, rows_of, size }
 import ./formulas
 import ./order
-import ./rows { Pairing }
+import ./pairing { Pairing }
 import ./sheet { Place, Sheet }
 import ./shifts
 import ./slides

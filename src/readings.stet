@@ -2,7 +2,8 @@
 import ./detect
 import ./evidence { Cell, Finding }
 import ./formulas
-import ./rows { Pairing }
+import ./pairing { Pairing }
+import ./rows
 import ./sheet { Place, Sheet }
 
 // Moving three notes changes this many cells.

@@ -1,13 +1,13 @@
 // Remembers what accidents have destroyed, and carries that from each save to the next.
 import bytes { Bytes }
-import ./copies { Family }
+import ./copies
 import ./detect
 import ./evidence { Finding, Slip }
 import ./formats
 import ./line_numbers
 import ./lists { positions }
+import ./pairing { Family, Pairing }
 import ./readings
-import ./rows { Pairing }
 import ./sheet { Place, Sheet }
 import ./values
 

@@ -2,95 +2,10 @@
 // since an accident can hit any of them, so this goes from the surest evidence to the weakest.
 import diff
 import ./columns
-import ./copies { Family }
 import ./lists { indexes, overlap, tally }
-import ./sheet { Place, Sheet }
+import ./pairing { Pairing }
+import ./sheet { Sheet }
 import ./values
-
-// Where each row and each column of a new save was in the last one, or none if it's new.
-// The next three lists are of the new save's columns.
-pub data Pairing {
-  rows: List<Size?>,
-  columns: List<Size?>,
-  // These number the lines in both saves. They're no part of any product.
-  numbering: List<Size>,
-  // The rest, apart from those that are empty in every product of both.
-  product_columns: List<Size>,
-  // People know a product by the first two that were in use, such as a code and a name.
-  name_columns: List<Size>,
-  // The copied rows that still share a code, where they are now.
-  families: List<Family> = [],
-  // Cells of the last save that count as each other's, since a row turned out to be the copy.
-  trades: Map<Place, Place> = Map(),
-}
-
-// How many cells a row of the new save has filled in, apart from its line number.
-pub fn Pairing.filled_cells(self, after: Sheet, row: Size) -> Int {
-  after.filled_cells(row) - @numbering.count(column => not after.cell(row, column).is_empty())
-}
-
-// Whether a row of the new save was blank in the last, apart from its line number.
-pub fn Pairing.was_blank(self, before: Sheet, row: Size) -> Bool {
-  old_row = @rows[row] else return false
-  numbers = @numbering.count(column => {
-    @origin(Place { row, column }) is some(origin) and not before.at(origin).is_empty()
-  })
-
-  before.filled_cells(old_row) == numbers
-}
-
-pub fn Pairing.origin(self, place: Place) -> Place? {
-  @traded(Place {
-    row: try (try @rows.get(place.row)),
-    column: try (try @columns.get(place.column)),
-  })
-}
-
-// The cell of the last save that this one counts as, and that counts as this one.
-pub fn Pairing.traded(self, place: Place) -> Place {
-  if @trades.get(place) is some(other) and @trades.get(other) == place { other } else { place }
-}
-
-// The rows of the last save that are still there, in their new order.
-pub fn Pairing.kept_rows(self) -> List<Size> { @rows.filter_map(origin => origin) }
-
-// Every place in the new save.
-pub fn Pairing.places(self) -> List<Place> {
-  claim every place: Place {
-    if place.row < @rows.size and place.column < @columns.size { result.has(place) }
-  }
-
-  var places = List<Place>()
-  for row in 0..@rows.size {
-    for column in 0..@columns.size { places.push(Place { row, column }) }
-  }
-
-  places
-}
-
-// How many of the products' filled cells hold what they did, if this pairing is right.
-pub fn Pairing.agreement(self, before: Sheet, after: Sheet) -> Int {
-  @places().count(place => {
-    origin = @origin(place) else return false
-    if @numbering.has(place.column) { return false }
-    not after.at(place).is_empty() and before.at(origin) == after.at(place)
-  })
-}
-
-// How many rows have the code and the name that they had, if this pairing is right.
-pub fn Pairing.kept_names(self, before: Sheet, after: Sheet) -> Int {
-  names = @name_columns
-  indexes(@rows.size).count(row => names.all(column => {
-    @origin(Place { row, column }) is some(origin) and before.at(origin) == after.cell(row, column)
-  }))
-}
-
-// How many cells of a row have changed, apart from its line number.
-fn Pairing.changes(self, before: Sheet, after: Sheet, row: Size) -> Int {
-  @product_columns.count(column => {
-    @origin(Place { row, column }) is some(origin) and before.at(origin) != after.cell(row, column)
-  })
-}
 
 // The likeliest pairing, going by how alike the rows are. Adding or deleting rows along with a slip
 // can mislead it, and so can a sort of several columns. So each of its rivals supposes that one

@@ -2,7 +2,7 @@
 // so it's the other columns that seem to have shifted, the other way. They're judged as one, since
 // any of them may have too few values to show it.
 import ./evidence { Cell, Column, Finding, Slip, rows_of, size }
-import ./rows { Pairing }
+import ./pairing { Pairing }
 import ./sheet { Place, Sheet }
 import ./shifts { Clue }
 import ./values
