@@ -1,14 +1,18 @@
 // Which row and column of the last save each cell of a new one came from.
+import ./columns
 import ./lists { indexes }
 import ./sheet { Place, Sheet }
 
 // Where each row and each column of a new save was in the last one, or none if it's new.
-// The next three lists are of the new save's columns.
+// The next four lists are of the new save's columns, and none is in two of the first three.
 pub data Pairing {
   rows: List<Size?>,
   columns: List<Size?>,
   // These number the lines in both saves. They're no part of any product.
   numbering: List<Size>,
+  // These are worked out from other columns, and are set aside while a pairing is being chosen. In
+  // the one that's chosen, they're product columns like any other.
+  set_aside: List<Size>,
   // The rest, apart from those that are empty in every product of both.
   product_columns: List<Size>,
   // People know a product by the first two that were in use, such as a code and a name.
@@ -19,19 +23,48 @@ pub data Pairing {
   trades: Map<Place, Place> = Map(),
 }
 
-// How many cells a row of the new save has filled in, apart from its line number.
-pub fn Pairing.filled_cells(self, after: Sheet, row: Size) -> Int {
-  after.filled_cells(row) - @numbering.count(column => not after.cell(row, column).is_empty())
+// Pairs the columns, and takes every row to be new.
+pub fn of_columns(before: Sheet, after: Sheet, numbering: [Size], set_aside: [Size]) -> Pairing {
+  origins = columns.origins(before, after)
+  (was_used, is_used) = (before.columns_in_use(), after.columns_in_use())
+  var product_columns = List<Size>(), name_columns = List<Size>()
+  for column, origin in origins {
+    if numbering.has(column) or set_aside.has(column) { continue }
+    is_known = origin is some(from) and was_used[from]
+    if is_known or is_used[column] { product_columns.push(column) }
+    if is_known and name_columns.size < 2 { name_columns.push(column) }
+  }
+
+  Pairing {
+    rows: List.filled(after.rows.size, none),
+    columns: origins,
+    numbering: copy numbering,
+    set_aside: copy set_aside,
+    product_columns,
+    name_columns,
+  }
 }
 
-// Whether a row of the new save was blank in the last, apart from its line number.
+pub fn Pairing.with_nothing_set_aside(self) -> Pairing {
+  Pairing { ..self, set_aside: [], product_columns: (@product_columns + @set_aside).sorted() }
+}
+
+// How many of the columns that are line numbers or are set aside pass this test.
+fn Pairing.count_extras(self, passes: fn(Size) -> Bool) -> Int {
+  @numbering.count(passes) + @set_aside.count(passes)
+}
+
+// How many cells a row of the new save has filled in, apart from those.
+pub fn Pairing.filled_cells(self, after: Sheet, row: Size) -> Int {
+  after.filled_cells(row) - @count_extras(column => not after.cell(row, column).is_empty())
+}
+
+// Whether a row of the new save was blank in the last, apart from those.
 pub fn Pairing.was_blank(self, before: Sheet, row: Size) -> Bool {
   old_row = @rows[row] else return false
-  numbers = @numbering.count(column => {
+  before.filled_cells(old_row) == @count_extras(column => {
     @origin(Place { row, column }) is some(origin) and not before.at(origin).is_empty()
   })
-
-  before.filled_cells(old_row) == numbers
 }
 
 pub fn Pairing.origin(self, place: Place) -> Place? {
@@ -80,7 +113,7 @@ pub fn Pairing.kept_names(self, before: Sheet, after: Sheet) -> Int {
   }))
 }
 
-// How many cells of a row have changed, apart from its line number.
+// How many of a product's cells have changed.
 pub fn Pairing.changes(self, before: Sheet, after: Sheet, row: Size) -> Int {
   @product_columns.count(column => {
     @origin(Place { row, column }) is some(origin) and before.at(origin) != after.cell(row, column)

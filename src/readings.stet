@@ -3,7 +3,7 @@ import ./detect
 import ./evidence { Cell, Finding }
 import ./formulas
 import ./pairing { Pairing }
-import ./rows
+import ./rows { Pairings }
 import ./sheet { Place, Sheet }
 
 // Moving three notes changes this many cells.
@@ -13,10 +13,10 @@ pub fn likeliest(before: Sheet, after: Sheet, numbering: [Size]) -> Pairing {
   // A column that's worked out from others tells no more of its row than they do, and would make
   // a slip of one of them look like two.
   worked_out = formulas.columns(before, after).filter(column => not numbering.has(column))
-  first = simplest(before, after, numbering + worked_out)
-  pairing = by_shifted_names(before, after, first) else by_names(before, after, first) else first
-  product_columns = (pairing.product_columns + worked_out).sorted()
-  Pairing { ..pairing, numbering: copy numbering, product_columns }
+  first = simplest(before, after, rows.pair(before, after, numbering, set_aside: worked_out))
+  best =
+    by_shifted_names(before, after, first) else by_sorted_names(before, after, first) else first
+  best.with_nothing_set_aside()
 }
 
 // People's later work goes by a product's code and name. So if both were shifted, it's the other
@@ -41,7 +41,7 @@ fn by_shifted_names(before: Sheet, after: Sheet, pairing: Pairing) -> Pairing? {
 }
 
 // Likewise if both were in a sort, it's the other columns that are beside the wrong ones.
-fn by_names(before: Sheet, after: Sheet, pairing: Pairing) -> Pairing? {
+fn by_sorted_names(before: Sheet, after: Sheet, pairing: Pairing) -> Pairing? {
   columns = pairing.product_columns
   names = pairing.name_columns
   if not names.all(column => has_changed(before, after, pairing, column)) { return none }
@@ -52,11 +52,7 @@ fn by_names(before: Sheet, after: Sheet, pairing: Pairing) -> Pairing? {
   still = columns.filter(column => not moved.has(column))
   if still.is_empty() or names.any(column => still.has(column)) { return none }
 
-  other = Pairing {
-    ..pairing,
-    rows: rows.pair(before, after, pairing.numbering + still).plain.rows,
-  }
-
+  other = rows.pair_without(before, after, pairing, left_out: still)
   other_findings = detect.accidents(before, after, other, Set())
   explains_as_much = not other_findings.is_empty()
     and other.kept_rows().size >= pairing.kept_rows().size
@@ -73,8 +69,7 @@ fn has_changed(before: Sheet, after: Sheet, pairing: Pairing, column: Size) -> B
   false
 }
 
-fn simplest(before: Sheet, after: Sheet, numbering: [Size]) -> Pairing {
-  pairings = rows.pair(before, after, numbering)
+fn simplest(before: Sheet, after: Sheet, pairings: Pairings) -> Pairing {
   if pairings.rivals.is_empty() { return pairings.plain }
   var best = pairings.plain
   plain_findings = detect.accidents(before, after, best, Set())

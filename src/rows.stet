@@ -1,7 +1,6 @@
 // Works out which row of the last save each row of a new one is. No column can be trusted as a key,
 // since an accident can hit any of them, so this goes from the surest evidence to the weakest.
 import diff
-import ./columns
 import ./lists { indexes, overlap, tally }
 import ./pairing { Pairing }
 import ./sheet { Sheet }
@@ -12,35 +11,15 @@ import ./values
 // column or one block of them has slipped, and goes by the rest.
 pub data Pairings { plain: Pairing, rivals: List<Pairing> }
 
-pub fn pair(before: Sheet, after: Sheet, numbering: [Size] = []) -> Pairings {
-  column_origins = columns.origins(before, after)
-  (was_used, is_used) = (before.columns_in_use(), after.columns_in_use())
-  var compared: List<Size?> = List.filled(column_origins.size, none)
-  var product_columns = List<Size>(), name_columns = List<Size>()
-  for column, origin in column_origins {
-    is_known = origin is some(from) and was_used[from]
-    if numbering.has(column) or not (is_known or is_used[column]) { continue }
-    compared[column] = origin
-    product_columns.push(column)
-    if is_known and name_columns.size < 2 { name_columns.push(column) }
-  }
-
-  var matcher = Matcher.new(before, after, compared)
-  matcher.pair_rows_that_stayed()
-  matcher.pair_equal_rows(
-    spellings(before, numbering.filter_map(column => column_origins[column])),
-    spellings(after, numbering),
-  )
-  matcher.pair_edited_rows()
-  matcher.pair_by_neighbors()
-  plain = Pairing {
-    rows: matcher.origins,
-    columns: column_origins,
-    numbering: copy numbering,
-    product_columns,
-    name_columns,
-  }
-
+pub fn pair(
+  before: Sheet,
+  after: Sheet,
+  numbering: [Size] = [],
+  set_aside: [Size] = [],
+) -> Pairings {
+  unpaired = pairing.of_columns(before, after, numbering, set_aside)
+  var matcher = match_alike(before, after, unpaired, left_out: [])
+  plain = Pairing { ..unpaired, rows: matcher.origins }
   changed = matcher.changed_columns()
   if changed == 0 { return Pairings { plain, rivals: [] } }
 
@@ -64,13 +43,31 @@ pub fn pair(before: Sheet, after: Sheet, numbering: [Size] = []) -> Pairings {
   Pairings { plain, rivals }
 }
 
+// Pairs the rows of `other` afresh, without looking at these columns.
+pub fn pair_without(before: Sheet, after: Sheet, other: Pairing, left_out: [Size]) -> Pairing {
+  Pairing { ..other, rows: match_alike(before, after, other, left_out).origins }
+}
+
+// Goes by the product columns of `layout`, apart from those that are left out.
+fn match_alike(before: Sheet, after: Sheet, layout: Pairing, left_out: [Size]) -> Matcher {
+  compared = layout.product_columns.filter(column => not left_out.has(column))
+  ignored = layout.numbering + layout.set_aside + left_out
+  var matcher = Matcher.new(before, after, layout.columns, compared)
+  matcher.pair_rows_that_stayed()
+  matcher.pair_equal_rows(
+    spellings(before, ignored.filter_map(column => layout.columns[column])),
+    spellings(after, ignored),
+  )
+  matcher.pair_edited_rows()
+  matcher.pair_by_neighbors()
+  matcher
+}
+
 // Pairs each row with the one whose code and name it has. Rows that have neither go by their
 // neighbors. Any that are left are as in `other`, such as one whose code and name were both
 // retyped.
 pub fn pair_by_names(before: Sheet, after: Sheet, other: Pairing) -> Pairing {
-  var compared: List<Size?> = List.filled(other.columns.size, none)
-  for column in other.name_columns { compared[column] = other.columns[column] }
-  var matcher = Matcher.new(before, after, compared)
+  var matcher = Matcher.new(before, after, other.columns, other.name_columns)
   matcher.pair_equal_keys(matcher.before, matcher.after)
   matcher.pair_edited_rows()
   old_nameless = Set.of(indexes(before.rows.size).filter(row => is_blank(matcher.before[row])))
@@ -111,8 +108,9 @@ pub fn pair_by_names(before: Sheet, after: Sheet, other: Pairing) -> Pairing {
   }
 
   // If they've slid into one that had cells of its own, the gap is the only row left for those.
+  extras = other.numbering.size + other.set_aside.size
   homeless = old_nameless.keys()
-    .filter(row => not matcher.is_taken[row] and before.filled_cells(row) > other.numbering.size)
+    .filter(row => not matcher.is_taken[row] and before.filled_cells(row) > extras)
   gaps = new_nameless.keys().filter(row => matcher.origins[row] is none)
   for at in 0..min(homeless.size, gaps.size) {
     matcher.join(Pair { from: homeless[at], to: gaps[at] })
@@ -139,13 +137,10 @@ type Matcher {
   suspect: Size? = none,  // A column whose cells say nothing of their rows.
 }
 
-fn Matcher.new(before: Sheet, after: Sheet, column_origins: [Size?]) -> Matcher {
-  old_columns = column_origins.filter_map(origin => origin)
-  var new_columns = List<Size>()
-  for column, origin in column_origins {
-    if origin is not none { new_columns.push(column) }
-  }
-
+// It looks only at the `compared` columns of the new save, and only at those that the last had too.
+fn Matcher.new(before: Sheet, after: Sheet, column_origins: [Size?], compared: [Size]) -> Matcher {
+  old_columns = compared.filter_map(column => column_origins[column])
+  new_columns = compared.filter(column => column_origins[column] is not none)
   var numbers = Map.of_pairs([(Text(), blank)])
   Matcher {
     before: encode(before, old_columns, edit numbers),
