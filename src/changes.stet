@@ -20,9 +20,9 @@ pub fn Step.new(before: Sheet, after: Sheet, pairing: Pairing, was: Repair, now:
   // A cell is followed to a place that came from it, and is only deleted if there's none.
   claim every origin: Place {
     if result.destination(origin) is some(place) {
-      pairing.origin(place) == origin
+      pairing.predecessor(place) == origin
     } else {
-      every place: Place { pairing.origin(place) != origin }
+      every place: Place { pairing.predecessor(place) != origin }
     }
   }
 
@@ -70,13 +70,13 @@ pub fn Step.ends_accident(self, number: Int) -> Bool {
 
 // Whether the earlier save lacked this cell, or had it blank.
 pub fn Step.was_missing(self, place: Place) -> Bool {
-  origin = @pairing.origin(place) else return true
+  origin = @pairing.predecessor(place) else return true
   @before.at(origin).is_empty()
 }
 
 // Whether the earlier save had this cell as it is now, and didn't blame it on an accident.
 pub fn Step.was_own_value(self, place: Place) -> Bool {
-  origin = @pairing.origin(place) else return false
+  origin = @pairing.predecessor(place) else return false
   not @was.losses.has(origin) and @change(origin, place) is :unchanged
 }
 
@@ -84,7 +84,7 @@ pub fn Step.was_own_value(self, place: Place) -> Bool {
 pub fn Step.keeps_name(self, row: Size) -> Bool {
   names = @pairing.name_columns.filter_map(column => {
     place = Place { row, column }
-    (@before.at(try @pairing.origin(place)), @after.at(place))
+    (@before.at(try @pairing.predecessor(place)), @after.at(place))
   })
 
   names.all(((was, now)) => was == now)

@@ -148,7 +148,7 @@ fn Checklist.take_back_edits(edit self, step: Step) {
 
   for number, item in copy @items {
     losses = step.now.losses.get(item.place) else continue
-    origin = step.pairing.origin(item.place) else panic("a carried item has an origin")
+    origin = step.pairing.predecessor(item.place) else panic("a carried item has an origin")
     latest = losses[losses.size - 1].accident
     if latest > step.was.alarms or step.was.losses.has(origin) { continue }
     if losses[0].accident == item.accident {
@@ -188,7 +188,7 @@ fn Earlier.returning(self, longer: Step, step: Step, is_passed_over: Bool) -> Ma
     if not longer.keeps_name(place.row) { continue }
     is_unchanged = longer.change(item.place, place) is :unchanged
     if is_unchanged or @dropped.has(number) { returning[number] = item }
-    is_put_back = step.pairing.origin(place) is none and same_columns.has(place.column)
+    is_put_back = step.pairing.predecessor(place) is none and same_columns.has(place.column)
     if @dropped.has(number) and (is_unchanged or is_put_back) { is_brought_back = true }
   }
 

@@ -19,7 +19,8 @@ pub data Pairing {
   name_columns: List<Size>,
   // The copied rows that still share a code, where they are now.
   families: List<Family> = [],
-  // Cells of the last save that count as each other's, since a row turned out to be the copy.
+  // Cells of the last save that count as each other's, since a row turned out to be the copy. Only
+  // `predecessor` and `traded` look at these.
   trades: Map<Place, Place> = Map(),
 }
 
@@ -67,12 +68,14 @@ pub fn Pairing.was_blank(self, before: Sheet, row: Size) -> Bool {
   })
 }
 
+// Where a cell was in the last save. The detectors go by this, since they look for what moved.
 pub fn Pairing.origin(self, place: Place) -> Place? {
-  @traded(Place {
-    row: try (try @rows.get(place.row)),
-    column: try (try @columns.get(place.column)),
-  })
+  Place { row: try (try @rows.get(place.row)), column: try (try @columns.get(place.column)) }
 }
+
+// The cell of the last save whose losses and items this one takes on. The repair and the checklist
+// go by this. It's the origin, unless a product's past is being handed from one copy to another.
+pub fn Pairing.predecessor(self, place: Place) -> Place? { @traded(try @origin(place)) }
 
 // The cell of the last save that this one counts as, and that counts as this one.
 pub fn Pairing.traded(self, place: Place) -> Place {

@@ -231,11 +231,10 @@ fn Repair.new_accidents(
   undone: Set<Place>,
 ) -> List<Finding> {
   shortenings = @accidents.filter(other => other.slip is :digits_lost).map(other => other.number)
-  as_rows_went = Pairing { ..pairing, trades: Map() }
-  detect.accidents(before, after, as_rows_went, undone).filter_map(finding => {
+  detect.accidents(before, after, pairing, undone).filter_map(finding => {
     if finding.slip is not :digits_lost { return finding }
     rows = finding.rows.filter(row => {
-      origin = pairing.origin(Place { row, column: finding.column }) else return true
+      origin = pairing.predecessor(Place { row, column: finding.column }) else return true
       losses = @losses.get(origin) else return true
       not losses.any(loss => shortenings.has(loss.accident))
     })
@@ -319,7 +318,7 @@ pub fn Repair.is_new_product(
 
     if old_column is none or pairing.numbering.has(column) { continue }
     place = Place { row, column }
-    if pairing.origin(place) is some(origin) {
+    if pairing.predecessor(place) is some(origin) {
       rightful = if @losses.get(origin) is some(earlier) {
         earlier[0].value[..]
       } else {
@@ -384,7 +383,7 @@ spec fn Repair.is_blamed_and_unedited(
   pairing: Pairing,
   place: Place,
 ) -> Bool {
-  origin = pairing.origin(place) else return false
+  origin = pairing.predecessor(place) else return false
   @losses.has(origin) and values.shows_same(before.at(origin), after.at(place))
 }
 
@@ -410,7 +409,7 @@ spec fn Repair.is_still_damaged(
   place: Place,
   wanted: Str,
 ) -> Bool {
-  origin = pairing.origin(place) else return false
+  origin = pairing.predecessor(place) else return false
   losses = @losses.get(origin) else return false
   is_unedited = values.shows_same(before.at(origin), after.at(place))
   is_undone = any at in 1..losses.size { values.shows_same(losses[at].value, after.at(place)) }
@@ -420,7 +419,7 @@ spec fn Repair.is_still_damaged(
 // What the cell at `place` held in the last save, or before that if it was damaged then. A cell in
 // a new row held nothing.
 spec fn Repair.rightful_value(self, before: Sheet, pairing: Pairing, place: Place) -> Str {
-  origin = pairing.origin(place) else return ""
+  origin = pairing.predecessor(place) else return ""
   if @losses.get(origin) is some(losses) { losses[0].value } else { before.at(origin) }
 }
 
@@ -525,7 +524,7 @@ fn Repair.likeliest_pairing(self, before: Sheet, after: Sheet, like_last: Sheet)
 fn Repair.undone_cells(self, before: Sheet, after: Sheet, pairing: Pairing) -> Set<Place> {
   var sizes = Map<Int, Int>(), returned = Map<Int, List<Place>>()
   for place in pairing.places() {
-    origin = pairing.origin(place) else continue
+    origin = pairing.predecessor(place) else continue
     losses = @losses.get(origin) else continue
     is_edited = not values.shows_same(before.at(origin), after.at(place))
     for loss in losses {
@@ -570,7 +569,7 @@ fn Repair.carried_losses(
       if @is_blamed_and_unedited(before, after, pairing, done) { carried.has(done) }
     }
 
-    origin = pairing.origin(place) else continue
+    origin = pairing.predecessor(place) else continue
     losses = @losses.get(origin) else continue
     if values.shows_same(before.at(origin), after.at(place)) {
       carried[place] = losses
@@ -603,7 +602,7 @@ fn Repair.with_new_losses(
   for row in finding.rows {
     place = Place { row, column: finding.column }
     var losses = List<Loss>(), value = "", is_own_row = false
-    if pairing.origin(place) is some(origin) {
+    if pairing.predecessor(place) is some(origin) {
       (value, is_own_row) = (copy before.at(origin), not spills.has(origin.row))
       if @losses.get(origin) is some(earlier) { losses.extend(earlier) }
     }
@@ -683,7 +682,7 @@ fn gone_products(finding: Finding, before: Sheet, after: Sheet, pairing: Pairing
 fn taken_out(finding: Finding, before: Sheet, after: Sheet, pairing: Pairing) -> List<Text> {
   places = finding.rows.sorted().map(row => Place { row, column: finding.column })
   var restored = Map<Text, Int>()
-  for origin in places.filter_map(place => pairing.origin(place)) {
+  for origin in places.filter_map(place => pairing.predecessor(place)) {
     restored.increment(values.loose(before.at(origin)))
   }
 
