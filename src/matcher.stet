@@ -1,5 +1,5 @@
 // The kinds of evidence that two rows are the same one. Each step pairs some of the rows that are
-// still free, and rows.stet puts the steps in order.
+// still free, and rows.stet and by_names.stet put the steps in order.
 import diff
 import ./lists { indexes, overlap, tally }
 import ./sheet { Sheet }

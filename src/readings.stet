@@ -1,4 +1,5 @@
 // Chooses among the ways to pair two saves' rows, by which tells the simplest story.
+import ./by_names
 import ./detect
 import ./evidence { Cell, Finding }
 import ./formulas
@@ -26,7 +27,7 @@ fn by_shifted_names(before: Sheet, after: Sheet, pairing: Pairing) -> Pairing? {
   could_differ =
     pairing.rows.has(none) or names.any(column => has_changed(before, after, pairing, column))
   if pairing.product_columns.size == names.size or not could_differ { return none }
-  other = rows.pair_by_names(before, after, pairing)
+  other = by_names.pair(before, after, pairing)
   if other == pairing or 2 * other.kept_names(before, after) <= other.kept_rows().size {
     return none
   }

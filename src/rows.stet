@@ -1,7 +1,7 @@
 // Works out which row of the last save each row of a new one is. No column can be trusted as a key,
 // since an accident can hit any of them, so this goes from the surest evidence to the weakest.
 import ./lists { indexes }
-import ./matcher { Matcher, Pair }
+import ./matcher { Matcher }
 import ./pairing { Pairing }
 import ./sheet { Sheet }
 
@@ -60,59 +60,6 @@ fn match_alike(before: Sheet, after: Sheet, layout: Pairing, left_out: [Size]) -
   matcher.pair_edited_rows()
   matcher.pair_by_neighbors()
   matcher
-}
-
-// Pairs each row with the one whose code and name it has. Rows that have neither go by their
-// neighbors. Any that are left are as in `other`, such as one whose code and name were both
-// retyped.
-pub fn pair_by_names(before: Sheet, after: Sheet, other: Pairing) -> Pairing {
-  var matcher = Matcher.new(before, after, other.columns, other.name_columns)
-  matcher.pair_loosely_equal_rows()
-  matcher.pair_edited_rows()
-  (old_nameless, new_nameless) = matcher.free_blank_rows()
-
-  // The names can slide into the rows below the last of them, such as a total, but not past those.
-  for up in 1..=min(before.rows.size, after.rows.size) {
-    pair = Pair { from: before.rows.size - up, to: after.rows.size - up }
-    if not new_nameless.has(pair.to) or before.rows[pair.from] != after.rows[pair.to] { break }
-    matcher.join(pair)
-  }
-
-  matcher.pair_by_neighbors()
-
-  // Unknown names just above a slide are new products', which slid into the place of some that
-  // went.
-  by_names = Pairing { ..other, rows: matcher.origins }
-  var above_slides = Set<Size>(), is_sliding = false
-  for to in reverse 0..after.rows.size {
-    if by_names.rows[to] is not none {
-      is_sliding = by_names.rows[to] != other.rows[to] or by_names.changes(before, after, to) > 1
-    } else if is_sliding and not new_nameless.has(to) {
-      above_slides.add(to)
-    }
-  }
-
-  for to, origin in other.rows {
-    from = origin else continue
-    if above_slides.has(to) { continue }
-    is_in_line = [-1, 1].any(
-      step => matcher.origins.get(to + step) is some(some(beside)) and beside == from + step
-    )
-    if old_nameless.has(from) == new_nameless.has(to) and (is_in_line or old_nameless.has(from)) {
-      matcher.join(Pair { from, to })
-    }
-  }
-
-  // If they've slid into one that had cells of its own, the gap is the only row left for those.
-  extras = other.numbering.size + other.set_aside.size
-  homeless = old_nameless.keys()
-    .filter(row => not matcher.is_taken[row] and before.filled_cells(row) > extras)
-  gaps = new_nameless.keys().filter(row => matcher.origins[row] is none)
-  for at in 0..min(homeless.size, gaps.size) {
-    matcher.join(Pair { from: homeless[at], to: gaps[at] })
-  }
-
-  Pairing { ..other, rows: matcher.origins }
 }
 
 // Each row as it's written, without these columns.
