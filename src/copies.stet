@@ -11,7 +11,7 @@ type Code = List<Str>
 
 // Two saves, with the repair for the first. `blamed` has the cells that the second one's accidents
 // have changed.
-data Scene {
+data CopySearch {
   before: read Sheet,
   after: read Sheet,
   repair: read Repair,
@@ -20,8 +20,13 @@ data Scene {
   blamed: Set<Place> = Set(),
 }
 
-fn Scene.new(before: Sheet, after: Sheet, repair: Repair, take pairing: Pairing) -> Scene {
-  Scene { before, after, repair, code_columns: code_columns(before, repair, pairing), pairing }
+fn CopySearch.new(
+  before: Sheet,
+  after: Sheet,
+  repair: Repair,
+  take pairing: Pairing,
+) -> CopySearch {
+  CopySearch { before, after, repair, code_columns: code_columns(before, repair, pairing), pairing }
 }
 
 // A product's code is its first cell, or as many as it takes to tell most products apart.
@@ -54,35 +59,35 @@ fn code_columns(before: Sheet, repair: Repair, pairing: Pairing) -> List<Size> {
   columns
 }
 
-fn Scene.old_place(self, from: Size, column: Size) -> Place? {
+fn CopySearch.old_place(self, from: Size, column: Size) -> Place? {
   Place { row: from, column: try @pairing.columns[column] }
 }
 
-fn Scene.old_text(self, from: Size, column: Size) -> Str {
+fn CopySearch.old_text(self, from: Size, column: Size) -> Str {
   if @old_place(from, column) is some(place) { @before.at(place) } else { "" }
 }
 
-fn Scene.old_code(self, from: Size) -> Code {
+fn CopySearch.old_code(self, from: Size) -> Code {
   @code_columns.map(column => values.loose(@old_text(from, column)))
 }
 
-fn Scene.code(self, row: Size) -> Code {
+fn CopySearch.code(self, row: Size) -> Code {
   @code_columns.map(column => values.loose(@after.cell(row, column)))
 }
 
 // Whether a row has what old row `from` had in this column, now or before an accident.
-fn Scene.has_kept(self, from: Size, row: Size, column: Size) -> Bool {
+fn CopySearch.has_kept(self, from: Size, row: Size, column: Size) -> Bool {
   (place, text) = (@old_place(from, column) else return true, @after.cell(row, column))
   values.shows_same(values.loose(@before.at(place)), values.loose(text))
     or (@repair.losses.has(place) and @repair.once_held(place, text))
 }
 
-fn Scene.has_kept_all(self, from: Size, row: Size, columns: [Size]) -> Bool {
+fn CopySearch.has_kept_all(self, from: Size, row: Size, columns: [Size]) -> Bool {
   columns.all(column => @has_kept(from, row, column) or @blamed.has(Place { row, column }))
 }
 
 // Whether a row has at least half of the cells that it or `other` has filled in.
-fn Scene.is_like(self, row: Size, other: fn(Size) -> Text) -> Bool {
+fn CopySearch.is_like(self, row: Size, other: fn(Size) -> Text) -> Bool {
   filled =
     @pairing.product_columns.filter(column => @after.cell(row, column) != "" or other(column) != "")
   2 * filled.count(column => @after.cell(row, column) == other(column)) >= filled.size
@@ -91,21 +96,21 @@ fn Scene.is_like(self, row: Size, other: fn(Size) -> Text) -> Bool {
 // Corrects a pairing, so that each product's past goes to a row that has kept its code.
 pub fn follow(before: Sheet, after: Sheet, known: Repair, take pairing: Pairing) -> Pairing {
   if known.families.is_empty() and not pairing.rows.has(none) { return pairing }
-  var scene = Scene.new(before, after, known, pairing)
-  (claimants, new_rows) = (scene.claimants(), positions(pairing.rows))
+  var search = CopySearch.new(before, after, known, pairing)
+  (claimants, new_rows) = (search.claimants(), positions(pairing.rows))
   doubtful = claimants.keys() + known.families.flat_map(family => family.rows)
 
   // A code that an accident has changed isn't a new one.
-  if doubtful.any(from => new_rows.get(from) is some(row) and not scene.keeps_code(from, row)) {
+  if doubtful.any(from => new_rows.get(from) is some(row) and not search.keeps_code(from, row)) {
     findings = detect.accidents(before, after, pairing, Set())
-    scene.blamed = Set.of(findings.flat_map(finding => finding.places()))
+    search.blamed = Set.of(findings.flat_map(finding => finding.places()))
   }
 
   // A row may be copied, and one of the two given a new code, in the same save.
   copied = Set.of(known.families.flat_map(family => family.rows))
   for from, claimant in claimants {
     if new_rows.get(from) is some(row) {
-      if scene.keeps_code(from, row) { continue }
+      if search.keeps_code(from, row) { continue }
       pairing.rows[row] = none
     } else if not copied.has(from) {
       continue
@@ -115,14 +120,16 @@ pub fn follow(before: Sheet, after: Sheet, known: Repair, take pairing: Pairing)
   }
 
   found = positions(pairing.rows)
-  for family in known.families { scene.hand_on(family, found, edit pairing) }
+  for family in known.families { search.hand_on(family, found, edit pairing) }
   pairing
 }
 
-fn Scene.keeps_code(self, from: Size, row: Size) -> Bool { @has_kept_all(from, row, @code_columns) }
+fn CopySearch.keeps_code(self, from: Size, row: Size) -> Bool {
+  @has_kept_all(from, row, @code_columns)
+}
 
 // For each old product, a row that seems new but has its code and is like it.
-fn Scene.claimants(self) -> Map<Size, Size> {
+fn CopySearch.claimants(self) -> Map<Size, Size> {
   copied = Set.of(@repair.families.flat_map(family => family.rows[1..]))
   owners = indexes(@before.rows.size)
     .filter(from => not copied.has(from))
@@ -142,7 +149,7 @@ fn Scene.claimants(self) -> Map<Size, Size> {
 
 // Gives the product's past to one of the rows that keep its code. That's the one that has changed
 // least, so that typing over a copy's cells doesn't end the repair.
-fn Scene.hand_on(self, family: Family, new_rows: Map<Size, Size>, edit pairing: Pairing) {
+fn CopySearch.hand_on(self, family: Family, new_rows: Map<Size, Size>, edit pairing: Pairing) {
   holder = family.rows[0]
   left = family.rows.filter(from => new_rows.has(from))
   needed = @code_columns + if new_rows.has(holder) { [] } else { @pairing.name_columns }
@@ -209,8 +216,8 @@ pub fn families(
     for row in family.rows { owners[row] = at }
   }
 
-  scene = Scene.new(before, after, known, pairing)
-  for (original, row) in scene.pasted(row => not damaged.has(row) and not owners.has(row)) {
+  search = CopySearch.new(before, after, known, pairing)
+  for (original, row) in search.pasted(row => not damaged.has(row) and not owners.has(row)) {
     if owners.get(original) is some(at) {
       found[at].rows.push(row)
     } else {
@@ -223,7 +230,7 @@ pub fn families(
 }
 
 // The rows that have just got another's code and are like it, each after that other.
-fn Scene.pasted(self, is_free: fn(Size) -> Bool) -> List<(Size, Size)> {
+fn CopySearch.pasted(self, is_free: fn(Size) -> Bool) -> List<(Size, Size)> {
   var arrived = List<Size>(), stayed = List<Size>()
   for row, origin in @pairing.rows {
     if not @after.has_any(row, @pairing.product_columns) { continue }
@@ -244,6 +251,6 @@ fn Scene.pasted(self, is_free: fn(Size) -> Bool) -> List<(Size, Size)> {
   })
 }
 
-fn Scene.cells(self, row: Size) -> List<Str> {
+fn CopySearch.cells(self, row: Size) -> List<Str> {
   @pairing.product_columns.map(column => @after.cell(row, column))
 }

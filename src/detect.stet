@@ -18,7 +18,7 @@ pub fn accidents(
   undone: Set<Place>,
 ) -> List<Finding> {
   columns = changed_columns(before, after, pairing, undone)
-  var findings = in_columns(columns, before, after, pairing)
+  var findings = apart_from_formulas(columns, before, after, pairing)
 
   // A shift or a sort can put most of an earlier one's cells back, and misplace others. That only
   // shows if the cells that went back count as moved.
@@ -26,12 +26,8 @@ pub fn accidents(
     .intersection(Set.of(undone.map(place => place.column)))
   if partly_undone.is_empty() { return findings }
   blamed = Set.of(findings.flat_map(finding => finding.places()))
-  for finding in in_columns(
-    changed_columns(before, after, pairing, Set()),
-    before,
-    after,
-    pairing,
-  ) {
+  with_undone = changed_columns(before, after, pairing, Set())
+  for finding in apart_from_formulas(with_undone, before, after, pairing) {
     if not partly_undone.has(finding.column)
         or not (finding.slip.is_shift() or finding.slip is :sorted) {
       continue
@@ -50,8 +46,13 @@ pub fn accidents(
 
 // A column that's been worked out again hasn't slipped, and can make a plain shift look like one of
 // the codes and names. So the others are judged again without it.
-fn in_columns(columns: [Column], before: Sheet, after: Sheet, pairing: Pairing) -> List<Finding> {
-  findings = in_all_columns(columns, before, after, pairing)
+fn apart_from_formulas(
+  columns: [Column],
+  before: Sheet,
+  after: Sheet,
+  pairing: Pairing,
+) -> List<Finding> {
+  findings = across_columns(columns, before, after, pairing)
   moved = Set.of(findings.filter(found => found.slip.is_move()).map(found => Int(found.column)))
   dragged =
     Set.of(findings.filter(found => found.slip is :dragged(_)).map(found => Int(found.column)))
@@ -68,11 +69,13 @@ fn in_columns(columns: [Column], before: Sheet, after: Sheet, pairing: Pairing) 
   if others.size == columns.size {
     findings
   } else {
-    in_all_columns(others, before, after, pairing)
+    across_columns(others, before, after, pairing)
   }
 }
 
-fn in_all_columns(
+// Judges each column, and then looks for what only shows in several: values that a sort of another
+// column carried along, and codes and names that slid past the rest.
+fn across_columns(
   columns: [Column],
   before: Sheet,
   after: Sheet,
@@ -92,8 +95,13 @@ fn in_all_columns(
     carried = if leader is some(other) { sorts.find_carried(column, columns[other]) } else { none }
     left = left_behind.first_where(finding => finding.column == column.index)
     by_sort = copy (left else sorted[at] else carried)
-    found = in_column(column, by_sort)
-    found_after_sort = if is_sorted_first { in_column(column.in_new_order(), by_sort) } else { [] }
+    found = within_column(column, by_sort)
+    found_after_sort = if is_sorted_first {
+      within_column(column.in_new_order(), by_sort)
+    } else {
+      []
+    }
+
     findings.extend(if weight(found_after_sort) > weight(found) { found_after_sort } else { found })
   }
 
@@ -147,7 +155,7 @@ fn with_moved_along(column: Column, columns: [Column], findings: [Finding]) -> L
   })
 
   best = readings.max_by(finding => finding.rows.size) else return own
-  if best.rows.size > size(own) { in_column(column, best) } else { own }
+  if best.rows.size > size(own) { within_column(column, best) } else { own }
 }
 
 // How much some findings explain. Calling a column scrambled is a last resort.
@@ -155,8 +163,9 @@ fn weight(findings: [Finding]) -> Int {
   findings.sum(finding => if finding.slip is :scrambled { 1 } else { finding.rows.size })
 }
 
-// The column's cells are in the order that they're supposed to have had at the accident.
-fn in_column(column: Column, by_sort: Finding?) -> List<Finding> {
+// Chooses between a shift and the sort that's been found for one column, and adds its other slips.
+// Its cells are in the order that they're supposed to have had at the accident.
+fn within_column(column: Column, by_sort: Finding?) -> List<Finding> {
   var findings = shifts.find(column)
   if by_sort is some(sort) and outweighs(sort, findings, column) {
     // The new products that the other reading doubts are worth checking too.

@@ -19,7 +19,7 @@ const few_rows = 10
 type Spot = (Text, Size?)
 
 // A column, how many of its cells have changed, and how many had each value.
-data Scene {
+data DragSearch {
   column: Size,
   cells: [Cell],
   changed: Int,
@@ -39,7 +39,7 @@ pub fn find(column: Column) -> List<Finding> {
   // If many rows were deleted, one of them will have any value by chance, and many of the cells
   // that seem edited may be those of new products.
   are_few_deleted = column.deleted.size <= max(few_rows, cells.size / 10)
-  scene = Scene {
+  search = DragSearch {
     column: column.index,
     cells,
     changed: cells.count(cell => cell.is_changed()),
@@ -53,7 +53,7 @@ pub fn find(column: Column) -> List<Finding> {
   var findings = List<Finding>(), is_judged = List.filled(cells.size, false)
   for first, cell in cells {
     if is_judged[first] or cell.now.is_empty() { continue }
-    joined = scene.run_from(first)
+    joined = search.run_from(first)
     for at in joined { is_judged[at] = true }
     if joined.size < min_overwritten { continue }
 
@@ -64,17 +64,17 @@ pub fn find(column: Column) -> List<Finding> {
     edited = joined[joined.size - 1] + 1 - first - joined.size
     is_chance = not are_few_deleted
       or edited >= dragged
-      or scene.is_retyped(joined)
-      or scene.is_commonplace(joined)
+      or search.is_retyped(joined)
+      or search.is_commonplace(joined)
     for run in if is_chance { unbroken_runs(joined) } else { [joined] } {
-      if scene.drag_in(run) is some(finding) { findings.push(finding) }
+      if search.drag_in(run) is some(finding) { findings.push(finding) }
     }
   }
 
   findings
 }
 
-fn Scene.run_from(self, first: Size) -> Run {
+fn DragSearch.run_from(self, first: Size) -> Run {
   var run: Run = [first], edited = 0
   for at in first + 1..@cells.size {
     if @cells[at].now == @cells[first].now {
@@ -100,18 +100,18 @@ fn unbroken_runs(joined: Run) -> List<Run> {
 }
 
 // Whether most of the column's other cells have changed too.
-fn Scene.is_retyped(self, run: Run) -> Bool {
+fn DragSearch.is_retyped(self, run: Run) -> Bool {
   2 * (@changed - run.count(at => @cells[at].is_changed())) > @cells.size - run.size
 }
 
 // Whether just a few cells were given a value that many had already, as with a colour.
-fn Scene.is_commonplace(self, run: Run) -> Bool {
+fn DragSearch.is_commonplace(self, run: Run) -> Bool {
   holders = @holders.get(@cells[run[0]].now) else 0
   holders > max(1, @cells.size / 10)
     and run.count(at => @cells[at].is_changed()) < min_overwritten_if_unsure
 }
 
-fn Scene.drag_in(self, run: Run) -> Finding? {
+fn DragSearch.drag_in(self, run: Run) -> Finding? {
   changed = run.filter(at => @cells[at].is_changed())
   if changed.size < min_overwritten { return none }
   (first, last) = (changed[0], changed[changed.size - 1])
@@ -151,7 +151,7 @@ fn Scene.drag_in(self, run: Run) -> Finding? {
 }
 
 // The last of the edited cells that are next to `from`, going up or down by `step`.
-fn Scene.edited_until(self, from: Size, step: Int) -> Size {
+fn DragSearch.edited_until(self, from: Size, step: Int) -> Size {
   var at = from
   for _ in 0..max_edited_together {
     if @cells.get(at + step)?.is_changed() != true { break }
@@ -162,11 +162,11 @@ fn Scene.edited_until(self, from: Size, step: Int) -> Size {
 }
 
 // This value, just below each cell from `first` through `last`. A row at the top is below -1.
-fn Scene.spots(self, value: Str, first: Int, last: Int) -> List<Spot> {
+fn DragSearch.spots(self, value: Str, first: Int, last: Int) -> List<Spot> {
   List.filled_by(last + 1 - first, at => (copy value, @cells.get(first + at)?.row))
 }
 
-fn Scene.new_rows(self, value: Str, first: Int, last: Int) -> List<Size> {
+fn DragSearch.new_rows(self, value: Str, first: Int, last: Int) -> List<Size> {
   var rows = List<Size>()
   for spot in @spots(value, first, last) {
     if @added.get(spot) is some(added) { rows.extend(added.map(row => row.cell.row)) }

@@ -35,7 +35,7 @@ fn by_shifted_names(before: Sheet, after: Sheet, pairing: Pairing) -> Pairing? {
   findings = detect.accidents(before, after, other, Set())
   shifts = findings.filter(finding => finding.slip.is_shift())
   if shifts.is_empty() or shifts.any(finding => names.has(finding.column)) { return none }
-  (total, accidents, _) = effort(before, after, other, findings)
+  Effort { cost: total, accidents, .. } = effort(before, after, other, findings)
   extra = max(shifts.count(finding => finding.slip is :shifted(_)) - 1, 0)
   needed = total - cost_of_accidents(accidents) + cost_of_accidents(accidents - extra)
   if needed <= cost(before, after, pairing) { other } else { none }
@@ -57,7 +57,8 @@ fn by_sorted_names(before: Sheet, after: Sheet, pairing: Pairing) -> Pairing? {
   other_findings = detect.accidents(before, after, other, Set())
   explains_as_much = not other_findings.is_empty()
     and other.kept_rows().size >= pairing.kept_rows().size
-    and effort(before, after, other, other_findings).2 <= effort(before, after, pairing, findings).2
+    and effort(before, after, other, other_findings).edits
+      <= effort(before, after, pairing, findings).edits
   if explains_as_much { other } else { none }
 }
 
@@ -97,18 +98,19 @@ fn simplest(before: Sheet, after: Sheet, pairings: Pairings) -> Pairing {
 
 // Accidents that explain every change beat fewer that leave some over, which the copy would keep.
 fn is_tidier(needed: Effort, least: Effort) -> Bool {
-  ((total, accidents, _), (_, other_accidents, other_edits)) = (needed, least)
-  total == cost_of_accidents(accidents) and other_accidents > 0 and other_edits > 0
+  needed.cost == cost_of_accidents(needed.accidents) and least.accidents > 0 and least.edits > 0
 }
 
 // How many things someone must have done, if this pairing is right.
 pub fn cost(before: Sheet, after: Sheet, pairing: Pairing) -> Int {
-  effort(before, after, pairing, detect.accidents(before, after, pairing, Set())).0
+  effort(before, after, pairing, detect.accidents(before, after, pairing, Set())).cost
 }
 
 // The cost of a pairing. Then, to settle a tie, how many of those things were accidents, and how
 // many were edits.
-type Effort = (Int, Int, Int)
+data Effort { cost: Int, accidents: Int, edits: Int }
+
+Effort is Ordered
 
 fn effort(before: Sheet, after: Sheet, pairing: Pairing, findings: [Finding]) -> Effort {
   blamed = Set.of(findings.flat_map(finding => finding.places()))
@@ -158,7 +160,7 @@ fn effort(before: Sheet, after: Sheet, pairing: Pairing, findings: [Finding]) ->
       else => 1
     })
 
-  (cost_of_accidents(accidents) + edits + additions + deletions, accidents, edits)
+  Effort { cost: cost_of_accidents(accidents) + edits + additions + deletions, accidents, edits }
 }
 
 // A second accident is rarer than an edit.

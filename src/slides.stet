@@ -16,7 +16,7 @@ const max_slides = 5
 
 // The columns are those that have changed. `names` has any of the first two, and `columns` the
 // rest.
-data Scene {
+data SlideSearch {
   before: read Sheet,
   after: read Sheet,
   pairing: read Pairing,
@@ -32,16 +32,16 @@ data Verdict { at: Size, slid: Int, guessed: Int, stood: Int, unsure: Int, edite
 
 pub fn find(before: Sheet, after: Sheet, pairing: Pairing, changed: [Column]) -> List<Finding> {
   names = pairing.name_columns
-  var scene = Scene { before, after, pairing, names: [], columns: [] }
+  var search = SlideSearch { before, after, pairing, names: [], columns: [] }
   for column in changed {
-    if names.has(column.index) { scene.names.push(column) } else { scene.columns.push(column) }
+    if names.has(column.index) { search.names.push(column) } else { search.columns.push(column) }
   }
 
-  blocks = likely_distances(scene.columns).map(distance => scene.block(distance))
+  blocks = likely_distances(search.columns).map(distance => search.block(distance))
   var findings = List<Finding>(), blamed = Set<Size>()
   for _ in 0..max_slides {
     // Values that repeat can fit several distances, so the one that explains the most wins.
-    slides = blocks.flat_map(block => scene.slides(block, blamed))
+    slides = blocks.flat_map(block => search.slides(block, blamed))
     best = slides.max_by(slide => size(slide)) else break
     for finding in best {
       rows = finding.rows.filter(row => not blamed.has(row))
@@ -91,7 +91,7 @@ fn likely_distances(columns: [read Column]) -> List<Int> {
 // The columns that mostly fit one distance, and what they say of each product.
 data Block { distance: Int, strips: List<Strip>, verdicts: List<Verdict> }
 
-fn Scene.block(self, distance: Int) -> Block {
+fn SlideSearch.block(self, distance: Int) -> Block {
   var all = List<Strip>()
   for column in @columns {
     all.push(Strip { column, clues: shifts.clues_of_cells(column, distance) })
@@ -105,7 +105,7 @@ fn Scene.block(self, distance: Int) -> Block {
 }
 
 // Returns the findings of each slide among the rows that aren't blamed yet.
-fn Scene.slides(self, block: Block, blamed: Set<Size>) -> List<List<Finding>> {
+fn SlideSearch.slides(self, block: Block, blamed: Set<Size>) -> List<List<Finding>> {
   block.verdicts
     .split_where(
       verdict => verdict.stood > verdict.slid or blamed.has(@columns[0].cells[verdict.at].row)
@@ -128,7 +128,7 @@ fn left_behind(take strips: List<Strip>) -> List<Strip> {
   strips
 }
 
-fn Scene.verdict(self, strips: [Strip], at: Size) -> Verdict {
+fn SlideSearch.verdict(self, strips: [Strip], at: Size) -> Verdict {
   clues = strips.map(strip => strip.clues[at])
   (slid, row) = (clues.count(has_slid), @columns[0].cells[at].row)
   var unsure = clues.count(clue => clue.sign is :unsure)
@@ -196,7 +196,7 @@ fn Slide.filled(self) -> List<Cell> {
 }
 
 // Returns a finding for each column, if it's more than chance.
-fn Scene.findings(self, slide: Slide) -> List<Finding>? {
+fn SlideSearch.findings(self, slide: Slide) -> List<Finding>? {
   surplus = slide.span.sum(verdict => verdict.slid - verdict.edited)
   if surplus < 0 { return none }
   gap = @gap(slide)
@@ -219,7 +219,7 @@ fn Scene.findings(self, slide: Slide) -> List<Finding>? {
 
 // Where names repeat, a row can be taken for another, and then has its cells. So can a new product
 // that shares just its code or its name with a deleted one.
-fn Scene.may_be_whole_rows(self, slide: Slide) -> Bool {
+fn SlideSearch.may_be_whole_rows(self, slide: Slide) -> Bool {
   named =
     slide.span.filter(verdict => not @names.any(column => column.cells[verdict.at].is_changed()))
   if 2 * named.size < slide.span.size { return true }
@@ -234,7 +234,7 @@ fn Scene.may_be_whole_rows(self, slide: Slide) -> Bool {
 }
 
 // It takes both of its ends, or one and some moved values, in several columns or the only one.
-fn Scene.is_shown(self, slide: Slide, gap: Gap) -> Bool {
+fn SlideSearch.is_shown(self, slide: Slide, gap: Gap) -> Bool {
   (is_down, filled) = (slide.is_down(), slide.filled())
   has_start = slide.strips.any(strip => strip.starts_at(slide.span[0].at, slide.distance))
   is_long = filled.size >= min_moved and filled.any(cell => cell.now != filled[0].now)
@@ -310,7 +310,7 @@ data Reach { top: Int, bottom: Int }
 fn Reach.has(self, row: Int) -> Bool { @top <= row <= @bottom }
 
 // Takes the new rows for the gap, with up to `count` blank ones.
-fn Scene.new_rows(self, reach: Reach, count: Size) -> Gap {
+fn SlideSearch.new_rows(self, reach: Reach, count: Size) -> Gap {
   added = List
     .filled_by(@pairing.rows.size, row => Size(row))
     .filter(row => reach.has(row) and @pairing.rows[row] is none)
@@ -322,7 +322,7 @@ fn Scene.new_rows(self, reach: Reach, count: Size) -> Gap {
 }
 
 // Finds the gap by the values that were left in it. It may since have been sorted out of reach.
-fn Scene.gap(self, slide: Slide) -> Gap {
+fn SlideSearch.gap(self, slide: Slide) -> Gap {
   (moves, reach) = (slide.moves, slide.reach(slide.stretch))
   slid = Set.of(moves.flat_map(moved => rows_of(moved.cells)))
   names = @pairing.name_columns
@@ -371,17 +371,17 @@ fn Scene.gap(self, slide: Slide) -> Gap {
   gap
 }
 
-fn Scene.is_new_and_nameless(self, row: Int) -> Bool {
+fn SlideSearch.is_new_and_nameless(self, row: Int) -> Bool {
   @pairing.rows.get(row) is some(none) and not @after.has_any(row, @pairing.name_columns)
 }
 
-fn Scene.is_changed(self, row: Size, column: Size) -> Bool {
+fn SlideSearch.is_changed(self, row: Size, column: Size) -> Bool {
   was = if @pairing.origin(Place { row, column }) is some(origin) { @before.at(origin) } else { "" }
   Cell { row, was, now: @after.cell(row, column) }.is_changed()
 }
 
 // Those of these rows in which the column has changed, and not to a value that's new to it.
-fn Scene.left_in(self, rows: [Size], column: Size) -> List<Size> {
+fn SlideSearch.left_in(self, rows: [Size], column: Size) -> List<Size> {
   old_column = @pairing.columns[column] else return []
   changed = rows.filter(row => @is_changed(row, column))
   if changed.is_empty() { return [] }
