@@ -233,36 +233,72 @@ fn SlideSearch.may_be_whole_rows(self, slide: Slide) -> Bool {
   })
 }
 
-// It takes both of its ends, or one and some moved values, in several columns or the only one.
+// What there is to show for a slide.
+data Signs {
+  has_start: Bool,     // The end where it starts is seen, as `starts_at` describes.
+  is_long: Bool,       // It has moved enough values, and they aren't all the same.
+  is_wide: Bool,       // It shows in several columns, or in the only one.
+  is_lower: Bool,      // It may be the lower of two slides up, and start with the other's cells.
+  is_at_bottom: Bool,  // It runs to the last product.
+}
+
+fn SlideSearch.signs(self, slide: Slide) -> Signs {
+  (strips, filled) = (slide.strips, slide.filled())
+  Signs {
+    has_start: strips.any(strip => strip.starts_at(slide.span[0].at, slide.distance)),
+    is_long: filled.size >= min_moved and filled.any(cell => cell.now != filled[0].now),
+    is_wide: strips.size >= min(2, @pairing.product_columns.size - 2),
+    is_lower: strips[0].column.deleted.size >= slide.distance > 1 and strips.size > 1,
+    is_at_bottom: slide.stretch.any(verdict => verdict.at == slide.cells().size - 1),
+  }
+}
+
+// It takes both of its ends, or one and some moved values. The gap is one end, so the less that's
+// seen of it, the more else it takes.
 fn SlideSearch.is_shown(self, slide: Slide, gap: Gap) -> Bool {
-  (is_down, filled) = (slide.is_down(), slide.filled())
-  has_start = slide.strips.any(strip => strip.starts_at(slide.span[0].at, slide.distance))
-  is_long = filled.size >= min_moved and filled.any(cell => cell.now != filled[0].now)
-  is_wide = slide.strips.size >= min(2, @pairing.product_columns.size - 2)
-
-  // The lower of two slides up starts with cells that the upper one moved.
-  is_lower = slide.strips[0].column.deleted.size >= slide.distance > 1 and slide.strips.size > 1
-  if not gap.nameless.is_empty() {
-    // If the last products were only emptied, and their cells are below them, those slid down.
-    last_row = slide.cells()[slide.span[0].at].row
-    if is_down and filled.is_empty() and gap.nameless.any(row => row > last_row) { return false }
-    return has_start or is_lower or (if is_down { is_wide or is_long } else { is_wide and is_long })
+  signs = @signs(slide)
+  if not gap.nameless.is_empty() { return slide.is_shown_with_open_gap(signs, gap) }
+  if slide.is_shown_by_notes(signs, gap) { return true }
+  if gap.typed.is_empty() {
+    slide.is_shown_without_gap(signs)
+  } else {
+    slide.is_shown_with_typed_gap(signs)
   }
+}
 
-  is_at_bottom = slide.stretch.any(verdict => verdict.at == slide.cells().size - 1)
-  if slide.is_of_notes() and has_start and is_at_bottom {
-    (above, deleted) = (slide.above(), slide.strips[0].column.deleted)
-    if is_down and not gap.is_unseen() { return true }
-    if not is_down and deleted.any(row => above.has(row.above else above.top)) { return true }
-  }
+// A row with cells and no name is the surest sign, so little else is needed.
+fn Slide.is_shown_with_open_gap(self, signs: Signs, gap: Gap) -> Bool {
+  if @has_spilled_into(gap) { return false }
+  if signs.has_start or signs.is_lower { return true }
+  if @is_down() { signs.is_wide or signs.is_long } else { signs.is_wide and signs.is_long }
+}
 
-  // Prices that each go up a step can look like a slide with no gap, but not in several columns.
-  if gap.typed.is_empty() { return has_start and is_long and slide.strips.size > 1 }
-  if not has_start {
-    return (is_down or is_lower) and is_wide and is_long and (is_at_bottom or slide.strips.size > 1)
-  }
+// If the last products were only emptied, and their cells are below them, it's those that slid
+// down.
+fn Slide.has_spilled_into(self, gap: Gap) -> Bool {
+  last_row = @cells()[@span[0].at].row
+  @is_down() and gap.nameless.any(row => row > last_row) and @filled().is_empty()
+}
 
-  is_at_bottom or (is_wide and is_long)
+// A few notes are enough if the slide runs to the bottom, and a row was added or deleted above
+// them.
+fn Slide.is_shown_by_notes(self, signs: Signs, gap: Gap) -> Bool {
+  if not (signs.has_start and signs.is_at_bottom and @is_of_notes()) { return false }
+  if @is_down() { return not gap.is_unseen() }
+  above = @above()
+  @strips[0].column.deleted.any(row => above.has(row.above else above.top))
+}
+
+// Prices that each go up a step can look like a slide with no gap, but not in several columns.
+fn Slide.is_shown_without_gap(self, signs: Signs) -> Bool {
+  signs.has_start and signs.is_long and @strips.size > 1
+}
+
+// A product that's typed into the gap may only be a new row, so the rest has to bear the slide out.
+fn Slide.is_shown_with_typed_gap(self, signs: Signs) -> Bool {
+  has_moved_much = signs.is_wide and signs.is_long
+  if signs.has_start { return signs.is_at_bottom or has_moved_much }
+  (@is_down() or signs.is_lower) and has_moved_much and (signs.is_at_bottom or @strips.size > 1)
 }
 
 // Names that slide down leave the last product with blanks. Those that slide up leave the first
