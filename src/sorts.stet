@@ -275,16 +275,45 @@ fn keeps_ranking(cells: [Cell]) -> Bool {
   10 * order.disorder(pairs.map(((_, rank)) => rank)) < changed.size
 }
 
+// Two columns read as one, so that a value only counts as moved if its neighbor went with it.
+data SideBySide { kept: List<JoinedCell>, added: List<JoinedCell> }
+
+data JoinedCell { row: Size, was: Text, now: Text }
+
+fn SideBySide.new(column: Column, leader: Column) -> SideBySide {
+  SideBySide {
+    kept: joined_cells(leader.cells, column.cells),
+    added: joined_cells(cells_of(leader.added), cells_of(column.added)),
+  }
+}
+
+fn joined_cells(leading: [Cell], cells: [Cell]) -> List<JoinedCell> {
+  List.filled_by(cells.size, at => JoinedCell {
+    row: cells[at].row,
+    was: joined(leading[at].was, cells[at].was),
+    now: joined(leading[at].now, cells[at].now),
+  })
+}
+
+// No file that we read has a zero byte in it.
+fn joined(a: Str, b: Str) -> Text { "{values.loose(a)}\u{0}{values.loose(b)}" }
+
+fn as_cells(pairs: [JoinedCell]) -> List<Cell> {
+  var cells = List<Cell>()
+  for pair in pairs {
+    cells.push(Cell { row: pair.row, was: pair.was, now: pair.now })
+  }
+
+  cells
+}
+
 // Finds a column that was selected along with `leader` when that was sorted. Its values are in no
 // order, but each is still beside the same one of the leader's.
 pub fn find_carried(column: Column, leader: Column) -> Finding? {
-  (cells, leading) = (column.cells + cells_of(column.added), leader.cells + cells_of(leader.added))
-  old_pairs = List.filled_by(cells.size, at => joined(leading[at].was, cells[at].was))
-  new_pairs = List.filled_by(cells.size, at => joined(leading[at].now, cells[at].now))
-  pairs = paired(cells, old_pairs, new_pairs)
-  kept = column.cells.size
-  among_old_rows = Exchange.new(pairs[..kept], [])
-  takers = among_old_rows.takers(pairs[kept..])
+  both = SideBySide.new(column, leader)
+  pairs = as_cells(both.kept)
+  among_old_rows = Exchange.new(pairs, [])
+  takers = among_old_rows.takers(as_cells(both.added))
   exchange = among_old_rows.with_new_rows(takers)
   var rows = List<Size>()
   for at, cell in column.cells {
@@ -298,16 +327,13 @@ pub fn find_carried(column: Column, leader: Column) -> Finding? {
 // Finds the cells, however few, that went where those of `leader` did in a reordering that's
 // already blamed.
 pub fn find_moved_along(column: Column, leader: Column, reordering: Finding) -> Finding? {
-  (cells, leading) = (column.cells + cells_of(column.added), leader.cells + cells_of(leader.added))
-  old_pairs = List.filled_by(cells.size, at => joined(leading[at].was, cells[at].was))
-  new_pairs = List.filled_by(cells.size, at => joined(leading[at].now, cells[at].now))
+  both = SideBySide.new(column, leader)
+  pairs = as_cells(both.kept)
   deleted_pairs = List.filled_by(column.deleted.size, at => {
     joined(leader.deleted[at].was, column.deleted[at].was)
   })
 
-  pairs = paired(cells, old_pairs, new_pairs)
-  kept = column.cells.size
-  together = Exchange.new(pairs[..kept], deleted_pairs.map(pair => pair[..]))
+  together = Exchange.new(pairs, deleted_pairs.map(pair => pair[..]))
   alone = Exchange.new(column.cells, deleted_values(column))
   (reordered, known, leading_known) =
     (Set.of(reordering.rows), old_values(column), old_values(leader))
@@ -318,7 +344,7 @@ pub fn find_moved_along(column: Column, leader: Column, reordering: Finding) -> 
       if cell.is_changed() and (cell.now.is_empty() or alone.has_surely_moved(cell)) {
         followed.push(cell)
       }
-    } else if not leading_known.has(values.loose(leading[at].now)) {
+    } else if not leading_known.has(values.loose(leader.cells[at].now)) {
       // The leader's cell has been edited since, or came from a new product.
       if alone.has_surely_moved(cell) { unled.push(cell) }
     } else if reordered.has(cell.row) and known.has(values.loose(cell.now)) {
@@ -327,8 +353,8 @@ pub fn find_moved_along(column: Column, leader: Column, reordering: Finding) -> 
   }
 
   // Cells that were only emptied were cleared, unless their values went to new or deleted rows.
-  taken = Set.of(rows_of(together.takers(pairs[kept..])))
-  takers = cells[kept..].filter(cell => taken.has(cell.row) and not cell.now.is_empty())
+  taken = Set.of(rows_of(together.takers(as_cells(both.added))))
+  takers = cells_of(column.added).filter(cell => taken.has(cell.row) and not cell.now.is_empty())
   is_seen = (followed + unled + takers).any(cell => not cell.now.is_empty())
   (top, bottom) = (try reordering.rows.min(), try reordering.rows.max())
   if followed.size <= misfits
@@ -343,15 +369,6 @@ pub fn find_moved_along(column: Column, leader: Column, reordering: Finding) -> 
     rows: rows_of(followed + unled),
     new_rows: rows_of(takers),
   }
-}
-
-fn paired(cells: [Cell], was: [Text], now: [Text]) -> List<Cell> {
-  var pairs = List<Cell>()
-  for at, cell in cells {
-    pairs.push(Cell { row: cell.row, was: was[at], now: now[at] })
-  }
-
-  pairs
 }
 
 fn old_values(column: Column) -> Set<Str> {
@@ -373,6 +390,3 @@ pub fn find_left_behind(columns: [Column]) -> List<Finding> {
   // Two products may have been given each other's places on purpose.
   if findings.sum(finding => finding.rows.size) >= min_moved_in_part { findings } else { [] }
 }
-
-// No file that we read has a zero byte in it.
-fn joined(a: Str, b: Str) -> Text { "{values.loose(a)}\u{0}{values.loose(b)}" }
