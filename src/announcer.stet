@@ -1,11 +1,11 @@
 // Tells the person at the terminal what has changed since they were last told.
 import io
 import zone { Zone }
+import ./accident { Accident }
 import ./explain
 import ./folder { Folder }
 import ./keeper { Outcome }
 import ./memory { Memory }
-import ./repair { Accident }
 
 // The report beside the table lists them all.
 const max_cells_printed = 5

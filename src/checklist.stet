@@ -1,9 +1,10 @@
 // Keeps the cells that a person has to check, for longer than the alarm lasts. It reads the repair,
 // and has no way to change it.
 import bytes { Bytes }
+import ./accident { Accident }
 import ./changes { Change, Step }
 import ./figures { Figure }
-import ./repair { Accident, Loss, Repair }
+import ./repair { Loss, Repair }
 import ./sheet { Place, Sheet }
 import ./values
 

@@ -1,5 +1,5 @@
 // What a save or a dismissal did to the accidents, for the log.
-import ./repair { Accident }
+import ./accident { Accident }
 
 pub type Event = opened(column: Size, heading: Text) | ended | dismissed
 

@@ -1,10 +1,11 @@
 // Puts accidents, their repair, the checklist and the log into plain words.
 import printf
 import zone { Zone }
+import ./accident { Accident, Doubt, NewCell }
 import ./checklist { Checklist, Item }
 import ./events { Events }
 import ./line_numbers
-import ./repair { Accident, Doubt, NewCell, Repair }
+import ./repair { Repair }
 import ./sheet { Place, Sheet }
 
 // Describes the open accidents that aren't among those `told`, with up to `max_cells` of the cells
