@@ -4,7 +4,8 @@ import bytes { Bytes }
 import ./accident { Accident }
 import ./changes { Change, Step }
 import ./figures { Figure }
-import ./repair { Loss, Repair }
+import ./loss { Loss }
+import ./repair { Repair }
 import ./sheet { Place, Sheet }
 import ./values
 

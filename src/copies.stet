@@ -2,36 +2,36 @@
 // original, so one stands for the product until their codes differ. Then it's the one that kept it.
 import ./detect
 import ./lists { indexes, positions }
+import ./loss { Losses, once_held }
 import ./pairing { Family, Members, Pairing }
-import ./repair { Repair }
 import ./sheet { Place, Sheet }
 import ./values
 
 type Code = List<Str>
 
-// Two saves, with the repair for the first. `blamed` has the cells that the second one's accidents
-// have changed.
+// The last save, with its damaged cells and its copied rows.
+pub data Past { sheet: read Sheet, losses: read Map<Place, Losses>, families: [Family] }
+
+// The rows that are copies, and don't stand for their product.
+fn Past.copies(self) -> Set<Size> { Set.of(@families.flat_map(family => family.rows[1..])) }
+
+// The last save and a new one. `blamed` has the cells that the new one's accidents have changed.
 data CopySearch {
-  before: read Sheet,
+  past: Past,
   after: read Sheet,
-  repair: read Repair,
   pairing: Pairing,
   code_columns: List<Size>,
   blamed: Set<Place> = Set(),
 }
 
-fn CopySearch.new(
-  before: Sheet,
-  after: Sheet,
-  repair: Repair,
-  take pairing: Pairing,
-) -> CopySearch {
-  CopySearch { before, after, repair, code_columns: code_columns(before, repair, pairing), pairing }
+fn CopySearch.new(past: Past, after: Sheet, take pairing: Pairing) -> CopySearch {
+  CopySearch { past, after, code_columns: code_columns(past, pairing), pairing }
 }
 
 // A product's code is its first cell, or as many as it takes to tell most products apart.
-fn code_columns(before: Sheet, repair: Repair, pairing: Pairing) -> List<Size> {
-  copied = Set.of(repair.families.flat_map(family => family.rows[1..]))
+fn code_columns(past: Past, pairing: Pairing) -> List<Size> {
+  before = past.sheet
+  copied = past.copies()
   products = indexes(before.rows.size).filter(row => {
     not copied.has(row) and 2 * before.filled_cells(row) > pairing.product_columns.size
   })
@@ -43,7 +43,7 @@ fn code_columns(before: Sheet, repair: Repair, pairing: Pairing) -> List<Size> {
     var seen = Map<(Int, Str), Int>()
     for at, row in products {
       place = Place { row, column: old_column }
-      text = if repair.losses.get(place) is some(losses) {
+      text = if past.losses.get(place) is some(losses) {
         losses[0].value[..]
       } else {
         before.at(place)
@@ -64,7 +64,7 @@ fn CopySearch.old_place(self, from: Size, column: Size) -> Place? {
 }
 
 fn CopySearch.old_text(self, from: Size, column: Size) -> Str {
-  if @old_place(from, column) is some(place) { @before.at(place) } else { "" }
+  if @old_place(from, column) is some(place) { @past.sheet.at(place) } else { "" }
 }
 
 fn CopySearch.old_code(self, from: Size) -> Code {
@@ -78,8 +78,8 @@ fn CopySearch.code(self, row: Size) -> Code {
 // Whether a row has what old row `from` had in this column, now or before an accident.
 fn CopySearch.has_kept(self, from: Size, row: Size, column: Size) -> Bool {
   (place, text) = (@old_place(from, column) else return true, @after.cell(row, column))
-  values.shows_same(values.loose(@before.at(place)), values.loose(text))
-    or (@repair.losses.has(place) and @repair.once_held(place, text))
+  values.shows_same(values.loose(@past.sheet.at(place)), values.loose(text))
+    or (@past.losses.get(place) is some(losses) and once_held(losses, text))
 }
 
 fn CopySearch.has_kept_all(self, from: Size, row: Size, columns: [Size]) -> Bool {
@@ -94,20 +94,20 @@ fn CopySearch.is_like(self, row: Size, other: fn(Size) -> Text) -> Bool {
 }
 
 // Corrects a pairing, so that each product's past goes to a row that has kept its code.
-pub fn follow(before: Sheet, after: Sheet, known: Repair, take pairing: Pairing) -> Pairing {
-  if known.families.is_empty() and not pairing.rows.has(none) { return pairing }
-  var search = CopySearch.new(before, after, known, pairing)
+pub fn follow(past: Past, after: Sheet, take pairing: Pairing) -> Pairing {
+  if past.families.is_empty() and not pairing.rows.has(none) { return pairing }
+  var search = CopySearch.new(past, after, pairing)
   (claimants, new_rows) = (search.claimants(), positions(pairing.rows))
-  doubtful = claimants.keys() + known.families.flat_map(family => family.rows)
+  doubtful = claimants.keys() + past.families.flat_map(family => family.rows)
 
   // A code that an accident has changed isn't a new one.
   if doubtful.any(from => new_rows.get(from) is some(row) and not search.keeps_code(from, row)) {
-    findings = detect.accidents(before, after, pairing, Set())
+    findings = detect.accidents(past.sheet, after, pairing, Set())
     search.blamed = Set.of(findings.flat_map(finding => finding.places()))
   }
 
   // A row may be copied, and one of the two given a new code, in the same save.
-  copied = Set.of(known.families.flat_map(family => family.rows))
+  copied = Set.of(past.families.flat_map(family => family.rows))
   for from, claimant in claimants {
     if new_rows.get(from) is some(row) {
       if search.keeps_code(from, row) { continue }
@@ -120,7 +120,7 @@ pub fn follow(before: Sheet, after: Sheet, known: Repair, take pairing: Pairing)
   }
 
   found = positions(pairing.rows)
-  for family in known.families { search.hand_on(family, found, edit pairing) }
+  for family in past.families { search.hand_on(family, found, edit pairing) }
   pairing
 }
 
@@ -130,8 +130,8 @@ fn CopySearch.keeps_code(self, from: Size, row: Size) -> Bool {
 
 // For each old product, a row that seems new but has its code and is like it.
 fn CopySearch.claimants(self) -> Map<Size, Size> {
-  copied = Set.of(@repair.families.flat_map(family => family.rows[1..]))
-  owners = indexes(@before.rows.size)
+  copied = @past.copies()
+  owners = indexes(@past.sheet.rows.size)
     .filter(from => not copied.has(from))
     .group_by(from => @old_code(from))
   var claimants = Map<Size, Size>()
@@ -158,7 +158,7 @@ fn CopySearch.hand_on(self, family: Family, new_rows: Map<Size, Size>, edit pair
     from => (are_alike and left[0] == holder) or @has_kept_all(from, new_rows[from], needed)
   )
   damaged = @pairing.product_columns.filter(column => {
-    @old_place(holder, column) is some(place) and shares_damage(family, @repair, place)
+    @old_place(holder, column) is some(place) and shares_damage(family, @past.losses, place)
   })
 
   heir = keepers.max_by(from => {
@@ -183,32 +183,33 @@ fn CopySearch.hand_on(self, family: Family, new_rows: Map<Size, Size>, edit pair
   // Each row keeps the cells that only a later accident has damaged.
   for column in @pairing.columns.filter_map(origin => origin) {
     (ours, theirs) = (Place { row: holder, column }, Place { row: heir, column })
-    is_later = @repair.losses.has(ours) or @repair.losses.has(theirs)
-    if is_later and not shares_damage(family, @repair, ours) { continue }
+    is_later = @past.losses.has(ours) or @past.losses.has(theirs)
+    if is_later and not shares_damage(family, @past.losses, ours) { continue }
     pairing.trades[ours] = theirs
     pairing.trades[theirs] = ours
   }
 }
 
 // Whether a cell of a family's first row was damaged before it was copied.
-fn shares_damage(family: Family, known: Repair, place: Place) -> Bool {
-  known.losses.get(place) is some(losses) and losses[0].accident <= family.alarms
+fn shares_damage(family: Family, blamed: Map<Place, Losses>, place: Place) -> Bool {
+  blamed.get(place) is some(losses) and losses[0].accident <= family.alarms
 }
 
-// The families of the new save, whose repair is `next`. They include any rows that it has copied.
+// The families of the new save, including any rows that it has copied. `losses` and `alarms` are
+// those of its own repair.
 pub fn families(
-  before: Sheet,
+  past: Past,
   after: Sheet,
-  known: Repair,
   pairing: Pairing,
-  next: Repair,
+  losses: Map<Place, Losses>,
+  alarms: Int,
 ) -> List<Family> {
-  damaged = next.losses.keys().group_by(place => place.row)
+  damaged = losses.keys().group_by(place => place.row)
 
   // Rows that have only been damaged since the copy each have a past of their own.
   var found = pairing.families.filter(family => {
     not family.rows.any(row => damaged.has(row))
-      or damaged.get(family.rows[0])?.any(place => shares_damage(family, next, place)) == true
+      or damaged.get(family.rows[0])?.any(place => shares_damage(family, losses, place)) == true
   })
 
   var owners = Map<Size, Size>()
@@ -216,13 +217,13 @@ pub fn families(
     for row in family.rows { owners[row] = at }
   }
 
-  search = CopySearch.new(before, after, known, pairing)
+  search = CopySearch.new(past, after, pairing)
   for (original, row) in search.pasted(row => not damaged.has(row) and not owners.has(row)) {
     if owners.get(original) is some(at) {
       found[at].rows.push(row)
     } else {
       owners[original] = found.size
-      found.push(Family { rows: [original, row], alarms: next.alarms })
+      found.push(Family { rows: [original, row], alarms })
     }
   }
 

@@ -1,23 +1,17 @@
 // Remembers what accidents have destroyed, and carries that from each save to the next.
 import bytes { Bytes }
 import ./accident { Accident, KeptCell, describe }
-import ./copies
+import ./copies { Past }
 import ./detect
 import ./evidence { Finding }
 import ./formats
 import ./line_numbers
 import ./lists { positions }
+import ./loss { Loss, Losses, once_held }
 import ./pairing { Family, Pairing }
 import ./readings
 import ./sheet { Place, Sheet }
 import ./values
-
-// What a cell held just before an accident, and whether its row was one of the table's own then.
-pub data Loss { accident: Int, value: Text, is_own_row: Bool = false }
-
-// A cell can be caught in one accident after another. Its losses are oldest first, so the first has
-// the value that belongs there, and the others let a later accident be undone by itself.
-pub type Losses = List<Loss> where it.size > 0
 
 // The places are those of the latest save. `alarms` counts every accident so far, so that a number
 // is never used twice.
@@ -83,6 +77,11 @@ pub fn Repair.spills(self) -> Set<Size> {
   rows
 }
 
+// What it takes to follow the copied rows of `latest`, which this repair is for.
+pub fn Repair.past(self, latest: Sheet) -> Past {
+  Past { sheet: latest, losses: @losses, families: @families }
+}
+
 // Takes in a new save. This repair is for `before`, and the result is for `after`.
 pub fn Repair.following(
   self,
@@ -131,7 +130,7 @@ pub fn Repair.following(
   }
 
   next.close_settled(after)
-  next.families = copies.families(before, after, self, pairing, next)
+  next.families = copies.families(@past(before), after, pairing, next.losses, next.alarms)
   next
 }
 
@@ -422,8 +421,9 @@ fn Repair.has_cleared_cells_back(self, before: Sheet, between: Sheet, after: She
     .filter(cell => not values.shows_same(before.at(cell.key), cell.value))
 
   // An undo, or taking the repair, also empties the cells that used to be blank.
-  is_undo = changed.any(cell => cell.value != "" and @once_held(cell.key, cell.value))
-  cleared = changed.filter(cell => cell.value == "" and not (is_undo and @once_held(cell.key, "")))
+  is_undo = changed.any(cell => cell.value != "" and once_held(@losses[cell.key], cell.value))
+  cleared =
+    changed.filter(cell => cell.value == "" and not (is_undo and once_held(@losses[cell.key], "")))
   if cleared.is_empty() { return false }
   now = @damaged_cells_in(before, after)
   cleared.any(
@@ -449,14 +449,9 @@ fn Repair.damaged_cells_in(self, before: Sheet, later: Sheet) -> Map<Place, Text
   cells
 }
 
-// Whether a damaged cell showed this before one of its accidents.
-pub fn Repair.once_held(self, place: Place, text: Str) -> Bool {
-  @losses[place].any(loss => values.shows_same(loss.value, text))
-}
-
 pub fn Repair.pairing(self, before: Sheet, after: Sheet) -> Pairing {
   like_last = formats.as_in(before, after)
-  copies.follow(before, like_last, self, @likeliest_pairing(before, after, like_last))
+  copies.follow(@past(before), like_last, @likeliest_pairing(before, after, like_last))
 }
 
 // The new save may descend from the repaired copy, and not from the last save. `like_last` is the
