@@ -4,11 +4,9 @@ import sha256
 import ./changes { Step }
 import ./checklist { Checklist, Choice }
 import ./csv_file { CsvFile, Encoding }
+import ./going_back { Snapshot }
 import ./repair { Repair }
 import ./sheet { Sheet }
-
-// A save's cells, and the repair for them.
-pub data Snapshot { sheet: Sheet, repair: Repair }
 
 // The latest settled save, and the repair and the checklist for it. If that save took cells off the
 // repair, `earlier` is what it followed, in case it was cut short or they're about to be put back.
@@ -76,11 +74,9 @@ fn Memory.base_for(self, next: Sheet) -> Snapshot {
   claim identical(result, Snapshot { sheet: @file.sheet, repair: @repair })
     or (@earlier is some(kept)
       and identical(result, kept)
-      and kept.repair.is_brought_back(kept.sheet, @file.sheet, next))
+      and kept.is_brought_back(@file.sheet, next))
 
-  if @earlier is some(kept) and kept.repair.is_brought_back(kept.sheet, @file.sheet, next) {
-    return kept
-  }
+  if @earlier is some(kept) and kept.is_brought_back(@file.sheet, next) { return kept }
 
   Snapshot { sheet: @file.sheet, repair: @repair }
 }

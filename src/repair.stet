@@ -6,8 +6,7 @@ import ./detect
 import ./evidence { Finding }
 import ./formats
 import ./line_numbers
-import ./lists { positions }
-import ./loss { Loss, Losses, once_held }
+import ./loss { Loss, Losses }
 import ./pairing { Family, Pairing }
 import ./readings
 import ./sheet { Place, Sheet }
@@ -388,65 +387,6 @@ spec fn Repair.is_still_damaged(
 spec fn Repair.rightful_value(self, before: Sheet, pairing: Pairing, place: Place) -> Str {
   origin = pairing.predecessor(place) else return ""
   if @losses.get(origin) is some(losses) { losses[0].value } else { before.at(origin) }
-}
-
-// Whether `between` took away damaged cells, and `after` has some of them again as they were. This
-// repair is for `before`. A cell that was edited, and then changed back, is as someone meant it.
-pub fn Repair.is_brought_back(self, before: Sheet, between: Sheet, after: Sheet) -> Bool {
-  @has_deleted_cells_back(before, between, after) or @has_cleared_cells_back(before, between, after)
-}
-
-// It takes the whole of a product whose row or damaged column was deleted. The columns may be in
-// another order.
-fn Repair.has_deleted_cells_back(self, before: Sheet, between: Sheet, after: Sheet) -> Bool {
-  returned = Set.of(formats.as_in(before, after).rows.map(cells => cells.sorted()))
-    .difference(Set.of(formats.as_in(before, between).rows.map(cells => cells.sorted())))
-  repaired = before.with_cells(@corrections(before))
-  places = @losses.keys().filter(place => {
-    repaired.filled_cells(place.row) > 0 and returned.has(before.rows[place.row].sorted())
-  })
-
-  if places.is_empty() { return false }
-  pairing = @pairing(before, between)
-  kept = Set.of(pairing.kept_rows())
-  places.any(place => not kept.has(place.row) or not pairing.columns.has(place.column))
-}
-
-fn Repair.has_cleared_cells_back(self, before: Sheet, between: Sheet, after: Sheet) -> Bool {
-  // This is much quicker than pairing the rows. The last column vanishes if it's wholly cleared.
-  width = before.width()
-  if between.rows.all(cells => cells.count(text => text != "") >= width) { return false }
-  changed = @damaged_cells_in(before, between)
-    .entry_list()
-    .filter(cell => not values.shows_same(before.at(cell.key), cell.value))
-
-  // An undo, or taking the repair, also empties the cells that used to be blank.
-  is_undo = changed.any(cell => cell.value != "" and once_held(@losses[cell.key], cell.value))
-  cleared =
-    changed.filter(cell => cell.value == "" and not (is_undo and once_held(@losses[cell.key], "")))
-  if cleared.is_empty() { return false }
-  now = @damaged_cells_in(before, after)
-  cleared.any(
-    cell => now.get(cell.key) is some(text) and values.shows_same(before.at(cell.key), text)
-  )
-}
-
-// What a later save has in each damaged cell whose row it still has, by the cell's old place.
-fn Repair.damaged_cells_in(self, before: Sheet, later: Sheet) -> Map<Place, Text> {
-  pairing = @pairing(before, later)
-  new_rows = positions(pairing.rows)
-  new_columns = positions(pairing.columns)
-  var cells = Map<Place, Text>()
-  for place, _ in @losses {
-    row = new_rows.get(place.row) else continue
-    cells[place] = if new_columns.get(place.column) is some(column) {
-      later.cell(row, column)
-    } else {
-      ""
-    }
-  }
-
-  cells
 }
 
 pub fn Repair.pairing(self, before: Sheet, after: Sheet) -> Pairing {
