@@ -7,6 +7,7 @@ import ./figures { Figure }
 import ./loss { Loss }
 import ./repair { Repair }
 import ./sheet { Place, Sheet }
+import ./tracing
 import ./values
 
 // Why a cell is listed.
@@ -79,7 +80,7 @@ pub fn Checklist.following(self, step: Step, passing: Step?) -> Checklist {
   if passing is not none { next.take_back_edits(step) }
   var settled = settled_cells(@items, step)
   if @earlier is some(kept) {
-    pairing = kept.repair.pairing(kept.sheet, step.after)
+    pairing = tracing.pair(kept.repair, kept.sheet, step.after)
     longer = Step.new(kept.sheet, step.after, pairing, kept.repair, step.now)
     returning = kept.returning(longer, step, is_passed_over: passing is not none)
     next.restore(carried(returning, longer))

@@ -4,6 +4,7 @@ import ./lists { positions }
 import ./loss { once_held }
 import ./repair { Repair }
 import ./sheet { Place, Sheet }
+import ./tracing
 import ./values
 
 // A save's cells, and the repair for them.
@@ -27,7 +28,7 @@ fn Snapshot.has_deleted_cells_back(self, latest: Sheet, next: Sheet) -> Bool {
   })
 
   if places.is_empty() { return false }
-  pairing = @repair.pairing(@sheet, latest)
+  pairing = tracing.pair(@repair, @sheet, latest)
   kept = Set.of(pairing.kept_rows())
   places.any(place => not kept.has(place.row) or not pairing.columns.has(place.column))
 }
@@ -55,7 +56,7 @@ fn Snapshot.has_cleared_cells_back(self, latest: Sheet, next: Sheet) -> Bool {
 
 // What a later save has in each damaged cell whose row it still has, by the cell's old place.
 fn Snapshot.damaged_cells_in(self, later: Sheet) -> Map<Place, Text> {
-  pairing = @repair.pairing(@sheet, later)
+  pairing = tracing.pair(@repair, @sheet, later)
   new_rows = positions(pairing.rows)
   new_columns = positions(pairing.columns)
   var cells = Map<Place, Text>()

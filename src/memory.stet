@@ -7,6 +7,7 @@ import ./csv_file { CsvFile, Encoding }
 import ./going_back { Snapshot }
 import ./repair { Repair }
 import ./sheet { Sheet }
+import ./tracing
 
 // The latest settled save, and the repair and the checklist for it. If that save took cells off the
 // repair, `earlier` is what it followed, in case it was cut short or they're about to be put back.
@@ -30,7 +31,7 @@ pub fn take_in(known: Memory?, source: [u8], now: Moment) -> Memory {
       identical(result, last)
     } else {
       base = last.base_for(result.file.sheet)
-      pairing = base.repair.pairing(base.sheet, result.file.sheet)
+      pairing = tracing.pair(base.repair, base.sheet, result.file.sheet)
       identical(result.repair, base.repair.following(base.sheet, result.file.sheet, pairing, now))
         and if result.earlier is some(kept) { identical(kept, base) }
     }
@@ -39,7 +40,7 @@ pub fn take_in(known: Memory?, source: [u8], now: Moment) -> Memory {
   // So is the checklist, from the latest save.
   claim if succeeds and known is some(last) and last.source != source {
     base = last.base_for(result.file.sheet)
-    pairing = base.repair.pairing(base.sheet, result.file.sheet)
+    pairing = tracing.pair(base.repair, base.sheet, result.file.sheet)
     step = Step.new(base.sheet, result.file.sheet, pairing, base.repair, result.repair)
     identical(result.checklist, last.checklist_after(step))
   }
@@ -49,7 +50,7 @@ pub fn take_in(known: Memory?, source: [u8], now: Moment) -> Memory {
   file = csv_file.parse(source, usual)
   last = known else return Memory { source: copy source, file, repair: Repair.new(), usual }
   base = last.base_for(file.sheet)
-  pairing = base.repair.pairing(base.sheet, file.sheet)
+  pairing = tracing.pair(base.repair, base.sheet, file.sheet)
   repair = base.repair.following(base.sheet, file.sheet, pairing, now)
 
   // To pass over a save that raised an alarm would lose that accident, and use its number again.
@@ -64,7 +65,7 @@ pub fn take_in(known: Memory?, source: [u8], now: Moment) -> Memory {
 // the repair has passed over it, since a person may have seen its items.
 fn Memory.checklist_after(self, counted: Step) -> Checklist {
   if counted.before == @file.sheet { return @checklist.following(counted, none) }
-  pairing = @repair.pairing(@file.sheet, counted.after)
+  pairing = tracing.pair(@repair, @file.sheet, counted.after)
   @checklist.following(Step.new(@file.sheet, counted.after, pairing, @repair, counted.now), counted)
 }
 

@@ -5,10 +5,8 @@ import ./copies { Past }
 import ./detect
 import ./evidence { Finding }
 import ./formats
-import ./line_numbers
 import ./loss { Loss, Losses }
 import ./pairing { Family, Pairing }
-import ./readings
 import ./sheet { Place, Sheet }
 import ./values
 
@@ -387,39 +385,6 @@ spec fn Repair.is_still_damaged(
 spec fn Repair.rightful_value(self, before: Sheet, pairing: Pairing, place: Place) -> Str {
   origin = pairing.predecessor(place) else return ""
   if @losses.get(origin) is some(losses) { losses[0].value } else { before.at(origin) }
-}
-
-pub fn Repair.pairing(self, before: Sheet, after: Sheet) -> Pairing {
-  like_last = formats.as_in(before, after)
-  copies.follow(@past(before), like_last, @likeliest_pairing(before, after, like_last))
-}
-
-// The new save may descend from the repaired copy, and not from the last save. `like_last` is the
-// new save in the last one's formats.
-fn Repair.likeliest_pairing(self, before: Sheet, after: Sheet, like_last: Sheet) -> Pairing {
-  numbering = line_numbers.in_both(before, after)
-  direct = readings.likeliest(before, like_last, numbering)
-  if @losses.is_empty() or before.differs_by_whole_rows(after) { return direct }
-  repaired = before.with_cells(@corrections(before))
-  like_copy = formats.as_in(repaired, after)
-  by_copy = readings.likeliest(repaired, like_copy, numbering)
-  is_by_copy = by_copy != direct
-    and (by_copy.agreement(repaired, like_copy) > direct.agreement(before, like_last)
-      // Codes and names may have been shifted one save apart.
-      or by_copy.kept_names(repaired, like_copy) > direct.kept_names(before, like_last))
-    // One column's shift after another's also looks like the copy with a third one shifted.
-    and readings.cost(repaired, like_copy, by_copy) <= readings.cost(before, like_last, direct)
-  if not is_by_copy { return direct }
-
-  // The copy has nothing in the spilled rows, so only the last save can say which those are.
-  spills = @spills().filter(row => repaired.filled_cells(row) == 0)
-  var pairing = by_copy
-  for row, edit origin in pairing.rows {
-    if origin is some(from) and not spills.has(from) { continue }
-    origin = if direct.rows[row] is some(from) and spills.has(from) { from } else { none }
-  }
-
-  pairing
 }
 
 // The cells that have gone back to what they held before an accident, along with most of that

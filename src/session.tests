@@ -2,6 +2,7 @@
 import ./evidence { Slip }
 import ./repair { Repair }
 import ./sheet { Sheet }
+import ./tracing
 
 pub data Session { latest: Sheet, repair: Repair = Repair.new() }
 
@@ -12,7 +13,7 @@ pub fn saves(sheets: [Sheet]) -> Session {
 }
 
 pub fn Session.save(edit self, sheet: Sheet) {
-  @repair = @repair.following(@latest, sheet, @repair.pairing(@latest, sheet), Moment.epoch())
+  @repair = @repair.following(@latest, sheet, tracing.pair(@repair, @latest, sheet), Moment.epoch())
   @latest = sheet
 }
 
