@@ -1,4 +1,5 @@
 // Lays two saves side by side, a column at a time, and asks each detector about them.
+import ./barcodes
 import ./drags
 import ./evidence { Added, Cell, Column, Deleted, Finding, rows_of, size }
 import ./formulas
@@ -185,7 +186,7 @@ fn with_overwriting(column: Column, take findings: List<Finding>) -> List<Findin
   cells = column.cells
 
   // Codes that were shortened may now be all alike, as if one had been dragged.
-  shortened = zeros.find_shortened(column.index, excused(cells, findings))
+  shortened = barcodes.find(column.index, excused(cells, findings))
   if shortened is some(finding) { findings.push(finding) }
   dragged = drags.find(Column { ..column, cells: excused(cells, findings) })
   findings.append(dragged)

@@ -1,4 +1,5 @@
 // Undoes a change in how a column's numbers are shown, as from 1250.5 to £1,250.50 or 1.2505E+03.
+import ./barcodes
 import ./columns
 import ./numbers { points }
 import ./sheet { Place, Sheet }
@@ -26,10 +27,9 @@ pub fn as_in(before: Sheet, after: Sheet) -> Sheet {
       text = after.at(place)
       number = numbers.exact(text, point) else numbers.exact(text, other) else continue
       had = spellings.get(number.key()) else continue
-
-      // A code that's been shortened may be any that starts the same, so it isn't written out.
-      is_shortened = numbers.is_digits(had) and text.contains("E+")
-      if values.shows_same(had, text) and not is_shortened { respelled[place] = copy had }
+      if values.shows_same(had, text) and not barcodes.may_be_short_for(text, had) {
+        respelled[place] = copy had
+      }
     }
   }
 

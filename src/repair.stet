@@ -1,6 +1,7 @@
 // Remembers what accidents have destroyed, and carries that from each save to the next.
 import bytes { Bytes }
 import ./accident { Accident, KeptCell, describe }
+import ./barcodes
 import ./copies { Past }
 import ./detect
 import ./evidence { Finding }
@@ -154,7 +155,8 @@ fn Repair.with_blame(self, before: Sheet, after: Sheet, pairing: Pairing, seen: 
   var next = Repair { ..self, losses: @carried_losses(before, after, pairing, undone) }
   if before.differs_by_whole_rows(after) { return next }
   (respelled, spills) = (formats.as_in(before, after), @spills())
-  for finding in @new_accidents(before, respelled, pairing, undone) {
+  findings = detect.accidents(before, respelled, pairing, undone)
+  for finding in barcodes.without_repeats(findings, pairing, @accidents, @losses) {
     invariant every number: Int {
       if @is_open(number) { next.accidents.any(accident => accident.number == number) }
     }
@@ -167,10 +169,9 @@ fn Repair.with_blame(self, before: Sheet, after: Sheet, pairing: Pairing, seen: 
 
     losses = @with_new_losses(finding, before, pairing, spills, next.alarms + 1)
 
-    // Putting cells right by hand can look like an accident, but leaves nothing to repair. A code
-    // that's shortened does, even if it's the same number.
+    // Putting cells right by hand can look like an accident, but leaves nothing to repair.
     is_right = losses.all((place, list) => values.shows_same(list[0].value, after.at(place)))
-    if is_right and finding.slip is not :digits_lost { continue }
+    if is_right and not barcodes.needs_repair_anyway(finding) { continue }
     next.alarms += 1
     next.accidents.push(describe(finding, next.alarms, seen, before, respelled, pairing))
     prove every _, list in losses {
@@ -183,28 +184,6 @@ fn Repair.with_blame(self, before: Sheet, after: Sheet, pairing: Pairing, seen: 
   }
 
   next
-}
-
-// A code that has lost its digits can't lose them again. If it's been shown in full meanwhile, to
-// shorten it is a new format, or else an edit.
-fn Repair.new_accidents(
-  self,
-  before: Sheet,
-  after: Sheet,
-  pairing: Pairing,
-  undone: Set<Place>,
-) -> List<Finding> {
-  shortenings = @accidents.filter(other => other.slip is :digits_lost).map(other => other.number)
-  detect.accidents(before, after, pairing, undone).filter_map(finding => {
-    if finding.slip is not :digits_lost { return finding }
-    rows = finding.rows.filter(row => {
-      origin = pairing.predecessor(Place { row, column: finding.column }) else return true
-      losses = @losses.get(origin) else return true
-      not losses.any(loss => shortenings.has(loss.accident))
-    })
-
-    if rows.is_empty() { none } else { Finding { ..finding, rows } }
-  })
 }
 
 // The cells that have a value where there should be none, and the accident that left it in each.

@@ -112,6 +112,16 @@ pub fn zeros_stripped(take sheet: Sheet) -> Sheet {
   sheet
 }
 
+// The catalog, with each code spelled in this way.
+pub fn with_codes(spell: fn(Str) -> Text) -> Sheet {
+  var sheet = catalog()
+  for row in 1..sheet.rows.size {
+    sheet = typed(sheet, row, code, spell(sheet.cell(row, code)))
+  }
+
+  sheet
+}
+
 pub fn filled(take sheet: Sheet, column: Size, first: Size, last: Size, text: Str) -> Sheet {
   for row in first..=last { sheet = typed(sheet, row, column, text) }
   sheet
