@@ -2,8 +2,9 @@
 import printf
 import zone { Zone }
 import ./accident { Accident, Doubt, NewCell }
-import ./checklist { Checklist, Item }
+import ./checklist { Checklist }
 import ./events { Events }
+import ./item { Item }
 import ./line_numbers
 import ./repair { Repair }
 import ./sheet { Place, Sheet }
