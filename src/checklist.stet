@@ -4,87 +4,87 @@ import bytes { Bytes }
 import ./accident { Accident }
 import ./changes { Step }
 import ./figures
+import ./going_back { BeforeDrop }
 import ./item { Item, carried, settled_cells }
 import ./loss { Loss }
-import ./repair { Repair }
 import ./sheet { Place, Sheet }
 import ./tracing
 
-// The save before the latest, with its repair and its items. The latest has cleared or deleted the
-// cells of those that are `dropped`.
-data Earlier { sheet: Sheet, repair: Repair, items: Map<Int, Item>, dropped: Set<Int> }
-
 // The open items, by number. `opened` counts every item so far, so that a number is never used
 // twice. `taken_out` has the values that each accident's repair takes out of its column, which all
-// the items of its new products share.
+// the items of its new products share. going_back.stet explains `before_drop`.
 pub type Checklist {
   pub readonly items: Map<Int, Item> = Map(),
   pub readonly opened: Int = 0,
   pub readonly taken_out: Map<Int, List<Text>> = Map(),
-  earlier: Earlier? = none,
+  before_drop: BeforeDrop? = none,
 }
   claim every number, _ in @items { number <= @opened }
-  claim if @earlier is some(kept) {
+  claim if @before_drop is some(kept) {
     every number, _ in kept.items { number <= @opened }
   }
 
-pub Checklist is Bytes
+pub Checklist is Bytes { before_drop as "earlier" }
 
 pub fn Checklist.new() -> Checklist { Checklist {} }
 
 pub fn Checklist.fits(self, sheet: Sheet) -> Bool {
-  if @earlier is some(kept) and not kept.repair.fits(kept.sheet) { return false }
+  if @before_drop is some(kept) and not kept.repair.fits(kept.sheet) { return false }
   @items.all((_, item) => item.place.row < sheet.rows.size)
 }
 
-// Takes in a new save. This checklist is for `step.before`, and the result is for `step.after`. If
-// the repair has passed over `step.before`, then `passing` is the step that it took.
-pub fn Checklist.following(self, step: Step, passing: Step?) -> Checklist {
+// Takes in a new save. This checklist is for the latest save, and the result is for the new one.
+// There's a step `from_fallback` if the repair has passed over the latest (see going_back.stet).
+pub fn Checklist.following(self, from_latest: Step, from_fallback: Step?) -> Checklist {
   // An item stays with its cell, unless that's deleted or something is done to it that closes it.
-  claim if passing is none and @earlier is none {
+  claim if from_fallback is none and @before_drop is none {
     every number, item in @items {
-      if step.destination(item.place) is some(place) and not item.may_close(step, place) {
+      if from_latest.destination(item.place) is some(place)
+          and not item.may_close(from_latest, place) {
         result.items.get(number) is some(next) and next.place == place and next.continues(item)
       }
     }
   }
 
   // An edit on top of damage is listed, unless it settles an item that the cell had.
-  claim if @earlier is none {
-    every origin, _ in step.was.losses {
-      if step.destination(origin) is some(place) and step.is_edit_on_damage(origin, place) {
-        result.lists(place) or any _, item in @items { item.is_settled_at(step, place) }
+  claim if @before_drop is none {
+    every origin, _ in from_latest.was.losses {
+      if from_latest.destination(origin) is some(place)
+          and from_latest.is_edit_on_damage(origin, place) {
+        result.lists(place) or any _, item in @items { item.is_settled_at(from_latest, place) }
       }
     }
   }
 
   // A number that's gone for good isn't used again, and only this save's can return with the next.
-  claim if result.earlier is some(kept) { identical(kept.items, @items) }
+  claim if result.before_drop is some(kept) { identical(kept.items, @items) }
   claim result.opened >= @opened
   claim every number: Int {
     if result.remembers(number) { @remembers(number) or number > @opened }
   }
 
-  var next = Checklist { ..self, items: carried(@items, step), earlier: none }
-  if passing is not none { next.take_back_edits(step) }
-  var settled = settled_cells(@items, step)
-  if @earlier is some(kept) {
-    pairing = tracing.pair(kept.repair, kept.sheet, step.after)
-    longer = Step.new(kept.sheet, step.after, pairing, kept.repair, step.now)
-    returning = kept.returning(longer, step, is_passed_over: passing is not none)
-    next.restore(carried(returning, longer))
-    settled.add_all(settled_cells(returning, longer))
+  var next = Checklist { ..self, items: carried(@items, from_latest), before_drop: none }
+  if from_fallback is not none { next.take_back_edits(from_latest) }
+  var settled = settled_cells(@items, from_latest)
+  if @before_drop is some(kept) {
+    pairing = tracing.pair(kept.repair, kept.sheet, from_latest.after)
+    from_before_drop =
+      Step.new(kept.sheet, from_latest.after, pairing, kept.repair, from_latest.now)
+    returning =
+      kept.returning(from_before_drop, from_latest, is_passed_over: from_fallback is not none)
+    next.restore(carried(returning, from_before_drop))
+    settled.add_all(settled_cells(returning, from_before_drop))
   }
 
-  next.earlier = @dropped_by(step, next.items)
-  next.open(found_in(step, passing, settled))
-  next.update_taken_out(step.now.accidents)
+  next.before_drop = going_back.before_drop(from_latest, @items, next.items)
+  next.open(found_in(from_latest, from_fallback, settled))
+  next.update_taken_out(from_latest.now.accidents)
   next
 }
 
 // Whether an item is open, or could return with the next save.
 pub spec fn Checklist.remembers(self, number: Int) -> Bool {
-  @items.has(number) or (@earlier is some(kept) and kept.items.has(number))
+  @items.has(number) or (@before_drop is some(kept) and kept.items.has(number))
 }
 
 spec fn Checklist.lists(self, place: Place) -> Bool {
@@ -93,19 +93,22 @@ spec fn Checklist.lists(self, place: Place) -> Bool {
 
 // Typing the figure into a cell that's been damaged again leaves nothing to check, so an edit of a
 // `settled` cell opens no item.
-fn found_in(step: Step, passing: Step?, settled: Set<Place>) -> List<Item> {
-  claim every origin, _ in step.was.losses {
-    if step.destination(origin) is some(place) and step.is_edit_on_damage(origin, place) {
+fn found_in(from_latest: Step, from_fallback: Step?, settled: Set<Place>) -> List<Item> {
+  claim every origin, _ in from_latest.was.losses {
+    if from_latest.destination(origin) is some(place)
+        and from_latest.is_edit_on_damage(origin, place) {
       settled.has(place) or any item in result { item.place == place }
     }
   }
 
-  var edits = edits_on_damage(step), asked = asked_about(passing else step)
-  if passing is some(longer) {
-    edits.extend(edits_on_damage(longer).filter(item => step.was_missing(item.place)))
+  var edits = edits_on_damage(from_latest), asked = asked_about(from_fallback else from_latest)
+  if from_fallback is some(step) {
+    edits.extend(edits_on_damage(step).filter(item => from_latest.was_missing(item.place)))
 
     // A product that was typed in the save between has had its items, which may have been ticked.
-    asked.retain(item => item.accident > step.was.alarms or not step.was_own_value(item.place))
+    asked.retain(
+      item => item.accident > from_latest.was.alarms or not from_latest.was_own_value(item.place)
+    )
   }
 
   edits.filter(item => not settled.has(item.place)) + asked
@@ -113,7 +116,7 @@ fn found_in(step: Step, passing: Step?, settled: Set<Place>) -> List<Item> {
 
 // The repair has passed over the last save, so a cell that was edited there may be damaged again.
 fn Checklist.take_back_edits(edit self, step: Step) {
-  claim @opened == old @opened and identical(@earlier, old @earlier)
+  claim @opened == old @opened and identical(@before_drop, old @before_drop)
   claim every number, _ in @items { (old @items).has(number) }
 
   for number, item in copy @items {
@@ -129,40 +132,6 @@ fn Checklist.take_back_edits(edit self, step: Step) {
         :edited(had, figure.after_edit(step.before.at(origin), step.after.at(item.place)))
     }
   }
-}
-
-// What it takes to bring back the items whose cells this save has cleared or deleted.
-fn Checklist.dropped_by(self, step: Step, open: Map<Int, Item>) -> Earlier? {
-  claim if result is some(kept) { identical(kept.items, @items) }
-
-  dropped = Set.of(@items.keys().filter(number => {
-    if open.has(number) { return false }
-    place = step.destination(@items[number].place) else return true
-    @items[number].change(step, place) is :cleared
-  }))
-
-  if dropped.is_empty() { return none }
-  Earlier { sheet: step.before, repair: step.was, items: @items, dropped }
-}
-
-// The items that come back with this save. If any does, the last save was likely cut short or has
-// been undone, so it doesn't count for the other cells that are as they were either. `longer` goes
-// from this earlier save to the new one.
-fn Earlier.returning(self, longer: Step, step: Step, is_passed_over: Bool) -> Map<Int, Item> {
-  claim every number, _ in result { @items.has(number) }
-
-  same_columns = longer.columns_with_same_heading()
-  var returning = Map<Int, Item>(), is_brought_back = is_passed_over
-  for number, item in @items {
-    place = longer.destination(item.place) else continue
-    if not longer.keeps_name(place.row) { continue }
-    is_unchanged = longer.change(item.place, place) is :unchanged
-    if is_unchanged or @dropped.has(number) { returning[number] = item }
-    is_put_back = step.pairing.predecessor(place) is none and same_columns.has(place.column)
-    if @dropped.has(number) and (is_unchanged or is_put_back) { is_brought_back = true }
-  }
-
-  if is_brought_back { returning } else { Map() }
 }
 
 // These take the place of any other items that their cells have got since.
@@ -181,7 +150,7 @@ fn Checklist.update_taken_out(edit self, accidents: [Accident]) {
 
   for accident in accidents { @taken_out[accident.number] = accident.taken_out }
   var needed = Set.of(@items.map((_, item) => item.accident))
-  if @earlier is some(kept) { needed.extend(kept.items.map((_, item) => item.accident)) }
+  if @before_drop is some(kept) { needed.extend(kept.items.map((_, item) => item.accident)) }
   @taken_out.retain((accident, _) => needed.has(accident))
 }
 
@@ -234,7 +203,7 @@ fn Checklist.open(edit self, found: [Item]) {
   claim every item in found { @lists(item.place) }
   claim every number, item in old @items { @items.get(number) == item }
   claim every number, _ in @items { (old @items).has(number) or number > old @opened }
-  claim @opened >= old @opened and identical(@earlier, old @earlier)
+  claim @opened >= old @opened and identical(@before_drop, old @before_drop)
 
   var listed = Set.of(@items.map((_, item) => item.place))
   in_order = found.sorted_by(item => (item.place.row, item.place.column))
@@ -301,7 +270,7 @@ pub fn Checklist.tick(edit self, choices: [Choice]) {
   (named, is_all) = (Set.of(choices), choices.has(:all))
   ticked = Set.of(@items.keys().filter(number => is_all or named.has(:item(number))))
   @items.retain((number, _) => not ticked.has(number))
-  if edit @earlier is some(kept) { kept.items.retain((number, _) => not ticked.has(number)) }
+  if edit @before_drop is some(kept) { kept.items.retain((number, _) => not ticked.has(number)) }
 }
 
 // Closes the items of these accidents.
@@ -316,7 +285,7 @@ pub fn Checklist.dismiss(edit self, accidents: [Int]) {
   }
 
   @items.retain((_, item) => not accidents.has(item.accident))
-  if edit @earlier is some(kept) {
+  if edit @before_drop is some(kept) {
     kept.items.retain((_, item) => not accidents.has(item.accident))
   }
 }

@@ -1,5 +1,21 @@
-// Goes back past a save that left out or cleared some cells, when the next one brings them back.
+// Goes back past a save that left out or cleared some cells, when the next one brings them back, as
+// after a file that was cut short, a cut and paste, or an undo.
+//
+// The repair and the checklist each keep an older save for that, since their rules differ:
+//
+//                  Memory.fallback (a Snapshot)         Checklist.before_drop (a BeforeDrop)
+//   It's kept if   the latest save took cells off the   the latest save cleared or deleted a listed
+//                  repair, and raised no alarm          cell, even with an alarm or with no repair
+//   It is          what the latest was compared with,   always the save just before the latest
+//                  so it's older if one was passed over
+//   If cells come  the latest is passed over, and all   the latest still counts, since a person may
+//   back           that it did is forgotten             have seen its items. The dropped ones return
+//
+// So up to three Steps lead to a new save, and each is named for where it starts: `from_latest`,
+// `from_fallback` and `from_before_drop`.
+import ./changes { Step }
 import ./formats
+import ./item { Item }
 import ./lists { positions }
 import ./loss { once_held }
 import ./repair { Repair }
@@ -10,9 +26,14 @@ import ./values
 // A save's cells, and the repair for them.
 pub data Snapshot { sheet: Sheet, repair: Repair }
 
-// Whether the `latest` save took away cells that were damaged in this one, and the `next` has some
-// of them again as they were. A cell that was edited, and then changed back, is as someone meant
-// it.
+// Whether to keep this as the fallback, now that the save after it has this repair. To pass over a
+// save that raised an alarm would lose that accident, and use its number again.
+pub fn Snapshot.is_worth_keeping(self, later: Repair) -> Bool {
+  later.losses.size < @repair.losses.size and later.alarms == @repair.alarms
+}
+
+// Whether the `latest` save took away cells that are damaged here, and the `next` has some of them
+// again as they were. A cell that was edited, and then changed back, is as someone meant it.
 pub fn Snapshot.is_brought_back(self, latest: Sheet, next: Sheet) -> Bool {
   @has_deleted_cells_back(latest, next) or @has_cleared_cells_back(latest, next)
 }
@@ -70,4 +91,47 @@ fn Snapshot.damaged_cells_in(self, later: Sheet) -> Map<Place, Text> {
   }
 
   cells
+}
+
+// The save before the latest, with its repair and its items. The latest has cleared or deleted the
+// cells of those that are `dropped`.
+pub data BeforeDrop { sheet: Sheet, repair: Repair, items: Map<Int, Item>, dropped: Set<Int> }
+
+// What it takes to bring back the `items` whose cells this step has cleared or deleted, if there
+// are any. Those that are `open` have outlasted it.
+pub fn before_drop(step: Step, items: Map<Int, Item>, open: Map<Int, Item>) -> BeforeDrop? {
+  claim if result is some(kept) { identical(kept.items, items) }
+
+  dropped = Set.of(items.keys().filter(number => {
+    if open.has(number) { return false }
+    place = step.destination(items[number].place) else return true
+    items[number].change(step, place) is :cleared
+  }))
+
+  if dropped.is_empty() { return none }
+  BeforeDrop { sheet: step.before, repair: step.was, items, dropped }
+}
+
+// The items that come back with a new save. If any does, the latest was likely cut short or has
+// been undone, so it doesn't count for the other cells that are as they were either.
+pub fn BeforeDrop.returning(
+  self,
+  from_before_drop: Step,
+  from_latest: Step,
+  is_passed_over: Bool,
+) -> Map<Int, Item> {
+  claim every number, _ in result { @items.has(number) }
+
+  same_columns = from_before_drop.columns_with_same_heading()
+  var returning = Map<Int, Item>(), is_brought_back = is_passed_over
+  for number, item in @items {
+    place = from_before_drop.destination(item.place) else continue
+    if not from_before_drop.keeps_name(place.row) { continue }
+    is_unchanged = from_before_drop.change(item.place, place) is :unchanged
+    if is_unchanged or @dropped.has(number) { returning[number] = item }
+    is_put_back = from_latest.pairing.predecessor(place) is none and same_columns.has(place.column)
+    if @dropped.has(number) and (is_unchanged or is_put_back) { is_brought_back = true }
+  }
+
+  if is_brought_back { returning } else { Map() }
 }

@@ -9,14 +9,14 @@ import ./repair { Repair }
 import ./sheet { Sheet }
 import ./tracing
 
-// The latest settled save, and the repair and the checklist for it. If that save took cells off the
-// repair, `earlier` is what it followed, in case it was cut short or they're about to be put back.
+// The latest settled save, and the repair and the checklist for it. The `fallback` is an older one,
+// in case the latest has to be passed over (see going_back.stet).
 pub type Memory {
   pub readonly source: List<u8>,
   pub readonly file: CsvFile,
   pub readonly repair: Repair,
   pub readonly checklist: Checklist = Checklist.new(),
-  earlier: Snapshot? = none,
+  fallback: Snapshot? = none,
   usual: Encoding,  // that of the save before
 }
   claim csv_file.parse(@source, @usual) returns parsed and identical(parsed, @file)
@@ -33,7 +33,7 @@ pub fn take_in(known: Memory?, source: [u8], now: Moment) -> Memory {
       base = last.base_for(result.file.sheet)
       pairing = tracing.pair(base.repair, base.sheet, result.file.sheet)
       identical(result.repair, base.repair.following(base.sheet, result.file.sheet, pairing, now))
-        and if result.earlier is some(kept) { identical(kept, base) }
+        and if result.fallback is some(kept) { identical(kept, base) }
     }
   }
 
@@ -41,8 +41,8 @@ pub fn take_in(known: Memory?, source: [u8], now: Moment) -> Memory {
   claim if succeeds and known is some(last) and last.source != source {
     base = last.base_for(result.file.sheet)
     pairing = tracing.pair(base.repair, base.sheet, result.file.sheet)
-    step = Step.new(base.sheet, result.file.sheet, pairing, base.repair, result.repair)
-    identical(result.checklist, last.checklist_after(step))
+    from_base = Step.new(base.sheet, result.file.sheet, pairing, base.repair, result.repair)
+    identical(result.checklist, last.checklist_after(from_base))
   }
 
   if known is some(last) and last.source == source { return last }
@@ -52,32 +52,29 @@ pub fn take_in(known: Memory?, source: [u8], now: Moment) -> Memory {
   base = last.base_for(file.sheet)
   pairing = tracing.pair(base.repair, base.sheet, file.sheet)
   repair = base.repair.following(base.sheet, file.sheet, pairing, now)
-
-  // To pass over a save that raised an alarm would lose that accident, and use its number again.
-  may_be_partial =
-    repair.losses.size < base.repair.losses.size and repair.alarms == base.repair.alarms
-  earlier = if may_be_partial { base } else { none }
+  fallback = if base.is_worth_keeping(repair) { base } else { none }
   checklist = last.checklist_after(Step.new(base.sheet, file.sheet, pairing, base.repair, repair))
-  Memory { source: copy source, file, repair, checklist, earlier, usual }
+  Memory { source: copy source, file, repair, checklist, fallback, usual }
 }
 
-// `counted` is the step that the repair took. The checklist goes on from the latest save even if
-// the repair has passed over it, since a person may have seen its items.
-fn Memory.checklist_after(self, counted: Step) -> Checklist {
-  if counted.before == @file.sheet { return @checklist.following(counted, none) }
-  pairing = tracing.pair(@repair, @file.sheet, counted.after)
-  @checklist.following(Step.new(@file.sheet, counted.after, pairing, @repair, counted.now), counted)
+// `from_base` is the step that the repair took, from the latest save or from the fallback. The
+// checklist goes on from the latest either way.
+fn Memory.checklist_after(self, from_base: Step) -> Checklist {
+  if from_base.before == @file.sheet { return @checklist.following(from_base, from_fallback: none) }
+  pairing = tracing.pair(@repair, @file.sheet, from_base.after)
+  from_latest = Step.new(@file.sheet, from_base.after, pairing, @repair, from_base.now)
+  @checklist.following(from_latest, from_fallback: from_base)
 }
 
 // What a new save is compared with. The latest is passed over if it left out or cleared damaged
 // cells that the new one brings back.
 fn Memory.base_for(self, next: Sheet) -> Snapshot {
   claim identical(result, Snapshot { sheet: @file.sheet, repair: @repair })
-    or (@earlier is some(kept)
+    or (@fallback is some(kept)
       and identical(result, kept)
       and kept.is_brought_back(@file.sheet, next))
 
-  if @earlier is some(kept) and kept.is_brought_back(@file.sheet, next) { return kept }
+  if @fallback is some(kept) and kept.is_brought_back(@file.sheet, next) { return kept }
 
   Snapshot { sheet: @file.sheet, repair: @repair }
 }
@@ -86,7 +83,7 @@ pub fn Memory.dismiss(edit self, numbers: [Int]) {
   // A dismissed accident can't come back with its rows.
   claim if succeeds {
     every number in numbers {
-      not @repair.is_open(number) and if @earlier is some(kept) { not kept.repair.is_open(number) }
+      not @repair.is_open(number) and if @fallback is some(kept) { not kept.repair.is_open(number) }
     }
   }
 
@@ -99,7 +96,7 @@ pub fn Memory.dismiss(edit self, numbers: [Int]) {
 
   @repair.dismiss(numbers, @file.sheet)
   @checklist.dismiss(numbers)
-  if edit @earlier is some(kept) {
+  if edit @fallback is some(kept) {
     // One of them may have ended there already, when one that had overwritten it was dismissed.
     open = numbers.filter(number => kept.repair.accidents.any(other => other.number == number))
 
@@ -137,19 +134,22 @@ pub data Saved {
   source: List<u8>,
   repair: Repair,
   own_copies: List<Digest>,
-  earlier: Snapshot? = none,
+  fallback: Snapshot? = none,
   usual: Encoding = :utf8,
   checklist: Checklist = Checklist.new(),
 }
 
-pub Saved is Bytes { is_saved = true }
+pub Saved is Bytes {
+  is_saved = true
+  fallback as "earlier"
+}
 
 pub fn Memory.encode(self, own_copies: [Digest]) -> List<u8> {
   // The state loses nothing of the last save, its repair or its checklist.
   claim bytes.try_decode<Saved>(result) is some(saved)
     and saved.source == @source
     and saved.repair == @repair
-    and saved.earlier == @earlier
+    and saved.fallback == @fallback
     and saved.usual == @usual
     and saved.checklist == @checklist
 
@@ -157,7 +157,7 @@ pub fn Memory.encode(self, own_copies: [Digest]) -> List<u8> {
     source: @source,
     repair: @repair,
     own_copies: copy own_copies,
-    earlier: @earlier,
+    fallback: @fallback,
     usual: @usual,
     checklist: @checklist,
   })
@@ -169,15 +169,15 @@ pub fn decode(encoded: [u8]) -> (Memory, List<Digest>)? {
     bytes.try_decode<Saved>(encoded) is some(saved)
       and known.source == saved.source
       and identical(known.repair, saved.repair)
-      and identical(known.earlier, saved.earlier)
+      and identical(known.fallback, saved.fallback)
       and known.usual == saved.usual
       and identical(known.checklist, saved.checklist)
   }
 
-  Saved { source, repair, own_copies, earlier, usual, checklist } =
+  Saved { source, repair, own_copies, fallback, usual, checklist } =
     try bytes.try_decode<Saved>(encoded)
   file = csv_file.parse(source, usual) catch _ { return none }
   if not repair.fits(file.sheet) or not checklist.fits(file.sheet) { return none }
-  if earlier is some(kept) and not kept.repair.fits(kept.sheet) { return none }
-  (Memory { source, file, repair, checklist, earlier, usual }, own_copies)
+  if fallback is some(kept) and not kept.repair.fits(kept.sheet) { return none }
+  (Memory { source, file, repair, checklist, fallback, usual }, own_copies)
 }
