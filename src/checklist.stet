@@ -121,7 +121,7 @@ fn Checklist.take_back_edits(edit self, step: Step) {
 
   for number, item in copy @items {
     losses = step.now.losses.get(item.place) else continue
-    origin = step.pairing.predecessor(item.place) else panic("a carried item has an origin")
+    origin = step.pairing.predecessor(item.place) else panic("a carried item has a predecessor")
     latest = losses[losses.size - 1].accident
     if latest > step.was.alarms or step.was.losses.has(origin) { continue }
     if losses[0].accident == item.accident {

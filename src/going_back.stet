@@ -8,8 +8,8 @@
 //                  repair, and raised no alarm          cell, even with an alarm or with no repair
 //   It is          what the latest was compared with,   always the save just before the latest
 //                  so it's older if one was passed over
-//   If cells come  the latest is passed over, and all   the latest still counts, since a person may
-//   back           that it did is forgotten             have seen its items. The dropped ones return
+//   If cells come  the latest is passed over, and the   the latest still counts, since a person may
+//   back           new save is compared with this       have seen its items. The dropped ones return
 //
 // So up to three Steps lead to a new save, and each is named for where it starts: `from_latest`,
 // `from_fallback` and `from_before_drop`.
