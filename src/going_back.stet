@@ -9,7 +9,7 @@
 //   It is          what the latest was compared with,   always the save just before the latest
 //                  so it's older if one was passed over
 //   If cells come  the latest is passed over, and the   the latest still counts, since a person may
-//   back           new save is compared with this       have seen its items. The dropped ones return
+//   back           new save is compared with this       have seen its items. Dropped items return
 //
 // So up to three Steps lead to a new save, and each is named for where it starts: `from_latest`,
 // `from_fallback` and `from_before_drop`.
