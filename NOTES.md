@@ -10,7 +10,8 @@ README.md gives the limits of these.
 2. The working file is never modified.
 3. A repair changes only the cells blamed on an accident.
 4. Work that's done after an accident is kept. A cell that was deliberately edited keeps its newer
-   value, and a product that was typed in keeps all its cells, even in a row that cells spilled into.
+   value, and a product that was typed in keeps all its cells, even in a row that cells spilled
+   into.
 5. A repair follows its product. No product is lost, or gets another's old values or later edits,
    when rows are sorted, added or deleted (even in the same save as a sort or a shift), when codes
    and names are shifted together, or when a row is copied and the two codes then differ.
@@ -25,11 +26,8 @@ README.md gives the limits of these.
 These are the ones that neither SPEC.md nor README.md gives.
 
 ### Saves
-- The table is CSV, with commas, semicolons, tabs or bars. Workbooks (.xlsx, .ods) are refused with
-  a message.
 - The table can't be a symbolic link. Name the file that it leads to.
-- The first save that's seen is taken to be right. Saves that come while nothing is watching, or
-  too quickly to settle, are compared as one.
+- Saves that come while nothing is watching, or too quickly to settle, are compared as one.
 - A file that's held open for writing counts as settled after a minute of quiet.
 - A save that's empty or malformed is reported and ignored. The watcher also waits out a missing
   table or a full disk.
@@ -61,7 +59,6 @@ These are the ones that neither SPEC.md nor README.md gives.
   only if it has kept the name too. Each copy has its own repair for a later accident.
 
 ### Accidents and edits
-- A deliberate change that looks like a slip raises an alarm, which a person can dismiss.
 - Each damaged column is an accident of its own, with its own number. Numbers aren't used again.
 - If a save can be read in two ways, we take the one that needs fewer accidents, edits, additions
   and deletions. So cells deleted from all columns but one are read as a deleted row and a shift of
@@ -84,7 +81,8 @@ These are the ones that neither SPEC.md nor README.md gives.
 - A column that's in order, and holds all its old values and one more for each new row, was sorted,
   if at least two old products' values changed. Each old product gets its own value back.
 - If the codes and names were both in a sort, the copy keeps the new order, and the columns that
-  were left out are repaired. That takes four changed cells. Otherwise the columns that moved go back.
+  were left out are repaired. That takes four changed cells. Otherwise the columns that moved
+  go back.
 
 ### Shifts
 - A shift takes three moved values and a gap or a spill into a new row, or one value with both. A
